@@ -1,0 +1,38 @@
+# Notes
+
+## Open questions
+The brief leaves these open. Each has the answer that the app gives today.
+
+- **Who is the underseasoner?** A student who scores a dish as saltier than the chef does will stop salting sooner. So scoring *above* the chef is called underseasoning, and scoring *below* is overseasoning. The pairs would be the same either way, but the advice would be reversed.
+- **What if the class is odd?** One pair becomes a trio, which is compared on the dishes that all three tasted.
+- **May partners see each other's results?** They see each other's averages on the dishes that they share, since that's what they have to talk about. With one shared dish, that gives away the scores for it.
+- **Who takes over if a chef leaves?** Nobody. A class has one chef for good, and its students keep their results.
+
+## Rules that must always hold
+
+### Who may see and do what
+- **A visitor** can sign in or create an account, and sees nothing else.
+- **A student** joins a class with its code. There they score the dishes of an open tasting, and see their own scores, their own palate and their own published pair. Once a tasting has closed, they see the chef's scores for it.
+- **A chef** starts classes. In their own, they set out and score dishes, open and close tastings, remove students, and arrange and publish the pairs. They see a student's scores once the tasting has closed. They can also see the list of accounts, and invite or disable students.
+- **An admin** is a chef who can also give out roles. That doesn't let them into another chef's class.
+- Someone who isn't in a class can't see or change anything in it.
+
+### Scores
+- No student can learn the chef's scores for a tasting until it closes.
+- A closed tasting never reopens, and nobody's scores in it are ever added, changed or removed.
+- Only I can enter my scores, and only while I'm in the class and the tasting is open.
+- Only a class's chef can change the class, its tastings, its dishes, the chef's scores or its pairs.
+- A chef is never a student in their own class.
+- A tasting doesn't close until the chef has scored every dish.
+
+### Pairs
+- Only closed tastings count toward a palate or a pair.
+- Partners are compared only on dishes that all of them tasted.
+- An error in one taste never cancels an error in another.
+- A pair is told to double-check the taste on which they're furthest from the chef together.
+- Nobody is published in two pairs, or alone.
+- Students see nothing of the pairs until the chef publishes them, and then only their own.
+
+## Other rules
+- A score is a whole number from 1 (none at all) to 9 (overpowering).
+- A student has tasted a dish once they've scored all three of its tastes. A dish that's partly scored doesn't count.
