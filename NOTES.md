@@ -36,3 +36,6 @@ The brief leaves these open. Each has the answer that the app gives today.
 ## Other rules
 - A score is a whole number from 1 (none at all) to 9 (overpowering).
 - A student has tasted a dish once they've scored all three of its tastes. A dish that's partly scored doesn't count.
+- A class holds up to 60 students, and anyone who has its code can join it. The chef can change the code.
+- Removing a student changes the code. Their scores are kept, and come back if they join again with the new one.
+- A chef who is demoted loses their classes until they're a chef again.

@@ -21,6 +21,17 @@ h1, h2, h3 { overflow-wrap: anywhere }
 }
 .tiles > li { margin: 0 }
 
+/* Classes */
+.class-card { position: relative; --gap: 0.35rem }
+.class-card:hover { border-color: var(--primary) }
+.class-card a { color: inherit; text-decoration: none }
+.class-card a::after { content: ""; position: absolute; inset: 0 }
+.class-code { font: 600 1.6rem ui-monospace, monospace; letter-spacing: 0.08em }
+
+.sections { display: flex; gap: 1.5rem; border-bottom: 1px solid var(--border) }
+.sections a { padding-block: 0.5rem; color: var(--muted-foreground); font-weight: 500; text-decoration: none }
+.sections a[aria-current] { color: var(--foreground); box-shadow: 0 2px var(--primary) }
+
 /* Signing in */
 .welcome {
   display: grid;

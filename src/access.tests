@@ -2,20 +2,39 @@ import server/access_test { Customer }
 import server/scenarios { anonymous }
 import server/two_worlds
 import ./account { joined, signed_in }
+import ./kitchen { Kitchen }
 import ./main { play }
 import ./people { invited }
+import ./classes
+import ./roster
 
 // This fails if a user can see or change what's another's, or use what's only for chefs. It finds
 // each export by itself.
-test "each route keeps users apart" with scenarios {
+test "each route for accounts keeps users apart" with scenarios {
   set_time_limit(5m)
   access_test.run(play, set_up_users, [
     :shared("/_calls/account/join"),
     :shared("/_calls/reset/*"),
+    :untested(class_routes),  // The next test has these.
   ])
 }
 
-// The test above lets a `:shared` route send anything. This one plays a scene twice, changing only
+const class_routes = "/_calls/* except /_calls/account/* /_calls/people/* /_calls/reset/* /_calls/session /_calls/sign_out"
+
+// This does the same for two classes, each with its own chef and students.
+test "each route for classes keeps them apart" with scenarios {
+  set_time_limit(5m)
+  access_test.run(play, set_up_class, [
+    :untested("/_calls/account/* /_calls/people/* /_calls/reset/*"),  // The test above has these.
+    :shared_input("/_calls/roster/join /_calls/roster/invitation", "code"),
+    :grants_access("/_calls/roster/join"),
+    // The test has the chef start more classes, and a student who is removed from one rightly keeps
+    // the rest. roster.tests checks these routes for the class that they've lost.
+    :outlives_removal("/_calls/classes/mine /_calls/roster/invitation"),
+  ])
+}
+
+// The tests above let a `:shared` route send anything. This one plays a scene twice, changing only
 // a secret, and fails if any route then sends an outsider something different.
 test "only a chef can tell what a student's email address is" with scenarios {
   set_time_limit(5m)
@@ -49,5 +68,21 @@ fn set_up_users(name: Str) -> Customer {
     staff_only: ["/_calls/people/*"],
     refused: [(signed_out, "/_calls/account/my_name"), (clerk, only_for_admins)],
     leavers: [(leaver, admin.new_call(Server.people.set_disabled(leaver_id, true)))],
+  }
+}
+
+const only_for_chefs = """
+  /_calls/classes/* /_calls/roster/* except /_calls/classes/mine /_calls/classes/summary
+  /_calls/roster/join /_calls/roster/invitation
+  """
+
+fn set_up_class(name: Str) -> Customer {
+  (chef, _) = invited("chef-{name}", :chef)
+  kitchen = Kitchen { chef, id: chef.send(Server.classes.start("{name} class")) }
+  (student, leaver) = (kitchen.enroll(name), kitchen.enroll("left-{name}"))
+  Customer {
+    people: [copy chef, copy student.client],
+    refused: [(student.client, only_for_chefs)],
+    leavers: [(leaver.client, chef.new_call(Server.roster.remove(kitchen.id, leaver.id)))],
   }
 }

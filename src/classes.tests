@@ -1,8 +1,10 @@
 import test_tabs { css }
 import server/scenarios
 import ./account { joined, signed_in }
+import ./kitchen { new_kitchen }
 import ./main { play }
 import ./people { invited }
+import ./roster
 
 test "a chef starts classes, and sees only their own, newest first" with scenarios, test_tabs {
   play(() => {
@@ -24,5 +26,30 @@ test "a student can't start a class" with scenarios, test_tabs {
     ann = joined("ann")
     expect not ann.open_tab("/").is_visible("Start class")
     expect ann.send(Server.classes.start("Mine")) fails e and e.kind is :forbidden
+  })
+}
+
+test "only its chef can rename a class" with scenarios, test_tabs {
+  play(() => {
+    kitchen = new_kitchen()
+    ann = kitchen.enroll("Ann").client
+    renaming = Server.classes.rename(kitchen.id, Edit.of("Sauces", "Mine"))
+    expect ann.send(renaming) fails e and e.kind is :forbidden
+
+    tab = kitchen.chef.open_tab("/classes/{kitchen.id}")
+    tab.click("Rename")
+    tab.type("Class name", "Stocks")
+    tab.click("Save")
+    expect ann.open_tab("/").texts(css(".class-card > *")) == ["Stocks", "Chef Ines · 1 student"]
+  })
+}
+
+test "a chef who has been demoted loses their class" with scenarios {
+  play(() => {
+    (ines, ines_id) = invited("ines", :chef)
+    class_id = ines.send(Server.classes.start("Sauces"))
+    signed_in("admin").send(Server.people.set_role(ines_id, :student))
+    expect ines.send(Server.classes.mine()).is_empty()
+    expect ines.send(Server.roster.list(class_id)) fails e and e.kind is :not_found
   })
 }

@@ -12,21 +12,43 @@ pub type UserName = Text
 pub type Title = Text
   where not it.is_blank() and it.char_count() <= 80, "Enter a name of up to 80 characters."
 
-pub data Class { name: Title, chef_id: Text }
+pub data Class { name: Title, chef_id: Text, code: Text }
 
-pub data ClassIndexes { chef: store.Index<Text> }
+pub data ClassIndexes { chef: store.Index<Text>, code: store.Index<Text> }
 
 pub ClassIndexes is store.Indexes<Text, Class> {
-  fn add_keys(edit self, _id: Text, class: Class) { @chef.add(class.chef_id) }
+  fn add_keys(edit self, _id: Text, class: Class) {
+    @chef.add(class.chef_id)
+    @code.add_unique(class.code)
+  }
+}
+
+// This keeps the search for pairs quick, and is well over what one kitchen holds.
+pub const max_students = 60
+
+// A student's place in a class.
+pub data Seat { joined_at: Moment }
+
+pub data SeatIndexes { student: store.Index<Text> }
+
+pub SeatIndexes is store.Indexes<(Text, Text), Seat> {
+  fn add_keys(edit self, key: (Text, Text), _seat: Seat) { @student.add(key.1) }
 }
 
 pub type State {
   // By user id. Show these to others, and not email addresses.
   pub names: store.Table<Text, UserName> = store.Table(),
   pub classes: store.Table<Text, Class, store.InMemory, ClassIndexes> = store.Table(),
+
+  // By class and student.
+  pub seats: store.Table<(Text, Text), Seat, store.InMemory, SeatIndexes> = store.Table(),
 }
 
 pub State is store.Tables
+
+pub fn State.is_chef_of(self, class_id: Str, user_id: Str) -> Bool {
+  @classes.get(class_id)?.chef_id == user_id
+}
 
 pub const database = saved_state.Database<State>.new()
 
@@ -49,7 +71,7 @@ pub State is saved_state.Stored {
   // This runs after every change. If a rule is broken, nothing is saved, and `proved require` has
   // the prover show that no mutation can break it.
   fn rules(before: State, after: State, edit tx: saved_state.Tx) {
-    State { names, classes } = after
+    State { names, classes, seats } = after
     is_staff = tx.role >= Role.chef.rank()
 
     only_own_name = names.all_changes(before.names, (id, _, _) => id == tx.user_id)
@@ -61,5 +83,14 @@ pub State is saved_state.Stored {
 
     kept_classes = tx.keeps_rule("only its chef can start or change a class", only_own_classes)
     proved require kept_classes
+
+    seats_are_fair = seats.all_changes(before.seats, ((class_id, student_id), _, now) => {
+      is_chef = before.is_chef_of(class_id, tx.user_id)
+      if now is none { is_chef } else { student_id == tx.user_id and not is_chef }
+    })
+
+    kept_seats =
+      tx.keeps_rule("students join by themselves, and only their chef removes them", seats_are_fair)
+    proved require kept_seats
   }
 }

@@ -1,14 +1,17 @@
 // These tests break each rule in `State.rules` on purpose. The mutations never do, so nothing else
 // would notice if a rule were weakened or removed.
 
-// Ines teaches one class.
+// Ines teaches one class, which Ann and Bo are in.
 fn kitchen() -> State {
   var db = State {}
   db.classes.insert("sauces", taught_by("ines"))
+  for student_id in ["ann", "bo"] { db.seats.insert(("sauces", student_id), seat) }
   db
 }
 
-fn taught_by(chef_id: Str) -> Class { Class { name: "Sauces", chef_id } }
+const seat = Seat { joined_at: Moment.epoch() }
+
+fn taught_by(chef_id: Str) -> Class { Class { name: "Sauces", chef_id, code: chef_id } }
 
 // Returns whether the rules let this user make this edit. Ines and Omar are chefs.
 fn is_allowed(user_id: Str, make_edit: fn(edit State)) -> Bool {
@@ -28,7 +31,15 @@ test "only a chef can set someone else's name" {
 test "only its chef can start or change a class" {
   expect is_allowed("omar", db => db.classes.put("soups", taught_by("omar")))
   expect not is_allowed("ann", db => db.classes.put("soups", taught_by("ann")))
-  expect not is_allowed("omar", db => db.classes.put("soups", taught_by("ines")))
+  expect not is_allowed("omar", db => db.classes.put("soups", taught_by("pia")))
   expect not is_allowed(each("ines", "omar"), db => db.classes.put("sauces", taught_by("omar")))
   expect not is_allowed("ines", db => db.classes.remove("sauces"))
+}
+
+test "students join by themselves, and only their chef removes them" {
+  expect is_allowed("cy", db => db.seats.put(("sauces", "cy"), seat))
+  expect not is_allowed(each("ann", "ines"), db => db.seats.put(("sauces", "cy"), seat))
+  expect not is_allowed("ines", db => db.seats.put(("sauces", "ines"), seat))
+  expect is_allowed("ines", db => db.seats.remove(("sauces", "ann")))
+  expect not is_allowed(each("bo", "omar"), db => db.seats.remove(("sauces", "ann")))
 }

@@ -2,12 +2,14 @@
 import calls { CallError }
 import icons { Icon }
 import site
-import ./layout { Layout }
 import ./account_screen
+import ./class_screen
 import ./home_screen
+import ./layout { Layout }
 import ./people_screen
 import ./reset_screens
 import ./sign_in { SignInForm }
+import ./students_screen
 
 const config = site.Config {}
 

@@ -1,0 +1,87 @@
+import tasks
+import test_tabs { css, open_tab }
+import server/scenarios { becomes_true }
+import ./account { join_by_form, joined, signed_in }
+import ./kitchen { new_kitchen }
+import ./main { play }
+import ./classes
+
+with scenarios
+
+test "a student joins by code, however it's typed, and the chef sees them come" with test_tabs {
+  play(() => {
+    kitchen = new_kitchen()
+    office = kitchen.chef.open_tab("/classes/{kitchen.id}/students")
+    expect office.texts(css(".class-code")) == [kitchen.code()]
+
+    tab = joined("Ann").open_tab("/")
+    tab.type("Class code", "AAAA-AAAA")
+    tab.click("Join class")
+    expect tab.is_visible("No class has that code. Check it with your chef.")
+    tab.type("Class code", kitchen.code().lower_ascii().replace("-", " "))
+    tab.click("Join class")
+    expect tab.texts(css("hgroup > *")) == ["Sauces", "Chef Ines · 1 student"]
+    expect becomes_true(15s, () => office.is_visible("Remove Ann"))
+  })
+}
+
+test "the class's link takes a newcomer through sign-up and into the class" with test_tabs {
+  play(() => {
+    kitchen = new_kitchen()
+    office = kitchen.chef.open_tab("/classes/{kitchen.id}/students")
+    office.click("Copy link")
+    expect office.copied()?.ends_with("/join/{kitchen.code()}") == true
+
+    tab = open_tab("/join/{kitchen.code()}")
+    join_by_form(tab, "Ann")
+    tab.click("Join Sauces")
+    expect tab.address() == "/classes/{kitchen.id}"
+  })
+}
+
+test "a removed student is shut out, and can't come back with the code that they had"
+    with test_tabs {
+  play(() => {
+    kitchen = new_kitchen()
+    (ann, old_code) = (kitchen.enroll("Ann").client, kitchen.code())
+    office = kitchen.chef.open_tab("/classes/{kitchen.id}/students")
+    office.click("Remove Ann")
+    office.click("Remove")
+    expect ann.send(Server.classes.summary(kitchen.id)) fails e and e.kind is :not_found
+    expect ann.send(Server.classes.mine()).is_empty()
+    expect ann.send(Server.roster.invitation(old_code)) fails e and e.kind is :invalid
+    expect ann.send(Server.roster.join(old_code)) fails e and e.kind is :invalid
+
+    second_code = kitchen.code()
+    office.click("New code")
+    office.click("Change the code")
+    expect ann.send(Server.roster.join(second_code)) fails e and e.kind is :invalid
+    expect ann.send(Server.roster.join(kitchen.code())) == kitchen.id
+  })
+}
+
+test "only the class's own chef manages it, and they can't join it" {
+  play(() => {
+    kitchen = new_kitchen()
+    (ann, id) = (kitchen.enroll("Ann"), kitchen.id)
+    expect kitchen.chef.send(Server.roster.join(kitchen.code())) fails e and e.kind is :invalid
+    for (client, status) in [(copy ann.client, 403), (signed_in("admin"), 404)] {
+      expect client.post_call(Server.roster.list(id)).status() == status
+      expect client.post_call(Server.roster.remove(id, ann.id)).status() == status
+      expect client.post_call(Server.roster.change_code(id)).status() == status
+    }
+  })
+}
+
+test "when two students race for the last seat, one gets it" {
+  set_time_limit(2m)
+  play(() => {
+    kitchen = new_kitchen()
+    joining = Server.roster.join(kitchen.code())
+    for number in 1..max_students { _ = joined("cook{number}").send(joining) }
+    late = [joined("Ann"), joined("Bo")]
+    replies = tasks.map_index(2, i => late[i].post_call(joining))
+    expect replies.count(reply => reply.status() == 200) == 1
+    expect replies.count(reply => reply.contains("That class is full")) == 1
+  })
+}
