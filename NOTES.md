@@ -39,3 +39,4 @@ The brief leaves these open. Each has the answer that the app gives today.
 - A class holds up to 60 students, and anyone who has its code can join it. The chef can change the code.
 - Removing a student changes the code. Their scores are kept, and come back if they join again with the new one.
 - A chef who is demoted loses their classes until they're a chef again.
+- Students don't see a tasting while it's being prepared. It needs a dish before it can open, and more can be added until it closes.

@@ -32,6 +32,18 @@ h1, h2, h3 { overflow-wrap: anywhere }
 .sections a { padding-block: 0.5rem; color: var(--muted-foreground); font-weight: 500; text-decoration: none }
 .sections a[aria-current] { color: var(--foreground); box-shadow: 0 2px var(--primary) }
 
+/* Tastings */
+.back { display: inline-flex; align-items: center; gap: 0.35rem; text-decoration: none }
+.title { --gap: 0.35rem; align-items: center }
+.add-form { display: flex; flex-wrap: wrap; align-items: end; gap: 0.75rem; max-width: 36rem }
+.add-form > div { flex: 1 1 12rem }
+.tastings li { position: relative }
+.tastings a { color: inherit; font-weight: 600; text-decoration: none }
+.tastings a::after { content: ""; position: absolute; inset: 0 }
+.tastings li:hover a { color: var(--primary-text) }
+.dishes { display: grid; gap: 1rem; padding: 0; list-style: none }
+.dishes > li { margin: 0 }
+
 /* Signing in */
 .welcome {
   display: grid;

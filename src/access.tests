@@ -7,6 +7,7 @@ import ./main { play }
 import ./people { invited }
 import ./classes
 import ./roster
+import ./tastings
 
 // This fails if a user can see or change what's another's, or use what's only for chefs. It finds
 // each export by itself.
@@ -72,14 +73,16 @@ fn set_up_users(name: Str) -> Customer {
 }
 
 const only_for_chefs = """
-  /_calls/classes/* /_calls/roster/* except /_calls/classes/mine /_calls/classes/summary
-  /_calls/roster/join /_calls/roster/invitation
+  /_calls/* except /_calls/account/* /_calls/reset/* /_calls/session /_calls/sign_out
+  /_calls/classes/mine /_calls/classes/summary /_calls/roster/join /_calls/roster/invitation
+  /_calls/tastings/list /_calls/scoring/sheet
   """
 
 fn set_up_class(name: Str) -> Customer {
   (chef, _) = invited("chef-{name}", :chef)
   kitchen = Kitchen { chef, id: chef.send(Server.classes.start("{name} class")) }
   (student, leaver) = (kitchen.enroll(name), kitchen.enroll("left-{name}"))
+  chef.send(Server.tastings.open(kitchen.prepare(["{name} soup"], "{name} tasting").id))
   Customer {
     people: [copy chef, copy student.client],
     refused: [(student.client, only_for_chefs)],

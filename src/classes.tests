@@ -37,8 +37,8 @@ test "only its chef can rename a class" with scenarios, test_tabs {
     expect ann.send(renaming) fails e and e.kind is :forbidden
 
     tab = kitchen.chef.open_tab("/classes/{kitchen.id}")
-    tab.click("Rename")
-    tab.type("Class name", "Stocks")
+    tab.click("Rename Sauces")
+    tab.type("New name", "Stocks")
     tab.click("Save")
     expect ann.open_tab("/").texts(css(".class-card > *")) == ["Stocks", "Chef Ines · 1 student"]
   })

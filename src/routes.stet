@@ -4,10 +4,13 @@ import server/http
 import ./account
 import ./account_mail
 import ./classes
+import ./dishes
 import ./people
 import ./reset
 import ./roster
+import ./scoring
 import ./state { database }
+import ./tastings
 
 // To keep one user from filling the server, add `calls_per_tenant` (`stet doc OVERLOAD`).
 pub fn config() -> http.Config {
@@ -20,9 +23,12 @@ pub fn config() -> http.Config {
 pub fn add(edit router: backend.Router) {
   account.add_routes(edit router)
   classes.add_routes(edit router)
+  dishes.add_routes(edit router)
   people.add_routes(edit router)
   reset.add_routes(edit router)
   roster.add_routes(edit router)
+  scoring.add_routes(edit router)
+  tastings.add_routes(edit router)
   backend.add_sign_out(edit router, database)
   router.background(() => account_mail.send_codes(database))
   router.background(() => account_mail.send_links(database))

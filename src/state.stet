@@ -35,6 +35,26 @@ pub SeatIndexes is store.Indexes<(Text, Text), Seat> {
   fn add_keys(edit self, key: (Text, Text), _seat: Seat) { @student.add(key.1) }
 }
 
+// Students see a tasting once it's open, and the chef's scores once it's closed.
+pub type Stage = preparing | open | closed
+
+// `since` is when it reached its stage.
+pub data Tasting { class_id: Text, title: Title, stage: Stage, since: Moment }
+
+pub data TastingIndexes { class: store.Index<Text> }
+
+pub TastingIndexes is store.Indexes<Text, Tasting> {
+  fn add_keys(edit self, _id: Text, tasting: Tasting) { @class.add(tasting.class_id) }
+}
+
+pub data Dish { tasting_id: Text, name: Title }
+
+pub data DishIndexes { tasting: store.Index<Text> }
+
+pub DishIndexes is store.Indexes<Text, Dish> {
+  fn add_keys(edit self, _id: Text, dish: Dish) { @tasting.add(dish.tasting_id) }
+}
+
 pub type State {
   // By user id. Show these to others, and not email addresses.
   pub names: store.Table<Text, UserName> = store.Table(),
@@ -42,6 +62,9 @@ pub type State {
 
   // By class and student.
   pub seats: store.Table<(Text, Text), Seat, store.InMemory, SeatIndexes> = store.Table(),
+
+  pub tastings: store.Table<Text, Tasting, store.InMemory, TastingIndexes> = store.Table(),
+  pub dishes: store.Table<Text, Dish, store.InMemory, DishIndexes> = store.Table(),
 }
 
 pub State is store.Tables
@@ -49,6 +72,26 @@ pub State is store.Tables
 pub fn State.is_chef_of(self, class_id: Str, user_id: Str) -> Bool {
   @classes.get(class_id)?.chef_id == user_id
 }
+
+pub fn State.is_chef_of_tasting(self, tasting_id: Str, user_id: Str) -> Bool {
+  @tastings.get(tasting_id) is some(tasting) and @is_chef_of(tasting.class_id, user_id)
+}
+
+// Gives a tasting's dishes by id, in the order that they were set out.
+pub fn State.dishes_in(self, tasting_id: Str) -> List<(Text, Dish)> {
+  @dishes.all_with_key(it => it.tasting, tasting_id).to_list()
+}
+
+pub fn State.dish_ids(self, tasting_id: Str) -> List<Text> {
+  @dishes.all_with_key(it => it.tasting, tasting_id).keys()
+}
+
+pub fn State.tasting_of_dish(self, dish_id: Str) -> Tasting? {
+  dish = try @dishes.get(dish_id)
+  @tastings.get(dish.tasting_id)
+}
+
+pub fn State.stage_of_dish(self, dish_id: Str) -> Stage? { @tasting_of_dish(dish_id)?.stage }
 
 pub const database = saved_state.Database<State>.new()
 
@@ -71,7 +114,7 @@ pub State is saved_state.Stored {
   // This runs after every change. If a rule is broken, nothing is saved, and `proved require` has
   // the prover show that no mutation can break it.
   fn rules(before: State, after: State, edit tx: saved_state.Tx) {
-    State { names, classes, seats } = after
+    State { names, classes, seats, tastings, dishes } = after
     is_staff = tx.role >= Role.chef.rank()
 
     only_own_name = names.all_changes(before.names, (id, _, _) => id == tx.user_id)
@@ -92,5 +135,22 @@ pub State is saved_state.Stored {
     kept_seats =
       tx.keeps_rule("students join by themselves, and only their chef removes them", seats_are_fair)
     proved require kept_seats
+
+    only_own_tastings = tastings.all_changes(before.tastings, (_, was, now) => {
+      tasting = was else now else return true
+      before.is_chef_of(tasting.class_id, tx.user_id)
+        and (now is none or now?.class_id == tasting.class_id)
+    })
+      and dishes.all_changes(before.dishes, (_, was, now) => {
+        dish = was else now else return true
+        before.is_chef_of_tasting(dish.tasting_id, tx.user_id)
+          and (now is none or now?.tasting_id == dish.tasting_id)
+      })
+
+    kept_tastings = tx.keeps_rule(
+      "only a class's chef changes its tastings and dishes, and none moves elsewhere",
+      only_own_tastings,
+    )
+    proved require kept_tastings
   }
 }

@@ -1,15 +1,27 @@
 // These tests break each rule in `State.rules` on purpose. The mutations never do, so nothing else
 // would notice if a rule were weakened or removed.
 
-// Ines teaches one class, which Ann and Bo are in.
+// Ines teaches one class, which Ann and Bo are in. It has a tasting at each stage, with one dish,
+// and the stage's name is the id of both.
 fn kitchen() -> State {
   var db = State {}
   db.classes.insert("sauces", taught_by("ines"))
   for student_id in ["ann", "bo"] { db.seats.insert(("sauces", student_id), seat) }
+  for stage in Stage.all {
+    db.tastings.insert(stage.name, tasting_at(stage))
+    db.dishes.insert(stage.name, dish_in(stage.name))
+  }
+
   db
 }
 
 const seat = Seat { joined_at: Moment.epoch() }
+
+fn tasting_at(stage: Stage, class_id: Str = "sauces") -> Tasting {
+  Tasting { class_id, title: "Broths", stage, since: Moment.epoch() }
+}
+
+fn dish_in(tasting_id: Str) -> Dish { Dish { tasting_id, name: "Dashi" } }
 
 fn taught_by(chef_id: Str) -> Class { Class { name: "Sauces", chef_id, code: chef_id } }
 
@@ -42,4 +54,17 @@ test "students join by themselves, and only their chef removes them" {
   expect not is_allowed("ines", db => db.seats.put(("sauces", "ines"), seat))
   expect is_allowed("ines", db => db.seats.remove(("sauces", "ann")))
   expect not is_allowed(each("bo", "omar"), db => db.seats.remove(("sauces", "ann")))
+}
+
+test "only a class's chef changes its tastings and dishes" {
+  user = each("ines", "omar", "ann")
+  id = each("new", "preparing")
+  expect is_allowed(user, db => db.tastings.put(id, tasting_at(:open))) == (user == "ines")
+  expect is_allowed(user, db => db.dishes.put("new", dish_in("open"))) == (user == "ines")
+  expect is_allowed(user, db => db.dishes.remove("preparing")) == (user == "ines")
+}
+
+test "a tasting or a dish never moves elsewhere" {
+  expect not is_allowed("ines", db => db.tastings.put("open", tasting_at(:open, "soups")))
+  expect not is_allowed("ines", db => db.dishes.put("preparing", dish_in("open")))
 }

@@ -10,6 +10,7 @@ import ./people_screen
 import ./reset_screens
 import ./sign_in { SignInForm }
 import ./students_screen
+import ./tasting_screen
 
 const config = site.Config {}
 

@@ -1,15 +1,10 @@
 // The top of each of a class's screens.
-import editing { Draft }
-import icons { Icon }
-import widgets/dialog
 import ../../src/classes { ClassSummary }
-import ./layout { Field }
+import ./rename { RenameButton }
 
 pub type Section = tastings | students
 
 pub view ClassHeader(class: ClassSummary, section: Section) {
-  var is_renaming = false
-
   <title>{class.name}</title>
   <header>
     <hgroup>
@@ -17,9 +12,7 @@ pub view ClassHeader(class: ClassSummary, section: Section) {
       <p>"Chef {class.chef} · {class.student_count.with_noun("student", "students")}"</p>
     </hgroup>
     if class.is_chef {
-      <button class="ghost" on.click={@is_renaming = true}>
-        <Icon name={icons.pencil}/>"Rename"
-      </button>
+      <RenameButton kind={:class} id={class.id} name={class.name}/>
     }
   </header>
   if class.is_chef {
@@ -32,29 +25,4 @@ pub view ClassHeader(class: ClassSummary, section: Section) {
       </a>
     </nav>
   }
-  if @is_renaming {
-    <RenameDialog class={class} on.close={@is_renaming = false}/>
-  }
-}
-
-view RenameDialog(class: ClassSummary, on.close) {
-  var draft = Draft.of(class.name)
-
-  <dialog.Dialog aria-label="Rename the class" on.close={on.close()}>
-    <form
-      edits={edit @draft}
-      key={class.id}
-      on.submit={
-        await Server.classes.rename(class.id, form)
-        on.close()
-      }
-    >
-      <h2>"Rename the class"</h2>
-      <Field label="Class name" value={edit @draft} required autofocus/>
-      <footer>
-        <button type="button" on.click={on.close()}>"Cancel"</button>
-        <button class="primary">"Save"</button>
-      </footer>
-    </form>
-  </dialog.Dialog>
 }

@@ -1,0 +1,39 @@
+// The dishes that a chef sets out. They can be added and removed until their tasting closes.
+import calls { Edit }
+import server/backend { Tx, User }
+import ./access
+import ./state { Dish, State }
+
+pub type Title = state.Title
+
+export mutation add(
+  user: User,
+  edit db: State,
+  edit tx: Tx,
+  tasting_id: Text,
+  name: Title,
+) -> Text {
+  if access.tasting_to_run(db, user, tasting_id).stage is :closed {
+    fail calls.invalid("This tasting has closed, so dishes can't be added to it.")
+  }
+
+  id = tx.new_id()
+  db.dishes.insert(id, Dish { tasting_id, name })
+  id
+}
+
+export mutation rename(user: User, edit db: State, id: Text, name: Edit<Title>) -> Title {
+  var dish = access.dish_to_change(db, user, id)
+  dish.name = name.over(dish.name)
+  db.dishes.put(id, dish)
+  dish.name
+}
+
+export mutation remove(user: User, edit db: State, id: Text) {
+  _ = access.dish_to_change(db, user, id)
+  if db.stage_of_dish(id) == :closed {
+    fail calls.invalid("This tasting has closed, so its dishes can't be removed.")
+  }
+
+  db.dishes.remove(id)
+}

@@ -1,0 +1,57 @@
+// A tasting is a set of dishes. The chef prepares it, opens it to the class, and closes it.
+import calls { Edit }
+import server/backend { Tx, User }
+import ./access
+import ./state { State, Tasting }
+
+pub type Title = state.Title
+pub type Stage = state.Stage
+
+pub data TastingSummary { key id: Text, title: Title, stage: Stage, since: Moment, dish_count: Int }
+
+// Gives the newest first.
+export query list(user: User, db: State, class_id: Text) -> List<TastingSummary> {
+  viewer = access.viewer(db, user, class_id)
+  access.tastings(db, viewer).reversed().map(((id, tasting)) => TastingSummary {
+    id,
+    title: tasting.title,
+    stage: tasting.stage,
+    since: tasting.since,
+    dish_count: db.dish_ids(id).size,
+  })
+}
+
+export mutation add(user: User, edit db: State, edit tx: Tx, class_id: Text, title: Title) -> Text {
+  _ = access.chef(db, user, class_id)
+  id = tx.new_id()
+  db.tastings.insert(id, Tasting { class_id, title, stage: :preparing, since: tx.now })
+  id
+}
+
+export mutation rename(user: User, edit db: State, id: Text, title: Edit<Title>) -> Title {
+  var tasting = access.tasting_to_run(db, user, id)
+  tasting.title = title.over(tasting.title)
+  db.tastings.put(id, tasting)
+  tasting.title
+}
+
+export mutation open(user: User, edit db: State, edit tx: Tx, id: Text) {
+  tasting = access.tasting_to_run(db, user, id)
+  if tasting.stage is :closed {
+    fail calls.invalid("A tasting that has closed can't be reopened.")
+  }
+
+  if tasting.stage is :open { return }
+  if db.dish_ids(id).is_empty() { fail calls.invalid("Set out at least one dish first.") }
+  db.tastings.put(id, Tasting { ..tasting, stage: :open, since: tx.now })
+}
+
+export mutation delete(user: User, edit db: State, id: Text) {
+  tasting = access.tasting_to_run(db, user, id)
+  if tasting.stage is :closed {
+    fail calls.invalid("A tasting that has closed can't be deleted.")
+  }
+
+  for dish_id in db.dish_ids(id) { db.dishes.remove(dish_id) }
+  db.tastings.remove(id)
+}

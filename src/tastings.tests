@@ -1,0 +1,84 @@
+import test_tabs { css }
+import server/scenarios { becomes_true }
+import ./account { signed_in }
+import ./dishes
+import ./kitchen { new_kitchen }
+import ./main { play }
+import ./scoring
+
+with scenarios
+
+test "a chef sets out dishes, which students see once the tasting opens" with test_tabs {
+  play(() => {
+    kitchen = new_kitchen()
+    student = kitchen.enroll("Ann").client.open_tab("/classes/{kitchen.id}")
+    chef = kitchen.chef.open_tab("/classes/{kitchen.id}")
+    chef.type("New tasting", "Broths")
+    chef.click("Add tasting")
+    chef.click("Open to students")
+    expect chef.has_text(css("body"), "Set out at least one dish first.")
+
+    for name in ["Dashi", "Fumet", "Pho"] {
+      chef.type("New dish", name)
+      chef.click("Add dish")
+    }
+
+    chef.click("Remove Fumet")
+    chef.click("Remove")
+    chef.click("Rename Pho")
+    chef.type("New name", "Beef pho")
+    chef.click("Save")
+    student.reload()
+    expect student.is_visible("Your chef hasn't opened a tasting yet.")
+
+    chef.click("Open to students")
+    expect becomes_true(15s, () => student.is_visible("2 dishes · Mar 1, 2027"))
+    student.click("Broths")
+    expect student.texts(css(".dishes h2")) == ["Dashi", "Beef pho"]
+  })
+}
+
+test "a chef renames a tasting, and deletes it" with test_tabs {
+  play(() => {
+    kitchen = new_kitchen()
+    tab = kitchen.chef.open_tab("/tastings/{kitchen.prepare(["Dashi"]).id}")
+    tab.click("Rename Broths")
+    tab.type("New name", "Stocks")
+    tab.click("Save")
+    expect tab.texts(css("h1")) == ["Stocks"]
+    tab.click("Delete tasting")
+    tab.click("Delete")
+    expect tab.address() == "/classes/{kitchen.id}" and tab.count(css(".tastings li")) == 0
+  })
+}
+
+test "a student can't reach a tasting that's being prepared" {
+  play(() => {
+    kitchen = new_kitchen()
+    (ann, broths) = (kitchen.enroll("Ann").client, kitchen.prepare(["Dashi"]))
+    expect ann.send(Server.scoring.sheet(broths.id)) fails e and e.kind is :not_found
+    expect ann.send(Server.tastings.open(broths.id)) fails e and e.kind is :not_found
+  })
+}
+
+test "only the class's chef can run a tasting" {
+  play(() => {
+    kitchen = new_kitchen()
+    (ann, broths) = (kitchen.enroll("Ann").client, kitchen.prepare(["Dashi"]))
+    (id, dish) = (broths.id, broths.dishes[0])
+    kitchen.chef.send(Server.tastings.open(id))
+    for (client, status) in [(copy ann, 403), (signed_in("admin"), 404)] {
+      replies = [
+        client.post_call(Server.tastings.add(kitchen.id, "Mine")),
+        client.post_call(Server.tastings.rename(id, Edit.of("Broths", "Mine"))),
+        client.post_call(Server.tastings.open(id)),
+        client.post_call(Server.tastings.delete(id)),
+        client.post_call(Server.dishes.add(id, "Mine")),
+        client.post_call(Server.dishes.rename(dish, Edit.of("Dashi", "Mine"))),
+        client.post_call(Server.dishes.remove(dish)),
+      ]
+
+      for reply in replies { expect reply.status() == status }
+    }
+  })
+}
