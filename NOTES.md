@@ -40,3 +40,5 @@ The brief leaves these open. Each has the answer that the app gives today.
 - Removing a student changes the code. Their scores are kept, and come back if they join again with the new one.
 - A chef who is demoted loses their classes until they're a chef again.
 - Students don't see a tasting while it's being prepared. It needs a dish before it can open, and more can be added until it closes.
+- The chef can change their own scores until the tasting closes, and meanwhile sees only how many dishes each student has tasted.
+- A dish that a student has scored can't be removed, and nor can its tasting.

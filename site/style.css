@@ -44,6 +44,41 @@ h1, h2, h3 { overflow-wrap: anywhere }
 .dishes { display: grid; gap: 1rem; padding: 0; list-style: none }
 .dishes > li { margin: 0 }
 
+.with-aside { display: grid; grid-template-columns: minmax(0, 44rem) minmax(15rem, 1fr); gap: 2rem; align-items: start }
+.scored { font-weight: 600 }
+
+/* Each taste keeps its color on every screen. */
+.taste-salt { --taste: light-dark(#25659f, #7db7ec) }
+.taste-sour { --taste: light-dark(#5a7411, #b5d25c) }
+.taste-sweet { --taste: light-dark(#b0336f, #f291bf) }
+.taste-name { display: inline-flex; align-items: center; gap: 0.4rem; color: var(--taste); font-weight: 600 }
+
+/* A scale is a row of radio buttons, each hidden over its number. */
+.scale { display: grid; grid-template-columns: 7.5rem 1fr; align-items: center; gap: 0.3rem }
+.notches { display: grid; grid-template-columns: repeat(9, 1fr); gap: 3px }
+.notches label {
+  position: relative;
+  display: grid;
+  place-content: center;
+  grid-template-columns: none;
+  height: 2.75rem;
+  border-radius: 0.5rem;
+  background: var(--muted);
+  font-variant-numeric: tabular-nums;
+}
+.notches input { position: absolute; inset: 0; width: 100%; height: 100%; margin: 0; opacity: 0; cursor: pointer }
+.notches label:hover, .notches .below { background: color-mix(in srgb, var(--taste) 20%, var(--card)) }
+.notches label:has(:checked) { background: var(--taste); color: var(--card); font-weight: 700 }
+.notches label:has(:focus-visible) { outline: 2px solid var(--ring); outline-offset: 2px }
+
+@media (width < 56rem) {
+  .with-aside { grid-template-columns: minmax(0, 1fr) }
+}
+
+@media (width < 36rem) {
+  .scale { grid-template-columns: 1fr }
+}
+
 /* Signing in */
 .welcome {
   display: grid;

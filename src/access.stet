@@ -2,6 +2,8 @@
 // test the user themselves.
 import calls { CallError }
 import server/backend { User }
+import server/private_rows
+import ../share/tastes { Card, per_taste, Score, Taste }
 import ./roles { Role }
 import ./state { Class, Dish, State, Tasting }
 
@@ -98,8 +100,63 @@ pub fn tasting_to_run(db: State, user: User, id: Str) -> Tasting {
   found
 }
 
+pub fn tasting_of_dish(db: State, user: User, dish_id: Str) -> (Viewer, Tasting) {
+  dish = db.dishes.get(dish_id) else fail not_yours()
+  tasting(db, user, dish.tasting_id)
+}
+
 pub fn dish_to_change(db: State, user: User, id: Str) -> Dish {
   dish = db.dishes.get(id) else fail not_yours()
   _ = tasting_to_run(db, user, dish.tasting_id)
   dish
+}
+
+// ## Scores
+// A score that the viewer may not see looks the same as one that hasn't been given.
+
+pub fn chef_card(db: State, viewer: Viewer, dish_id: Str) -> Card {
+  per_taste(taste => chef_score(db, viewer, dish_id, taste))
+}
+
+pub fn student_card(db: State, viewer: Viewer, dish_id: Str, student_id: Str) -> Card {
+  per_taste(taste => student_score(db, viewer, dish_id, student_id, taste))
+}
+
+pub fn chef_score(db: State, viewer: Viewer, dish_id: Str, taste: Taste) -> Score? {
+  // Only its own class sees a chef's score, and the students not until the tasting has closed.
+  claim if result is not none {
+    db.dishes.row(dish_id) is some(dish)
+      and db.tastings.row(dish.tasting_id) is some(served)
+      and served.class_id == viewer.class_id
+      and (viewer.is_chef or served.stage == :closed)
+  }
+
+  found = try db.tasting_of_dish(dish_id)
+  if found.class_id != viewer.class_id { return none }
+  if not viewer.is_chef and found.stage != :closed { return none }
+  stored = try db.chef_scores.get((dish_id, taste.name))
+  stored.read(private_rows.read_as(stored.owner))
+}
+
+pub fn student_score(
+  db: State,
+  viewer: Viewer,
+  dish_id: Str,
+  student_id: Str,
+  taste: Taste,
+) -> Score? {
+  // A student's score is for them alone, and for their chef once the tasting has closed.
+  claim if result is not none and student_id != viewer.id {
+    db.dishes.row(dish_id) is some(dish)
+      and db.tastings.row(dish.tasting_id) is some(served)
+      and served.class_id == viewer.class_id
+      and viewer.is_chef
+      and served.stage == :closed
+  }
+
+  found = try db.tasting_of_dish(dish_id)
+  if found.class_id != viewer.class_id { return none }
+  if student_id != viewer.id and not (viewer.is_chef and found.stage is :closed) { return none }
+  stored = try db.student_scores.get((dish_id, student_id, taste.name))
+  stored.read(private_rows.read_as(student_id))
 }

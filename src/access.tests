@@ -2,12 +2,13 @@ import server/access_test { Customer }
 import server/scenarios { anonymous }
 import server/two_worlds
 import ./account { joined, signed_in }
-import ./kitchen { Kitchen }
+import ./kitchen { Kitchen, new_kitchen, score }
 import ./main { play }
 import ./people { invited }
 import ./classes
 import ./roster
 import ./tastings
+import ./scoring
 
 // This fails if a user can see or change what's another's, or use what's only for chefs. It finds
 // each export by itself.
@@ -50,6 +51,40 @@ test "only a chef can tell what a student's email address is" with scenarios {
   })
 }
 
+test "no student can tell what the chef scored until the tasting closes" with scenarios {
+  set_time_limit(5m)
+  two_worlds.run(play, worlds => {
+    kitchen = new_kitchen()
+    (ann, closed) = (kitchen.enroll("Ann").client, kitchen.serve([("Fumet", (4, 4, 4))]))
+    dashi = kitchen.serve([("Dashi", (5, 5, 5))]).dishes[0]
+    for dish_id in [copy dashi, copy closed.dishes[0]] { score(ann, dish_id, (6, 6, 6)) }
+    kitchen.chef.send(Server.tastings.close(closed.id))
+    _ = worlds.secretly_either(
+      owner: kitchen.chef,
+      outsiders: [copy ann, signed_in("admin")],
+      () => kitchen.chef.post_call(Server.scoring.set(dashi, :salt, 2)),
+      () => kitchen.chef.post_call(Server.scoring.set(dashi, :salt, 8)),
+    )
+  })
+}
+
+test "no classmate can tell what a student scored, even after the close" with scenarios {
+  set_time_limit(5m)
+  two_worlds.run(play, worlds => {
+    kitchen = new_kitchen()
+    (ann, bo) = (kitchen.enroll("Ann").client, kitchen.enroll("Bo").client)
+    broths = kitchen.serve([("Dashi", (5, 5, 5))])
+    for student in [copy ann, copy bo] { score(student, broths.dishes[0], (6, 6, 6)) }
+    _ = worlds.secretly_either(
+      owner: ann,
+      outsiders: [bo, signed_in("admin")],
+      () => ann.post_call(Server.scoring.set(broths.dishes[0], :salt, 2)),
+      () => ann.post_call(Server.scoring.set(broths.dishes[0], :salt, 8)),
+    )
+    kitchen.chef.send(Server.tastings.close(broths.id))
+  })
+}
+
 // List what a lower role may use after `except`, so that a route that's added later is refused too.
 const only_for_admins = """
   /_calls/people/* except /_calls/people/list /_calls/people/invite /_calls/people/withdraw
@@ -75,14 +110,14 @@ fn set_up_users(name: Str) -> Customer {
 const only_for_chefs = """
   /_calls/* except /_calls/account/* /_calls/reset/* /_calls/session /_calls/sign_out
   /_calls/classes/mine /_calls/classes/summary /_calls/roster/join /_calls/roster/invitation
-  /_calls/tastings/list /_calls/scoring/sheet
+  /_calls/tastings/list /_calls/scoring/*
   """
 
 fn set_up_class(name: Str) -> Customer {
   (chef, _) = invited("chef-{name}", :chef)
   kitchen = Kitchen { chef, id: chef.send(Server.classes.start("{name} class")) }
   (student, leaver) = (kitchen.enroll(name), kitchen.enroll("left-{name}"))
-  chef.send(Server.tastings.open(kitchen.prepare(["{name} soup"], "{name} tasting").id))
+  _ = kitchen.serve([("{name} soup", (5, 5, 5))], "{name} tasting")
   Customer {
     people: [copy chef, copy student.client],
     refused: [(student.client, only_for_chefs)],

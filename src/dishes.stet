@@ -1,6 +1,7 @@
 // The dishes that a chef sets out. They can be added and removed until their tasting closes.
 import calls { Edit }
 import server/backend { Tx, User }
+import ../share/tastes { Taste }
 import ./access
 import ./state { Dish, State }
 
@@ -35,5 +36,15 @@ export mutation remove(user: User, edit db: State, id: Text) {
     fail calls.invalid("This tasting has closed, so its dishes can't be removed.")
   }
 
+  take_away(edit db, id)
+}
+
+// Removes a dish and the chef's scores for it. A student's scores are never thrown away.
+pub fn take_away(edit db: State, id: Str) {
+  if db.student_scores.count_under(id) > 0 {
+    fail calls.invalid("A student has already entered scores, which would be lost.")
+  }
+
+  for taste in Taste.all { db.chef_scores.remove((id, taste.name)) }
   db.dishes.remove(id)
 }

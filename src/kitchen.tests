@@ -1,10 +1,12 @@
 // The class that most scenes take place in.
 import server/scenarios { TestClient }
+import ../share/tastes { Score }
 import ./account { joined }
 import ./dishes
 import ./people { invited }
 import ./classes
 import ./roster
+import ./scoring
 import ./tastings { Title }
 
 pub data Kitchen { chef: TestClient, id: Text }
@@ -33,4 +35,21 @@ pub data Spread { id: Text, dishes: List<Text> }
 pub fn Kitchen.prepare(self, names: [Title], title: Title = "Broths") -> Spread {
   id = @chef.send(Server.tastings.add(@id, title))
   Spread { id, dishes: names.map(name => @chef.send(Server.dishes.add(id, name))) }
+}
+
+// Salt, sourness and sweetness.
+pub type Scores = (Score, Score, Score)
+
+pub fn score(client: TestClient, dish_id: Str, scores: Scores) {
+  client.send(Server.scoring.set(dish_id, :salt, scores.0))
+  client.send(Server.scoring.set(dish_id, :sour, scores.1))
+  client.send(Server.scoring.set(dish_id, :sweet, scores.2))
+}
+
+// Sets out these dishes with the chef's scores, and opens their tasting.
+pub fn Kitchen.serve(self, menu: [(Title, Scores)], title: Title = "Broths") -> Spread {
+  spread = @prepare(menu.map(dish => dish.0), title)
+  for i, dish_id in spread.dishes { score(@chef, dish_id, menu[i].1) }
+  @chef.send(Server.tastings.open(spread.id))
+  spread
 }

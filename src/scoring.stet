@@ -1,9 +1,16 @@
 // The sheet on which the chef and the students each score a tasting's dishes.
+import calls
 import server/backend { User }
-import ./access
+import server/private_rows { Private }
+import ../share/tastes { Card, Score, Taste }
+import ./access { Viewer }
+import ./account
 import ./state { Stage, State, Title }
 
-pub data SheetDish { key id: Text, name: Title }
+pub data SheetDish { key id: Text, name: Title, my_scores: Card }
+
+// How far a student has got, which says nothing of what they've scored.
+pub data Progress { key id: Text, name: Text, dishes_tasted: Int }
 
 pub data Sheet {
   id: Text,
@@ -13,6 +20,7 @@ pub data Sheet {
   class_name: Text,
   is_chef: Bool,
   dishes: List<SheetDish>,
+  progress: List<Progress>,  // Only the chef gets this.
 }
 
 export query sheet(user: User, db: State, tasting_id: Text) -> Sheet {
@@ -24,6 +32,56 @@ export query sheet(user: User, db: State, tasting_id: Text) -> Sheet {
     class_id: viewer.class_id,
     class_name: access.class(db, viewer).name,
     is_chef: viewer.is_chef,
-    dishes: db.dishes_in(tasting_id).map(((id, dish)) => SheetDish { id, name: dish.name }),
+    dishes: db.dishes_in(tasting_id)
+      .map(((id, dish)) => SheetDish { id, name: dish.name, my_scores: own_card(db, viewer, id) }),
+    progress: if viewer.is_chef { progress(db, viewer, tasting_id) } else { [] },
   }
+}
+
+fn own_card(db: State, viewer: Viewer, dish_id: Str) -> Card {
+  if viewer.is_chef {
+    access.chef_card(db, viewer, dish_id)
+  } else {
+    access.student_card(db, viewer, dish_id, viewer.id)
+  }
+}
+
+fn progress(db: State, chef: Viewer, tasting_id: Str) -> List<Progress> {
+  dish_ids = db.dish_ids(tasting_id)
+  access.student_ids(db, chef).map(id => Progress {
+    id,
+    name: account.name_of(db, id),
+    dishes_tasted: dish_ids.count(dish_id => db.has_tasted(id, dish_id)),
+  })
+}
+
+// Each tap is saved by itself, so that nothing is left unsent when the tasting closes.
+export mutation set(user: User, edit db: State, dish_id: Text, taste: Taste, score: Score) {
+  viewer = scorer(db, user, dish_id)
+  if viewer.is_chef {
+    db.chef_scores.put((dish_id, taste.name), Private(user.id, score))
+  } else {
+    db.student_scores.put((dish_id, user.id, taste.name), Private(user.id, score))
+  }
+}
+
+// For a dish that was scored by mistake.
+export mutation clear(user: User, edit db: State, dish_id: Text) {
+  viewer = scorer(db, user, dish_id)
+  for taste in Taste.all {
+    if viewer.is_chef {
+      db.chef_scores.remove((dish_id, taste.name))
+    } else {
+      db.student_scores.remove((dish_id, user.id, taste.name))
+    }
+  }
+}
+
+fn scorer(db: State, user: User, dish_id: Str) -> Viewer {
+  (viewer, tasting) = access.tasting_of_dish(db, user, dish_id)
+  if tasting.stage is :closed {
+    fail calls.invalid("This tasting has closed, so its scores can't be changed.")
+  }
+
+  viewer
 }

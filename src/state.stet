@@ -1,8 +1,10 @@
 // What the server saves, and the rules that it follows. Rows are held in memory, and each change is
 // synced to a log on disk before the reply is sent.
 import server/members
+import server/private_rows { Private }
 import server/saved_state
 import server/store
+import ../share/tastes { Score, Taste }
 import ./roles { Role }
 
 // A form shows the message that follows each `where`.
@@ -65,6 +67,12 @@ pub type State {
 
   pub tastings: store.Table<Text, Tasting, store.InMemory, TastingIndexes> = store.Table(),
   pub dishes: store.Table<Text, Dish, store.InMemory, DishIndexes> = store.Table(),
+
+  // By dish and taste. Only access.stet can look inside a score.
+  pub chef_scores: store.Table<(Text, Text), Private<Score>> = store.Table(),
+
+  // By dish, student and taste.
+  pub student_scores: store.Table<(Text, Text, Text), Private<Score>> = store.Table(),
 }
 
 pub State is store.Tables
@@ -93,6 +101,14 @@ pub fn State.tasting_of_dish(self, dish_id: Str) -> Tasting? {
 
 pub fn State.stage_of_dish(self, dish_id: Str) -> Stage? { @tasting_of_dish(dish_id)?.stage }
 
+pub fn State.has_tasted(self, student_id: Str, dish_id: Str) -> Bool {
+  Taste.all.all(taste => @student_scores.has((dish_id, student_id, taste.name)))
+}
+
+pub fn State.has_chef_scored(self, dish_id: Str) -> Bool {
+  Taste.all.all(taste => @chef_scores.has((dish_id, taste.name)))
+}
+
 pub const database = saved_state.Database<State>.new()
 
 // Users sign in with an email address that they've shown is theirs. Their session is in a cookie.
@@ -114,7 +130,7 @@ pub State is saved_state.Stored {
   // This runs after every change. If a rule is broken, nothing is saved, and `proved require` has
   // the prover show that no mutation can break it.
   fn rules(before: State, after: State, edit tx: saved_state.Tx) {
-    State { names, classes, seats, tastings, dishes } = after
+    State { names, classes, seats, tastings, dishes, chef_scores, student_scores } = after
     is_staff = tx.role >= Role.chef.rank()
 
     only_own_name = names.all_changes(before.names, (id, _, _) => id == tx.user_id)
@@ -152,5 +168,52 @@ pub State is saved_state.Stored {
       only_own_tastings,
     )
     proved require kept_tastings
+
+    stays_closed = tastings.all_changes(before.tastings, (_, was, now) => {
+      was?.stage != :closed or now?.stage == :closed
+    })
+      and dishes.all_changes(before.dishes, (_, was, now) => {
+        dish = was else now else return true
+        (was is not none and now is not none)
+          or before.tastings.get(dish.tasting_id)?.stage != :closed
+      })
+
+    kept_closed = tx.keeps_rule("a closed tasting stays closed, with the same dishes", stays_closed)
+    proved require kept_closed
+
+    is_ready = tastings.all_changes(before.tastings, (id, was, now) => {
+      was?.stage == :closed
+        or now?.stage != :closed
+        or after.dish_ids(id).all(dish_id => after.has_chef_scored(dish_id))
+    })
+
+    kept_ready =
+      tx.keeps_rule("a tasting closes only once the chef has scored every dish", is_ready)
+    proved require kept_ready
+
+    chef_in_time = chef_scores.all_changes(before.chef_scores, ((dish_id, _), _, _) => {
+      before.tasting_of_dish(dish_id) is some(tasting)
+        and tasting.stage != :closed
+        and before.is_chef_of(tasting.class_id, tx.user_id)
+    })
+
+    kept_chef_scores =
+      tx.keeps_rule("only the chef sets the chef's scores, and only before the close", chef_in_time)
+    proved require kept_chef_scores
+
+    students_in_time = student_scores.all_changes(
+      before.student_scores,
+      ((dish_id, student_id, _), _, _) => {
+        student_id == tx.user_id
+          and before.tasting_of_dish(dish_id) is some(tasting)
+          and tasting.stage == :open
+          and before.seats.has((tasting.class_id, student_id))
+      },
+    )
+    kept_student_scores = tx.keeps_rule(
+      "only a student sets their own scores, and only while their class's tasting is open",
+      students_in_time,
+    )
+    proved require kept_student_scores
   }
 }

@@ -2,7 +2,7 @@
 // would notice if a rule were weakened or removed.
 
 // Ines teaches one class, which Ann and Bo are in. It has a tasting at each stage, with one dish,
-// and the stage's name is the id of both.
+// and the stage's name is the id of both. Ines has scored each dish, and Ann its salt.
 fn kitchen() -> State {
   var db = State {}
   db.classes.insert("sauces", taught_by("ines"))
@@ -10,6 +10,10 @@ fn kitchen() -> State {
   for stage in Stage.all {
     db.tastings.insert(stage.name, tasting_at(stage))
     db.dishes.insert(stage.name, dish_in(stage.name))
+    db.student_scores.insert((stage.name, "ann", "salt"), Private("ann", 4))
+    for taste in Taste.all {
+      db.chef_scores.insert((stage.name, taste.name), Private("ines", 5))
+    }
   }
 
   db
@@ -67,4 +71,38 @@ test "only a class's chef changes its tastings and dishes" {
 test "a tasting or a dish never moves elsewhere" {
   expect not is_allowed("ines", db => db.tastings.put("open", tasting_at(:open, "soups")))
   expect not is_allowed("ines", db => db.dishes.put("preparing", dish_in("open")))
+}
+
+test "a closed tasting stays closed, with the same dishes" {
+  expect not is_allowed(
+    "ines",
+    db => db.tastings.put("closed", tasting_at(each(:open, :preparing))),
+  )
+  expect not is_allowed("ines", db => db.tastings.remove("closed"))
+  expect not is_allowed("ines", db => db.dishes.put("new", dish_in("closed")))
+  expect not is_allowed("ines", db => db.dishes.remove("closed"))
+}
+
+test "a tasting closes only once the chef has scored every dish" {
+  expect is_allowed("ines", db => db.tastings.put("open", tasting_at(:closed)))
+  expect not is_allowed("ines", db => {
+    db.chef_scores.remove(("open", "sweet"))
+    db.tastings.put("open", tasting_at(:closed))
+  })
+}
+
+test "only the chef sets the chef's scores, and only before the close" {
+  (user, dish) = (each("ines", "omar", "ann"), each("preparing", "open", "closed"))
+  may = user == "ines" and dish != "closed"
+  expect is_allowed(user, db => db.chef_scores.put((dish, "salt"), Private(user, 9))) == may
+  expect is_allowed(user, db => db.chef_scores.remove((dish, "salt"))) == may
+}
+
+test "only a student sets their own scores, and only while their class's tasting is open" {
+  (user, dish) = (each("ines", "ann", "bo"), each("preparing", "open", "closed"))
+  (taste, may) = (each("salt", "sour"), user == "ann" and dish == "open")
+  expect is_allowed(user, db => db.student_scores.put((dish, "ann", taste), Private(user, 9)))
+    == may
+  expect is_allowed(user, db => db.student_scores.remove((dish, "ann", "salt"))) == may
+  expect not is_allowed("cy", db => db.student_scores.put((dish, "cy", taste), Private("cy", 9)))
 }

@@ -2,6 +2,7 @@
 import calls { Edit }
 import server/backend { Tx, User }
 import ./access
+import ./dishes
 import ./state { State, Tasting }
 
 pub type Title = state.Title
@@ -46,12 +47,25 @@ export mutation open(user: User, edit db: State, edit tx: Tx, id: Text) {
   db.tastings.put(id, Tasting { ..tasting, stage: :open, since: tx.now })
 }
 
+// This reveals the chef's scores, and makes everyone's final.
+export mutation close(user: User, edit db: State, edit tx: Tx, id: Text) {
+  tasting = access.tasting_to_run(db, user, id)
+  if tasting.stage is :preparing { fail calls.invalid("This tasting hasn't been opened yet.") }
+  if tasting.stage is :closed { return }
+  if db.dish_ids(id).first_where(dish_id => not db.has_chef_scored(dish_id)) is some(unscored) {
+    name = access.dish_to_change(db, user, unscored).name
+    fail calls.invalid("Finish scoring {name} before you close the tasting.")
+  }
+
+  db.tastings.put(id, Tasting { ..tasting, stage: :closed, since: tx.now })
+}
+
 export mutation delete(user: User, edit db: State, id: Text) {
   tasting = access.tasting_to_run(db, user, id)
   if tasting.stage is :closed {
     fail calls.invalid("A tasting that has closed can't be deleted.")
   }
 
-  for dish_id in db.dish_ids(id) { db.dishes.remove(dish_id) }
+  for dish_id in db.dish_ids(id) { dishes.take_away(edit db, dish_id) }
   db.tastings.remove(id)
 }

@@ -2,11 +2,11 @@
 import icons { Icon }
 import router
 import widgets/dialog
-import ../../src/dishes
-import ../../src/scoring { Sheet, SheetDish }
+import ../../src/scoring { Sheet }
 import ../../src/tastings
-import ./layout { Field, Shell }
+import ./layout { Shell }
 import ./rename { RenameButton }
+import ./score_sheet { ScoreSheet }
 import ./tasting_list { StageBadge }
 
 view TastingScreen(id: Text) at "/tastings/{id}" in Shell {
@@ -27,10 +27,13 @@ view TastingScreen(id: Text) at "/tastings/{id}" in Shell {
     </div>
     if @sheet.is_chef and @sheet.stage != :closed { <ChefButtons sheet={@sheet}/> }
   </header>
-  <ol class="dishes">
-    for dish in @sheet.dishes { <DishCard dish={dish} is_chef={@sheet.is_chef}/> }
-  </ol>
-  if @sheet.is_chef { <NewDishForm tasting_id={id}/> }
+  if @sheet.stage is :closed {
+    <p class="alert">"This tasting has closed, and its scores are final."</p>
+  } else if @sheet.is_chef and @sheet.stage is :open {
+    <div class="with-aside"><ScoreSheet sheet={@sheet}/><ClassProgress sheet={@sheet}/></div>
+  } else {
+    <div class="with-aside"><ScoreSheet sheet={@sheet}/></div>
+  }
 }
 
 view ChefButtons(sheet: Sheet) {
@@ -43,51 +46,48 @@ view ChefButtons(sheet: Sheet) {
     }
   }
 
+  action close() {
+    skip if running
+
+    detail = """
+      {finished_count(sheet)} of {sheet.progress.size.with_noun("student has", "students have")} scored every dish. Closing shows them your scores, and nobody's can be changed afterward.
+      """
+    if await dialog.confirm("Close {sheet.title}?", detail, accept: "Close and reveal") {
+      await Server.tastings.close(sheet.id)
+    }
+  }
+
   <div class="row">
     <button class="ghost" on.click={delete()}>"Delete tasting"</button>
     if sheet.stage is :preparing {
       <button class="primary" on.click={await Server.tastings.open(sheet.id)}>
         "Open to students"
       </button>
+    } else {
+      <button class="primary" on.click={close()}>"Close tasting"</button>
     }
   </div>
 }
 
-view DishCard(dish: SheetDish, is_chef: Bool) {
-  <li class="card stack">
-    <div class="row title">
-      <h2>{dish.name}</h2>
-      if is_chef {
-        <RenameButton kind={:dish} id={dish.id} name={dish.name}/>
-        <RemoveDishButton dish={dish}/>
+view ClassProgress(sheet: Sheet) {
+  <aside class="card stack">
+    <h2>"{finished_count(sheet)} of {sheet.progress.size} finished"</h2>
+    if sheet.progress.is_empty() {
+      <p class="muted">"Nobody has joined this class yet."</p>
+    }
+    <ul class="list progress">
+      for student in sheet.progress {
+        <li>
+          <div>{student.name}</div>
+          <span class="number" class.success={student.dishes_tasted == sheet.dishes.size}>
+            "{student.dishes_tasted} of {sheet.dishes.size}"
+          </span>
+        </li>
       }
-    </div>
-  </li>
+    </ul>
+  </aside>
 }
 
-view RemoveDishButton(dish: SheetDish) {
-  <button
-    class="ghost icon small"
-    aria-label="Remove {dish.name}"
-    on.click={
-      if await dialog.confirm("Remove {dish.name}?", accept: "Remove", is_destructive: true) {
-        await Server.dishes.remove(dish.id)
-      }
-    }
-  >
-    <Icon name={icons.trash_2}/>
-  </button>
-}
-
-view NewDishForm(tasting_id: Text) {
-  <form
-    class="add-form"
-    on.submit={
-      _ = await Server.dishes.add(tasting_id, form)
-      form.reset()
-    }
-  >
-    <Field label="New dish" name="name" placeholder="Chicken broth" autocomplete="off" required/>
-    <button>"Add dish"</button>
-  </form>
+fn finished_count(sheet: Sheet) -> Int {
+  sheet.progress.count(student => student.dishes_tasted == sheet.dishes.size)
 }

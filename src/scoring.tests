@@ -1,0 +1,165 @@
+import tasks
+import test_tabs { css }
+import server/scenarios { TestClient, becomes_true, kill, start, wait }
+import ./dishes
+import ./kitchen { Cook, Kitchen, Spread, new_kitchen, score }
+import ./main { play }
+import ./tastings
+import ./roster
+
+with scenarios
+
+// Ann is in the class, and the chef has scored two dishes and opened their tasting.
+fn open_tasting() -> (Kitchen, Cook, Spread) {
+  kitchen = new_kitchen()
+  (copy kitchen, kitchen.enroll("Ann"), kitchen.serve([("Dashi", (5, 2, 3)), ("Pho", (6, 4, 4))]))
+}
+
+fn first_card(client: TestClient, spread: Spread) -> (Score?, Score?, Score?) {
+  card = client.send(Server.scoring.sheet(spread.id)).dishes[0].my_scores
+  (card.salt, card.sour, card.sweet)
+}
+
+test "a student scores a dish, changes their mind and clears it" with test_tabs {
+  play(() => {
+    (_, ann, broths) = open_tasting()
+    tab = ann.client.open_tab("/tastings/{broths.id}")
+    expect tab.count(css("input:checked")) == 0
+    for target in ["Dashi: salt 7", "Dashi: sourness 1", "Dashi: salt 8"] { tab.click(target) }
+    expect tab.is_visible("1 to go") and tab.is_visible("You've scored 0 of 2 dishes.")
+    tab.click("Dashi: sweetness 9")
+    tab.reload()
+    expect tab.is_checked("Dashi: salt 8") and tab.is_visible("You've scored 1 of 2 dishes.")
+    expect first_card(ann.client, broths) == (8, 1, 9)
+
+    tab.click("Clear Dashi")
+    expect tab.count(css("input:checked")) == 0
+  })
+}
+
+test "the chef sees who has finished, and a partly scored dish doesn't count" with test_tabs {
+  play(() => {
+    (kitchen, ann, broths) = open_tasting()
+    (bo, _) = (kitchen.enroll("Bo"), kitchen.enroll("Cy"))
+    for dish in broths.dishes { score(ann.client, dish, (4, 4, 4)) }
+    score(bo.client, broths.dishes[0], (4, 4, 4))
+    bo.client.send(Server.scoring.set(broths.dishes[1], :salt, 3))
+    tab = kitchen.chef.open_tab("/tastings/{broths.id}")
+    expect tab.is_visible("1 of 3 finished") and tab.is_checked("Pho: salt 6")
+    expect tab.texts(css(".progress li > *")) == ["Ann", "2 of 2", "Bo", "1 of 2", "Cy", "0 of 2"]
+    expect ann.client.send(Server.scoring.sheet(broths.id)).progress.is_empty()
+  })
+}
+
+test "a tasting doesn't close until it's open and the chef has scored every dish" with test_tabs {
+  play(() => {
+    (kitchen, ann, broths) = open_tasting()
+    unopened = kitchen.prepare(["Aspic"]).id
+    expect kitchen.chef.send(Server.tastings.close(unopened)) fails e and e.kind is :invalid
+    expect ann.client.send(Server.tastings.close(broths.id)) fails e and e.kind is :forbidden
+
+    tab = kitchen.chef.open_tab("/tastings/{broths.id}")
+    tab.click("Clear Pho")
+    for target in ["Pho: salt 6", "Pho: sourness 4", "Close tasting", "Close and reveal"] {
+      tab.click(target)
+    }
+
+    expect tab.has_text(css("body"), "Finish scoring Pho before you close the tasting.")
+    for target in ["Pho: sweetness 4", "Close tasting", "Close and reveal"] { tab.click(target) }
+    expect tab.is_visible("Closed")
+  })
+}
+
+test "nothing in a closed tasting can be changed, even after a restart" {
+  play(() => {
+    (kitchen, ann, broths) = open_tasting()
+    (chef, dashi) = (kitchen.chef, broths.dishes[0])
+    score(ann.client, dashi, (7, 1, 2))
+    chef.send(Server.tastings.close(broths.id))
+    kill()
+    start([])
+    replies = [
+      ann.client.post_call(Server.scoring.set(dashi, :salt, 5)),
+      ann.client.post_call(Server.scoring.set(broths.dishes[1], :salt, 6)),
+      ann.client.post_call(Server.scoring.clear(dashi)),
+      chef.post_call(Server.scoring.set(dashi, :salt, 7)),
+      chef.post_call(Server.scoring.clear(dashi)),
+      chef.post_call(Server.tastings.open(broths.id)),
+      chef.post_call(Server.tastings.delete(broths.id)),
+      chef.post_call(Server.dishes.add(broths.id, "Fumet")),
+      chef.post_call(Server.dishes.remove(broths.dishes[1])),
+    ]
+
+    for reply in replies {
+      expect reply.status() == 400 and reply.contains("has closed")
+    }
+
+    expect first_card(ann.client, broths) == (7, 1, 2) and first_card(chef, broths) == (5, 2, 3)
+  })
+}
+
+test "a tap that arrives after the close is refused, and the student is told" with test_tabs {
+  play(() => {
+    (kitchen, ann, broths) = open_tasting()
+    tab = ann.client.open_tab("/tastings/{broths.id}")
+    tab.set_network(:late_request(3s))
+    tab.click("Dashi: salt 7")
+    expect tab.is_checked("Dashi: salt 7")
+    kitchen.chef.send(Server.tastings.close(broths.id))
+    expect becomes_true(15s, () => tab.has_text(css("body"), "its scores can't be changed."))
+    wait(10s)  // The page sends a slow call again, and the first copy arrives later still.
+    expect first_card(ann.client, broths).0 is none
+  })
+}
+
+test "the last tap is the one that's saved, whatever the network does" with test_tabs {
+  play(() => {
+    (_, ann, broths) = open_tasting()
+    tab = ann.client.open_tab("/tastings/{broths.id}")
+    tab.set_network(each(:lost_request(1), :lost_reply(1), :late_request(5s), :repeat(5s)))
+    tab.click("Dashi: salt 7")
+    tab.set_network(:ok)
+    tab.click("Dashi: salt 3")
+    wait(45s)
+    expect first_card(ann.client, broths).0 == 3 and tab.is_checked("Dashi: salt 3")
+  })
+}
+
+test "when students race the close, just the scores that were accepted are saved" {
+  play(() => {
+    (kitchen, ann, broths) = open_tasting()
+    students = [ann.client, kitchen.enroll("Bo").client, kitchen.enroll("Cy").client]
+    simulate(only: [], () => {
+      replies = tasks.map_index(4, i => match students.get(i) {
+        some(student) => student.post_call(Server.scoring.set(broths.dishes[0], :salt, 7))
+        none => kitchen.chef.post_call(Server.tastings.close(broths.id))
+      })
+
+      expect replies[3].status() == 200
+      for i, student in students {
+        expect (first_card(student, broths).0 == 7) == (replies[i].status() == 200)
+      }
+    })
+  })
+}
+
+test "a dish that a student has scored can't be removed, and nor can its tasting" {
+  play(() => {
+    (kitchen, ann, broths) = open_tasting()
+    ann.client.send(Server.scoring.set(broths.dishes[0], :salt, 7))
+    expect kitchen.chef.send(Server.dishes.remove(broths.dishes[0])) fails e and e.kind is :invalid
+    expect kitchen.chef.send(Server.tastings.delete(broths.id)) fails e and e.kind is :invalid
+    kitchen.chef.send(Server.dishes.remove(broths.dishes[1]))
+  })
+}
+
+test "nobody scores a dish before it's served, or after leaving the class" {
+  play(() => {
+    (kitchen, ann, broths) = open_tasting()
+    early = Server.scoring.set(kitchen.prepare(["Aspic"]).dishes[0], :salt, 7)
+    expect ann.client.send(early) fails e and e.kind is :not_found
+    kitchen.chef.send(Server.roster.remove(kitchen.id, ann.id))
+    late = Server.scoring.set(broths.dishes[0], :salt, 7)
+    expect ann.client.send(late) fails e and e.kind is :not_found
+  })
+}
