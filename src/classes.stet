@@ -39,9 +39,9 @@ export mutation start(_: Staff, name: Title) -> After<NewClass, Text> {
 data NewClass { name: Title, code: Text }
 
 NewClass is backend.Change {
-  fn save(self, staff: Staff, edit db: State, edit tx: Tx) -> Text {
+  fn save(self, _: Staff, edit db: State, edit tx: Tx) -> Text {
     id = tx.new_id()
-    db.classes.insert(id, Class { name: @name, chef_id: staff.id, code: @code })
+    db.classes.insert(id, Class { name: @name, chef_id: tx.user_id, code: @code })
     id
   }
 }
