@@ -42,3 +42,4 @@ The brief leaves these open. Each has the answer that the app gives today.
 - Students don't see a tasting while it's being prepared. It needs a dish before it can open, and more can be added until it closes.
 - The chef can change their own scores until the tasting closes, and meanwhile sees only how many dishes each student has tasted.
 - A dish that a student has scored can't be removed, and nor can its tasting.
+- A student's lean on a taste is the average of their score less the chef's, over every dish that they've tasted in that class. It's shown to a tenth of a point, and under half a point is called in tune.

@@ -71,6 +71,19 @@ h1, h2, h3 { overflow-wrap: anywhere }
 .notches label:has(:checked) { background: var(--taste); color: var(--card); font-weight: 700 }
 .notches label:has(:focus-visible) { outline: 2px solid var(--ring); outline-offset: 2px }
 
+/* Palates */
+.invitation { border-color: var(--primary) }
+.gauges { grid-template-columns: repeat(auto-fit, minmax(min(100%, 15rem), 1fr)) }
+.gauge { --gap: 0.5rem; align-content: start }
+.gauge strong { font-size: 1.6rem; font-variant-numeric: tabular-nums }
+.gauge b { display: block }
+.axis { display: grid; grid-template-columns: 1fr auto 1fr; color: var(--muted-foreground); font-size: 0.75rem }
+.axis :last-child { text-align: end }
+.lean-bar { position: relative; display: block; height: 0.65rem; border-radius: 1rem; background: var(--muted) }
+.lean-bar > span { position: absolute; inset-block: 0; border-radius: 2px; background: var(--taste) }
+.lean-bar::after { content: ""; position: absolute; inset: -3px auto -3px calc(50% - 1px); width: 2px; background: var(--foreground) }
+.lean-cell { display: inline-grid; grid-template-columns: 7rem 2.4rem; align-items: center; gap: 0.4rem; font-variant-numeric: tabular-nums; text-align: end }
+
 @media (width < 56rem) {
   .with-aside { grid-template-columns: minmax(0, 1fr) }
 }

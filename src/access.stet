@@ -34,6 +34,14 @@ pub fn chef(db: State, user: User, class_id: Str) -> Viewer {
   found
 }
 
+// A student's results are for them and their chef.
+pub fn viewer_of_student(db: State, user: User, class_id: Str, student_id: Str) -> Viewer {
+  found = viewer(db, user, class_id)
+  if student_id != user.id { found.check_is_chef() }
+  if not db.seats.has((class_id, student_id)) { fail calls.not_found("They aren't in this class.") }
+  found
+}
+
 fn Viewer.check_is_chef(self) {
   if not @is_chef { fail calls.forbidden("That's only for the class's chef.") }
 }
@@ -85,6 +93,10 @@ fn Viewer.may_see(self, tasting: Tasting) -> Bool { @is_chef or tasting.stage !=
 pub fn tastings(db: State, viewer: Viewer) -> List<(Text, Tasting)> {
   all = db.tastings.all_with_key(it => it.class, viewer.class_id).to_list()
   all.filter(((_, tasting)) => viewer.may_see(tasting))
+}
+
+pub fn closed_tastings(db: State, viewer: Viewer) -> List<(Text, Tasting)> {
+  tastings(db, viewer).filter(((_, tasting)) => tasting.stage is :closed)
 }
 
 pub fn tasting(db: State, user: User, id: Str) -> (Viewer, Tasting) {

@@ -110,7 +110,7 @@ fn set_up_users(name: Str) -> Customer {
 const only_for_chefs = """
   /_calls/* except /_calls/account/* /_calls/reset/* /_calls/session /_calls/sign_out
   /_calls/classes/mine /_calls/classes/summary /_calls/roster/join /_calls/roster/invitation
-  /_calls/tastings/list /_calls/scoring/*
+  /_calls/tastings/list /_calls/scoring/* /_calls/palates/profile
   """
 
 fn set_up_class(name: Str) -> Customer {

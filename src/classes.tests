@@ -50,6 +50,6 @@ test "a chef who has been demoted loses their class" with scenarios {
     class_id = ines.send(Server.classes.start("Sauces"))
     signed_in("admin").send(Server.people.set_role(ines_id, :student))
     expect ines.send(Server.classes.mine()).is_empty()
-    expect ines.send(Server.roster.list(class_id)) fails e and e.kind is :not_found
+    expect ines.send(Server.roster.code(class_id)) fails e and e.kind is :not_found
   })
 }

@@ -3,6 +3,7 @@ import server/scenarios { TestClient }
 import ../share/tastes { Score }
 import ./account { joined }
 import ./dishes
+import ./palates
 import ./people { invited }
 import ./classes
 import ./roster
@@ -19,12 +20,12 @@ pub fn new_kitchen() -> Kitchen {
   Kitchen { chef, id }
 }
 
-pub fn Kitchen.code(self) -> Text { @chef.send(Server.roster.list(@id)).code }
+pub fn Kitchen.code(self) -> Text { @chef.send(Server.roster.code(@id)) }
 
 pub fn Kitchen.enroll(self, name: Str) -> Cook {
   client = joined(name)
   _ = client.send(Server.roster.join(@code()))
-  students = @chef.send(Server.roster.list(@id)).students
+  students = @chef.send(Server.palates.of_class(@id))
   student = students.first_where(it => it.name == name) else panic("they've just joined")
   Cook { client, id: student.id }
 }

@@ -6,16 +6,10 @@ import ./account
 import ./class_code
 import ./state { max_students, Seat, State }
 
-pub data Student { key id: Text, name: Text }
-pub data Roster { code: Text, students: List<Student> }
 pub data Invitation { class_name: Text, chef: Text }
 
-export query list(user: User, db: State, class_id: Text) -> Roster {
-  chef = access.chef(db, user, class_id)
-  Roster {
-    code: access.class(db, chef).code,
-    students: access.student_ids(db, chef).map(id => Student { id, name: account.name_of(db, id) }),
-  }
+export query code(user: User, db: State, class_id: Text) -> Text {
+  access.class(db, access.chef(db, user, class_id)).code
 }
 
 export query invitation(_: User, db: State, code: Text) -> Invitation {

@@ -21,7 +21,7 @@ test "a student joins by code, however it's typed, and the chef sees them come" 
     tab.type("Class code", kitchen.code().lower_ascii().replace("-", " "))
     tab.click("Join class")
     expect tab.texts(css("hgroup > *")) == ["Sauces", "Chef Ines · 1 student"]
-    expect becomes_true(15s, () => office.is_visible("Remove Ann"))
+    expect becomes_true(15s, () => office.is_visible("Ann"))
   })
 }
 
@@ -45,7 +45,8 @@ test "a removed student is shut out, and can't come back with the code that they
     kitchen = new_kitchen()
     (ann, old_code) = (kitchen.enroll("Ann").client, kitchen.code())
     office = kitchen.chef.open_tab("/classes/{kitchen.id}/students")
-    office.click("Remove Ann")
+    office.click("Ann")
+    office.click("Remove from class")
     office.click("Remove")
     expect ann.send(Server.classes.summary(kitchen.id)) fails e and e.kind is :not_found
     expect ann.send(Server.classes.mine()).is_empty()
@@ -66,7 +67,7 @@ test "only the class's own chef manages it, and they can't join it" {
     (ann, id) = (kitchen.enroll("Ann"), kitchen.id)
     expect kitchen.chef.send(Server.roster.join(kitchen.code())) fails e and e.kind is :invalid
     for (client, status) in [(copy ann.client, 403), (signed_in("admin"), 404)] {
-      expect client.post_call(Server.roster.list(id)).status() == status
+      expect client.post_call(Server.roster.code(id)).status() == status
       expect client.post_call(Server.roster.remove(id, ann.id)).status() == status
       expect client.post_call(Server.roster.change_code(id)).status() == status
     }

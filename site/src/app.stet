@@ -9,6 +9,7 @@ import ./layout { Layout }
 import ./people_screen
 import ./reset_screens
 import ./sign_in { SignInForm }
+import ./student_screen
 import ./students_screen
 import ./tasting_screen
 

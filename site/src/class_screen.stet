@@ -1,9 +1,11 @@
 // A class's first screen.
 import router
 import ../../src/classes
-import ../../src/tastings
+import ../../src/palates
+import ../../src/tastings { TastingSummary }
 import ./class_header { ClassHeader }
 import ./layout { Field, Shell }
+import ./palate_views { PalateProfile }
 import ./tasting_list { TastingList }
 
 view ClassScreen(id: Text) at "/classes/{id}" in Shell {
@@ -15,8 +17,38 @@ view ClassScreen(id: Text) at "/classes/{id}" in Shell {
     <NewTastingForm class_id={id}/>
     <TastingList all={@all} empty="No tastings yet. Students won't see one until you open it."/>
   } else {
-    <TastingList all={@all} empty="Your chef hasn't opened a tasting yet."/>
+    <StudentHome class_id={id} all={@all}/>
   }
+}
+
+view StudentHome(class_id: Text, all: List<TastingSummary>) {
+  live profile = Server.palates.profile(class_id, none)
+
+  for tasting in all if tasting.stage is :open {
+    <div class="card row invitation">
+      <div><p class="muted">"Open for tasting"</p><h2>{tasting.title}</h2></div>
+      <a
+        class="button primary end"
+        href="/tastings/{tasting.id}"
+        aria-label="Score {tasting.title}"
+      >
+        "Score the dishes"
+      </a>
+    </div>
+  }
+  <section>
+    <h2>"Your palate"</h2>
+    if @profile is some(profile) {
+      <PalateProfile
+        profile={profile}
+        empty="This will take shape when a tasting that you've scored closes."
+      />
+    }
+  </section>
+  <section>
+    <h2>"Tastings"</h2>
+    <TastingList all={all} empty="Your chef hasn't opened a tasting yet."/>
+  </section>
 }
 
 view NewTastingForm(class_id: Text) {

@@ -4,21 +4,23 @@ import icons { Icon }
 import widgets/dialog
 import widgets/toasts
 import ../../src/classes
-import ../../src/roster { Student }
+import ../../src/palates
+import ../../src/roster
 import ./class_header { ClassHeader }
 import ./layout { Shell }
+import ./palate_views { ReadingTable }
 
 view StudentsScreen(id: Text) at "/classes/{id}/students" in Shell {
   live class = await Server.classes.summary(id)
-  live enrolled = await Server.roster.list(id)
+  live code = await Server.roster.code(id)
+  live readings = await Server.palates.of_class(id)
 
   <ClassHeader class={@class} section={:students}/>
-  <InviteCard class_id={id} code={@enrolled.code}/>
-  <ul class="list">
-    for student in @enrolled.students {
-      <li>{student.name} <RemoveButton class_id={id} student={student}/></li>
-    }
-  </ul>
+  <InviteCard class_id={id} code={@code}/>
+  <p class="muted">
+    "How far each student usually lands from your scores. Above you (+), they tend to underseason. Below you (−), they tend to overseason."
+  </p>
+  <ReadingTable readings={@readings} subject={:student(id)}/>
 }
 
 view InviteCard(class_id: Text, code: Text) {
@@ -49,24 +51,4 @@ view InviteCard(class_id: Text, code: Text) {
     <button class="end" on.click={copy_link()}><Icon name={icons.link}/>"Copy link"</button>
     <button class="ghost" on.click={change_code()}>"New code"</button>
   </div>
-}
-
-view RemoveButton(class_id: Text, student: Student) {
-  <button
-    class="ghost icon small"
-    aria-label="Remove {student.name}"
-    on.click={
-      detail = "The class gets a new code, so that they can't join again by themselves. Their scores are kept."
-      if await dialog.confirm(
-        "Remove {student.name}?",
-        detail,
-        accept: "Remove",
-        is_destructive: true,
-      ) {
-        await Server.roster.remove(class_id, student.id)
-      }
-    }
-  >
-    <Icon name={icons.user_minus}/>
-  </button>
 }

@@ -12,3 +12,19 @@ pub view TasteName(taste: Taste) {
     {taste.label}
   </span>
 }
+
+// A bar fills its half of the track at four points, since few palates are further out than that.
+const full_bar = 40
+
+// The chef is in the middle, and the bar reaches right for a lean that's above them. The number is
+// always written beside it.
+pub view LeanBar(taste: Taste, lean: Int) {
+  live percent = min(lean.abs(), full_bar) * 50 / full_bar
+
+  <span class="lean-bar taste-{taste.name}" aria-hidden="true">
+    <span
+      style.left="{if lean < 0 { 50 - @percent } else { 50 }}%"
+      style.width="{@percent}%"
+    ></span>
+  </span>
+}

@@ -1,0 +1,35 @@
+// One student, as their chef sees them.
+import icons { Icon }
+import router
+import widgets/dialog
+import ../../src/palates
+import ../../src/roster
+import ./layout { Shell }
+import ./palate_views { PalateProfile }
+
+view StudentScreen(class_id: Text, id: Text) at "/classes/{class_id}/students/{id}" in Shell {
+  live profile = await Server.palates.profile(class_id, id)
+  live name = @profile.overall.name
+
+  action remove() {
+    skip if running
+
+    detail = "The class gets a new code, so that they can't join again by themselves. Their scores are kept."
+    if await dialog.confirm("Remove {@name}?", detail, accept: "Remove", is_destructive: true) {
+      await Server.roster.remove(class_id, id)
+      router.replace("/classes/{class_id}/students")
+    }
+  }
+
+  <title>{@name}</title>
+  <a class="back" href="/classes/{class_id}/students">
+    <Icon name={icons.arrow_left}/>"All students"
+  </a>
+  <header>
+    <h1>{@name}</h1>
+    <button class="ghost" on.click={remove()}>
+      <Icon name={icons.user_minus}/>"Remove from class"
+    </button>
+  </header>
+  <PalateProfile profile={@profile} empty="{@name} hasn't tasted a dish in a closed tasting yet."/>
+}

@@ -1,0 +1,40 @@
+// One student's record of errors, and the leans that follow from it.
+import ../share/lean { average, Leans }
+import ../share/tastes { per_taste, PerTaste, Score, Taste }
+
+// A student's score less the chef's.
+pub type Miss = Int where -8 <= it <= 8
+
+// `misses` is by dish id, and has just the dishes that the student tasted.
+pub data Palate { misses: Map<Text, PerTaste<Miss>> = Map() }
+
+pub fn between(student: PerTaste<Score>, chef: PerTaste<Score>) -> PerTaste<Miss> {
+  claim every taste: Taste { result.at(taste) == student.at(taste) - chef.at(taste) }
+
+  PerTaste {
+    salt: student.salt - chef.salt,
+    sour: student.sour - chef.sour,
+    sweet: student.sweet - chef.sweet,
+  }
+}
+
+pub fn Palate.has_tasted(self, dish_id: Str) -> Bool { @misses.has(dish_id) }
+
+pub fn Palate.miss(self, dish_id: Str, taste: Taste) -> Miss {
+  (@misses.get(dish_id) else panic("only dishes that were tasted are compared")).at(taste)
+}
+
+pub fn Palate.total(self, dish_ids: [Text], taste: Taste) -> Int {
+  dish_ids.sum(id => Int(@miss(id, taste)))
+}
+
+pub fn Palate.leans_on(self, dish_ids: [Text]) -> Leans {
+  require not dish_ids.is_empty()
+
+  per_taste(taste => average(@total(dish_ids, taste), dish_ids.size))
+}
+
+// Returns none if they haven't tasted anything.
+pub fn Palate.leans(self) -> Leans? {
+  if @misses.size == 0 { none } else { @leans_on(@misses.keys()) }
+}
