@@ -71,6 +71,18 @@ h1, h2, h3 { overflow-wrap: anywhere }
 .notches label:has(:checked) { background: var(--taste); color: var(--card); font-weight: 700 }
 .notches label:has(:focus-visible) { outline: 2px solid var(--ring); outline-offset: 2px }
 
+/* Results */
+.results { grid-template-columns: repeat(auto-fill, minmax(min(100%, 24rem), 1fr)) }
+.results > li { align-content: start }
+.legend { --gap: 0.5rem 1.25rem; --taste: var(--foreground) }
+.legend > span { display: inline-flex; align-items: center; gap: 0.4rem }
+.verdict { font-size: 0.875rem; font-variant-numeric: tabular-nums }
+.plot { display: grid; grid-template-columns: repeat(9, 1fr); align-items: end; gap: 3px }
+.dots { display: flex; flex-wrap: wrap-reverse; justify-content: center; align-content: start; gap: 2px; min-height: 1.1rem; padding: 3px 0 }
+.dot { display: inline-block; width: 0.65rem; height: 0.65rem; border-radius: 50%; background: var(--taste) }
+.mark { display: flex; justify-content: center; align-items: center; gap: 2px; height: 1.6rem; border-radius: 0.4rem; background: var(--muted); color: var(--muted-foreground); font-size: 0.8rem }
+.mark.chef { background: var(--foreground); color: var(--background); font-weight: 700 }
+
 /* Palates */
 .invitation { border-color: var(--primary) }
 .gauges { grid-template-columns: repeat(auto-fit, minmax(min(100%, 15rem), 1fr)) }

@@ -85,6 +85,10 @@ pub fn student_ids(db: State, viewer: Viewer) -> List<Text> {
   db.seats.all().under(viewer.class_id).keys().map(key => key.1)
 }
 
+pub fn students_with_results(db: State, viewer: Viewer) -> List<Text> {
+  if viewer.is_chef { student_ids(db, viewer) } else { [viewer.id] }
+}
+
 // ## Tastings
 
 fn Viewer.may_see(self, tasting: Tasting) -> Bool { @is_chef or tasting.stage != :preparing }

@@ -110,14 +110,17 @@ fn set_up_users(name: Str) -> Customer {
 const only_for_chefs = """
   /_calls/* except /_calls/account/* /_calls/reset/* /_calls/session /_calls/sign_out
   /_calls/classes/mine /_calls/classes/summary /_calls/roster/join /_calls/roster/invitation
-  /_calls/tastings/list /_calls/scoring/* /_calls/palates/profile
+  /_calls/tastings/list /_calls/scoring/* /_calls/palates/profile /_calls/results/*
   """
 
 fn set_up_class(name: Str) -> Customer {
   (chef, _) = invited("chef-{name}", :chef)
   kitchen = Kitchen { chef, id: chef.send(Server.classes.start("{name} class")) }
   (student, leaver) = (kitchen.enroll(name), kitchen.enroll("left-{name}"))
-  _ = kitchen.serve([("{name} soup", (5, 5, 5))], "{name} tasting")
+  closed = kitchen.serve([("{name} soup", (5, 5, 5))], "{name} soups")
+  for cook in [copy student, copy leaver] { score(cook.client, closed.dishes[0], (4, 5, 7)) }
+  chef.send(Server.tastings.close(closed.id))
+  _ = kitchen.serve([("{name} sauce", (5, 5, 5))], "{name} sauces")
   Customer {
     people: [copy chef, copy student.client],
     refused: [(student.client, only_for_chefs)],

@@ -8,6 +8,7 @@ import ./dishes
 import ./palates
 import ./people
 import ./reset
+import ./results
 import ./roster
 import ./scoring
 import ./state { database }
@@ -28,6 +29,7 @@ pub fn add(edit router: backend.Router) {
   palates.add_routes(edit router)
   people.add_routes(edit router)
   reset.add_routes(edit router)
+  results.add_routes(edit router)
   roster.add_routes(edit router)
   scoring.add_routes(edit router)
   tastings.add_routes(edit router)

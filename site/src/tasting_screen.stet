@@ -6,6 +6,7 @@ import ../../src/scoring { Sheet }
 import ../../src/tastings
 import ./layout { Shell }
 import ./rename { RenameButton }
+import ./result_views { TastingResults }
 import ./score_sheet { ScoreSheet }
 import ./tasting_list { StageBadge }
 
@@ -28,7 +29,7 @@ view TastingScreen(id: Text) at "/tastings/{id}" in Shell {
     if @sheet.is_chef and @sheet.stage != :closed { <ChefButtons sheet={@sheet}/> }
   </header>
   if @sheet.stage is :closed {
-    <p class="alert">"This tasting has closed, and its scores are final."</p>
+    <TastingResults sheet={@sheet}/>
   } else if @sheet.is_chef and @sheet.stage is :open {
     <div class="with-aside"><ScoreSheet sheet={@sheet}/><ClassProgress sheet={@sheet}/></div>
   } else {

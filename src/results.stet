@@ -1,0 +1,38 @@
+// A closed tasting, with the chef's scores revealed.
+import calls
+import server/backend { User }
+import ../share/tastes { finished, PerTaste, Score }
+import ./access { Viewer }
+import ./account
+import ./palates { Benchmark, Reading }
+import ./state { State }
+
+pub data Taster { key id: Text, name: Text, scores: PerTaste<Score> }
+
+pub data DishResult { key id: Text, name: Text, chef: PerTaste<Score>, tasters: List<Taster> }
+
+// The chef gets every student's scores and leans, and a student gets their own.
+pub data Results { dishes: List<DishResult>, readings: List<Reading> }
+
+export query of_tasting(user: User, db: State, tasting_id: Text) -> Results {
+  (viewer, tasting) = access.tasting(db, user, tasting_id)
+  if tasting.stage != :closed {
+    fail calls.forbidden("The results come when the tasting closes.")
+  }
+
+  dishes = palates.benchmarks_in(db, viewer, tasting_id)
+  student_ids = access.students_with_results(db, viewer)
+  Results {
+    dishes: dishes.map(dish => dish_result(db, viewer, dish, student_ids)),
+    readings: student_ids.map(id => palates.reading_of(db, viewer, id, dishes)),
+  }
+}
+
+fn dish_result(db: State, viewer: Viewer, dish: Benchmark, student_ids: [Text]) -> DishResult {
+  tasters = student_ids.filter_map(id => {
+    scores = try finished(access.student_card(db, viewer, dish.id, id))
+    some(Taster { id, name: account.name_of(db, id), scores })
+  })
+
+  DishResult { id: dish.id, name: dish.name, chef: dish.chef, tasters }
+}

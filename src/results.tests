@@ -1,0 +1,52 @@
+import test_tabs { css }
+import server/scenarios { becomes_true }
+import ./kitchen { new_kitchen, score }
+import ./main { play }
+import ./tastings
+
+with scenarios
+
+test "the close reveals the chef's scores beside a student's own" with test_tabs {
+  play(() => {
+    kitchen = new_kitchen()
+    (ann, bo) = (kitchen.enroll("Ann").client, kitchen.enroll("Bo").client)
+    broths = kitchen.serve([("Dashi", (5, 2, 3)), ("Pho", (6, 4, 8))])
+    score(ann, broths.dishes[0], (7, 1, 3))
+    for dish in broths.dishes { score(bo, dish, (9, 9, 9)) }
+    tab = ann.open_tab("/tastings/{broths.id}")
+    for client in [copy ann, copy kitchen.chef] {
+      expect client.send(Server.results.of_tasting(broths.id)) fails e and e.kind is :forbidden
+    }
+
+    kitchen.chef.send(Server.tastings.close(broths.id))
+    expect becomes_true(15s, () => tab.is_visible("You didn't finish scoring this"))
+    expect tab.texts(css(".verdict")) == [
+      "Chef 5, you 7: 2 above", "Chef 2, you 1: 1 below", "Chef 3, you 3: spot on",
+      "Chef 6", "Chef 4", "Chef 8",
+    ]
+    expect tab.texts(css(".mark.chef")) == ["5", "2", "3", "6", "4", "8"]
+    expect tab.count(css(".plot .dot")) == 3 and tab.count(css(".taste-salt .stop-7 .dot")) == 1
+    expect tab.count(css("input")) == 0
+  })
+}
+
+test "the chef sees how the class spread around their scores" with test_tabs {
+  play(() => {
+    kitchen = new_kitchen()
+    broths = kitchen.serve([("Dashi", (5, 2, 3))])
+    score(kitchen.enroll("Ann").client, broths.dishes[0], (7, 1, 3))
+    score(kitchen.enroll("Bo").client, broths.dishes[0], (7, 2, 1))
+    score(kitchen.enroll("Cy").client, broths.dishes[0], (2, 1, 5))
+    _ = kitchen.enroll("Di")
+    kitchen.chef.send(Server.tastings.close(broths.id))
+
+    tab = kitchen.chef.open_tab("/tastings/{broths.id}")
+    expect tab.is_visible("Tasted by 3")
+    expect tab.texts(css(".verdict"))
+      == ["Chef 5, class +0.3", "Chef 2, class −0.7", "Chef 3, class 0.0"]
+    expect tab.count(css(".taste-salt .stop-7 .dot")) == 2
+    expect tab.attribute(css(".taste-sour .stop-1"), "title") == "Ann, Cy"
+    expect tab.texts(css(".readings td")).chunks(5).map(row => row.join(" "))
+      == ["Ann 1 +2.0 −1.0 0.0", "Bo 1 +2.0 0.0 −2.0", "Cy 1 −3.0 −1.0 +2.0", "Di 0 – – –"]
+  })
+}
