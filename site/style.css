@@ -96,8 +96,25 @@ h1, h2, h3 { overflow-wrap: anywhere }
 .lean-bar::after { content: ""; position: absolute; inset: -3px auto -3px calc(50% - 1px); width: 2px; background: var(--foreground) }
 .lean-cell { display: inline-grid; grid-template-columns: 7rem 2.4rem; align-items: center; gap: 0.4rem; font-variant-numeric: tabular-nums; text-align: end }
 
+/* The chef's board */
+.with-aside.seating { grid-template-columns: minmax(0, 1fr) 14rem; gap: 1rem }
+.benches { position: sticky; top: 5rem }
+.benches > p { font-size: 0.875rem }
+.station, .bench { --gap: 0.4rem; align-content: start; padding: 1rem }
+.station ul, .bench ul { min-height: 2.75rem }
+.station.vacant { border-style: dashed; background: none; box-shadow: none; color: var(--muted-foreground) }
+.badge.check { background: color-mix(in srgb, var(--taste) 14%, var(--card)); color: var(--taste) }
+.cook { display: flex; flex: 1; min-width: 0; align-items: center; font-variant-numeric: tabular-nums }
+.cook > span { flex: 0 0 2.9rem; text-align: end }
+.cook > :first-child { flex: 1; min-width: 0; text-align: start; overflow-wrap: anywhere }
+.cook.headings { flex: none; font-size: 0.75rem; font-weight: 600; text-transform: capitalize }
+.cook.headings > span { color: var(--taste) }
+.cook.headings, .together { padding-inline: 0.75rem }
+.together { font-weight: 700 }
+
 @media (width < 56rem) {
-  .with-aside { grid-template-columns: minmax(0, 1fr) }
+  .with-aside, .with-aside.seating { grid-template-columns: minmax(0, 1fr) }
+  .benches { position: static }
 }
 
 @media (width < 36rem) {

@@ -11,6 +11,7 @@ import ./reset
 import ./results
 import ./roster
 import ./scoring
+import ./seating
 import ./state { database }
 import ./tastings
 
@@ -32,6 +33,7 @@ pub fn add(edit router: backend.Router) {
   results.add_routes(edit router)
   roster.add_routes(edit router)
   scoring.add_routes(edit router)
+  seating.add_routes(edit router)
   tastings.add_routes(edit router)
   backend.add_sign_out(edit router, database)
   router.background(() => account_mail.send_codes(database))

@@ -5,6 +5,7 @@ import server/private_rows { Private }
 import server/saved_state
 import server/store
 import ../share/tastes { Score, Taste }
+import ./comparison { Comparison }
 import ./roles { Role }
 
 // A form shows the message that follows each `where`.
@@ -57,6 +58,12 @@ pub DishIndexes is store.Indexes<Text, Dish> {
   fn add_keys(edit self, _id: Text, dish: Dish) { @tasting.add(dish.tasting_id) }
 }
 
+pub type StationNumber = Int where 1 <= it <= 60
+pub type Place = unplaced | sitting_out | station(StationNumber)
+
+// `comparison` is none if the cooks can't be compared. Its leans are in the order of `cook_ids`.
+pub data Station { number: Int, cook_ids: List<Text>, comparison: Comparison? }
+
 pub type State {
   // By user id. Show these to others, and not email addresses.
   pub names: store.Table<Text, UserName> = store.Table(),
@@ -73,6 +80,9 @@ pub type State {
 
   // By dish, student and taste.
   pub student_scores: store.Table<(Text, Text, Text), Private<Score>> = store.Table(),
+
+  // The chef's working plan, by class and student.
+  pub places: store.Table<(Text, Text), Place> = store.Table(),
 }
 
 pub State is store.Tables
@@ -130,7 +140,7 @@ pub State is saved_state.Stored {
   // This runs after every change. If a rule is broken, nothing is saved, and `proved require` has
   // the prover show that no mutation can break it.
   fn rules(before: State, after: State, edit tx: saved_state.Tx) {
-    State { names, classes, seats, tastings, dishes, chef_scores, student_scores } = after
+    State { names, classes, seats, tastings, dishes, chef_scores, student_scores, places } = after
     is_staff = tx.role >= Role.chef.rank()
 
     only_own_name = names.all_changes(before.names, (id, _, _) => id == tx.user_id)
@@ -215,5 +225,12 @@ pub State is saved_state.Stored {
       students_in_time,
     )
     proved require kept_student_scores
+
+    only_own_pairs = places.all_changes(before.places, ((class_id, _), _, _) => {
+      before.is_chef_of(class_id, tx.user_id)
+    })
+
+    kept_pairs = tx.keeps_rule("only a class's chef arranges its pairs", only_own_pairs)
+    proved require kept_pairs
   }
 }

@@ -106,3 +106,8 @@ test "only a student sets their own scores, and only while their class's tasting
   expect is_allowed(user, db => db.student_scores.remove((dish, "ann", "salt"))) == may
   expect not is_allowed("cy", db => db.student_scores.put((dish, "cy", taste), Private("cy", 9)))
 }
+
+test "only a class's chef arranges its pairs" {
+  user = each("ines", "omar", "ann")
+  expect is_allowed(user, db => db.places.put(("sauces", "ann"), :station(1))) == (user == "ines")
+}

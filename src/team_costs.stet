@@ -8,7 +8,7 @@ pub type Team = List<Int>
 pub type Costs { palates: List<Palate>, of_pairs: List<List<Int?>> }
 
 pub fn Costs.new(palates: [Palate]) -> Costs {
-  of_pairs = palates.map(one => palates.map(other => cost([one, other])))
+  of_pairs = palates.map(one => palates.map(other => cost([copy one, copy other])))
   Costs { palates, of_pairs }
 }
 

@@ -6,6 +6,7 @@ import ./account_screen
 import ./class_screen
 import ./home_screen
 import ./layout { Layout }
+import ./pairs_screen
 import ./people_screen
 import ./reset_screens
 import ./sign_in { SignInForm }

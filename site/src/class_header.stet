@@ -2,7 +2,7 @@
 import ../../src/classes { ClassSummary }
 import ./rename { RenameButton }
 
-pub type Section = tastings | students
+pub type Section = tastings | students | pairs
 
 pub view ClassHeader(class: ClassSummary, section: Section) {
   <title>{class.name}</title>
@@ -22,6 +22,9 @@ pub view ClassHeader(class: ClassSummary, section: Section) {
       </a>
       <a href="/classes/{class.id}/students" aria-current={if section is :students { "page" }}>
         "Students"
+      </a>
+      <a href="/classes/{class.id}/pairs" aria-current={if section is :pairs { "page" }}>
+        "Pairs"
       </a>
     </nav>
   }

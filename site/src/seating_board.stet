@@ -1,0 +1,118 @@
+// The stations, and the students whom the chef drags between them.
+import extra/sortable
+import ../../share/lean { Leans, points, signed }
+import ../../share/tastes { Taste }
+import ../../src/comparison { Comparison }
+import ../../src/seating { Cook, Place, Plan }
+import ../../src/state { Station, StationNumber }
+
+pub view SeatingBoard(plan: Plan) {
+  // A move shows at once, and goes back if the server refuses it.
+  live cooks = plan.cooks.map(cook => Cook {
+    ..cook,
+    place: Server.seating.move.pending.last_where(
+      call => call.args.student_id == cook.id
+    )?.args.place else cook.place,
+  })
+
+  live places = places_for(@cooks)
+  live lists = @places.map(place => @cooks.filter(cook => cook.place == place))
+  live board = sortable.board(
+    @lists,
+    cook => cook.id,
+    cook => cook.name,
+    on.move: Server.seating.move(plan.class_id, value.id, @places[value.to.list]),
+  )
+
+  <div class="with-aside seating">
+    <div class="tiles">
+      for index, place in @places key index {
+        :station(number) = place else continue
+        station = plan.stations.first_where(it => it.number == number)
+        <StationCard number={number} station={station}>
+          <sortable.Column board={@board} index={index} label="Station {number}">
+            view row(cook) {
+              <CookRow name={cook.name} leans={leans_of(station, cook.id)}/>
+            }
+          </sortable.Column>
+        </StationCard>
+      }
+    </div>
+    <div class="stack benches">
+      for index, label in ["Not placed", "Sitting out"] key index {
+        <div class="card stack bench">
+          <h3>{label}</h3>
+          <sortable.Column board={@board} index={index} label={label}>
+            view row(cook) { <CookRow name={cook.name} leans={none}/> }
+          </sortable.Column>
+        </div>
+      }
+      <p class="muted">
+        "Drag a student to move them. Suggestions skip anyone who is sitting out."
+      </p>
+    </div>
+  </div>
+}
+
+// The two benches come first, and an empty station comes last, for starting a new pair.
+fn places_for(cooks: [Cook]) -> List<Place> {
+  numbers = cooks.map(cook => if cook.place is :station(number) { Int(number) } else { 0 })
+  var places: List<Place> = [:unplaced, :sitting_out]
+  for number in 1..=(numbers.max() else 0) + 1 {
+    if StationNumber.of(number) is some(valid) { places.push(:station(valid)) }
+  }
+
+  places
+}
+
+fn leans_of(station: Station?, cook_id: Str) -> Leans? {
+  found = try station
+  (try found.comparison).leans.get(try found.cook_ids.find(cook_id))
+}
+
+view StationCard(number: Int, station: Station?, children: view()) {
+  <div id="station-{number}" class="card stack station" class.vacant={station is none}>
+    <div class="row">
+      <h3>"Station {number}"</h3>
+      if station is some(taken) { <StationBadge station={taken}/> }
+    </div>
+    if station?.comparison is not none {
+      <div class="cook headings">
+        <span></span>
+        for taste in Taste.all { <span class="taste-{taste.name}">{taste.name}</span> }
+      </div>
+    }
+    children()
+    if station?.comparison is some(compared) { <Totals compared={compared}/> }
+  </div>
+}
+
+view StationBadge(station: Station) {
+  if station.cook_ids.size == 1 {
+    <span class="badge warning end">"Needs a partner"</span>
+  } else if station.cook_ids.size > 3 {
+    <span class="badge warning end">"Too many"</span>
+  } else if station.comparison?.double_check is some(taste) {
+    <span class="badge end check taste-{taste.name}">"Check {taste.noun}"</span>
+  } else {
+    <span class="badge end">"No dish in common"</span>
+  }
+}
+
+view Totals(compared: Comparison) {
+  <div class="together"><CookRow name="Together" leans={compared.together}/></div>
+  <small class="muted">
+    "{points(compared.distance_together)} off together, {points(compared.distance_apart)} apart · {compared.dish_count.with_noun("shared dish", "shared dishes")}"
+  </small>
+}
+
+view CookRow(name: Str, leans: Leans?) {
+  <div class="cook">
+    <span>{name}</span>
+    if leans is some(known) {
+      for taste in Taste.all {
+        <span title={taste.label}>{signed(known.at(taste))}</span>
+      }
+    }
+  </div>
+}
