@@ -46,3 +46,5 @@ The brief leaves these open. Each has the answer that the app gives today.
 - A pair's remaining error is how far its average lands from the chef on each taste, added up without signs. Suggestions place as many students as they can, and then keep the sum of its squares low, so that no pair is left far off.
 - Students with no dish in common are never suggested as partners.
 - If two tastes tie as the one to double-check, it's the one on which the partners are further off by themselves, and then salt, sourness and sweetness in that order.
+- The chef can place anyone with anyone. Partners with no dish in common are told to double-check all three tastes.
+- Published pairs and their figures stay as they are until the chef publishes again or takes them down, even if a tasting closes or a partner is removed. The chef's screen says when they're out of date.

@@ -112,6 +112,17 @@ h1, h2, h3 { overflow-wrap: anywhere }
 .cook.headings, .together { padding-inline: 0.75rem }
 .together { font-weight: 700 }
 
+/* A student's pair */
+.partner h2 { font-size: 1.6rem }
+.partner .gauges { gap: 1rem 2.5rem }
+.advice { padding: 1rem; border-radius: var(--radius); background: color-mix(in srgb, var(--taste, gray) 12%, var(--card)) }
+.advice h3 { color: var(--taste); font-size: 1.2rem }
+.balance { display: grid; gap: 0.3rem }
+.balance p { display: grid; grid-template-columns: 6.5rem 1fr 2.4rem; align-items: center; gap: 0.5rem; font-variant-numeric: tabular-nums }
+.balance p > :first-child { overflow: hidden; text-overflow: ellipsis; white-space: nowrap }
+.balance p > :last-child { text-align: end }
+.balance p:last-child { font-weight: 700 }
+
 @media (width < 56rem) {
   .with-aside, .with-aside.seating { grid-template-columns: minmax(0, 1fr) }
   .benches { position: static }

@@ -5,7 +5,7 @@ import server/backend { User }
 import server/private_rows
 import ../share/tastes { Card, per_taste, Score, Taste }
 import ./roles { Role }
-import ./state { Class, Dish, State, Tasting }
+import ./state { Class, Dish, State, Station, Tasting }
 
 // Someone who is in a class. Only this module can make one, so no export can skip the check.
 pub check Viewer { pub readonly id: Text, pub readonly class_id: Text, pub readonly is_chef: Bool }
@@ -175,4 +175,18 @@ pub fn student_score(
   if student_id != viewer.id and not (viewer.is_chef and found.stage is :closed) { return none }
   stored = try db.student_scores.get((dish_id, student_id, taste.name))
   stored.read(private_rows.read_as(student_id))
+}
+
+// ## Pairs
+
+// Gives the viewer's published station, and their position among its cooks.
+pub fn own_station(db: State, viewer: Viewer) -> (Station, Int)? {
+  claim if result is some((station, me)) { station.cook_ids.get(me) == viewer.id }
+
+  lineup = try db.lineups.get(viewer.class_id)
+  for station in lineup.stations {
+    if station.cook_ids.find(viewer.id) is some(me) { return (copy station, me) }
+  }
+
+  none
 }

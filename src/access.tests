@@ -1,3 +1,4 @@
+import calls { Seen }
 import server/access_test { Customer }
 import server/scenarios { anonymous }
 import server/two_worlds
@@ -9,6 +10,8 @@ import ./classes
 import ./roster
 import ./tastings
 import ./scoring
+import ./seating
+import ./lineups
 
 // This fails if a user can see or change what's another's, or use what's only for chefs. It finds
 // each export by itself.
@@ -111,6 +114,7 @@ const only_for_chefs = """
   /_calls/* except /_calls/account/* /_calls/reset/* /_calls/session /_calls/sign_out
   /_calls/classes/mine /_calls/classes/summary /_calls/roster/join /_calls/roster/invitation
   /_calls/tastings/list /_calls/scoring/* /_calls/palates/profile /_calls/results/*
+  /_calls/lineups/mine
   """
 
 fn set_up_class(name: Str) -> Customer {
@@ -120,6 +124,8 @@ fn set_up_class(name: Str) -> Customer {
   closed = kitchen.serve([("{name} soup", (5, 5, 5))], "{name} soups")
   for cook in [copy student, copy leaver] { score(cook.client, closed.dishes[0], (4, 5, 7)) }
   chef.send(Server.tastings.close(closed.id))
+  chef.send(Server.seating.suggest(kitchen.id))
+  chef.send(Server.lineups.publish(Seen.of(chef.send(Server.seating.plan(kitchen.id)))))
   _ = kitchen.serve([("{name} sauce", (5, 5, 5))], "{name} sauces")
   Customer {
     people: [copy chef, copy student.client],

@@ -5,6 +5,7 @@ import ./account
 import ./account_mail
 import ./classes
 import ./dishes
+import ./lineups
 import ./palates
 import ./people
 import ./reset
@@ -27,6 +28,7 @@ pub fn add(edit router: backend.Router) {
   account.add_routes(edit router)
   classes.add_routes(edit router)
   dishes.add_routes(edit router)
+  lineups.add_routes(edit router)
   palates.add_routes(edit router)
   people.add_routes(edit router)
   reset.add_routes(edit router)

@@ -64,6 +64,15 @@ pub type Place = unplaced | sitting_out | station(StationNumber)
 // `comparison` is none if the cooks can't be compared. Its leans are in the order of `cook_ids`.
 pub data Station { number: Int, cook_ids: List<Text>, comparison: Comparison? }
 
+// The pairs as they were published.
+pub data Lineup { published_at: Moment, stations: List<Station> }
+  where stations.all(station => 2 <= station.cook_ids.size <= 3), has_each_cook_once(stations)
+
+fn has_each_cook_once(stations: [Station]) -> Bool {
+  cook_ids = stations.flat_map(station => station.cook_ids)
+  Set.of(cook_ids).size == cook_ids.size
+}
+
 pub type State {
   // By user id. Show these to others, and not email addresses.
   pub names: store.Table<Text, UserName> = store.Table(),
@@ -83,6 +92,7 @@ pub type State {
 
   // The chef's working plan, by class and student.
   pub places: store.Table<(Text, Text), Place> = store.Table(),
+  pub lineups: store.Table<Text, Lineup> = store.Table(),  // by class
 }
 
 pub State is store.Tables
@@ -140,7 +150,18 @@ pub State is saved_state.Stored {
   // This runs after every change. If a rule is broken, nothing is saved, and `proved require` has
   // the prover show that no mutation can break it.
   fn rules(before: State, after: State, edit tx: saved_state.Tx) {
-    State { names, classes, seats, tastings, dishes, chef_scores, student_scores, places } = after
+    State {
+      names,
+      classes,
+      seats,
+      tastings,
+      dishes,
+      chef_scores,
+      student_scores,
+      places,
+      lineups,
+    } = after
+
     is_staff = tx.role >= Role.chef.rank()
 
     only_own_name = names.all_changes(before.names, (id, _, _) => id == tx.user_id)
@@ -229,8 +250,12 @@ pub State is saved_state.Stored {
     only_own_pairs = places.all_changes(before.places, ((class_id, _), _, _) => {
       before.is_chef_of(class_id, tx.user_id)
     })
-
-    kept_pairs = tx.keeps_rule("only a class's chef arranges its pairs", only_own_pairs)
+      and lineups.all_changes(
+        before.lineups,
+        (class_id, _, _) => before.is_chef_of(class_id, tx.user_id),
+      )
+    kept_pairs =
+      tx.keeps_rule("only a class's chef arranges or publishes its pairs", only_own_pairs)
     proved require kept_pairs
   }
 }

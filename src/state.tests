@@ -107,7 +107,17 @@ test "only a student sets their own scores, and only while their class's tasting
   expect not is_allowed("cy", db => db.student_scores.put((dish, "cy", taste), Private("cy", 9)))
 }
 
-test "only a class's chef arranges its pairs" {
+test "only a class's chef arranges or publishes its pairs" {
   user = each("ines", "omar", "ann")
+  lineup = Lineup { published_at: Moment.epoch(), stations: [] }
+  expect is_allowed(user, db => db.lineups.put("sauces", lineup)) == (user == "ines")
   expect is_allowed(user, db => db.places.put(("sauces", "ann"), :station(1))) == (user == "ines")
+}
+
+test "nobody is published in two pairs" {
+  stations = [["ann", "bo"], ["cy", "ann"]].map(pair => {
+    Station { number: 1, cook_ids: pair.map(id => Text(id)), comparison: none }
+  })
+
+  expect has_each_cook_once(stations[..1]) and not has_each_cook_once(stations)
 }

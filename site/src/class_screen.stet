@@ -1,11 +1,13 @@
 // A class's first screen.
 import router
 import ../../src/classes
+import ../../src/lineups
 import ../../src/palates
 import ../../src/tastings { TastingSummary }
 import ./class_header { ClassHeader }
 import ./layout { Field, Shell }
 import ./palate_views { PalateProfile }
+import ./partner_card { PartnerCard }
 import ./tasting_list { TastingList }
 
 view ClassScreen(id: Text) at "/classes/{id}" in Shell {
@@ -23,6 +25,7 @@ view ClassScreen(id: Text) at "/classes/{id}" in Shell {
 
 view StudentHome(class_id: Text, all: List<TastingSummary>) {
   live profile = Server.palates.profile(class_id, none)
+  live assignment = Server.lineups.mine(class_id)
 
   for tasting in all if tasting.stage is :open {
     <div class="card row invitation">
@@ -36,6 +39,7 @@ view StudentHome(class_id: Text, all: List<TastingSummary>) {
       </a>
     </div>
   }
+  if @assignment is some(assignment) { <PartnerCard assignment={assignment}/> }
   <section>
     <h2>"Your palate"</h2>
     if @profile is some(profile) {

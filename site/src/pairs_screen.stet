@@ -1,7 +1,10 @@
-// Where the chef arranges the pairs.
+// Where the chef arranges the pairs and publishes them.
+import calls
 import icons { Icon }
 import widgets/dialog
+import widgets/relative_time { RelativeTime }
 import ../../src/classes
+import ../../src/lineups { Published }
 import ../../src/seating { Plan }
 import ./class_header { ClassHeader }
 import ./layout { Shell }
@@ -10,10 +13,24 @@ import ./seating_board { SeatingBoard }
 view PairsScreen(id: Text) at "/classes/{id}/pairs" in Shell {
   live class = await Server.classes.summary(id)
   live plan = await Server.seating.plan(id)
+  live published = await Server.lineups.published(id)
 
   <ClassHeader class={@class} section={:pairs}/>
-  <div class="row"><SuggestButton plan={@plan}/></div>
+  <div class="row publishing">
+    match @published?.matches_plan {
+      none => <span class="status">"Students can't see these pairs yet."</span>
+      some(true) => <span class="status success">"Students see these pairs."</span>
+      some(false) => <span class="status warning">"This has changed since you published."</span>
+    }
+    <div class="row end">
+      <SuggestButton plan={@plan}/>
+      if not @plan.stations.is_empty() and @published?.matches_plan != true {
+        <PublishButton plan={@plan}/>
+      }
+    </div>
+  </div>
   <SeatingBoard plan={@plan}/>
+  if @published is some(published) { <PublishedPairs class_id={id} published={published}/> }
 }
 
 view SuggestButton(plan: Plan) {
@@ -30,4 +47,53 @@ view SuggestButton(plan: Plan) {
     <Icon name={icons.shuffle}/>
     "Suggest pairs"
   </button>
+}
+
+view PublishButton(plan: Plan) {
+  live decision = calls.deciding_on(plan)
+  live unplaced = plan.cooks.filter(cook => cook.place is :unplaced).map(cook => cook.name)
+
+  <button
+    class="primary"
+    on.click={
+      question = "Publish without {@unplaced.join(", ")}?"
+      if @unplaced.is_empty() or await dialog.confirm(question, accept: "Publish anyway") {
+        await Server.lineups.publish(@decision.seen)
+      }
+    }
+  >
+    "Publish pairs"
+  </button>
+}
+
+view PublishedPairs(class_id: Text, published: Published) {
+  live decision = calls.deciding_on(published.at)
+
+  <section class="published">
+    <header>
+      <hgroup>
+        <h2>"What students see"</h2>
+        <p>
+          "Published "
+          <RelativeTime at={published.at} is_past={true}/>
+          ". Each sees only their own station."
+        </p>
+      </hgroup>
+      <button class="ghost" on.click={await Server.lineups.take_down(class_id, @decision.seen)}>
+        "Take down"
+      </button>
+    </header>
+    <ul class="list">
+      for station in published.stations {
+        <li>
+          <div>{station.names.join(" & ")}<small>"Station {station.number}"</small></div>
+          if station.comparison?.double_check is some(taste) {
+            <span class="badge check taste-{taste.name}">"Check {taste.noun}"</span>
+          } else {
+            <span class="badge">"Check all three"</span>
+          }
+        </li>
+      }
+    </ul>
+  </section>
 }

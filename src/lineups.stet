@@ -1,0 +1,65 @@
+// Published pairs. Publishing copies the chef's plan with its figures, so what a pair has been told
+// doesn't change until the chef publishes again.
+import calls { Seen }
+import server/backend { Tx, User }
+import ./access
+import ./account
+import ./comparison { Comparison }
+import ./seating { Plan }
+import ./state { Lineup, State, Station }
+
+pub data PublishedStation { key number: Int, names: List<Text>, comparison: Comparison? }
+
+fn PublishedStation.new(db: State, station: Station) -> PublishedStation {
+  names = station.cook_ids.map(id => account.name_of(db, id))
+  PublishedStation { number: station.number, names, comparison: station.comparison }
+}
+
+// `matches_plan` is false if the plan, or any of its figures, has changed since.
+pub data Published { at: Moment, stations: List<PublishedStation>, matches_plan: Bool }
+
+export query published(user: User, db: State, class_id: Text) -> Published? {
+  chef = access.chef(db, user, class_id)
+  lineup = try db.lineups.get(class_id)
+  Published {
+    at: lineup.published_at,
+    stations: lineup.stations.map(station => PublishedStation(db, station)),
+    matches_plan: lineup.stations == seating.plan_for(db, chef).stations,
+  }
+}
+
+// `me` is the student's own position among the station's names.
+pub type Assignment = unpublished | left_out | placed(station: PublishedStation, me: Int)
+
+export query mine(user: User, db: State, class_id: Text) -> Assignment {
+  viewer = access.viewer(db, user, class_id)
+  if not db.lineups.has(class_id) { return :unpublished }
+  (station, me) = access.own_station(db, viewer) else return :left_out
+  :placed(PublishedStation(db, station), me)
+}
+
+// The chef publishes just what they were looking at, or is told that it has changed.
+export mutation publish(user: User, edit db: State, edit tx: Tx, seen: Seen<Plan>) {
+  class_id = seen.value.class_id
+  plan = seating.plan_for(db, access.chef(db, user, class_id))
+  seen.check_unchanged(
+    plan,
+    message: "The pairs or their figures have changed. Look again, and then publish.",
+  )
+  if plan.stations.is_empty() { fail calls.invalid("There are no pairs to publish yet.") }
+  for station in plan.stations {
+    if not 2 <= station.cook_ids.size <= 3 {
+      fail calls.invalid("Station {station.number} needs two or three cooks.")
+    }
+  }
+
+  db.lineups.put(class_id, Lineup { published_at: tx.now, stations: plan.stations })
+}
+
+// This takes the time of the pairs that the chef saw, so that it can't take down newer ones.
+export mutation take_down(user: User, edit db: State, class_id: Text, published_at: Seen<Moment>) {
+  _ = access.chef(db, user, class_id)
+  lineup = db.lineups.get(class_id) else return
+  published_at.check_unchanged(lineup.published_at)
+  db.lineups.remove(class_id)
+}

@@ -1,0 +1,141 @@
+import test_tabs { BrowserTab, css }
+import server/scenarios { becomes_true, kill, start }
+import server/two_worlds
+import ./kitchen { Kitchen, score }
+import ./main { play }
+import ./seating { class_of_four }
+import ./tastings
+
+with scenarios
+
+fn seen_plan(sauces: Kitchen) -> Seen<Plan> {
+  Seen.of(sauces.chef.send(Server.seating.plan(sauces.id)))
+}
+
+fn suggest_and_publish(sauces: Kitchen) {
+  sauces.chef.send(Server.seating.suggest(sauces.id))
+  sauces.chef.send(Server.lineups.publish(seen_plan(sauces)))
+}
+
+fn headlines(tab: BrowserTab) -> List<Text> { tab.texts(css(".partner h2, .partner h3")) }
+
+test "once the chef publishes, each pair sees its own taste to double-check" with test_tabs {
+  play(() => {
+    (sauces, cooks) = class_of_four()
+    chef = sauces.chef.open_tab("/classes/{sauces.id}/pairs")
+    chef.click("Suggest pairs")
+    cy = cooks[2].client.open_tab("/classes/{sauces.id}")
+    expect headlines(cy).is_empty() and chef.is_visible("Students can't see these pairs yet.")
+
+    chef.click("Publish pairs")
+    expect chef.is_visible("Students see these pairs.")
+    expect chef.texts(css(".published .badge")) == ["Check sourness", "Check sweetness"]
+    expect chef.has_text(css(".published li:first-child"), "Ann & Cy")
+    expect becomes_true(15s, () => {
+      headlines(cy) == ["You're cooking with Ann", "Double-check the sourness together"]
+    })
+
+    expect cy.has_text(css(".advice"), "it may need a little more")
+    expect cy.texts(css(".balance p > :not(.lean-bar)")).chunks(6).map(it => it.join(" ")) == [
+      "Ann +2.0 You −2.0 Together 0.0",
+      "Ann +1.5 You +0.5 Together +1.0",
+      "Ann 0.0 You −0.5 Together −0.3",
+    ]
+
+    bo = cooks[1].client.open_tab("/classes/{sauces.id}")
+    expect headlines(bo) == ["You're cooking with Di", "Double-check the sweetness together"]
+    expect bo.has_text(css(".advice"), "Stop a little before") and bo.is_visible("Station 2")
+    expect bo.has_text(css(".partner small"), "on the 1 dish that")
+
+    chef.click("Take down")
+    expect becomes_true(15s, () => headlines(bo).is_empty())
+  })
+}
+
+test "what was published outlasts a new tasting, a new plan and a restart" with test_tabs {
+  play(() => {
+    (sauces, cooks) = class_of_four()
+    suggest_and_publish(sauces)
+    told = cooks[0].client.send(Server.lineups.mine(sauces.id))
+    syrups = sauces.serve([("Gastrique", (1, 1, 1))], "Syrups")
+    for cook in cooks { score(cook.client, syrups.dishes[0], (1, 1, 9)) }
+    sauces.chef.send(Server.tastings.close(syrups.id))
+    chef = sauces.chef.open_tab("/classes/{sauces.id}/pairs")
+    expect chef.is_visible("This has changed since you published.")
+
+    sauces.chef.send(Server.seating.move(sauces.id, cooks[0].id, :sitting_out))
+    kill()
+    start([])
+    expect cooks[0].client.send(Server.lineups.mine(sauces.id)) == told
+  })
+}
+
+test "a student is told if they're left out, or can't be compared with their trio" with test_tabs {
+  play(() => {
+    (sauces, _) = class_of_four()
+    ed = sauces.enroll("Ed")
+    chef = sauces.chef.open_tab("/classes/{sauces.id}/pairs")
+    for target in ["Suggest pairs", "Publish pairs"] { chef.click(target) }
+    expect chef.is_visible("Publish without Ed?")
+    chef.click("Publish anyway")
+    tab = ed.client.open_tab("/classes/{sauces.id}")
+    expect tab.has_text(css(".alert"), "you aren't in one this time")
+
+    sauces.chef.send(Server.seating.move(sauces.id, ed.id, :station(2)))
+    sauces.chef.send(Server.lineups.publish(seen_plan(sauces)))
+    tab.reload()
+    expect headlines(tab)
+      == ["You're cooking with Bo and Di", "Double-check all three tastes together"]
+  })
+}
+
+test "nobody is published alone, or in a crowd" {
+  play(() => {
+    (sauces, cooks) = class_of_four()
+    expect sauces.chef.send(Server.lineups.publish(seen_plan(sauces))) fails e
+      and e.kind is :invalid
+    for i, cook in cooks {
+      sauces.chef.send(Server.seating.move(sauces.id, cook.id, :station(3)))
+      reply = sauces.chef.post_call(Server.lineups.publish(seen_plan(sauces)))
+      expect reply.contains("Station 3 needs two or three cooks.") == (i == 0 or i == 3)
+    }
+  })
+}
+
+test "a screen that's out of date can't publish, or take down newer pairs" {
+  play(() => {
+    (sauces, cooks) = class_of_four()
+    suggest_and_publish(sauces)
+    old_plan = seen_plan(sauces)
+    old_time = (sauces.chef.send(Server.lineups.published(sauces.id)) else never).at
+    sauces.chef.send(Server.seating.move(sauces.id, cooks[0].id, :station(2)))
+    sauces.chef.send(Server.seating.move(sauces.id, cooks[1].id, :station(1)))
+    expect sauces.chef.send(Server.lineups.publish(old_plan)) fails e
+      and e.message.contains("Look again")
+    sauces.chef.send(Server.lineups.publish(seen_plan(sauces)))
+    expect sauces.chef.send(Server.lineups.take_down(sauces.id, Seen.of(old_time))) fails e
+      and e.code == "changed_elsewhere"
+  })
+}
+
+test "a student can't publish the pairs, list them or take them down" {
+  play(() => {
+    (sauces, cooks) = class_of_four()
+    suggest_and_publish(sauces)
+    (ann, time) = (cooks[0].client, Seen.of(Moment.epoch()))
+    expect ann.send(Server.lineups.publish(seen_plan(sauces))) fails e and e.kind is :forbidden
+    expect ann.send(Server.lineups.published(sauces.id)) fails e and e.kind is :forbidden
+    expect ann.send(Server.lineups.take_down(sauces.id, time)) fails e and e.kind is :forbidden
+  })
+}
+
+test "a student can't tell where the chef has put them until it's published" {
+  set_time_limit(5m)
+  two_worlds.run(play, worlds => {
+    (sauces, cooks) = class_of_four()
+    suggest_and_publish(sauces)
+    _ = worlds.secretly(owner: sauces.chef, outsiders: [copy cooks[0].client], () => {
+      sauces.chef.post_call(Server.seating.move(sauces.id, cooks[0].id, :station(2)))
+    })
+  })
+}
