@@ -4,11 +4,15 @@
 @palette { color: #b4491f; gray: warm }
 
 :root {
-  --radius: 0.75rem;
+  --radius: 0.625rem;
+  --font-size: 15px;
   --font-heading: "Iowan Old Style", "Palatino Linotype", Palatino, Georgia, serif;
 }
 
 h1, h2, h3 { overflow-wrap: anywhere }
+h2 { font-family: var(--font-heading); font-size: 1.3rem }
+main > section { border-top: 1px solid var(--border); padding-top: 1.25rem }
+.card hgroup > * { margin: 0 }
 .compact { max-width: 28rem }
 
 /* A grid of cards. */
@@ -19,13 +23,17 @@ h1, h2, h3 { overflow-wrap: anywhere }
   padding: 0;
   list-style: none;
 }
-.tiles > li { margin: 0 }
+.tiles > * { margin: 0 }
 
 /* Classes */
-.class-card { position: relative; --gap: 0.35rem }
+.class-card { position: relative; --gap: 0.35rem; align-content: start; justify-items: start }
 .class-card:hover { border-color: var(--primary) }
 .class-card a { color: inherit; text-decoration: none }
 .class-card a::after { content: ""; position: absolute; inset: 0 }
+.ways-in { display: flex; flex-flow: row wrap; gap: 1.5rem 3rem }
+.ways-in > form { flex: 1 1 20rem; margin: 0 }
+.byline { margin: 0 }
+.code { --gap: 0 }
 .class-code { font: 600 1.6rem ui-monospace, monospace; letter-spacing: 0.08em }
 
 .sections { display: flex; gap: 1.5rem; border-bottom: 1px solid var(--border) }
@@ -34,15 +42,17 @@ h1, h2, h3 { overflow-wrap: anywhere }
 
 /* Tastings */
 .back { display: inline-flex; align-items: center; gap: 0.35rem; text-decoration: none }
-.title { --gap: 0.35rem; align-items: center }
+.title { --gap: 0.35rem; align-items: center; min-height: 2rem }
 .add-form { display: flex; flex-wrap: wrap; align-items: end; gap: 0.75rem; max-width: 36rem }
-.add-form > div { flex: 1 1 12rem }
-.tastings li { position: relative }
+.add-form > div { flex: 1 1 10rem }
+.add-form > button { align-self: end }
+.tastings li { position: relative; align-items: center }
 .tastings a { color: inherit; font-weight: 600; text-decoration: none }
 .tastings a::after { content: ""; position: absolute; inset: 0 }
 .tastings li:hover a { color: var(--primary-text) }
 .dishes { display: grid; gap: 1rem; padding: 0; list-style: none }
 .dishes > li { margin: 0 }
+
 
 .with-aside { display: grid; grid-template-columns: minmax(0, 44rem) minmax(15rem, 1fr); gap: 2rem; align-items: start }
 .scored { font-weight: 600 }
@@ -111,14 +121,15 @@ h1, h2, h3 { overflow-wrap: anywhere }
 .cook.headings > span { color: var(--taste) }
 .cook.headings, .together { padding-inline: 0.75rem }
 .together { font-weight: 700 }
+.station > small { padding-inline: 0.75rem }
 
 /* A student's pair */
-.partner h2 { font-size: 1.6rem }
+.partner h2 { font-size: 1.8rem }
 .partner .gauges { gap: 1rem 2.5rem }
 .advice { padding: 1rem; border-radius: var(--radius); background: color-mix(in srgb, var(--taste, gray) 12%, var(--card)) }
 .advice h3 { color: var(--taste); font-size: 1.2rem }
-.balance { display: grid; gap: 0.3rem }
-.balance p { display: grid; grid-template-columns: 6.5rem 1fr 2.4rem; align-items: center; gap: 0.5rem; font-variant-numeric: tabular-nums }
+.balance { display: grid; gap: 0.5rem }
+.balance p { margin: 0; display: grid; grid-template-columns: 6.5rem 1fr 2.4rem; align-items: center; gap: 0.5rem; font-variant-numeric: tabular-nums }
 .balance p > :first-child { overflow: hidden; text-overflow: ellipsis; white-space: nowrap }
 .balance p > :last-child { text-align: end }
 .balance p:last-child { font-weight: 700 }

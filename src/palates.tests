@@ -29,7 +29,7 @@ test "a student sees their leans over the finished dishes of closed tastings" wi
   play(() => {
     (kitchen, ann, _) = after_two_tastings()
     tab = ann.client.open_tab("/classes/{kitchen.id}")
-    expect tab.is_visible("The average distance from the chef's scores, over 3 dishes.")
+    expect tab.is_visible("How far above or below the chef, on average, over 3 dishes.")
     expect tab.texts(css(".gauge strong")) == ["+1.3", "−1.7", "+0.3"]
     expect tab.texts(css(".gauge b"))
       == ["Tends to underseason.", "Tends to overseason.", "In tune."]

@@ -20,7 +20,7 @@ test "a student joins by code, however it's typed, and the chef sees them come" 
     expect tab.is_visible("No class has that code. Check it with your chef.")
     tab.type("Class code", kitchen.code().lower_ascii().replace("-", " "))
     tab.click("Join class")
-    expect tab.texts(css("hgroup > *")) == ["Sauces", "Chef Ines · 1 student"]
+    expect tab.texts(css("h1, .byline")) == ["Sauces", "Chef Ines · 1 student"]
     expect becomes_true(15s, () => office.is_visible("Ann"))
   })
 }

@@ -7,13 +7,17 @@ pub type Section = tastings | students | pairs
 pub view ClassHeader(class: ClassSummary, section: Section) {
   <title>{class.name}</title>
   <header>
-    <hgroup>
-      <h1>{class.name}</h1>
-      <p>"Chef {class.chef} · {class.student_count.with_noun("student", "students")}"</p>
-    </hgroup>
-    if class.is_chef {
-      <RenameButton kind={:class} id={class.id} name={class.name}/>
-    }
+    <div>
+      <div class="row title">
+        <h1>{class.name}</h1>
+        if class.is_chef {
+          <RenameButton kind={:class} id={class.id} name={class.name}/>
+        }
+      </div>
+      <p class="muted byline">
+        "Chef {class.chef} · {class.student_count.with_noun("student", "students")}"
+      </p>
+    </div>
   </header>
   if class.is_chef {
     <nav class="sections" aria-label="Class">

@@ -29,7 +29,7 @@ view StudentHome(class_id: Text, all: List<TastingSummary>) {
 
   for tasting in all if tasting.stage is :open {
     <div class="card row invitation">
-      <div><p class="muted">"Open for tasting"</p><h2>{tasting.title}</h2></div>
+      <hgroup><p class="muted">"Open for tasting"</p><h2>{tasting.title}</h2></hgroup>
       <a
         class="button primary end"
         href="/tastings/{tasting.id}"

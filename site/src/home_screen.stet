@@ -24,7 +24,7 @@ view HomeScreen() at "/" in Shell {
       for class in @mine { <ClassCard class={class}/> }
     </ul>
   }
-  <section class="tiles">
+  <section class="ways-in">
     if @is_staff { <StartForm/> }
     <JoinForm is_main={not @is_staff}/>
   </section>
@@ -42,6 +42,7 @@ view ClassCard(class: ClassSummary) {
 
 view StartForm() {
   <form
+    class="add-form"
     on.submit={
       id = await Server.classes.start(form)
       router.push("/classes/{id}/students")
@@ -54,6 +55,7 @@ view StartForm() {
 
 view JoinForm(is_main: Bool) {
   <form
+    class="add-form"
     on.submit={
       id = await Server.roster.join(form)
       router.push("/classes/{id}")

@@ -8,7 +8,7 @@ import ./taste_parts { LeanBar, TasteName }
 pub view PalateProfile(profile: Profile, empty: Str) {
   if profile.overall.leans is some(leans) {
     <p class="muted">
-      "The average distance from the chef's scores, over {profile.overall.dish_count.with_noun("dish", "dishes")}."
+      "How far above or below the chef, on average, over {profile.overall.dish_count.with_noun("dish", "dishes")}."
     </p>
     <div class="tiles gauges">
       for taste in Taste.all { <Gauge taste={taste} leans={leans}/> }
@@ -30,7 +30,7 @@ view Gauge(taste: Taste, leans: Leans) {
       <span>"Below"</span><span>"Chef"</span><span>"Above"</span>
     </div>
     match tendency(@lean) {
-      :in_tune => <p><b>"In tune."</b>" Within half a point of the chef."</p>
+      :in_tune => <p><b>"In tune."</b>" Averages less than half a point from the chef."</p>
       :underseasons => <p>
         <b>"Tends to underseason."</b>
         " Tastes more {taste.noun} than the chef does, so is likely to stop too soon."

@@ -21,10 +21,10 @@ view StationCard(station: PublishedStation, me: Int) {
   live partners = station.names[..me] + station.names[me + 1..]
 
   <div class="card stack partner">
-    <div>
+    <hgroup>
       <p class="muted">"Station {station.number}"</p>
       <h2>"You're cooking with {@partners.join(" and ")}"</h2>
-    </div>
+    </hgroup>
     if station.comparison is some(compared) {
       <div class="advice taste-{compared.double_check.name}">
         <h3>"Double-check the {compared.double_check.noun} together"</h3>

@@ -48,7 +48,7 @@ pub view SeatingBoard(plan: Plan) {
         </div>
       }
       <p class="muted">
-        "Drag a student to move them. Suggestions skip anyone who is sitting out."
+        "Drag a student to move them. Suggestions skip anyone who is sitting out. The figures are points above or below your scores, on the dishes that a station's cooks all tasted."
       </p>
     </div>
   </div>

@@ -44,11 +44,13 @@ view InviteCard(class_id: Text, code: Text) {
   }
 
   <div class="card row">
-    <div>
+    <div class="stack code">
       <p class="muted">"Students join with this code"</p>
       <p class="class-code">{code}</p>
     </div>
-    <button class="end" on.click={copy_link()}><Icon name={icons.link}/>"Copy link"</button>
-    <button class="ghost" on.click={change_code()}>"New code"</button>
+    <div class="row end">
+      <button on.click={copy_link()}><Icon name={icons.link}/>"Copy link"</button>
+      <button class="ghost" on.click={change_code()}>"New code"</button>
+    </div>
   </div>
 }

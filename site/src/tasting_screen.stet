@@ -58,7 +58,7 @@ view ChefButtons(sheet: Sheet) {
     }
   }
 
-  <div class="row">
+  <div class="row end">
     <button class="ghost" on.click={delete()}>"Delete tasting"</button>
     if sheet.stage is :preparing {
       <button class="primary" on.click={await Server.tastings.open(sheet.id)}>
