@@ -45,9 +45,22 @@ test "the chef sees who has finished, and a partly scored dish doesn't count" wi
     score(bo.client, broths.dishes[0], (4, 4, 4))
     bo.client.send(Server.scoring.set(broths.dishes[1], :salt, 3))
     tab = kitchen.chef.open_tab("/tastings/{broths.id}")
-    expect tab.is_visible("1 of 3 finished") and tab.is_checked("Pho: salt 6")
+    expect tab.is_visible("1 of 3 finished")
     expect tab.texts(css(".progress li > *")) == ["Ann", "2 of 2", "Bo", "1 of 2", "Cy", "0 of 2"]
     expect ann.client.send(Server.scoring.sheet(broths.id)).progress.is_empty()
+  })
+}
+
+test "the chef's scores are covered on their own screen once the tasting opens" with test_tabs {
+  play(() => {
+    kitchen = new_kitchen()
+    tab = kitchen.chef.open_tab("/tastings/{kitchen.prepare(["Pho"]).id}")
+    for target in ["Pho: salt 6", "Pho: sourness 4", "Pho: sweetness 2"] { tab.click(target) }
+    expect tab.count(css(".scale")) == 3
+    tab.click("Open to students")
+    expect tab.count(css(".scale")) == 0
+    tab.click("Cover my scores")
+    expect tab.is_checked("Pho: salt 6") and tab.is_checked("Pho: sweetness 2")
   })
 }
 
@@ -59,6 +72,7 @@ test "a tasting doesn't close until it's open and the chef has scored every dish
     expect ann.client.send(Server.tastings.close(broths.id)) fails e and e.kind is :forbidden
 
     tab = kitchen.chef.open_tab("/tastings/{broths.id}")
+    tab.click("Cover my scores")
     tab.click("Clear Pho")
     for target in ["Pho: salt 6", "Pho: sourness 4", "Close tasting", "Close and reveal"] {
       tab.click(target)

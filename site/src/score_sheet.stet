@@ -9,7 +9,10 @@ import ./rename { RenameButton }
 import ./taste_parts { TasteName }
 
 pub view ScoreSheet(sheet: Sheet) {
-  live scored = sheet.dishes.count(dish => finished(dish.my_scores) is not none)
+  live scored = sheet.dishes.count(is_scored)
+
+  // The chef watches an open tasting with students looking over their shoulder.
+  var is_covered = sheet.is_chef and sheet.stage is :open and sheet.dishes.all(is_scored)
 
   <div class="stack">
     <p class="muted">
@@ -21,18 +24,30 @@ pub view ScoreSheet(sheet: Sheet) {
       }
     </p>
     if not sheet.dishes.is_empty() {
-      <p class="scored" role="status">
-        "You've scored {@scored} of {sheet.dishes.size.with_noun("dish", "dishes")}."
-      </p>
+      <div class="row">
+        <p class="scored" role="status">
+          "You've scored {@scored} of {sheet.dishes.size.with_noun("dish", "dishes")}."
+        </p>
+        if sheet.is_chef {
+          <label class="end">
+            <input type="checkbox" role="switch" data-never-store="" checked={edit @is_covered}/>
+            "Cover my scores"
+          </label>
+        }
+      </div>
     }
     <ol class="dishes">
-      for dish in sheet.dishes { <DishCard dish={dish} is_chef={sheet.is_chef}/> }
+      for dish in sheet.dishes {
+        <DishCard dish={dish} is_chef={sheet.is_chef} is_covered={@is_covered}/>
+      }
     </ol>
     if sheet.is_chef { <NewDishForm tasting_id={sheet.id}/> }
   </div>
 }
 
-view DishCard(dish: SheetDish, is_chef: Bool) {
+fn is_scored(dish: SheetDish) -> Bool { finished(dish.my_scores) is not none }
+
+view DishCard(dish: SheetDish, is_chef: Bool, is_covered: Bool) {
   live left = Taste.all.count(taste => dish.my_scores.at(taste) is none)
 
   <li class="card stack">
@@ -57,7 +72,11 @@ view DishCard(dish: SheetDish, is_chef: Bool) {
         }
       }
     </div>
-    for taste in Taste.all { <Scale dish={dish} taste={taste}/> }
+    if not is_covered {
+      for taste in Taste.all { <Scale dish={dish} taste={taste}/> }
+    } else if @left > 0 {
+      <p class="muted">"Uncover your scores to finish this one."</p>
+    }
   </li>
 }
 
