@@ -42,7 +42,8 @@ The brief leaves these open. Each has the answer that the app gives today.
 - Students don't see a tasting while it's being prepared. It needs a dish before it can open, and more can be added until it closes.
 - The chef can change their own scores until the tasting closes, and meanwhile sees only how many dishes each student has tasted.
 - A dish that a student has scored can't be removed, and nor can its tasting.
-- A student's lean on a taste is the average of their score less the chef's, over every dish that they've tasted in that class. It's shown to a tenth of a point, and under half a point is called in tune.
+- After the close, the chef can stop a dish from counting toward palates and pairs, as when they mistyped its score. Its scores stay as they were, and students see that it isn't counted.
+- A student's lean on a taste is the average of their score less the chef's, over every counted dish that they've tasted in that class. It's shown to a tenth of a point, and under half a point is called in tune.
 - A pair's remaining error is how far its average lands from the chef on each taste, added up without signs. Suggestions place as many students as they can, and then keep the sum of its squares low, so that no pair is left far off.
 - Students with no dish in common are never suggested as partners.
 - If two tastes tie as the one to double-check, it's the one on which the partners are further off by themselves, and then salt, sourness and sweetness in that order.

@@ -86,6 +86,7 @@ main > section { border-top: 1px solid var(--border); padding-top: 1.25rem }
 .results > li { align-content: start }
 .legend { --gap: 0.5rem 1.25rem; --taste: var(--foreground) }
 .legend > span { display: inline-flex; align-items: center; gap: 0.4rem }
+.counted { color: var(--muted-foreground); font-size: 0.875rem }
 .verdict { font-size: 0.875rem; font-variant-numeric: tabular-nums }
 .plot { display: grid; grid-template-columns: repeat(9, 1fr); align-items: end; gap: 3px }
 .dots { display: flex; flex-wrap: wrap-reverse; justify-content: center; align-content: start; gap: 2px; min-height: 1.1rem; padding: 3px 0 }

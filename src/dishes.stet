@@ -30,6 +30,13 @@ export mutation rename(user: User, edit db: State, id: Text, name: Edit<Title>) 
   dish.name
 }
 
+// Scores are final, so this is the remedy for a dish that the chef got wrong.
+export mutation set_counted(user: User, edit db: State, id: Text, is_counted: Bool) {
+  dish = access.dish_to_change(db, user, id)
+  if db.stage_of_dish(id) != :closed { fail calls.invalid("This tasting hasn't closed yet.") }
+  db.dishes.put(id, Dish { ..dish, is_counted })
+}
+
 export mutation remove(user: User, edit db: State, id: Text) {
   _ = access.dish_to_change(db, user, id)
   if db.stage_of_dish(id) == :closed {

@@ -9,12 +9,13 @@ import ./misses { Palate }
 import ./state { State }
 
 // A dish of a closed tasting, with the chef's scores.
-pub data Benchmark { id: Text, name: Text, chef: PerTaste<Score> }
+pub data Benchmark { id: Text, name: Text, is_counted: Bool, chef: PerTaste<Score> }
 
 pub fn benchmarks_in(db: State, viewer: Viewer, tasting_id: Str) -> List<Benchmark> {
   db.dishes_in(tasting_id).map(((id, dish)) => Benchmark {
     id,
     name: dish.name,
+    is_counted: dish.is_counted,
     chef: finished(access.chef_card(db, viewer, id)) else panic("a closed tasting is fully scored"),
   })
 }
@@ -26,6 +27,7 @@ pub fn benchmarks(db: State, viewer: Viewer) -> List<Benchmark> {
 pub fn palate_of(db: State, viewer: Viewer, student_id: Str, dishes: [Benchmark]) -> Palate {
   var found = Palate {}
   for dish in dishes {
+    if not dish.is_counted { continue }
     scores = finished(access.student_card(db, viewer, dish.id, student_id)) else continue
     found.misses[dish.id] = misses.between(scores, dish.chef)
   }

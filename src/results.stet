@@ -9,7 +9,13 @@ import ./state { State }
 
 pub data Taster { key id: Text, name: Text, scores: PerTaste<Score> }
 
-pub data DishResult { key id: Text, name: Text, chef: PerTaste<Score>, tasters: List<Taster> }
+pub data DishResult {
+  key id: Text,
+  name: Text,
+  is_counted: Bool,
+  chef: PerTaste<Score>,
+  tasters: List<Taster>,
+}
 
 // The chef gets every student's scores and leans, and a student gets their own.
 pub data Results { dishes: List<DishResult>, readings: List<Reading> }
@@ -34,5 +40,5 @@ fn dish_result(db: State, viewer: Viewer, dish: Benchmark, student_ids: [Text]) 
     some(Taster { id, name: account.name_of(db, id), scores })
   })
 
-  DishResult { id: dish.id, name: dish.name, chef: dish.chef, tasters }
+  DishResult { id: dish.id, name: dish.name, is_counted: dish.is_counted, chef: dish.chef, tasters }
 }

@@ -3,6 +3,7 @@ import server/scenarios { becomes_true }
 import ./kitchen { new_kitchen, score }
 import ./main { play }
 import ./tastings
+import ./dishes
 
 with scenarios
 
@@ -48,5 +49,26 @@ test "the chef sees how the class spread around their scores" with test_tabs {
     expect tab.attribute(css(".taste-sour .stop-1"), "title") == "Ann, Cy"
     expect tab.texts(css(".readings td")).chunks(5).map(row => row.join(" "))
       == ["Ann 1 +2.0 −1.0 0.0", "Bo 1 +2.0 0.0 −2.0", "Cy 1 −3.0 −1.0 +2.0", "Di 0 – – –"]
+  })
+}
+
+test "a dish that the chef leaves out counts toward nothing until it's put back" with test_tabs {
+  play(() => {
+    kitchen = new_kitchen()
+    ann = kitchen.enroll("Ann").client
+    broths = kitchen.serve([("Dashi", (5, 2, 3)), ("Pho", (9, 4, 4))])
+    score(ann, broths.dishes[0], (7, 1, 3))
+    score(ann, broths.dishes[1], (4, 4, 4))
+    leaving_out = Server.dishes.set_counted(broths.dishes[1], false)
+    expect kitchen.chef.send(leaving_out) fails e and e.kind is :invalid
+    kitchen.chef.send(Server.tastings.close(broths.id))
+    expect ann.send(leaving_out) fails e and e.kind is :forbidden
+
+    tab = kitchen.chef.open_tab("/tastings/{broths.id}")
+    tab.click("Count Pho toward palates and pairs")
+    expect tab.texts(css(".readings td")) == ["Ann", "1", "+2.0", "−1.0", "0.0"]
+    expect ann.open_tab("/tastings/{broths.id}").is_visible("Not counted")
+    tab.click("Count Pho toward palates and pairs")
+    expect tab.texts(css(".readings td")) == ["Ann", "2", "−1.5", "−0.5", "0.0"]
   })
 }

@@ -50,7 +50,8 @@ pub TastingIndexes is store.Indexes<Text, Tasting> {
   fn add_keys(edit self, _id: Text, tasting: Tasting) { @class.add(tasting.class_id) }
 }
 
-pub data Dish { tasting_id: Text, name: Title }
+// A dish that isn't counted keeps its scores, but plays no part in any lean or pair.
+pub data Dish { tasting_id: Text, name: Title, is_counted: Bool = true }
 
 pub data DishIndexes { tasting: store.Index<Text> }
 

@@ -2,6 +2,7 @@
 import icons { Icon }
 import ../../share/lean { average, signed }
 import ../../share/tastes { highest_score, lowest_score, Taste }
+import ../../src/dishes
 import ../../src/results { DishResult }
 import ../../src/scoring { Sheet }
 import ./palate_views { ReadingTable }
@@ -34,6 +35,7 @@ view DishCard(dish: DishResult, is_chef: Bool) {
   <li class="card stack">
     <div class="row title">
       <h2>{dish.name}</h2>
+      if not dish.is_counted { <span class="badge warning">"Not counted"</span> }
       if is_chef {
         <span class="muted end">"Tasted by {dish.tasters.size}"</span>
       } else if dish.tasters.is_empty() {
@@ -49,7 +51,23 @@ view DishCard(dish: DishResult, is_chef: Bool) {
         <DotPlot dish={dish} taste={taste}/>
       </div>
     }
+    if is_chef { <CountSwitch dish={dish}/> }
   </li>
+}
+
+view CountSwitch(dish: DishResult) {
+  live is_counted = Server.dishes.set_counted.pending_for(dish.id)?.is_counted else dish.is_counted
+
+  <label class="counted">
+    <input
+      type="checkbox"
+      role="switch"
+      aria-label="Count {dish.name} toward palates and pairs"
+      checked={@is_counted}
+      on.change={Server.dishes.set_counted(dish.id, checked)}
+    />
+    "Count toward palates and pairs"
+  </label>
 }
 
 fn verdict(dish: DishResult, taste: Taste, is_chef: Bool) -> Text {
