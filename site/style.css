@@ -109,7 +109,7 @@ main > section { border-top: 1px solid var(--border); padding-top: 1.25rem }
 
 /* The chef's board */
 .with-aside.seating { grid-template-columns: minmax(0, 1fr) 14rem; gap: 1rem }
-.benches { position: sticky; top: 5rem }
+.intro { grid-column: 1 / -1 }
 .benches > p { font-size: 0.875rem }
 .station, .bench { --gap: 0.4rem; align-content: start; padding: 1rem }
 .station ul, .bench ul { min-height: 2.75rem }
@@ -137,7 +137,6 @@ main > section { border-top: 1px solid var(--border); padding-top: 1.25rem }
 
 @media (width < 56rem) {
   .with-aside, .with-aside.seating { grid-template-columns: minmax(0, 1fr) }
-  .benches { position: static }
 }
 
 @media (width < 36rem) {

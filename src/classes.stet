@@ -8,7 +8,14 @@ import ./state { Class, State }
 
 pub type Title = state.Title
 
-pub data ClassSummary { key id: Text, name: Title, chef: Text, student_count: Int, is_chef: Bool }
+pub data ClassSummary {
+  key id: Text,
+  name: Title,
+  chef: Text,
+  student_count: Int,
+  is_chef: Bool,
+  has_open_tasting: Bool,
+}
 
 pub fn summary_for(db: State, viewer: Viewer) -> ClassSummary {
   class = access.class(db, viewer)
@@ -18,6 +25,7 @@ pub fn summary_for(db: State, viewer: Viewer) -> ClassSummary {
     chef: account.name_of(db, class.chef_id),
     student_count: access.student_ids(db, viewer).size,
     is_chef: viewer.is_chef,
+    has_open_tasting: access.tastings(db, viewer).any(((_, tasting)) => tasting.stage is :open),
   }
 }
 

@@ -25,7 +25,7 @@ test "once the chef publishes, each pair sees its own taste to double-check" wit
     chef = sauces.chef.open_tab("/classes/{sauces.id}/pairs")
     chef.click("Suggest pairs")
     cy = cooks[2].client.open_tab("/classes/{sauces.id}")
-    expect headlines(cy).is_empty() and chef.is_visible("Students can't see these pairs yet.")
+    expect headlines(cy).is_empty() and chef.is_visible("Nothing is published yet.")
 
     chef.click("Publish pairs")
     expect chef.is_visible("Students see these pairs.")

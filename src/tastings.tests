@@ -38,6 +38,17 @@ test "a chef sets out dishes, which students see once the tasting opens" with te
   })
 }
 
+test "the list of classes says when a tasting is open" with test_tabs {
+  play(() => {
+    kitchen = new_kitchen()
+    broths = kitchen.prepare(["Dashi"])
+    tab = kitchen.chef.open_tab("/")
+    expect not tab.is_visible("A tasting is open")
+    kitchen.chef.send(Server.tastings.open(broths.id))
+    expect becomes_true(15s, () => tab.is_visible("A tasting is open"))
+  })
+}
+
 test "a chef renames a tasting, and deletes it" with test_tabs {
   play(() => {
     kitchen = new_kitchen()

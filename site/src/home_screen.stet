@@ -37,6 +37,7 @@ view ClassCard(class: ClassSummary) {
       if class.is_chef { "You teach this" } else { "Chef {class.chef}" }
       " · {class.student_count.with_noun("student", "students")}"
     </p>
+    if class.has_open_tasting { <span class="badge success">"A tasting is open"</span> }
   </li>
 }
 

@@ -18,7 +18,7 @@ view PairsScreen(id: Text) at "/classes/{id}/pairs" in Shell {
   <ClassHeader class={@class} section={:pairs}/>
   <div class="row publishing">
     match @published?.matches_plan {
-      none => <span class="status">"Students can't see these pairs yet."</span>
+      none => <span class="status">"Nothing is published yet."</span>
       some(true) => <span class="status success">"Students see these pairs."</span>
       some(false) => <span class="status warning">"This has changed since you published."</span>
     }

@@ -52,7 +52,7 @@ fn advice(compared: Comparison) -> Text {
   match tendency(compared.together.at(taste)) {
     :underseasons => "Between you, you taste more {taste.noun} than the chef does. When it seems just right, it may need a little more."
     :overseasons => "Between you, you taste less {taste.noun} than the chef does. Stop a little before it seems just right."
-    :in_tune => "Your errors nearly cancel on every taste, and this is the closest call. Taste separately, and meet in the middle."
+    :in_tune => "Your errors nearly cancel on every taste, but this is the one to watch. Taste separately, and meet in the middle."
   }
 }
 

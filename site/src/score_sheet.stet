@@ -58,18 +58,14 @@ view DishCard(dish: SheetDish, is_chef: Bool, is_covered: Bool) {
         <RemoveDishButton dish={dish}/>
       }
       if @left < Taste.all.size {
-        <button
-          class="ghost small end"
-          aria-label="Clear {dish.name}"
-          on.click={await Server.scoring.clear(dish.id)}
-        >
-          "Clear"
-        </button>
-        if @left == 0 {
-          <span class="badge success">"Scored"</span>
-        } else {
-          <span class="badge warning">"{@left} to go"</span>
-        }
+        <div class="row end">
+          if not is_covered { <ClearButton dish={dish}/> }
+          if @left == 0 {
+            <span class="badge success">"Scored"</span>
+          } else {
+            <span class="badge warning">"{@left} to go"</span>
+          }
+        </div>
       }
     </div>
     if not is_covered {
@@ -111,6 +107,16 @@ view Scale(dish: SheetDish, taste: Taste) {
       }
     </div>
   </div>
+}
+
+view ClearButton(dish: SheetDish) {
+  <button
+    class="ghost small"
+    aria-label="Clear {dish.name}"
+    on.click={await Server.scoring.clear(dish.id)}
+  >
+    "Clear"
+  </button>
 }
 
 view RemoveDishButton(dish: SheetDish) {

@@ -26,9 +26,14 @@ pub view SeatingBoard(plan: Plan) {
 
   <div class="with-aside seating">
     <div class="tiles">
+      if plan.stations.is_empty() {
+        <p class="empty intro">
+          "Drag anyone who is away to Sitting out, and press Suggest pairs. Each student gets the partner whose errors best cancel theirs, and you can rearrange them before you publish."
+        </p>
+      }
       for index, place in @places key index {
         :station(number) = place else continue
-        station = plan.stations.first_where(it => it.number == number)
+        station = copy plan.stations.first_where(it => it.number == number)
         <StationCard number={number} station={station}>
           <sortable.Column board={@board} index={index} label="Station {number}">
             view row(cook) {
@@ -39,7 +44,7 @@ pub view SeatingBoard(plan: Plan) {
       }
     </div>
     <div class="stack benches">
-      for index, label in ["Not placed", "Sitting out"] key index {
+      for index, label in ["Sitting out", "Not placed"] key index {
         <div class="card stack bench">
           <h3>{label}</h3>
           <sortable.Column board={@board} index={index} label={label}>
@@ -57,7 +62,7 @@ pub view SeatingBoard(plan: Plan) {
 // The two benches come first, and an empty station comes last, for starting a new pair.
 fn places_for(cooks: [Cook]) -> List<Place> {
   numbers = cooks.map(cook => if cook.place is :station(number) { Int(number) } else { 0 })
-  var places: List<Place> = [:unplaced, :sitting_out]
+  var places: List<Place> = [:sitting_out, :unplaced]
   for number in 1..=(numbers.max() else 0) + 1 {
     if StationNumber.of(number) is some(valid) { places.push(:station(valid)) }
   }
