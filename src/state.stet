@@ -1,5 +1,6 @@
-// What the server saves, and the rules that it follows. Rows are held in memory, and each change is
-// synced to a log on disk before the reply is sent.
+// What the server saves. rules.stet says how it may change, and access.stet who may see it.
+part rules
+
 import server/members
 import server/private_rows { Private }
 import server/saved_state
@@ -141,122 +142,4 @@ pub const store_options: saved_state.Options = saved_state.Options {
     // the rest.
     top_role: Role.admin.rank(),
   },
-}
-
-pub State is saved_state.Stored {
-  keeps_members = true
-  keeps_jobs = true
-  staff_role = Role.chef.rank()  // The lowest rank for an export that takes `Staff`.
-
-  // This runs after every change. If a rule is broken, nothing is saved, and `proved require` has
-  // the prover show that no mutation can break it.
-  fn rules(before: State, after: State, edit tx: saved_state.Tx) {
-    State {
-      names,
-      classes,
-      seats,
-      tastings,
-      dishes,
-      chef_scores,
-      student_scores,
-      places,
-      lineups,
-    } = after
-
-    is_staff = tx.role >= Role.chef.rank()
-
-    only_own_name = names.all_changes(before.names, (id, _, _) => id == tx.user_id)
-    tx.guard_rule("only a chef can set someone else's name", only_own_name or is_staff)
-
-    only_own_classes = classes.all_changes(before.classes, (_, was, now) => {
-      is_staff and now?.chef_id == tx.user_id and (was is none or was?.chef_id == tx.user_id)
-    })
-
-    kept_classes = tx.keeps_rule("only its chef can start or change a class", only_own_classes)
-    proved require kept_classes
-
-    seats_are_fair = seats.all_changes(before.seats, ((class_id, student_id), _, now) => {
-      is_chef = before.is_chef_of(class_id, tx.user_id)
-      if now is none { is_chef } else { student_id == tx.user_id and not is_chef }
-    })
-
-    kept_seats =
-      tx.keeps_rule("students join by themselves, and only their chef removes them", seats_are_fair)
-    proved require kept_seats
-
-    only_own_tastings = tastings.all_changes(before.tastings, (_, was, now) => {
-      tasting = was else now else return true
-      before.is_chef_of(tasting.class_id, tx.user_id)
-        and (now is none or now?.class_id == tasting.class_id)
-    })
-      and dishes.all_changes(before.dishes, (_, was, now) => {
-        dish = was else now else return true
-        before.is_chef_of_tasting(dish.tasting_id, tx.user_id)
-          and (now is none or now?.tasting_id == dish.tasting_id)
-      })
-
-    kept_tastings = tx.keeps_rule(
-      "only a class's chef changes its tastings and dishes, and none moves elsewhere",
-      only_own_tastings,
-    )
-    proved require kept_tastings
-
-    stays_closed = tastings.all_changes(before.tastings, (_, was, now) => {
-      was?.stage != :closed or now?.stage == :closed
-    })
-      and dishes.all_changes(before.dishes, (_, was, now) => {
-        dish = was else now else return true
-        (was is not none and now is not none)
-          or before.tastings.get(dish.tasting_id)?.stage != :closed
-      })
-
-    kept_closed = tx.keeps_rule("a closed tasting stays closed, with the same dishes", stays_closed)
-    proved require kept_closed
-
-    is_ready = tastings.all_changes(before.tastings, (id, was, now) => {
-      was?.stage == :closed
-        or now?.stage != :closed
-        or after.dish_ids(id).all(dish_id => after.has_chef_scored(dish_id))
-    })
-
-    kept_ready =
-      tx.keeps_rule("a tasting closes only once the chef has scored every dish", is_ready)
-    proved require kept_ready
-
-    chef_in_time = chef_scores.all_changes(before.chef_scores, ((dish_id, _), _, _) => {
-      before.tasting_of_dish(dish_id) is some(tasting)
-        and tasting.stage != :closed
-        and before.is_chef_of(tasting.class_id, tx.user_id)
-    })
-
-    kept_chef_scores =
-      tx.keeps_rule("only the chef sets the chef's scores, and only before the close", chef_in_time)
-    proved require kept_chef_scores
-
-    students_in_time = student_scores.all_changes(
-      before.student_scores,
-      ((dish_id, student_id, _), _, _) => {
-        student_id == tx.user_id
-          and before.tasting_of_dish(dish_id) is some(tasting)
-          and tasting.stage == :open
-          and before.seats.has((tasting.class_id, student_id))
-      },
-    )
-    kept_student_scores = tx.keeps_rule(
-      "only a student sets their own scores, and only while their class's tasting is open",
-      students_in_time,
-    )
-    proved require kept_student_scores
-
-    only_own_pairs = places.all_changes(before.places, ((class_id, _), _, _) => {
-      before.is_chef_of(class_id, tx.user_id)
-    })
-      and lineups.all_changes(
-        before.lineups,
-        (class_id, _, _) => before.is_chef_of(class_id, tx.user_id),
-      )
-    kept_pairs =
-      tx.keeps_rule("only a class's chef arranges or publishes its pairs", only_own_pairs)
-    proved require kept_pairs
-  }
 }
