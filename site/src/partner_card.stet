@@ -16,7 +16,7 @@ pub view PartnerCard(assignment: Assignment) {
 }
 
 view StationCard(station: PublishedStation, me: Int) {
-  live names =
+  live names: List<Text> =
     List.filled_by(station.names.size, i => if i == me { "You" } else { station.names[i] })
   live partners = station.names[..me] + station.names[me + 1..]
 
