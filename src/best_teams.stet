@@ -39,6 +39,7 @@ fn Search.best_trio(edit self, group: Group) -> Team? {
   best
 }
 
+// allow(may-not-terminate): each call has a smaller group, of at most max_size students.
 fn Search.pairs(edit self, group: Group) -> List<Team> {
   first = members(group).first() else return []
   partner = @choose(group).partner else return @pairs(without(group, [first]))
@@ -46,6 +47,7 @@ fn Search.pairs(edit self, group: Group) -> List<Team> {
   [copy pair] + @pairs(without(group, pair))
 }
 
+// allow(may-not-terminate): each call has a smaller group, of at most max_size students.
 fn Search.choose(edit self, group: Group) -> Choice {
   if @choices.get(group) is some(known) { return known }
   students = members(group)

@@ -32,8 +32,9 @@ pub fn errors(partners: [Palate]) -> Errors? {
   spec shared = shared_dishes(partners)
   claim (result is none) == shared.is_empty()
   claim if result is some(found) {
-    found.score_count == shared.size * partners.size
-      and every taste: Taste { found.net.at(taste) == net_error(partners, shared, taste) }
+    found.score_count == shared.size * partners.size and every taste: Taste {
+      found.net.at(taste) == partners.sum(partner => partner.total(shared, taste))
+    }
   }
 
   dish_ids = shared_dishes(partners)
@@ -86,7 +87,8 @@ pub fn compare(partners: [Palate]) -> Comparison? {
   claim (result is none) == (errors(partners) is none)
   claim if result is some(shown) and errors(partners) is some(found) {
     every taste: Taste {
-      found.net.at(taste).abs() <= found.net.at(shown.double_check).abs()
+      shown.together.at(taste) == average(found.net.at(taste), found.score_count)
+        and found.net.at(taste).abs() <= found.net.at(shown.double_check).abs()
     }
   }
 

@@ -21,6 +21,8 @@ pub fn between(student: PerTaste<Score>, chef: PerTaste<Score>) -> PerTaste<Miss
 pub fn Palate.has_tasted(self, dish_id: Str) -> Bool { @misses.has(dish_id) }
 
 pub fn Palate.miss(self, dish_id: Str, taste: Taste) -> Miss {
+  claim @misses.get(dish_id) is some(missed) and result == missed.at(taste)
+
   (@misses.get(dish_id) else panic("only dishes that were tasted are compared")).at(taste)
 }
 

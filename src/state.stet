@@ -100,6 +100,9 @@ pub type State {
 pub State is store.Tables
 
 pub fn State.is_chef_of(self, class_id: Str, user_id: Str) -> Bool {
+  // The rules and the code both call this, so only this claim would notice a mistake in it.
+  claim result == (@classes.row(class_id) is some(class) and class.chef_id == user_id)
+
   @classes.get(class_id)?.chef_id == user_id
 }
 
@@ -117,6 +120,9 @@ pub fn State.dish_ids(self, tasting_id: Str) -> List<Text> {
 }
 
 pub fn State.tasting_of_dish(self, dish_id: Str) -> Tasting? {
+  claim result
+    == if @dishes.row(dish_id) is some(saved) { @tastings.row(saved.tasting_id) } else { none }
+
   dish = try @dishes.get(dish_id)
   @tastings.get(dish.tasting_id)
 }
@@ -128,6 +134,8 @@ pub fn State.has_tasted(self, student_id: Str, dish_id: Str) -> Bool {
 }
 
 pub fn State.has_chef_scored(self, dish_id: Str) -> Bool {
+  claim result == every taste: Taste { @chef_scores.row((dish_id, taste.name)) is not none }
+
   Taste.all.all(taste => @chef_scores.has((dish_id, taste.name)))
 }
 
