@@ -1,0 +1,114 @@
+#!/usr/bin/env python3
+"""Takes the largest class through a term on the built server, and checks the pairs that it gets.
+
+Every student has a twin whose errors are exactly opposite, so the best pairs are known.
+"""
+import http.client
+import json
+import os
+import random
+import re
+import subprocess
+import tempfile
+import time
+import uuid
+
+STUDENTS, TASTINGS, DISHES = 60, 10, 4
+TASTES = ["salt", "sour", "sweet"]
+PASSWORD = "a-long-test-password"
+PORT = int(os.environ["PORT"])
+
+
+class Person:
+    cookie = ""
+
+    def call(self, path, **arguments):
+        connection = http.client.HTTPConnection("127.0.0.1", PORT, timeout=30)
+        headers = {
+            "content-type": "application/json",
+            "cookie": self.cookie,
+            "idempotency-key": str(uuid.uuid4()),
+            "origin": f"http://127.0.0.1:{PORT}",
+        }
+        connection.request("POST", f"/_calls/{path}", json.dumps(arguments), headers)
+        reply = connection.getresponse()
+        body = reply.read()
+        connection.close()
+        assert reply.status < 300, (path, reply.status, body)
+        self.cookie = reply.getheader("set-cookie", self.cookie).split(";")[0]
+        return json.loads(body) if body else None
+
+
+def eventually(attempt):
+    deadline = time.monotonic() + 30
+    while True:
+        try:
+            return attempt()
+        except (ConnectionError, IndexError):
+            if time.monotonic() > deadline:
+                raise
+            time.sleep(0.05)
+
+
+def mailed_codes(log):
+    with open(log) as file:
+        return re.findall(r"\b[a-z0-9]{4}-[a-z0-9]{4}-[a-z0-9]{4}\b(?!-)", file.read())
+
+
+def sign_up(number, log):
+    student = Person()
+    account = dict(name=f"cook {number}", email=f"cook{number}@example.com", password=PASSWORD)
+    student.call("account/join", **account, code=None)
+    student.call("account/join", **account, code=eventually(lambda: mailed_codes(log)[number]))
+    return student
+
+
+def hold_tasting(chef, class_id, students, rng):
+    tasting = chef.call("tastings/add", class_id=class_id, title="Tasting")
+    dishes = [chef.call("dishes/add", tasting_id=tasting, name="Dish") for _ in range(DISHES)]
+    chef.call("tastings/open", id=tasting)
+    for dish in dishes:
+        for taste in TASTES:
+            chef.call("scoring/set", dish_id=dish, taste=taste, score=5)
+            for student, twin in zip(students, students[STUDENTS // 2 :]):
+                miss = rng.randint(-4, 4)
+                student.call("scoring/set", dish_id=dish, taste=taste, score=5 + miss)
+                twin.call("scoring/set", dish_id=dish, taste=taste, score=5 - miss)
+    chef.call("tastings/close", id=tasting)
+
+
+def run_term(log):
+    chef = Person()
+    eventually(lambda: chef.call("account/sign_in", email="chef@example.com", password=PASSWORD))
+    class_id = chef.call("classes/start", name="Full house")
+    code = chef.call("roster/code", class_id=class_id)
+    students = [sign_up(number, log) for number in range(STUDENTS)]
+    for student in students:
+        student.call("roster/join", code=code)
+    rng = random.Random(1)
+    for _ in range(TASTINGS):
+        hold_tasting(chef, class_id, students, rng)
+
+    started = time.monotonic()
+    chef.call("seating/suggest", class_id=class_id)
+    stations = chef.call("seating/plan", class_id=class_id)["stations"]
+    print(f"Suggesting and showing the pairs took {time.monotonic() - started:.2f} s.")
+    assert [len(station["cook_ids"]) for station in stations] == [2] * (STUDENTS // 2)
+    assert all(station["comparison"]["dish_count"] == TASTINGS * DISHES for station in stations)
+    assert all(station["comparison"]["distance_together"] == 0 for station in stations)
+
+
+with tempfile.TemporaryDirectory() as folder:
+    log = os.path.join(folder, "log")
+    settings = dict(
+        DATA=f"{folder}/data", SMTP="log", ADMIN_EMAIL="chef@example.com", ADMIN_PASSWORD=PASSWORD
+    )
+    with open(log, "w") as output:
+        server = subprocess.Popen(
+            [os.environ["PROGRAM"]], env=os.environ | settings, stdout=output, stderr=output
+        )
+    try:
+        run_term(log)
+    finally:
+        server.terminate()
+        server.wait()
