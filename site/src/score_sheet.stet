@@ -49,6 +49,7 @@ fn is_scored(dish: SheetDish) -> Bool { finished(dish.my_scores) is not none }
 
 view DishCard(dish: SheetDish, is_chef: Bool, is_covered: Bool) {
   live left = Taste.all.count(taste => dish.my_scores.at(taste) is none)
+  live is_blank = @left == Taste.all.size
 
   <li class="card stack">
     <div class="row title">
@@ -57,16 +58,16 @@ view DishCard(dish: SheetDish, is_chef: Bool, is_covered: Bool) {
         <RenameButton kind={:dish} id={dish.id} name={dish.name}/>
         <RemoveDishButton dish={dish}/>
       }
-      if @left < Taste.all.size {
-        <div class="row end">
-          if not is_covered { <ClearButton dish={dish}/> }
-          if @left == 0 {
-            <span class="badge success">"Scored"</span>
-          } else {
-            <span class="badge warning">"{@left} to go"</span>
-          }
-        </div>
-      }
+
+      // These are there from the start, so that the first tap doesn't move the scales.
+      <div class="row end">
+        if not is_covered { <ClearButton dish={dish} disabled={@is_blank}/> }
+        if @left == 0 {
+          <span class="badge success">"Scored"</span>
+        } else {
+          <span class="badge" class.warning={not @is_blank}>"{@left} to go"</span>
+        }
+      </div>
     </div>
     if not is_covered {
       for taste in Taste.all { <Scale dish={dish} taste={taste}/> }
@@ -109,9 +110,10 @@ view Scale(dish: SheetDish, taste: Taste) {
   </div>
 }
 
-view ClearButton(dish: SheetDish) {
+view ClearButton(dish: SheetDish, disabled: Bool) {
   <button
     class="ghost small"
+    disabled={disabled}
     aria-label="Clear {dish.name}"
     on.click={await Server.scoring.clear(dish.id)}
   >
