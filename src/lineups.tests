@@ -23,12 +23,13 @@ test "once the chef publishes, each pair sees its own taste to double-check" wit
   play(() => {
     (sauces, cooks) = class_of_four()
     chef = sauces.chef.open_tab("/classes/{sauces.id}/pairs")
+    expect chef.is_disabled("Publish pairs")
     chef.click("Suggest pairs")
     cy = cooks[2].client.open_tab("/classes/{sauces.id}")
     expect headlines(cy).is_empty() and chef.is_visible("Nothing is published yet.")
 
     chef.click("Publish pairs")
-    expect chef.is_visible("Students see these pairs.")
+    expect chef.is_visible("Students see these pairs.") and chef.is_disabled("Publish pairs")
     expect chef.texts(css(".published .badge")) == ["Check sourness", "Check sweetness"]
     expect chef.has_text(css(".published li:first-child"), "Ann & Cy")
     expect becomes_true(15s, () => {

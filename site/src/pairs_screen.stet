@@ -24,9 +24,12 @@ view PairsScreen(id: Text) at "/classes/{id}/pairs" in Shell {
     }
     <div class="row end">
       <SuggestButton plan={@plan}/>
-      if not @plan.stations.is_empty() and @published?.matches_plan != true {
-        <PublishButton plan={@plan}/>
-      }
+
+      // If this came and went, a double click on Suggest could land on it.
+      <PublishButton
+        plan={@plan}
+        is_ready={not @plan.stations.is_empty() and @published?.matches_plan != true}
+      />
     </div>
   </div>
   <SeatingBoard plan={@plan}/>
@@ -49,12 +52,13 @@ view SuggestButton(plan: Plan) {
   </button>
 }
 
-view PublishButton(plan: Plan) {
+view PublishButton(plan: Plan, is_ready: Bool) {
   live decision = calls.deciding_on(plan)
   live unplaced = plan.cooks.filter(cook => cook.place is :unplaced).map(cook => cook.name)
 
   <button
-    class="primary"
+    class.primary={is_ready}
+    disabled={not is_ready}
     on.click={
       question = "Publish without {@unplaced.join(", ")}?"
       if @unplaced.is_empty() or await dialog.confirm(question, accept: "Publish anyway") {

@@ -28,7 +28,7 @@ pub view SeatingBoard(plan: Plan) {
     <div class="tiles">
       if plan.stations.is_empty() {
         <p class="empty intro">
-          "Drag anyone who is away to Sitting out, and press Suggest pairs. Each student gets the partner whose errors best cancel theirs, and you can rearrange them before you publish."
+          "Drag anyone who is away to Sitting out, and press Suggest pairs. Students are paired so that their errors cancel, and you can rearrange them before you publish."
         </p>
       }
       for index, place in @places key index {
