@@ -53,6 +53,21 @@ test "once the chef publishes, each pair sees its own taste to double-check" wit
   })
 }
 
+test "partners who cancel are told so, however far off each is alone" with test_tabs {
+  play(() => {
+    sauces = kitchen.new_kitchen()
+    (ann, bo) = (sauces.enroll("Ann").client, sauces.enroll("Bo").client)
+    broths = sauces.serve([("Dashi", (5, 5, 5))])
+    score(ann, broths.dishes[0], (5, 5, 8))
+    score(bo, broths.dishes[0], (5, 5, 2))
+    sauces.chef.send(Server.tastings.close(broths.id))
+    suggest_and_publish(sauces)
+    tab = ann.open_tab("/classes/{sauces.id}")
+    expect headlines(tab) == ["You're cooking with Bo", "Double-check the sweetness together"]
+    expect tab.has_text(css(".advice"), "Your errors nearly cancel")
+  })
+}
+
 test "what was published outlasts a new tasting, a new plan and a restart" with test_tabs {
   play(() => {
     (sauces, cooks) = class_of_four()

@@ -46,6 +46,13 @@ test "students who can't be compared are left out" {
   expect suggest(class_of([[], [(1, 1, 1)], [(2, 2, 2)]])) == [[1, 2]]
 }
 
+test "a student who is left over joins the pair that they help most" {
+  class = class_of([[(-2, 0, 0)], [(-2, 0, 0)], [(2, 0, 0)], [(2, 0, 0)], [(-4, 0, 0)]])
+  var teams: List<Team> = [[0, 1], [2, 3]]
+  add_to_a_pair(Costs(class), edit teams, 4)
+  expect teams == [[0, 1], [2, 3, 4]]
+}
+
 // Tries every way to make pairs of these students, with one trio if they're odd.
 fn least_cost(costs: Costs, students: List<Int>) -> Int {
   first = students.first() else return 0

@@ -47,6 +47,8 @@ test "the chef sees who has finished, and a partly scored dish doesn't count" wi
     tab = kitchen.chef.open_tab("/tastings/{broths.id}")
     expect tab.is_visible("1 of 3 finished")
     expect tab.texts(css(".progress li > *")) == ["Ann", "2 of 2", "Bo", "1 of 2", "Cy", "0 of 2"]
+    tab.click("Close tasting")
+    expect tab.has_text(css("dialog"), "1 of 3 students have scored every dish.")
     expect ann.client.send(Server.scoring.sheet(broths.id)).progress.is_empty()
   })
 }
