@@ -4,10 +4,16 @@ import ./tastes { PerTaste }
 
 pub type Leans = PerTaste<Int>
 
-// Gives the average in tenths. A half rounds away from zero, so opposite errors look alike.
+// Says that `tenths` is the nearest tenth to `total / count`. A half rounds away from zero, so
+// opposite errors look alike.
+pub spec fn is_average(tenths: Int, total: Int, count: Int) -> Bool {
+  twice_off = 2 * (tenths * count - 10 * total).abs()
+  twice_off < count or (twice_off == count and (tenths * count).abs() > 10 * total.abs())
+}
+
 pub fn average(total: Int, count: Int) -> Int {
   require count > 0
-  claim 2 * (result * count - 10 * total).abs() <= count
+  claim is_average(result, total, count)
 
   tenths = (20 * total.abs() + count) / (2 * count)
   if total < 0 { -tenths } else { tenths }

@@ -18,7 +18,12 @@ pub fn per_taste<T>(value_for: fn(Taste) -> T) -> PerTaste<T> {
   PerTaste { salt: value_for(:salt), sour: value_for(:sour), sweet: value_for(:sweet) }
 }
 
-pub fn PerTaste.at<T: Copy>(self, taste: Taste) -> T {
+pub fn PerTaste.at<T: Copy + Equal>(self, taste: Taste) -> T {
+  // Most claims read a taste through this, so they wouldn't notice if it mixed two up.
+  claim (taste != :salt or result == @salt)
+    and (taste != :sour or result == @sour)
+    and (taste != :sweet or result == @sweet)
+
   match taste {
     :salt => @salt
     :sour => @sour
@@ -31,5 +36,10 @@ pub type Card = PerTaste<Score?>
 
 // Returns none unless all three tastes are scored.
 pub fn finished(card: Card) -> PerTaste<Score>? {
+  claim (result is not none) == every taste: Taste { card.at(taste) is not none }
+  claim if result is some(scores) {
+    every taste: Taste { card.at(taste) == scores.at(taste) }
+  }
+
   PerTaste { salt: try card.salt, sour: try card.sour, sweet: try card.sweet }
 }

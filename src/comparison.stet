@@ -1,7 +1,68 @@
 // How well the errors of a pair or a trio cancel.
-import ../share/lean { average, Leans }
+import ../share/lean { average, is_average, Leans }
 import ../share/tastes { per_taste, PerTaste, Taste }
 import ./misses { Palate }
+
+// ## What the claims mean
+// These say what the figures are, without calling the code that works them out.
+
+// The dishes that every one of the partners tasted, once each.
+pub spec fn in_common(partners: [Palate]) -> [Text] {
+  first = partners.first() else return []
+  first.misses.keys().filter(id => partners.all(partner => partner.misses.has(id)))
+}
+
+// The partners' errors in one taste on those dishes, where opposite ones cancel.
+pub spec fn error_together(partners: [Palate], taste: Taste) -> Int {
+  partners.sum(partner => partner.error_on(in_common(partners), taste))
+}
+
+// The same, where no partner's error cancels another's.
+pub spec fn error_apart(partners: [Palate], taste: Taste) -> Int {
+  claim error_together(partners, taste).abs()
+    <= result
+    <= 8 * in_common(partners).size * partners.size
+
+  partners.sum(partner => partner.error_on(in_common(partners), taste).abs())
+}
+
+// Each taste loses its sign before they're added, so none can cancel another.
+pub spec fn error_left(partners: [Palate]) -> Int {
+  error_together(partners, :salt).abs()
+    + error_together(partners, :sour).abs()
+    + error_together(partners, :sweet).abs()
+}
+
+// Says that no taste is further off together. In a tie none is further off apart, and if that ties
+// too, none comes earlier.
+pub spec fn is_taste_to_check(partners: [Palate], chosen: Taste) -> Bool {
+  every other: Taste {
+    (error_together(partners, other).abs(), error_apart(partners, other), Int(chosen))
+      <= (error_together(partners, chosen).abs(), error_apart(partners, chosen), Int(other))
+  }
+}
+
+// Says that every figure is right for these partners, or that there are none because they have no
+// dish in common.
+pub spec fn is_comparison_of(partners: [Palate], compared: Comparison?) -> Bool {
+  dish_ids = in_common(partners)
+  shown = compared else return dish_ids.is_empty()
+  count = dish_ids.size * partners.size
+  all_apart =
+    error_apart(partners, :salt) + error_apart(partners, :sour) + error_apart(partners, :sweet)
+
+  shown.dish_count == dish_ids.size > 0
+    and shown.leans.size == partners.size
+    and (every i, partner in partners { partner.has_leans(dish_ids, shown.leans[i]) })
+    and (every taste: Taste {
+      is_average(shown.together.at(taste), error_together(partners, taste), count)
+    })
+    and is_average(shown.distance_apart, all_apart, 3 * count)
+    and is_average(shown.distance_together, error_left(partners), 3 * count)
+    and is_taste_to_check(partners, shown.double_check)
+}
+
+// ## The code
 
 // The dishes that every one of the partners tasted.
 pub fn shared_dishes(partners: [Palate]) -> List<Text> {
@@ -9,6 +70,8 @@ pub fn shared_dishes(partners: [Palate]) -> List<Text> {
   claim every id: Text {
     result.has(id) == partners.all(partner => partner.misses.has(id))
   }
+
+  claim result == in_common(partners)
 
   partners[0].misses.keys().filter(id => partners.all(partner => partner.has_tasted(id)))
 }
@@ -20,6 +83,8 @@ fn net_error(partners: [Palate], dish_ids: [Text], taste: Taste) -> Int {
 
 // The same, but with no partner's error canceling another's.
 fn gross_error(partners: [Palate], dish_ids: [Text], taste: Taste) -> Int {
+  claim result == partners.sum(partner => partner.error_on(dish_ids, taste).abs())
+
   partners.sum(partner => partner.total(dish_ids, taste).abs())
 }
 
@@ -29,11 +94,12 @@ pub data Errors { net: PerTaste<Int>, gross: PerTaste<Int>, score_count: Int } w
 // Returns none if the partners have no dish in common.
 pub fn errors(partners: [Palate]) -> Errors? {
   require not partners.is_empty()
-  spec shared = shared_dishes(partners)
+  spec shared = in_common(partners)
   claim (result is none) == shared.is_empty()
   claim if result is some(found) {
     found.score_count == shared.size * partners.size and every taste: Taste {
-      found.net.at(taste) == partners.sum(partner => partner.total(shared, taste))
+      found.net.at(taste) == error_together(partners, taste)
+        and found.gross.at(taste) == error_apart(partners, taste)
     }
   }
 
@@ -84,13 +150,10 @@ pub data Comparison {
 // Returns none if the partners have no dish in common.
 pub fn compare(partners: [Palate]) -> Comparison? {
   require not partners.is_empty()
-  claim (result is none) == (errors(partners) is none)
-  claim if result is some(shown) and errors(partners) is some(found) {
-    every taste: Taste {
-      shown.together.at(taste) == average(found.net.at(taste), found.score_count)
-        and found.net.at(taste).abs() <= found.net.at(shown.double_check).abs()
-    }
-  }
+  claim is_comparison_of(partners, result)
+
+  // Cooking together never looks worse than cooking apart, and no figure is off the scale.
+  claim if result is some(shown) { 0 <= shown.distance_together <= shown.distance_apart <= 80 }
 
   found = try errors(partners)
   dish_ids = shared_dishes(partners)
