@@ -1,4 +1,5 @@
 import random
+import ../share/tastes { per_taste, Taste }
 import ./misses { Misses, tasted }
 
 fn class_of(students: [List<Misses?>]) -> List<Palate> { students.map(dishes => tasted(dishes)) }
@@ -38,6 +39,19 @@ test "a pair is chosen by the dishes that they share, and not by their overall l
     [(-4, 0, 0), (0, 0, 0), none],
   ])
   expect suggest(class).sorted() == [[0, 2], [1, 3]]
+}
+
+// If one taste could cancel another, it would matter whether their errors had the same sign.
+test "turning one taste's errors upside down changes no suggestion" (seed: u32, taste: Taste) {
+  class = drawn_class(seed, [5, 8, 22][Int(seed % 3)], 30)
+  var flipped = copy class
+  for edit palate in flipped {
+    for _, edit missed in palate.misses {
+      missed = per_taste(it => if it == taste { -missed.at(it) } else { missed.at(it) })
+    }
+  }
+
+  expect suggest(flipped) == suggest(class)
 }
 
 test "students who can't be compared are left out" {

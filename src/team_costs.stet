@@ -1,21 +1,52 @@
 // What the search for partners tries to keep low. A student is their position in the class.
-import ./comparison
+import ../share/tastes { Taste }
+import ./comparison { error_apart, error_left, error_together, in_common }
 import ./misses { Palate }
 
 // A pair or a trio.
 pub type Team = List<Int>
 
-pub type Costs { palates: List<Palate>, of_pairs: List<List<Int?>> }
+// No partner bears more than this, which is 8 points off in all three tastes.
+pub const worst_share = 24_000 * 24_000
+
+// What a team should cost. It goes only by the dishes that they all tasted, and keeps the tastes
+// apart.
+pub spec fn fair_cost(partners: [Palate]) -> Int? {
+  claim if result is some(total) { 0 <= total <= worst_share * partners.size }
+
+  score_count = in_common(partners).size * partners.size
+  if score_count == 0 { return none }
+  thousandths = error_left(partners) * 1000 / score_count
+  prove every taste: Taste { error_apart(partners, taste) <= 8 * score_count }
+  prove error_left(partners) <= 24 * score_count
+  prove 0 <= thousandths <= 24_000
+  thousandths * thousandths * partners.size
+}
+
+pub type Costs { pub readonly palates: List<Palate>, of_pairs: List<List<Int?>> }
+  claim @of_pairs.size == @palates.size
+  claim every one, row in @of_pairs {
+    row.size == @palates.size
+      and every other, saved in row { saved == fair_cost([@palates[one], @palates[other]]) }
+  }
 
 pub fn Costs.new(palates: [Palate]) -> Costs {
+  claim identical(result.palates[..], palates)
+
   of_pairs = palates.map(one => palates.map(other => cost([copy one, copy other])))
   Costs { palates, of_pairs }
 }
 
 // Returns none for students who have no dish in common.
-pub fn Costs.of_pair(self, one: Int, other: Int) -> Int? { @of_pairs[one][other] }
+pub fn Costs.of_pair(self, one: Int, other: Int) -> Int? {
+  claim result == fair_cost([@palates[one], @palates[other]])
+
+  @of_pairs[one][other]
+}
 
 pub fn Costs.of_team(self, team: [Int]) -> Int? {
+  claim result == fair_cost(team.map(student => @palates[student]))
+
   if team.size == 2 { return @of_pair(team[0], team[1]) }
   cost(team.map(student => @palates[student]))
 }
@@ -23,6 +54,17 @@ pub fn Costs.of_team(self, team: [Int]) -> Int? {
 // Each partner bears the square of the error that's left, in thousandths of a point. Squaring makes
 // two fair pairs better than a perfect one and a bad one.
 fn cost(partners: [Palate]) -> Int? {
+  claim result == fair_cost(partners)
+
+  // No error in another taste can make a team look better than it is in this one.
+  claim if result is some(total) {
+    every taste: Taste {
+      alone =
+        error_together(partners, taste).abs() * 1000 / (in_common(partners).size * partners.size)
+      total >= alone * alone * partners.size
+    }
+  }
+
   errors = try comparison.errors(partners)
   remaining = errors.remaining() * 1000 / errors.score_count
   remaining * remaining * partners.size
