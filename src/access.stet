@@ -4,6 +4,7 @@ import calls { CallError }
 import server/backend { User }
 import server/private_rows
 import ../share/tastes { Card, per_taste, Score, Taste }
+import ./facts
 import ./roles { Role }
 import ./state { Class, Dish, State, Station, Tasting }
 
@@ -12,14 +13,11 @@ pub check Viewer { pub readonly id: Text, pub readonly class_id: Text, pub reado
 
 // A stranger is told what they'd be told if there were no such class.
 pub fn viewer(db: State, user: User, class_id: Str) -> Viewer {
+  claim succeeds == (facts.teaches(db, user, class_id) or facts.takes(db, user.id, class_id))
   claim if succeeds {
     result.id == user.id
       and result.class_id == class_id
-      and if result.is_chef {
-        db.is_chef_of(class_id, user.id)
-      } else {
-        db.seats.has((class_id, user.id))
-      }
+      and result.is_chef == facts.teaches(db, user, class_id)
   }
 
   is_chef = can_teach(user) and db.is_chef_of(class_id, user.id)
@@ -29,6 +27,11 @@ pub fn viewer(db: State, user: User, class_id: Str) -> Viewer {
 }
 
 pub fn chef(db: State, user: User, class_id: Str) -> Viewer {
+  claim succeeds == facts.teaches(db, user, class_id)
+  claim if succeeds {
+    result.id == user.id and result.class_id == class_id and result.is_chef
+  }
+
   found = viewer(db, user, class_id)
   found.check_is_chef()
   found
@@ -36,6 +39,10 @@ pub fn chef(db: State, user: User, class_id: Str) -> Viewer {
 
 // A student's results are for them and their chef.
 pub fn viewer_of_student(db: State, user: User, class_id: Str, student_id: Str) -> Viewer {
+  claim succeeds
+    == (facts.takes(db, student_id, class_id)
+      and (student_id == user.id or facts.teaches(db, user, class_id)))
+
   found = viewer(db, user, class_id)
   if student_id != user.id { found.check_is_chef() }
   if not db.seats.has((class_id, student_id)) { fail calls.not_found("They aren't in this class.") }
@@ -139,13 +146,11 @@ pub fn student_card(db: State, viewer: Viewer, dish_id: Str, student_id: Str) ->
 }
 
 pub fn chef_score(db: State, viewer: Viewer, dish_id: Str, taste: Taste) -> Score? {
-  // Only its own class sees a chef's score, and the students not until the tasting has closed.
-  claim if result is not none {
-    db.dishes.row(dish_id) is some(dish)
-      and db.tastings.row(dish.tasting_id) is some(served)
-      and served.class_id == viewer.class_id
-      and (viewer.is_chef or served.stage == :closed)
-  }
+  // The class's chef gets the saved score, and so do its students once the tasting has closed.
+  // Nobody else gets any.
+  spec stage = facts.stage_in(db, viewer.class_id, dish_id)
+  spec may_see = stage == :closed or (viewer.is_chef and stage is not none)
+  claim result == if may_see { facts.chef_gave(db, dish_id, taste) } else { none }
 
   found = try db.tasting_of_dish(dish_id)
   if found.class_id != viewer.class_id { return none }
@@ -161,14 +166,12 @@ pub fn student_score(
   student_id: Str,
   taste: Taste,
 ) -> Score? {
-  // A student's score is for them alone, and for their chef once the tasting has closed.
-  claim if result is not none and student_id != viewer.id {
-    db.dishes.row(dish_id) is some(dish)
-      and db.tastings.row(dish.tasting_id) is some(served)
-      and served.class_id == viewer.class_id
-      and viewer.is_chef
-      and served.stage == :closed
-  }
+  // The student gets their saved score, and so does their chef once the tasting has closed. Nobody
+  // else gets any.
+  spec stage = facts.stage_in(db, viewer.class_id, dish_id)
+  spec may_see =
+    (viewer.id == student_id and stage is not none) or (viewer.is_chef and stage == :closed)
+  claim result == if may_see { facts.student_gave(db, dish_id, student_id, taste) } else { none }
 
   found = try db.tasting_of_dish(dish_id)
   if found.class_id != viewer.class_id { return none }

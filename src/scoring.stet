@@ -5,6 +5,7 @@ import server/private_rows { Private }
 import ../share/tastes { Card, Score, Taste }
 import ./access { Viewer }
 import ./account
+import ./facts
 import ./state { Stage, State, Title }
 
 pub data SheetDish { key id: Text, name: Title, my_scores: Card }
@@ -57,6 +58,15 @@ fn progress(db: State, chef: Viewer, tasting_id: Str) -> List<Progress> {
 
 // Each tap is saved by itself, so that nothing is left unsent when the tasting closes.
 export mutation set(user: User, edit db: State, dish_id: Text, taste: Taste, score: Score) {
+  // The chef can score until the close, and a student while it's open. Either saves what was sent.
+  spec tasting = (old db).tasting_of_dish(dish_id)
+  spec is_chef = tasting is some(it) and facts.teaches(old db, user, it.class_id)
+  spec is_student = tasting is some(it) and facts.takes(old db, user.id, it.class_id)
+  claim succeeds
+    == if is_chef { tasting?.stage != :closed } else { is_student and tasting?.stage == :open }
+  claim if succeeds and is_chef { facts.chef_gave(db, dish_id, taste) == score }
+  claim if succeeds and not is_chef { facts.student_gave(db, dish_id, user.id, taste) == score }
+
   viewer = scorer(db, user, dish_id)
   if viewer.is_chef {
     db.chef_scores.put((dish_id, taste.name), Private(user.id, score))
