@@ -107,6 +107,11 @@ pub fn tastings(db: State, viewer: Viewer) -> List<(Text, Tasting)> {
 }
 
 pub fn closed_tastings(db: State, viewer: Viewer) -> List<(Text, Tasting)> {
+  claim every (id, _) in result { facts.is_closed(db, viewer.class_id, id) }
+  claim every id: Text {
+    if facts.is_closed(db, viewer.class_id, id) { result.any(it => it.0 == id) }
+  }
+
   tastings(db, viewer).filter(((_, tasting)) => tasting.stage is :closed)
 }
 
@@ -184,7 +189,8 @@ pub fn student_score(
 
 // Gives the viewer's published station, and their position among its cooks.
 pub fn own_station(db: State, viewer: Viewer) -> (Station, Int)? {
-  claim if result is some((station, me)) { station.cook_ids.get(me) == viewer.id }
+  claim identical(result?.0, facts.published_for(db, viewer.class_id, viewer.id))
+  claim if result is some((station, me)) { station.cook_ids.find(viewer.id) == me }
 
   lineup = try db.lineups.get(viewer.class_id)
   for station in lineup.stations {

@@ -2,9 +2,10 @@
 // that a mistake in the code's helpers can't get into a claim too. None of them is ever run.
 import server/backend { User }
 import server/private_rows
-import ../share/tastes { Score, Taste }
+import ../share/tastes { PerTaste, Score, Taste }
+import ./misses { Miss, Palate }
 import ./roles { Role }
-import ./state { Stage, State }
+import ./state { Stage, State, Station }
 
 // A chef who has been demoted no longer teaches their classes.
 pub spec fn teaches(db: State, user: User, class_id: Str) -> Bool {
@@ -13,6 +14,12 @@ pub spec fn teaches(db: State, user: User, class_id: Str) -> Bool {
 
 pub spec fn takes(db: State, user_id: Str, class_id: Str) -> Bool {
   db.seats.row((class_id, user_id)) is not none
+}
+
+pub spec fn is_closed(db: State, class_id: Str, tasting_id: Str) -> Bool {
+  db.tastings.row(tasting_id) is some(tasting)
+    and tasting.class_id == class_id
+    and tasting.stage == :closed
 }
 
 // The stage of a dish's tasting, or none if it isn't one of this class's dishes.
@@ -30,4 +37,41 @@ pub spec fn chef_gave(db: State, dish_id: Str, taste: Taste) -> Score? {
 pub spec fn student_gave(db: State, dish_id: Str, student_id: Str, taste: Taste) -> Score? {
   stored = try db.student_scores.row((dish_id, student_id, taste.name))
   stored.read(private_rows.read_as(student_id))
+}
+
+// Says that a dish is in one of the class's closed tastings, and that the chef gave it these
+// scores.
+pub spec fn is_revealed(db: State, class_id: Str, dish_id: Str, chef: PerTaste<Score>) -> Bool {
+  stage_in(db, class_id, dish_id) == :closed
+    and every taste: Taste { chef_gave(db, dish_id, taste) == chef.at(taste) }
+}
+
+// Says that a dish counts toward a student's palate.
+pub spec fn counts_for(db: State, class_id: Str, student_id: Str, dish_id: Str) -> Bool {
+  stage_in(db, class_id, dish_id) == :closed
+    and db.dishes.row(dish_id)?.is_counted == true
+    and every taste: Taste { student_gave(db, dish_id, student_id, taste) is not none }
+}
+
+// Says that each miss is the student's saved score for a dish, less the chef's.
+pub spec fn is_miss(db: State, student_id: Str, dish_id: Str, missed: PerTaste<Miss>) -> Bool {
+  every taste: Taste {
+    student_gave(db, dish_id, student_id, taste) is some(given)
+      and chef_gave(db, dish_id, taste) is some(right)
+      and missed.at(taste) == given - right
+  }
+}
+
+// Says that a palate has the student's misses on all of the dishes that count, and on no others.
+pub spec fn is_palate_of(db: State, class_id: Str, student_id: Str, palate: Palate) -> Bool {
+  opaque
+
+  (every dish_id: Text {
+    palate.misses.has(dish_id) == counts_for(db, class_id, student_id, dish_id)
+  }) and every dish_id, missed in palate.misses { is_miss(db, student_id, dish_id, missed) }
+}
+
+// The station that was published for a student in this class.
+pub spec fn published_for(db: State, class_id: Str, student_id: Str) -> Station? {
+  (try db.lineups.row(class_id)).stations.first_where(station => station.cook_ids.has(student_id))
 }

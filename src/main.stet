@@ -15,6 +15,7 @@ import server/saved_state
 import ./access
 import ./people
 import ./routes
+import ./secrets
 import ./state { database }
 
 // Only these two functions can look inside a saved score, and each claims whom it does that for.

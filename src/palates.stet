@@ -2,16 +2,42 @@
 import fields
 import server/backend { User }
 import ../share/lean { Leans }
-import ../share/tastes { finished, PerTaste, Score }
+import ../share/tastes { Card, finished, PerTaste, Score }
 import ./access { Viewer }
 import ./account
+import ./facts
 import ./misses { Palate }
 import ./state { State }
 
 // A dish of a closed tasting, with the chef's scores.
 pub data Benchmark { id: Text, name: Text, is_counted: Bool, chef: PerTaste<Score> }
 
+// Says that each of these is a dish of one of the class's closed tastings, as it's saved.
+pub spec fn are_benchmarks(db: State, class_id: Str, dishes: [Benchmark]) -> Bool {
+  opaque
+
+  every dish in dishes {
+    facts.is_revealed(db, class_id, dish.id, dish.chef)
+      and db.dishes.row(dish.id)?.is_counted == dish.is_counted
+  }
+}
+
+// Says that none of the class's is missing, either.
+pub spec fn are_all_benchmarks(db: State, class_id: Str, dishes: [Benchmark]) -> Bool {
+  opaque
+
+  are_benchmarks(db, class_id, dishes) and every id: Text {
+    if facts.stage_in(db, class_id, id) == :closed { dishes.any(dish => dish.id == id) }
+  }
+}
+
 pub fn benchmarks_in(db: State, viewer: Viewer, tasting_id: Str) -> List<Benchmark> {
+  proved require facts.is_closed(db, viewer.class_id, tasting_id)
+  claim are_benchmarks(db, viewer.class_id, result)
+  claim every id: Text {
+    result.any(dish => dish.id == id) == (db.dishes.row(id)?.tasting_id == tasting_id)
+  }
+
   db.dishes_in(tasting_id).map(((id, dish)) => Benchmark {
     id,
     name: dish.name,
@@ -21,14 +47,52 @@ pub fn benchmarks_in(db: State, viewer: Viewer, tasting_id: Str) -> List<Benchma
 }
 
 pub fn benchmarks(db: State, viewer: Viewer) -> List<Benchmark> {
-  access.closed_tastings(db, viewer).flat_map(((id, _)) => benchmarks_in(db, viewer, id))
+  claim are_all_benchmarks(db, viewer.class_id, result)
+
+  closed = access.closed_tastings(db, viewer)
+  by_tasting = closed.map(((id, _)) => benchmarks_in(db, viewer, id))
+  by_tasting.flat_map(dishes => dishes)
 }
 
 pub fn palate_of(db: State, viewer: Viewer, student_id: Str, dishes: [Benchmark]) -> Palate {
+  proved require are_benchmarks(db, viewer.class_id, dishes)
+  proved require viewer.is_chef or viewer.id == student_id
+  claim every id: Text {
+    result.misses.has(id)
+      == (dishes.any(dish => dish.id == id)
+        and facts.counts_for(db, viewer.class_id, student_id, id))
+  }
+
+  claim every id, missed in result.misses { facts.is_miss(db, student_id, id, missed) }
+  claim if are_all_benchmarks(db, viewer.class_id, dishes) {
+    facts.is_palate_of(db, viewer.class_id, student_id, result)
+  }
+
+  cards = dishes.map(dish => access.student_card(db, viewer, dish.id, student_id))
+  palate_from(dishes, cards)
+}
+
+// Takes a student's card for each dish.
+fn palate_from(dishes: [Benchmark], cards: [Card]) -> Palate {
+  require cards.size == dishes.size
+  claim every id: Text {
+    result.misses.has(id) == any i, dish in dishes {
+      dish.id == id and dish.is_counted and finished(cards[i]) is not none
+    }
+  }
+
+  claim every id, missed in result.misses {
+    any i, dish in dishes {
+      dish.id == id
+        and finished(cards[i]) is some(scores)
+        and missed == misses.between(scores, dish.chef)
+    }
+  }
+
   var found = Palate {}
-  for dish in dishes {
+  for i, dish in dishes {
     if not dish.is_counted { continue }
-    scores = finished(access.student_card(db, viewer, dish.id, student_id)) else continue
+    scores = finished(cards[i]) else continue
     found.misses[dish.id] = misses.between(scores, dish.chef)
   }
 
@@ -40,16 +104,51 @@ pub data Reading { key id: Text, name: Text, dish_count: Int, leans: Leans? }
 
 pub Reading is fields.Fields
 
+spec fn Reading.shows(self, palate: Palate) -> Bool {
+  @dish_count == palate.misses.size and match @leans {
+    some(leans) => @dish_count > 0 and palate.has_leans(palate.misses.keys(), leans)
+    none => @dish_count == 0
+  }
+}
+
+// Says that this is what the saved scores say of the student, over all of the class's tastings.
+spec fn Reading.is_overall(self, db: State, class_id: Str, student_id: Str) -> Bool {
+  opaque
+
+  @id == student_id and any palate: Palate {
+    facts.is_palate_of(db, class_id, student_id, palate) and @shows(palate)
+  }
+}
+
 fn Reading.new(id: Str, name: Str, palate: Palate) -> Reading {
+  claim result.id == id and result.shows(palate)
+
   Reading { id, name, dish_count: palate.misses.size, leans: palate.leans() }
 }
 
 pub fn reading_of(db: State, viewer: Viewer, student_id: Str, dishes: [Benchmark]) -> Reading {
+  proved require are_benchmarks(db, viewer.class_id, dishes)
+  proved require viewer.is_chef or viewer.id == student_id
+  claim if are_all_benchmarks(db, viewer.class_id, dishes) {
+    result.is_overall(db, viewer.class_id, student_id)
+  }
+
   Reading(student_id, account.name_of(db, student_id), palate_of(db, viewer, student_id, dishes))
 }
 
 export query of_class(user: User, db: State, class_id: Text) -> List<Reading> {
-  chef = access.chef(db, user, class_id)
+  claim succeeds == facts.teaches(db, user, class_id)
+  claim if succeeds {
+    every reading in result { reading.is_overall(db, class_id, reading.id) }
+  }
+
+  readings(db, access.chef(db, user, class_id))
+}
+
+pub fn readings(db: State, chef: Viewer) -> List<Reading> {
+  proved require chef.is_chef
+  claim every reading in result { reading.is_overall(db, chef.class_id, reading.id) }
+
   dishes = benchmarks(db, chef)
   access.student_ids(db, chef).map(id => reading_of(db, chef, id, dishes))
 }
@@ -59,6 +158,10 @@ pub data Profile { overall: Reading, by_tasting: List<Reading> }
 
 // With no `student_id`, this gives the user's own.
 export query profile(user: User, db: State, class_id: Text, student_id: Text?) -> Profile {
+  claim if succeeds {
+    result.overall.is_overall(db, class_id, student_id else user.id)
+  }
+
   id = student_id else user.id
   viewer = access.viewer_of_student(db, user, class_id, id)
   by_tasting = access.closed_tastings(db, viewer).map(((tasting_id, tasting)) => {

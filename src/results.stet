@@ -34,11 +34,17 @@ export query of_tasting(user: User, db: State, tasting_id: Text) -> Results {
   }
 }
 
-fn dish_result(db: State, viewer: Viewer, dish: Benchmark, student_ids: [Text]) -> DishResult {
-  tasters = student_ids.filter_map(id => {
+pub fn dish_result(db: State, viewer: Viewer, dish: Benchmark, student_ids: [Text]) -> DishResult {
+  tasters = student_ids.map(id => {
     scores = try finished(access.student_card(db, viewer, dish.id, id))
     some(Taster { id, name: account.name_of(db, id), scores })
   })
 
-  DishResult { id: dish.id, name: dish.name, is_counted: dish.is_counted, chef: dish.chef, tasters }
+  DishResult {
+    id: dish.id,
+    name: dish.name,
+    is_counted: dish.is_counted,
+    chef: dish.chef,
+    tasters: tasters.filter_map(it => it),
+  }
 }

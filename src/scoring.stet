@@ -47,7 +47,7 @@ fn own_card(db: State, viewer: Viewer, dish_id: Str) -> Card {
   }
 }
 
-fn progress(db: State, chef: Viewer, tasting_id: Str) -> List<Progress> {
+pub fn progress(db: State, chef: Viewer, tasting_id: Str) -> List<Progress> {
   dish_ids = db.dish_ids(tasting_id)
   access.student_ids(db, chef).map(id => Progress {
     id,

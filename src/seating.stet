@@ -5,6 +5,7 @@ import ./access { Viewer }
 import ./account
 import ./comparison
 import ./matching
+import ./misses { Palate }
 import ./palates
 import ./state { State, Station }
 
@@ -20,18 +21,27 @@ export query plan(user: User, db: State, class_id: Text) -> Plan {
 }
 
 pub fn plan_for(db: State, chef: Viewer) -> Plan {
+  proved require chef.is_chef
+
   cooks = cooks_of(db, chef)
   dishes = palates.benchmarks(db, chef)
+  cooks_palates = cooks.map(cook => palates.palate_of(db, chef, cook.id, dishes))
+  Plan { class_id: chef.class_id, cooks, stations: stations_of(cooks, cooks_palates) }
+}
+
+// Takes each cook's palate, in the same order.
+fn stations_of(cooks: [Cook], cooks_palates: [Palate]) -> List<Station> {
   var stations = List<Station>()
+  everyone = List.filled_by(cooks.size, i => Int(i))
   for number in 1..=state.max_students {
-    cook_ids = cooks.filter(cook => cook.place is :station(at) and at == number).map(it => it.id)
-    if cook_ids.is_empty() { continue }
-    partners = cook_ids.map(id => palates.palate_of(db, chef, id, dishes))
+    here = everyone.filter(i => cooks[i].place is :station(at) and at == number)
+    if here.is_empty() { continue }
+    partners = here.map(i => cooks_palates[i])
     compared = if partners.size > 1 { comparison.compare(partners) } else { none }
-    stations.push(Station { number, cook_ids, comparison: compared })
+    stations.push(Station { number, cook_ids: here.map(i => cooks[i].id), comparison: compared })
   }
 
-  Plan { class_id: chef.class_id, cooks, stations }
+  stations
 }
 
 fn cooks_of(db: State, chef: Viewer) -> List<Cook> {

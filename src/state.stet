@@ -112,10 +112,19 @@ pub fn State.is_chef_of_tasting(self, tasting_id: Str, user_id: Str) -> Bool {
 
 // Gives a tasting's dishes by id, in the order that they were set out.
 pub fn State.dishes_in(self, tasting_id: Str) -> List<(Text, Dish)> {
+  claim every (id, dish) in result { @dishes.row(id) == dish and dish.tasting_id == tasting_id }
+  claim every id: Text {
+    if @dishes.row(id)?.tasting_id == tasting_id { result.any(it => it.0 == id) }
+  }
+
   @dishes.all_with_key(it => it.tasting, tasting_id).to_list()
 }
 
 pub fn State.dish_ids(self, tasting_id: Str) -> List<Text> {
+  claim every id: Text {
+    result.has(id) == (@dishes.row(id)?.tasting_id == tasting_id)
+  }
+
   @dishes.all_with_key(it => it.tasting, tasting_id).keys()
 }
 

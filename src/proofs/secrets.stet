@@ -1,0 +1,118 @@
+// Steps that the proofs in secrets.stet share. Some are ordinary functions and not lemmas, since
+// the prover only knows that a list's `map` returns once code has run it.
+part of secrets
+
+// Says that the stores agree on the scores that this viewer may read in closed tastings.
+spec fn agree_on_closed(a: State, b: State, viewer: Viewer) -> Bool {
+  opaque
+
+  differ_only_in_scores_and_pairs(a, b) and every dish_id: Text {
+    if facts.stage_in(a, viewer.class_id, dish_id) == :closed {
+      same_chef_card(a, b, dish_id) and every student_id: Text {
+        if viewer.is_chef or student_id == viewer.id {
+          same_student_card(a, b, dish_id, student_id)
+        }
+      }
+    }
+  }
+}
+
+proof fn same_reads(a: State, b: State, viewer: Viewer) {
+  require agree_on_closed(a, b, viewer)
+  claim every id: Text {
+    if facts.is_closed(a, viewer.class_id, id)
+        and palates.benchmarks_in(a, viewer, id) returns x
+        and palates.benchmarks_in(b, viewer, id) returns y {
+      identical(x, y)
+    }
+  }
+
+  claim every id: Text {
+    every dishes: List<Benchmark> {
+      if (viewer.is_chef or viewer.id == id)
+          and palates.are_benchmarks(a, viewer.class_id, dishes)
+          and palates.are_benchmarks(b, viewer.class_id, dishes)
+          and palates.palate_of(a, viewer, id, dishes) returns x
+          and palates.palate_of(b, viewer, id, dishes) returns y {
+        identical(x, y)
+      }
+    }
+  }
+
+  claim every id: Text {
+    every dishes: List<Benchmark> {
+      if (viewer.is_chef or viewer.id == id)
+          and palates.are_benchmarks(a, viewer.class_id, dishes)
+          and palates.are_benchmarks(b, viewer.class_id, dishes)
+          and palates.reading_of(a, viewer, id, dishes) returns x
+          and palates.reading_of(b, viewer, id, dishes) returns y {
+        identical(x, y)
+      }
+    }
+  }
+
+  claim every ids: List<Text> {
+    every dish: Benchmark {
+      if facts.stage_in(a, viewer.class_id, dish.id) == :closed
+          and results.dish_result(a, viewer, dish, ids) returns x
+          and results.dish_result(b, viewer, dish, ids) returns y {
+        identical(x, y)
+      }
+    }
+  }
+}
+
+fn same_benchmarks(a: State, b: State, viewer: Viewer) -> List<Benchmark> {
+  proved require agree_on_closed(a, b, viewer)
+  claim identical(result, palates.benchmarks(a, viewer))
+    and identical(result, palates.benchmarks(b, viewer))
+
+  proof same_reads(a, b, viewer)
+  proof unfold palates.benchmarks
+  _ = palates.benchmarks(a, viewer)
+  palates.benchmarks(b, viewer)
+}
+
+fn same_plan(a: State, b: State, chef: Viewer) -> seating.Plan {
+  proved require agree_on_closed(a, b, chef) and chef.is_chef and same_places(a, b, chef.class_id)
+  claim identical(result, seating.plan_for(a, chef))
+    and identical(result, seating.plan_for(b, chef))
+
+  proof same_reads(a, b, chef)
+  dishes = same_benchmarks(a, b, chef)
+  proof unfold seating.plan_for
+  one = seating.plan_for(a, chef)
+  other = seating.plan_for(b, chef)
+  prove identical(one.cooks, other.cooks)
+  x = one.cooks.map(cook => palates.palate_of(a, chef, cook.id, dishes))
+  y = one.cooks.map(cook => palates.palate_of(b, chef, cook.id, dishes))
+  prove identical(x, y)
+  prove identical(one.stations, other.stations)
+  other
+}
+
+fn same_progress(a: State, b: State, viewer: Viewer, id: Text) {
+  proved require differ_only_in_scores_and_pairs(a, b)
+    and look_alike_to_chef(a, b, viewer.class_id)
+    and a.tastings.row(id)?.class_id == viewer.class_id
+  claim identical(scoring.progress(a, viewer, id), scoring.progress(b, viewer, id))
+
+  prove every student_id: Text {
+    a.dish_ids(id).count(dish_id => a.has_tasted(student_id, dish_id))
+      == a.dish_ids(id).count(dish_id => b.has_tasted(student_id, dish_id))
+  }
+
+  _ = scoring.progress(a, viewer, id)
+  _ = scoring.progress(b, viewer, id)
+}
+
+fn same_readings(a: State, b: State, chef: Viewer) {
+  proved require agree_on_closed(a, b, chef) and chef.is_chef
+  claim identical(palates.readings(a, chef), palates.readings(b, chef))
+
+  proof same_reads(a, b, chef)
+  _ = same_benchmarks(a, b, chef)
+  proof unfold palates.readings
+  _ = palates.readings(a, chef)
+  _ = palates.readings(b, chef)
+}

@@ -1,0 +1,285 @@
+// Proves that no query's reply depends on anything that its caller may not see. Nothing calls this
+// code. Each proof takes two stores that differ only in what's hidden from a user, asks both the
+// same thing as that user, and shows that the replies or the refusals are identical.
+part proofs/secrets
+
+import calls { Seen }
+import server/backend { Tx, User }
+import ../share/tastes { Score, Taste }
+import ./access { Viewer }
+import ./account
+import ./classes
+import ./facts
+import ./lineups
+import ./palates { Benchmark }
+import ./results
+import ./roster
+import ./scoring
+import ./seating { Plan }
+import ./state { Lineup, State }
+import ./tastings
+
+// ## What each person may know
+
+// Says that the two stores agree on all that this user may know. Any other score, plan or pair may
+// differ, or be missing from one of them.
+spec fn look_alike(a: State, b: State, user: User) -> Bool {
+  differ_only_in_scores_and_pairs(a, b) and every class_id: Text {
+    (not facts.takes(a, user.id, class_id) or look_alike_to_student(a, b, class_id, user.id))
+      and (not facts.teaches(a, user, class_id) or look_alike_to_chef(a, b, class_id))
+  }
+}
+
+spec fn differ_only_in_scores_and_pairs(a: State, b: State) -> Bool {
+  identical(a.names, b.names)
+    and identical(a.classes, b.classes)
+    and identical(a.seats, b.seats)
+    and identical(a.tastings, b.tastings)
+    and identical(a.dishes, b.dishes)
+}
+
+// A student may know their own scores, the chef's once they're revealed, whether there are
+// published pairs, and their own.
+spec fn look_alike_to_student(a: State, b: State, class_id: Str, student_id: Str) -> Bool {
+  (every dish_id: Text {
+    stage = facts.stage_in(a, class_id, dish_id)
+    (stage is none or same_student_card(a, b, dish_id, student_id))
+      and (stage != :closed or same_chef_card(a, b, dish_id))
+  })
+    and (a.lineups.row(class_id) is none) == (b.lineups.row(class_id) is none)
+    and identical(
+      facts.published_for(a, class_id, student_id),
+      facts.published_for(b, class_id, student_id),
+    )
+}
+
+// A chef may know their own scores, who has tasted what, the revealed scores, and all the pairs.
+spec fn look_alike_to_chef(a: State, b: State, class_id: Str) -> Bool {
+  (every dish_id: Text {
+    if facts.stage_in(a, class_id, dish_id) is not none {
+      same_chef_card(a, b, dish_id) and every student_id: Text {
+        a.has_tasted(student_id, dish_id) == b.has_tasted(student_id, dish_id)
+      }
+    }
+  })
+    and same_revealed_scores(a, b, class_id)
+    and same_places(a, b, class_id)
+    and identical(a.lineups.row(class_id), b.lineups.row(class_id))
+}
+
+spec fn same_revealed_scores(a: State, b: State, class_id: Str) -> Bool {
+  every dish_id: Text {
+    if facts.stage_in(a, class_id, dish_id) == :closed {
+      same_chef_card(a, b, dish_id)
+        and every student_id: Text { same_student_card(a, b, dish_id, student_id) }
+    }
+  }
+}
+
+spec fn same_places(a: State, b: State, class_id: Str) -> Bool {
+  every student_id: Text {
+    a.places.row((class_id, student_id)) == b.places.row((class_id, student_id))
+  }
+}
+
+spec fn same_chef_card(a: State, b: State, dish_id: Str) -> Bool {
+  every taste: Taste {
+    facts.chef_gave(a, dish_id, taste) == facts.chef_gave(b, dish_id, taste)
+  }
+}
+
+spec fn same_student_card(a: State, b: State, dish_id: Str, student_id: Str) -> Bool {
+  every taste: Taste {
+    facts.student_gave(a, dish_id, student_id, taste)
+      == facts.student_gave(b, dish_id, student_id, taste)
+  }
+}
+
+// ## Queries
+// Every query that reads the store is here, apart from people.list, which shows only accounts.
+
+type Outcome<T, E> = replied(T) | refused(E)
+
+fn outcome<T, E>(ask: fn() -> T fails E) -> Outcome<T, E> {
+  :replied(ask() catch refusal { return :refused(refusal) })
+}
+
+fn agree<T, E>(a: State, b: State, ask: fn(State) -> T fails E) -> ProofOnly<Bool> {
+  (one, other) = (outcome(() => ask(a)), outcome(() => ask(b)))
+  proof_only(identical(one, other))
+}
+
+pub fn my_name(a: State, b: State, user: User) -> ProofOnly<Bool> fails nothing {
+  proved require look_alike(a, b, user)
+  claim result
+
+  agree(a, b, db => account.my_name(user, db))
+}
+
+pub fn my_classes(a: State, b: State, user: User) -> ProofOnly<Bool> fails nothing {
+  proved require look_alike(a, b, user)
+  claim result
+
+  agree(a, b, db => classes.mine(user, db))
+}
+
+pub fn class_summary(a: State, b: State, user: User, id: Text) -> ProofOnly<Bool> fails nothing {
+  proved require look_alike(a, b, user)
+  claim result
+
+  agree(a, b, db => classes.summary(user, db, id))
+}
+
+pub fn class_code(a: State, b: State, user: User, id: Text) -> ProofOnly<Bool> fails nothing {
+  proved require look_alike(a, b, user)
+  claim result
+
+  agree(a, b, db => roster.code(user, db, id))
+}
+
+pub fn invitation(a: State, b: State, user: User, code: Text) -> ProofOnly<Bool> fails nothing {
+  proved require look_alike(a, b, user)
+  claim result
+
+  agree(a, b, db => roster.invitation(user, db, code))
+}
+
+pub fn tasting_list(a: State, b: State, user: User, id: Text) -> ProofOnly<Bool> fails nothing {
+  proved require look_alike(a, b, user)
+  claim result
+
+  agree(a, b, db => tastings.list(user, db, id))
+}
+
+pub fn score_sheet(a: State, b: State, user: User, id: Text) -> ProofOnly<Bool> fails nothing {
+  proved require look_alike(a, b, user)
+  claim result
+
+  if outcome(() => access.tasting(a, user, id)) is :replied((viewer, _)) and viewer.is_chef {
+    same_progress(a, b, viewer, id)
+  }
+
+  agree(a, b, db => scoring.sheet(user, db, id))
+}
+
+pub fn tasting_results(a: State, b: State, user: User, id: Text) -> ProofOnly<Bool> fails nothing {
+  proved require look_alike(a, b, user)
+  claim result
+
+  proof if access.tasting(a, user, id) returns (viewer, _) { same_reads(a, b, viewer) }
+  one = outcome(() => results.of_tasting(user, a, id))
+  other = outcome(() => results.of_tasting(user, b, id))
+  proof if one is :replied(x) and other is :replied(y) {
+    prove identical(x.dishes, y.dishes)
+    prove identical(x.readings, y.readings)
+  }
+
+  proof_only(identical(one, other))
+}
+
+pub fn class_palates(a: State, b: State, user: User, id: Text) -> ProofOnly<Bool> fails nothing {
+  proved require look_alike(a, b, user)
+  claim result
+
+  if outcome(() => access.chef(a, user, id)) is :replied(chef) { same_readings(a, b, chef) }
+  agree(a, b, db => palates.of_class(user, db, id))
+}
+
+pub fn profile(a: State, b: State, user: User, id: Text, student_id: Text?) -> ProofOnly<Bool>
+    fails nothing {
+  proved require look_alike(a, b, user)
+  claim result
+
+  if outcome(() => access.viewer_of_student(a, user, id, student_id else user.id))
+      is :replied(viewer) {
+    proof same_reads(a, b, viewer)
+    _ = same_benchmarks(a, b, viewer)
+  }
+
+  proof unfold palates.profile
+  agree(a, b, db => palates.profile(user, db, id, student_id))
+}
+
+pub fn plan(a: State, b: State, user: User, id: Text) -> ProofOnly<Bool> fails nothing {
+  proved require look_alike(a, b, user)
+  claim result
+
+  if outcome(() => access.chef(a, user, id)) is :replied(chef) { _ = same_plan(a, b, chef) }
+  agree(a, b, db => seating.plan(user, db, id))
+}
+
+pub fn published_pairs(a: State, b: State, user: User, id: Text) -> ProofOnly<Bool> fails nothing {
+  proved require look_alike(a, b, user)
+  claim result
+
+  if outcome(() => access.chef(a, user, id)) is :replied(chef) and a.lineups.has(id) {
+    _ = same_plan(a, b, chef)
+  }
+
+  agree(a, b, db => lineups.published(user, db, id))
+}
+
+pub fn my_pair(a: State, b: State, user: User, id: Text) -> ProofOnly<Bool> fails nothing {
+  proved require look_alike(a, b, user)
+  claim result
+
+  agree(a, b, db => lineups.mine(user, db, id))
+}
+
+// ## Changes
+
+// A pair's figures are worked out with the chef's rights, and then shown to students. They don't
+// depend on anybody's scores in a tasting that hasn't closed, which may all differ here.
+pub fn publishing(
+  edit a: State,
+  edit b: State,
+  user: User,
+  edit tx: Tx,
+  seen: Seen<Plan>,
+) -> ProofOnly<Bool> fails nothing {
+  spec class_id = seen.value.class_id
+  proved require differ_only_in_scores_and_pairs(a, b)
+  proved require same_revealed_scores(a, b, class_id) and same_places(a, b, class_id)
+  claim result
+
+  if outcome(() => access.chef(a, user, seen.value.class_id)) is :replied(chef) {
+    _ = same_plan(a, b, chef)
+  }
+
+  one = try_publishing(edit a, user, edit tx, seen)
+  other = try_publishing(edit b, user, edit tx, seen)
+  proof_only(identical(one, other))
+}
+
+// Gives what was published, or none if the chef was refused.
+fn try_publishing(edit db: State, user: User, edit tx: Tx, seen: Seen<Plan>) -> Lineup? {
+  lineups.publish(user, edit db, edit tx, seen) catch _ { return none }
+  db.lineups.get(seen.value.class_id)
+}
+
+// Nobody learns anything by trying a score, since it's accepted or refused in the same way.
+pub fn scoring_a_dish(
+  edit a: State,
+  edit b: State,
+  user: User,
+  id: Text,
+  taste: Taste,
+  score: Score,
+) -> ProofOnly<Bool> fails nothing {
+  proved require differ_only_in_scores_and_pairs(a, b)
+  claim result
+
+  one = outcome(() => scoring.set(user, edit a, id, taste, score))
+  other = outcome(() => scoring.set(user, edit b, id, taste, score))
+  proof_only(identical(one, other))
+}
+
+pub fn clearing_a_dish(edit a: State, edit b: State, user: User, id: Text) -> ProofOnly<Bool>
+    fails nothing {
+  proved require differ_only_in_scores_and_pairs(a, b)
+  claim result
+
+  one = outcome(() => scoring.clear(user, edit a, id))
+  other = outcome(() => scoring.clear(user, edit b, id))
+  proof_only(identical(one, other))
+}
