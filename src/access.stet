@@ -89,6 +89,8 @@ pub fn class_to_join(db: State, user: User, code: Str) -> Text {
 
 // The ids of the students who are in the class now.
 pub fn student_ids(db: State, viewer: Viewer) -> List<Text> {
+  claim every id: Text { result.has(id) == facts.takes(db, id, viewer.class_id) }
+
   db.seats.all().under(viewer.class_id).keys().map(key => key.1)
 }
 

@@ -3,6 +3,7 @@
 import server/backend { User }
 import server/private_rows
 import ../share/tastes { PerTaste, Score, Taste }
+import ./comparison
 import ./misses { Miss, Palate }
 import ./roles { Role }
 import ./state { Stage, State, Station }
@@ -69,6 +70,36 @@ pub spec fn is_palate_of(db: State, class_id: Str, student_id: Str, palate: Pala
   (every dish_id: Text {
     palate.misses.has(dish_id) == counts_for(db, class_id, student_id, dish_id)
   }) and every dish_id, missed in palate.misses { is_miss(db, student_id, dish_id, missed) }
+}
+
+// Says that a station's figures are right for its cooks' palates. Someone who's alone has none.
+pub spec fn has_right_figures(db: State, class_id: Str, station: Station) -> Bool {
+  opaque
+
+  if station.cook_ids.size < 2 { return station.comparison is none }
+  any partners: List<Palate> {
+    partners.size == station.cook_ids.size
+      and (every i, id in station.cook_ids { is_palate_of(db, class_id, id, partners[i]) })
+      and comparison.is_comparison_of(partners, station.comparison)
+  }
+}
+
+// Says that the chef has put a student of this class at the station with this number.
+pub spec fn is_placed_at(db: State, class_id: Str, student_id: Str, number: Int) -> Bool {
+  takes(db, student_id, class_id)
+    and db.places.row((class_id, student_id)) is some(:station(at))
+    and at == number
+}
+
+// Says that each station has just the students whom the chef put there, with the right figures.
+pub spec fn follow_plan(db: State, class_id: Str, stations: [Station]) -> Bool {
+  opaque
+
+  every station in stations {
+    has_right_figures(db, class_id, station) and every id: Text {
+      station.cook_ids.has(id) == is_placed_at(db, class_id, id, station.number)
+    }
+  }
 }
 
 // The station that was published for a student in this class.

@@ -5,6 +5,7 @@ import server/backend { Tx, User }
 import ./access
 import ./account
 import ./comparison { Comparison }
+import ./facts
 import ./seating { Plan }
 import ./state { Lineup, State, Station }
 
@@ -32,6 +33,21 @@ export query published(user: User, db: State, class_id: Text) -> Published? {
 pub type Assignment = unpublished | left_out | placed(station: PublishedStation, me: Int)
 
 export query mine(user: User, db: State, class_id: Text) -> Assignment {
+  // A student is shown the station that was published for them in this class, and no other.
+  spec own = facts.published_for(db, class_id, user.id)
+  claim succeeds == (facts.takes(db, user.id, class_id) or facts.teaches(db, user, class_id))
+  claim if succeeds {
+    match result {
+      :unpublished => db.lineups.row(class_id) is none
+      :left_out => db.lineups.row(class_id) is not none and own is none
+      :placed(shown, me) => own is some(station)
+        and station.cook_ids.get(me) == user.id
+        and shown.number == station.number
+        and shown.names == station.cook_ids.map(id => account.name_of(db, id))
+        and shown.comparison == station.comparison
+    }
+  }
+
   viewer = access.viewer(db, user, class_id)
   if not db.lineups.has(class_id) { return :unpublished }
   (station, me) = access.own_station(db, viewer) else return :left_out
@@ -40,6 +56,12 @@ export query mine(user: User, db: State, class_id: Text) -> Assignment {
 
 // The chef publishes just what they were looking at, or is told that it has changed.
 export mutation publish(user: User, edit db: State, edit tx: Tx, seen: Seen<Plan>) {
+  claim if succeeds {
+    db.lineups.row(seen.value.class_id) is some(lineup)
+      and lineup.stations == seen.value.stations
+      and facts.follow_plan(old db, seen.value.class_id, lineup.stations)
+  }
+
   class_id = seen.value.class_id
   plan = seating.plan_for(db, access.chef(db, user, class_id))
   seen.check_unchanged(

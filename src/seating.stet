@@ -4,6 +4,7 @@ import server/backend { User }
 import ./access { Viewer }
 import ./account
 import ./comparison
+import ./facts
 import ./matching
 import ./misses { Palate }
 import ./palates
@@ -17,34 +18,100 @@ pub data Cook { key id: Text, name: Text, place: Place }
 pub data Plan { class_id: Text, cooks: List<Cook>, stations: List<Station> }
 
 export query plan(user: User, db: State, class_id: Text) -> Plan {
+  claim succeeds == facts.teaches(db, user, class_id)
+  claim if succeeds { facts.follow_plan(db, class_id, result.stations) }
+
   plan_for(db, access.chef(db, user, class_id))
 }
 
 pub fn plan_for(db: State, chef: Viewer) -> Plan {
   proved require chef.is_chef
+  claim facts.follow_plan(db, chef.class_id, result.stations)
+  claim identical(result, plan_from(chef.class_id, tasters_of(db, chef)))
 
-  cooks = cooks_of(db, chef)
-  dishes = palates.benchmarks(db, chef)
-  cooks_palates = cooks.map(cook => palates.palate_of(db, chef, cook.id, dishes))
-  Plan { class_id: chef.class_id, cooks, stations: stations_of(cooks, cooks_palates) }
-}
-
-// Takes each cook's palate, in the same order.
-fn stations_of(cooks: [Cook], cooks_palates: [Palate]) -> List<Station> {
-  var stations = List<Station>()
-  everyone = List.filled_by(cooks.size, i => Int(i))
-  for number in 1..=state.max_students {
-    here = everyone.filter(i => cooks[i].place is :station(at) and at == number)
-    if here.is_empty() { continue }
-    partners = here.map(i => cooks_palates[i])
-    compared = if partners.size > 1 { comparison.compare(partners) } else { none }
-    stations.push(Station { number, cook_ids: here.map(i => cooks[i].id), comparison: compared })
+  tasters = tasters_of(db, chef)
+  found = plan_from(chef.class_id, tasters)
+  prove every station in found.stations { facts.has_right_figures(db, chef.class_id, station) } by {
+    figures_are_right(db, chef.class_id, tasters, station)
   }
 
-  stations
+  prove every station in found.stations {
+    every id: Text {
+      station.cook_ids.has(id) == facts.is_placed_at(db, chef.class_id, id, station.number)
+    }
+  }
+
+  found
 }
 
-fn cooks_of(db: State, chef: Viewer) -> List<Cook> {
+pub data Taster { cook: Cook, palate: Palate }
+
+// This is all that the plan and the suggestions read from the store.
+pub fn tasters_of(db: State, chef: Viewer) -> List<Taster> {
+  proved require chef.is_chef
+  claim every id: Text {
+    result.any(it => it.cook.id == id) == facts.takes(db, id, chef.class_id)
+  }
+
+  claim every it in result {
+    it.cook.place == (db.places.row((chef.class_id, it.cook.id)) else :unplaced)
+      and facts.is_palate_of(db, chef.class_id, it.cook.id, it.palate)
+  }
+
+  dishes = palates.benchmarks(db, chef)
+  cooks_of(db, chef)
+    .map(cook => Taster { cook, palate: palates.palate_of(db, chef, cook.id, dishes) })
+}
+
+fn plan_from(class_id: Str, tasters: [Taster]) -> Plan {
+  claim every station in result.stations { is_station_of(tasters, station) }
+
+  var stations = List<Station>()
+  for number in 1..=state.max_students {
+    invariant every station in stations { is_station_of(tasters, station) }
+
+    here = tasters.filter(it => it.cook.place is :station(at) and at == number)
+    if here.is_empty() { continue }
+    compared = if here.size > 1 { comparison.compare(here.map(it => it.palate)) } else { none }
+    station = Station { number, cook_ids: here.map(it => it.cook.id), comparison: compared }
+    prove is_station_of(tasters, station)
+    stations.push(station)
+  }
+
+  Plan { class_id, cooks: tasters.map(it => it.cook), stations }
+}
+
+// Says that a station has the cooks who are placed there, and compares their own palates.
+spec fn is_station_of(tasters: [Taster], station: Station) -> Bool {
+  here = tasters.filter(it => it.cook.place is :station(at) and at == station.number)
+  station.cook_ids == here.map(it => it.cook.id)
+    and if here.size < 2 {
+      station.comparison is none
+    } else {
+      comparison.is_comparison_of(here.map(it => it.palate), station.comparison)
+    }
+}
+
+proof fn figures_are_right(db: State, class_id: Str, tasters: [Taster], station: Station) {
+  require is_station_of(tasters, station)
+  require every it in tasters { facts.is_palate_of(db, class_id, it.cook.id, it.palate) }
+  claim facts.has_right_figures(db, class_id, station)
+
+  here = tasters.filter(it => it.cook.place is :station(at) and at == station.number)
+  partners = here.map(it => it.palate)
+  prove every i, id in station.cook_ids { facts.is_palate_of(db, class_id, id, partners[i]) }
+  unfold facts.has_right_figures(db, class_id, station)
+}
+
+pub fn cooks_of(db: State, chef: Viewer) -> List<Cook> {
+  claim every id: Text {
+    result.any(cook => cook.id == id) == facts.takes(db, id, chef.class_id)
+  }
+
+  claim every cook in result {
+    cook.place == (db.places.row((chef.class_id, cook.id)) else :unplaced)
+  }
+
   cooks = access.student_ids(db, chef).map(id => Cook {
     id,
     name: account.name_of(db, id),
@@ -57,22 +124,21 @@ fn cooks_of(db: State, chef: Viewer) -> List<Cook> {
 // Rearranges everyone who isn't sitting out.
 export mutation suggest(user: User, edit db: State, class_id: Text) {
   chef = access.chef(db, user, class_id)
-  present = cooks_of(db, chef).filter(cook => cook.place != :sitting_out)
-  dishes = palates.benchmarks(db, chef)
-  teams = matching.suggest(present.map(cook => palates.palate_of(db, chef, cook.id, dishes)))
+  present = tasters_of(db, chef).filter(it => it.cook.place != :sitting_out)
+  teams = matching.suggest(present.map(it => it.palate))
   if teams.is_empty() {
     fail calls.invalid(
       "There's nobody to pair yet. Two students have to share a dish in a closed tasting."
     )
   }
 
-  for i, cook in present {
+  for i, taster in present {
     place: Place = match teams.find_where(team => team.has(i)) {
       some(at) => :station(at + 1)
       none => :unplaced
     }
 
-    db.places.put((class_id, cook.id), place)
+    db.places.put((class_id, taster.cook.id), place)
   }
 }
 

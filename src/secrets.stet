@@ -5,6 +5,7 @@ part proofs/secrets
 
 import calls { Seen }
 import server/backend { Tx, User }
+import server/private_rows { Private }
 import ../share/tastes { Score, Taste }
 import ./access { Viewer }
 import ./account
@@ -16,7 +17,7 @@ import ./results
 import ./roster
 import ./scoring
 import ./seating { Plan }
-import ./state { Lineup, State }
+import ./state { Lineup, Place, State }
 import ./tastings
 
 // ## What each person may know
@@ -93,6 +94,67 @@ spec fn same_student_card(a: State, b: State, dish_id: Str, student_id: Str) -> 
     facts.student_gave(a, dish_id, student_id, taste)
       == facts.student_gave(b, dish_id, student_id, taste)
   }
+}
+
+// These show that the secrets really are free to differ, so the proofs below aren't empty.
+
+// Says that changing or removing one of the chef's scores makes no difference to anyone else, until
+// its tasting closes.
+pub fn chef_score_is_hidden(
+  edit db: State,
+  user: User,
+  dish_id: Text,
+  taste: Taste,
+  other: Private<Score>?,
+) -> ProofOnly<Bool> fails nothing {
+  claim result
+
+  tasting = db.tasting_of_dish(dish_id) else return proof_only(true)
+  if tasting.stage is :closed or db.is_chef_of(tasting.class_id, user.id) {
+    return proof_only(true)
+  }
+
+  key = (dish_id, taste.name)
+  if other is some(score) { db.chef_scores.put(key, score) } else { db.chef_scores.remove(key) }
+  proof_only(look_alike(old db, db, user))
+}
+
+// Says that changing a student's score makes no difference to anyone else, apart from their chef
+// after the close.
+pub fn student_score_is_hidden(
+  edit db: State,
+  user: User,
+  dish_id: Text,
+  student_id: Text,
+  taste: Taste,
+  other: Private<Score>,
+) -> ProofOnly<Bool> fails nothing {
+  claim result
+
+  tasting = db.tasting_of_dish(dish_id) else return proof_only(true)
+  key = (dish_id, student_id, taste.name)
+  if user.id == student_id or not db.student_scores.has(key) { return proof_only(true) }
+  if tasting.stage is :closed and db.is_chef_of(tasting.class_id, user.id) {
+    return proof_only(true)
+  }
+
+  db.student_scores.put(key, other)
+  proof_only(look_alike(old db, db, user))
+}
+
+// Says that moving a student in the plan makes no difference to anyone but the chef.
+pub fn plan_is_hidden(
+  edit db: State,
+  user: User,
+  class_id: Text,
+  student_id: Text,
+  other: Place,
+) -> ProofOnly<Bool> fails nothing {
+  claim result
+
+  if db.is_chef_of(class_id, user.id) { return proof_only(true) }
+  db.places.put((class_id, student_id), other)
+  proof_only(look_alike(old db, db, user))
 }
 
 // ## Queries
@@ -204,7 +266,7 @@ pub fn plan(a: State, b: State, user: User, id: Text) -> ProofOnly<Bool> fails n
   proved require look_alike(a, b, user)
   claim result
 
-  if outcome(() => access.chef(a, user, id)) is :replied(chef) { _ = same_plan(a, b, chef) }
+  if outcome(() => access.chef(a, user, id)) is :replied(chef) { same_tasters(a, b, chef) }
   agree(a, b, db => seating.plan(user, db, id))
 }
 
@@ -213,7 +275,7 @@ pub fn published_pairs(a: State, b: State, user: User, id: Text) -> ProofOnly<Bo
   claim result
 
   if outcome(() => access.chef(a, user, id)) is :replied(chef) and a.lineups.has(id) {
-    _ = same_plan(a, b, chef)
+    same_tasters(a, b, chef)
   }
 
   agree(a, b, db => lineups.published(user, db, id))
@@ -243,7 +305,7 @@ pub fn publishing(
   claim result
 
   if outcome(() => access.chef(a, user, seen.value.class_id)) is :replied(chef) {
-    _ = same_plan(a, b, chef)
+    same_tasters(a, b, chef)
   }
 
   one = try_publishing(edit a, user, edit tx, seen)

@@ -73,22 +73,27 @@ fn same_benchmarks(a: State, b: State, viewer: Viewer) -> List<Benchmark> {
   palates.benchmarks(b, viewer)
 }
 
-fn same_plan(a: State, b: State, chef: Viewer) -> seating.Plan {
+fn same_tasters(a: State, b: State, chef: Viewer) {
   proved require agree_on_closed(a, b, chef) and chef.is_chef and same_places(a, b, chef.class_id)
-  claim identical(result, seating.plan_for(a, chef))
-    and identical(result, seating.plan_for(b, chef))
+  claim identical(seating.tasters_of(a, chef), seating.tasters_of(b, chef))
 
   proof same_reads(a, b, chef)
   dishes = same_benchmarks(a, b, chef)
-  proof unfold seating.plan_for
-  one = seating.plan_for(a, chef)
-  other = seating.plan_for(b, chef)
-  prove identical(one.cooks, other.cooks)
-  x = one.cooks.map(cook => palates.palate_of(a, chef, cook.id, dishes))
-  y = one.cooks.map(cook => palates.palate_of(b, chef, cook.id, dishes))
-  prove identical(x, y)
-  prove identical(one.stations, other.stations)
-  other
+  cooks = seating.cooks_of(a, chef)
+  prove identical(cooks, seating.cooks_of(b, chef))
+  one = cooks.map(cook => seating.Taster {
+    cook,
+    palate: palates.palate_of(a, chef, cook.id, dishes),
+  })
+
+  other =
+    cooks.map(cook => seating.Taster { cook, palate: palates.palate_of(b, chef, cook.id, dishes) })
+  prove identical(one, other)
+  proof unfold seating.tasters_of
+  x = seating.tasters_of(a, chef)
+  prove identical(x, one)
+  y = seating.tasters_of(b, chef)
+  prove identical(y, other)
 }
 
 fn same_progress(a: State, b: State, viewer: Viewer, id: Text) {
