@@ -1,17 +1,18 @@
 import calls { Seen }
 import server/access_test { Customer }
-import server/scenarios { anonymous }
+import server/scenarios { anonymous, Reply, TestClient }
 import server/two_worlds
+import ../share/tastes { Score }
 import ./account { joined, signed_in }
-import ./kitchen { Kitchen, new_kitchen, score }
+import ./kitchen { Cook, Kitchen, new_kitchen, score, Spread }
 import ./main { play }
 import ./people { invited }
 import ./classes
 import ./roster
 import ./tastings
 import ./scoring
-import ./seating
-import ./lineups
+import ./seating { class_of_four }
+import ./lineups { publish_plan, suggest_and_publish }
 
 // This fails if a user can see or change what's another's, or use what's only for chefs. It finds
 // each export by itself.
@@ -44,47 +45,101 @@ test "each route for classes keeps them apart" with scenarios {
 test "only a chef can tell what a student's email address is" with scenarios {
   set_time_limit(5m)
   two_worlds.run(play, worlds => {
-    (admin, (bo, _)) = (signed_in("admin"), invited("bo"))
+    (admin, sauces) = (signed_in("admin"), new_kitchen())
+    (bo, broths) = (sauces.enroll("Bo").client, sauces.serve([("Dashi", (5, 5, 5))]))
     _ = worlds.secretly_either(
       owner: admin,
-      outsiders: [bo, anonymous()],
+      outsiders: [copy bo, anonymous()],
       () => admin.post_call(Server.people.invite("Ann", "ann@example.com", :student)),
       () => admin.post_call(Server.people.invite("Ann", "amy@example.com", :student)),
     )
+    for outsider in [bo, anonymous()] { sauces.try_the_rest(outsider, broths) }
   })
 }
 
-test "no student can tell what the chef scored until the tasting closes" with scenarios {
+// Ann, Bo, Cy and Di have published pairs from a closed tasting. They've all scored the first dish
+// of a second one, which is still open.
+fn mid_tasting() -> (Kitchen, List<Cook>, Spread) {
+  (sauces, cooks) = class_of_four()
+  suggest_and_publish(sauces)
+  syrups = sauces.serve([("Gastrique", (5, 5, 5)), ("Caramel", (2, 1, 9))], "Syrups")
+  for i, cook in cooks {
+    score(cook.client, syrups.dishes[0], (2 + 2 * i, 6, 8 - 2 * i))
+  }
+
+  (sauces, cooks, syrups)
+}
+
+// Gives all three tastes this score.
+fn rescore(client: TestClient, dish_id: Str, all: Score) -> Reply {
+  client.send(Server.scoring.set(dish_id, :salt, all))
+  client.send(Server.scoring.set(dish_id, :sour, all))
+  client.post_call(Server.scoring.set(dish_id, :sweet, all))
+}
+
+test "no student can tell what the chef scored until the close, even from new pairs"
+    with scenarios {
   set_time_limit(5m)
+  is_cleared = each(false, true)
   two_worlds.run(play, worlds => {
-    kitchen = new_kitchen()
-    (ann, closed) = (kitchen.enroll("Ann").client, kitchen.serve([("Fumet", (4, 4, 4))]))
-    dashi = kitchen.serve([("Dashi", (5, 5, 5))]).dishes[0]
-    for dish_id in [copy dashi, copy closed.dishes[0]] { score(ann, dish_id, (6, 6, 6)) }
-    kitchen.chef.send(Server.tastings.close(closed.id))
+    (sauces, cooks, syrups) = mid_tasting()
+    (chef, dish_id) = (sauces.chef, syrups.dishes[0])
+    outsiders = [copy cooks[0].client, copy cooks[3].client, signed_in("admin")]
     _ = worlds.secretly_either(
-      owner: kitchen.chef,
-      outsiders: [copy ann, signed_in("admin")],
-      () => kitchen.chef.post_call(Server.scoring.set(dashi, :salt, 2)),
-      () => kitchen.chef.post_call(Server.scoring.set(dashi, :salt, 8)),
+      owner: chef,
+      outsiders: outsiders,
+      () => rescore(chef, dish_id, 1),
+      () => if is_cleared {
+        chef.post_call(Server.scoring.clear(dish_id))
+      } else {
+        rescore(chef, dish_id, 9)
+      },
     )
+    suggest_and_publish(sauces)
+    for outsider in outsiders { sauces.try_the_rest(outsider, syrups) }
   })
 }
 
 test "no classmate can tell what a student scored, even after the close" with scenarios {
   set_time_limit(5m)
   two_worlds.run(play, worlds => {
-    kitchen = new_kitchen()
-    (ann, bo) = (kitchen.enroll("Ann").client, kitchen.enroll("Bo").client)
-    broths = kitchen.serve([("Dashi", (5, 5, 5))])
-    for student in [copy ann, copy bo] { score(student, broths.dishes[0], (6, 6, 6)) }
+    (sauces, cooks, syrups) = mid_tasting()
+    (ann, dish_id) = (cooks[0].client, syrups.dishes[0])
+
+    // Bo isn't Ann's partner, so his figures owe nothing to her scores.
+    outsiders = [copy cooks[1].client, signed_in("admin")]
     _ = worlds.secretly_either(
       owner: ann,
-      outsiders: [bo, signed_in("admin")],
-      () => ann.post_call(Server.scoring.set(broths.dishes[0], :salt, 2)),
-      () => ann.post_call(Server.scoring.set(broths.dishes[0], :salt, 8)),
+      outsiders: outsiders,
+      () => rescore(ann, dish_id, 1),
+      () => rescore(ann, dish_id, 9),
     )
-    kitchen.chef.send(Server.tastings.close(broths.id))
+    sauces.chef.send(Server.tastings.close(syrups.id))
+    publish_plan(sauces)
+    for outsider in outsiders { sauces.try_the_rest(outsider, syrups) }
+  })
+}
+
+test "the chef can't tell what a student scored until the close" with scenarios {
+  set_time_limit(5m)
+
+  // Closing is how the chef is meant to find out.
+  two_worlds.run(play, except: ["POST /_calls/tastings/close"], worlds => {
+    (sauces, cooks, syrups) = mid_tasting()
+    (ann, dish_id) = (cooks[0].client, syrups.dishes[0])
+    _ = worlds.secretly_either(
+      owner: ann,
+      outsiders: [copy sauces.chef, copy cooks[2].client],
+      () => rescore(ann, dish_id, 1),
+      () => rescore(ann, dish_id, 9),
+    )
+    suggest_and_publish(sauces)
+
+    // two_worlds finds no arguments for this route by itself.
+    sauces.chef.send(Server.people.invite("Ed", "ed@example.com", :student))
+    ed = sauces.chef.send(Server.people.list()).first_where(it => it.is_invited) else never
+    _ = cooks[2].client.post_call(Server.people.withdraw(ed.id))
+    sauces.chef.send(Server.people.withdraw(ed.id))
   })
 }
 

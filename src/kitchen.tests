@@ -1,4 +1,5 @@
 // The class that most scenes take place in.
+import calls { Edit, Seen }
 import server/scenarios { TestClient }
 import ../share/tastes { Score }
 import ./account { joined }
@@ -7,7 +8,9 @@ import ./palates
 import ./people { invited }
 import ./classes
 import ./roster
+import ./lineups
 import ./scoring
+import ./seating { Plan }
 import ./tastings { Title }
 
 pub data Kitchen { chef: TestClient, id: Text }
@@ -53,4 +56,20 @@ pub fn Kitchen.serve(self, menu: [(Title, Scores)], title: Title = "Broths") -> 
   for i, dish_id in spread.dishes { score(@chef, dish_id, menu[i].1) }
   @chef.send(Server.tastings.open(spread.id))
   spread
+}
+
+// Has an outsider call the routes that two_worlds finds no arguments for, so that it compares their
+// replies too. This clears their scores for the spread's last dish.
+pub fn Kitchen.try_the_rest(self, outsider: TestClient, spread: Spread) {
+  dish_id = spread.dishes[spread.dishes.size - 1]
+  plan = Seen.of(Plan { class_id: @id, cooks: [], stations: [] })
+  _ = [
+    outsider.post_call(Server.roster.invitation(@code())),
+    outsider.post_call(Server.seating.suggest(@id)),
+    outsider.post_call(Server.lineups.publish(plan)),
+    outsider.post_call(Server.tastings.close(spread.id)),
+    outsider.post_call(Server.dishes.rename(dish_id, Edit.of("Dashi", "Mine"))),
+    outsider.post_call(Server.dishes.set_counted(dish_id, false)),
+    outsider.post_call(Server.scoring.clear(dish_id)),
+  ]
 }

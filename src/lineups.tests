@@ -12,9 +12,11 @@ fn seen_plan(sauces: Kitchen) -> Seen<Plan> {
   Seen.of(sauces.chef.send(Server.seating.plan(sauces.id)))
 }
 
-fn suggest_and_publish(sauces: Kitchen) {
+pub fn publish_plan(sauces: Kitchen) { sauces.chef.send(Server.lineups.publish(seen_plan(sauces))) }
+
+pub fn suggest_and_publish(sauces: Kitchen) {
   sauces.chef.send(Server.seating.suggest(sauces.id))
-  sauces.chef.send(Server.lineups.publish(seen_plan(sauces)))
+  publish_plan(sauces)
 }
 
 fn headlines(tab: BrowserTab) -> List<Text> { tab.texts(css(".partner h2, .partner h3")) }
@@ -150,8 +152,11 @@ test "a student can't tell where the chef has put them until it's published" {
   two_worlds.run(play, worlds => {
     (sauces, cooks) = class_of_four()
     suggest_and_publish(sauces)
+    syrups = sauces.serve([("Gastrique", (5, 5, 5))], "Syrups")
     _ = worlds.secretly(owner: sauces.chef, outsiders: [copy cooks[0].client], () => {
       sauces.chef.post_call(Server.seating.move(sauces.id, cooks[0].id, :station(2)))
     })
+
+    sauces.try_the_rest(cooks[0].client, syrups)
   })
 }
