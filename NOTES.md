@@ -45,7 +45,7 @@ The brief leaves these open. Each has the answer that the app gives today.
 - After the close, the chef can stop a dish from counting toward palates and pairs, as when they mistyped its score. Its scores stay as they were, and students see that it isn't counted.
 - A student's lean on a taste is the average of their score less the chef's, over every counted dish that they've tasted in that class. It's shown to a tenth of a point, and under half a point is called in tune.
 - A pair's remaining error is how far its average lands from the chef on each taste, added up without signs. Suggestions first avoid leaving students out, and then keep the sum of its squares low, so that no pair is left far off.
-- Students with no dish in common are never suggested as partners.
+- Students with no dish in common are never suggested as partners. If missed dishes mean that pairs alone would leave someone out, there may be several trios, even in an even class.
 - If two tastes tie as the one to double-check, it's the one on which the partners are further off by themselves, and then salt, sourness and sweetness in that order.
 - The chef can place anyone with anyone. Partners with no dish in common are told to double-check all three tastes.
 - Published pairs and their figures stay as they are until the chef publishes again or takes them down, even if a tasting closes or a partner is removed. The chef's screen says when they're out of date.

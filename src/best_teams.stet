@@ -29,7 +29,7 @@ pub fn find(costs: Costs, size: Int) -> List<Team> {
 // Returns none if every trio does worse than having none.
 fn Search.best_trio(edit self, group: Group) -> Team? {
   var best: Team? = none, least = @choose(group).cost
-  for trio in trios(members(group).size) {
+  for trio in team_costs.trios_of(members(group)) {
     cost = @costs.of_team(trio) else continue
     if cost >= least { continue }
     total = cost + @choose(without(group, trio)).cost
@@ -69,14 +69,3 @@ fn members(group: Group) -> List<Int> {
 }
 
 fn without(group: Group, students: [Int]) -> Group { group - students.sum(student => 1 << student) }
-
-fn trios(size: Int) -> List<Team> {
-  var all = List<Team>()
-  for a in 0..size {
-    for b in a + 1..size {
-      for c in b + 1..size { all.push([a, b, c]) }
-    }
-  }
-
-  all
-}

@@ -1,46 +1,37 @@
 // Suggests partners for a whole class.
-import graph
 import ./best_teams
 import ./misses { Palate }
+import ./most_placed
 import ./team_costs { Costs, Team }
 
-// Gives teams of positions in `palates`, best first. A student is left out if they share no dish
-// with anyone who could take them.
+// Gives teams of positions in `palates`, best first. A student is only left out if there's no way
+// to place more.
 pub fn suggest(palates: [Palate]) -> List<Team> {
-  // Someone who has tasted nothing mustn't make an even class seem odd.
-  tasters = List.filled_by(palates.size, i => Int(i)).filter(i => palates[i].misses.size > 0)
+  // Someone who can't be compared with anyone mustn't make an even class seem odd.
+  tasters = List.filled_by(palates.size, i => Int(i)).filter(i => shares_a_dish(palates, i))
+  everyone = List.filled_by(tasters.size, i => Int(i))
   costs = Costs(tasters.map(i => palates[i]))
   var teams = if tasters.size <= best_teams.max_size {
     best_teams.find(costs, tasters.size)
   } else {
-    most_pairs(costs, tasters.size)
+    most_placed.pairs(costs, everyone)
   }
 
-  for student in 0..tasters.size {
+  for student in everyone {
     if not teams.any(team => team.has(student)) { add_to_a_pair(costs, edit teams, student) }
   }
 
+  while most_placed.improve(costs, everyone, teams) is some(fuller) { teams = fuller }
   while swap_for_the_better(costs, edit teams) {}
   teams.sort_by(team => costs.of_team(team) else panic("only comparable teams are made"))
   teams.map(team => team.map(student => tasters[student]).sorted())
 }
 
-// Makes as many pairs as can be made, with no thought for how good they are.
-fn most_pairs(costs: Costs, size: Size) -> List<Team> {
-  var edges = List<(Int, Int)>()
-  for one in 0..size {
-    for other in one + 1..size {
-      if costs.of_pair(one, other) is not none { edges.push((one, other)) }
-    }
+fn shares_a_dish(palates: [Palate], student: Int) -> Bool {
+  dish_ids = palates[student].misses.keys()
+  any other in 0..palates.size {
+    other != student and dish_ids.any(id => palates[other].has_tasted(id))
   }
-
-  network = graph.Network.undirected(size, edges) else panic("each edge joins two students")
-  var pairs = List<Team>()
-  for student, found in network.maximum_matching() {
-    if found is some(partner) and student < Int(partner) { pairs.push([student, Int(partner)]) }
-  }
-
-  pairs
 }
 
 // Chooses the pair whose cost goes up least.

@@ -1,13 +1,13 @@
 import random
-import ../share/tastes { per_taste, Taste }
+import ../share/tastes { per_taste, PerTaste, Taste }
 import ./misses { Misses, tasted }
 
 fn class_of(students: [List<Misses?>]) -> List<Palate> { students.map(dishes => tasted(dishes)) }
 
-// Makes a class that has tasted four dishes, of which each student missed some by chance.
-fn drawn_class(seed: u32, size: Size, percent_missed: Int) -> List<Palate> {
+// Makes a class that has tasted some dishes, of which each student missed some by chance.
+fn drawn_class(seed: u32, size: Size, percent_missed: Int, dish_count: Size = 4) -> List<Palate> {
   var rng = random.new(u64(seed))
-  List.filled_by(size, _ => tasted(List.filled_by(4, _ => {
+  List.filled_by(size, _ => tasted(List.filled_by(dish_count, _ => {
     dish = (drawn_miss(edit rng), drawn_miss(edit rng), drawn_miss(edit rng))
     if rng.below(100) < percent_missed { none } else { some(dish) }
   })))
@@ -97,6 +97,50 @@ test "a small class gets the best teams that there are" (seed: u32) {
   expect total_cost(costs, teams) == least_cost(costs, everyone)
 }
 
+// Says whether these students can be divided for less than `budget`, into pairs and one trio if
+// they're odd. It tries every way, and only gives up on one that's already sure to cost too much.
+fn can_beat(costs: Costs, students: List<Int>, floors: [Int], budget: Int) -> Bool {
+  if students.sum(student => floors[student]) >= budget { return false }
+  first = students.first() else return true
+  teams_with(first, students[1..], may_be_trio: students.size % 2 == 1).any(team => {
+    cost = costs.of_team(team) else return false
+    can_beat(costs, students.filter(it => not team.has(it)), floors, budget - cost)
+  })
+}
+
+fn teams_with(first: Int, others: [Int], may_be_trio: Bool = true) -> List<Team> {
+  var teams = List<Team>()
+  for i, second in others {
+    teams.push([first, second])
+    if not may_be_trio { continue }
+    for third in others[i + 1..] { teams.push([first, second, third]) }
+  }
+
+  teams
+}
+
+// The least that each student could bear, in any team.
+fn floors_of(costs: Costs, everyone: [Int]) -> List<Int> {
+  everyone.map(student => {
+    teams =
+      teams_with(student, everyone.filter(it => it != student), may_be_trio: everyone.size % 2 == 1)
+    teams.map(team => total_cost(costs, [team]) / team.size).min() else 0
+  })
+}
+
+test "no division of a class of up to 20 beats the one that's suggested" {
+  set_time_limit(2m)
+  size = each(10..=20)
+  class = drawn_class(each(1, 2, 3, 4, 5), size, 0)
+  (costs, teams) = (Costs(class), suggest(class))
+  everyone = List.filled_by(size, i => Int(i))
+  expect teams.flat_map(team => team).sorted() == everyone and teams.size == size / 2
+
+  (total, floors) = (total_cost(costs, teams), floors_of(costs, everyone))
+  expect can_beat(costs, everyone, floors, total + 1)
+    and not can_beat(costs, everyone, floors, total)
+}
+
 test "whatever was missed, nobody is placed twice or left beside a possible partner" {
   size = each(3, 6, 9, 14, 25, 40)
   class = drawn_class(each(1, 2, 3, 4), size, each(30, 70))
@@ -106,6 +150,102 @@ test "whatever was missed, nobody is placed twice or left beside a possible part
   expect teams.all(team => 2 <= team.size <= 3 and costs.of_team(team) is not none)
   left = List.filled_by(size, i => Int(i)).filter(student => not placed.has(student))
   expect left.all(one => left.all(other => one == other or costs.of_pair(one, other) is none))
+}
+
+// Tries every way to make pairs and trios of these students.
+fn fewest_left_out(costs: Costs, students: List<Int>) -> Int {
+  first = students.first() else return 0
+  var fewest = students.size
+  for team in teams_with(first, students[1..]) {
+    if costs.of_team(team) is none { continue }
+    fewest = min(fewest, fewest_left_out(costs, students.filter(it => not team.has(it))))
+    if fewest == 0 { return 0 }
+  }
+
+  min(fewest, 1 + fewest_left_out(costs, students[1..]))
+}
+
+test "however much was missed, no division leaves fewer students out" {
+  set_time_limit(2m)
+  (size, dish_count) = (each(4..=12), each(4, 8, 12))
+  for seed in 0..200 {
+    class = drawn_class(u32(seed), size, 75, dish_count)
+    (costs, teams) = (Costs(class), suggest(class))
+    placed = teams.flat_map(team => team)
+    expect Set.of(placed).size == placed.size and teams.all(team => costs.of_team(team) is not none)
+    expect size - placed.size == fewest_left_out(costs, List.filled_by(size, i => Int(i)))
+  }
+}
+
+test "even from a poor start, improving ends with the fewest left out" {
+  size = each(4..=10)
+  everyone = List.filled_by(size, i => Int(i))
+  for seed in 0..100 {
+    costs = Costs(drawn_class(u32(seed), size, 65))
+    var teams = team_costs.trios_of(everyone).filter(it => costs.of_team(it) is not none)
+    teams.truncate(seed % 2)
+    while most_placed.improve(costs, everyone, teams) is some(fuller) { teams = fuller }
+    expect size - teams.sum(team => team.size) == fewest_left_out(costs, everyone)
+  }
+}
+
+// Five students, who can only all be placed if the first three make a trio. The cheapest pairs are
+// the second with the fourth and the third with the fifth, and the first can't join either.
+const awkward_five: List<List<Misses?>> = [
+  [(4, 0, 0)],
+  [(4, 0, 0), (0, 0, 0)],
+  [(4, 0, 0), none, (0, 0, 0)],
+  [none, (0, 0, 0), none, (4, 0, 0)],
+  [none, none, (0, 0, 0), (4, 0, 0)],
+]
+
+test "a student whom nobody can be compared with doesn't keep another out" {
+  loner: List<Misses?> = [none, none, none, none, (1, 1, 1)]
+  expect suggest(class_of(awkward_five + [loner])).sorted() == [[0, 1, 2], [3, 4]]
+}
+
+test "there are as many trios as it takes to place everyone" {
+  set_time_limit(2m)
+  group_count = each(2, 5, 12)
+  var class = List<Palate>()
+  for group in 0..group_count {
+    missed: List<Misses?> = List.filled(4 * group, none)
+    for dishes in awkward_five { class.push(tasted(missed + dishes)) }
+  }
+
+  expect suggest(class).sum(team => team.size) == 5 * group_count
+}
+
+test "a dish that only one student tasted changes no suggestion" (seed: u32, extra: Misses) {
+  class = drawn_class(seed, [4, 7, 22][Int(seed % 3)], 70)
+  var with_extras = copy class
+  for i, edit palate in with_extras {
+    palate.misses["own {i}"] = PerTaste { salt: extra.0, sour: extra.1, sweet: extra.2 }
+  }
+
+  expect suggest(with_extras) == suggest(class)
+}
+
+test "in a class of over 20, no swap would help" {
+  class = drawn_class(each(1, 2, 3), each(21, 30), each(0, 60))
+  (costs, teams) = (Costs(class), suggest(class))
+  total = total_cost(costs, teams)
+  for one in 0..class.size {
+    for other in 0..one {
+      swapped = teams.map(team => team.map(it => if it == one {
+        Int(other)
+      } else if it == other {
+        Int(one)
+      } else {
+        it
+      }))
+
+      is_among_teams = [one, other].all(student => teams.any(team => team.has(student)))
+      if is_among_teams and swapped.all(team => costs.of_team(team) is not none) {
+        expect total_cost(costs, swapped) >= total
+      }
+    }
+  }
 }
 
 test "a class at either limit is all placed, and far better than by neighbors" {

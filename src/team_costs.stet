@@ -6,6 +6,17 @@ import ./misses { Palate }
 // A pair or a trio.
 pub type Team = List<Int>
 
+pub fn trios_of(students: [Int]) -> List<Team> {
+  var all = List<Team>()
+  for a in 0..students.size {
+    for b in a + 1..students.size {
+      for c in b + 1..students.size { all.push([students[a], students[b], students[c]]) }
+    }
+  }
+
+  all
+}
+
 // No partner bears more than this, which is 8 points off in all three tastes.
 pub const worst_share = 24_000 * 24_000
 
