@@ -104,6 +104,12 @@ fn Viewer.may_see(self, tasting: Tasting) -> Bool { @is_chef or tasting.stage !=
 
 // Gives the class's tastings by id, oldest first.
 pub fn tastings(db: State, viewer: Viewer) -> List<(Text, Tasting)> {
+  claim every (id, listed) in result {
+    db.tastings.row(id) == listed
+      and listed.class_id == viewer.class_id
+      and (viewer.is_chef or listed.stage != :preparing)
+  }
+
   all = db.tastings.all_with_key(it => it.class, viewer.class_id).to_list()
   all.filter(((_, tasting)) => viewer.may_see(tasting))
 }
@@ -118,6 +124,12 @@ pub fn closed_tastings(db: State, viewer: Viewer) -> List<(Text, Tasting)> {
 }
 
 pub fn tasting(db: State, user: User, id: Str) -> (Viewer, Tasting) {
+  // A tasting is for its chef, and for the class's students once it has opened.
+  claim succeeds
+    == (db.tastings.row(id) is some(saved)
+      and (facts.teaches(db, user, saved.class_id)
+        or (facts.takes(db, user.id, saved.class_id) and saved.stage != :preparing)))
+
   found = db.tastings.get(id) else fail not_yours()
   member = viewer(db, user, found.class_id)
   if not member.may_see(found) { fail not_yours() }

@@ -44,12 +44,17 @@ test "only its chef can rename a class" with scenarios, test_tabs {
   })
 }
 
-test "a chef who has been demoted loses their class" with scenarios {
+test "a chef who has been demoted loses their class, until they're a chef again" with scenarios {
   play(() => {
     (ines, ines_id) = invited("ines", :chef)
     class_id = ines.send(Server.classes.start("Sauces"))
+    code = ines.send(Server.roster.code(class_id))
     signed_in("admin").send(Server.people.set_role(ines_id, :student))
     expect ines.send(Server.classes.mine()).is_empty()
     expect ines.send(Server.roster.code(class_id)) fails e and e.kind is :not_found
+    expect ines.send(Server.roster.join(code)) fails e and e.kind is :invalid
+
+    signed_in("admin").send(Server.people.set_role(ines_id, :chef))
+    expect ines.send(Server.roster.code(class_id)) == code
   })
 }

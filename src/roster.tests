@@ -5,6 +5,9 @@ import ./account { join_by_form, joined, signed_in }
 import ./kitchen { new_kitchen }
 import ./main { play }
 import ./classes
+import ./lineups { suggest_and_publish }
+import ./palates
+import ./seating { class_of_four }
 
 with scenarios
 
@@ -58,6 +61,28 @@ test "a removed student is shut out, and can't come back with the code that they
     office.click("Change the code")
     expect ann.send(Server.roster.join(second_code)) fails e and e.kind is :invalid
     expect ann.send(Server.roster.join(kitchen.code())) == kitchen.id
+  })
+}
+
+test "a removed student's partner keeps their figures, and their scores come back with them" {
+  play(() => {
+    (sauces, cooks) = class_of_four()
+    suggest_and_publish(sauces)
+    (ann, cy) = (cooks[0], cooks[2].client)
+    (own_palate, own_pair) =
+      (Server.palates.profile(sauces.id, none), Server.lineups.mine(sauces.id))
+    (palate, pair) = (ann.client.send(own_palate), cy.send(own_pair))
+    expect palate.overall.dish_count == 2
+      and pair is :placed(station, _)
+      and station.names == ["Ann", "Cy"]
+
+    sauces.chef.send(Server.roster.remove(sauces.id, ann.id))
+    expect cy.send(own_pair) == pair
+    expect sauces.chef.send(Server.lineups.published(sauces.id))?.matches_plan == false
+    expect ann.client.send(own_pair) fails e and e.kind is :not_found
+
+    _ = ann.client.send(Server.roster.join(sauces.code()))
+    expect ann.client.send(own_palate) == palate
   })
 }
 

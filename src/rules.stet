@@ -43,6 +43,19 @@ pub State is saved_state.Stored {
       tx.keeps_rule("students join by themselves, and only their chef removes them", seats_are_fair)
     proved require kept_seats
 
+    // A class keeps its chef for good, so it's enough to look when someone joins.
+    seats_are_free = seats.all_changes(before.seats, ((class_id, student_id), was, now) => {
+      was is not none
+        or now is none
+        or (before.classes.get(class_id) is some(class)
+          and class.chef_id != student_id
+          and seats.count_under(class_id) <= max_students)
+    })
+
+    kept_free =
+      tx.keeps_rule("only a class with room is joined, and never by its own chef", seats_are_free)
+    proved require kept_free
+
     only_own_tastings = tastings.all_changes(before.tastings, (_, was, now) => {
       tasting = was else now else return true
       before.is_chef_of(tasting.class_id, tx.user_id)
@@ -106,6 +119,26 @@ pub State is saved_state.Stored {
       students_in_time,
     )
     proved require kept_student_scores
+
+    // access.student_score couldn't read one that was saved under another name.
+    in_own_name = student_scores.all_changes(
+      before.student_scores,
+      ((_, student_id, _), _, now) => { now is none or now?.owner == student_id },
+    )
+
+    kept_names = tx.keeps_rule("a student's score is saved in their name", in_own_name)
+    proved require kept_names
+
+    nothing_lost = dishes.all_changes(before.dishes, (id, _, now) => {
+      now is not none or before.student_scores.count_under(id) == 0
+    })
+      and tastings.all_changes(before.tastings, (id, _, now) => {
+        now is not none or after.dish_ids(id).is_empty()
+      })
+
+    kept_scored =
+      tx.keeps_rule("a dish that a student has scored stays, and so does its tasting", nothing_lost)
+    proved require kept_scored
 
     only_own_pairs = places.all_changes(before.places, ((class_id, _), _, _) => {
       before.is_chef_of(class_id, tx.user_id)

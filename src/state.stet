@@ -75,6 +75,16 @@ fn has_each_cook_once(stations: [Station]) -> Bool {
   Set.of(cook_ids).size == cook_ids.size
 }
 
+// Nothing can test the `where` above, since breaking it is a panic. This would notice if it were
+// weakened.
+pub proof fn nobody_is_alone_or_in_two_pairs(lineup: Lineup) {
+  spec cook_ids = lineup.stations.flat_map(station => station.cook_ids)
+  claim every station in lineup.stations { 2 <= station.cook_ids.size <= 3 }
+  claim every j in 0..cook_ids.size {
+    every i in 0..j { cook_ids[i] != cook_ids[j] }
+  }
+}
+
 pub type State {
   // By user id. Show these to others, and not email addresses.
   pub names: store.Table<Text, UserName> = store.Table(),

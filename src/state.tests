@@ -19,6 +19,13 @@ fn kitchen() -> State {
   db
 }
 
+// The same, but without Ann's scores.
+fn unscored() -> State {
+  var db = kitchen()
+  for stage in Stage.all { db.student_scores.remove((stage.name, "ann", "salt")) }
+  db
+}
+
 const seat = Seat { joined_at: Moment.epoch() }
 
 fn tasting_at(stage: Stage, class_id: Str = "sauces") -> Tasting {
@@ -30,9 +37,8 @@ fn dish_in(tasting_id: Str) -> Dish { Dish { tasting_id, name: "Dashi" } }
 fn taught_by(chef_id: Str) -> Class { Class { name: "Sauces", chef_id, code: chef_id } }
 
 // Returns whether the rules let this user make this edit. Ines and Omar are chefs.
-fn is_allowed(user_id: Str, make_edit: fn(edit State)) -> Bool {
+fn is_allowed(user_id: Str, make_edit: fn(edit State), before: State = kitchen()) -> Bool {
   role: Role = if user_id == "ines" or user_id == "omar" { :chef } else { :student }
-  before = kitchen()
   var after = copy before, tx = saved_state.fake_tx(user_id, Moment.epoch(), role.rank())
   make_edit(edit after)
   saved_state.run_rules(before, after, edit tx)
@@ -60,12 +66,27 @@ test "students join by themselves, and only their chef removes them" {
   expect not is_allowed(each("bo", "omar"), db => db.seats.remove(("sauces", "ann")))
 }
 
+test "a chef can't get a seat in a class before it starts, or as it does" {
+  expect not is_allowed("omar", db => db.seats.put(("soups", "omar"), seat))
+  expect not is_allowed("omar", db => {
+    db.classes.put("soups", taught_by("omar"))
+    db.seats.put(("soups", "omar"), seat)
+  })
+}
+
+test "the 60th student can join, and the 61st can't" {
+  var before = kitchen()
+  taken = each(59, 60)
+  for number in 2..taken { before.seats.insert(("sauces", "cook {number}"), seat) }
+  expect is_allowed("cy", db => db.seats.put(("sauces", "cy"), seat), before) == (taken == 59)
+}
+
 test "only a class's chef changes its tastings and dishes" {
   user = each("ines", "omar", "ann")
   id = each("new", "preparing")
   expect is_allowed(user, db => db.tastings.put(id, tasting_at(:open))) == (user == "ines")
   expect is_allowed(user, db => db.dishes.put("new", dish_in("open"))) == (user == "ines")
-  expect is_allowed(user, db => db.dishes.remove("preparing")) == (user == "ines")
+  expect is_allowed(user, db => db.dishes.remove("preparing"), unscored()) == (user == "ines")
 }
 
 test "a tasting or a dish never moves elsewhere" {
@@ -78,9 +99,11 @@ test "a closed tasting stays closed, with the same dishes" {
     "ines",
     db => db.tastings.put("closed", tasting_at(each(:open, :preparing))),
   )
-  expect not is_allowed("ines", db => db.tastings.remove("closed"))
+  var emptied = unscored()
+  emptied.dishes.remove("closed")
+  expect not is_allowed("ines", db => db.tastings.remove("closed"), emptied)
   expect not is_allowed("ines", db => db.dishes.put("new", dish_in("closed")))
-  expect not is_allowed("ines", db => db.dishes.remove("closed"))
+  expect not is_allowed("ines", db => db.dishes.remove("closed"), unscored())
 }
 
 test "a tasting closes only once the chef has scored every dish" {
@@ -105,6 +128,22 @@ test "only a student sets their own scores, and only while their class's tasting
     == may
   expect is_allowed(user, db => db.student_scores.remove((dish, "ann", "salt"))) == may
   expect not is_allowed("cy", db => db.student_scores.put((dish, "cy", taste), Private("cy", 9)))
+}
+
+test "a student's score is saved in their name" {
+  expect not is_allowed(
+    "ann",
+    db => db.student_scores.put(("open", "ann", "sour"), Private("bo", 9)),
+  )
+}
+
+test "a dish that a student has scored stays, and so does its tasting" {
+  expect not is_allowed("ines", db => db.dishes.remove("open"))
+  expect not is_allowed("ines", db => db.tastings.remove("open"))
+  expect is_allowed("ines", db => {
+    db.dishes.remove("open")
+    db.tastings.remove("open")
+  }, unscored())
 }
 
 test "only a class's chef arranges or publishes its pairs" {

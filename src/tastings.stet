@@ -66,6 +66,14 @@ export mutation delete(user: User, edit db: State, id: Text) {
     fail calls.invalid("A tasting that has closed can't be deleted.")
   }
 
-  for dish_id in db.dish_ids(id) { dishes.take_away(edit db, dish_id) }
+  dish_ids = db.dish_ids(id)
+  for done, dish_id in dish_ids {
+    invariant every other: Text {
+      if db.dishes.row(other)?.tasting_id == id { dish_ids[done..].has(other) }
+    }
+
+    dishes.take_away(edit db, dish_id)
+  }
+
   db.tastings.remove(id)
 }
