@@ -6,15 +6,53 @@ import ./misses { Palate }
 // A pair or a trio.
 pub type Team = List<Int>
 
+pub spec fn is_ascending(students: [Int]) -> Bool {
+  every j in 0..students.size {
+    every i in 0..j { students[i] < students[j] }
+  }
+}
+
+// Gives every three of these students.
 pub fn trios_of(students: [Int]) -> List<Team> {
+  claim every team in result { is_trio_of(students, team) }
+  claim has_trios_before(students, result, (students.size, 0, 0))
+
   var all = List<Team>()
   for a in 0..students.size {
+    invariant (every team in all { is_trio_of(students, team) })
+      and has_trios_before(students, all, (a, 0, 0))
+
     for b in a + 1..students.size {
-      for c in b + 1..students.size { all.push([students[a], students[b], students[c]]) }
+      invariant (every team in all { is_trio_of(students, team) })
+        and has_trios_before(students, all, (a, b, 0))
+
+      for c in b + 1..students.size {
+        invariant (every team in all { is_trio_of(students, team) })
+          and has_trios_before(students, all, (a, b, c))
+
+        all.push([students[a], students[b], students[c]])
+      }
     }
   }
 
   all
+}
+
+pub spec fn is_trio_of(students: [Int], team: [Int]) -> Bool {
+  team.size == 3
+    and team.all(it => students.has(it))
+    and (not is_ascending(students) or team[0] < team[1] < team[2])
+}
+
+// Says that `all` has each trio whose positions come before `end`.
+pub spec fn has_trios_before(students: [Int], all: [Team], end: (Int, Int, Int)) -> Bool {
+  every c in 0..students.size {
+    every b in 0..c {
+      every a in 0..b {
+        (a, b, c) >= end or all.has([students[a], students[b], students[c]])
+      }
+    }
+  }
 }
 
 // No partner bears more than this, which is 8 points off in all three tastes.
@@ -48,15 +86,25 @@ pub fn Costs.new(palates: [Palate]) -> Costs {
   Costs { palates, of_pairs }
 }
 
+// The cost of a team of these students, for claims.
+pub spec fn Costs.fair(self, team: [Int]) -> Int? {
+  opaque
+
+  claim if result is some(total) { 0 <= total <= worst_share * team.size }
+
+  if not team.all(student => 0 <= student < @palates.size) { return none }
+  fair_cost(team.map(student => @palates[student]))
+}
+
 // Returns none for students who have no dish in common.
 pub fn Costs.of_pair(self, one: Int, other: Int) -> Int? {
-  claim result == fair_cost([@palates[one], @palates[other]])
+  claim result == @fair([one, other])
 
   @of_pairs[one][other]
 }
 
 pub fn Costs.of_team(self, team: [Int]) -> Int? {
-  claim result == fair_cost(team.map(student => @palates[student]))
+  claim result == @fair(team)
 
   if team.size == 2 { return @of_pair(team[0], team[1]) }
   cost(team.map(student => @palates[student]))
