@@ -1,9 +1,10 @@
 // A closed tasting, with the chef's scores revealed.
 import calls
 import server/backend { User }
-import ../share/tastes { finished, PerTaste, Score }
+import ../share/tastes { finished, PerTaste, Score, Taste }
 import ./access { Viewer }
 import ./account
+import ./facts
 import ./palates { Benchmark, Reading }
 import ./state { State }
 
@@ -21,6 +22,19 @@ pub data DishResult {
 pub data Results { dishes: List<DishResult>, readings: List<Reading> }
 
 export query of_tasting(user: User, db: State, tasting_id: Text) -> Results {
+  // Everyone in the class gets the results once it has closed, with the chef's scores for each
+  // dish.
+  claim succeeds
+    == (db.tastings.row(tasting_id) is some(saved)
+      and saved.stage == :closed
+      and (facts.teaches(db, user, saved.class_id) or facts.takes(db, user.id, saved.class_id)))
+  claim if succeeds {
+    every dish in result.dishes {
+      db.dishes.row(dish.id)?.tasting_id == tasting_id
+        and every taste: Taste { facts.chef_gave(db, dish.id, taste) == dish.chef.at(taste) }
+    }
+  }
+
   (viewer, tasting) = access.tasting(db, user, tasting_id)
   if tasting.stage != :closed {
     fail calls.forbidden("The results come when the tasting closes.")
@@ -35,6 +49,13 @@ export query of_tasting(user: User, db: State, tasting_id: Text) -> Results {
 }
 
 pub fn dish_result(db: State, viewer: Viewer, dish: Benchmark, student_ids: [Text]) -> DishResult {
+  claim result.id == dish.id and result.chef == dish.chef
+  claim every taster in result.tasters {
+    every taste: Taste {
+      facts.student_gave(db, dish.id, taster.id, taste) == taster.scores.at(taste)
+    }
+  }
+
   tasters = student_ids.map(id => {
     scores = try finished(access.student_card(db, viewer, dish.id, id))
     some(Taster { id, name: account.name_of(db, id), scores })

@@ -1,0 +1,132 @@
+// Takes the server through drawn terms, and compares what people are shown with a plain model. This
+// covers the code between the proved functions, such as what Suggest saves.
+import random
+import server/scenarios
+import ../share/tastes { Taste }
+import ./dishes
+import ./kitchen { Cook, Kitchen, new_kitchen, score, Scores }
+import ./lineups { publish_plan }
+import ./main { play }
+import ./palates { Reading }
+import ./results
+import ./scoring
+import ./seating
+import ./tastings
+
+// They join out of alphabetical order, since the plan sorts them.
+const names: List<Text> = ["Ed", "Bo", "Di", "Ann", "Flo", "Cy"]
+
+// `misses` is by student, and none for one who didn't finish the dish.
+data Served { tasting_id: Text, is_counted: Bool, misses: List<List<Int>?> }
+
+fn drawn_scores(edit rng: random.Rng) -> Scores {
+  (1 + rng.below(9), 1 + rng.below(9), 1 + rng.below(9))
+}
+
+// Holds a tasting of two dishes. Each student may skip a dish, finish it, clear it or leave it
+// partly scored, and after the close the chef may leave it out.
+fn hold_tasting(
+  sauces: Kitchen,
+  cooks: [Cook],
+  edit rng: random.Rng,
+  closes: Bool,
+) -> List<Served> {
+  right = [drawn_scores(edit rng), drawn_scores(edit rng)]
+  spread = sauces.serve([("Dashi", right[0]), ("Pho", right[1])])
+  var served = List<Served>()
+  for i, dish_id in spread.dishes {
+    var misses = List<List<Int>?>()
+    for cook in cooks {
+      (given, choice) = (drawn_scores(edit rng), rng.below(6))
+      if choice == 1 {
+        cook.client.send(Server.scoring.set(dish_id, :sour, given.1))
+      }
+
+      if choice >= 2 { score(cook.client, dish_id, given) }
+      if choice == 2 { cook.client.send(Server.scoring.clear(dish_id)) }
+      missed: List<Int> = [given.0 - right[i].0, given.1 - right[i].1, given.2 - right[i].2]
+      misses.push(if choice >= 3 { some(missed) } else { none })
+    }
+
+    served.push(Served { tasting_id: spread.id, is_counted: closes and rng.below(4) > 0, misses })
+  }
+
+  if not closes { return served }
+  sauces.chef.send(Server.tastings.close(spread.id))
+  for i, dish in served {
+    sauces.chef.send(Server.dishes.set_counted(spread.dishes[i], dish.is_counted))
+  }
+
+  served
+}
+
+fn shared_by(served: [Served], team: [Int]) -> List<Served> {
+  served.filter(dish => dish.is_counted and team.all(student => dish.misses[student] is not none))
+}
+
+// The team's average miss in each taste, in tenths.
+fn leans_of(shared: [Served], team: [Int]) -> List<Int>? {
+  if shared.is_empty() { return none }
+  List.filled_by(3, taste => {
+    total = shared.sum(dish => team.sum(student => (dish.misses[student] else never)[taste]))
+    (F64(10 * total) / F64(shared.size * team.size)).round().to_int() else never
+  })
+}
+
+fn expect_reading(reading: Reading, served: [Served], student: Int) {
+  tasted = shared_by(served, [student])
+  expect reading.dish_count == tasted.size
+  expect reading.leans.map(leans => Taste.all.map(taste => leans.at(taste)))
+    == leans_of(tasted, [student])
+}
+
+test "palates and published pairs agree with a plain model" with scenarios {
+  set_time_limit(5m)
+  var rng = random.new(u64(each(1..=12)))
+  play(() => {
+    sauces = new_kitchen()
+    cooks = names.map(name => sauces.enroll(name))
+    var served = List<Served>()
+    for closes in [true, false, true] { served += hold_tasting(sauces, cooks, edit rng, closes) }
+
+    for student, cook in cooks {
+      profile = cook.client.send(Server.palates.profile(sauces.id, none))
+      expect_reading(profile.overall, served, student)
+      expect profile.by_tasting.sum(it => it.dish_count) == profile.overall.dish_count
+      for reading in profile.by_tasting {
+        that_day = served.filter(dish => dish.tasting_id == reading.id)
+        expect_reading(reading, that_day, student)
+        expect_reading(
+          cook.client.send(Server.results.of_tasting(reading.id)).readings[0],
+          that_day,
+          student,
+        )
+      }
+    }
+
+    absent = rng.below(cooks.size)
+    sauces.chef.send(Server.seating.move(sauces.id, cooks[absent].id, :sitting_out))
+    sauces.chef.send(Server.seating.suggest(sauces.id))
+    publish_plan(sauces)
+    var left_out = List<Int>()
+    for student, cook in cooks {
+      :placed(station, me) = cook.client.send(Server.lineups.mine(sauces.id)) else {
+        if student != absent { left_out.push(student) }
+        continue
+      }
+
+      team = station.names.map(name => Int(names.find(name) else never))
+      (shared, shown) =
+        (shared_by(served, team), station.comparison else panic("they share no dish"))
+      expect team[me] == student and student != absent and shown.dish_count == shared.size
+      expect Taste.all.map(taste => shown.together.at(taste)) == leans_of(shared, team)
+      for i, partner in team {
+        expect Taste.all.map(taste => shown.leans[i].at(taste)) == leans_of(shared, [partner])
+      }
+    }
+
+    expect left_out.all(
+      one => left_out.all(other => one == other or shared_by(served, [one, other]).is_empty())
+    )
+  })
+}
