@@ -95,8 +95,6 @@ fn Search.best_trio(edit self, group: Group) -> Team? {
   }
 
   for done, trio in trios {
-    invariant identical(@costs, old @costs)
-    invariant if best is some(it) { is_trio(@costs, students, it) }
     invariant lowest == least_with(@costs, students, best) and lowest <= least(@costs, students)
     invariant every tried in trios[..done] {
       if @costs.fair(tried) is not none { lowest <= least_with(@costs, students, tried) }
@@ -125,7 +123,6 @@ fn Search.pairs(edit self, group: Group) -> List<Team> {
     rest = without(group, [first])
     proof takes_out(group, rest, [first], students[1..])
     others = @pairs(rest)
-    proof leaving_out_is_best(@costs, students, choice, others)
     return others
   }
 
@@ -150,7 +147,6 @@ fn Search.choose(edit self, group: Group) -> Choice {
   proof takes_out(group, rest, [first], students[1..])
   var best = Choice { cost: cost_of_leaving_out + @choose(rest).cost, partner: none }
   for at in 1..students.size {
-    invariant identical(@costs, old @costs)
     invariant best.cost == least_trying(@costs, students, at) and leads_to(@costs, students, best)
 
     partner = students[at]

@@ -68,13 +68,10 @@ fn plan_from(class_id: Str, tasters: [Taster]) -> Plan {
 
   var stations = List<Station>()
   for number in 1..=state.max_students {
-    invariant every station in stations { is_station_of(tasters, station) }
-
     here = tasters.filter(it => it.cook.place is :station(at) and at == number)
     if here.is_empty() { continue }
     compared = if here.size > 1 { comparison.compare(here.map(it => it.palate)) } else { none }
     station = Station { number, cook_ids: here.map(it => it.cook.id), comparison: compared }
-    prove is_station_of(tasters, station)
     stations.push(station)
   }
 
@@ -100,7 +97,6 @@ proof fn figures_are_right(db: State, class_id: Str, tasters: [Taster], station:
   here = tasters.filter(it => it.cook.place is :station(at) and at == station.number)
   partners = here.map(it => it.palate)
   prove every i, id in station.cook_ids { facts.is_palate_of(db, class_id, id, partners[i]) }
-  unfold facts.has_right_figures(db, class_id, station)
 }
 
 pub fn cooks_of(db: State, chef: Viewer) -> List<Cook> {

@@ -19,13 +19,7 @@ pub fn trios_of(students: [Int]) -> List<Team> {
 
   var all = List<Team>()
   for a in 0..students.size {
-    invariant (every team in all { is_trio_of(students, team) })
-      and has_trios_before(students, all, (a, 0, 0))
-
     for b in a + 1..students.size {
-      invariant (every team in all { is_trio_of(students, team) })
-        and has_trios_before(students, all, (a, b, 0))
-
       for c in b + 1..students.size {
         invariant (every team in all { is_trio_of(students, team) })
           and has_trios_before(students, all, (a, b, c))

@@ -32,8 +32,6 @@ proof fn takes_out(group: Group, rest: Group, leaving: [Int], staying: [Int]) {
   }
 
   claim students_in(rest) == staying
-
-  same_members_sorted(students_in(rest), staying, (a, b) => a < b)
 }
 
 // The students who are left once the first has gone off with the one at this position.
@@ -152,12 +150,6 @@ spec fn is_best_pairing(costs: Costs, students: [Int], teams: [Team]) -> Bool {
     and price(costs, students, teams) == least(costs, students)
 }
 
-proof fn leaving_out_is_best(costs: Costs, students: [Int], choice: Choice, others: [Team]) {
-  require students.size > 0 and is_best_choice(costs, students, choice) and choice.partner is none
-  require is_best_pairing(costs, students[1..], others)
-  claim is_best_pairing(costs, students, others)
-}
-
 proof fn pairing_is_best(costs: Costs, students: [Int], choice: Choice, at: Int, others: [Team]) {
   require is_ascending(students) and 1 <= at < students.size
   require is_best_choice(costs, students, choice) and choice.partner == students[at]
@@ -184,13 +176,7 @@ proof fn no_pairing_is_cheaper(costs: Costs, students: [Int], teams: [Team]) {
   decreases students.size
   claim least(costs, students) <= price(costs, students, teams)
 
-  if students.is_empty() {
-    prove teams.is_empty() by {
-      if teams.size > 0 { prove students.has(teams[0][0]) }
-    }
-
-    return
-  }
+  if students.is_empty() { return }
 
   every_choice_is_tried(costs, students, students.size)
   if teams.find_where(team => team.has(students[0])) is some(i) {
@@ -200,7 +186,6 @@ proof fn no_pairing_is_cheaper(costs: Costs, students: [Int], teams: [Team]) {
     prove is_pairing(costs, others_than(students, at), teams.without(i))
     no_pairing_is_cheaper(costs, others_than(students, at), teams.without(i))
   } else {
-    prove is_pairing(costs, students[1..], teams)
     no_pairing_is_cheaper(costs, students[1..], teams)
   }
 }
@@ -255,9 +240,8 @@ proof fn nothing_is_cheaper(costs: Costs, students: [Int], cost: Int, teams: [Te
     prove teams.without(i).count(team => team.size == 3) == 0
     prove is_pairing(costs, apart_from(students, teams[i]), teams.without(i))
     no_pairing_is_cheaper(costs, apart_from(students, teams[i]), teams.without(i))
-    prove is_trio(costs, students, teams[i])
-    prove cost <= least_with(costs, students, teams[i])
   } else {
+    // With no trio, it's a pairing of the whole class.
     no_pairing_is_cheaper(costs, students, teams)
   }
 }
