@@ -122,8 +122,7 @@ fn Search.pairs(edit self, group: Group) -> List<Team> {
   partner = choice.partner else {
     rest = without(group, [first])
     proof takes_out(group, rest, [first], students[1..])
-    others = @pairs(rest)
-    return others
+    return @pairs(rest)
   }
 
   pair: Team = [first, partner]

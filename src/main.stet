@@ -15,7 +15,7 @@ import server/saved_state
 import ./access
 import ./people
 import ./routes
-import ./secrets
+import ./secrets  // so that its proofs are part of every release
 import ./state { database }
 
 // Only these two functions can look inside a saved score, and each claims whom it does that for.

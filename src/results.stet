@@ -35,6 +35,10 @@ export query of_tasting(user: User, db: State, tasting_id: Text) -> Results {
     }
   }
 
+  claim if succeeds {
+    every dish in result.dishes { has_saved_scores(db, dish) }
+  }
+
   (viewer, tasting) = access.tasting(db, user, tasting_id)
   if tasting.stage != :closed {
     fail calls.forbidden("The results come when the tasting closes.")
@@ -48,13 +52,17 @@ export query of_tasting(user: User, db: State, tasting_id: Text) -> Results {
   }
 }
 
-pub fn dish_result(db: State, viewer: Viewer, dish: Benchmark, student_ids: [Text]) -> DishResult {
-  claim result.id == dish.id and result.chef == dish.chef
-  claim every taster in result.tasters {
+spec fn has_saved_scores(db: State, dish: DishResult) -> Bool {
+  every taster in dish.tasters {
     every taste: Taste {
       facts.student_gave(db, dish.id, taster.id, taste) == taster.scores.at(taste)
     }
   }
+}
+
+pub fn dish_result(db: State, viewer: Viewer, dish: Benchmark, student_ids: [Text]) -> DishResult {
+  claim result.id == dish.id and result.chef == dish.chef
+  claim has_saved_scores(db, result)
 
   tasters = student_ids.map(id => {
     scores = try finished(access.student_card(db, viewer, dish.id, id))

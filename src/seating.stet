@@ -71,8 +71,7 @@ fn plan_from(class_id: Str, tasters: [Taster]) -> Plan {
     here = tasters.filter(it => it.cook.place is :station(at) and at == number)
     if here.is_empty() { continue }
     compared = if here.size > 1 { comparison.compare(here.map(it => it.palate)) } else { none }
-    station = Station { number, cook_ids: here.map(it => it.cook.id), comparison: compared }
-    stations.push(station)
+    stations.push(Station { number, cook_ids: here.map(it => it.cook.id), comparison: compared })
   }
 
   Plan { class_id, cooks: tasters.map(it => it.cook), stations }

@@ -149,6 +149,10 @@ pub fn State.tasting_of_dish(self, dish_id: Str) -> Tasting? {
 pub fn State.stage_of_dish(self, dish_id: Str) -> Stage? { @tasting_of_dish(dish_id)?.stage }
 
 pub fn State.has_tasted(self, student_id: Str, dish_id: Str) -> Bool {
+  claim result == every taste: Taste {
+    @student_scores.row((dish_id, student_id, taste.name)) is not none
+  }
+
   Taste.all.all(taste => @student_scores.has((dish_id, student_id, taste.name)))
 }
 
