@@ -17,22 +17,46 @@ NOTES.md has the rules, and what was decided where SPEC.md is silent.
 
 ## What's proved, and what's only tested
 
-These are proved for every change that the server can make (src/rules.stet):
+The proofs cover the server's code for calls that return, and say nothing of panics or timing. They take Stet's store on trust, and also that signing in found the right user and role.
+
+### Proved for every change that the server can make (src/rules.stet)
 - A closed tasting never reopens, and nobody's scores in it are added, changed or removed.
 - Only a student enters their own scores, while they're in the class and the tasting is open.
 - Only a class's chef changes the class, its tastings and dishes, the chef's scores and the pairs.
 - A tasting closes only once the chef has scored every dish.
+- A dish that a student has scored is never removed, and nor is its tasting.
+- Nobody joins a class that has 60 students, or one that they're the chef of.
 
-These are proved of the functions that decide them:
-- Only two functions can read a saved score (src/access.stet). One never gives a student the chef's score before the tasting closes. The other gives a student's score only to them, or to their chef after the close. That each query asks on behalf of its caller is tested, by changing a hidden score and comparing a student's replies.
-- A pair's error in each taste comes from exactly the dishes that both tasted, and an error in one taste never cancels one in another. The taste to double-check is one with the most error left (src/comparison.stet). Gathering each student's errors from the closed tastings, and adding them up, are only tested.
+These are about changes, so they don't cover rows from a backup or from another build.
 
-That nobody is published in two pairs, or alone, is checked on every save.
+### Proved of what stays hidden (src/secrets.stet)
+No reply to a query about a class, and no refusal, depends on:
+- the chef's scores before the close, unless it's the chef who asks
+- a student's scores, unless it's that student, or their chef after the close. Until then the chef can learn just which dishes they've tasted
+- the chef's working plan or anyone else's published pair, unless it's the chef who asks
 
-Everything else is only tested, including the page, the accounts, and that students see only their own published pair. So is the search for pairs. For up to 20 students it tries every division into pairs, with one trio if they're odd, and tests compare it with a plain search on up to 9. For more, it swaps partners until no swap helps, which may miss the best division.
+What's published doesn't depend on anyone's scores in a tasting that hasn't closed. Setting or clearing a score is accepted or refused in the same way whatever anyone has scored.
+
+These proofs stop in three places. They treat a student's own published figures as theirs to see, though those come from their partners' scores too. They name each query, so a new one isn't covered until it's added. And they don't cover the other mutations' replies, or hide the names of classes, students, tastings and dishes from outsiders. Those last two are tested on every route, by changing a secret and comparing replies, and by trying each as an outsider.
+
+### Proved of the figures
+- **Scores.** Setting a score succeeds for just those who may, and saves what they sent. Only two functions can read a saved score, and they give it to exactly those who may see it (src/access.stet). Any score in a tasting's results is the saved one. That the score sheet shows the saved ones, and that the results leave none out, are only tested.
+- **Palates.** A student's palate has exactly the counted dishes that they finished in the class's closed tastings, and their overall leans are the averages of their scores less the chef's (src/palates.stet). Choosing the dishes for a single tasting's leans is only tested.
+- **Pairs.** Every figure for a pair or a trio comes from exactly the dishes that they all tasted: the count, each one's leans, their leans together, both distances and the taste to double-check, with its tie-break. An error in one taste never cancels one in another (src/comparison.stet).
+- **Publishing.** It saves the stations that the chef saw, each with just the students placed there and with their figures. A student is shown the station that was published for them in that class, if there is one, and no other (src/lineups.stet). That the plan lists every station, and that published pairs stay as they are until the chef changes them, are only tested.
+- **Suggestions.** The cost that they go by uses only shared dishes and keeps the tastes apart (src/team_costs.stet). For up to 20 students, the search finds the best division into pairs, with one trio if they're odd: none places more students, or as many for less (src/best_teams.stet).
+
+### Checked at run time
+That nobody is published in two pairs, or alone, is checked on every save. The check itself is proved to mean that.
+
+### Only tested
+The steps around that search are only tested (src/matching.stet and src/most_placed.stet), as is saving its answer. They set aside students who share no dish with anyone, make more trios if that places more students, and swap partners until no swap helps. A class of over 20 starts from any pairs and relies on the swaps. It may miss the cheapest division, and so may a smaller one that needs more trios. Tests compare the suggestions with plain searches: for the lowest cost on up to 20 students, and for the fewest left out on up to 12.
+
+Everything else is only tested too, including the page and the accounts. src/term.tests compares palates and published pairs with a plain model, through the server.
 
 ## Where things are
 - src/ is the server. Start with state.stet, rules.stet and access.stet. The arithmetic is in misses.stet, comparison.stet and matching.stet.
+- src/facts.stet defines the words that the claims use, and src/proofs/ has the longer proofs' steps. `stet prove` saves its slow searches in proofs/found/, so commit that too.
 - site/ is the page, which starts in site/src/app.stet. share/ has what both use.
 - The .tests files are the tests, and src/kitchen.tests has their helpers. test/full_class.py takes a class of 60 through a term on the built server.
 - After changing a saved type, run `stet accept` and commit saved/.
