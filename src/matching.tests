@@ -257,3 +257,15 @@ test "a class at either limit is all placed, and far better than by neighbors" {
   neighbors: List<Team> = List.filled_by(size / 2, i => [2 * i, 2 * i + 1])
   expect 2 * total_cost(costs, teams) < total_cost(costs, neighbors)
 }
+
+fn opposite(missed: Misses) -> Misses { (-missed.0, -missed.1, -missed.2) }
+
+test "a class of 22 gets its perfect pairs, though no swap leads to them" {
+  half: List<Misses> = [
+    (-2, -1, -3), (2, 2, 1), (-3, 3, 1), (-1, -1, 3), (-2, -1, 3), (-1, 1, 3),
+    (0, -1, -3), (-2, -3, 3), (1, 1, -1), (-3, -2, 1), (3, 2, -3),
+  ]
+  class = (half + half.map(opposite)).map(missed => tasted([missed]))
+  teams = suggest(class)
+  expect teams.size == 11 and total_cost(Costs(class), teams) == 0
+}
