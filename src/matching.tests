@@ -269,3 +269,55 @@ test "a class of 22 gets its perfect pairs, though no swap leads to them" {
   teams = suggest(class)
   expect teams.size == 11 and total_cost(Costs(class), teams) == 0
 }
+
+test "in a class of any size, everyone who has an exact opposite gets one" {
+  set_time_limit(2m)
+  (pair_count, seed) = (each(11, 15, 30), each(1, 2, 3, 4))
+  half = drawn_class(u32(seed), pair_count, each(0, 40), dish_count: each(1, 8))
+    .filter(palate => not palate.misses.is_empty())
+  var class = half + half.map(mirrored), rng = random.new(u64(seed))
+  rng.shuffle(edit class)
+  teams = suggest(class)
+  expect teams.size == half.size and total_cost(Costs(class), teams) == 0
+}
+
+fn mirrored(palate: Palate) -> Palate {
+  var mirror = copy palate
+  for _, edit missed in mirror.misses { missed = per_taste(taste => -missed.at(taste)) }
+  mirror
+}
+
+// Groups that share no dish can't be mixed, so the proved search gives the best for each by itself.
+test "a class of over 20 does as well as the proved search does on its separate groups" {
+  set_time_limit(2m)
+  (group_count, size, seed) = (each(2, 3), each(12, 16), each(10, 20, 30))
+  var class = List<Palate>(), least = 0
+  for group in 0..group_count {
+    students = drawn_class(u32(seed + group), size, 0)
+    costs = Costs(students)
+    least += total_cost(costs, best_teams.find(costs, size))
+    for student in students {
+      class.push(Palate {
+        misses: Map.of(student.misses.keys(), id => {
+          ("{id} of {group}", student.misses.get(id) else never)
+        }),
+      })
+    }
+  }
+
+  teams = suggest(class)
+  expect teams.size == class.size / 2 and total_cost(Costs(class), teams) == least
+}
+
+test "in an odd class of over 20, nobody in the trio would do better with another pair" {
+  set_time_limit(2m)
+  class = drawn_class(u32(each(1..=12)), each(21, 31), 0)
+  (costs, teams) = (Costs(class), suggest(class))
+  trio = teams.first_where(team => team.size == 3) else panic("the class is odd")
+  for student in trio {
+    for pair in teams.filter(team => team.size == 2) {
+      moved: List<Team> = [trio.filter(it => it != student), pair + [student]]
+      expect total_cost(costs, moved) >= total_cost(costs, [copy trio, copy pair])
+    }
+  }
+}
