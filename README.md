@@ -50,7 +50,7 @@ These proofs stop in three places. They treat a student's own published figures 
 That nobody is published in two pairs, or alone, is checked on every save. The check itself is proved to mean that.
 
 ### Only tested
-The steps around that search are only tested (src/matching.stet and src/most_placed.stet), as is saving its answer. They set aside students who share no dish with anyone, make more trios if that places more students, and swap partners until no swap helps. A class of over 20 starts from any pairs and relies on the swaps. It may miss the cheapest division, and so may a smaller one that needs more trios. Tests compare the suggestions with plain searches: for the lowest cost on up to 20 students, and for the fewest left out on up to 12.
+The steps around that search are only tested (src/matching.stet, src/most_placed.stet and src/rings.stet), as is saving its answer. They set aside students who share no dish with anyone, make more trios if that places more students, and move students around rings of stations while that helps. A class of over 20 starts from any pairs and relies on the rings. They may miss the cheapest division, mostly when there's a trio, and so may a smaller class that needs more trios. Tests compare the suggestions with known best answers: for the lowest cost on every size up to 20 and on even classes of up to 60, and for the fewest left out on up to 12.
 
 Everything else is only tested too, including the page and the accounts. src/term.tests compares palates and published pairs with a plain model, through the server.
 

@@ -2,6 +2,7 @@
 import ./best_teams
 import ./misses { Palate }
 import ./most_placed
+import ./rings
 import ./team_costs { Costs, Team }
 
 // Gives teams of positions in `palates`, best first. A student is only left out if there's no way
@@ -22,7 +23,7 @@ pub fn suggest(palates: [Palate]) -> List<Team> {
   }
 
   while most_placed.improve(costs, everyone, teams) is some(fuller) { teams = fuller }
-  while swap_for_the_better(costs, edit teams) {}
+  rings.improve(costs, edit teams)
   teams.sort_by(team => costs.of_team(team) else panic("only comparable teams are made"))
   teams.map(team => team.map(student => tasters[student]).sorted())
 }
@@ -45,36 +46,4 @@ fn add_to_a_pair(costs: Costs, edit teams: List<Team>, student: Int) {
   }
 
   if openings.min() is some((_, at)) { teams[at].push(student) }
-}
-
-// Returns whether it made any swap. Each one lowers the total cost, so they run out.
-fn swap_for_the_better(costs: Costs, edit teams: List<Team>) -> Bool {
-  var has_swapped = false
-  for i in 0..teams.size {
-    for j in i + 1..teams.size {
-      (teams[i], teams[j]) = better_swap(costs, teams[i], teams[j]) else continue
-      has_swapped = true
-    }
-  }
-
-  has_swapped
-}
-
-// Gives the two teams after one student from each has changed places, if that's cheaper.
-fn better_swap(costs: Costs, one: Team, other: Team) -> (Team, Team)? {
-  before = try cost_of_both(costs, one, other)
-  for i, leaving in one {
-    for j, coming in other {
-      var new_one = copy one, new_other = copy other
-      (new_one[i], new_other[j]) = (coming, leaving)
-      after = cost_of_both(costs, new_one, new_other) else continue
-      if after < before { return (new_one, new_other) }
-    }
-  }
-
-  none
-}
-
-fn cost_of_both(costs: Costs, one: Team, other: Team) -> Int? {
-  (try costs.of_team(one)) + (try costs.of_team(other))
 }
