@@ -66,6 +66,17 @@ test "the chef's scores are covered on their own screen once the tasting opens" 
   })
 }
 
+test "adding a dish to an open tasting doesn't uncover the chef's other scores" with test_tabs {
+  play(() => {
+    (kitchen, _, broths) = open_tasting()
+    tab = kitchen.chef.open_tab("/tastings/{broths.id}")
+    tab.type("New dish", "Fumet")
+    tab.click("Add dish")
+    tab.reload()
+    expect tab.count(css(".scale")) == 0
+  })
+}
+
 test "a tasting doesn't close until it's open and the chef has scored every dish" with test_tabs {
   play(() => {
     (kitchen, ann, broths) = open_tasting()
