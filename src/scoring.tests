@@ -77,6 +77,31 @@ test "adding a dish to an open tasting doesn't uncover the chef's other scores" 
   })
 }
 
+type Arrival = opening | link | reload
+
+test "however the chef reaches an open tasting, no score shows until they ask" with test_tabs {
+  (arrival, scored_tastes) = (each(Arrival.opening, :link, :reload), each(0, 1, 3))
+  play(() => {
+    kitchen = new_kitchen()
+    broths = kitchen.prepare(["Dashi", "Pho"])
+    score(kitchen.chef, broths.dishes[0], (5, 2, 3))
+    for taste in Taste.all[..scored_tastes] {
+      kitchen.chef.send(Server.scoring.set(broths.dishes[1], taste, 6))
+    }
+
+    tab = kitchen.chef.open_tab("/tastings/{broths.id}")
+    tab.click("Open to students")
+    if arrival is :reload { tab.reload() }
+    if arrival is :link {
+      for target in ["Sauces", "Broths"] { tab.click(target) }
+    }
+
+    expect tab.count(css(".scale")) == 0
+    tab.click("Cover my scores")
+    expect tab.count(css(".scale input:checked")) == 3 + scored_tastes
+  })
+}
+
 test "a tasting doesn't close until it's open and the chef has scored every dish" with test_tabs {
   play(() => {
     (kitchen, ann, broths) = open_tasting()
