@@ -12,7 +12,7 @@ pub view ScoreSheet(sheet: Sheet) {
   live scored = sheet.dishes.count(is_scored)
 
   // The chef watches an open tasting with students looking over their shoulder.
-  var is_covered = sheet.is_chef and sheet.stage is :open and sheet.dishes.all(is_scored)
+  var is_covered = sheet.is_chef and sheet.stage is :open
 
   <div class="stack">
     <p class="muted">
