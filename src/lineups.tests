@@ -1,6 +1,8 @@
+import calls { Edit }
 import test_tabs { BrowserTab, css }
 import server/scenarios { becomes_true, kill, start }
 import server/two_worlds
+import ./account
 import ./kitchen { Kitchen, score }
 import ./main { play }
 import ./seating { class_of_four }
@@ -158,5 +160,18 @@ test "a student can't tell where the chef has put them until it's published" {
     })
 
     sauces.try_the_rest(cooks[0].client, syrups)
+  })
+}
+
+fn is_up_to_date(sauces: Kitchen) -> Bool {
+  (sauces.chef.send(Server.lineups.published(sauces.id)) else panic("unpublished")).matches_plan
+}
+
+test "a student's new name doesn't put the published pairs out of date" {
+  play(() => {
+    (sauces, cooks) = class_of_four()
+    suggest_and_publish(sauces)
+    _ = cooks[0].client.send(Server.account.rename(Edit.of("Ann", "Zoe")))
+    expect is_up_to_date(sauces)
   })
 }
