@@ -1,4 +1,5 @@
 import calls { Edit }
+import random
 import test_tabs { BrowserTab, css }
 import server/scenarios { becomes_true, kill, start }
 import server/two_worlds
@@ -6,6 +7,9 @@ import ./account
 import ./kitchen { Kitchen, score }
 import ./main { play }
 import ./seating { class_of_four }
+import ./dishes
+import ./roster
+import ./scoring
 import ./tastings
 
 with scenarios
@@ -173,5 +177,53 @@ test "a student's new name doesn't put the published pairs out of date" {
     suggest_and_publish(sauces)
     _ = cooks[0].client.send(Server.account.rename(Edit.of("Ann", "Zoe")))
     expect is_up_to_date(sauces)
+  })
+}
+
+type RealChange = other_partners | other_station | other_figures | partner_removed
+
+test "the pairs are out of date just when a partner, a station or a figure has changed" {
+  set_time_limit(2m)
+  (has_trio, change) = (
+    each(false, true),
+    each(RealChange.other_partners, :other_station, :other_figures, :partner_removed),
+  )
+  var rng = random.new(u64(Int(change)))
+  play(() => {
+    (sauces, cooks) = class_of_four()
+    (chef, id) = (sauces.chef, sauces.id)
+    if has_trio {
+      chef.send(Server.seating.move(id, cooks[3].id, :sitting_out))
+    }
+
+    suggest_and_publish(sauces)
+
+    // None of this changes what any pair has been told.
+    _ = sauces.enroll("Ed")
+    chef.send(Server.roster.change_code(id))
+    score(cooks[0].client, sauces.serve([("Gastrique", (1, 1, 1))], "Syrups").dishes[0], (9, 9, 9))
+    for _ in 0..12 {
+      student = cooks[rng.below(cooks.size)].client
+      new_name = ["Al", "bea", "Cy", "Émile", "Zoe"][rng.below(5)]
+      _ = student.send(
+        Server.account.rename(Edit.of(student.send(Server.account.my_name()), new_name))
+      )
+      expect is_up_to_date(sauces)
+    }
+
+    match change {
+      :other_partners => chef.send(Server.seating.move(id, cooks[0].id, :station(2)))
+      :other_station => for cook in chef.send(Server.seating.plan(id)).cooks {
+        if cook.place == :station(1) { chef.send(Server.seating.move(id, cook.id, :station(3))) }
+      }
+      :other_figures => {
+        broths = chef.send(Server.tastings.list(id))[1].id
+        dashi = chef.send(Server.scoring.sheet(broths)).dishes[0].id
+        chef.send(Server.dishes.set_counted(dashi, false))
+      }
+      :partner_removed => chef.send(Server.roster.remove(id, cooks[0].id))
+    }
+
+    expect not is_up_to_date(sauces)
   })
 }
