@@ -22,10 +22,24 @@ pub data Published { at: Moment, stations: List<PublishedStation>, matches_plan:
 export query published(user: User, db: State, class_id: Text) -> Published? {
   chef = access.chef(db, user, class_id)
   lineup = try db.lineups.get(class_id)
+  planned = seating.plan_for(db, chef).stations
   Published {
     at: lineup.published_at,
     stations: lineup.stations.map(station => PublishedStation(db, station)),
-    matches_plan: lineup.stations == seating.plan_for(db, chef).stations,
+    matches_plan: lineup.stations.map(in_id_order) == planned.map(in_id_order),
+  }
+}
+
+// A station lists its cooks by name, so a new name can reorder them when nothing has changed.
+fn in_id_order(station: Station) -> Station {
+  order = List.filled_by(station.cook_ids.size, i => Int(i)).sorted_by(i => station.cook_ids[i][..])
+  Station {
+    ..station,
+    cook_ids: order.map(i => station.cook_ids[i]),
+    comparison: station.comparison.map(it => Comparison {
+      ..it,
+      leans: order.map(i => it.leans[i]),
+    }),
   }
 }
 
