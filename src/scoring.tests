@@ -122,6 +122,19 @@ test "a tasting doesn't close until it's open and the chef has scored every dish
   })
 }
 
+test "a tasting stays open if a student clears a dish while the chef confirms" with test_tabs {
+  play(() => {
+    (kitchen, ann, broths) = open_tasting()
+    for dish in broths.dishes { score(ann.client, dish, (4, 4, 4)) }
+    tab = kitchen.chef.open_tab("/tastings/{broths.id}")
+    tab.click("Close tasting")
+    expect tab.has_text(css("dialog"), "1 of 1 student has scored every dish.")
+    ann.client.send(Server.scoring.clear(broths.dishes[0]))
+    tab.click("Close and reveal")
+    expect kitchen.chef.send(Server.scoring.sheet(broths.id)).stage is :open
+  })
+}
+
 test "nothing in a closed tasting can be changed, even after a restart" {
   play(() => {
     (kitchen, ann, broths) = open_tasting()
