@@ -135,6 +135,41 @@ test "a tasting stays open if a student clears a dish while the chef confirms" w
   })
 }
 
+type Meanwhile = nothing | finishes | rescores | clears | joins | new_dish
+
+test "a close goes ahead just if no more students are cut off than the chef was told"
+    with test_tabs {
+  set_time_limit(2m)
+  (meanwhile, has_heard) = (Meanwhile.all[each(0..6)], each(false, true))
+  play(() => {
+    (kitchen, ann, broths) = open_tasting()
+    (chef, bo) = (kitchen.chef, kitchen.enroll("Bo").client)
+    for dish in broths.dishes { score(ann.client, dish, (4, 4, 4)) }
+    tab = chef.open_tab("/tastings/{broths.id}")
+    tab.click("Close tasting")
+    expect tab.has_text(css("dialog"), "1 of 2 students have scored every dish.")
+    match meanwhile {
+      :nothing => {}
+      :finishes => for dish in broths.dishes { score(bo, dish, (4, 4, 4)) }
+      :rescores => score(ann.client, broths.dishes[0], (9, 9, 9))
+      :clears => ann.client.send(Server.scoring.clear(broths.dishes[0]))
+      :joins => _ = kitchen.enroll("Cy")
+      :new_dish => score(chef, chef.send(Server.dishes.add(broths.id, "Fumet")), (5, 5, 5))
+    }
+
+    if has_heard { wait(15s) }
+    tab.click("Close and reveal")
+    is_worse = meanwhile is :clears | :joins | :new_dish
+    expect (chef.send(Server.scoring.sheet(broths.id)).stage is :open) == is_worse
+    if not is_worse { return }
+
+    // They're told why, and can still close it.
+    expect tab.has_text(css("body"), "More students have dishes left")
+    for target in ["Close tasting", "Close and reveal"] { tab.click(target) }
+    expect tab.is_visible("Closed")
+  })
+}
+
 test "nothing in a closed tasting can be changed, even after a restart" {
   play(() => {
     (kitchen, ann, broths) = open_tasting()
