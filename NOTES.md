@@ -42,6 +42,7 @@ The brief leaves these open. Each has the answer that the app gives today.
 - Students don't see a tasting while it's being prepared. It needs a dish before it can open, and more can be added until it closes.
 - The chef can change their own scores until the tasting closes, and meanwhile sees only how many dishes each student has tasted.
 - While a tasting is open, the chef's own screen starts with their scores covered, even if a dish still needs scoring.
+- The chef is told how many students have finished before confirming a close. If more have dishes left by then, the tasting stays open, and the chef can close it again.
 - A dish that a student has scored can't be removed, and nor can its tasting.
 - After the close, the chef can stop a dish from counting toward palates and pairs, as when they mistyped its score. Its scores stay as they were, and students see that it isn't counted.
 - A student's lean on a taste is the average of their score less the chef's, over every counted dish that they've tasted in that class. It's shown to a tenth of a point, and under half a point is called in tune.

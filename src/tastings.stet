@@ -1,8 +1,9 @@
 // A tasting is a set of dishes. The chef prepares it, opens it to the class, and closes it.
 import calls { Edit }
 import server/backend { Tx, User }
-import ./access
+import ./access { Viewer }
 import ./dishes
+import ./scoring
 import ./state { State, Tasting }
 
 pub type Title = state.Title
@@ -47,8 +48,10 @@ export mutation open(user: User, edit db: State, edit tx: Tx, id: Text) {
   db.tastings.put(id, Tasting { ..tasting, stage: :open, since: tx.now })
 }
 
-// This reveals the chef's scores, and makes everyone's final.
-export mutation close(user: User, edit db: State, edit tx: Tx, id: Text) {
+// This reveals the chef's scores, and makes everyone's final. `unfinished` is how many students the
+// chef was told have dishes left, if they were told. It isn't a Seen, since students go on finishing
+// while the chef decides, and that's no reason to stop.
+export mutation close(user: User, edit db: State, edit tx: Tx, id: Text, unfinished: Int? = none) {
   tasting = access.tasting_to_run(db, user, id)
   if tasting.stage is :preparing { fail calls.invalid("This tasting hasn't been opened yet.") }
   if tasting.stage is :closed { return }
@@ -57,7 +60,17 @@ export mutation close(user: User, edit db: State, edit tx: Tx, id: Text) {
     fail calls.invalid("Finish scoring {name} before you close the tasting.")
   }
 
+  chef = access.chef(db, user, tasting.class_id)
+  if unfinished is some(told) and unfinished_count(db, chef, id) > told {
+    fail calls.invalid("More students have dishes left than when you looked, so it's still open.")
+  }
+
   db.tastings.put(id, Tasting { ..tasting, stage: :closed, since: tx.now })
+}
+
+fn unfinished_count(db: State, chef: Viewer, tasting_id: Str) -> Int {
+  dish_count = db.dish_ids(tasting_id).size
+  scoring.progress(db, chef, tasting_id).count(student => student.dishes_tasted < dish_count)
 }
 
 export mutation delete(user: User, edit db: State, id: Text) {

@@ -50,11 +50,13 @@ view ChefButtons(sheet: Sheet) {
   action close() {
     skip if running
 
+    finished = finished_count(sheet)
+    unfinished = sheet.progress.size - finished
     detail = """
-      {finished_count(sheet)} of {sheet.progress.size.with_noun("student has", "students have")} scored every dish. Closing shows them your scores, and nobody's can be changed afterward.
+      {finished} of {sheet.progress.size.with_noun("student has", "students have")} scored every dish. Closing shows them your scores, and nobody's can be changed afterward.
       """
     if await dialog.confirm("Close {sheet.title}?", detail, accept: "Close and reveal") {
-      await Server.tastings.close(sheet.id)
+      await Server.tastings.close(sheet.id, unfinished)
     }
   }
 
