@@ -49,8 +49,8 @@ export mutation open(user: User, edit db: State, edit tx: Tx, id: Text) {
 }
 
 // This reveals the chef's scores, and makes everyone's final. `unfinished` is how many students the
-// chef was told have dishes left, if they were told. It isn't a Seen, since students go on finishing
-// while the chef decides, and that's no reason to stop.
+// chef was told have dishes left, if they were told. It isn't a Seen, since students go on
+// finishing while the chef decides, and that's no reason to stop.
 export mutation close(user: User, edit db: State, edit tx: Tx, id: Text, unfinished: Int? = none) {
   tasting = access.tasting_to_run(db, user, id)
   if tasting.stage is :preparing { fail calls.invalid("This tasting hasn't been opened yet.") }

@@ -93,3 +93,13 @@ test "only the class's chef can run a tasting" {
     }
   })
 }
+
+test "a tasting whose last dish was removed can't be closed, and so can still be deleted" {
+  play(() => {
+    kitchen = new_kitchen()
+    broths = kitchen.serve([("Dashi", (5, 2, 3))])
+    kitchen.chef.send(Server.dishes.remove(broths.dishes[0]))
+    expect kitchen.chef.send(Server.tastings.close(broths.id)) fails e and e.kind is :invalid
+    kitchen.chef.send(Server.tastings.delete(broths.id))
+  })
+}
