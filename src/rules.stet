@@ -95,6 +95,13 @@ pub State is saved_state.Stored {
       tx.keeps_rule("a tasting closes only once the chef has scored every dish", is_ready)
     proved require kept_ready
 
+    has_dishes = tastings.all_changes(before.tastings, (id, was, now) => {
+      was?.stage == :closed or now?.stage != :closed or not after.dish_ids(id).is_empty()
+    })
+
+    kept_dishes = tx.keeps_rule("a tasting never closes with no dishes", has_dishes)
+    proved require kept_dishes
+
     chef_in_time = chef_scores.all_changes(before.chef_scores, ((dish_id, _), _, _) => {
       before.tasting_of_dish(dish_id) is some(tasting)
         and tasting.stage != :closed

@@ -114,6 +114,14 @@ test "a tasting closes only once the chef has scored every dish" {
   })
 }
 
+test "a tasting never closes with no dishes" {
+  expect not is_allowed("ines", db => db.tastings.put("new", tasting_at(:closed)))
+  expect not is_allowed("ines", db => {
+    db.dishes.remove("open")
+    db.tastings.put("open", tasting_at(:closed))
+  }, unscored())
+}
+
 test "only the chef sets the chef's scores, and only before the close" {
   (user, dish) = (each("ines", "omar", "ann"), each("preparing", "open", "closed"))
   may = user == "ines" and dish != "closed"
