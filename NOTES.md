@@ -23,7 +23,7 @@ The brief leaves these open. Each has the answer that the app gives today.
 - Only I can enter my scores, and only while I'm in the class and the tasting is open.
 - Only a class's chef can change the class, its tastings, its dishes, the chef's scores or its pairs.
 - A chef is never a student in their own class.
-- A tasting doesn't close until the chef has scored every dish.
+- A tasting doesn't close until it has a dish and the chef has scored every dish.
 
 ### Pairs
 - Only closed tastings count toward a palate or a pair.

@@ -23,7 +23,7 @@ The proofs cover the server's code for calls that return, and say nothing of pan
 - A closed tasting never reopens, and nobody's scores in it are added, changed or removed.
 - Only a student enters their own scores, while they're in the class and the tasting is open.
 - Only a class's chef changes the class, its tastings and dishes, the chef's scores and the pairs.
-- A tasting closes only once the chef has scored every dish.
+- A tasting closes only if it has a dish and the chef has scored every dish.
 - A dish that a student has scored is never removed, and nor is its tasting.
 - Nobody joins a class that has 60 students, or one that they're the chef of.
 

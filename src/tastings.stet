@@ -55,6 +55,7 @@ export mutation close(user: User, edit db: State, edit tx: Tx, id: Text, unfinis
   tasting = access.tasting_to_run(db, user, id)
   if tasting.stage is :preparing { fail calls.invalid("This tasting hasn't been opened yet.") }
   if tasting.stage is :closed { return }
+  if db.dish_ids(id).is_empty() { fail calls.invalid("Set out at least one dish first.") }
   if db.dish_ids(id).first_where(dish_id => not db.has_chef_scored(dish_id)) is some(unscored) {
     name = access.dish_to_change(db, user, unscored).name
     fail calls.invalid("Finish scoring {name} before you close the tasting.")
