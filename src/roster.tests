@@ -1,3 +1,4 @@
+import calls { Edit }
 import tasks
 import test_tabs { css, open_tab }
 import server/scenarios { becomes_true }
@@ -109,5 +110,17 @@ test "when two students race for the last seat, one gets it" {
     replies = tasks.map_index(2, i => late[i].post_call(joining))
     expect replies.count(reply => reply.status() == 200) == 1
     expect replies.count(reply => reply.contains("That class is full")) == 1
+  })
+}
+
+test "the chef can reach and remove a student whose name can't be seen" with test_tabs {
+  play(() => {
+    kitchen = new_kitchen()
+    ann = kitchen.enroll("Ann").client
+    _ = ann.send(Server.account.rename(Edit.of("Ann", "\u{200e}")))
+    office = kitchen.chef.open_tab("/classes/{kitchen.id}/students")
+    expect office.bounding_box(css(".readings a")).width > 0.0
+    for target in [css(".readings a"), "Remove from class", "Remove"] { office.click(target) }
+    expect ann.send(Server.classes.mine()).is_empty()
   })
 }
