@@ -124,3 +124,34 @@ test "the chef can reach and remove a student whose name can't be seen" with tes
     expect ann.send(Server.classes.mine()).is_empty()
   })
 }
+
+// No list of forbidden characters would be complete, so this asks it of whatever is accepted.
+test "whatever a student calls themselves, the chef has a link to them that can be hit"
+    with test_tabs {
+  set_time_limit(2m)
+  play(() => {
+    kitchen = new_kitchen()
+    names: List<Text> = [
+      "\u{200f}",
+      "\u{ad}",
+      "\u{202e}",
+      "\u{301}",
+      "\u{3164}",
+      "\u{2800}",
+      "\u{fe0f}",
+      "'",
+      "W".repeat(100),
+    ]
+    for i, name in names {
+      _ = kitchen.enroll("cook{i}").client.send(Server.account.rename(Edit.of("cook{i}", name)))
+    }
+
+    office = kitchen.chef.open_tab("/classes/{kitchen.id}/students")
+    for width in [1280, 390] {
+      office.resize(width, 800)
+      links = office.bounding_boxes(css(".readings a"))
+      expect links.size == names.size
+      for link in links { expect link.width >= 12.0 and link.height >= 12.0 }
+    }
+  })
+}
