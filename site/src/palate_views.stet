@@ -1,4 +1,5 @@
 // Drawings and tables of how far someone lands from the chef.
+import icons { Icon }
 import extra/data_table
 import ../../share/lean { Leans, signed, tendency }
 import ../../share/tastes { Taste }
@@ -75,6 +76,8 @@ pub view ReadingTable(readings: List<Reading>, subject: Subject) {
         match subject {
           :tasting => <a href="/tastings/{reading.id}">{reading.name}</a>
           :student(class_id) => <a href="/classes/{class_id}/students/{reading.id}">
+            // A student chooses their name, and it may be invisible.
+            <Icon name={icons.user}/>
             {reading.name}
           </a>
         }
