@@ -1,6 +1,6 @@
 // Lowers the cost of a division by moving students around rings, in which each takes the next one's
-// spot and the last takes the first's. A ring of two is a swap. Swaps alone get stuck, since mending
-// one bad pair can take several moves that don't help by themselves.
+// spot and the last takes the first's. A ring of two is a swap. Swaps alone get stuck, since
+// mending one bad pair can take several moves that don't help by themselves.
 import ./team_costs { Costs, Team }
 
 // A place in a team. If there's a trio, each pair has a third spot with nobody in it. That gap goes
@@ -37,7 +37,9 @@ pub fn improve(costs: Costs, edit teams: List<Team>) {
 
     changed = ring.map(stop => spots[stop].team)
     for edit spot in spots {
-      if changed.has(spot.team) { spot.rises = rises_for(costs, teams[spot.team], spot.student) }
+      if changed.has(spot.team) {
+        spot.rises = rises_for(costs, teams[spot.team], spot.student)
+      }
     }
   }
 }
@@ -62,8 +64,9 @@ fn rises_for(costs: Costs, team: Team, leaving: Int?) -> Map<Int?, Int> {
 
 // Looks for a ring that lowers the cost. It visits no team twice, so its rises add up.
 //
-// Any such ring can be started where it's ahead after every move, so only those chains are followed.
-// Just the cheapest of each length is kept for each spot, which now and then misses a ring.
+// Any such ring can be started where it's ahead after every move, so only those chains are
+// followed. Just the cheapest of each length is kept for each spot, which now and then misses a
+// ring.
 fn find_ring(spots: [Spot]) -> List<Int>? {
   for first in 0..spots.size {
     var chains: List<Chain> = [Chain { stops: [Int(first)], rise: 0 }]
