@@ -129,11 +129,18 @@ fn Reading.new(id: Str, name: Str, palate: Palate) -> Reading {
 pub fn reading_of(db: State, viewer: Viewer, student_id: Str, dishes: [Benchmark]) -> Reading {
   proved require are_benchmarks(db, viewer.class_id, dishes)
   proved require viewer.is_chef or viewer.id == student_id
+  claim result.id == student_id
   claim if are_all_benchmarks(db, viewer.class_id, dishes) {
     result.is_overall(db, viewer.class_id, student_id)
   }
 
   Reading(student_id, account.name_of(db, student_id), palate_of(db, viewer, student_id, dishes))
+}
+
+spec fn lists_the_class(db: State, class_id: Str, listed: [Reading]) -> Bool {
+  every id: Text {
+    listed.any(reading => reading.id == id) == facts.takes(db, id, class_id)
+  }
 }
 
 export query of_class(user: User, db: State, class_id: Text) -> List<Reading> {
@@ -142,12 +149,15 @@ export query of_class(user: User, db: State, class_id: Text) -> List<Reading> {
     every reading in result { reading.is_overall(db, class_id, reading.id) }
   }
 
+  claim if succeeds { lists_the_class(db, class_id, result) }
+
   readings(db, access.chef(db, user, class_id))
 }
 
 pub fn readings(db: State, chef: Viewer) -> List<Reading> {
   proved require chef.is_chef
   claim every reading in result { reading.is_overall(db, chef.class_id, reading.id) }
+  claim lists_the_class(db, chef.class_id, result)
 
   dishes = benchmarks(db, chef)
   access.student_ids(db, chef).map(id => reading_of(db, chef, id, dishes))
@@ -158,9 +168,11 @@ pub data Profile { overall: Reading, by_tasting: List<Reading> }
 
 // With no `student_id`, this gives the user's own.
 export query profile(user: User, db: State, class_id: Text, student_id: Text?) -> Profile {
-  claim if succeeds {
-    result.overall.is_overall(db, class_id, student_id else user.id)
-  }
+  spec whose = student_id else user.id
+  claim succeeds
+    == (facts.takes(db, whose, class_id)
+      and (whose == user.id or facts.teaches(db, user, class_id)))
+  claim if succeeds { result.overall.is_overall(db, class_id, whose) }
 
   id = student_id else user.id
   viewer = access.viewer_of_student(db, user, class_id, id)

@@ -4,11 +4,14 @@ import server/backend { After, Tx, User }
 import ./access
 import ./account
 import ./class_code
+import ./facts
 import ./state { max_students, Seat, State }
 
 pub data Invitation { class_name: Text, chef: Text }
 
 export query code(user: User, db: State, class_id: Text) -> Text {
+  claim succeeds == facts.teaches(db, user, class_id)
+
   access.class(db, access.chef(db, user, class_id)).code
 }
 

@@ -67,6 +67,11 @@ export mutation set(user: User, edit db: State, dish_id: Text, taste: Taste, sco
   claim if succeeds and is_chef { facts.chef_gave(db, dish_id, taste) == score }
   claim if succeeds and not is_chef { facts.student_gave(db, dish_id, user.id, taste) == score }
 
+  // No other score is touched.
+  claim every id: Text, other: Taste {
+    (id == dish_id and other == taste) or has_same_scores(old db, db, id, other)
+  }
+
   viewer = scorer(db, user, dish_id)
   if viewer.is_chef {
     db.chef_scores.put((dish_id, taste.name), Private(user.id, score))
@@ -77,6 +82,21 @@ export mutation set(user: User, edit db: State, dish_id: Text, taste: Taste, sco
 
 // For a dish that was scored by mistake.
 export mutation clear(user: User, edit db: State, dish_id: Text) {
+  // This clears all three of the caller's scores for the dish, and no other dish's.
+  spec is_chef =
+    (old db).tasting_of_dish(dish_id) is some(it) and facts.teaches(old db, user, it.class_id)
+  claim if succeeds {
+    every taste: Taste {
+      if is_chef {
+        facts.chef_gave(db, dish_id, taste) is none
+      } else {
+        facts.student_gave(db, dish_id, user.id, taste) is none
+      }
+    }
+  }
+
+  claim every id: Text, taste: Taste { id == dish_id or has_same_scores(old db, db, id, taste) }
+
   viewer = scorer(db, user, dish_id)
   for taste in Taste.all {
     if viewer.is_chef {
@@ -85,6 +105,15 @@ export mutation clear(user: User, edit db: State, dish_id: Text) {
       db.student_scores.remove((dish_id, user.id, taste.name))
     }
   }
+}
+
+// Says that nobody's score for this taste of this dish has changed.
+spec fn has_same_scores(before: State, after: State, dish_id: Str, taste: Taste) -> Bool {
+  facts.chef_gave(after, dish_id, taste) == facts.chef_gave(before, dish_id, taste)
+    and every student_id: Text {
+      facts.student_gave(after, dish_id, student_id, taste)
+        == facts.student_gave(before, dish_id, student_id, taste)
+    }
 }
 
 fn scorer(db: State, user: User, dish_id: Str) -> Viewer {
