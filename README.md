@@ -30,20 +30,20 @@ The proofs cover the server's code for calls that return, and say nothing of pan
 These are about changes, so they don't cover rows from a backup or from another build.
 
 ### Proved of what stays hidden (src/secrets.stet)
-No reply to a query about a class, and no refusal, depends on:
+No query about a class gives a reply or a refusal that depends on:
 - the chef's scores before the close, unless it's the chef who asks
 - a student's scores, unless it's that student, or their chef after the close. Until then the chef can learn just which dishes they've tasted
 - the chef's working plan or anyone else's published pair, unless it's the chef who asks
 
-What's published doesn't depend on anyone's scores in a tasting that hasn't closed. Setting or clearing a score is accepted or refused in the same way whatever anyone has scored.
+The figures that are published don't depend on anyone's scores in a tasting that hasn't closed. That Suggest ignores those scores when it chooses the partners and stations is only tested. Setting or clearing a score is accepted or refused in the same way whatever anyone has scored.
 
-These proofs stop in three places. They treat a student's own published figures as theirs to see, though those come from their partners' scores too. They name each query, so a new one isn't covered until it's added. And they don't cover the other mutations' replies, or hide the names of classes, students, tastings and dishes from outsiders. Those last two are tested on every route, by changing a secret and comparing replies, and by trying each as an outsider.
+These proofs stop in three places. They treat a student's own published figures as theirs to see, though those come from their partners' scores too. They name each query, so a new one isn't covered until it's added. And they don't cover the other mutations' replies, or hide anything but scores and pairs, such as names, class codes and a tasting that's being prepared. Those last two gaps are tested on every route, by changing a secret and comparing replies, and by trying each as an outsider.
 
 ### Proved of the figures
-- **Scores.** Setting a score succeeds for just those who may, and saves what they sent. Only two functions can read a saved score, and they give it to exactly those who may see it (src/access.stet). Any score in a tasting's results is the saved one. That the score sheet shows the saved ones, and that the results leave none out, are only tested.
-- **Palates.** A student's palate has exactly the counted dishes that they finished in the class's closed tastings, and their overall leans are the averages of their scores less the chef's (src/palates.stet). Choosing the dishes for a single tasting's leans is only tested.
+- **Scores.** Setting a score succeeds for just those who may, saves what they sent, and touches no other taste or dish. Clearing a dish removes all three of their scores for it, and touches no other dish. Only two functions can read a saved score, and they give it to exactly those who may see it (src/access.stet). Any score in a tasting's results is the saved one. That the score sheet shows the saved ones, and that the results leave none out, are only tested.
+- **Palates.** A student's palate has exactly the counted dishes that they finished in the class's closed tastings, and their overall leans are the averages of their scores less the chef's (src/palates.stet). They and their chef can always get it, and the chef's list has every student. Choosing the dishes for a single tasting's leans is only tested.
 - **Pairs.** Every figure for a pair or a trio comes from exactly the dishes that they all tasted: the count, each one's leans, their leans together, both distances and the taste to double-check, with its tie-break. An error in one taste never cancels one in another (src/comparison.stet).
-- **Publishing.** It saves the stations that the chef saw, each with just the students placed there and with their figures. A student is shown the station that was published for them in that class, if there is one, and no other (src/lineups.stet). That the plan lists every station, and that published pairs stay as they are until the chef changes them, are only tested.
+- **Publishing.** If it's accepted, it saves the stations that the chef saw, each with just the students placed there and with their figures. A student is shown the station that was published for them in that class, if there is one, and no other (src/lineups.stet). It's only tested that a sound plan is accepted, that the plan lists every station, that published pairs stay as they are until the chef changes them, and that the chef is told when they're out of date.
 - **Suggestions.** The cost that they go by uses only shared dishes and keeps the tastes apart (src/team_costs.stet). For up to 20 students, the search finds the best division into pairs, with one trio if they're odd: none places more students, or as many for less (src/best_teams.stet).
 
 ### Checked at run time
