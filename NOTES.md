@@ -6,6 +6,11 @@ The brief leaves these open. Each has the answer that the app gives today.
 - **Who is the underseasoner?** A student who scores a dish as saltier than the chef does will stop salting sooner. So scoring *above* the chef is called underseasoning, and scoring *below* is overseasoning. The pairs would be the same either way, but the advice would be reversed.
 - **What if the class is odd?** One pair becomes a trio, which is compared on the dishes that all three tasted.
 - **May partners see each other's results?** They see each other's averages on the dishes that they share, since that's what they have to talk about. With one shared dish, that gives away the scores for it.
+- **Which taste should a pair double-check?** The one on which their average is furthest from the chef. So partners who are 3 above and 3 below on sweetness, and half a point off together on salt, are told to check the salt. The alternative is the taste on which they disagree most.
+- **Is one shared dish enough to pair on?** Yes, and it counts for as much as twenty, so a lucky dish can beat a steady match. The alternative is a minimum, which would leave more students out.
+- **May any chef disable any student?** Yes, even one who is only in another chef's class, and that shuts them out of its tastings. The alternative is to leave disabling to admins.
+- **Does a disabled student leave their classes?** No. They're still suggested and published as a partner, with no warning, until their chef removes them or sits them out.
+- **May two students have the same name?** Yes, and a student can take a classmate's. A class's screens then show nothing else to tell them apart. The alternative is to show the chef their email addresses there.
 - **Who takes over if a chef leaves?** Nobody. A class has one chef for good, and its students keep their results.
 
 ## Rules that must always hold
@@ -50,4 +55,4 @@ The brief leaves these open. Each has the answer that the app gives today.
 - Students with no dish in common are never suggested as partners. If missed dishes mean that pairs alone would leave someone out, there may be several trios, even in an even class.
 - If two tastes tie as the one to double-check, it's the one on which the partners are further off by themselves, and then salt, sourness and sweetness in that order.
 - The chef can place anyone with anyone. Partners with no dish in common are told to double-check all three tastes.
-- Published pairs and their figures stay as they are until the chef publishes again or takes them down, even if a tasting closes or a partner is removed. The chef's screen says when they're out of date.
+- Published pairs and their figures stay as they are until the chef publishes again or takes them down, even if a tasting closes or a partner is removed. The chef's screen says when a partner, a station or a figure is out of date.
