@@ -176,13 +176,17 @@ export query profile(user: User, db: State, class_id: Text, student_id: Text?) -
 
   id = student_id else user.id
   viewer = access.viewer_of_student(db, user, class_id, id)
-  by_tasting = access.closed_tastings(db, viewer).map(((tasting_id, tasting)) => {
-    dishes = benchmarks_in(db, viewer, tasting_id)
-    Reading(tasting_id, tasting.title, palate_of(db, viewer, id, dishes))
-  })
-
   Profile {
     overall: reading_of(db, viewer, id, benchmarks(db, viewer)),
-    by_tasting: by_tasting.filter(reading => reading.dish_count > 0),
+    by_tasting: each_tasting(db, viewer, id).filter(reading => reading.dish_count > 0),
   }
+}
+
+pub fn each_tasting(db: State, viewer: Viewer, student_id: Str) -> List<Reading> {
+  proved require viewer.is_chef or viewer.id == student_id
+
+  access.closed_tastings(db, viewer).map(((tasting_id, tasting)) => {
+    dishes = benchmarks_in(db, viewer, tasting_id)
+    Reading(tasting_id, tasting.title, palate_of(db, viewer, student_id, dishes))
+  })
 }

@@ -256,6 +256,7 @@ pub fn profile(a: State, b: State, user: User, id: Text, student_id: Text?) -> P
       is :replied(viewer) {
     proof same_reads(a, b, viewer)
     _ = same_benchmarks(a, b, viewer)
+    same_in_each_tasting(a, b, viewer, student_id else user.id)
   }
 
   proof unfold palates.profile

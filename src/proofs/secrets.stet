@@ -121,3 +121,17 @@ fn same_readings(a: State, b: State, chef: Viewer) {
   _ = palates.readings(a, chef)
   _ = palates.readings(b, chef)
 }
+
+fn same_in_each_tasting(a: State, b: State, viewer: Viewer, student_id: Text) {
+  proved require agree_on_closed(a, b, viewer) and (viewer.is_chef or viewer.id == student_id)
+  claim identical(
+    palates.each_tasting(a, viewer, student_id),
+    palates.each_tasting(b, viewer, student_id),
+  )
+
+  proof same_reads(a, b, viewer)
+  prove identical(access.closed_tastings(a, viewer), access.closed_tastings(b, viewer))
+  proof unfold palates.each_tasting
+  _ = palates.each_tasting(a, viewer, student_id)
+  _ = palates.each_tasting(b, viewer, student_id)
+}
