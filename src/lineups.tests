@@ -4,7 +4,7 @@ import test_tabs { BrowserTab, css }
 import server/scenarios { becomes_true, kill, start }
 import server/two_worlds
 import ./account
-import ./kitchen { Kitchen, score }
+import ./kitchen { Cook, Kitchen, score }
 import ./main { play }
 import ./seating { class_of_four }
 import ./dishes
@@ -23,6 +23,19 @@ pub fn publish_plan(sauces: Kitchen) { sauces.chef.send(Server.lineups.publish(s
 pub fn suggest_and_publish(sauces: Kitchen) {
   sauces.chef.send(Server.seating.suggest(sauces.id))
   publish_plan(sauces)
+}
+
+// Gives the kitchen, and A, B, C and D. A and B are 2 above and 2 below the chef on salt, and C and
+// D are 1 above and 1 below on sourness. They've been suggested and published in those pairs.
+pub fn two_published_pairs() -> (Kitchen, List<Cook>) {
+  sauces = kitchen.new_kitchen()
+  cooks = ["A", "B", "C", "D"].map(name => sauces.enroll(name))
+  broths = sauces.serve([("Dashi", (5, 5, 5))])
+  dashi: [kitchen.Scores] = [(7, 5, 5), (3, 5, 5), (5, 6, 5), (5, 4, 5)]
+  for i, scores in dashi { score(cooks[i].client, broths.dishes[0], scores) }
+  sauces.chef.send(Server.tastings.close(broths.id))
+  suggest_and_publish(sauces)
+  (sauces, cooks)
 }
 
 fn headlines(tab: BrowserTab) -> List<Text> { tab.texts(css(".partner h2, .partner h3")) }

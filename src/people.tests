@@ -1,6 +1,7 @@
-import test_tabs { open_tab }
+import test_tabs { css, open_tab }
 import server/scenarios { TestClient, anonymous, checkpoint }
 import ./account { mailed_code, signed_in }
+import ./lineups { two_published_pairs }
 import ./main { play }
 import ./people
 import ./reset
@@ -58,5 +59,43 @@ test "an admin can disable another, even the first, but not themselves" with sce
     ann.send(Server.people.set_disabled(id_of(ann, "admin"), true))
     expect first.send(Server.people.list()) fails e and e.kind is :signed_out
     expect ann.send(Server.people.set_disabled(ann_id, true)) fails e and e.kind is :forbidden
+  })
+}
+
+fn can_sign_in(name: Str) -> Bool {
+  anonymous().post_call(Server.account.sign_in("{name}@example.com", "a-password")).status() < 300
+}
+
+test "no chef can disable or enable a student, even their own" with scenarios {
+  play(() => {
+    (sauces, cooks) = two_published_pairs()
+    (b, chefs) = (cooks[1], [invited("Omar", :chef).0, copy sauces.chef])
+    for chef in chefs {
+      expect chef.send(Server.people.set_disabled(b.id, true)) fails e and e.kind is :forbidden
+    }
+
+    expect b.client.send(Server.account.my_name()) == "B" and can_sign_in("B")
+    signed_in("admin").send(Server.people.set_disabled(b.id, true))
+    for chef in chefs {
+      expect chef.send(Server.people.set_disabled(b.id, false)) fails e and e.kind is :forbidden
+    }
+
+    expect not can_sign_in("B")
+  })
+}
+
+test "People offers a chef only the withdrawal of an invitation, and no empty menu"
+    with scenarios, test_tabs {
+  play(() => {
+    ((ines, _), (_, bo_id), _) = (invited("Ines", :chef), invited("Bo"), invited("Ann"))
+    signed_in("admin").send(Server.people.set_disabled(bo_id, true))
+    ines.send(Server.people.invite("Cy", "cy@example.com", :student))
+    tab = ines.open_tab("/people")
+    expect tab.is_visible("ann@example.com") and tab.is_visible("Disabled")
+    expect tab.count(css("button[aria-label^='Change ']")) == 1
+    tab.click("Change cy@example.com")
+    expect tab.texts(css("[role=menuitem]")) == ["Withdraw invitation"]
+    tab.click("Withdraw invitation")
+    expect not tab.is_visible("cy@example.com")
   })
 }
