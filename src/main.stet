@@ -10,6 +10,7 @@ import server/compression
 import server/config
 import server/earlier_pages
 import server/http
+import server/members
 import server/private_rows
 import server/saved_state
 import ./access
@@ -20,6 +21,10 @@ import ./state { database }
 
 // Only these two functions can look inside a saved score, and each claims whom it does that for.
 claim never uses private_rows.read_as except [access.chef_score, access.student_score]
+
+// Only this function shuts an account out or lets it back in, and it claims who may call it.
+claim never uses members.disable except [people.set_disabled]
+claim never uses members.enable except [people.set_disabled]
 
 fn main() {
   system.private_file_modes()  // so that this machine's other users can't read what it saves

@@ -90,6 +90,10 @@ export mutation set_disabled(
   id: Text,
   is_disabled: Bool,
 ) {
+  claim if staff.role < Role.admin.rank() {
+    fails and members.disable never called and members.enable never called
+  }
+
   if is_disabled {
     members.disable(edit tx, id, members.as_staff(staff), database)
   } else {

@@ -99,3 +99,34 @@ test "People offers a chef only the withdrawal of an invitation, and no empty me
     expect not tab.is_visible("cy@example.com")
   })
 }
+
+type Attempt = disable | enable | invite | withdraw_and_invite | promote
+
+// This goes by the address, since a new account for the same person lets them back in as well.
+test "whatever a chef tries on a student's account, it's shut out just if it was before"
+    with scenarios {
+  (has_accepted, is_disabled) = (each(false, true), each(false, true))
+  attempt = Attempt.all[each(0..5)]
+  play(() => {
+    (admin, (chef, _)) = (signed_in("admin"), invited("Ines", :chef))
+    inviting = Server.people.invite("Bo", "bo@example.com", :student)
+    if has_accepted { _ = invited("Bo") } else { chef.send(inviting) }
+    id = id_of(admin, "bo")
+    if is_disabled { admin.send(Server.people.set_disabled(id, true)) }
+
+    match attempt {
+      :disable => _ = chef.post_call(Server.people.set_disabled(id, true))
+      :enable => _ = chef.post_call(Server.people.set_disabled(id, false))
+      :invite => _ = chef.post_call(inviting)
+      :withdraw_and_invite => {
+        _ = chef.post_call(Server.people.withdraw(id))
+        _ = chef.post_call(inviting)
+      }
+      :promote => _ = chef.post_call(Server.people.set_role(id, :chef))
+    }
+
+    accounts = admin.send(Server.people.list()).filter(it => it.email == "bo@example.com")
+    expect accounts.map(it => it.is_disabled) == [is_disabled]
+    expect can_sign_in("bo") == (has_accepted and not is_disabled)
+  })
+}
