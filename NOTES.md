@@ -8,7 +8,6 @@ The brief leaves these open. Each has the answer that the app gives today.
 - **May partners see each other's results?** They see each other's averages on the dishes that they share, since that's what they have to talk about. With one shared dish, that gives away the scores for it.
 - **Which taste should a pair double-check?** The one on which their average is furthest from the chef. So partners who are 3 above and 3 below on sweetness, and half a point off together on salt, are told to check the salt. The alternative is the taste on which they disagree most.
 - **Is one shared dish enough to pair on?** Yes, and it counts for as much as twenty, so a lucky dish can beat a steady match. The alternative is a minimum, which would leave more students out.
-- **May any chef disable any student?** Yes, even one who is only in another chef's class, and that shuts them out of its tastings. The alternative is to leave disabling to admins.
 - **Does a disabled student leave their classes?** No. They're still suggested and published as a partner, with no warning, until their chef removes them or sits them out.
 - **May two students have the same name?** Yes, and a student can take a classmate's. A class's screens then show nothing else to tell them apart. The alternative is to show the chef their email addresses there.
 - **Who takes over if a chef leaves?** Nobody. A class has one chef for good, and its students keep their results.
@@ -18,8 +17,9 @@ The brief leaves these open. Each has the answer that the app gives today.
 ### Who may see and do what
 - **A visitor** can sign in or create an account, and sees nothing else.
 - **A student** joins a class with its code. There they score the dishes of an open tasting, and see their own scores, their own palate and their own published pair. Once a tasting has closed, they see the chef's scores for it.
-- **A chef** starts classes. In their own, they set out and score dishes, open and close tastings, remove students, and arrange and publish the pairs. They see a student's scores once the tasting has closed. They can also see the list of accounts, and invite or disable students.
+- **A chef** starts classes. In their own, they set out and score dishes, open and close tastings, remove students, and arrange and publish the pairs. They see a student's scores once the tasting has closed. They can also see the list of accounts, invite students and withdraw those invitations.
 - **An admin** is a chef who can also give out roles. That doesn't let them into another chef's class.
+- Only an admin can shut an account out, or let it back in.
 - Someone who isn't in a class can't see or change anything in it.
 
 ### Scores
@@ -43,6 +43,7 @@ The brief leaves these open. Each has the answer that the app gives today.
 - A student has tasted a dish once they've scored all three of its tastes. A dish that's partly scored doesn't count.
 - A class holds up to 60 students, and anyone who has its code can join it. The chef can change the code.
 - Removing a student changes the code. Their scores are kept, and come back if they join again with the new one.
+- Only an admin can withdraw an invitation that has been disabled, since that frees its address for a new account.
 - A chef who is demoted loses their classes until they're a chef again.
 - Students don't see a tasting while it's being prepared. It needs a dish before it can open, and more can be added until it closes.
 - The chef can change their own scores until the tasting closes, and meanwhile sees only how many dishes each student has tasted.

@@ -46,13 +46,16 @@ These proofs stop in three places. They treat a student's own published figures 
 - **Publishing.** If it's accepted, it saves the stations that the chef saw, each with just the students placed there and with their figures. A student is shown the station that was published for them in that class, if there is one, and no other (src/lineups.stet). It's only tested that a sound plan is accepted, that the plan lists every station, that published pairs stay as they are until the chef changes them, and that the chef is told when they're out of date.
 - **Suggestions.** The cost that they go by uses only shared dishes and keeps the tastes apart (src/team_costs.stet). For up to 20 students, the search finds the best division into pairs, with one trio if they're odd: none places more students, or as many for less (src/best_teams.stet).
 
+### Proved of accounts
+The one function that disables or enables an account refuses anyone but an admin (src/people.stet). That a chef can't get round it, as by inviting someone again, is only tested.
+
 ### Checked at run time
 That nobody is published in two pairs, or alone, is checked on every save. The check itself is proved to mean that.
 
 ### Only tested
 The steps around that search are only tested (src/matching.stet, src/most_placed.stet and src/rings.stet), as is saving its answer. They set aside students who share no dish with anyone, make more trios if that places more students, and move students around rings of stations while that helps. A class of over 20 starts from any pairs and relies on the rings. They may miss the cheapest division, mostly when there's a trio, and so may a smaller class that needs more trios. Tests compare the suggestions with known best answers: for the lowest cost on every size up to 20 and on even classes of up to 60, and for the fewest left out on up to 12.
 
-Everything else is only tested too, including the page and the accounts. src/term.tests compares palates and published pairs with a plain model, through the server.
+Everything else is only tested too, including the page and the rest of the accounts. src/term.tests compares palates and published pairs with a plain model, through the server.
 
 ## Where things are
 - src/ is the server. Start with state.stet, rules.stet and access.stet. The arithmetic is in misses.stet, comparison.stet and matching.stet.

@@ -130,3 +130,21 @@ test "whatever a chef tries on a student's account, it's shut out just if it was
     expect can_sign_in("bo") == (has_accepted and not is_disabled)
   })
 }
+
+test "only an admin can withdraw an invitation that has been disabled" with scenarios, test_tabs {
+  play(() => {
+    (admin, (chef, _)) = (signed_in("admin"), invited("Ines", :chef))
+    chef.send(Server.people.invite("Bo", "bo@example.com", :student))
+    id = id_of(admin, "bo")
+    admin.send(Server.people.set_disabled(id, true))
+    expect chef.send(Server.people.withdraw(id)) fails e and e.kind is :forbidden
+    expect not chef.open_tab("/people").is_visible("Change bo@example.com")
+
+    office = admin.open_tab("/people")
+    office.click("Change bo@example.com")
+    expect office.texts(css("[role=menuitem]"))
+      == ["Make chef", "Make admin", "Enable", "Withdraw invitation"]
+    office.click("Withdraw invitation")
+    expect not office.is_visible("bo@example.com")
+  })
+}
