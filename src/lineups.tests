@@ -14,7 +14,7 @@ import ./tastings
 
 with scenarios
 
-fn seen_plan(sauces: Kitchen) -> Seen<Plan> {
+pub fn seen_plan(sauces: Kitchen) -> Seen<Plan> {
   Seen.of(sauces.chef.send(Server.seating.plan(sauces.id)))
 }
 

@@ -24,7 +24,7 @@ pub fn class_of_four() -> (Kitchen, List<kitchen.Cook>) {
   (sauces, cooks)
 }
 
-fn names_at(tab: BrowserTab, number: Int) -> List<Text> {
+pub fn names_at(tab: BrowserTab, number: Int) -> List<Text> {
   tab.texts(css("#station-{number} li .cook > :first-child"))
 }
 
