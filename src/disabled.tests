@@ -1,13 +1,16 @@
 // What a class does while one of its students is disabled.
+import random
+import tasks
 import test_tabs { BrowserTab, css }
 import server/scenarios { becomes_true }
 import ./account { signed_in }
-import ./kitchen { Cook, score }
+import ./kitchen { Cook, new_kitchen, score }
 import ./lineups { seen_plan, two_published_pairs }
 import ./main { play }
 import ./palates
 import ./people
-import ./seating { names_at }
+import ./tastings
+import ./seating { names_at, Place }
 
 with scenarios
 
@@ -114,5 +117,88 @@ test "an open tasting doesn't wait for a disabled student, who keeps their score
     expect chef.is_visible("Closed")
     profile = sauces.chef.send(Server.palates.profile(sauces.id, cooks[1].id))
     expect profile.overall.leans?.salt == -20
+  })
+}
+
+// Sitting out is the model, since that's what it already means for a student to be absent.
+test "whoever is disabled and wherever they are, the class goes on as if they sat out" {
+  set_time_limit(2m)
+  var rng = random.new(u64(each(1..=16)))
+  play(() => {
+    sauces = new_kitchen()
+    (chef, id) = (sauces.chef, sauces.id)
+    cooks = ["A", "B", "C", "D", "E", "F", "G"].map(name => sauces.enroll(name))
+    broths = sauces.serve([("Dashi", (5, 5, 5))])
+    for cook in cooks {
+      score(cook.client, broths.dishes[0], (1 + rng.below(9), 1 + rng.below(9), 1 + rng.below(9)))
+    }
+
+    chef.send(Server.tastings.close(broths.id))
+    var places: List<Place> = [
+      :station(1), :station(1), :station(2), :station(2), :unplaced, :sitting_out, :sitting_out,
+    ]
+    rng.shuffle(edit places)
+    for i, cook in cooks { chef.send(Server.seating.move(id, cook.id, places[i])) }
+    var disabled = List.filled_by(cooks.size, i => Int(i))
+    rng.shuffle(edit disabled)
+    disabled.truncate(1 + rng.below(3))
+    for i in disabled { set_disabled(cooks[i], true) }
+    board = seen_plan(sauces)
+    expect board.value.cooks.map(cook => cook.place) == places
+
+    reply = chef.post_call(Server.lineups.publish(board))
+    is_blocked = disabled.any(i => places[i] is :station(_))
+    expect reply.contains(" disabled. Take them off") == is_blocked
+    expect (chef.send(Server.lineups.published(id)) is none) == is_blocked
+
+    chef.send(Server.seating.suggest(id))
+    suggested = seen_plan(sauces)
+    chef.send(Server.lineups.publish(suggested))
+    for i in disabled {
+      expect suggested.value.cooks[i].place
+        == if places[i] is :sitting_out { :sitting_out } else { :unplaced }
+      set_disabled(cooks[i], false)
+      chef.send(Server.seating.move(id, cooks[i].id, :sitting_out))
+    }
+
+    chef.send(Server.seating.suggest(id))
+    expect seen_plan(sauces).value.stations == suggested.value.stations
+  })
+}
+
+test "a publish that races a disabling is saved first, or else refused" {
+  first = each(0, 1)
+  play(() => {
+    (sauces, cooks) = two_published_pairs()
+    sauces.chef.send(Server.seating.move(sauces.id, cooks[2].id, :station(3)))
+    sauces.chef.send(Server.seating.move(sauces.id, cooks[3].id, :station(3)))
+    (admin, board) = (signed_in("admin"), seen_plan(sauces))
+    replies = tasks.map_index(2, i => if i == first {
+      sauces.chef.post_call(Server.lineups.publish(board))
+    } else {
+      admin.post_call(Server.people.set_disabled(cooks[1].id, true))
+    })
+
+    is_saved = sauces.chef.send(Server.lineups.published(sauces.id))?.matches_plan == true
+    expect replies[1 - first].status() == 200
+    expect (replies[first].status() == 200) == is_saved
+    expect replies[first].contains("B is disabled.") == not is_saved
+  })
+}
+
+test "a close is refused if a student who wasn't counted is enabled while the chef confirms"
+    with test_tabs {
+  play(() => {
+    (sauces, cooks) = two_published_pairs()
+    syrups = sauces.serve([("Gastrique", (5, 5, 5))], "Syrups")
+    for i in [0, 2] { score(cooks[i].client, syrups.dishes[0], (4, 4, 4)) }
+    for i in [0, 1] { set_disabled(cooks[i], true) }
+    chef = sauces.chef.open_tab("/tastings/{syrups.id}")
+    expect chef.is_visible("1 of 2 finished")
+    chef.click("Close tasting")
+    expect chef.has_text(css("dialog"), "1 of 2 students have scored every dish.")
+    set_disabled(cooks[1], false)
+    chef.click("Close and reveal")
+    expect chef.has_text(css("body"), "More students have dishes left")
   })
 }

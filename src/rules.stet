@@ -157,5 +157,15 @@ pub State is saved_state.Stored {
     kept_pairs =
       tx.keeps_rule("only a class's chef arranges or publishes its pairs", only_own_pairs)
     proved require kept_pairs
+
+    nobody_disabled = lineups.all_changes(before.lineups, (_, _, now) => {
+      lineup = now else return true
+      lineup.stations.all(
+        station => station.cook_ids.all(id => tx.members.get(id)?.disabled != true)
+      )
+    })
+
+    kept_enabled = tx.keeps_rule("nobody is published while they're disabled", nobody_disabled)
+    proved require kept_enabled
   }
 }

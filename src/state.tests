@@ -161,6 +161,28 @@ test "only a class's chef arranges or publishes its pairs" {
   expect is_allowed(user, db => db.places.put(("sauces", "ann"), :station(1))) == (user == "ines")
 }
 
+test "nobody is published while they're disabled, though what was published can stay" {
+  var tx = saved_state.fake_tx("ines", Moment.epoch(), Role.chef.rank())
+  var ids = List<Text>()
+  for name in ["ann", "bo", "cy", "di", "ed"] {
+    ids.push(members.add_account(edit tx, name, members.no_password(), database).id)
+  }
+
+  (disabled, was_published) = (each(0..5), each(false, true))
+  members.disable(edit tx, ids[disabled], members.allowed_by_app(), database)
+  var after = kitchen()
+  after.lineups.put("sauces", Lineup {
+    published_at: Moment.epoch(),
+    stations: [
+      Station { number: 1, cook_ids: ids[..2], comparison: none },
+      Station { number: 2, cook_ids: ids[2..4], comparison: none },
+    ],
+  })
+
+  saved_state.run_rules(if was_published { copy after } else { kitchen() }, after, edit tx)
+  expect (tx.broken_rule is none) == (was_published or disabled == 4)
+}
+
 test "nobody is published in two pairs" {
   stations = [["ann", "bo"], ["cy", "ann"]].map(pair => {
     Station { number: 1, cook_ids: pair.map(id => Text(id)), comparison: none }
