@@ -8,7 +8,6 @@ The brief leaves these open. Each has the answer that the app gives today.
 - **May partners see each other's results?** They see each other's averages on the dishes that they share, since that's what they have to talk about. With one shared dish, that gives away the scores for it.
 - **Which taste should a pair double-check?** The one on which their average is furthest from the chef. So partners who are 3 above and 3 below on sweetness, and half a point off together on salt, are told to check the salt. The alternative is the taste on which they disagree most.
 - **Is one shared dish enough to pair on?** Yes, and it counts for as much as twenty, so a lucky dish can beat a steady match. The alternative is a minimum, which would leave more students out.
-- **Does a disabled student leave their classes?** No. They're still suggested and published as a partner, with no warning, until their chef removes them or sits them out.
 - **May two students have the same name?** Yes, and a student can take a classmate's. A class's screens then show nothing else to tell them apart. The alternative is to show the chef their email addresses there.
 - **Who takes over if a chef leaves?** Nobody. A class has one chef for good, and its students keep their results.
 
@@ -36,6 +35,7 @@ The brief leaves these open. Each has the answer that the app gives today.
 - An error in one taste never cancels an error in another.
 - A pair is told to double-check the taste on which they're furthest from the chef together.
 - Nobody is published in two pairs, or alone.
+- Publishing never places a student who is disabled at that moment.
 - Students see nothing of the pairs until the chef publishes them, and then only their own.
 
 ## Other rules
@@ -57,3 +57,7 @@ The brief leaves these open. Each has the answer that the app gives today.
 - If two tastes tie as the one to double-check, it's the one on which the partners are further off by themselves, and then salt, sourness and sweetness in that order.
 - The chef can place anyone with anyone. Partners with no dish in common are told to double-check all three tastes.
 - Published pairs and their figures stay as they are until the chef publishes again or takes them down, even if a tasting closes or a partner is removed. The chef's screen says when a partner, a station or a figure is out of date.
+- A disabled student keeps their seat and their scores. Their chef sees them marked "Disabled" in the list of students, on their screen, on the board and in the published pairs. Their classmates aren't told.
+- Suggest treats a disabled student as absent, and moves them to Not placed unless they're sitting out. Publishing is refused, by name, while one is at a station, and "Publish without …?" doesn't list them.
+- An open tasting's progress leaves out disabled students, and so does the count before a close.
+- Disabling or enabling someone moves nobody, and changes no published pair. If one has a disabled student, even one who has since been removed, the chef's Pairs screen warns of it in place of "Students see these pairs."

@@ -25,6 +25,7 @@ The proofs cover the server's code for calls that return, and say nothing of pan
 - Only a class's chef changes the class, its tastings and dishes, the chef's scores and the pairs.
 - A tasting closes only if it has a dish and the chef has scored every dish.
 - A dish that a student has scored is never removed, and nor is its tasting.
+- Pairs are never published with a student who is disabled at that moment.
 - Nobody joins a class that has 60 students, or one that they're the chef of.
 
 These are about changes, so they don't cover rows from a backup or from another build.

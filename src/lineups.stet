@@ -16,8 +16,21 @@ fn PublishedStation.new(db: State, station: Station) -> PublishedStation {
   PublishedStation { number: station.number, names, comparison: station.comparison }
 }
 
+// A station as its chef sees it. The names are in the order of `cook_ids`.
+pub data ListedStation {
+  key number: Int,
+  cook_ids: List<Text>,
+  names: List<Text>,
+  comparison: Comparison?,
+}
+
+fn ListedStation.new(db: State, station: Station) -> ListedStation {
+  PublishedStation { number, names, comparison } = PublishedStation(db, station)
+  ListedStation { number, cook_ids: station.cook_ids, names, comparison }
+}
+
 // `matches_plan` is false if the plan, or any of its figures, has changed since.
-pub data Published { at: Moment, stations: List<PublishedStation>, matches_plan: Bool }
+pub data Published { at: Moment, stations: List<ListedStation>, matches_plan: Bool }
 
 export query published(user: User, db: State, class_id: Text) -> Published? {
   chef = access.chef(db, user, class_id)
@@ -25,7 +38,7 @@ export query published(user: User, db: State, class_id: Text) -> Published? {
   planned = seating.plan_for(db, chef).stations
   Published {
     at: lineup.published_at,
-    stations: lineup.stations.map(station => PublishedStation(db, station)),
+    stations: lineup.stations.map(station => ListedStation(db, station)),
     matches_plan: lineup.stations.map(in_id_order) == planned.map(in_id_order),
   }
 }
@@ -83,6 +96,18 @@ export mutation publish(user: User, edit db: State, edit tx: Tx, seen: Seen<Plan
     message: "The pairs or their figures have changed. Look again, and then publish.",
   )
   if plan.stations.is_empty() { fail calls.invalid("There are no pairs to publish yet.") }
+  placed = plan.stations.flat_map(station => station.cook_ids)
+  disabled = placed.filter(id => account.is_disabled(tx.members, id))
+  if not disabled.is_empty() {
+    names = disabled.map(id => account.name_of(db, id)).join(", ")
+    verb = if disabled.size == 1 { "is" } else { "are" }
+    fail calls.invalid("{names} {verb} disabled. Take them off their station, and then publish.")
+  }
+
+  prove every station in plan.stations {
+    every id in station.cook_ids { placed.has(id) and tx.members.get(id)?.disabled != true }
+  }
+
   for station in plan.stations {
     if not 2 <= station.cook_ids.size <= 3 {
       fail calls.invalid("Station {station.number} needs two or three cooks.")

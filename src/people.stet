@@ -77,7 +77,7 @@ Invitation is backend.Change {
 // Removes someone who hasn't accepted, which ends their link and frees their address.
 export mutation withdraw(staff: Staff, edit db: State, edit tx: Tx, id: Text) {
   // Freeing a disabled account's address would let its owner back in.
-  if tx.members.get(id)?.disabled == true { roles.check_at_least(staff.role, :admin) }
+  if account.is_disabled(tx.members, id) { roles.check_at_least(staff.role, :admin) }
   members.withdraw_invitation(edit tx, id, members.as_staff(staff), database)
   db.names.remove(id)
 }

@@ -1,11 +1,13 @@
 // Who is in a class. Students join with its code, and its chef can remove them.
 import calls
 import server/backend { After, Tx, User }
+import server/members { Members }
+import ../share/accounts { Account, Roster }
 import ./access
 import ./account
 import ./class_code
 import ./facts
-import ./state { max_students, Seat, State }
+import ./state { database, max_students, Seat, State }
 
 pub data Invitation { class_name: Text, chef: Text }
 
@@ -13,6 +15,21 @@ export query code(user: User, db: State, class_id: Text) -> Text {
   claim succeeds == facts.teaches(db, user, class_id)
 
   access.class(db, access.chef(db, user, class_id)).code
+}
+
+// A query that takes `db` can't read the accounts, so the chef's screens ask for them here.
+export query of_class(user: User, class_id: Text) -> Roster {
+  roster_for(user, database.state(), database.members(), class_id)
+}
+
+// This includes anyone who was removed from the class, and is still in its published pairs.
+pub fn roster_for(user: User, db: State, accounts: Members, class_id: Str) -> Roster {
+  claim succeeds == facts.teaches(db, user, class_id)
+
+  seated = access.student_ids(db, access.chef(db, user, class_id))
+  published = (db.lineups.get(class_id)?.stations else []).flat_map(station => station.cook_ids)
+  ids = seated + published.filter(id => not seated.has(id))
+  Roster { accounts: ids.map(id => Account { id, is_disabled: account.is_disabled(accounts, id) }) }
 }
 
 export query invitation(_: User, db: State, code: Text) -> Invitation {

@@ -1,6 +1,6 @@
 // The chef's working plan of who cooks at which station. Students never see it.
 import calls
-import server/backend { User }
+import server/backend { Tx, User }
 import ./access { Viewer }
 import ./account
 import ./comparison
@@ -116,10 +116,11 @@ pub fn cooks_of(db: State, chef: Viewer) -> List<Cook> {
   cooks.sorted_by(cook => cook.name.lower_ascii())
 }
 
-// Rearranges everyone who isn't sitting out.
-export mutation suggest(user: User, edit db: State, class_id: Text) {
+// Rearranges everyone who isn't sitting out, and leaves those who are disabled unplaced.
+export mutation suggest(user: User, edit db: State, edit tx: Tx, class_id: Text) {
   chef = access.chef(db, user, class_id)
-  present = tasters_of(db, chef).filter(it => it.cook.place != :sitting_out)
+  movable = tasters_of(db, chef).filter(it => it.cook.place != :sitting_out)
+  present = movable.filter(it => not account.is_disabled(tx.members, it.cook.id))
   teams = matching.suggest(present.map(it => it.palate))
   if teams.is_empty() {
     fail calls.invalid(
@@ -127,8 +128,10 @@ export mutation suggest(user: User, edit db: State, class_id: Text) {
     )
   }
 
-  for i, taster in present {
-    place: Place = match teams.find_where(team => team.has(i)) {
+  for taster in movable {
+    place: Place = match teams.find_where(
+      team => team.any(i => present[i].cook.id == taster.cook.id)
+    ) {
       some(at) => :station(at + 1)
       none => :unplaced
     }

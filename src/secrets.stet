@@ -5,6 +5,7 @@ part proofs/secrets
 
 import calls { Seen }
 import server/backend { Tx, User }
+import server/members { Members }
 import server/private_rows { Private }
 import ../share/tastes { Score, Taste }
 import ./access { Viewer }
@@ -197,6 +198,15 @@ pub fn class_code(a: State, b: State, user: User, id: Text) -> ProofOnly<Bool> f
   claim result
 
   agree(a, b, db => roster.code(user, db, id))
+}
+
+// The query only passes this the store and the accounts.
+pub fn class_roster(a: State, b: State, accounts: Members, user: User, id: Text) -> ProofOnly<Bool>
+    fails nothing {
+  proved require look_alike(a, b, user)
+  claim result
+
+  agree(a, b, db => roster.roster_for(user, db, accounts, id))
 }
 
 pub fn invitation(a: State, b: State, user: User, code: Text) -> ProofOnly<Bool> fails nothing {

@@ -1,7 +1,9 @@
 // A tasting is a set of dishes. The chef prepares it, opens it to the class, and closes it.
 import calls { Edit }
 import server/backend { Tx, User }
+import server/members { Members }
 import ./access { Viewer }
+import ./account
 import ./dishes
 import ./scoring
 import ./state { State, Tasting }
@@ -62,16 +64,18 @@ export mutation close(user: User, edit db: State, edit tx: Tx, id: Text, unfinis
   }
 
   chef = access.chef(db, user, tasting.class_id)
-  if unfinished is some(told) and unfinished_count(db, chef, id) > told {
+  if unfinished is some(told) and unfinished_count(db, tx.members, chef, id) > told {
     fail calls.invalid("More students have dishes left than when you looked, so it's still open.")
   }
 
   db.tastings.put(id, Tasting { ..tasting, stage: :closed, since: tx.now })
 }
 
-fn unfinished_count(db: State, chef: Viewer, tasting_id: Str) -> Int {
+fn unfinished_count(db: State, accounts: Members, chef: Viewer, tasting_id: Str) -> Int {
   dish_count = db.dish_ids(tasting_id).size
-  scoring.progress(db, chef, tasting_id).count(student => student.dishes_tasted < dish_count)
+  scoring.progress(db, chef, tasting_id).count(student => {
+    student.dishes_tasted < dish_count and not account.is_disabled(accounts, student.id)
+  })
 }
 
 export mutation delete(user: User, edit db: State, id: Text) {

@@ -3,23 +3,35 @@ import calls
 import icons { Icon }
 import widgets/dialog
 import widgets/relative_time { RelativeTime }
+import ../../share/accounts { Roster }
 import ../../src/classes
 import ../../src/lineups { Published }
+import ../../src/roster
 import ../../src/seating { Plan }
 import ./class_header { ClassHeader }
 import ./layout { Shell }
 import ./seating_board { SeatingBoard }
+import ./student_name { StudentName }
 
 view PairsScreen(id: Text) at "/classes/{id}/pairs" in Shell {
   live class = await Server.classes.summary(id)
   live plan = await Server.seating.plan(id)
   live published = await Server.lineups.published(id)
+  live roster = await Server.roster.of_class(id)
+  live has_disabled = (@published?.stations else []).any(
+    station => station.cook_ids.any(cook_id => @roster.is_disabled(cook_id))
+  )
 
   <ClassHeader class={@class} section={:pairs}/>
   <div class="row publishing">
+    if @has_disabled {
+      <span class="status warning">"A published pair has a disabled student."</span>
+    }
     match @published?.matches_plan {
       none => <span class="status">"Nothing is published yet."</span>
-      some(true) => <span class="status success">"Students see these pairs."</span>
+      some(true) => if not @has_disabled {
+        <span class="status success">"Students see these pairs."</span>
+      }
       some(false) => <span class="status warning">"This has changed since you published."</span>
     }
     <div class="row end">
@@ -28,12 +40,15 @@ view PairsScreen(id: Text) at "/classes/{id}/pairs" in Shell {
       // If this came and went, a double click on Suggest could land on it.
       <PublishButton
         plan={@plan}
+        roster={@roster}
         is_ready={not @plan.stations.is_empty() and @published?.matches_plan != true}
       />
     </div>
   </div>
-  <SeatingBoard plan={@plan}/>
-  if @published is some(published) { <PublishedPairs class_id={id} published={published}/> }
+  <SeatingBoard plan={@plan} roster={@roster}/>
+  if @published is some(published) {
+    <PublishedPairs class_id={id} published={published} roster={@roster}/>
+  }
 }
 
 view SuggestButton(plan: Plan) {
@@ -52,9 +67,11 @@ view SuggestButton(plan: Plan) {
   </button>
 }
 
-view PublishButton(plan: Plan, is_ready: Bool) {
+view PublishButton(plan: Plan, roster: Roster, is_ready: Bool) {
   live decision = calls.deciding_on(plan)
-  live unplaced = plan.cooks.filter(cook => cook.place is :unplaced).map(cook => cook.name)
+  live unplaced = plan.cooks
+    .filter(cook => cook.place is :unplaced and not roster.is_disabled(cook.id))
+    .map(cook => cook.name)
 
   <button
     class.primary={is_ready}
@@ -70,7 +87,7 @@ view PublishButton(plan: Plan, is_ready: Bool) {
   </button>
 }
 
-view PublishedPairs(class_id: Text, published: Published) {
+view PublishedPairs(class_id: Text, published: Published, roster: Roster) {
   live decision = calls.deciding_on(published.at)
 
   <section class="published">
@@ -90,7 +107,15 @@ view PublishedPairs(class_id: Text, published: Published) {
     <ul class="list">
       for station in published.stations {
         <li>
-          <div>{station.names.join(" & ")}<small>"Station {station.number}"</small></div>
+          <div>
+            <span class="names">
+              for i, id in station.cook_ids key id {
+                if i > 0 { " & " }
+                <StudentName roster={roster} id={id} name={station.names[i]}/>
+              }
+            </span>
+            <small>"Station {station.number}"</small>
+          </div>
           if station.comparison?.double_check is some(taste) {
             <span class="badge check taste-{taste.name}">"Check {taste.noun}"</span>
           } else {

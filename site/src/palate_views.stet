@@ -47,7 +47,8 @@ view Gauge(taste: Taste, leans: Leans) {
 // What each of a table's rows is about, and links to.
 pub type Subject = tasting | student(class_id: Text)
 
-pub view ReadingTable(readings: List<Reading>, subject: Subject) {
+// `note` is drawn after a row's name.
+pub view ReadingTable(readings: List<Reading>, subject: Subject, note: view(Reading)) {
   live is_of_students = subject is :student(_)
   live columns = [
     data_table.column(
@@ -81,6 +82,7 @@ pub view ReadingTable(readings: List<Reading>, subject: Subject) {
             {reading.name}
           </a>
         }
+        note(reading)
       } else {
         "{reading.dish_count}"
       }

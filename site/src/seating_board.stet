@@ -1,12 +1,14 @@
 // The stations, and the students whom the chef drags between them.
 import extra/sortable
+import ../../share/accounts { Roster }
 import ../../share/lean { Leans, points, signed }
 import ../../share/tastes { Taste }
 import ../../src/comparison { Comparison }
 import ../../src/seating { Cook, Place, Plan }
 import ../../src/state { Station, StationNumber }
+import ./student_name { StudentName }
 
-pub view SeatingBoard(plan: Plan) {
+pub view SeatingBoard(plan: Plan, roster: Roster) {
   // A move shows at once, and goes back if the server refuses it.
   live cooks = plan.cooks.map(cook => Cook {
     ..cook,
@@ -37,7 +39,9 @@ pub view SeatingBoard(plan: Plan) {
         <StationCard number={number} station={station}>
           <sortable.Column board={@board} index={index} label="Station {number}">
             view row(cook) {
-              <CookRow name={cook.name} leans={leans_of(station, cook.id)}/>
+              <CookRow leans={leans_of(station, cook.id)}>
+                <StudentName roster={roster} id={cook.id} name={cook.name}/>
+              </CookRow>
             }
           </sortable.Column>
         </StationCard>
@@ -48,7 +52,11 @@ pub view SeatingBoard(plan: Plan) {
         <div class="card stack bench">
           <h3>{label}</h3>
           <sortable.Column board={@board} index={index} label={label}>
-            view row(cook) { <CookRow name={cook.name} leans={none}/> }
+            view row(cook) {
+              <CookRow leans={none}>
+                <StudentName roster={roster} id={cook.id} name={cook.name}/>
+              </CookRow>
+            }
           </sortable.Column>
         </div>
       }
@@ -105,15 +113,15 @@ view StationBadge(station: Station) {
 }
 
 view Totals(compared: Comparison) {
-  <div class="together"><CookRow name="Together" leans={compared.together}/></div>
+  <div class="together"><CookRow leans={compared.together}>"Together"</CookRow></div>
   <small class="muted">
     "{points(compared.distance_together)} off together, {points(compared.distance_apart)} apart · {compared.dish_count.with_noun("shared dish", "shared dishes")}"
   </small>
 }
 
-view CookRow(name: Str, leans: Leans?) {
+view CookRow(leans: Leans?, children: view()) {
   <div class="cook">
-    <span>{name}</span>
+    <span>children()</span>
     if leans is some(known) {
       for taste in Taste.all {
         <span title={taste.label}>{signed(known.at(taste))}</span>

@@ -6,9 +6,11 @@ import ../../src/palates
 import ../../src/roster
 import ./layout { Shell }
 import ./palate_views { PalateProfile }
+import ./student_name { DisabledMark }
 
 view StudentScreen(class_id: Text, id: Text) at "/classes/{class_id}/students/{id}" in Shell {
   live profile = await Server.palates.profile(class_id, id)
+  live roster = await Server.roster.of_class(class_id)
   live name = @profile.overall.name
 
   action remove() {
@@ -26,7 +28,7 @@ view StudentScreen(class_id: Text, id: Text) at "/classes/{class_id}/students/{i
     <Icon name={icons.arrow_left}/>"All students"
   </a>
   <header>
-    <h1>{@name}</h1>
+    <div class="row title"><h1>{@name}</h1><DisabledMark roster={@roster} id={id}/></div>
     <button class="ghost" on.click={remove()}>
       <Icon name={icons.user_minus}/>"Remove from class"
     </button>

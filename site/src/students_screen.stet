@@ -9,18 +9,22 @@ import ../../src/roster
 import ./class_header { ClassHeader }
 import ./layout { Shell }
 import ./palate_views { ReadingTable }
+import ./student_name { DisabledMark }
 
 view StudentsScreen(id: Text) at "/classes/{id}/students" in Shell {
   live class = await Server.classes.summary(id)
   live code = await Server.roster.code(id)
   live readings = await Server.palates.of_class(id)
+  live roster = await Server.roster.of_class(id)
 
   <ClassHeader class={@class} section={:students}/>
   <InviteCard class_id={id} code={@code}/>
   <p class="muted">
     "How far each student usually lands from your scores. Above you (+), they tend to underseason. Below you (−), they tend to overseason."
   </p>
-  <ReadingTable readings={@readings} subject={:student(id)}/>
+  <ReadingTable readings={@readings} subject={:student(id)}>
+    view note(reading) { <DisabledMark roster={@roster} id={reading.id}/> }
+  </ReadingTable>
 }
 
 view InviteCard(class_id: Text, code: Text) {

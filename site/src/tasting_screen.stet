@@ -2,7 +2,9 @@
 import icons { Icon }
 import router
 import widgets/dialog
-import ../../src/scoring { Sheet }
+import ../../share/accounts { Roster }
+import ../../src/roster
+import ../../src/scoring { Progress, Sheet }
 import ../../src/tastings
 import ./layout { Shell }
 import ./rename { RenameButton }
@@ -50,10 +52,11 @@ view ChefButtons(sheet: Sheet) {
   action close() {
     skip if running
 
-    finished = finished_count(sheet)
-    unfinished = sheet.progress.size - finished
+    students = awaited(sheet, await Server.roster.of_class(sheet.class_id))
+    finished = finished_count(sheet, students)
+    unfinished = students.size - finished
     detail = """
-      {finished} of {sheet.progress.size.with_noun("student has", "students have")} scored every dish. Closing shows them your scores, and nobody's can be changed afterward.
+      {finished} of {students.size.with_noun("student has", "students have")} scored every dish. Closing shows them your scores, and nobody's can be changed afterward.
       """
     if await dialog.confirm("Close {sheet.title}?", detail, accept: "Close and reveal") {
       await Server.tastings.close(sheet.id, unfinished)
@@ -73,13 +76,18 @@ view ChefButtons(sheet: Sheet) {
 }
 
 view ClassProgress(sheet: Sheet) {
+  live loaded = Server.roster.of_class(sheet.class_id)
+
+  roster = @loaded else return
+  students = awaited(sheet, roster)
+
   <aside class="card stack">
-    <h2>"{finished_count(sheet)} of {sheet.progress.size} finished"</h2>
+    <h2>"{finished_count(sheet, students)} of {students.size} finished"</h2>
     if sheet.progress.is_empty() {
       <p class="muted">"Nobody has joined this class yet."</p>
     }
     <ul class="list progress">
-      for student in sheet.progress {
+      for student in students {
         <li>
           <div>{student.name}</div>
           <span class="number" class.success={student.dishes_tasted == sheet.dishes.size}>
@@ -91,6 +99,11 @@ view ClassProgress(sheet: Sheet) {
   </aside>
 }
 
-fn finished_count(sheet: Sheet) -> Int {
-  sheet.progress.count(student => student.dishes_tasted == sheet.dishes.size)
+// A disabled student can't score, so the chef isn't kept waiting for them.
+fn awaited(sheet: Sheet, roster: Roster) -> List<Progress> {
+  sheet.progress.filter(student => not roster.is_disabled(student.id))
+}
+
+fn finished_count(sheet: Sheet, students: [Progress]) -> Int {
+  students.count(student => student.dishes_tasted == sheet.dishes.size)
 }

@@ -1,0 +1,11 @@
+// How the chef's screens name a student.
+import ../../share/accounts { Roster }
+
+pub view StudentName(roster: Roster, id: Str, name: Str) {
+  {name}
+  <DisabledMark roster={roster} id={id}/>
+}
+
+pub view DisabledMark(roster: Roster, id: Str) {
+  if roster.is_disabled(id) { " " <span class="badge warning">"Disabled"</span> }
+}
