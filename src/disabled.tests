@@ -14,12 +14,12 @@ import ./seating { names_at, Place }
 
 with scenarios
 
-fn set_disabled(cook: Cook, is_disabled: Bool) {
+pub fn set_disabled(cook: Cook, is_disabled: Bool) {
   signed_in("admin").send(Server.people.set_disabled(cook.id, is_disabled))
 }
 
 fn statuses(tab: BrowserTab) -> List<Text> { tab.texts(css(".publishing .status")) }
-fn published_names(tab: BrowserTab) -> List<Text> { tab.texts(css(".published .names")) }
+pub fn published_names(tab: BrowserTab) -> List<Text> { tab.texts(css(".published .names")) }
 fn not_placed(tab: BrowserTab) -> List<Text> { tab.texts(css("ul[aria-label='Not placed'] .cook")) }
 
 const warning = "A published pair has a disabled student."
