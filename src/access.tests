@@ -1,4 +1,4 @@
-import calls { Seen }
+import calls { Edit, Seen }
 import server/access_test { Customer }
 import server/scenarios { anonymous, Reply, TestClient }
 import server/two_worlds
@@ -54,6 +54,52 @@ test "only a chef can tell what a student's email address is" with scenarios {
       () => admin.post_call(Server.people.invite("Ann", "amy@example.com", :student)),
     )
     for outsider in [bo, anonymous()] { sauces.try_the_rest(outsider, broths) }
+  })
+}
+
+// Signs up with this address, takes Bo's name, and scores a dish.
+fn enroll_another_bo(sauces: Kitchen, address: account.UserName, dish_id: Str) -> Reply {
+  client = sauces.enroll(address).client
+  _ = client.send(Server.account.rename(Edit.of(address, "Bo")))
+  rescore(client, dish_id, 3)
+}
+
+test "no student can tell a classmate's address, even a partner's who has their name"
+    with scenarios {
+  set_time_limit(5m)
+
+  // The test would replay the classmate's own address, password and code to these.
+  two_worlds.run(
+    play,
+    except: ["POST /_calls/account/join", "POST /_calls/account/sign_in"],
+    worlds => {
+      sauces = new_kitchen()
+      (bo, broths) = (sauces.enroll("Bo").client, sauces.serve([("Dashi", (5, 5, 5))]))
+      score(bo, broths.dishes[0], (7, 7, 7))
+      _ = worlds.secretly_either(
+        owner: sauces.chef,
+        outsiders: [copy bo],
+        () => enroll_another_bo(sauces, "ann", broths.dishes[0]),
+        () => enroll_another_bo(sauces, "amy", broths.dishes[0]),
+      )
+      sauces.chef.send(Server.tastings.close(broths.id))
+      suggest_and_publish(sauces)
+      sauces.try_the_rest(bo, sauces.serve([("Gastrique", (5, 5, 5))], "Syrups"))
+    },
+  )
+}
+
+test "no student can tell that their partner has been disabled" with scenarios {
+  set_time_limit(5m)
+
+  // The test would sign in with the partner's own password.
+  two_worlds.run(play, except: ["POST /_calls/account/sign_in"], worlds => {
+    ((sauces, cooks, syrups), admin) = (mid_tasting(), signed_in("admin"))
+    _ = worlds.secretly(owner: sauces.chef, outsiders: [copy cooks[0].client], () => {
+      admin.post_call(Server.people.set_disabled(cooks[2].id, true))
+    })
+
+    sauces.try_the_rest(cooks[0].client, syrups)
   })
 }
 

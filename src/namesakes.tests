@@ -1,11 +1,13 @@
 // How a chef tells apart students who have the same name.
 import calls { Edit }
+import random
 import test_tabs { css }
 import server/scenarios { becomes_true }
 import ./account
+import ./classes
 import ./disabled { published_names, set_disabled }
-import ./kitchen { Cook, Kitchen }
-import ./lineups { two_published_pairs }
+import ./kitchen { Cook, Kitchen, new_kitchen, score }
+import ./lineups { suggest_and_publish, two_published_pairs }
 import ./main { play }
 import ./roster
 import ./seating { names_at }
@@ -88,5 +90,92 @@ test "a question or a refusal says which of them it means" with test_tabs {
     expect chef.is_visible("Publish without D, sam lee (c@example.com)?")
     chef.click("Publish anyway")
     expect chef.has_text(css("body"), "B, Sam Lee (a@example.com) are disabled.")
+  })
+}
+
+// Publishes these students, and gives the paths of the pairs, a closed tasting and an open one.
+fn screens_that_name(sauces: Kitchen, cooks: [Cook]) -> List<Text> {
+  broths = sauces.serve([("Dashi", (5, 5, 5))])
+  for cook in cooks { score(cook.client, broths.dishes[0], (4, 5, 6)) }
+  sauces.chef.send(Server.tastings.close(broths.id))
+  suggest_and_publish(sauces)
+  syrups = sauces.serve([("Gastrique", (5, 5, 5))], "Syrups")
+  ["/classes/{sauces.id}/pairs", "/tastings/{broths.id}", "/tastings/{syrups.id}"]
+}
+
+// Two spellings are the same name just if they have the same number. The last four only look alike.
+const spellings: List<(account.UserName, Int)> = [
+  ("Sam Lee", 1),
+  ("  SAM LEE ", 1),
+  ("\u{a0}sam lee\u{3000}", 1),
+  ("Émile", 2),
+  ("éMILE", 2),
+  ("Νίκος", 3),
+  ("ΝΊΚΟΣ", 3),
+  ("Emile", 4),
+  ("Sam  Lee", 5),
+  ("SamLee", 6),
+  ("S\u{430}m Lee", 7),
+]
+
+test "every screen gives a student's address just if a classmate has their name" with test_tabs {
+  set_time_limit(2m)
+  var rng = random.new(u64(each(1..=8)))
+  play(() => {
+    sauces = new_kitchen()
+    cooks = List.filled_by(7, i => sauces.enroll("cook{i}"))
+    drawn = List.filled_by(cooks.size, _ => copy spellings[rng.below(spellings.size)])
+    for i, cook in cooks { rename(cook, drawn[i].0) }
+
+    // Her name counts for nothing, since she's in another class.
+    soups = Kitchen { chef: sauces.chef, id: sauces.chef.send(Server.classes.start("Soups")) }
+    rename(soups.enroll("Ann"), drawn[0].0)
+
+    chef = sauces.chef.open_tab("/")
+    for at, path in screens_that_name(sauces, cooks) {
+      chef.visit(path)
+      for i, (_, number) in drawn {
+        places = if at == 0 { 2 } else { 1 }  // The board and the published pairs share a screen.
+        expected = if drawn.count(it => it.1 == number) > 1 { places } else { 0 }
+        expect chef.texts(css(".email")).count(it => it == "cook{i}@example.com") == expected
+      }
+    }
+  })
+}
+
+test "a removed student's address tells them from a namesake in the published pairs"
+    with test_tabs {
+  play(() => {
+    (sauces, cooks) = two_sams()
+    set_disabled(cooks[2], true)
+    sauces.chef.send(Server.roster.remove(sauces.id, cooks[2].id))
+    chef = sauces.chef.open_tab("/classes/{sauces.id}/pairs")
+    expect names_at(chef, 1) == ["B", "Sam Lee"]
+    expect published_names(chef) == ["Sam Lee & B", "sam lee Disabled c@example.com & D"]
+    expect chef.is_visible("A published pair has a disabled student.")
+  })
+}
+
+test "a long address wraps to fit a phone, on every screen that gives it" with test_tabs {
+  set_time_limit(2m)
+  play(() => {
+    sauces = new_kitchen()
+    cooks = ["w", "m"].map(letter => sauces.enroll(letter.repeat(64)))
+    for cook in cooks { rename(cook, "Sam Lee") }
+    students: Text = "/classes/{sauces.id}/students"
+    chef = sauces.chef.open_tab("/")
+    chef.resize(390, 800)
+    for path in screens_that_name(sauces, cooks) + [copy students, "{students}/{cooks[0].id}"] {
+      chef.visit(path)
+      boxes = chef.bounding_boxes(css(".email"))
+      expect not boxes.is_empty()
+      for box in boxes {
+        expect box.x >= 0.0 and box.x + box.width <= 390.0 and box.height > 24.0
+      }
+    }
+
+    chef.click("Remove from class")
+    question = chef.bounding_box(css("dialog h2"))
+    expect question.x >= 0.0 and question.x + question.width <= 390.0 and question.height > 48.0
   })
 }
