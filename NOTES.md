@@ -8,7 +8,6 @@ The brief leaves these open. Each has the answer that the app gives today.
 - **May partners see each other's results?** They see each other's averages on the dishes that they share, since that's what they have to talk about. With one shared dish, that gives away the scores for it.
 - **Which taste should a pair double-check?** The one on which their average is furthest from the chef. So partners who are 3 above and 3 below on sweetness, and half a point off together on salt, are told to check the salt. The alternative is the taste on which they disagree most.
 - **Is one shared dish enough to pair on?** Yes, and it counts for as much as twenty, so a lucky dish can beat a steady match. The alternative is a minimum, which would leave more students out.
-- **May two students have the same name?** Yes, and a student can take a classmate's. A class's screens then show nothing else to tell them apart. The alternative is to show the chef their email addresses there.
 - **Who takes over if a chef leaves?** Nobody. A class has one chef for good, and its students keep their results.
 
 ## Rules that must always hold
@@ -19,6 +18,7 @@ The brief leaves these open. Each has the answer that the app gives today.
 - **A chef** starts classes. In their own, they set out and score dishes, open and close tastings, remove students, and arrange and publish the pairs. They see a student's scores once the tasting has closed. They can also see the list of accounts, invite students and withdraw those invitations.
 - **An admin** is a chef who can also give out roles. That doesn't let them into another chef's class.
 - Only an admin can shut an account out, or let it back in.
+- Nothing in a class gives a student a classmate's email address.
 - Someone who isn't in a class can't see or change anything in it.
 
 ### Scores
@@ -61,3 +61,6 @@ The brief leaves these open. Each has the answer that the app gives today.
 - Suggest treats a disabled student as absent, and moves them to Not placed unless they're sitting out. Publishing is refused, by name, while one is at a station, and "Publish without …?" doesn't list them.
 - An open tasting's progress leaves out disabled students, and so does the count before a close.
 - Disabling or enabling someone moves nobody, and changes no published pair. If one has a disabled student, even one who has since been removed, the chef's Pairs screen warns of it in place of "Students see these pairs."
+- The chef always sees a student's email address in the list of students, on the student's screen and in the question before removing them.
+- Two students may have the same name, ignoring capitals and spaces at the ends. Their chef then also sees their addresses on the board, in the published pairs, in a tasting's progress and results, and in any question or refusal that names them. Names that only look alike don't count.
+- A removed student doesn't count as a namesake of those who stay. In the published pairs, they keep their own address if they share a name with anyone there or in the class.

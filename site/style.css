@@ -9,7 +9,7 @@
   --font-heading: "Iowan Old Style", "Palatino Linotype", Palatino, Georgia, serif;
 }
 
-h1, h2, h3 { overflow-wrap: anywhere }
+h1, h2, h3, #notices { overflow-wrap: anywhere }
 h2 { font-family: var(--font-heading); font-size: 1.3rem }
 main > section { border-top: 1px solid var(--border); padding-top: 1.25rem }
 .card hgroup > * { margin: 0 }
@@ -33,6 +33,8 @@ main > section { border-top: 1px solid var(--border); padding-top: 1.25rem }
 .ways-in { display: flex; flex-flow: row wrap; gap: 1.5rem 3rem }
 .ways-in > form { flex: 1 1 20rem; margin: 0 }
 .byline { margin: 0 }
+.email { display: inline-block; max-width: 100%; color: var(--muted-foreground); font-size: 0.8rem; font-weight: 400; overflow-wrap: anywhere }
+:is(.cook, .readings, .progress) .email { display: block }
 .code { --gap: 0 }
 .class-code { font: 600 1.6rem ui-monospace, monospace; letter-spacing: 0.08em }
 

@@ -6,6 +6,7 @@ import ./access
 import ./account
 import ./comparison { Comparison }
 import ./facts
+import ./roster
 import ./seating { Plan }
 import ./state { Lineup, State, Station }
 
@@ -99,7 +100,8 @@ export mutation publish(user: User, edit db: State, edit tx: Tx, seen: Seen<Plan
   placed = plan.stations.flat_map(station => station.cook_ids)
   disabled = placed.filter(id => account.is_disabled(tx.members, id))
   if not disabled.is_empty() {
-    names = disabled.map(id => account.name_of(db, id)).join(", ")
+    students = roster.roster_for(user, db, tx.members, class_id)
+    names = disabled.map(id => students.label(id, account.name_of(db, id))).join(", ")
     verb = if disabled.size == 1 { "is" } else { "are" }
     fail calls.invalid("{names} {verb} disabled. Take them off their station, and then publish.")
   }

@@ -8,7 +8,6 @@ import ./kitchen { Cook, Kitchen, score }
 import ./main { play }
 import ./seating { class_of_four }
 import ./dishes
-import ./roster
 import ./scoring
 import ./tastings
 

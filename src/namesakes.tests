@@ -28,8 +28,8 @@ fn two_sams() -> (Kitchen, List<Cook>) {
   (sauces, cooks)
 }
 
-const sam_a = "Sam Lee a@example.com"
-const sam_c = "sam lee c@example.com"
+const sam_a = "Sam Lee A@example.com"
+const sam_c = "sam lee C@example.com"
 
 test "the pairs show the addresses of just those who share a name" with test_tabs {
   play(() => {
@@ -51,7 +51,7 @@ test "a tasting's progress and results show those addresses too" with test_tabs 
       sauces.chef.open_tab("/tastings/{sauces.chef.send(Server.tastings.list(sauces.id))[0].id}")
     expect chef.texts(css(".readings td:first-child")).sorted() == ["B", "D", sam_a, sam_c]
     expect chef.attribute(css(".taste-sweet .stop-5"), "title")
-      == "Sam Lee (a@example.com), B, sam lee (c@example.com), D"
+      == "Sam Lee (A@example.com), B, sam lee (C@example.com), D"
 
     chef.visit("/tastings/{sauces.serve([("Gastrique", (5, 5, 5))], "Syrups").id}")
     expect chef.texts(css(".progress li > div")) == [sam_a, "B", sam_c, "D"]
@@ -64,8 +64,8 @@ test "the list of students, a student's screen and their removal always give the
     (sauces, _) = two_sams()
     chef = sauces.chef.open_tab("/classes/{sauces.id}/students")
     expect chef.texts(css(".readings td:first-child")).sorted()
-      == ["B b@example.com", "D d@example.com", sam_a, sam_c]
-    for (name, email) in [("sam lee", "c@example.com"), ("B", "b@example.com")] {
+      == ["B B@example.com", "D D@example.com", sam_a, sam_c]
+    for (name, email) in [("sam lee", "C@example.com"), ("B", "B@example.com")] {
       chef.click(name)
       expect chef.is_visible(email)
       chef.click("Remove from class")
@@ -73,7 +73,7 @@ test "the list of students, a student's screen and their removal always give the
       chef.click("Remove")
     }
 
-    expect chef.texts(css(".readings td:first-child")) == ["D d@example.com", sam_a]
+    expect chef.texts(css(".readings td:first-child")) == ["D D@example.com", sam_a]
   })
 }
 
@@ -87,9 +87,9 @@ test "a question or a refusal says which of them it means" with test_tabs {
     for i in [0, 1] { set_disabled(cooks[i], true) }
     chef = sauces.chef.open_tab("/classes/{sauces.id}/pairs")
     chef.click("Publish pairs")
-    expect chef.is_visible("Publish without D, sam lee (c@example.com)?")
+    expect chef.is_visible("Publish without D, sam lee (C@example.com)?")
     chef.click("Publish anyway")
-    expect chef.has_text(css("body"), "B, Sam Lee (a@example.com) are disabled.")
+    expect chef.has_text(css("body"), "B, Sam Lee (A@example.com) are disabled.")
   })
 }
 
@@ -151,7 +151,7 @@ test "a removed student's address tells them from a namesake in the published pa
     sauces.chef.send(Server.roster.remove(sauces.id, cooks[2].id))
     chef = sauces.chef.open_tab("/classes/{sauces.id}/pairs")
     expect names_at(chef, 1) == ["B", "Sam Lee"]
-    expect published_names(chef) == ["Sam Lee & B", "sam lee Disabled c@example.com & D"]
+    expect published_names(chef) == ["Sam Lee & B", "sam lee Disabled C@example.com & D"]
     expect chef.is_visible("A published pair has a disabled student.")
   })
 }
@@ -177,5 +177,12 @@ test "a long address wraps to fit a phone, on every screen that gives it" with t
     chef.click("Remove from class")
     question = chef.bounding_box(css("dialog h2"))
     expect question.x >= 0.0 and question.x + question.width <= 390.0 and question.height > 48.0
+    chef.click("Cancel")
+
+    set_disabled(cooks[0], true)
+    chef.visit("/classes/{sauces.id}/pairs")
+    for target in ["Take down", "Publish pairs"] { chef.click(target) }
+    expect chef.has_text(css("#notices"), "@example.com) is disabled.")
+    for box in chef.bounding_boxes(css("#notices *")) { expect box.x + box.width <= 390.0 }
   })
 }

@@ -48,8 +48,11 @@ test "the chef sees every student's leans, and can sort them and open one" with 
     (kitchen, _, _) = after_two_tastings()
     cy = kitchen.enroll("Cy")
     tab = kitchen.chef.open_tab("/classes/{kitchen.id}/students")
-    expect tab.texts(css(".readings td")).chunks(5).map(row => row.join(" "))
-      == ["Ann 3 +1.3 −1.7 +0.3", "Bo 1 −3.0 0.0 +7.0", "Cy 0 – – –"]
+    expect tab.texts(css(".readings td")).chunks(5).map(row => row.join(" ")) == [
+      "Ann Ann@example.com 3 +1.3 −1.7 +0.3",
+      "Bo Bo@example.com 1 −3.0 0.0 +7.0",
+      "Cy Cy@example.com 0 – – –",
+    ]
     tab.click(css("th button", text: "Salt"))
     expect tab.texts(css(".readings td a")) == ["Bo", "Ann", "Cy"]
     tab.click("Bo")

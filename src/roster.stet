@@ -1,5 +1,6 @@
 // Who is in a class. Students join with its code, and its chef can remove them.
 import calls
+import unicode
 import server/backend { After, Tx, User }
 import server/members { Members }
 import ../share/accounts { Account, Roster }
@@ -29,7 +30,21 @@ pub fn roster_for(user: User, db: State, accounts: Members, class_id: Str) -> Ro
   seated = access.student_ids(db, access.chef(db, user, class_id))
   published = (db.lineups.get(class_id)?.stations else []).flat_map(station => station.cook_ids)
   ids = seated + published.filter(id => not seated.has(id))
-  Roster { accounts: ids.map(id => Account { id, is_disabled: account.is_disabled(accounts, id) }) }
+  keys = ids.map(id => unicode.name_key(account.name_of(db, id)))
+  Roster {
+    accounts: List.filled_by(ids.size, i => {
+      member = accounts.get(ids[i]) else panic("only an unused invitation's account is removed")
+
+      // Someone who has been removed is no longer a namesake of those who stay.
+      others = if i < seated.size { keys[..seated.size] } else { keys[..] }
+      Account {
+        id: member.id,
+        email: member.name,
+        is_disabled: member.disabled,
+        has_namesake: others.count(key => key == keys[i]) > 1,
+      }
+    }),
+  }
 }
 
 export query invitation(_: User, db: State, code: Text) -> Invitation {

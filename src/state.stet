@@ -86,7 +86,7 @@ pub proof fn nobody_is_alone_or_in_two_pairs(lineup: Lineup) {
 }
 
 pub type State {
-  // By user id. Show these to others, and not email addresses.
+  // By user id. Show these to students, and never email addresses.
   pub names: store.Table<Text, UserName> = store.Table(),
   pub classes: store.Table<Text, Class, store.InMemory, ClassIndexes> = store.Table(),
 

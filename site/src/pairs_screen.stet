@@ -71,7 +71,7 @@ view PublishButton(plan: Plan, roster: Roster, is_ready: Bool) {
   live decision = calls.deciding_on(plan)
   live unplaced = plan.cooks
     .filter(cook => cook.place is :unplaced and not roster.is_disabled(cook.id))
-    .map(cook => cook.name)
+    .map(cook => roster.label(cook.id, cook.name))
 
   <button
     class.primary={is_ready}

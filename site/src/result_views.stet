@@ -1,14 +1,24 @@
 // A closed tasting, with each score set against the chef's.
 import icons { Icon }
+import ../../share/accounts { Roster }
 import ../../share/lean { average, signed }
 import ../../share/tastes { highest_score, lowest_score, Taste }
 import ../../src/dishes
 import ../../src/results { DishResult }
+import ../../src/roster
 import ../../src/scoring { Sheet }
 import ./palate_views { ReadingTable }
+import ./student_name { Email }
 import ./taste_parts { TasteName }
 
-pub view TastingResults(sheet: Sheet) {
+// Only the chef may ask for the roster, so a student's results go without one.
+pub view ChefResults(sheet: Sheet) {
+  live roster = Server.roster.of_class(sheet.class_id)
+
+  if @roster is some(roster) { <TastingResults sheet={sheet} roster={roster}/> }
+}
+
+pub view TastingResults(sheet: Sheet, roster: Roster = Roster {}) {
   live found = Server.results.of_tasting(sheet.id)
 
   <div class="row legend">
@@ -20,18 +30,22 @@ pub view TastingResults(sheet: Sheet) {
   </div>
   if @found is some(found) {
     <ol class="dishes results">
-      for dish in found.dishes { <DishCard dish={dish} is_chef={sheet.is_chef}/> }
+      for dish in found.dishes {
+        <DishCard dish={dish} roster={roster} is_chef={sheet.is_chef}/>
+      }
     </ol>
     if sheet.is_chef {
       <section>
         <h2>"How each student did in this tasting"</h2>
-        <ReadingTable readings={found.readings} subject={:student(sheet.class_id)}/>
+        <ReadingTable readings={found.readings} subject={:student(sheet.class_id)}>
+          view note(reading) { <Email address={roster.email_if_needed(reading.id)}/> }
+        </ReadingTable>
       </section>
     }
   }
 }
 
-view DishCard(dish: DishResult, is_chef: Bool) {
+view DishCard(dish: DishResult, roster: Roster, is_chef: Bool) {
   <li class="card stack">
     <div class="row title">
       <h2>{dish.name}</h2>
@@ -48,7 +62,7 @@ view DishCard(dish: DishResult, is_chef: Bool) {
           <TasteName taste={taste}/>
           <span class="end verdict">{verdict(dish, taste, is_chef)}</span>
         </div>
-        <DotPlot dish={dish} taste={taste}/>
+        <DotPlot dish={dish} roster={roster} taste={taste}/>
       </div>
     }
     if is_chef { <CountSwitch dish={dish}/> }
@@ -83,10 +97,12 @@ fn verdict(dish: DishResult, taste: Taste, is_chef: Bool) -> Text {
 }
 
 // The verdict beside this says the same in words.
-view DotPlot(dish: DishResult, taste: Taste) {
+view DotPlot(dish: DishResult, roster: Roster, taste: Taste) {
   <div class="plot" aria-hidden="true">
     for score in lowest_score..=highest_score {
-      names = dish.tasters.filter(taster => taster.scores.at(taste) == score).map(it => it.name)
+      names = dish.tasters
+        .filter(taster => taster.scores.at(taste) == score)
+        .map(it => roster.label(it.id, it.name))
       <div class="stop-{score}" title={names.join(", ")}>
         <span class="dots">
           for _ in 0..names.size { <i class="dot"></i> }

@@ -22,7 +22,7 @@ pub view SeatingBoard(plan: Plan, roster: Roster) {
   live board = sortable.board(
     @lists,
     cook => cook.id,
-    cook => cook.name,
+    cook => roster.label(cook.id, cook.name),
     on.move: Server.seating.move(plan.class_id, value.id, @places[value.to.list]),
   )
 

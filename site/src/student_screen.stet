@@ -2,11 +2,12 @@
 import icons { Icon }
 import router
 import widgets/dialog
+import ../../share/accounts { with_email }
 import ../../src/palates
 import ../../src/roster
 import ./layout { Shell }
 import ./palate_views { PalateProfile }
-import ./student_name { DisabledMark }
+import ./student_name { DisabledMark, Email }
 
 view StudentScreen(class_id: Text, id: Text) at "/classes/{class_id}/students/{id}" in Shell {
   live profile = await Server.palates.profile(class_id, id)
@@ -17,7 +18,8 @@ view StudentScreen(class_id: Text, id: Text) at "/classes/{class_id}/students/{i
     skip if running
 
     detail = "The class gets a new code, so that they can't join again by themselves. Their scores are kept."
-    if await dialog.confirm("Remove {@name}?", detail, accept: "Remove", is_destructive: true) {
+    question = "Remove {with_email(@name, @roster.email(id))}?"
+    if await dialog.confirm(question, detail, accept: "Remove", is_destructive: true) {
       await Server.roster.remove(class_id, id)
       router.replace("/classes/{class_id}/students")
     }
@@ -28,7 +30,10 @@ view StudentScreen(class_id: Text, id: Text) at "/classes/{class_id}/students/{i
     <Icon name={icons.arrow_left}/>"All students"
   </a>
   <header>
-    <div class="row title"><h1>{@name}</h1><DisabledMark roster={@roster} id={id}/></div>
+    <div>
+      <div class="row title"><h1>{@name}</h1><DisabledMark roster={@roster} id={id}/></div>
+      <Email address={@roster.email(id)}/>
+    </div>
     <button class="ghost" on.click={remove()}>
       <Icon name={icons.user_minus}/>"Remove from class"
     </button>

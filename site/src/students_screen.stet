@@ -9,7 +9,7 @@ import ../../src/roster
 import ./class_header { ClassHeader }
 import ./layout { Shell }
 import ./palate_views { ReadingTable }
-import ./student_name { DisabledMark }
+import ./student_name { DisabledMark, Email }
 
 view StudentsScreen(id: Text) at "/classes/{id}/students" in Shell {
   live class = await Server.classes.summary(id)
@@ -23,7 +23,10 @@ view StudentsScreen(id: Text) at "/classes/{id}/students" in Shell {
     "How far each student usually lands from your scores. Above you (+), they tend to underseason. Below you (−), they tend to overseason."
   </p>
   <ReadingTable readings={@readings} subject={:student(id)}>
-    view note(reading) { <DisabledMark roster={@roster} id={reading.id}/> }
+    view note(reading) {
+      <DisabledMark roster={@roster} id={reading.id}/>
+      <Email address={@roster.email(reading.id)}/>
+    }
   </ReadingTable>
 }
 

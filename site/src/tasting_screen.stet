@@ -8,8 +8,9 @@ import ../../src/scoring { Progress, Sheet }
 import ../../src/tastings
 import ./layout { Shell }
 import ./rename { RenameButton }
-import ./result_views { TastingResults }
+import ./result_views { ChefResults, TastingResults }
 import ./score_sheet { ScoreSheet }
+import ./student_name { StudentName }
 import ./tasting_list { StageBadge }
 
 view TastingScreen(id: Text) at "/tastings/{id}" in Shell {
@@ -30,7 +31,9 @@ view TastingScreen(id: Text) at "/tastings/{id}" in Shell {
     </div>
     if @sheet.is_chef and @sheet.stage != :closed { <ChefButtons sheet={@sheet}/> }
   </header>
-  if @sheet.stage is :closed {
+  if @sheet.is_chef and @sheet.stage is :closed {
+    <ChefResults sheet={@sheet}/>
+  } else if @sheet.stage is :closed {
     <TastingResults sheet={@sheet}/>
   } else if @sheet.is_chef and @sheet.stage is :open {
     <div class="with-aside"><ScoreSheet sheet={@sheet}/><ClassProgress sheet={@sheet}/></div>
@@ -89,7 +92,7 @@ view ClassProgress(sheet: Sheet) {
     <ul class="list progress">
       for student in students {
         <li>
-          <div>{student.name}</div>
+          <div><StudentName roster={roster} id={student.id} name={student.name}/></div>
           <span class="number" class.success={student.dishes_tasted == sheet.dishes.size}>
             "{student.dishes_tasted} of {sheet.dishes.size}"
           </span>
