@@ -1,9 +1,11 @@
 // Drawings and tables of how far someone lands from the chef.
 import icons { Icon }
 import extra/data_table
+import ../../share/accounts { Roster }
 import ../../share/lean { Leans, signed, tendency }
 import ../../share/tastes { Taste }
 import ../../src/palates { Profile, Reading }
+import ./student_name { DisabledMark, Email }
 import ./taste_parts { LeanBar, TasteName }
 
 pub view PalateProfile(profile: Profile, empty: Str) {
@@ -47,8 +49,13 @@ view Gauge(taste: Taste, leans: Leans) {
 // What each of a table's rows is about, and links to.
 pub type Subject = tasting | student(class_id: Text)
 
-// `note` is drawn after a row's name.
-pub view ReadingTable(readings: List<Reading>, subject: Subject, note: view(Reading)) {
+// The class's list marks who is disabled and has every address. Other tables have only namesakes'.
+pub view ReadingTable(
+  readings: List<Reading>,
+  subject: Subject,
+  roster: Roster = Roster {},
+  is_class_list: Bool = false,
+) {
   live is_of_students = subject is :student(_)
   live columns = [
     data_table.column(
@@ -82,7 +89,12 @@ pub view ReadingTable(readings: List<Reading>, subject: Subject, note: view(Read
             {reading.name}
           </a>
         }
-        note(reading)
+        if is_class_list {
+          <DisabledMark roster={roster} id={reading.id}/>
+          <Email address={roster.email(reading.id)}/>
+        } else {
+          <Email address={roster.email_if_needed(reading.id)}/>
+        }
       } else {
         "{reading.dish_count}"
       }

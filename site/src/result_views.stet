@@ -8,7 +8,6 @@ import ../../src/results { DishResult }
 import ../../src/roster
 import ../../src/scoring { Sheet }
 import ./palate_views { ReadingTable }
-import ./student_name { Email }
 import ./taste_parts { TasteName }
 
 // Only the chef may ask for the roster, so a student's results go without one.
@@ -37,9 +36,7 @@ pub view TastingResults(sheet: Sheet, roster: Roster = Roster {}) {
     if sheet.is_chef {
       <section>
         <h2>"How each student did in this tasting"</h2>
-        <ReadingTable readings={found.readings} subject={:student(sheet.class_id)}>
-          view note(reading) { <Email address={roster.email_if_needed(reading.id)}/> }
-        </ReadingTable>
+        <ReadingTable readings={found.readings} subject={:student(sheet.class_id)} roster={roster}/>
       </section>
     }
   }

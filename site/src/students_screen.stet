@@ -9,7 +9,6 @@ import ../../src/roster
 import ./class_header { ClassHeader }
 import ./layout { Shell }
 import ./palate_views { ReadingTable }
-import ./student_name { DisabledMark, Email }
 
 view StudentsScreen(id: Text) at "/classes/{id}/students" in Shell {
   live class = await Server.classes.summary(id)
@@ -22,12 +21,7 @@ view StudentsScreen(id: Text) at "/classes/{id}/students" in Shell {
   <p class="muted">
     "How far each student usually lands from your scores. Above you (+), they tend to underseason. Below you (−), they tend to overseason."
   </p>
-  <ReadingTable readings={@readings} subject={:student(id)}>
-    view note(reading) {
-      <DisabledMark roster={@roster} id={reading.id}/>
-      <Email address={@roster.email(reading.id)}/>
-    }
-  </ReadingTable>
+  <ReadingTable readings={@readings} subject={:student(id)} roster={@roster} is_class_list={true}/>
 }
 
 view InviteCard(class_id: Text, code: Text) {
