@@ -2,6 +2,7 @@
 """Takes the largest class through a term on the built server, and checks the pairs that it gets.
 
 Every student has a twin whose errors are exactly opposite, so the best pairs are known.
+Twins also share a name, and at the end half of the class is disabled.
 """
 import http.client
 import json
@@ -22,7 +23,7 @@ PORT = int(os.environ["PORT"])
 class Person:
     cookie = ""
 
-    def call(self, path, **arguments):
+    def call(self, path, is_refused=False, **arguments):
         connection = http.client.HTTPConnection("127.0.0.1", PORT, timeout=30)
         headers = {
             "content-type": "application/json",
@@ -34,7 +35,7 @@ class Person:
         reply = connection.getresponse()
         body = reply.read()
         connection.close()
-        assert reply.status < 300, (path, reply.status, body)
+        assert 400 <= reply.status < 500 if is_refused else reply.status < 300, (path, reply.status, body)
         self.cookie = reply.getheader("set-cookie", self.cookie).split(";")[0]
         return json.loads(body) if body else None
 
@@ -57,7 +58,8 @@ def mailed_codes(log):
 
 def sign_up(number, log):
     student = Person()
-    account = dict(name=f"cook {number}", email=f"cook{number}@example.com", password=PASSWORD)
+    name = f"cook {number % (STUDENTS // 2)}"
+    account = dict(name=name, email=f"cook{number}@example.com", password=PASSWORD)
     student.call("account/join", **account, code=None)
     student.call("account/join", **account, code=eventually(lambda: mailed_codes(log)[number]))
     return student
@@ -96,6 +98,29 @@ def run_term(log):
     assert [len(station["cook_ids"]) for station in stations] == [2] * (STUDENTS // 2)
     assert all(station["comparison"]["dish_count"] == TASTINGS * DISHES for station in stations)
     assert all(station["comparison"]["distance_together"] == 0 for station in stations)
+    disable_half(chef, class_id, stations)
+
+
+def disable_half(chef, class_id, stations):
+    leavers = {id for station in stations[::2] for id in station["cook_ids"]}
+    for id in leavers:
+        chef.call("people/set_disabled", id=id, is_disabled=True)
+
+    started = time.monotonic()
+    accounts = chef.call("roster/of_class", class_id=class_id)["accounts"]
+    print(f"The roster took {time.monotonic() - started:.3f} s.")
+    assert len(accounts) == STUDENTS and all(account["has_namesake"] for account in accounts)
+    assert {account["id"] for account in accounts if account["is_disabled"]} == leavers
+
+    plan = chef.call("seating/plan", class_id=class_id)
+    refusal = chef.call("lineups/publish", is_refused=True, seen=plan)["message"]
+    assert all((f"({it['email']})" in refusal) == it["is_disabled"] for it in accounts), refusal
+
+    chef.call("seating/suggest", class_id=class_id)
+    chef.call("lineups/publish", seen=chef.call("seating/plan", class_id=class_id))
+    published = chef.call("lineups/published", class_id=class_id)["stations"]
+    kept = [station["cook_ids"] for station in stations[1::2]]
+    assert sorted(station["cook_ids"] for station in published) == sorted(kept)
 
 
 with tempfile.TemporaryDirectory() as folder:
