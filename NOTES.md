@@ -1,14 +1,14 @@
 # Notes
 
 ## Open questions
-The brief leaves these open. Each has the answer that the app gives today.
+There are none. The owner has decided these, which the brief left open:
 
-- **Who is the underseasoner?** A student who scores a dish as saltier than the chef does will stop salting sooner. So scoring *above* the chef is called underseasoning, and scoring *below* is overseasoning. The pairs would be the same either way, but the advice would be reversed.
-- **What if the class is odd?** One pair becomes a trio, which is compared on the dishes that all three tasted.
-- **May partners see each other's results?** They see each other's averages on the dishes that they share, since that's what they have to talk about. With one shared dish, that gives away the scores for it.
-- **Which taste should a pair double-check?** The one on which their average is furthest from the chef. So partners who are 3 above and 3 below on sweetness, and half a point off together on salt, are told to check the salt. The alternative is the taste on which they disagree most.
-- **Is one shared dish enough to pair on?** Yes, and it counts for as much as twenty, so a lucky dish can beat a steady match. The alternative is a minimum, which would leave more students out.
-- **Who takes over if a chef leaves?** Nobody. A class has one chef for good, and its students keep their results.
+- **Scoring above the chef is underseasoning,** since someone who finds a dish saltier will stop salting sooner. Scoring below is overseasoning.
+- **An odd class gets a trio,** which is compared on the dishes that all three tasted. Missed dishes may call for more.
+- **Partners see each other's averages on their shared dishes,** even on one, which gives away the scores for it.
+- **A pair double-checks the taste on which they're furthest off together,** and not the one on which they disagree most.
+- **One shared dish is enough to pair on,** and counts for as much as twenty.
+- **A class keeps its chef.** If they leave, nobody takes over, and the students keep their results.
 
 ## Rules that must always hold
 
@@ -16,7 +16,7 @@ The brief leaves these open. Each has the answer that the app gives today.
 - **A visitor** can sign in or create an account, and sees nothing else.
 - **A student** joins a class with its code. There they score the dishes of an open tasting, and see their own scores, their own palate and their own published pair. Once a tasting has closed, they see the chef's scores for it.
 - **A chef** starts classes. In their own, they set out and score dishes, open and close tastings, remove students, and arrange and publish the pairs. They see a student's scores once the tasting has closed. They can also see the list of accounts, invite students and withdraw those invitations.
-- **An admin** is a chef who can also give out roles. That doesn't let them into another chef's class.
+- **An admin** is a chef who can also give out roles, and disable or enable accounts. That doesn't let them into another chef's class.
 - Only an admin can shut an account out, or let it back in.
 - Nothing in a class gives a student a classmate's email address.
 - Someone who isn't in a class can't see or change anything in it.

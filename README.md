@@ -8,7 +8,7 @@ NOTES.md has the rules, and what was decided where SPEC.md is silent.
 
     ADMIN_EMAIL=chef@example.com ADMIN_PASSWORD=choose-a-password stet run --watch
 
-1. Open http://127.0.0.1:8081 and sign in as that admin, who is also a chef. Other chefs get their role under People. The server starts without those settings too, but then nobody can start a class.
+1. Open http://127.0.0.1:8081 and sign in as that admin, who is also a chef. Other chefs get their role under People, where an admin can also disable someone who has left. The server starts without those settings too, but then nobody can start a class.
 2. Start a class, and give out its code or link. Students create their own accounts, with a code that's mailed to them. `stet run` prints the mail.
 3. Add a tasting, score its dishes and open it. Close it when the students have scored them.
 4. Under Pairs, press Suggest pairs, drag anyone whom you'd like to move, and publish.
@@ -40,6 +40,8 @@ The figures that are published don't depend on anyone's scores in a tasting that
 
 These proofs stop in three places. They treat a student's own published figures as theirs to see, though those come from their partners' scores too. They name each query, so a new one isn't covered until it's added. And they don't cover the other mutations' replies, or hide anything but scores and pairs, such as names, class codes and a tasting that's being prepared. Those last two gaps are tested on every route, by changing a secret and comparing replies, and by trying each as an outsider.
 
+A class's email addresses, and who in it is disabled, come from one function that's proved to refuse anyone but its chef (src/roster.stet). The proofs here cover that function, and not the one line that passes it the user and the store. That no other route tells a student either is only tested, in the same way.
+
 ### Proved of the figures
 - **Scores.** Setting a score succeeds for just those who may, saves what they sent, and touches no other taste or dish. Clearing a dish removes all three of their scores for it, and touches no other dish. Only two functions can read a saved score, and they give it to exactly those who may see it (src/access.stet). Any score in a tasting's results is the saved one. That the score sheet shows the saved ones, and that the results leave none out, are only tested.
 - **Palates.** A student's palate has exactly the counted dishes that they finished in the class's closed tastings, and their overall leans are the averages of their scores less the chef's (src/palates.stet). They and their chef can always get it, and the chef's list has every student. Choosing the dishes for a single tasting's leans is only tested.
@@ -56,12 +58,15 @@ That nobody is published in two pairs, or alone, is checked on every save. The c
 ### Only tested
 The steps around that search are only tested (src/matching.stet, src/most_placed.stet and src/rings.stet), as is saving its answer. They set aside students who share no dish with anyone, make more trios if that places more students, and move students around rings of stations while that helps. A class of over 20 starts from any pairs and relies on the rings. They may miss the cheapest division, mostly when there's a trio, and so may a smaller class that needs more trios. Tests compare the suggestions with known best answers: for the lowest cost on every size up to 20 and on even classes of up to 60, and for the fewest left out on up to 12.
 
+So is the rest of what's done about a disabled student: that Suggest and a tasting's progress leave them out, and the chef's marks and warning (src/disabled.tests). So is which students count as having the same name (src/namesakes.tests).
+
 Everything else is only tested too, including the page and the rest of the accounts. src/term.tests compares palates and published pairs with a plain model, through the server.
 
 ## Where things are
 - src/ is the server. Start with state.stet, rules.stet and access.stet. The arithmetic is in misses.stet, comparison.stet and matching.stet.
 - src/facts.stet defines the words that the claims use, and src/proofs/ has the longer proofs' steps. `stet prove` saves its slow searches in proofs/found/, so commit that too.
 - site/ is the page, which starts in site/src/app.stet. share/ has what both use.
+- Email addresses and being disabled are kept only with the accounts, which a query that takes `db` can't read. So the chef's screens get them from `roster.of_class`, which the page asks again every two seconds. Publishing, Suggest and closing read them in their own transaction.
 - The .tests files are the tests, and src/kitchen.tests has their helpers. test/full_class.py takes a class of 60 through a term on the built server.
 - After changing a saved type, run `stet accept` and commit saved/.
 
