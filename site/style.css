@@ -14,6 +14,7 @@ h2 { font-family: var(--font-heading); font-size: 1.3rem }
 main > section { border-top: 1px solid var(--border); padding-top: 1.25rem }
 .card hgroup > * { margin: 0 }
 .compact { max-width: 28rem }
+.person { display: inline-flex; flex-wrap: wrap; align-items: center; gap: 0.25rem 0.5rem }
 
 /* A grid of cards. */
 .tiles {

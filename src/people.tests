@@ -100,6 +100,18 @@ test "People offers a chef only the withdrawal of an invitation, and no empty me
   })
 }
 
+test "on People, there's a gap between a name and its badge" with scenarios, test_tabs {
+  width = each(390, 1280)
+  play(() => {
+    (admin, (_, bo_id)) = (signed_in("admin"), invited("Bo"))
+    admin.send(Server.people.set_disabled(bo_id, true))
+    tab = admin.open_tab("/people")
+    tab.resize(width, 800)
+    name = tab.bounding_box(css(".person > span", text: "Bo"))
+    expect tab.bounding_box(css(".person > .badge")).x >= name.x + name.width + 6.0
+  })
+}
+
 type Attempt = disable | enable | invite | withdraw_and_invite | promote
 
 // This goes by the address, since a new account for the same person lets them back in as well.

@@ -37,9 +37,11 @@ view PeopleScreen() at "/people" in Shell {
 }
 
 view PersonName(person: Person) {
-  "{person.name} "
-  if person.is_invited { <span class="badge">"Invited"</span> }
-  if person.is_disabled { <span class="badge warning">"Disabled"</span> }
+  <span class="person">
+    <span>{person.name}</span>
+    if person.is_invited { <span class="badge">"Invited"</span> }
+    if person.is_disabled { <span class="badge warning">"Disabled"</span> }
+  </span>
 }
 
 view PersonMenu(person: Person) {
