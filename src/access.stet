@@ -213,3 +213,17 @@ pub fn own_station(db: State, viewer: Viewer) -> (Station, Int)? {
 
   none
 }
+
+// Gives an item for each round, from the first. It's the round's time and the viewer's station, or
+// none if they didn't cook in it.
+pub fn own_past_stations(db: State, viewer: Viewer) -> List<(Moment, Station)?> {
+  claim result.size == db.round_count(viewer.class_id)
+  claim every i, own in result {
+    identical(own, facts.recorded_for(db, viewer.class_id, i + 1, viewer.id))
+  }
+
+  db.rounds_of(viewer.class_id).map(round => {
+    station = try round.stations.first_where(it => it.cook_ids.has(viewer.id))
+    some((round.finished_at, copy station))
+  })
+}

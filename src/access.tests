@@ -1,4 +1,4 @@
-import calls { Edit, Seen }
+import calls { Edit }
 import server/access_test { Customer }
 import server/scenarios { anonymous, Reply, TestClient }
 import server/two_worlds
@@ -9,6 +9,7 @@ import ./main { play }
 import ./people { invited }
 import ./classes
 import ./roster
+import ./rounds { finish_round }
 import ./tastings
 import ./scoring
 import ./seating { class_of_four }
@@ -214,7 +215,7 @@ const only_for_chefs = """
   /_calls/* except /_calls/account/* /_calls/reset/* /_calls/session /_calls/sign_out
   /_calls/classes/mine /_calls/classes/summary /_calls/roster/join /_calls/roster/invitation
   /_calls/tastings/list /_calls/scoring/* /_calls/palates/profile /_calls/results/*
-  /_calls/lineups/mine
+  /_calls/lineups/mine /_calls/rounds/mine
   """
 
 fn set_up_class(name: Str) -> Customer {
@@ -225,7 +226,9 @@ fn set_up_class(name: Str) -> Customer {
   for cook in [copy student, copy leaver] { score(cook.client, closed.dishes[0], (4, 5, 7)) }
   chef.send(Server.tastings.close(closed.id))
   chef.send(Server.seating.suggest(kitchen.id))
-  chef.send(Server.lineups.publish(Seen.of(chef.send(Server.seating.plan(kitchen.id)))))
+  publish_plan(kitchen)
+  finish_round(kitchen)
+  publish_plan(kitchen)
   _ = kitchen.serve([("{name} sauce", (5, 5, 5))], "{name} sauces")
   Customer {
     people: [copy chef, copy student.client],

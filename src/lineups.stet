@@ -25,7 +25,7 @@ pub data ListedStation {
   comparison: Comparison?,
 }
 
-fn ListedStation.new(db: State, station: Station) -> ListedStation {
+pub fn ListedStation.new(db: State, station: Station) -> ListedStation {
   PublishedStation { number, names, comparison } = PublishedStation(db, station)
   ListedStation { number, cook_ids: station.cook_ids, names, comparison }
 }

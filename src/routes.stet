@@ -11,6 +11,7 @@ import ./people
 import ./reset
 import ./results
 import ./roster
+import ./rounds
 import ./scoring
 import ./seating
 import ./state { database }
@@ -34,6 +35,7 @@ pub fn add(edit router: backend.Router) {
   reset.add_routes(edit router)
   results.add_routes(edit router)
   roster.add_routes(edit router)
+  rounds.add_routes(edit router)
   scoring.add_routes(edit router)
   seating.add_routes(edit router)
   tastings.add_routes(edit router)

@@ -20,6 +20,7 @@ pub State is saved_state.Stored {
       student_scores,
       places,
       lineups,
+      rounds,
     } = after
 
     is_staff = tx.role >= Role.chef.rank()
@@ -167,5 +168,21 @@ pub State is saved_state.Stored {
 
     kept_enabled = tx.keeps_rule("nobody is published while they're disabled", nobody_disabled)
     proved require kept_enabled
+
+    rounds_are_true = rounds.all_changes(before.rounds, ((class_id, number), was, now) => {
+      latest = before.round_count(class_id)
+      before.is_chef_of(class_id, tx.user_id) and match now {
+        some(round) => was is none
+          and number == latest + 1
+          and before.lineups.get(class_id)?.stations == round.stations
+        none => number == latest
+      }
+    })
+
+    kept_rounds = tx.keeps_rule(
+      "a round is what was published, until its chef deletes it as the latest",
+      rounds_are_true,
+    )
+    proved require kept_rounds
   }
 }

@@ -85,6 +85,9 @@ pub proof fn nobody_is_alone_or_in_two_pairs(lineup: Lineup) {
   }
 }
 
+// Published pairs that the chef has finished. Unlike its number, its `id` is never used again.
+pub data Round { id: Text, finished_at: Moment, stations: List<Station> }
+
 pub type State {
   // By user id. Show these to students, and never email addresses.
   pub names: store.Table<Text, UserName> = store.Table(),
@@ -105,6 +108,9 @@ pub type State {
   // The chef's working plan, by class and student.
   pub places: store.Table<(Text, Text), Place> = store.Table(),
   pub lineups: store.Table<Text, Lineup> = store.Table(),  // by class
+
+  // By class and number, from 1.
+  pub rounds: store.Table<(Text, Int), Round> = store.Table(),
 }
 
 pub State is store.Tables
@@ -160,6 +166,19 @@ pub fn State.has_chef_scored(self, dish_id: Str) -> Bool {
   claim result == every taste: Taste { @chef_scores.row((dish_id, taste.name)) is not none }
 
   Taste.all.all(taste => @chef_scores.has((dish_id, taste.name)))
+}
+
+// This is also the latest round's number.
+pub fn State.round_count(self, class_id: Str) -> Int { @rounds.count_under(class_id) }
+
+// Gives round 1 first.
+pub fn State.rounds_of(self, class_id: Str) -> List<Round> {
+  claim result.size == @round_count(class_id)
+  claim every i, round in result { identical(@rounds.row((class_id, i + 1)), some(round)) }
+
+  List.filled_by(@round_count(class_id), i => {
+    @rounds.get((class_id, i + 1)) else panic("only the latest round is deleted")
+  })
 }
 
 pub const database = saved_state.Database<State>.new()

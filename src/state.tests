@@ -190,3 +190,29 @@ test "nobody is published in two pairs" {
 
   expect has_each_cook_once(stations[..1]) and not has_each_cook_once(stations)
 }
+
+fn lineup_of(cook_ids: List<Text>) -> Lineup {
+  Lineup {
+    published_at: Moment.epoch(),
+    stations: [Station { number: 1, cook_ids, comparison: none }],
+  }
+}
+
+fn round_of(cook_ids: List<Text>) -> Round {
+  Round { id: "", finished_at: Moment.epoch(), stations: lineup_of(cook_ids).stations }
+}
+
+test "a round is what was published, until its chef deletes it as the latest" {
+  var before = kitchen()
+  before.lineups.put("sauces", lineup_of(["ann", "bo"]))
+  for past in 1..=2 { before.rounds.put(("sauces", past), round_of(["ann", "cy"])) }
+  (user, number) = (each("ines", "omar", "ann"), each(1..=4))
+  key = ("sauces", number)
+  expect is_allowed(user, db => db.rounds.put(key, round_of(["ann", "bo"])), before)
+    == (user == "ines" and number == 3)
+  expect not is_allowed(user, db => db.rounds.put(key, round_of(["bo", "cy"])), before)
+  expect not is_allowed(user, db => db.rounds.put(("sauces", 1), round_of(["ann", "bo"])))
+  if number <= 2 {
+    expect is_allowed(user, db => db.rounds.remove(key), before) == (user == "ines" and number == 2)
+  }
+}

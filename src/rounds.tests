@@ -1,0 +1,195 @@
+import tasks
+import server/scenarios { kill, start }
+import ../share/tastes { PerTaste }
+import ./account { signed_in }
+import ./dishes
+import ./kitchen { Cook, Kitchen, score }
+import ./lineups { publish_plan, seen_plan }
+import ./main { play }
+import ./people { invited }
+import ./roster
+import ./scoring
+import ./seating { Place }
+import ./tastings
+
+with scenarios
+
+// Gives the kitchen, and A to F, whose misses on one dish are below. E and F are sitting out. A and
+// B are at station 1, C and D are at station 2, and that's published.
+//
+//   A +2 0 0    B -2 0 0    C +1 +1 0    D -1 -1 0    E 0 0 +2    F 0 0 -2
+pub fn class_of_six() -> (Kitchen, List<Cook>) {
+  sauces = kitchen.new_kitchen()
+  cooks = ["A", "B", "C", "D", "E", "F"].map(name => sauces.enroll(name))
+  broths = sauces.serve([("Dashi", (5, 5, 5))])
+  dashi: [kitchen.Scores] = [(7, 5, 5), (3, 5, 5), (6, 6, 5), (4, 4, 5), (5, 5, 7), (5, 5, 3)]
+  for i, scores in dashi { score(cooks[i].client, broths.dishes[0], scores) }
+  sauces.chef.send(Server.tastings.close(broths.id))
+  seat(sauces, "EF", :sitting_out)
+  arrange(sauces, ["AB", "CD"])
+  publish_plan(sauces)
+  (sauces, cooks)
+}
+
+// Moves the students whose one-letter names are in `names`.
+pub fn seat(sauces: Kitchen, names: Str, place: Place) {
+  for cook in seen_plan(sauces).value.cooks {
+    if names.contains(cook.name) {
+      sauces.chef.send(Server.seating.move(sauces.id, cook.id, place))
+    }
+  }
+}
+
+// Puts these students at the first stations.
+pub fn arrange(sauces: Kitchen, stations: [Str]) {
+  for i, names in stations { seat(sauces, names, :station(i + 1)) }
+}
+
+pub fn seen_time(sauces: Kitchen) -> Seen<Moment> {
+  Seen.of((sauces.chef.send(Server.lineups.published(sauces.id)) else panic("unpublished")).at)
+}
+
+pub fn finish_round(sauces: Kitchen) {
+  sauces.chef.send(Server.rounds.finish(sauces.id, seen_time(sauces)))
+}
+
+pub fn cook_round(sauces: Kitchen, stations: [Str]) {
+  arrange(sauces, stations)
+  publish_plan(sauces)
+  finish_round(sauces)
+}
+
+pub fn listed(sauces: Kitchen) -> List<ListedRound> {
+  sauces.chef.send(Server.rounds.of_class(sauces.id))
+}
+
+// Gives the chef's list, as in "1: AB CD".
+pub fn rounds_in(sauces: Kitchen) -> List<Text> {
+  listed(sauces).map(round => {
+    "{round.number}: {round.stations.map(station => station.names.join("")).join(" ")}"
+  })
+}
+
+// Gives a student's list, as in "1: B salt".
+pub fn past_of(sauces: Kitchen, cook: Cook) -> List<Text> {
+  cook.client.send(Server.rounds.mine(sauces.id)).map(past => {
+    "{past.round}: {past.partners.join("")} {past.double_check?.name else "all"}"
+  })
+}
+
+test "finishing records the pairs and takes them down, but moves nobody" {
+  play(() => {
+    (sauces, cooks) = class_of_six()
+    board = seen_plan(sauces).value
+    finish_round(sauces)
+    expect rounds_in(sauces) == ["1: AB CD"] and seen_plan(sauces).value == board
+    expect cooks[0].client.send(Server.lineups.mine(sauces.id)) is :unpublished
+    expect past_of(sauces, cooks[0]) == ["1: B salt"] and past_of(sauces, cooks[4]).is_empty()
+  })
+}
+
+test "publishing again, or taking down, records nothing" {
+  play(() => {
+    (sauces, _) = class_of_six()
+    arrange(sauces, ["AC", "BD"])
+    publish_plan(sauces)
+    sauces.chef.send(Server.lineups.take_down(sauces.id, seen_time(sauces)))
+    expect listed(sauces).is_empty()
+  })
+}
+
+test "a round is the pairs that were published and seen, and stays as it was" {
+  play(() => {
+    (sauces, cooks) = class_of_six()
+    (chef, earlier) = (sauces.chef, seen_time(sauces))
+    arrange(sauces, ["AC", "BD"])
+    publish_plan(sauces)
+    expect chef.send(Server.rounds.finish(sauces.id, earlier)) fails e
+      and e.code == "changed_elsewhere"
+
+    arrange(sauces, ["AB", "CD"])
+    finishing = Server.rounds.finish(sauces.id, seen_time(sauces))
+    chef.send(finishing)
+    recorded = listed(sauces)
+    expect rounds_in(sauces) == ["1: AC BD"]
+    expect recorded[0].stations[0].comparison?.together == PerTaste { salt: 15, sour: 5, sweet: 0 }
+    expect chef.send(finishing) fails e and e.message.contains("Nothing is published")
+
+    broths = chef.send(Server.tastings.list(sauces.id))[0].id
+    dashi = chef.send(Server.scoring.sheet(broths)).dishes[0].id
+    chef.send(Server.dishes.set_counted(dashi, false))
+    kill()
+    start([])
+    expect listed(sauces) == recorded and past_of(sauces, cooks[0]) == ["1: C salt"]
+  })
+}
+
+test "only the latest round is deleted, and only the one that the chef saw" {
+  play(() => {
+    (sauces, cooks) = class_of_six()
+    finish_round(sauces)
+    cook_round(sauces, ["AD", "BC"])
+    expect past_of(sauces, cooks[0]) == ["2: D salt", "1: B salt"]
+    deleting = listed(sauces).map(round => Server.rounds.delete(sauces.id, Seen.of(round.id)))
+    expect sauces.chef.send(deleting[1]) fails e and e.code == "changed_elsewhere"
+
+    sauces.chef.send(deleting[0])
+    expect sauces.chef.send(deleting[0]) fails e and e.code == "changed_elsewhere"
+    expect rounds_in(sauces) == ["1: AB CD"] and past_of(sauces, cooks[0]) == ["1: B salt"]
+    expect sauces.chef.send(Server.lineups.published(sauces.id)) is none
+
+    cook_round(sauces, ["AD", "BC"])
+    expect sauces.chef.send(deleting[0]) fails e and e.code == "changed_elsewhere"
+    expect rounds_in(sauces) == ["2: AD BC", "1: AB CD"]
+  })
+}
+
+test "several screens that finish or delete at once do it once" {
+  play(() => {
+    (sauces, _) = class_of_six()
+    finish_round(sauces)
+    publish_plan(sauces)
+    time = seen_time(sauces)
+    finishes = tasks.map_index(3, _ => sauces.chef.post_call(Server.rounds.finish(sauces.id, time)))
+    expect finishes.count(reply => reply.status() == 200) == 1 and listed(sauces).size == 2
+
+    id = Seen.of(listed(sauces)[0].id)
+    deletes = tasks.map_index(3, _ => sauces.chef.post_call(Server.rounds.delete(sauces.id, id)))
+    expect deletes.count(reply => reply.status() == 200) == 1 and listed(sauces).size == 1
+  })
+}
+
+test "a removed student stays in their rounds, and sees them once they've joined again" {
+  play(() => {
+    (sauces, cooks) = class_of_six()
+    finish_round(sauces)
+    sauces.chef.send(Server.roster.remove(sauces.id, cooks[0].id))
+    expect past_of(sauces, cooks[1]) == ["1: A salt"] and rounds_in(sauces) == ["1: AB CD"]
+    expect cooks[0].client.send(Server.rounds.mine(sauces.id)) fails e and e.kind is :not_found
+    _ = cooks[0].client.send(Server.roster.join(sauces.code()))
+    expect past_of(sauces, cooks[0]) == ["1: B salt"]
+  })
+}
+
+// A student, another chef and an admin, each with how they're refused what's only for the chef.
+pub fn outsiders(student: Cook) -> List<(scenarios.TestClient, calls.CallErrorKind)> {
+  [
+    (copy student.client, :forbidden),
+    (invited("Omar", :chef).0, :not_found),
+    (signed_in("admin"), :not_found),
+  ]
+}
+
+test "only the class's chef can finish, delete or list its rounds" {
+  play(() => {
+    (sauces, cooks) = class_of_six()
+    finish_round(sauces)
+    publish_plan(sauces)
+    (time, id) = (seen_time(sauces), Seen.of(listed(sauces)[0].id))
+    for (client, refusal) in outsiders(cooks[0]) {
+      expect client.send(Server.rounds.finish(sauces.id, time)) fails e and e.kind == refusal
+      expect client.send(Server.rounds.delete(sauces.id, id)) fails e and e.kind == refusal
+      expect client.send(Server.rounds.of_class(sauces.id)) fails e and e.kind == refusal
+    }
+  })
+}
