@@ -15,7 +15,7 @@ import ./tastings
 
 with scenarios
 
-fn rename(cook: Cook, name: account.UserName) {
+pub fn rename(cook: Cook, name: account.UserName) {
   old_name = cook.client.send(Server.account.my_name())
   _ = cook.client.send(Server.account.rename(Edit.of(old_name, name)))
 }

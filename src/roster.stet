@@ -23,13 +23,15 @@ export query of_class(user: User, class_id: Text) -> Roster {
   roster_for(user, database.state(), database.members(), class_id)
 }
 
-// This includes anyone who was removed from the class, and is still in its published pairs.
+// This includes anyone who was removed from the class, and is still in its published pairs or its
+// rounds.
 pub fn roster_for(user: User, db: State, accounts: Members, class_id: Str) -> Roster {
   claim succeeds == facts.teaches(db, user, class_id)
 
   seated = access.student_ids(db, access.chef(db, user, class_id))
-  published = (db.lineups.get(class_id)?.stations else []).flat_map(station => station.cook_ids)
-  ids = seated + published.filter(id => not seated.has(id))
+  stations = (db.lineups.get(class_id)?.stations else [])
+    + db.rounds_of(class_id).flat_map(round => round.stations)
+  ids = distinct(seated + stations.flat_map(station => station.cook_ids))
   keys = ids.map(id => unicode.name_key(account.name_of(db, id)))
   Roster {
     accounts: List.filled_by(ids.size, i => {
@@ -46,6 +48,9 @@ pub fn roster_for(user: User, db: State, accounts: Members, class_id: Str) -> Ro
     }),
   }
 }
+
+// Keeps the first of each.
+fn distinct(ids: [Text]) -> List<Text> { Map.of(ids, id => (id, ())).keys() }
 
 export query invitation(_: User, db: State, code: Text) -> Invitation {
   (_, class) = access.class_with_code(db, class_code.tidy(code))

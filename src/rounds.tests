@@ -1,15 +1,18 @@
 import tasks
-import server/scenarios { kill, start }
+import test_tabs { css, wait }
+import server/scenarios { becomes_true, kill, start }
 import ../share/tastes { PerTaste }
 import ./account { signed_in }
+import ./disabled { set_disabled }
 import ./dishes
 import ./kitchen { Cook, Kitchen, score }
 import ./lineups { publish_plan, seen_plan }
 import ./main { play }
+import ./namesakes { rename }
 import ./people { invited }
 import ./roster
 import ./scoring
-import ./seating { Place }
+import ./seating { names_at, Place }
 import ./tastings
 
 with scenarios
@@ -191,5 +194,88 @@ test "only the class's chef can finish, delete or list its rounds" {
       expect client.send(Server.rounds.delete(sauces.id, id)) fails e and e.kind == refusal
       expect client.send(Server.rounds.of_class(sauces.id)) fails e and e.kind == refusal
     }
+  })
+}
+
+test "the chef finishes a round, and each student sees only their own part of it" with test_tabs {
+  play(() => {
+    (sauces, cooks) = class_of_six()
+    wait(24h)  // A round is dated when it's finished, and not when it was published.
+    a = cooks[0].client.open_tab("/classes/{sauces.id}")
+    chef = sauces.chef.open_tab("/classes/{sauces.id}/rounds")
+    expect chef.has_text(css(".empty"), "No rounds yet.")
+    for target in ["Pairs", "Finish round", "Cancel"] { chef.click(target) }
+    expect listed(sauces).is_empty()
+
+    for target in ["Finish round", "Finish"] { chef.click(target) }
+    expect chef.is_visible("Nothing is published yet.") and not chef.is_visible("Finish round")
+    expect chef.is_visible("The round is recorded, under Rounds.")
+    expect names_at(chef, 1) == ["A", "B"] and names_at(chef, 2) == ["C", "D"]
+    expect becomes_true(15s, () => a.count(css(".partner")) == 0)
+    expect a.texts(css(".past li :is(span, small)"))
+      == ["With B", "Round 1 · Mar 2, 2027", "Check salt"]
+    expect cooks[4].client.open_tab("/classes/{sauces.id}").count(css(".past")) == 0
+
+    cook_round(sauces, ["AC", "BD"])
+    chef.click("Rounds")
+    expect chef.texts(css(".round hgroup > *"))
+      == ["Round 2", "Mar 2, 2027", "Round 1", "Mar 2, 2027"]
+    expect chef.texts(css(".round .names")) == ["A & C", "B & D", "A & B", "C & D"]
+    expect chef.texts(css(".round .figures"))[0]
+      == "Together: salt +1.5, sourness +0.5, sweetness 0.0"
+
+    for target in ["Delete round", "Cancel", "Delete round"] { chef.click(target) }
+    expect chef.is_visible("Delete round 2?")
+    chef.click("Delete")
+    expect chef.texts(css(".round h2")) == ["Round 1"]
+  })
+}
+
+test "nothing is finished or deleted that changed while the chef was being asked" with test_tabs {
+  is_taken_down_first = each(false, true)
+  play(() => {
+    (sauces, _) = class_of_six()
+    chef = sauces.chef.open_tab("/classes/{sauces.id}/pairs")
+    chef.click("Finish round")
+    if is_taken_down_first {
+      sauces.chef.send(Server.lineups.take_down(sauces.id, seen_time(sauces)))
+      wait(15s)
+    }
+
+    arrange(sauces, ["AC", "BD"])
+    publish_plan(sauces)
+    wait(15s)
+
+    // The question goes when the pairs that it was about are taken down.
+    expect (chef.count(css("dialog")) == 0) == is_taken_down_first
+    if not is_taken_down_first {
+      chef.click("Finish")
+      expect chef.has_text(css("#notices"), "this has changed since you opened it")
+    }
+
+    expect listed(sauces).is_empty()
+
+    finish_round(sauces)
+    for target in ["Rounds", "Delete round"] { chef.click(target) }
+    sauces.chef.send(Server.rounds.delete(sauces.id, Seen.of(listed(sauces)[0].id)))
+    cook_round(sauces, ["AD", "BC"])
+    wait(15s)
+    expect chef.count(css("dialog")) == 0 and rounds_in(sauces) == ["1: AD BC"]
+    expect chef.has_text(css("#notices"), "This page changed before you could answer")
+  })
+}
+
+test "a round marks who is disabled and tells namesakes apart, even once they're removed"
+    with test_tabs {
+  play(() => {
+    (sauces, cooks) = class_of_six()
+    finish_round(sauces)
+    for i in [0, 2] { rename(cooks[i], "Sam") }
+    set_disabled(cooks[2], true)
+    chef = sauces.chef.open_tab("/classes/{sauces.id}/rounds")
+    expect chef.texts(css(".names")) == ["Sam A@example.com & B", "Sam Disabled C@example.com & D"]
+    sauces.chef.send(Server.roster.remove(sauces.id, cooks[2].id))
+    chef.reload()
+    expect chef.texts(css(".names")) == ["Sam & B", "Sam Disabled C@example.com & D"]
   })
 }

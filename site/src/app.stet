@@ -9,6 +9,7 @@ import ./layout { Layout }
 import ./pairs_screen
 import ./people_screen
 import ./reset_screens
+import ./rounds_screen
 import ./sign_in { SignInForm }
 import ./student_screen
 import ./students_screen

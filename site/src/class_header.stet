@@ -2,7 +2,7 @@
 import ../../src/classes { ClassSummary }
 import ./rename { RenameButton }
 
-pub type Section = tastings | students | pairs
+pub type Section = tastings | students | pairs | rounds
 
 pub view ClassHeader(class: ClassSummary, section: Section) {
   <title>{class.name}</title>
@@ -29,6 +29,9 @@ pub view ClassHeader(class: ClassSummary, section: Section) {
       </a>
       <a href="/classes/{class.id}/pairs" aria-current={if section is :pairs { "page" }}>
         "Pairs"
+      </a>
+      <a href="/classes/{class.id}/rounds" aria-current={if section is :rounds { "page" }}>
+        "Rounds"
       </a>
     </nav>
   }

@@ -3,11 +3,13 @@ import router
 import ../../src/classes
 import ../../src/lineups
 import ../../src/palates
+import ../../src/rounds
 import ../../src/tastings { TastingSummary }
 import ./class_header { ClassHeader }
 import ./layout { Field, Shell }
 import ./palate_views { PalateProfile }
 import ./partner_card { PartnerCard }
+import ./past_stations { PastStations }
 import ./tasting_list { TastingList }
 
 view ClassScreen(id: Text) at "/classes/{id}" in Shell {
@@ -26,6 +28,7 @@ view ClassScreen(id: Text) at "/classes/{id}" in Shell {
 view StudentHome(class_id: Text, all: List<TastingSummary>) {
   live profile = Server.palates.profile(class_id, none)
   live assignment = Server.lineups.mine(class_id)
+  live past = Server.rounds.mine(class_id)
 
   for tasting in all if tasting.stage is :open {
     <div class="card row invitation">
@@ -49,6 +52,7 @@ view StudentHome(class_id: Text, all: List<TastingSummary>) {
       />
     }
   </section>
+  if @past is some(past) { <PastStations all={past}/> }
   <section>
     <h2>"Tastings"</h2>
     <TastingList all={all} empty="Your chef hasn't opened a tasting yet."/>

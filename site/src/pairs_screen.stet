@@ -3,15 +3,17 @@ import calls
 import icons { Icon }
 import widgets/dialog
 import widgets/relative_time { RelativeTime }
+import widgets/toasts
 import ../../share/accounts { Roster }
 import ../../src/classes
 import ../../src/lineups { Published }
 import ../../src/roster
+import ../../src/rounds
 import ../../src/seating { Plan }
 import ./class_header { ClassHeader }
 import ./layout { Shell }
 import ./seating_board { SeatingBoard }
-import ./student_name { StudentName }
+import ./station_row { StationRow }
 
 view PairsScreen(id: Text) at "/classes/{id}/pairs" in Shell {
   live class = await Server.classes.summary(id)
@@ -90,6 +92,16 @@ view PublishButton(plan: Plan, roster: Roster, is_ready: Bool) {
 view PublishedPairs(class_id: Text, published: Published, roster: Roster) {
   live decision = calls.deciding_on(published.at)
 
+  action finish_round() {
+    skip if running
+
+    detail = "This records the published pairs as the next round, and takes them down. Nobody is moved."
+    if await dialog.confirm("Finish this round?", detail, accept: "Finish") {
+      await Server.rounds.finish(class_id, @decision.seen)
+      toasts.show("The round is recorded, under Rounds.", kind: :success)
+    }
+  }
+
   <section class="published">
     <header>
       <hgroup>
@@ -100,29 +112,15 @@ view PublishedPairs(class_id: Text, published: Published, roster: Roster) {
           ". Each sees only their own station."
         </p>
       </hgroup>
-      <button class="ghost" on.click={await Server.lineups.take_down(class_id, @decision.seen)}>
-        "Take down"
-      </button>
+      <div class="row">
+        <button on.click={finish_round()}><Icon name={icons.flag}/>"Finish round"</button>
+        <button class="ghost" on.click={await Server.lineups.take_down(class_id, @decision.seen)}>
+          "Take down"
+        </button>
+      </div>
     </header>
     <ul class="list">
-      for station in published.stations {
-        <li>
-          <div>
-            <span class="names">
-              for i, id in station.cook_ids key id {
-                if i > 0 { " & " }
-                <StudentName roster={roster} id={id} name={station.names[i]}/>
-              }
-            </span>
-            <small>"Station {station.number}"</small>
-          </div>
-          if station.comparison?.double_check is some(taste) {
-            <span class="badge check taste-{taste.name}">"Check {taste.noun}"</span>
-          } else {
-            <span class="badge">"Check all three"</span>
-          }
-        </li>
-      }
+      for station in published.stations { <StationRow station={station} roster={roster}></StationRow> }
     </ul>
   </section>
 }
