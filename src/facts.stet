@@ -112,3 +112,15 @@ pub spec fn recorded_for(db: State, class_id: Str, number: Int, student_id: Str)
   round = try db.rounds.row((class_id, number))
   (round.finished_at, try round.stations.first_where(station => station.cook_ids.has(student_id)))
 }
+
+pub spec fn are_kept_apart(db: State, class_id: Str, one_id: Str, other_id: Str) -> Bool {
+  db.kept_apart.row(class_id) is some(apart)
+    and (apart.pairs.has((one_id, other_id)) or apart.pairs.has((other_id, one_id)))
+}
+
+// Says that no two of these cooks are kept apart.
+pub spec fn may_cook_together(db: State, class_id: Str, cook_ids: [Text]) -> Bool {
+  every one in cook_ids {
+    every other in cook_ids { not are_kept_apart(db, class_id, one, other) }
+  }
+}

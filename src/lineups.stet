@@ -90,6 +90,12 @@ export mutation publish(user: User, edit db: State, edit tx: Tx, seen: Seen<Plan
       and facts.follow_plan(old db, seen.value.class_id, lineup.stations)
   }
 
+  claim if succeeds {
+    every station in seen.value.stations {
+      facts.may_cook_together(old db, seen.value.class_id, station.cook_ids)
+    }
+  }
+
   class_id = seen.value.class_id
   plan = seating.plan_for(db, access.chef(db, user, class_id))
   seen.check_unchanged(
@@ -108,6 +114,15 @@ export mutation publish(user: User, edit db: State, edit tx: Tx, seen: Seen<Plan
 
   prove every station in plan.stations {
     every id in station.cook_ids { placed.has(id) and tx.members.get(id)?.disabled != true }
+  }
+
+  apart = db.kept_apart_in(class_id)
+  for station in plan.stations {
+    if apart.first_among(station.cook_ids) is some((one, other)) {
+      students = roster.roster_for(user, db, tx.members, class_id)
+      names = [one, other].map(id => students.label(id, account.name_of(db, id))).join(" and ")
+      fail calls.invalid("{names} are kept apart. Put them at different stations, and then publish.")
+    }
   }
 
   for station in plan.stations {

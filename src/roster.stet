@@ -24,14 +24,15 @@ export query of_class(user: User, class_id: Text) -> Roster {
 }
 
 // This includes anyone who was removed from the class, and is still in its published pairs or its
-// rounds.
+// rounds, or is kept apart from someone.
 pub fn roster_for(user: User, db: State, accounts: Members, class_id: Str) -> Roster {
   claim succeeds == facts.teaches(db, user, class_id)
 
   seated = access.student_ids(db, access.chef(db, user, class_id))
   stations = (db.lineups.get(class_id)?.stations else [])
     + db.rounds_of(class_id).flat_map(round => round.stations)
-  ids = distinct(seated + stations.flat_map(station => station.cook_ids))
+  cook_ids = stations.flat_map(station => station.cook_ids)
+  ids = distinct(seated + cook_ids + db.kept_apart_in(class_id).student_ids())
   keys = ids.map(id => unicode.name_key(account.name_of(db, id)))
   Roster {
     accounts: List.filled_by(ids.size, i => {

@@ -3,6 +3,7 @@ import server/backend
 import server/http
 import ./account
 import ./account_mail
+import ./apart
 import ./classes
 import ./dishes
 import ./lineups
@@ -27,6 +28,7 @@ pub fn config() -> http.Config {
 // A file's add_routes serves its queries and mutations.
 pub fn add(edit router: backend.Router) {
   account.add_routes(edit router)
+  apart.add_routes(edit router)
   classes.add_routes(edit router)
   dishes.add_routes(edit router)
   lineups.add_routes(edit router)

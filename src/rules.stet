@@ -21,6 +21,7 @@ pub State is saved_state.Stored {
       places,
       lineups,
       rounds,
+      kept_apart,
     } = after
 
     is_staff = tx.role >= Role.chef.rank()
@@ -168,6 +169,24 @@ pub State is saved_state.Stored {
 
     kept_enabled = tx.keeps_rule("nobody is published while they're disabled", nobody_disabled)
     proved require kept_enabled
+
+    only_own_apart = kept_apart.all_changes(
+      before.kept_apart,
+      (class_id, _, _) => before.is_chef_of(class_id, tx.user_id),
+    )
+
+    kept_own_apart = tx.keeps_rule("only a class's chef says who is kept apart", only_own_apart)
+    proved require kept_own_apart
+
+    nobody_together = lineups.all_changes(before.lineups, (class_id, _, now) => {
+      lineup = now else return true
+      apart = after.kept_apart_in(class_id)
+      lineup.stations.all(station => apart.first_among(station.cook_ids) is none)
+    })
+
+    kept_separate =
+      tx.keeps_rule("two who are kept apart are never newly published together", nobody_together)
+    proved require kept_separate
 
     rounds_are_true = rounds.all_changes(before.rounds, ((class_id, number), was, now) => {
       latest = before.round_count(class_id)

@@ -88,6 +88,37 @@ pub proof fn nobody_is_alone_or_in_two_pairs(lineup: Lineup) {
 // Published pairs that the chef has finished. Unlike its number, its `id` is never used again.
 pub data Round { id: Text, finished_at: Moment, stations: List<Station> }
 
+// The students whom a class's chef keeps apart, by their ids in either order.
+pub data KeptApart { pairs: Set<(Text, Text)> = Set() }
+
+pub fn KeptApart.has(self, one_id: Str, other_id: Str) -> Bool {
+  // The rules and the code both call this, so only this claim would notice a mistake in it.
+  claim result == (@pairs.has((one_id, other_id)) or @pairs.has((other_id, one_id)))
+
+  @pairs.has((one_id, other_id)) or @pairs.has((other_id, one_id))
+}
+
+// Gives the first two of these cooks who are kept apart.
+pub fn KeptApart.first_among(self, cook_ids: [Text]) -> (Text, Text)? {
+  claim (result is none) == every one in cook_ids {
+    every other in cook_ids { not @has(one, other) }
+  }
+
+  one = try cook_ids.first_where(id => cook_ids.any(other => @has(id, other)))
+  (copy one, copy try cook_ids.first_where(other => @has(one, other)))
+}
+
+// Gives everyone who is kept apart from anyone, once each.
+pub fn KeptApart.student_ids(self) -> List<Text> {
+  var ids = Set<Text>()
+  for (one, other) in @pairs {
+    ids.add(one)
+    ids.add(other)
+  }
+
+  ids.into_list()
+}
+
 pub type State {
   // By user id. Show these to students, and never email addresses.
   pub names: store.Table<Text, UserName> = store.Table(),
@@ -111,6 +142,7 @@ pub type State {
 
   // By class and number, from 1.
   pub rounds: store.Table<(Text, Int), Round> = store.Table(),
+  pub kept_apart: store.Table<Text, KeptApart> = store.Table(),  // by class
 }
 
 pub State is store.Tables
@@ -179,6 +211,10 @@ pub fn State.rounds_of(self, class_id: Str) -> List<Round> {
   List.filled_by(@round_count(class_id), i => {
     @rounds.get((class_id, i + 1)) else panic("only the latest round is deleted")
   })
+}
+
+pub fn State.kept_apart_in(self, class_id: Str) -> KeptApart {
+  @kept_apart.get(class_id) else KeptApart {}
 }
 
 pub const database = saved_state.Database<State>.new()

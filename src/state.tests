@@ -216,3 +216,22 @@ test "a round is what was published, until its chef deletes it as the latest" {
     expect is_allowed(user, db => db.rounds.remove(key), before) == (user == "ines" and number == 2)
   }
 }
+
+fn apart(one: Str, other: Str) -> KeptApart {
+  KeptApart { pairs: Set.of([(Text(one), Text(other))]) }
+}
+
+test "only a class's chef says who is kept apart" {
+  user = each("ines", "omar", "ann")
+  expect is_allowed(user, db => db.kept_apart.put("sauces", apart("ann", "bo"))) == (user == "ines")
+}
+
+test "two who are kept apart are never newly published together, though what was published can stay" {
+  (one, other) = each(("ann", "cy"), ("cy", "ann"), ("bo", "cy"), ("ann", "di"))
+  trio = lineup_of(["ann", "bo", "cy"])
+  var with_pair = kitchen(), with_trio = kitchen()
+  with_pair.kept_apart.put("sauces", apart(one, other))
+  expect is_allowed("ines", db => db.lineups.put("sauces", trio), with_pair) == (other == "di")
+  with_trio.lineups.put("sauces", trio)
+  expect is_allowed("ines", db => db.kept_apart.put("sauces", apart(one, other)), with_trio)
+}

@@ -1,0 +1,81 @@
+// Students whom their chef keeps apart. No student is ever told.
+import calls
+import server/backend { User }
+import ./access
+import ./account
+import ./facts
+import ./state { State }
+
+pub data Classmate { key id: Text, name: Text, is_kept_apart: Bool, is_removed: Bool }
+
+// Gives the rest of the class by name, with anyone who was removed while they were kept apart.
+export query classmates(
+  user: User,
+  db: State,
+  class_id: Text,
+  student_id: Text,
+) -> List<Classmate> {
+  claim if succeeds { facts.teaches(db, user, class_id) }
+
+  seated = access.student_ids(db, access.chef(db, user, class_id))
+  if not seated.has(student_id) { fail calls.not_found("They aren't in this class.") }
+  apart = db.kept_apart_in(class_id)
+  removed = apart.student_ids().filter(id => not seated.has(id) and apart.has(student_id, id))
+  others = (seated.filter(id => id != student_id) + removed).map(id => Classmate {
+    id,
+    name: account.name_of(db, id),
+    is_kept_apart: apart.has(student_id, id),
+    is_removed: not seated.has(id),
+  })
+
+  others.sorted_by(it => it.name.lower_ascii())
+}
+
+export mutation keep(user: User, edit db: State, class_id: Text, one_id: Text, other_id: Text) {
+  claim succeeds
+    == (facts.teaches(old db, user, class_id)
+      and one_id != other_id
+      and facts.takes(old db, one_id, class_id)
+      and facts.takes(old db, other_id, class_id))
+  claim if succeeds { facts.are_kept_apart(db, class_id, one_id, other_id) }
+  claim every a: Text {
+    every b: Text {
+      if (a, b) != (one_id, other_id) and (b, a) != (one_id, other_id) {
+        facts.are_kept_apart(db, class_id, a, b) == facts.are_kept_apart(old db, class_id, a, b)
+      }
+    }
+  }
+
+  _ = access.chef(db, user, class_id)
+  if one_id == other_id {
+    fail calls.invalid("A student can't be kept apart from themselves.")
+  }
+
+  if not db.seats.has((class_id, one_id)) or not db.seats.has((class_id, other_id)) {
+    fail calls.not_found("They aren't in this class.")
+  }
+
+  var apart = db.kept_apart_in(class_id)
+  if apart.has(one_id, other_id) { return }
+  apart.pairs.add((one_id, other_id))
+  db.kept_apart.put(class_id, apart)
+}
+
+// This works even if one of them has been removed.
+export mutation undo(user: User, edit db: State, class_id: Text, one_id: Text, other_id: Text) {
+  claim succeeds == facts.teaches(old db, user, class_id)
+  claim if succeeds { not facts.are_kept_apart(db, class_id, one_id, other_id) }
+  claim every a: Text {
+    every b: Text {
+      if (a, b) != (one_id, other_id) and (b, a) != (one_id, other_id) {
+        facts.are_kept_apart(db, class_id, a, b) == facts.are_kept_apart(old db, class_id, a, b)
+      }
+    }
+  }
+
+  _ = access.chef(db, user, class_id)
+  var apart = db.kept_apart_in(class_id)
+  _ = apart.pairs.swap_remove((one_id, other_id))
+  _ = apart.pairs.swap_remove((other_id, one_id))
+  db.kept_apart.put(class_id, apart)
+}

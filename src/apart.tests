@@ -1,0 +1,117 @@
+import tasks
+import server/scenarios { kill, start }
+import ./classes
+import ./kitchen { Cook, Kitchen }
+import ./lineups { seen_plan }
+import ./main { play }
+import ./namesakes { rename }
+import ./roster
+import ./rounds { arrange, class_of_six, outsiders, seen_time }
+
+with scenarios
+
+pub fn keep_apart(sauces: Kitchen, one: Cook, other: Cook) {
+  sauces.chef.send(Server.apart.keep(sauces.id, one.id, other.id))
+}
+
+fn kept_from(sauces: Kitchen, cook: Cook) -> List<Text> {
+  others = sauces.chef.send(Server.apart.classmates(sauces.id, cook.id))
+  others.filter(it => it.is_kept_apart).map(it => it.name)
+}
+
+test "keeping apart works both ways, moves nobody, and can be undone from either side" {
+  (one, other) = each((0, 1), (1, 0))
+  play(() => {
+    (sauces, cooks) = class_of_six()
+    (board, told) = (seen_plan(sauces).value, cooks[0].client.send(Server.lineups.mine(sauces.id)))
+    for i in [1, 2, 1] { keep_apart(sauces, cooks[0], cooks[i]) }
+    kill()
+    start([])
+    expect cooks[..4].map(cook => kept_from(sauces, cook)) == [["B", "C"], ["A"], ["A"], []]
+    expect seen_plan(sauces).value == board
+    expect cooks[0].client.send(Server.lineups.mine(sauces.id)) == told
+
+    sauces.chef.send(Server.apart.undo(sauces.id, cooks[one].id, cooks[other].id))
+    expect cooks[..4].map(cook => kept_from(sauces, cook)) == [["C"], [], ["A"], []]
+  })
+}
+
+test "it's for one class only, and survives removal and rejoining" {
+  play(() => {
+    (sauces, cooks) = class_of_six()
+    soups = Kitchen { chef: sauces.chef, id: sauces.chef.send(Server.classes.start("Soups")) }
+    for i in [0, 3] { _ = cooks[i].client.send(Server.roster.join(soups.code())) }
+    keep_apart(sauces, cooks[0], cooks[3])
+    expect kept_from(soups, cooks[0]).is_empty()
+
+    sauces.chef.send(Server.roster.remove(sauces.id, cooks[0].id))
+    expect kept_from(sauces, cooks[3]) == ["A"]
+    _ = cooks[0].client.send(Server.roster.join(sauces.code()))
+    expect kept_from(sauces, cooks[0]) == ["D"]
+  })
+}
+
+test "nobody is kept apart from themselves, or from someone outside the class" {
+  play(() => {
+    (sauces, cooks) = class_of_six()
+    soups = Kitchen { chef: sauces.chef, id: sauces.chef.send(Server.classes.start("Soups")) }
+    (a, stranger) = (cooks[0].id, soups.enroll("Ann").id)
+    expect sauces.chef.send(Server.apart.keep(sauces.id, a, a)) fails e and e.kind is :invalid
+    for (one, other) in [(copy a, copy stranger), (copy stranger, copy a)] {
+      expect sauces.chef.send(Server.apart.keep(sauces.id, one, other)) fails e
+        and e.kind is :not_found
+    }
+
+    expect kept_from(sauces, cooks[0]).is_empty()
+  })
+}
+
+test "two who are kept apart can't be published together, even from an older screen" {
+  play(() => {
+    (sauces, cooks) = class_of_six()
+    old_board = seen_plan(sauces)
+    keep_apart(sauces, cooks[1], cooks[0])
+    sauces.chef.send(Server.lineups.take_down(sauces.id, seen_time(sauces)))
+    expect sauces.chef.send(Server.lineups.publish(old_board)) fails e
+      and e.message == "A and B are kept apart. Put them at different stations, and then publish."
+
+    arrange(sauces, ["CD", "ABE"])
+    rename(cooks[2], "b")
+    expect sauces.chef.send(Server.lineups.publish(seen_plan(sauces))) fails e
+      and e.message.starts_with("A and B (B@example.com) are kept apart.")
+    expect cooks[0].client.send(Server.lineups.mine(sauces.id)) is :unpublished
+  })
+}
+
+test "a publish that races a keeping apart is saved first, or else refused" {
+  first = each(0, 1)
+  play(() => {
+    (sauces, cooks) = class_of_six()
+    arrange(sauces, ["AC", "BD"])
+    board = seen_plan(sauces)
+    replies = tasks.map_index(3, i => if i == first {
+      sauces.chef.post_call(Server.lineups.publish(board))
+    } else {
+      sauces.chef.post_call(
+        Server.apart.keep(sauces.id, cooks[0].id, cooks[if i == 2 { 3 } else { 2 }].id)
+      )
+    })
+
+    is_saved = sauces.chef.send(Server.lineups.published(sauces.id))?.matches_plan == true
+    expect (replies[first].status() == 200) == is_saved
+    expect replies[first].contains("A and C are kept apart.") == not is_saved
+    expect kept_from(sauces, cooks[0]) == ["C", "D"]
+  })
+}
+
+test "only the class's chef can keep two apart, undo that, or see it" {
+  play(() => {
+    (sauces, cooks) = class_of_six()
+    (a, b) = (cooks[0].id, cooks[1].id)
+    for (client, refusal) in outsiders(cooks[0]) {
+      expect client.send(Server.apart.keep(sauces.id, a, b)) fails e and e.kind == refusal
+      expect client.send(Server.apart.undo(sauces.id, a, b)) fails e and e.kind == refusal
+      expect client.send(Server.apart.classmates(sauces.id, a)) fails e and e.kind == refusal
+    }
+  })
+}
