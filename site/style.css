@@ -127,6 +127,10 @@ main > section { border-top: 1px solid var(--border); padding-top: 1.25rem }
 .cook.headings, .together { padding-inline: 0.75rem }
 .together { font-weight: 700 }
 .station > small { padding-inline: 0.75rem }
+.reunion { display: flex; gap: 0.35rem; padding-inline: 0.75rem; font-size: 0.8125rem; overflow-wrap: anywhere }
+.reunion > svg { flex: none; width: 1em; height: 1lh }
+.station > .alert { padding: 0.5rem 0.75rem; font-size: 0.875rem; overflow-wrap: anywhere }
+.apart .multi-select { max-width: 36rem }
 
 /* A student's pair */
 .partner h2 { font-size: 1.8rem }

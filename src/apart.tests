@@ -1,6 +1,8 @@
 import tasks
-import server/scenarios { kill, start }
+import test_tabs { css, role }
+import server/scenarios { becomes_true, kill, start }
 import ./classes
+import ./disabled { statuses }
 import ./kitchen { Cook, Kitchen }
 import ./lineups { seen_plan }
 import ./main { play }
@@ -113,5 +115,56 @@ test "only the class's chef can keep two apart, undo that, or see it" {
       expect client.send(Server.apart.undo(sauces.id, a, b)) fails e and e.kind == refusal
       expect client.send(Server.apart.classmates(sauces.id, a)) fails e and e.kind == refusal
     }
+  })
+}
+
+test "the chef keeps two apart on one's screen, is warned, and undoes it on the other's"
+    with test_tabs {
+  play(() => {
+    (sauces, cooks) = class_of_six()
+    a = cooks[0].client.open_tab("/classes/{sauces.id}")
+    told = a.screen()
+    chef = sauces.chef.open_tab("/classes/{sauces.id}/students/{cooks[0].id}")
+    for name in ["B", "E"] {
+      chef.type("Keep apart from", name)
+      chef.click(role(:option, name))
+    }
+
+    expect kept_from(sauces, cooks[0]) == ["B", "E"]
+    a.reload()
+    expect a.screen() == told
+
+    pairs = sauces.chef.open_tab("/classes/{sauces.id}/pairs")
+    expect statuses(pairs) == ["A published pair has students who are kept apart."]
+    expect pairs.texts(css(".station .alert")) == ["A and B are kept apart."]
+    expect pairs.count(css("#station-1 .alert")) == 1
+    expect pairs.texts(css(".published li:has(.warning) .names")) == ["A & B"]
+
+    chef.visit("/classes/{sauces.id}/students/{cooks[1].id}")
+    expect chef.texts(css(".chip")) == ["A ×"]
+    chef.click(css(".chip-remove"))
+    expect kept_from(sauces, cooks[0]) == ["E"]
+    expect becomes_true(15s, () => statuses(pairs) == ["Students see these pairs."])
+    expect pairs.count(css(".station .alert")) == 0
+  })
+}
+
+test "a removed student is still warned of, and can still be let back together" with test_tabs {
+  play(() => {
+    (sauces, cooks) = class_of_six()
+    keep_apart(sauces, cooks[0], cooks[1])
+    rename(cooks[2], "a")
+    sauces.chef.send(Server.roster.remove(sauces.id, cooks[0].id))
+    chef = sauces.chef.open_tab("/classes/{sauces.id}/pairs")
+    expect statuses(chef) == [
+      "A published pair has students who are kept apart.",
+      "This has changed since you published.",
+    ]
+
+    chef.click("Take down")
+    chef.visit("/classes/{sauces.id}/students/{cooks[1].id}")
+    expect chef.texts(css(".chip")) == ["A (A@example.com) · Removed ×"]
+    chef.click(css(".chip-remove"))
+    expect kept_from(sauces, cooks[1]).is_empty()
   })
 }

@@ -18,7 +18,7 @@ pub fn set_disabled(cook: Cook, is_disabled: Bool) {
   signed_in("admin").send(Server.people.set_disabled(cook.id, is_disabled))
 }
 
-fn statuses(tab: BrowserTab) -> List<Text> { tab.texts(css(".publishing .status")) }
+pub fn statuses(tab: BrowserTab) -> List<Text> { tab.texts(css(".publishing .status")) }
 pub fn published_names(tab: BrowserTab) -> List<Text> { tab.texts(css(".published .names")) }
 fn not_placed(tab: BrowserTab) -> List<Text> { tab.texts(css("ul[aria-label='Not placed'] .cook")) }
 

@@ -108,7 +108,12 @@ pub spec fn published_for(db: State, class_id: Str, student_id: Str) -> Station?
 }
 
 // When one of this class's rounds was finished, and the student's station in it.
-pub spec fn recorded_for(db: State, class_id: Str, number: Int, student_id: Str) -> (Moment, Station)? {
+pub spec fn recorded_for(
+  db: State,
+  class_id: Str,
+  number: Int,
+  student_id: Str,
+) -> (Moment, Station)? {
   round = try db.rounds.row((class_id, number))
   (round.finished_at, try round.stations.first_where(station => station.cook_ids.has(student_id)))
 }

@@ -31,16 +31,25 @@ pub fn ListedStation.new(db: State, station: Station) -> ListedStation {
 }
 
 // `matches_plan` is false if the plan, or any of its figures, has changed since.
-pub data Published { at: Moment, stations: List<ListedStation>, matches_plan: Bool }
+pub data Published {
+  at: Moment,
+  stations: List<ListedStation>,
+  matches_plan: Bool,
+  kept_apart_at: List<Int>,  // The stations with two cooks who have since been kept apart.
+}
 
 export query published(user: User, db: State, class_id: Text) -> Published? {
   chef = access.chef(db, user, class_id)
   lineup = try db.lineups.get(class_id)
   planned = seating.plan_for(db, chef).stations
+  apart = db.kept_apart_in(class_id)
   Published {
     at: lineup.published_at,
     stations: lineup.stations.map(station => ListedStation(db, station)),
     matches_plan: lineup.stations.map(in_id_order) == planned.map(in_id_order),
+    kept_apart_at: lineup.stations
+      .filter(station => apart.first_among(station.cook_ids) is not none)
+      .map(station => station.number),
   }
 }
 
@@ -121,7 +130,9 @@ export mutation publish(user: User, edit db: State, edit tx: Tx, seen: Seen<Plan
     if apart.first_among(station.cook_ids) is some((one, other)) {
       students = roster.roster_for(user, db, tx.members, class_id)
       names = [one, other].map(id => students.label(id, account.name_of(db, id))).join(" and ")
-      fail calls.invalid("{names} are kept apart. Put them at different stations, and then publish.")
+      fail calls.invalid(
+        "{names} are kept apart. Put them at different stations, and then publish."
+      )
     }
   }
 

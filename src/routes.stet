@@ -4,6 +4,7 @@ import server/http
 import ./account
 import ./account_mail
 import ./apart
+import ./board
 import ./classes
 import ./dishes
 import ./lineups
@@ -29,6 +30,7 @@ pub fn config() -> http.Config {
 pub fn add(edit router: backend.Router) {
   account.add_routes(edit router)
   apart.add_routes(edit router)
+  board.add_routes(edit router)
   classes.add_routes(edit router)
   dishes.add_routes(edit router)
   lineups.add_routes(edit router)

@@ -88,6 +88,10 @@ pub proof fn nobody_is_alone_or_in_two_pairs(lineup: Lineup) {
 // Published pairs that the chef has finished. Unlike its number, its `id` is never used again.
 pub data Round { id: Text, finished_at: Moment, stations: List<Station> }
 
+pub fn Round.were_together(self, one_id: Str, other_id: Str) -> Bool {
+  @stations.any(station => station.cook_ids.has(one_id) and station.cook_ids.has(other_id))
+}
+
 // The students whom a class's chef keeps apart, by their ids in either order.
 pub data KeptApart { pairs: Set<(Text, Text)> = Set() }
 

@@ -5,6 +5,7 @@ import widgets/dialog
 import widgets/relative_time { RelativeTime }
 import widgets/toasts
 import ../../share/accounts { Roster }
+import ../../src/board
 import ../../src/classes
 import ../../src/lineups { Published }
 import ../../src/roster
@@ -18,20 +19,25 @@ import ./station_row { StationRow }
 view PairsScreen(id: Text) at "/classes/{id}/pairs" in Shell {
   live class = await Server.classes.summary(id)
   live plan = await Server.seating.plan(id)
+  live notes = await Server.board.notes(id)
   live published = await Server.lineups.published(id)
   live roster = await Server.roster.of_class(id)
   live has_disabled = (@published?.stations else []).any(
     station => station.cook_ids.any(cook_id => @roster.is_disabled(cook_id))
   )
+  live has_kept_apart = not (@published?.kept_apart_at else []).is_empty()
 
   <ClassHeader class={@class} section={:pairs}/>
   <div class="row publishing">
     if @has_disabled {
       <span class="status warning">"A published pair has a disabled student."</span>
     }
+    if @has_kept_apart {
+      <span class="status warning">"A published pair has students who are kept apart."</span>
+    }
     match @published?.matches_plan {
       none => <span class="status">"Nothing is published yet."</span>
-      some(true) => if not @has_disabled {
+      some(true) => if not @has_disabled and not @has_kept_apart {
         <span class="status success">"Students see these pairs."</span>
       }
       some(false) => <span class="status warning">"This has changed since you published."</span>
@@ -47,7 +53,7 @@ view PairsScreen(id: Text) at "/classes/{id}/pairs" in Shell {
       />
     </div>
   </div>
-  <SeatingBoard plan={@plan} roster={@roster}/>
+  <SeatingBoard plan={@plan} notes={@notes} roster={@roster}/>
   if @published is some(published) {
     <PublishedPairs class_id={id} published={published} roster={@roster}/>
   }
@@ -95,7 +101,8 @@ view PublishedPairs(class_id: Text, published: Published, roster: Roster) {
   action finish_round() {
     skip if running
 
-    detail = "This records the published pairs as the next round, and takes them down. Nobody is moved."
+    detail =
+      "This records the published pairs as the next round, and takes them down. Nobody is moved."
     if await dialog.confirm("Finish this round?", detail, accept: "Finish") {
       await Server.rounds.finish(class_id, @decision.seen)
       toasts.show("The round is recorded, under Rounds.", kind: :success)
@@ -120,7 +127,13 @@ view PublishedPairs(class_id: Text, published: Published, roster: Roster) {
       </div>
     </header>
     <ul class="list">
-      for station in published.stations { <StationRow station={station} roster={roster}></StationRow> }
+      for station in published.stations {
+        <StationRow station={station} roster={roster}>
+          if published.kept_apart_at.has(station.number) {
+            <small class="warning">"Has students who are kept apart"</small>
+          }
+        </StationRow>
+      }
     </ul>
   </section>
 }

@@ -1,5 +1,5 @@
 // The chef's record of who cooked with whom.
-import calls { Seen }
+import calls
 import locale
 import widgets/dialog
 import ../../share/accounts { Roster }
@@ -29,20 +29,25 @@ view RoundsScreen(id: Text) at "/classes/{id}/rounds" in Shell {
 }
 
 view RoundSection(class_id: Text, round: ListedRound, roster: Roster, is_latest: Bool) {
+  live decision = calls.deciding_on(round.id)
+
   action delete() {
     skip if running
 
     question = "Delete round {round.number}?"
-    detail = "Nobody will see it any more, and Suggest will forget its partners. This can't be undone."
+    detail =
+      "Nobody will see it any more, and Suggest will forget its partners. This can't be undone."
     if await dialog.confirm(question, detail, accept: "Delete", is_destructive: true) {
-      await Server.rounds.delete(class_id, Seen.of(round.id))
+      await Server.rounds.delete(class_id, @decision.seen)
     }
   }
 
   <section class="round">
     <header>
       <hgroup><h2>"Round {round.number}"</h2><p>{locale.moment_date(round.at)}</p></hgroup>
-      if is_latest { <button class="ghost" on.click={delete()}>"Delete round"</button> }
+      if is_latest {
+        <button class="ghost" on.click={delete()}>"Delete round"</button>
+      }
     </header>
     <ul class="list">
       for station in round.stations {

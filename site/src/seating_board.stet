@@ -1,14 +1,16 @@
 // The stations, and the students whom the chef drags between them.
+import icons { Icon }
 import extra/sortable
 import ../../share/accounts { Roster }
 import ../../share/lean { Leans, points, signed }
 import ../../share/tastes { Taste }
+import ../../src/board { Notes, StationNotes }
 import ../../src/comparison { Comparison }
 import ../../src/seating { Cook, Place, Plan }
 import ../../src/state { Station, StationNumber }
 import ./student_name { StudentName }
 
-pub view SeatingBoard(plan: Plan, roster: Roster) {
+pub view SeatingBoard(plan: Plan, notes: Notes, roster: Roster) {
   // A move shows at once, and goes back if the server refuses it.
   live cooks = plan.cooks.map(cook => Cook {
     ..cook,
@@ -36,7 +38,8 @@ pub view SeatingBoard(plan: Plan, roster: Roster) {
       for index, place in @places key index {
         :station(number) = place else continue
         station = copy plan.stations.first_where(it => it.number == number)
-        <StationCard number={number} station={station}>
+        noted = copy notes.stations.first_where(it => it.number == number)
+        <StationCard number={number} station={station} notes={noted} roster={roster}>
           <sortable.Column board={@board} index={index} label="Station {number}">
             view row(cook) {
               <CookRow leans={leans_of(station, cook.id)}>
@@ -83,7 +86,13 @@ fn leans_of(station: Station?, cook_id: Str) -> Leans? {
   (try found.comparison).leans.get(try found.cook_ids.find(cook_id))
 }
 
-view StationCard(number: Int, station: Station?, children: view()) {
+view StationCard(
+  number: Int,
+  station: Station?,
+  notes: StationNotes?,
+  roster: Roster,
+  children: view(),
+) {
   <div id="station-{number}" class="card stack station" class.vacant={station is none}>
     <div class="row">
       <h3>"Station {number}"</h3>
@@ -97,7 +106,26 @@ view StationCard(number: Int, station: Station?, children: view()) {
     }
     children()
     if station?.comparison is some(compared) { <Totals compared={compared}/> }
+    if notes is some(noted) { <Remarks notes={noted} roster={roster}/> }
   </div>
+}
+
+view Remarks(notes: StationNotes, roster: Roster) {
+  for i, reunion in notes.reunions key i {
+    <p class="reunion muted">
+      <Icon name={icons.history}/>
+      <span>
+        "{both(roster, reunion.one, reunion.other)} were together in round {reunion.round}."
+      </span>
+    </p>
+  }
+  for i, (one, other) in notes.kept_apart key i {
+    <p class="alert warning">"{both(roster, one, other)} are kept apart."</p>
+  }
+}
+
+fn both(roster: Roster, one: Cook, other: Cook) -> Text {
+  "{roster.label(one.id, one.name)} and {roster.label(other.id, other.name)}"
 }
 
 view StationBadge(station: Station) {

@@ -3,8 +3,10 @@ import icons { Icon }
 import router
 import widgets/dialog
 import ../../share/accounts { with_email }
+import ../../src/apart
 import ../../src/palates
 import ../../src/roster
+import ./keep_apart { KeepApart }
 import ./layout { Shell }
 import ./palate_views { PalateProfile }
 import ./student_name { DisabledMark, Email }
@@ -12,6 +14,7 @@ import ./student_name { DisabledMark, Email }
 view StudentScreen(class_id: Text, id: Text) at "/classes/{class_id}/students/{id}" in Shell {
   live profile = await Server.palates.profile(class_id, id)
   live roster = await Server.roster.of_class(class_id)
+  live classmates = await Server.apart.classmates(class_id, id)
   live name = @profile.overall.name
 
   action remove() {
@@ -39,4 +42,5 @@ view StudentScreen(class_id: Text, id: Text) at "/classes/{class_id}/students/{i
     </button>
   </header>
   <PalateProfile profile={@profile} empty="{@name} hasn't tasted a dish in a closed tasting yet."/>
+  <KeepApart class_id={class_id} student_id={id} classmates={@classmates} roster={@roster}/>
 }

@@ -1,0 +1,48 @@
+import calls { Seen }
+import test_tabs { BrowserTab, css }
+import server/scenarios { becomes_true }
+import ./main { play }
+import ./namesakes { rename }
+import ./rounds { arrange, class_of_six, cook_round, finish_round, listed, outsiders }
+
+with scenarios
+
+pub fn reunions(tab: BrowserTab) -> List<Text> { tab.texts(css(".reunion")) }
+
+test "the board says which of a station's cooks have been together, and when last" with test_tabs {
+  play(() => {
+    (sauces, cooks) = class_of_six()
+    chef = sauces.chef.open_tab("/classes/{sauces.id}/pairs")
+    expect reunions(chef).is_empty()
+    for target in ["Finish round", "Finish"] { chef.click(target) }
+    expect reunions(chef)
+      == ["A and B were together in round 1.", "C and D were together in round 1."]
+
+    cook_round(sauces, ["ABC", "DEF"])
+    cook_round(sauces, ["AD", "BC", "EF"])
+    arrange(sauces, ["ABC", "DEF"])
+    rename(cooks[5], "e")
+    chef.reload()
+    expect chef.texts(css("#station-1 .reunion")) == [
+      "A and B were together in round 2.",
+      "A and C were together in round 2.",
+      "B and C were together in round 3.",
+    ]
+    expect reunions(chef)[5] == "E (E@example.com) and e (F@example.com) were together in round 3."
+
+    arrange(sauces, ["AD", "BE", "Ce"])
+    expect becomes_true(15s, () => reunions(chef) == ["A and D were together in round 3."])
+    sauces.chef.send(Server.rounds.delete(sauces.id, Seen.of(listed(sauces)[0].id)))
+    expect becomes_true(15s, () => reunions(chef).is_empty())
+  })
+}
+
+test "only the class's chef can read the board's notes" {
+  play(() => {
+    (sauces, cooks) = class_of_six()
+    finish_round(sauces)
+    for (client, refusal) in outsiders(cooks[0]) {
+      expect client.send(Server.board.notes(sauces.id)) fails e and e.kind == refusal
+    }
+  })
+}
