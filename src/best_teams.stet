@@ -7,7 +7,7 @@ import ./team_costs { Costs, is_ascending, Team, worst_share }
 pub const max_size = 20
 
 // This is more than a whole class's teams can cost, so placing someone always comes first.
-const cost_of_leaving_out = 1 << 40
+const cost_of_leaving_out = 1 << 51
 
 // A set of students, with a bit for each.
 type Group = Int where 0 <= it < 1 << max_size

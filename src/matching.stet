@@ -1,17 +1,18 @@
 // Suggests partners for a whole class.
 import ./best_teams
+import ./history { History }
 import ./misses { Palate }
 import ./most_placed
 import ./rings
 import ./team_costs { Costs, Team }
 
-// Gives teams of positions in `palates`, best first. A student is only left out if there's no way
-// to place more.
-pub fn suggest(palates: [Palate]) -> List<Team> {
-  // Someone who can't be compared with anyone mustn't make an even class seem odd.
-  tasters = List.filled_by(palates.size, i => Int(i)).filter(i => shares_a_dish(palates, i))
+// Gives teams of positions in `palates`, lowest error first. A student is only left out if there's
+// no way to place more.
+pub fn suggest(palates: [Palate], past: History<Int> = History {}) -> List<Team> {
+  // Someone who can't cook with anyone mustn't make an even class seem odd.
+  tasters = List.filled_by(palates.size, i => Int(i)).filter(i => has_a_partner(palates, past, i))
   everyone = List.filled_by(tasters.size, i => Int(i))
-  costs = Costs(tasters.map(i => palates[i]))
+  costs = Costs(tasters.map(i => palates[i]), past.among(tasters))
   var teams = if tasters.size <= best_teams.max_size {
     best_teams.find(costs, tasters.size)
   } else {
@@ -24,14 +25,16 @@ pub fn suggest(palates: [Palate]) -> List<Team> {
 
   while most_placed.improve(costs, everyone, teams) is some(fuller) { teams = fuller }
   rings.improve(costs, edit teams)
-  teams.sort_by(team => costs.of_team(team) else panic("only comparable teams are made"))
+  teams.sort_by(team => costs.error_rank(team) else panic("only comparable teams are made"))
   teams.map(team => team.map(student => tasters[student]).sorted())
 }
 
-fn shares_a_dish(palates: [Palate], student: Int) -> Bool {
+fn has_a_partner(palates: [Palate], past: History<Int>, student: Int) -> Bool {
   dish_ids = palates[student].misses.keys()
   any other in 0..palates.size {
-    other != student and dish_ids.any(id => palates[other].has_tasted(id))
+    other != student
+      and dish_ids.any(id => palates[other].has_tasted(id))
+      and history.repeats(past, [student, Int(other)]) is not none
   }
 }
 

@@ -321,3 +321,35 @@ test "in an odd class of over 20, nobody in the trio would do better with anothe
     }
   }
 }
+
+fn past_of(rounds: List<List<Team>>, kept_apart: [(Int, Int)] = []) -> History<Int> {
+  History { kept_apart: Set.of(kept_apart), rounds }
+}
+
+test "the worst errors are better than a repeat, and a repeat is better than being left out" {
+  class = class_of([[(8, 8, 8)], [(-8, -8, -8)], [(8, 8, 8)], [(-8, -8, -8)]])
+  rounds: List<List<Team>> = [[[0, 1], [2, 3]], [[0, 3], [1, 2]]]
+  expect suggest(class, past_of(rounds)) == [[0, 2], [1, 3]]
+  expect suggest(class[..2], past_of(List.filled(10, copy rounds[0]))) == [[0, 1]]
+}
+
+test "teams come lowest error first, whatever their repeats or their size" {
+  // The trio is 1 off, and the pairs are 0 and 1.17 off. No other teams share a dish.
+  (level, off): (List<Misses?>, List<Misses?>) =
+    ([none, (0, 0, 0)], [none, none, (1, 0, 0), (1, 0, 0)])
+  class = class_of([
+    off + [(1, 0, 0)],
+    off + [(2, 0, 0)],
+    [(1, 0, 0)],
+    [(1, 0, 0)],
+    [(1, 0, 0)],
+    copy level,
+    level,
+  ])
+  expect suggest(class, past_of([[[5, 6]]])) == [[5, 6], [2, 3, 4], [0, 1]]
+}
+
+test "a student who has no partner doesn't shift who is kept apart, or who has been together" {
+  class = class_of([[], [(2, 0, 0)], [(-2, 0, 0)], [(1, 1, 0)], [(-1, -1, 0)]])
+  expect suggest(class, past_of([[[0, 2], [1, 4]]], [(2, 1)])) == [[1, 3], [2, 4]]
+}

@@ -1,6 +1,7 @@
 // What the search for partners tries to keep low. A student is their position in the class.
 import ../share/tastes { Taste }
 import ./comparison { error_apart, error_left, error_together, in_common }
+import ./history { History }
 import ./misses { Palate }
 
 // A pair or a trio.
@@ -52,8 +53,8 @@ pub spec fn has_trios_before(students: [Int], all: [Team], end: (Int, Int, Int))
 // No partner bears more than this, which is 8 points off in all three tastes.
 pub const worst_share = 24_000 * 24_000
 
-// What a team should cost. It goes only by the dishes that they all tasted, and keeps the tastes
-// apart.
+// What a team's errors should cost. It goes only by the dishes that they all tasted, and keeps the
+// tastes apart.
 pub spec fn fair_cost(partners: [Palate]) -> Int? {
   claim if result is some(total) { 0 <= total <= worst_share * partners.size }
 
@@ -66,31 +67,48 @@ pub spec fn fair_cost(partners: [Palate]) -> Int? {
   thousandths * thousandths * partners.size
 }
 
-pub type Costs { pub readonly palates: List<Palate>, of_pairs: List<List<Int?>> }
+// This is more than a whole class's errors can cost, so a fresh partner always comes first.
+pub const cost_of_repeat = 1 << 36
+
+// What a team should cost with its repeats, or none if it mustn't be made.
+pub spec fn fair_total(palates: [Palate], past: History<Int>, team: [Int]) -> Int? {
+  if not team.all(student => 0 <= student < palates.size) { return none }
+  if not history.may_cook_together(past, team) { return none }
+  (try fair_cost(team.map(student => palates[student])))
+    + cost_of_repeat * history.repeat_count(past, team)
+}
+
+pub type Costs {
+  pub readonly palates: List<Palate>,
+  pub readonly past: History<Int>,
+  of_pairs: List<List<Int?>>,
+}
   claim @of_pairs.size == @palates.size
   claim every one, row in @of_pairs {
     row.size == @palates.size
-      and every other, saved in row { saved == fair_cost([@palates[one], @palates[other]]) }
+      and every other, saved in row { saved == fair_total(@palates, @past, [one, other]) }
   }
 
-pub fn Costs.new(palates: [Palate]) -> Costs {
-  claim identical(result.palates[..], palates)
+pub fn Costs.new(palates: [Palate], past: History<Int> = History {}) -> Costs {
+  claim identical(result.palates[..], palates) and identical(result.past, past)
 
-  of_pairs = palates.map(one => palates.map(other => cost([copy one, copy other])))
-  Costs { palates, of_pairs }
+  of_pairs = List.filled_by(palates.size, one => {
+    List.filled_by(palates.size, other => total(palates, past, [Int(one), Int(other)]))
+  })
+
+  Costs { palates, past, of_pairs }
 }
 
 // The cost of a team of these students, for claims.
 pub spec fn Costs.fair(self, team: [Int]) -> Int? {
   opaque
 
-  claim if result is some(total) { 0 <= total <= worst_share * team.size }
+  claim if result is some(found) { found >= 0 }
 
-  if not team.all(student => 0 <= student < @palates.size) { return none }
-  fair_cost(team.map(student => @palates[student]))
+  fair_total(@palates, @past, team)
 }
 
-// Returns none for students who have no dish in common.
+// Returns none for students who have no dish in common, or are kept apart.
 pub fn Costs.of_pair(self, one: Int, other: Int) -> Int? {
   claim result == @fair([one, other])
 
@@ -101,7 +119,19 @@ pub fn Costs.of_team(self, team: [Int]) -> Int? {
   claim result == @fair(team)
 
   if team.size == 2 { return @of_pair(team[0], team[1]) }
-  cost(team.map(student => @palates[student]))
+  total(@palates, @past, team)
+}
+
+// Ranks teams by their remaining error alone, whatever their size or their repeats.
+pub fn Costs.error_rank(self, team: [Int]) -> Int? {
+  (try cost(team.map(student => @palates[student]))) / team.size
+}
+
+fn total(palates: [Palate], past: History<Int>, team: [Int]) -> Int? {
+  claim result == fair_total(palates, past, team)
+
+  repeats = try history.repeats(past, team)
+  (try cost(team.map(student => palates[student]))) + cost_of_repeat * repeats
 }
 
 // Each partner bears the square of the error that's left, in thousandths of a point. Squaring makes

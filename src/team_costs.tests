@@ -13,3 +13,16 @@ test "a team costs the square of its average error, for each partner" {
   expect costs.of_team([0, 1, 2]) == 3 * 1000 * 1000
   expect costs.of_pair(0, 3) is none
 }
+
+test "each two cooks count a repeat for each round that they shared, and two kept apart have no cost" {
+  palates = List.filled(5, tasted([(1, 0, 0)]))
+  rounds: List<List<Team>> = [[[0, 1, 2], [3, 4]], [[1, 0], [2, 3]]]
+  costs = Costs(palates, History { kept_apart: Set.of([(4, 1)]), rounds })
+  expect costs.of_pair(0, 3) == 2 * 1000 * 1000
+  expect costs.of_pair(0, 1) == 2 * 1000 * 1000 + 2 * cost_of_repeat
+  expect costs.of_team([0, 1, 2]) == 3 * 1000 * 1000 + 4 * cost_of_repeat
+  expect costs.of_pair(1, 4) is none and costs.of_pair(4, 1) is none
+  expect costs.of_team([1, 3, 4]) is none
+}
+
+expect cost_of_repeat > 60 * worst_share
