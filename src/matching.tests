@@ -174,6 +174,7 @@ test "however much was missed, no division leaves fewer students out" {
     placed = teams.flat_map(team => team)
     expect Set.of(placed).size == placed.size and teams.all(team => costs.of_team(team) is not none)
     expect size - placed.size == fewest_left_out(costs, List.filled_by(size, i => Int(i)))
+    expect good_teams(costs).sum(team => team.size) == placed.size
   }
 }
 
@@ -352,4 +353,88 @@ test "teams come lowest error first, whatever their repeats or their size" {
 test "a student who has no partner doesn't shift who is kept apart, or who has been together" {
   class = class_of([[], [(2, 0, 0)], [(-2, 0, 0)], [(1, 1, 0)], [(-1, -1, 0)]])
   expect suggest(class, past_of([[[0, 2], [1, 4]]], [(2, 1)])) == [[1, 3], [2, 4]]
+}
+
+// Makes a term of rounds in which the class was paired by chance, and keeps some of it apart.
+fn drawn_past(seed: u32, size: Size, round_count: Size, percent_apart: Int) -> History<Int> {
+  var rng = random.new(u64(seed) + 1), order = List.filled_by(size, i => Int(i))
+  var rounds = List<List<Team>>(), kept_apart = List<(Int, Int)>()
+  for _ in 0..round_count {
+    rng.shuffle(edit order)
+    rounds.push(order.chunks(if rng.below(4) == 0 { 3 } else { 2 }).map(team => team.sorted()))
+  }
+
+  for i, one in order {
+    for other in order[..i] {
+      if rng.below(100) < percent_apart { kept_apart.push((one, other)) }
+    }
+  }
+
+  past_of(rounds, kept_apart)
+}
+
+// The students who are left out, the trios, the repeats and the cost of the errors.
+type Rank = (Int, Int, Int, Int)
+
+// Returns none if the team mustn't be made. `errors` knows nothing of the past.
+fn rank_of(errors: Costs, past: History<Int>, team: [Int]) -> Rank? {
+  var repeats = 0
+  for i, one in team {
+    for other in team[..i] {
+      if past.kept_apart.has((one, other)) or past.kept_apart.has((other, one)) { return none }
+      for round in past.rounds { repeats += round.count(it => it.has(one) and it.has(other)) }
+    }
+  }
+
+  (0, team.size - 2, repeats, try errors.of_team(team))
+}
+
+fn plus(a: Rank, b: Rank) -> Rank { (a.0 + b.0, a.1 + b.1, a.2 + b.2, a.3 + b.3) }
+
+fn rank_of_all(errors: Costs, past: History<Int>, teams: [Team]) -> Rank {
+  placed = teams.flat_map(team => team)
+  expect Set.of(placed).size == placed.size and teams.all(team => 2 <= team.size <= 3)
+  var total: Rank = (errors.palates.size - placed.size, 0, 0, 0)
+  for team in teams {
+    total = plus(total, rank_of(errors, past, team) else panic("that team mustn't be made"))
+  }
+
+  total
+}
+
+// Tries every way to make pairs and trios of these students.
+fn best_rank(errors: Costs, past: History<Int>, students: List<Int>) -> Rank {
+  first = students.first() else return (0, 0, 0, 0)
+  var best = plus((1, 0, 0, 0), best_rank(errors, past, students[1..]))
+  for team in teams_with(first, students[1..]) {
+    own = rank_of(errors, past, team) else continue
+    total = plus(own, best_rank(errors, past, students.filter(it => not team.has(it))))
+    if total < best { best = total }
+  }
+
+  best
+}
+
+test "a small class gets the most placed, then the fewest trios, then repeats, then the least error" {
+  set_time_limit(2m)
+  (size, percent_missed, percent_apart) = (each(2..=9), each(0, 60), each(0, 25, 55))
+  for seed in 0..11 {
+    class = drawn_class(u32(seed), size, percent_missed)
+    (errors, past) = (Costs(class), drawn_past(u32(seed), size, seed, percent_apart))
+    expect rank_of_all(errors, past, suggest(class, past))
+      == best_rank(errors, past, List.filled_by(size, i => Int(i)))
+  }
+}
+
+test "the search for large classes places as many as the proved one, with as few trios" {
+  set_time_limit(2m)
+  (size, percent_missed, percent_apart) = (each(4..=14), each(0, 60, 75), each(0, 50, 75))
+  for seed in 0..25 {
+    class = drawn_class(u32(seed), size, percent_missed, dish_count: 4 + seed % 3 * 4)
+    past = drawn_past(u32(seed), size, seed % 11, percent_apart)
+    (errors, costs) = (Costs(class), Costs(class, past))
+    found = rank_of_all(errors, past, good_teams(costs))
+    best = rank_of_all(errors, past, best_teams.find(costs, size))
+    expect (found.0, found.1) == (best.0, best.1)
+  }
 }
