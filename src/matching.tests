@@ -438,3 +438,26 @@ test "the search for large classes places as many as the proved one, with as few
     expect (found.0, found.1) == (best.0, best.1)
   }
 }
+
+test "in a class of over 20, of two who could take the last place, the fresh partner gets it" {
+  // The last two are kept apart from each other, and from everyone but student 0.
+  class = drawn_class(each(1, 2, 3), 23, 0)
+  repeated = each(21, 22)
+  var kept_apart: List<(Int, Int)> = [(21, 22)]
+  for other in 1..21 { kept_apart += [(other, 21), (other, 22)] }
+  teams = suggest(class, past_of([[[0, repeated]]], kept_apart))
+  expect teams.size == 11 and teams.has([0, 43 - repeated])
+}
+
+test "a class of over 20 has no repeat while it can do without" {
+  set_time_limit(2m)
+  (size, seed) = (each(21, 22, 23, 30, 41), each(1, 2, 3, 4))
+  class = drawn_class(u32(seed), size, 0)
+  var past = History<Int> {}
+  for _ in 0..7 {
+    teams = suggest(class, past)
+    (left_out, trios, repeats, _) = rank_of_all(Costs(class), past, teams)
+    expect (left_out, trios, repeats) == (0, size % 2, 0)
+    past = past_of(past.rounds + [teams])
+  }
+}

@@ -19,9 +19,16 @@ data Chain { stops: List<Int>, rise: Int }
 // Keeps the number of pairs and of trios. Each ring lowers the total cost, so they run out.
 pub fn improve(costs: Costs, edit teams: List<Team>) {
   room = teams.map(team => team.size).max() else return
+
+  // Whoever is left out is a team of one meanwhile, so that they can take someone else's spot.
+  for student in 0..costs.palates.size {
+    if not teams.any(team => team.has(student)) { teams.push([student]) }
+  }
+
   var spots = List<Spot>()
   for team, students in teams {
-    for at in 0..room {
+    spot_count = if students.size == 1 { 1 } else { room }
+    for at in 0..spot_count {
       student = copy students.get(at)
       spots.push(Spot { team, student, rises: rises_for(costs, students, student) })
     }
@@ -42,6 +49,8 @@ pub fn improve(costs: Costs, edit teams: List<Team>) {
       }
     }
   }
+
+  teams.retain(team => team.size > 1)
 }
 
 fn replaced(team: Team, leaving: Int?, coming: Int?) -> Team {
@@ -51,8 +60,9 @@ fn replaced(team: Team, leaving: Int?, coming: Int?) -> Team {
 }
 
 fn rises_for(costs: Costs, team: Team, leaving: Int?) -> Map<Int?, Int> {
-  before = costs.of_team(team) else panic("only comparable teams are made")
   outsiders = List.filled_by(costs.palates.size, i => Int(i)).filter(it => not team.has(it))
+  if team.size == 1 { return Map.of(outsiders, student => (some(student), 0)) }
+  before = costs.of_team(team) else panic("only comparable teams are made")
   var rises = Map<Int?, Int>()
   for coming in outsiders.map(student => some(student)) + [none] {
     after = replaced(team, leaving, coming)
