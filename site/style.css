@@ -113,6 +113,8 @@ main > section { border-top: 1px solid var(--border); padding-top: 1.25rem }
 
 /* The chef's board */
 .with-aside.seating { grid-template-columns: minmax(0, 1fr) 14rem; gap: 1rem }
+.avoided { display: flex; flex-wrap: wrap; align-items: center; gap: 0.25rem 0.5rem; color: var(--muted-foreground); font-weight: 400 }
+.avoided select { width: auto }
 .intro { grid-column: 1 / -1 }
 .benches > p { font-size: 0.875rem }
 .station, .bench { --gap: 0.4rem; align-content: start; padding: 1rem }

@@ -1,6 +1,7 @@
 // What the chef's board says about each station, besides its figures. This is apart from the plan,
 // since none of it is published, and a change to it doesn't put the pairs out of date.
 import server/backend { User }
+import ../share/rotation { AvoidedRounds }
 import ./access
 import ./facts
 import ./seating { Cook }
@@ -12,13 +13,17 @@ pub data Reunion { one: Cook, other: Cook, round: Int }
 pub data StationNotes { key number: Int, kept_apart: List<(Cook, Cook)>, reunions: List<Reunion> }
 
 // `stations` has just those that someone is at.
-pub data Notes { stations: List<StationNotes> }
+pub data Notes { avoided_rounds: AvoidedRounds, stations: List<StationNotes> }
 
 export query notes(user: User, db: State, class_id: Text) -> Notes {
   claim if succeeds { facts.teaches(db, user, class_id) }
 
-  cooks = seating.cooks_of(db, access.chef(db, user, class_id))
-  Notes { stations: notes_on(cooks, db.kept_apart_in(class_id), db.rounds_of(class_id)) }
+  chef = access.chef(db, user, class_id)
+  cooks = seating.cooks_of(db, chef)
+  Notes {
+    avoided_rounds: access.class(db, chef).avoided_rounds,
+    stations: notes_on(cooks, db.kept_apart_in(class_id), db.rounds_of(class_id)),
+  }
 }
 
 fn notes_on(cooks: [Cook], apart: KeptApart, rounds: [Round]) -> List<StationNotes> {

@@ -1,14 +1,16 @@
 // The chef's working plan of who cooks at which station. Students never see it.
 import calls
 import server/backend { Tx, User }
+import ../share/rotation { AvoidedRounds }
 import ./access { Viewer }
 import ./account
 import ./comparison
 import ./facts
+import ./history { History }
 import ./matching
 import ./misses { Palate }
 import ./palates
-import ./state { State, Station }
+import ./state { KeptApart, State, Station }
 
 pub type Place = state.Place
 
@@ -118,13 +120,27 @@ pub fn cooks_of(db: State, chef: Viewer) -> List<Cook> {
 
 // Rearranges everyone who isn't sitting out, and leaves those who are disabled unplaced.
 export mutation suggest(user: User, edit db: State, edit tx: Tx, class_id: Text) {
+  claim if succeeds {
+    every one: Text {
+      every other: Text {
+        every number: Int {
+          if facts.is_placed_at(db, class_id, one, number)
+              and facts.is_placed_at(db, class_id, other, number) {
+            not facts.are_kept_apart(db, class_id, one, other)
+          }
+        }
+      }
+    }
+  }
+
   chef = access.chef(db, user, class_id)
   movable = tasters_of(db, chef).filter(it => it.cook.place != :sitting_out)
   present = movable.filter(it => not account.is_disabled(tx.members, it.cook.id))
-  teams = matching.suggest(present.map(it => it.palate))
+  past = history_of(db, chef).among(present.map(it => it.cook.id))
+  teams = matching.suggest(present.map(it => it.palate), past)
   if teams.is_empty() {
     fail calls.invalid(
-      "There's nobody to pair yet. Two students have to share a dish in a closed tasting."
+      "There's nobody to pair yet. Two students have to share a dish in a closed tasting, and not be kept apart."
     )
   }
 
@@ -138,6 +154,33 @@ export mutation suggest(user: User, edit db: State, edit tx: Tx, class_id: Text)
 
     db.places.put((class_id, taster.cook.id), place)
   }
+
+  // The search for a large class isn't proved, so this checks what it chose.
+  if joins_any(cooks_of(db, chef), db.kept_apart_in(class_id)) {
+    panic("two who are kept apart are never suggested together")
+  }
+}
+
+fn history_of(db: State, chef: Viewer) -> History<Text> {
+  rounds = db.rounds_of(chef.class_id)
+  avoided = rounds[max(0, rounds.size - access.class(db, chef).avoided_rounds)..]
+  History {
+    kept_apart: db.kept_apart_in(chef.class_id).pairs,
+    rounds: avoided.map(round => round.stations.map(station => station.cook_ids)),
+  }
+}
+
+fn joins_any(cooks: [Cook], apart: KeptApart) -> Bool {
+  cooks.any(one => {
+    one.place is :station(_)
+      and cooks.any(other => other.place == one.place and apart.has(one.id, other.id))
+  })
+}
+
+export mutation avoid_rounds(user: User, edit db: State, class_id: Text, count: AvoidedRounds) {
+  var class = access.class(db, access.chef(db, user, class_id))
+  class.avoided_rounds = count
+  db.classes.put(class_id, class)
 }
 
 export mutation move(user: User, edit db: State, class_id: Text, student_id: Text, place: Place) {

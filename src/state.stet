@@ -5,6 +5,7 @@ import server/members
 import server/private_rows { Private }
 import server/saved_state
 import server/store
+import ../share/rotation { AvoidedRounds }
 import ../share/tastes { Score, Taste }
 import ./comparison { Comparison }
 import ./roles { Role }
@@ -16,7 +17,7 @@ pub type UserName = Text
 pub type Title = Text
   where not it.is_blank() and it.char_count() <= 80, "Enter a name of up to 80 characters."
 
-pub data Class { name: Title, chef_id: Text, code: Text }
+pub data Class { name: Title, chef_id: Text, code: Text, avoided_rounds: AvoidedRounds = 3 }
 
 pub data ClassIndexes { chef: store.Index<Text>, code: store.Index<Text> }
 

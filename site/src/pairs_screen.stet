@@ -5,6 +5,7 @@ import widgets/dialog
 import widgets/relative_time { RelativeTime }
 import widgets/toasts
 import ../../share/accounts { Roster }
+import ../../share/rotation { AvoidedRounds, max_avoided_rounds }
 import ../../src/board
 import ../../src/classes
 import ../../src/lineups { Published }
@@ -53,6 +54,7 @@ view PairsScreen(id: Text) at "/classes/{id}/pairs" in Shell {
       />
     </div>
   </div>
+  <AvoidedRoundsField class_id={id} saved={@notes.avoided_rounds}/>
   <SeatingBoard plan={@plan} notes={@notes} roster={@roster}/>
   if @published is some(published) {
     <PublishedPairs class_id={id} published={published} roster={@roster}/>
@@ -73,6 +75,25 @@ view SuggestButton(plan: Plan) {
     <Icon name={icons.shuffle}/>
     "Suggest pairs"
   </button>
+}
+
+view AvoidedRoundsField(class_id: Text, saved: AvoidedRounds) {
+  live count = Server.seating.avoid_rounds.pending_for(class_id)?.count else saved
+
+  <label class="avoided">
+    "Suggest avoids partners from"
+    <select value={@count} on.change={Server.seating.avoid_rounds(class_id, value)}>
+      for choice in 0..=max_avoided_rounds {
+        <option value={choice}>
+          match choice {
+            0 => "no rounds"
+            1 => "the last round"
+            else => "the last {choice} rounds"
+          }
+        </option>
+      }
+    </select>
+  </label>
 }
 
 view PublishButton(plan: Plan, roster: Roster, is_ready: Bool) {
