@@ -120,6 +120,10 @@ main > section { border-top: 1px solid var(--border); padding-top: 1.25rem }
 .station, .bench { --gap: 0.4rem; align-content: start; padding: 1rem }
 .station ul, .bench ul { min-height: 2.75rem }
 .station.vacant { border-style: dashed; background: none; box-shadow: none; color: var(--muted-foreground) }
+.station > .row { --gap: 0.25rem }
+.station.locked { border-color: var(--primary) }
+.lock { padding-inline: 0.5rem; color: var(--muted-foreground) }
+.locked .lock { color: var(--primary-text) }
 .badge.check { background: color-mix(in srgb, var(--taste) 14%, var(--card)); color: var(--taste) }
 .cook { display: flex; flex: 1; min-width: 0; align-items: center; font-variant-numeric: tabular-nums }
 .cook > span { flex: 0 0 2.9rem; text-align: end }

@@ -10,7 +10,12 @@ import ./state { KeptApart, Round, State }
 // Two cooks who have shared a station, and the latest round in which they did.
 pub data Reunion { one: Cook, other: Cook, round: Int }
 
-pub data StationNotes { key number: Int, kept_apart: List<(Cook, Cook)>, reunions: List<Reunion> }
+pub data StationNotes {
+  key number: Int,
+  is_locked: Bool,
+  kept_apart: List<(Cook, Cook)>,
+  reunions: List<Reunion>,
+}
 
 // `stations` has just those that someone is at.
 pub data Notes { avoided_rounds: AvoidedRounds, stations: List<StationNotes> }
@@ -22,18 +27,24 @@ export query notes(user: User, db: State, class_id: Text) -> Notes {
   cooks = seating.cooks_of(db, chef)
   Notes {
     avoided_rounds: access.class(db, chef).avoided_rounds,
-    stations: notes_on(cooks, db.kept_apart_in(class_id), db.rounds_of(class_id)),
+    stations: notes_on(
+      cooks,
+      db.locked_in(class_id),
+      db.kept_apart_in(class_id),
+      db.rounds_of(class_id),
+    ),
   }
 }
 
-fn notes_on(cooks: [Cook], apart: KeptApart, rounds: [Round]) -> List<StationNotes> {
+fn notes_on(cooks: [Cook], locked: [Int], apart: KeptApart, rounds: [Round]) -> List<StationNotes> {
   var stations = List<StationNotes>()
   for number in 1..=state.max_students {
-    here = cooks.filter(cook => cook.place is :station(at) and at == number)
+    here = cooks.filter(cook => cook.is_at(number))
     if here.is_empty() { continue }
     twos = twos_of(here)
     stations.push(StationNotes {
       number,
+      is_locked: locked.has(number),
       kept_apart: twos.filter(((one, other)) => apart.has(one.id, other.id)),
       reunions: twos.filter_map(((one, other)) => {
         latest = try rounds.find_last_where(round => round.were_together(one.id, other.id))

@@ -88,6 +88,7 @@ Lockout is backend.Change {
     if @student_id is some(id) {
       if not db.seats.has((@class_id, id)) { fail calls.not_found("They've already been removed.") }
       db.seats.remove((@class_id, id))
+      db.unlock(@class_id, db.places.get((@class_id, id)))
       db.places.remove((@class_id, id))
     }
 

@@ -24,10 +24,12 @@ export mutation finish(
       == (old db).lineups.row(class_id)?.stations
   }
 
-  // It takes the pairs down, and moves nobody.
+  // It takes the pairs down and unlocks every station, but moves nobody.
   claim if succeeds {
-    db.lineups.row(class_id) is none and identical(db.places, old db.places)
+    db.lineups.row(class_id) is none and db.locks.row(class_id) is none
   }
+
+  claim identical(db.places, old db.places)
 
   _ = access.chef(db, user, class_id)
   lineup = db.lineups.get(class_id)
@@ -39,6 +41,7 @@ export mutation finish(
   round = Round { id: tx.new_id(), finished_at: tx.now, stations: lineup.stations }
   db.rounds.insert((class_id, db.round_count(class_id) + 1), round)
   db.lineups.remove(class_id)
+  db.locks.remove(class_id)
 }
 
 // This goes by the round's id, since its number may since have gone to another.

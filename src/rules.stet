@@ -22,6 +22,7 @@ pub State is saved_state.Stored {
       lineups,
       rounds,
       kept_apart,
+      locks,
     } = after
 
     is_staff = tx.role >= Role.chef.rank()
@@ -159,6 +160,23 @@ pub State is saved_state.Stored {
     kept_pairs =
       tx.keeps_rule("only a class's chef arranges or publishes its pairs", only_own_pairs)
     proved require kept_pairs
+
+    only_own_locks =
+      locks.all_changes(before.locks, (class_id, _, _) => before.is_chef_of(class_id, tx.user_id))
+
+    kept_locks = tx.keeps_rule("only a class's chef locks or unlocks its stations", only_own_locks)
+    proved require kept_locks
+
+    locked_stay = places.all_changes(before.places, ((class_id, _), was, now) => {
+      locked = after.locked_in(class_id)
+      was == now
+        or not ((was is some(:station(left)) and locked.has(left))
+          or (now is some(:station(joined)) and locked.has(joined)))
+    })
+
+    kept_locked =
+      tx.keeps_rule("nobody moves in or out of a station that stays locked", locked_stay)
+    proved require kept_locked
 
     nobody_disabled = lineups.all_changes(before.lineups, (_, _, now) => {
       lineup = now else return true

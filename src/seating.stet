@@ -10,11 +10,13 @@ import ./history { History }
 import ./matching
 import ./misses { Palate }
 import ./palates
-import ./state { KeptApart, State, Station }
+import ./state { KeptApart, State, Station, StationNumber }
 
 pub type Place = state.Place
 
 pub data Cook { key id: Text, name: Text, place: Place }
+
+pub fn Cook.is_at(self, number: Int) -> Bool { @place is :station(at) and at == number }
 
 // `stations` has just those that someone is at.
 pub data Plan { class_id: Text, cooks: List<Cook>, stations: List<Station> }
@@ -118,7 +120,8 @@ pub fn cooks_of(db: State, chef: Viewer) -> List<Cook> {
   cooks.sorted_by(cook => cook.name.lower_ascii())
 }
 
-// Rearranges everyone who isn't sitting out, and leaves those who are disabled unplaced.
+// Rearranges everyone who isn't sitting out or at a locked station, and leaves those who are
+// disabled unplaced. A lock doesn't hold a disabled student, or two who are kept apart.
 export mutation suggest(user: User, edit db: State, edit tx: Tx, class_id: Text) {
   claim if succeeds {
     every one: Text {
@@ -134,21 +137,33 @@ export mutation suggest(user: User, edit db: State, edit tx: Tx, class_id: Text)
   }
 
   chef = access.chef(db, user, class_id)
-  movable = tasters_of(db, chef).filter(it => it.cook.place != :sitting_out)
+  (tasters, apart) = (tasters_of(db, chef), db.kept_apart_in(class_id))
+  staying = db.locked_in(class_id).filter(number => {
+    cook_ids = tasters.filter(it => it.cook.is_at(number)).map(it => it.cook.id)
+    apart.first_among(cook_ids) is none
+      and not cook_ids.any(id => account.is_disabled(tx.members, id))
+  })
+
+  movable = tasters.filter(it => {
+    it.cook.place != :sitting_out and not staying.any(number => it.cook.is_at(number))
+  })
+
   present = movable.filter(it => not account.is_disabled(tx.members, it.cook.id))
   past = history_of(db, chef).among(present.map(it => it.cook.id))
   teams = matching.suggest(present.map(it => it.palate), past)
-  if teams.is_empty() {
+  if teams.is_empty() and staying.is_empty() {
     fail calls.invalid(
       "There's nobody to pair yet. Two students have to share a dish in a closed tasting, and not be kept apart."
     )
   }
 
+  free = List.filled_by(state.max_students, i => i + 1).filter(number => not staying.has(number))
+  db.locks.put(class_id, staying)
   for taster in movable {
     place: Place = match teams.find_where(
       team => team.any(i => present[i].cook.id == taster.cook.id)
     ) {
-      some(at) => :station(at + 1)
+      some(at) => :station(free[at])
       none => :unplaced
     }
 
@@ -156,7 +171,7 @@ export mutation suggest(user: User, edit db: State, edit tx: Tx, class_id: Text)
   }
 
   // The search for a large class isn't proved, so this checks what it chose.
-  if joins_any(cooks_of(db, chef), db.kept_apart_in(class_id)) {
+  if joins_any(cooks_of(db, chef), apart) {
     panic("two who are kept apart are never suggested together")
   }
 }
@@ -186,5 +201,26 @@ export mutation avoid_rounds(user: User, edit db: State, class_id: Text, count: 
 export mutation move(user: User, edit db: State, class_id: Text, student_id: Text, place: Place) {
   _ = access.chef(db, user, class_id)
   if not db.seats.has((class_id, student_id)) { fail calls.not_found("They aren't in this class.") }
+  was = db.places.get((class_id, student_id))
+  if was == place { return }
+  db.unlock(class_id, was)
+  db.unlock(class_id, place)
   db.places.put((class_id, student_id), place)
+}
+
+export mutation set_locked(
+  user: User,
+  edit db: State,
+  class_id: Text,
+  number: StationNumber,
+  is_locked: Bool,
+) {
+  chef = access.chef(db, user, class_id)
+  if is_locked and not 2 <= cooks_of(db, chef).count(cook => cook.is_at(number)) <= 3 {
+    fail calls.invalid("Station {number} needs two or three cooks to be locked.")
+  }
+
+  var locked = db.locked_in(class_id).filter(it => it != number)
+  if is_locked { locked.push(number) }
+  db.locks.put(class_id, locked)
 }

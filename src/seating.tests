@@ -28,7 +28,7 @@ pub fn names_at(tab: BrowserTab, number: Int) -> List<Text> {
   tab.texts(css("#station-{number} li .cook > :first-child"))
 }
 
-fn drag(tab: BrowserTab, name: Str, list: Str) {
+pub fn drag(tab: BrowserTab, name: Str, list: Str) {
   tab.drag(css(".cook > span", text: name), css("ul[aria-label='{list}']"))
 }
 

@@ -148,6 +148,9 @@ pub type State {
   // By class and number, from 1.
   pub rounds: store.Table<(Text, Int), Round> = store.Table(),
   pub kept_apart: store.Table<Text, KeptApart> = store.Table(),  // by class
+
+  // The numbers of the plan's locked stations, by class.
+  pub locks: store.Table<Text, List<Int>> = store.Table(),
 }
 
 pub State is store.Tables
@@ -220,6 +223,15 @@ pub fn State.rounds_of(self, class_id: Str) -> List<Round> {
 
 pub fn State.kept_apart_in(self, class_id: Str) -> KeptApart {
   @kept_apart.get(class_id) else KeptApart {}
+}
+
+pub fn State.locked_in(self, class_id: Str) -> List<Int> { @locks.get(class_id) else [] }
+
+// Does nothing unless the place is a locked station.
+pub fn State.unlock(edit self, class_id: Str, place: Place?) {
+  some(:station(number)) = place else return
+  locked = @locked_in(class_id)
+  if locked.has(number) { @locks.put(class_id, locked.filter(it => it != number)) }
 }
 
 pub const database = saved_state.Database<State>.new()

@@ -235,3 +235,25 @@ test "two who are kept apart are never newly published together, though what was
   with_trio.lineups.put("sauces", trio)
   expect is_allowed("ines", db => db.kept_apart.put("sauces", apart(one, other)), with_trio)
 }
+
+test "only a class's chef locks or unlocks its stations" {
+  user = each("ines", "omar", "ann")
+  expect is_allowed(user, db => db.locks.put("sauces", [1])) == (user == "ines")
+}
+
+test "nobody moves in or out of a station that stays locked" {
+  var before = kitchen()
+  before.places.put(("sauces", "ann"), :station(1))
+  before.locks.put("sauces", [1])
+  (change, is_unlocked) = (each(0, 1, 2), each(false, true))
+  expect is_allowed("ines", db => db.places.put(("sauces", "bo"), :station(2)), before)
+  expect is_unlocked == is_allowed("ines", db => {
+    match change {
+      0 => db.places.put(("sauces", "bo"), :station(1))
+      1 => db.places.put(("sauces", "ann"), :station(2))
+      else => db.places.remove(("sauces", "ann"))
+    }
+
+    if is_unlocked { db.locks.remove("sauces") }
+  }, before)
+}

@@ -65,7 +65,7 @@ view SuggestButton(plan: Plan) {
   <button
     class.primary={plan.stations.is_empty()}
     on.click={
-      detail = "This replaces the arrangement below, apart from who is sitting out."
+      detail = "This replaces the arrangement below, apart from who is sitting out. Locked stations stay, unless one has a disabled student or two who are kept apart."
       if plan.stations.is_empty()
           or await dialog.confirm("Start over?", detail, accept: "Start over") {
         await Server.seating.suggest(plan.class_id)
@@ -122,8 +122,7 @@ view PublishedPairs(class_id: Text, published: Published, roster: Roster) {
   action finish_round() {
     skip if running
 
-    detail =
-      "This records the published pairs as the next round, and takes them down. Nobody is moved."
+    detail = "This records the published pairs as the next round, and takes them down. It unlocks every station, but moves nobody."
     if await dialog.confirm("Finish this round?", detail, accept: "Finish") {
       await Server.rounds.finish(class_id, @decision.seen)
       toasts.show("The round is recorded, under Rounds.", kind: :success)

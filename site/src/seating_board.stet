@@ -39,7 +39,13 @@ pub view SeatingBoard(plan: Plan, notes: Notes, roster: Roster) {
         :station(number) = place else continue
         station = copy plan.stations.first_where(it => it.number == number)
         noted = copy notes.stations.first_where(it => it.number == number)
-        <StationCard number={number} station={station} notes={noted} roster={roster}>
+        <StationCard
+          number={number}
+          station={station}
+          notes={noted}
+          roster={roster}
+          on.lock={Server.seating.set_locked(plan.class_id, number, value)}
+        >
           <sortable.Column board={@board} index={index} label="Station {number}">
             view row(cook) {
               <CookRow leans={leans_of(station, cook.id)}>
@@ -64,7 +70,7 @@ pub view SeatingBoard(plan: Plan, notes: Notes, roster: Roster) {
         </div>
       }
       <p class="muted">
-        "Drag a student to move them. Suggestions skip anyone who is sitting out. The figures are points above or below your scores, on the dishes that a station's cooks all tasted."
+        "Drag a student to move them. Suggestions skip anyone who is sitting out, and any station that you lock. The figures are points above or below your scores, on the dishes that a station's cooks all tasted."
       </p>
     </div>
   </div>
@@ -91,11 +97,29 @@ view StationCard(
   station: Station?,
   notes: StationNotes?,
   roster: Roster,
+  on.lock: Bool,
   children: view(),
 ) {
-  <div id="station-{number}" class="card stack station" class.vacant={station is none}>
+  live is_locked = notes?.is_locked == true
+
+  <div
+    id="station-{number}"
+    class="card stack station"
+    class.vacant={station is none}
+    class.locked={@is_locked}
+  >
     <div class="row">
       <h3>"Station {number}"</h3>
+      if 2 <= (station?.cook_ids.size else 0) <= 3 {
+        <button
+          class="ghost small lock"
+          aria-label="{if @is_locked { "Unlock" } else { "Lock" }} station {number}"
+          on.click={on.lock(not @is_locked)}
+        >
+          <Icon name={if @is_locked { icons.lock } else { icons.lock_open }}/>
+          if @is_locked { "Locked" }
+        </button>
+      }
       if station is some(taken) { <StationBadge station={taken}/> }
     </div>
     if station?.comparison is not none {
