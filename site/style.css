@@ -113,6 +113,7 @@ main > section { border-top: 1px solid var(--border); padding-top: 1.25rem }
 
 /* The chef's board */
 .with-aside.seating { grid-template-columns: minmax(0, 1fr) 14rem; gap: 1rem }
+.publishing .status { white-space: normal }
 .avoided { display: flex; flex-wrap: wrap; align-items: center; gap: 0.25rem 0.5rem; color: var(--muted-foreground); font-weight: 400 }
 .avoided select { width: auto }
 .intro { grid-column: 1 / -1 }
@@ -136,7 +137,13 @@ main > section { border-top: 1px solid var(--border); padding-top: 1.25rem }
 .reunion { display: flex; gap: 0.35rem; padding-inline: 0.75rem; font-size: 0.8125rem; overflow-wrap: anywhere }
 .reunion > svg { flex: none; width: 1em; height: 1lh }
 .station > .alert { padding: 0.5rem 0.75rem; font-size: 0.875rem; overflow-wrap: anywhere }
+
+/* Rounds, and keeping apart */
+.sections + .round { margin-top: 1.25rem; border-top: 0; padding-top: 0 }
+.names { overflow-wrap: anywhere }
+.figures { white-space: normal }
 .apart .multi-select { max-width: 36rem }
+.apart :is(.chip, [role=option]) { max-width: 100%; height: auto; white-space: normal; overflow-wrap: anywhere }
 
 /* A student's pair */
 .partner h2 { font-size: 1.8rem }

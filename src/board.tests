@@ -19,6 +19,10 @@ test "the board says which of a station's cooks have been together, and when las
       == ["A and B were together in round 1.", "C and D were together in round 1."]
 
     cook_round(sauces, ["ABC", "DEF"])
+    expect becomes_true(
+      15s,
+      () => reunions(chef) == List.filled(2, "All three were together in round 2."),
+    )
     cook_round(sauces, ["AD", "BC", "EF"])
     arrange(sauces, ["ABC", "DEF"])
     rename(cooks[5], "e")

@@ -4,12 +4,15 @@ import random
 import test_tabs { css }
 import server/scenarios { becomes_true }
 import ./account
+import ./apart { keep_apart }
 import ./classes
 import ./disabled { published_names, set_disabled }
 import ./kitchen { Cook, Kitchen, new_kitchen, score }
-import ./lineups { suggest_and_publish, two_published_pairs }
+import ./lineups { publish_plan, suggest_and_publish, two_published_pairs }
+import ./locks { lock }
 import ./main { play }
 import ./roster
+import ./rounds { finish_round }
 import ./seating { names_at }
 import ./tastings
 
@@ -184,5 +187,40 @@ test "a long address wraps to fit a phone, on every screen that gives it" with t
     for target in ["Take down", "Publish pairs"] { chef.click(target) }
     expect chef.has_text(css("#notices"), "@example.com) is disabled.")
     for box in chef.bounding_boxes(css("#notices *")) { expect box.x + box.width <= 390.0 }
+  })
+}
+
+test "rounds, locks and keeping apart fit a phone, with the longest names and addresses"
+    with test_tabs {
+  set_time_limit(2m)
+  play(() => {
+    sauces = new_kitchen()
+    cooks = ["w", "m", "n"].map(letter => sauces.enroll(letter.repeat(64)))
+    for cook in cooks { rename(cook, "W".repeat(100)) }
+    _ = screens_that_name(sauces, cooks)
+    finish_round(sauces)
+    sauces.chef.send(Server.seating.move(sauces.id, cooks[2].id, :unplaced))
+    publish_plan(sauces)
+    lock(sauces, 1)
+    keep_apart(sauces, cooks[0], cooks[1])
+    for (client, path, parts) in [
+      (
+        copy sauces.chef,
+        "/pairs",
+        css(".sections a, .status, select, .station > *, .lock, .reunion span, .published li *"),
+      ),
+      (copy sauces.chef, "/rounds", css(".round *")),
+      (copy sauces.chef, "/students/{cooks[0].id}", css(".apart .chip, .apart .chip *")),
+      (copy cooks[0].client, "", css(".past *")),
+    ] {
+      tab = client.open_tab("/classes/{sauces.id}{path}")
+      tab.resize(360, 800)
+      boxes = tab.bounding_boxes(parts)
+      expect not boxes.is_empty()
+      for box in boxes { expect box.x + box.width <= 350.0 }
+
+      // A round's figures wrap, where the look would cut them off.
+      if path == "/rounds" { expect tab.bounding_box(css(".figures")).height > 30.0 }
+    }
   })
 }

@@ -150,7 +150,7 @@ view PublishedPairs(class_id: Text, published: Published, roster: Roster) {
       for station in published.stations {
         <StationRow station={station} roster={roster}>
           if published.kept_apart_at.has(station.number) {
-            <small class="warning">"Has students who are kept apart"</small>
+            <div><span class="badge warning">"Kept apart"</span></div>
           }
         </StationRow>
       }

@@ -4,7 +4,7 @@ import extra/sortable
 import ../../share/accounts { Roster }
 import ../../share/lean { Leans, points, signed }
 import ../../share/tastes { Taste }
-import ../../src/board { Notes, StationNotes }
+import ../../src/board { Notes, Reunion, StationNotes }
 import ../../src/comparison { Comparison }
 import ../../src/seating { Cook, Place, Plan }
 import ../../src/state { Station, StationNumber }
@@ -130,22 +130,27 @@ view StationCard(
     }
     children()
     if station?.comparison is some(compared) { <Totals compared={compared}/> }
-    if notes is some(noted) { <Remarks notes={noted} roster={roster}/> }
+    if notes is some(noted) {
+      <Remarks notes={noted} is_trio={station?.cook_ids.size == 3} roster={roster}/>
+    }
   </div>
 }
 
-view Remarks(notes: StationNotes, roster: Roster) {
-  for i, reunion in notes.reunions key i {
-    <p class="reunion muted">
-      <Icon name={icons.history}/>
-      <span>
-        "{both(roster, reunion.one, reunion.other)} were together in round {reunion.round}."
-      </span>
-    </p>
-  }
+view Remarks(notes: StationNotes, is_trio: Bool, roster: Roster) {
   for i, (one, other) in notes.kept_apart key i {
     <p class="alert warning">"{both(roster, one, other)} are kept apart."</p>
   }
+  for i, line in reunion_lines(notes.reunions, is_trio, roster) key i {
+    <p class="reunion muted"><Icon name={icons.history}/><span>{line}</span></p>
+  }
+}
+
+fn reunion_lines(reunions: [Reunion], is_trio: Bool, roster: Roster) -> List<Text> {
+  if is_trio and reunions is [a, b, c] and a.round == b.round and b.round == c.round {
+    return ["All three were together in round {a.round}."]
+  }
+
+  reunions.map(it => "{both(roster, it.one, it.other)} were together in round {it.round}.")
 }
 
 fn both(roster: Roster, one: Cook, other: Cook) -> Text {
