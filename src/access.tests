@@ -4,12 +4,14 @@ import server/scenarios { anonymous, Reply, TestClient }
 import server/two_worlds
 import ../share/tastes { Score }
 import ./account { joined, signed_in }
+import ./apart { keep_apart }
 import ./kitchen { Cook, Kitchen, new_kitchen, score, Spread }
+import ./locks { lock }
 import ./main { play }
 import ./people { invited }
 import ./classes
 import ./roster
-import ./rounds { finish_round }
+import ./rounds { arrange, class_of_six, finish_round, seen_time }
 import ./tastings
 import ./scoring
 import ./seating { class_of_four }
@@ -182,11 +184,53 @@ test "the chef can't tell what a student scored until the close" with scenarios 
     )
     suggest_and_publish(sauces)
 
-    // two_worlds finds no arguments for this route by itself.
+    // two_worlds finds no arguments for these routes by itself.
+    _ = cooks[2].client.send(Server.account.rename(Edit.of("Cy", "Cyd")))
+    _ = sauces.chef.send(Server.account.rename(Edit.of("Ines", "Inez")))
+    _ = cooks[2].client.post_call(Server.rounds.finish(sauces.id, seen_time(sauces)))
+    finish_round(sauces)
+    publish_plan(sauces)
     sauces.chef.send(Server.people.invite("Ed", "ed@example.com", :student))
     ed = sauces.chef.send(Server.people.list()).first_where(it => it.is_invited) else never
     _ = cooks[2].client.post_call(Server.people.withdraw(ed.id))
     sauces.chef.send(Server.people.withdraw(ed.id))
+  })
+}
+
+test "no student can tell who is kept apart, or what is locked" with scenarios {
+  set_time_limit(5m)
+  two_worlds.run(play, worlds => {
+    (sauces, cooks) = class_of_six()
+    syrups = sauces.serve([("Gastrique", (5, 5, 5))], "Syrups")
+    outsiders = [copy cooks[0].client, copy cooks[1].client]
+    _ = worlds.secretly(owner: sauces.chef, outsiders: outsiders, () => {
+      lock(sauces, 1)
+      sauces.chef.post_call(Server.apart.keep(sauces.id, cooks[0].id, cooks[1].id))
+    })
+
+    for outsider in outsiders { sauces.try_the_rest(outsider, syrups) }
+  })
+}
+
+// Finishes a round in which A is with B, and the rest are as given.
+fn finish_with(sauces: Kitchen, second: Str, third: Str) -> Reply {
+  arrange(sauces, ["AB", second, third])
+  publish_plan(sauces)
+  sauces.chef.post_call(Server.rounds.finish(sauces.id, seen_time(sauces)))
+}
+
+test "no student can tell anyone else's past station" with scenarios {
+  set_time_limit(5m)
+  two_worlds.run(play, worlds => {
+    (sauces, cooks) = class_of_six()
+    syrups = sauces.serve([("Gastrique", (5, 5, 5))], "Syrups")
+    _ = worlds.secretly_either(
+      owner: sauces.chef,
+      outsiders: [copy cooks[0].client],
+      () => finish_with(sauces, "CE", "DF"),
+      () => finish_with(sauces, "CF", "DE"),
+    )
+    sauces.try_the_rest(cooks[0].client, syrups)
   })
 }
 
@@ -225,11 +269,12 @@ fn set_up_class(name: Str) -> Customer {
   closed = kitchen.serve([("{name} soup", (5, 5, 5))], "{name} soups")
   for cook in [copy student, copy leaver] { score(cook.client, closed.dishes[0], (4, 5, 7)) }
   chef.send(Server.tastings.close(closed.id))
-  chef.send(Server.seating.suggest(kitchen.id))
-  publish_plan(kitchen)
+  keep_apart(kitchen, student, kitchen.enroll("rival-{name}"))
+  _ = kitchen.serve([("{name} sauce", (5, 5, 5))], "{name} sauces")
+  suggest_and_publish(kitchen)
   finish_round(kitchen)
   publish_plan(kitchen)
-  _ = kitchen.serve([("{name} sauce", (5, 5, 5))], "{name} sauces")
+  lock(kitchen, 1)
   Customer {
     people: [copy chef, copy student.client],
     refused: [(student.client, only_for_chefs)],

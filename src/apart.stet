@@ -4,7 +4,7 @@ import server/backend { User }
 import ./access
 import ./account
 import ./facts
-import ./state { State }
+import ./state { KeptApart, State }
 
 pub data Classmate { key id: Text, name: Text, is_kept_apart: Bool, is_removed: Bool }
 
@@ -20,10 +20,26 @@ export query classmates(
   seated = access.student_ids(db, access.chef(db, user, class_id))
   if not seated.has(student_id) { fail calls.not_found("They aren't in this class.") }
   apart = db.kept_apart_in(class_id)
-  removed = apart.student_ids().filter(id => not seated.has(id) and apart.has(student_id, id))
-  others = (seated.filter(id => id != student_id) + removed).map(id => Classmate {
+  ids = others_than(student_id, seated, apart)
+  by_name(student_id, ids.map(id => (id, account.name_of(db, id))), seated, apart)
+}
+
+fn others_than(student_id: Str, seated: [Text], apart: KeptApart) -> List<Text> {
+  kept_from = apart.pairs
+    .filter(((one, other)) => one == student_id or other == student_id)
+    .map(((one, other)) => if one == student_id { other } else { one })
+  seated.filter(id => id != student_id) + kept_from.filter(id => not seated.has(id))
+}
+
+fn by_name(
+  student_id: Str,
+  named: [(Text, Text)],
+  seated: [Text],
+  apart: KeptApart,
+) -> List<Classmate> {
+  others = named.map(((id, name)) => Classmate {
     id,
-    name: account.name_of(db, id),
+    name,
     is_kept_apart: apart.has(student_id, id),
     is_removed: not seated.has(id),
   })
@@ -57,7 +73,7 @@ export mutation keep(user: User, edit db: State, class_id: Text, one_id: Text, o
 
   var apart = db.kept_apart_in(class_id)
   if apart.has(one_id, other_id) { return }
-  apart.pairs.add((one_id, other_id))
+  apart.pairs.push((one_id, other_id))
   db.kept_apart.put(class_id, apart)
 }
 
@@ -75,7 +91,6 @@ export mutation undo(user: User, edit db: State, class_id: Text, one_id: Text, o
 
   _ = access.chef(db, user, class_id)
   var apart = db.kept_apart_in(class_id)
-  _ = apart.pairs.swap_remove((one_id, other_id))
-  _ = apart.pairs.swap_remove((other_id, one_id))
+  apart.pairs.retain(pair => pair != (one_id, other_id) and pair != (other_id, one_id))
   db.kept_apart.put(class_id, apart)
 }

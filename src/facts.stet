@@ -107,6 +107,8 @@ pub spec fn published_for(db: State, class_id: Str, student_id: Str) -> Station?
   (try db.lineups.row(class_id)).stations.first_where(station => station.cook_ids.has(student_id))
 }
 
+pub spec fn round_count(db: State, class_id: Str) -> Int { db.rounds.count_in(:under(class_id)) }
+
 // When one of this class's rounds was finished, and the student's station in it.
 pub spec fn recorded_for(
   db: State,

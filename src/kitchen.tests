@@ -69,6 +69,7 @@ pub fn Kitchen.try_the_rest(self, outsider: TestClient, spread: Spread) {
     outsider.post_call(Server.seating.suggest(@id)),
     outsider.post_call(Server.lineups.publish(plan)),
     outsider.post_call(Server.rounds.finish(@id, Seen.of(Moment.epoch()))),
+    outsider.post_call(Server.rounds.delete(@id, Seen.of(""))),
     outsider.post_call(Server.tastings.close(spread.id)),
     outsider.post_call(Server.dishes.rename(dish_id, Edit.of("Dashi", "Mine"))),
     outsider.post_call(Server.dishes.set_counted(dish_id, false)),

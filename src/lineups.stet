@@ -126,14 +126,11 @@ export mutation publish(user: User, edit db: State, edit tx: Tx, seen: Seen<Plan
   }
 
   apart = db.kept_apart_in(class_id)
-  for station in plan.stations {
-    if apart.first_among(station.cook_ids) is some((one, other)) {
-      students = roster.roster_for(user, db, tx.members, class_id)
-      names = [one, other].map(id => students.label(id, account.name_of(db, id))).join(" and ")
-      fail calls.invalid(
-        "{names} are kept apart. Put them at different stations, and then publish."
-      )
-    }
+  clashing = plan.stations.filter_map(station => apart.first_among(station.cook_ids))
+  if clashing.first() is some((one, other)) {
+    students = roster.roster_for(user, db, tx.members, class_id)
+    names = [one, other].map(id => students.label(id, account.name_of(db, id))).join(" and ")
+    fail calls.invalid("{names} are kept apart. Put them at different stations, and then publish.")
   }
 
   for station in plan.stations {

@@ -8,7 +8,7 @@ import ./access
 import ./account
 import ./class_code
 import ./facts
-import ./state { database, max_students, Seat, State }
+import ./state { database, KeptApart, Lineup, max_students, Round, Seat, State }
 
 pub data Invitation { class_name: Text, chef: Text }
 
@@ -29,10 +29,12 @@ pub fn roster_for(user: User, db: State, accounts: Members, class_id: Str) -> Ro
   claim succeeds == facts.teaches(db, user, class_id)
 
   seated = access.student_ids(db, access.chef(db, user, class_id))
-  stations = (db.lineups.get(class_id)?.stations else [])
-    + db.rounds_of(class_id).flat_map(round => round.stations)
-  cook_ids = stations.flat_map(station => station.cook_ids)
-  ids = distinct(seated + cook_ids + db.kept_apart_in(class_id).student_ids())
+  ids = everyone_in(
+    seated,
+    db.lineups.get(class_id),
+    db.rounds_of(class_id),
+    db.kept_apart_in(class_id),
+  )
   keys = ids.map(id => unicode.name_key(account.name_of(db, id)))
   Roster {
     accounts: List.filled_by(ids.size, i => {
@@ -50,8 +52,16 @@ pub fn roster_for(user: User, db: State, accounts: Members, class_id: Str) -> Ro
   }
 }
 
-// Keeps the first of each.
-fn distinct(ids: [Text]) -> List<Text> { Map.of(ids, id => (id, ())).keys() }
+// Gives each id once, starting with `seated`.
+fn everyone_in(seated: [Text], lineup: Lineup?, rounds: [Round], apart: KeptApart) -> List<Text> {
+  var ids = Set.of(seated)
+  for station in (lineup?.stations else []) + rounds.flat_map(round => round.stations) {
+    ids.extend(station.cook_ids)
+  }
+
+  for (one, other) in apart.pairs { ids.extend([one, other]) }
+  ids.into_list()
+}
 
 export query invitation(_: User, db: State, code: Text) -> Invitation {
   (_, class) = access.class_with_code(db, class_code.tidy(code))

@@ -180,7 +180,7 @@ fn history_of(db: State, chef: Viewer) -> History<Text> {
   rounds = db.rounds_of(chef.class_id)
   avoided = rounds[max(0, rounds.size - access.class(db, chef).avoided_rounds)..]
   History {
-    kept_apart: db.kept_apart_in(chef.class_id).pairs,
+    kept_apart: Set.of(db.kept_apart_in(chef.class_id).pairs),
     rounds: avoided.map(round => round.stations.map(station => station.cook_ids)),
   }
 }

@@ -10,21 +10,24 @@ import server/private_rows { Private }
 import ../share/tastes { Score, Taste }
 import ./access { Viewer }
 import ./account
+import ./apart
+import ./board
 import ./classes
 import ./facts
 import ./lineups
 import ./palates { Benchmark }
 import ./results
 import ./roster
+import ./rounds
 import ./scoring
 import ./seating { Plan }
-import ./state { Lineup, Place, State }
+import ./state { KeptApart, Lineup, Place, Round, State }
 import ./tastings
 
 // ## What each person may know
 
-// Says that the two stores agree on all that this user may know. Any other score, plan or pair may
-// differ, or be missing from one of them.
+// Says that the two stores agree on all that this user may know. Any other score, plan, pair, lock
+// or round may differ, or be missing from one of them, and so may who is kept apart.
 spec fn look_alike(a: State, b: State, user: User) -> Bool {
   differ_only_in_scores_and_pairs(a, b) and every class_id: Text {
     (not facts.takes(a, user.id, class_id) or look_alike_to_student(a, b, class_id, user.id))
@@ -41,7 +44,8 @@ spec fn differ_only_in_scores_and_pairs(a: State, b: State) -> Bool {
 }
 
 // A student may know their own scores, the chef's once they're revealed, whether there are
-// published pairs, and their own.
+// published pairs, and their own. They may also know how many rounds there are, and their own
+// station in each.
 spec fn look_alike_to_student(a: State, b: State, class_id: Str, student_id: Str) -> Bool {
   (every dish_id: Text {
     stage = facts.stage_in(a, class_id, dish_id)
@@ -53,9 +57,22 @@ spec fn look_alike_to_student(a: State, b: State, class_id: Str, student_id: Str
       facts.published_for(a, class_id, student_id),
       facts.published_for(b, class_id, student_id),
     )
+    and same_past_stations(a, b, class_id, student_id)
 }
 
-// A chef may know their own scores, who has tasted what, the revealed scores, and all the pairs.
+spec fn same_past_stations(a: State, b: State, class_id: Str, student_id: Str) -> Bool {
+  opaque
+
+  facts.round_count(a, class_id) == facts.round_count(b, class_id) and every number: Int {
+    identical(
+      facts.recorded_for(a, class_id, number, student_id),
+      facts.recorded_for(b, class_id, number, student_id),
+    )
+  }
+}
+
+// A chef may know their own scores, who has tasted what, the revealed scores, and all about the
+// pairs.
 spec fn look_alike_to_chef(a: State, b: State, class_id: Str) -> Bool {
   (every dish_id: Text {
     if facts.stage_in(a, class_id, dish_id) is not none {
@@ -67,6 +84,17 @@ spec fn look_alike_to_chef(a: State, b: State, class_id: Str) -> Bool {
     and same_revealed_scores(a, b, class_id)
     and same_places(a, b, class_id)
     and identical(a.lineups.row(class_id), b.lineups.row(class_id))
+    and identical(a.kept_apart.row(class_id), b.kept_apart.row(class_id))
+    and identical(a.locks.row(class_id), b.locks.row(class_id))
+    and same_rounds(a, b, class_id)
+}
+
+spec fn same_rounds(a: State, b: State, class_id: Str) -> Bool {
+  opaque
+
+  facts.round_count(a, class_id) == facts.round_count(b, class_id) and every number: Int {
+    identical(a.rounds.row((class_id, number)), b.rounds.row((class_id, number)))
+  }
 }
 
 spec fn same_revealed_scores(a: State, b: State, class_id: Str) -> Bool {
@@ -158,6 +186,46 @@ pub fn plan_is_hidden(
   proof_only(look_alike(old db, db, user))
 }
 
+// Says the same of who is kept apart, and of what's locked.
+pub fn apart_and_locks_are_hidden(
+  edit db: State,
+  user: User,
+  class_id: Text,
+  other_apart: KeptApart,
+  other_locks: List<Int>,
+) -> ProofOnly<Bool> fails nothing {
+  claim result
+
+  if db.is_chef_of(class_id, user.id) { return proof_only(true) }
+  db.kept_apart.put(class_id, other_apart)
+  db.locks.put(class_id, other_locks)
+  proof_only(look_alike(old db, db, user))
+}
+
+// Says the same of any change to a round that leaves the user's own part of it as it was.
+pub fn other_past_stations_are_hidden(
+  edit db: State,
+  user: User,
+  class_id: Text,
+  number: Int,
+  other: Round,
+) -> ProofOnly<Bool> fails nothing {
+  claim result
+
+  if db.is_chef_of(class_id, user.id) or not db.rounds.has((class_id, number)) {
+    return proof_only(true)
+  }
+
+  db.rounds.put((class_id, number), other)
+  proof_only(
+    look_alike(old db, db, user)
+      or not identical(
+        facts.recorded_for(old db, class_id, number, user.id),
+        facts.recorded_for(db, class_id, number, user.id),
+      )
+  )
+}
+
 // ## Queries
 // Every query that reads the store is here, apart from people.list, which shows only accounts.
 
@@ -206,6 +274,7 @@ pub fn class_roster(a: State, b: State, accounts: Members, user: User, id: Text)
   proved require look_alike(a, b, user)
   claim result
 
+  if outcome(() => access.chef(a, user, id)) is :replied(_) { same_rounds_read(a, b, id) }
   agree(a, b, db => roster.roster_for(user, db, accounts, id))
 }
 
@@ -239,6 +308,11 @@ pub fn tasting_results(a: State, b: State, user: User, id: Text) -> ProofOnly<Bo
   claim result
 
   proof if access.tasting(a, user, id) returns (viewer, _) { same_reads(a, b, viewer) }
+  if outcome(() => access.tasting(a, user, id)) is :replied((viewer, tasting))
+      and tasting.stage is :closed {
+    same_tasting_readings(a, b, viewer, id)
+  }
+
   one = outcome(() => results.of_tasting(user, a, id))
   other = outcome(() => results.of_tasting(user, b, id))
   proof if one is :replied(x) and other is :replied(y) {
@@ -299,6 +373,44 @@ pub fn my_pair(a: State, b: State, user: User, id: Text) -> ProofOnly<Bool> fail
   agree(a, b, db => lineups.mine(user, db, id))
 }
 
+pub fn board_notes(a: State, b: State, user: User, id: Text) -> ProofOnly<Bool> fails nothing {
+  proved require look_alike(a, b, user)
+  claim result
+
+  if outcome(() => access.chef(a, user, id)) is :replied(chef) {
+    same_rounds_read(a, b, id)
+    same_tasters(a, b, chef)
+  }
+
+  agree(a, b, db => board.notes(user, db, id))
+}
+
+pub fn classmates(a: State, b: State, user: User, id: Text, student_id: Text) -> ProofOnly<Bool>
+    fails nothing {
+  proved require look_alike(a, b, user)
+  claim result
+
+  agree(a, b, db => apart.classmates(user, db, id, student_id))
+}
+
+pub fn class_rounds(a: State, b: State, user: User, id: Text) -> ProofOnly<Bool> fails nothing {
+  proved require look_alike(a, b, user)
+  claim result
+
+  agree(a, b, db => rounds.of_class(user, db, id))
+}
+
+pub fn my_rounds(a: State, b: State, user: User, id: Text) -> ProofOnly<Bool> fails nothing {
+  proved require look_alike(a, b, user)
+  claim result
+
+  if outcome(() => access.viewer_of_student(a, user, id, user.id)) is :replied(student) {
+    same_past_read(a, b, student)
+  }
+
+  agree(a, b, db => rounds.mine(user, db, id))
+}
+
 // ## Changes
 
 // A pair's figures are worked out with the chef's rights, and then shown to students. They don't
@@ -313,6 +425,7 @@ pub fn publishing(
   spec class_id = seen.value.class_id
   proved require differ_only_in_scores_and_pairs(a, b)
   proved require same_revealed_scores(a, b, class_id) and same_places(a, b, class_id)
+  proved require identical(a.kept_apart.row(class_id), b.kept_apart.row(class_id))
   claim result
 
   if outcome(() => access.chef(a, user, seen.value.class_id)) is :replied(chef) {

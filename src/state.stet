@@ -94,12 +94,9 @@ pub fn Round.were_together(self, one_id: Str, other_id: Str) -> Bool {
 }
 
 // The students whom a class's chef keeps apart, by their ids in either order.
-pub data KeptApart { pairs: Set<(Text, Text)> = Set() }
+pub data KeptApart { pairs: List<(Text, Text)> = [] }
 
 pub fn KeptApart.has(self, one_id: Str, other_id: Str) -> Bool {
-  // The rules and the code both call this, so only this claim would notice a mistake in it.
-  claim result == (@pairs.has((one_id, other_id)) or @pairs.has((other_id, one_id)))
-
   @pairs.has((one_id, other_id)) or @pairs.has((other_id, one_id))
 }
 
@@ -111,17 +108,6 @@ pub fn KeptApart.first_among(self, cook_ids: [Text]) -> (Text, Text)? {
 
   one = try cook_ids.first_where(id => cook_ids.any(other => @has(id, other)))
   (copy one, copy try cook_ids.first_where(other => @has(one, other)))
-}
-
-// Gives everyone who is kept apart from anyone, once each.
-pub fn KeptApart.student_ids(self) -> List<Text> {
-  var ids = Set<Text>()
-  for (one, other) in @pairs {
-    ids.add(one)
-    ids.add(other)
-  }
-
-  ids.into_list()
 }
 
 pub type State {

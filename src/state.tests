@@ -217,9 +217,7 @@ test "a round is what was published, until its chef deletes it as the latest" {
   }
 }
 
-fn apart(one: Str, other: Str) -> KeptApart {
-  KeptApart { pairs: Set.of([(Text(one), Text(other))]) }
-}
+fn apart(one: Str, other: Str) -> KeptApart { KeptApart { pairs: [(Text(one), Text(other))] } }
 
 test "only a class's chef says who is kept apart" {
   user = each("ines", "omar", "ann")

@@ -135,3 +135,35 @@ fn same_in_each_tasting(a: State, b: State, viewer: Viewer, student_id: Text) {
   _ = palates.each_tasting(a, viewer, student_id)
   _ = palates.each_tasting(b, viewer, student_id)
 }
+
+fn same_rounds_read(a: State, b: State, class_id: Text) {
+  proved require same_rounds(a, b, class_id)
+  claim identical(a.rounds_of(class_id), b.rounds_of(class_id))
+
+  _ = a.rounds_of(class_id)
+  _ = b.rounds_of(class_id)
+}
+
+fn same_past_read(a: State, b: State, student: Viewer) {
+  proved require same_past_stations(a, b, student.class_id, student.id)
+  claim identical(access.own_past_stations(a, student), access.own_past_stations(b, student))
+
+  _ = access.own_past_stations(a, student)
+  _ = access.own_past_stations(b, student)
+}
+
+fn same_tasting_readings(a: State, b: State, viewer: Viewer, tasting_id: Text) {
+  proved require agree_on_closed(a, b, viewer) and facts.is_closed(a, viewer.class_id, tasting_id)
+  claim identical(
+    access.students_with_results(a, viewer)
+      .map(id => palates.reading_of(a, viewer, id, palates.benchmarks_in(a, viewer, tasting_id))),
+    access.students_with_results(b, viewer)
+      .map(id => palates.reading_of(b, viewer, id, palates.benchmarks_in(b, viewer, tasting_id))),
+  )
+
+  proof same_reads(a, b, viewer)
+  (x, y) =
+    (palates.benchmarks_in(a, viewer, tasting_id), palates.benchmarks_in(b, viewer, tasting_id))
+  _ = access.students_with_results(a, viewer).map(id => palates.reading_of(a, viewer, id, x))
+  _ = access.students_with_results(b, viewer).map(id => palates.reading_of(b, viewer, id, y))
+}
