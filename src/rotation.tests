@@ -1,16 +1,20 @@
 // What Suggest makes of a class's rounds, and of who is kept apart.
 import calls { Seen }
+import random
 import test_tabs { css }
 import server/scenarios { kill, start }
+import ../share/rotation { AvoidedRounds }
 import ./apart { keep_apart }
 import ./board { reunions }
 import ./classes
-import ./kitchen { Kitchen }
+import ./disabled { set_disabled }
+import ./kitchen { Cook, Kitchen }
 import ./lineups { publish_plan, seen_plan }
+import ./locks { locked }
 import ./main { play }
 import ./roster
-import ./rounds { class_of_six, cook_round, finish_round, listed, outsiders, seat }
-import ./seating { names_at }
+import ./rounds { class_of_six, cook_round, finish_round, listed, outsiders, rounds_in, seat }
+import ./seating { names_at, Place }
 
 with scenarios
 
@@ -131,5 +135,186 @@ test "a student who is removed and joins again still has their past, and is stil
     sauces.chef.send(Server.roster.remove(sauces.id, cooks[0].id))
     _ = cooks[0].client.send(Server.roster.join(sauces.code()))
     expect suggested(sauces) == "1:AC 2:BD"
+  })
+}
+
+// A plain model of the class of six, from the ticket's words. A student is their position.
+data Model {
+  places: List<Place> = [
+    :station(1), :station(1), :station(2), :station(2), :sitting_out, :sitting_out,
+  ],
+  locks: List<Int> = [],
+  apart: List<(Int, Int)> = [],
+  disabled: List<Int> = [],
+  avoided: AvoidedRounds = 3,
+  published: List<List<Int>>? = [[0, 1], [2, 3]],
+  rounds: List<List<List<Int>>> = [],
+}
+
+const everyone: List<Int> = [0, 1, 2, 3, 4, 5]
+const misses_of_six = [[2, 0, 0], [-2, 0, 0], [1, 1, 0], [-1, -1, 0], [0, 0, 2], [0, 0, -2]]
+
+fn Model.at(self, number: Int) -> List<Int> {
+  everyone.filter(i => @places[i] is :station(at) and at == number)
+}
+
+fn Model.numbers(self) -> List<Int> {
+  List.filled_by(6, i => i + 1).filter(number => not @at(number).is_empty())
+}
+
+fn Model.is_sound(self, team: [Int]) -> Bool {
+  2 <= team.size <= 3
+    and not team.any(i => @disabled.has(i))
+    and not @apart.any(((one, other)) => team.has(one) and team.has(other))
+}
+
+fn Model.move(edit self, student: Int, place: Place) {
+  changed = [@places[student], place]
+  if changed[0] != place { @locks.retain(number => not changed.has(:station(number))) }
+  @places[student] = place
+}
+
+fn error_of(team: [Int]) -> Int {
+  [0, 1, 2].sum(taste => team.sum(i => misses_of_six[i][taste]).abs()) * 1000 / team.size
+}
+
+// Those left out, the trios, the repeats and the squared errors, of these teams of the students.
+fn Model.rank(self, students: [Int], teams: [List<Int>]) -> (Int, Int, Int, Int) {
+  var repeats = 0
+  for age, round in @rounds.reversed() {
+    if age >= @avoided { continue }
+    for team in teams {
+      for earlier in round {
+        shared = team.count(i => earlier.has(i))
+        repeats += shared * (shared - 1) / 2
+      }
+    }
+  }
+
+  (
+    students.size - teams.sum(team => team.size),
+    teams.count(team => team.size == 3),
+    repeats,
+    teams.sum(team => error_of(team) * error_of(team) * team.size),
+  )
+}
+
+// Tries putting each student in each of three teams, or in none.
+fn Model.best_rank(self, students: [Int]) -> (Int, Int, Int, Int) {
+  var best = @rank(students, [])
+  for choice in 0..4096 {
+    teams = [1, 2, 3]
+      .map(team => students.filter(i => (choice >> (2 * i)) & 3 == team))
+      .filter(team => not team.is_empty())
+    if teams.all(team => @is_sound(team)) and @rank(students, teams) < best {
+      best = @rank(students, teams)
+    }
+  }
+
+  best
+}
+
+// Checks what Suggest did against the model, and then takes its choice among equals.
+fn Model.suggest(edit self, sauces: Kitchen) {
+  staying = @locks.filter(number => @is_sound(@at(number)))
+  movable = everyone.filter(i => {
+    @places[i] != :sitting_out and not staying.any(number => @at(number).has(i))
+  })
+
+  present = movable.filter(i => not @disabled.has(i))
+  best = @best_rank(present)
+  is_refused = sauces.chef.post_call(Server.seating.suggest(sauces.id)).status() != 200
+  expect is_refused == (staying.is_empty() and best.0 == present.size)
+  if is_refused { return }
+
+  cooks = seen_plan(sauces).value.cooks
+  for i in movable {
+    expect cooks[i].place != :sitting_out and not staying.any(number => cooks[i].is_at(number))
+    @places[i] = cooks[i].place
+  }
+
+  @locks = staying
+  numbers = @numbers().filter(number => not staying.has(number))
+  teams = numbers.map(number => @at(number))
+  expect teams.all(team => @is_sound(team)) and @rank(present, teams) == best
+  expect numbers == [1, 2, 3, 4].filter(number => not staying.has(number))[..teams.size]
+  expect teams.map(team => error_of(team)) == teams.map(team => error_of(team)).sorted()
+}
+
+fn Model.publish(edit self, sauces: Kitchen) {
+  teams = @numbers().map(number => @at(number))
+  is_saved = sauces.chef.post_call(Server.lineups.publish(seen_plan(sauces))).status() == 200
+  expect is_saved == (not teams.is_empty() and teams.all(team => @is_sound(team)))
+  if is_saved { @published = teams }
+}
+
+fn Model.finish(edit self, sauces: Kitchen) {
+  teams = @published.take() else return
+  finish_round(sauces)
+  @rounds.push(teams)
+  @locks.clear()
+}
+
+fn Model.take_a_step(edit self, sauces: Kitchen, cooks: [Cook], edit rng: random.Rng) {
+  (chef, id, one, other) = (sauces.chef, sauces.id, rng.below(6), rng.below(6))
+  number = 1 + rng.below(4)
+  match rng.below(16) {
+    0..=2 => @suggest(sauces)
+    3 => @publish(sauces)
+    4 | 5 => {
+      @publish(sauces)
+      @finish(sauces)
+    }
+    6 | 7 => {
+      places: [Place] = [:unplaced, :sitting_out, :station(number), :station(number)]
+      chef.send(Server.seating.move(id, cooks[one].id, places[other % 4]))
+      @move(one, places[other % 4])
+    }
+    8..=10 => {
+      is_locked = chef.post_call(Server.seating.set_locked(id, number, true)).status() == 200
+      expect is_locked == (2 <= @at(number).size <= 3)
+      if is_locked and not @locks.has(number) { @locks.push(number) }
+    }
+    11 => if one != other {
+      keep_apart(sauces, cooks[one], cooks[other])
+      @apart.push((one, other))
+    }
+    12 => {
+      // Being disabled signs a student out, so it's never one of those who rejoin below.
+      @disabled = if other < 3 { [one % 3] } else { [] }
+      for i, cook in cooks[..3] { set_disabled(cook, @disabled.has(i)) }
+    }
+    13 => {
+      @avoided = rng.below(4)
+      chef.send(Server.seating.avoid_rounds(id, @avoided))
+    }
+    14 => if @rounds.pop() is not none {
+      chef.send(Server.rounds.delete(id, Seen.of(listed(sauces)[0].id)))
+    }
+    else => {
+      leaver = 3 + one % 3
+      chef.send(Server.roster.remove(id, cooks[leaver].id))
+      @move(leaver, :unplaced)
+      _ = cooks[leaver].client.send(Server.roster.join(sauces.code()))
+    }
+  }
+}
+
+fn letters(team: [Int]) -> Text { team.map(i => "ABCDEF"[i..i + 1]).join("") }
+
+test "a term of moves, locks, rounds and suggestions agrees with a plain model" {
+  set_time_limit(5m)
+  var rng = random.new(u64(each(1..=16)))
+  play(() => {
+    (sauces, cooks) = class_of_six()
+    var model = Model {}
+    for _ in 0..60 {
+      model.take_a_step(sauces, cooks, edit rng)
+      expect seen_plan(sauces).value.cooks.map(cook => cook.place) == model.places
+      expect locked(sauces) == model.locks.sorted()
+      expect rounds_in(sauces).reversed() == List.filled_by(model.rounds.size, i => {
+        "{i + 1}: {model.rounds[i].map(team => letters(team)).join(" ")}"
+      })
+    }
   })
 }
