@@ -2,9 +2,10 @@
 """Takes the largest class through a term on the built server, and checks the pairs that it gets.
 
 Every student has a twin whose errors are exactly opposite, so the best pairs are known.
-Twins also share a name, and at the end half of the class is disabled.
+Twins also share a name, and for a while half of the class is disabled. Then it cooks 30 rounds.
 """
 import http.client
+import itertools
 import json
 import os
 import random
@@ -14,10 +15,11 @@ import tempfile
 import time
 import uuid
 
-STUDENTS, TASTINGS, DISHES = 60, 10, 4
+STUDENTS, TASTINGS, DISHES, ROUNDS = 60, 10, 4, 30
 TASTES = ["salt", "sour", "sweet"]
 PASSWORD = "a-long-test-password"
 PORT = int(os.environ["PORT"])
+slowest = {}  # The longest that each call took, in seconds.
 
 
 class Person:
@@ -99,6 +101,7 @@ def run_term(log):
     assert all(station["comparison"]["dish_count"] == TASTINGS * DISHES for station in stations)
     assert all(station["comparison"]["distance_together"] == 0 for station in stations)
     disable_half(chef, class_id, stations)
+    rotate(chef, class_id, rng)
 
 
 def disable_half(chef, class_id, stations):
@@ -121,6 +124,55 @@ def disable_half(chef, class_id, stations):
     published = chef.call("lineups/published", class_id=class_id)["stations"]
     kept = [station["cook_ids"] for station in stations[1::2]]
     assert sorted(station["cook_ids"] for station in published) == sorted(kept)
+    for id in leavers:
+        chef.call("people/set_disabled", id=id, is_disabled=False)
+
+
+def timed(person, path, **arguments):
+    started = time.monotonic()
+    reply = person.call(path, **arguments)
+    slowest[path] = max(slowest.get(path, 0), time.monotonic() - started)
+    return reply
+
+
+def twos_in(stations):
+    return {frozenset(two) for it in stations for two in itertools.combinations(it["cook_ids"], 2)}
+
+
+def rotate(chef, class_id, rng):
+    ids = [cook["id"] for cook in chef.call("seating/plan", class_id=class_id)["cooks"]]
+    apart = rng.sample(list(itertools.combinations(ids, 2)), 200)
+    for one, other in apart:
+        timed(chef, "apart/keep", class_id=class_id, one_id=one, other_id=other)
+    chef.call("seating/avoid_rounds", class_id=class_id, count=10)
+
+    past = []
+    for number in range(ROUNDS + 1):
+        # Every other round needs a trio, which is the slowest to search for.
+        place = "sitting_out" if number % 2 else "unplaced"
+        chef.call("seating/move", class_id=class_id, student_id=ids[0], place=place)
+        timed(chef, "seating/suggest", class_id=class_id)
+        plan = chef.call("seating/plan", class_id=class_id)
+        stations = plan["stations"]
+        assert sum(len(it["cook_ids"]) for it in stations) == STUDENTS - number % 2
+        assert len(stations) == STUDENTS // 2 - number % 2
+        assert not twos_in(stations) & set(map(frozenset, apart))
+        assert not any(twos_in(stations) & twos_in(earlier) for earlier in past[-10:])
+
+        timed(chef, "board/notes", class_id=class_id)
+        timed(chef, "lineups/publish", seen=plan)
+        at = timed(chef, "lineups/published", class_id=class_id)["at"]
+        timed(chef, "rounds/finish", class_id=class_id, published_at=at)
+        past.append(stations)
+
+    rounds = timed(chef, "rounds/of_class", class_id=class_id)[::-1]
+    assert [twos_in(it["stations"]) for it in rounds] == list(map(twos_in, past))
+    timed(chef, "roster/of_class", class_id=class_id)
+    timed(chef, "apart/classmates", class_id=class_id, student_id=ids[0])
+    timed(chef, "rounds/delete", class_id=class_id, id=rounds[-1]["id"])
+    for path, seconds in slowest.items():
+        print(f"{path} took up to {seconds:.3f} s.")
+    assert slowest["seating/suggest"] < 2
 
 
 with tempfile.TemporaryDirectory() as folder:
