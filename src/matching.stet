@@ -27,6 +27,9 @@ pub fn suggest(palates: [Palate], past: History<Int> = History {}) -> List<Team>
 fn good_teams(costs: Costs) -> List<Team> {
   everyone = List.filled_by(costs.palates.size, i => Int(i))
   var teams = most_placed.pairs(costs, everyone)
+
+  // A trio's cost is slow to work out, so most of the moving is done before there is one.
+  rings.improve(costs, edit teams)
   for student in everyone {
     if not teams.any(team => team.has(student)) { add_to_a_pair(costs, edit teams, student) }
   }
