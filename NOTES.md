@@ -81,7 +81,7 @@ The owner has decided these, which the brief left open:
 - The chef sees every round, newest first. A student sees the round, date, partners and taste to double-check of each of their own past stations. Removed students stay in their rounds, and everyone is shown by the name that they have now.
 - The chef can delete the latest round, after confirming, if it's still the one that they saw. That frees its number, and publishes nothing.
 - Suggest avoids the partners of a class's last 0 to 10 rounds, as its chef chooses, and 3 at first. Each two cooks at a station count one repeat for each of those rounds in which they shared a station.
-- Whatever that setting is, the board says which of a station's cooks have been together, and their latest round. Repeats never block publishing.
+- Whatever that setting is, the board says which of a station's cooks have been together, and their latest round. A trio who were all last together in one round get one line. Repeats never block publishing.
 
 ### Keeping apart
 - On a student's screen, the chef can keep them apart from any classmates, and undo that. It works both ways, in that class only, and survives removal and rejoining. It moves nobody, and changes no published pair.
