@@ -48,8 +48,15 @@ export query of_tasting(user: User, db: State, tasting_id: Text) -> Results {
   student_ids = access.students_with_results(db, viewer)
   Results {
     dishes: dishes.map(dish => dish_result(db, viewer, dish, student_ids)),
-    readings: student_ids.map(id => palates.reading_of(db, viewer, id, dishes)),
+    readings: readings_in(db, viewer, tasting_id),
   }
+}
+
+pub fn readings_in(db: State, viewer: Viewer, tasting_id: Str) -> List<Reading> {
+  proved require facts.is_closed(db, viewer.class_id, tasting_id)
+
+  dishes = palates.benchmarks_in(db, viewer, tasting_id)
+  access.students_with_results(db, viewer).map(id => palates.reading_of(db, viewer, id, dishes))
 }
 
 spec fn has_saved_scores(db: State, dish: DishResult) -> Bool {

@@ -155,15 +155,12 @@ fn same_past_read(a: State, b: State, student: Viewer) {
 fn same_tasting_readings(a: State, b: State, viewer: Viewer, tasting_id: Text) {
   proved require agree_on_closed(a, b, viewer) and facts.is_closed(a, viewer.class_id, tasting_id)
   claim identical(
-    access.students_with_results(a, viewer)
-      .map(id => palates.reading_of(a, viewer, id, palates.benchmarks_in(a, viewer, tasting_id))),
-    access.students_with_results(b, viewer)
-      .map(id => palates.reading_of(b, viewer, id, palates.benchmarks_in(b, viewer, tasting_id))),
+    results.readings_in(a, viewer, tasting_id),
+    results.readings_in(b, viewer, tasting_id),
   )
 
   proof same_reads(a, b, viewer)
-  (x, y) =
-    (palates.benchmarks_in(a, viewer, tasting_id), palates.benchmarks_in(b, viewer, tasting_id))
-  _ = access.students_with_results(a, viewer).map(id => palates.reading_of(a, viewer, id, x))
-  _ = access.students_with_results(b, viewer).map(id => palates.reading_of(b, viewer, id, y))
+  proof unfold results.readings_in
+  _ = results.readings_in(a, viewer, tasting_id)
+  _ = results.readings_in(b, viewer, tasting_id)
 }
