@@ -1,13 +1,9 @@
 # Notes
 
 ## Open questions
-The ticket on rounds left these open, and each is as it stands today:
+- **Should "Biggest misses" wait for a tasting to close?** It does. The ticket says to look through every score that the student has given, but a miss in an open tasting would show the student the chef's score while they can still change theirs, and would show the chef the student's. The rules below forbid both, so those misses are neither listed nor counted in "and 2 more" until the close.
 
-- **Does "lowest error first" go by a station's own remaining error?** It does now, so the board's "off together" figures rise with the new stations' numbers. Before, a trio's error weighed half as much again as a pair's in that order.
-- **Should the chef still see that a student is kept apart from someone who was removed?** They do, marked "Removed", and can undo it.
-- **Can a round be finished while a published pair has a disabled student, or two who are kept apart?** It can, since it records what students were told.
-
-The owner has decided these, which the brief left open:
+The owner has decided these, which the brief and the tickets left open:
 
 - **Scoring above the chef is underseasoning,** since someone who finds a dish saltier will stop salting sooner. Scoring below is overseasoning.
 - **An odd class gets a trio,** which is compared on the dishes that all three tasted. Missed dishes may call for more.
@@ -15,15 +11,19 @@ The owner has decided these, which the brief left open:
 - **A pair double-checks the taste on which they're furthest off together,** and not the one on which they disagree most.
 - **One shared dish is enough to pair on,** and counts for as much as twenty.
 - **A class keeps its chef.** If they leave, nobody takes over, and the students keep their results.
+- **"Lowest error first" goes by a station's own remaining error,** whether it's a pair or a trio.
+- **A removed student stays among those kept apart.** The chef sees them marked "Removed", and can undo it.
+- **A round can be finished with a disabled student, or two who are kept apart,** since it records what students were told.
 
 ## Rules that must always hold
 
 ### Who may see and do what
 - **A visitor** can sign in or create an account, and sees nothing else.
-- **A student** joins a class with its code. There they score the dishes of an open tasting, and see their own scores, their own palate, their own published pair and their own past stations. Once a tasting has closed, they see the chef's scores for it.
+- **A student** joins a class with its code. There they score the dishes of an open tasting, and see their own scores, their own palate, their own biggest misses, their own published pair and their own past stations. Once a tasting has closed, they see the chef's scores for it.
 - **A chef** starts classes. In their own, they set out and score dishes, open and close tastings, remove students, keep students apart, arrange, lock and publish the pairs, and finish and delete rounds. They see a student's scores once the tasting has closed. They can also see the list of accounts, invite students and withdraw those invitations.
 - **An admin** is a chef who can also give out roles, and disable or enable accounts. That doesn't let them into another chef's class.
 - Only an admin can shut an account out, or let it back in.
+- Nobody but the student and their class's chef can see a student's misses.
 - Nothing in a class gives a student a classmate's email address.
 - Someone who isn't in a class can't see or change anything in it.
 
@@ -34,6 +34,7 @@ The owner has decided these, which the brief left open:
 - Only a class's chef can change the class, its tastings, its dishes, the chef's scores, its pairs, its locks, its rounds or who is kept apart.
 - A chef is never a student in their own class.
 - A tasting doesn't close until it has a dish and the chef has scored every dish.
+- Every listed miss is real: both scores are the saved ones, for that dish and that taste.
 
 ### Pairs
 - Only closed tastings count toward a palate or a pair.
@@ -49,7 +50,7 @@ The owner has decided these, which the brief left open:
 
 ## Other rules
 - A score is a whole number from 1 (none at all) to 9 (overpowering).
-- A student has tasted a dish once they've scored all three of its tastes. A dish that's partly scored doesn't count.
+- A student has tasted a dish once they've scored all three of its tastes. A dish that's partly scored doesn't count toward a palate or a pair.
 - A class holds up to 60 students, and anyone who has its code can join it. The chef can change the code.
 - Removing a student changes the code. Their scores are kept, and come back if they join again with the new one.
 - Only an admin can withdraw an invitation that has been disabled, since that frees its address for a new account.
@@ -59,7 +60,7 @@ The owner has decided these, which the brief left open:
 - While a tasting is open, the chef's own screen starts with their scores covered, even if a dish still needs scoring.
 - The chef is told how many students have finished before confirming a close. If more have dishes left by then, the tasting stays open, and the chef can close it again.
 - A dish that a student has scored can't be removed, and nor can its tasting.
-- After the close, the chef can stop a dish from counting toward palates and pairs, as when they mistyped its score. Its scores stay as they were, and students see that it isn't counted.
+- After the close, the chef can stop a dish from counting toward palates, biggest misses and pairs, as when they mistyped its score. Its scores stay as they were, and students see that it isn't counted.
 - A student's lean on a taste is the average of their score less the chef's, over every counted dish that they've tasted in that class. It's shown to a tenth of a point, and under half a point is called in tune.
 - A pair's remaining error is how far its average lands from the chef on each taste, added up without signs.
 - Suggest never joins students who share no dish or are kept apart. Within that it places as many as it can, then makes no more trios than that needs, then has the fewest repeats, and then keeps the sum of the squares of the remaining errors low, so that no pair is left far off. There may be several trios, even in an even class.
@@ -74,6 +75,12 @@ The owner has decided these, which the brief left open:
 - The chef always sees a student's email address in the list of students, on the student's screen and in the question before removing them.
 - Two students may have the same name, ignoring capitals and spaces at the ends. Their chef then also sees their addresses on the board, in the published pairs, in the rounds, among those kept apart, in a tasting's progress and results, and in any question or refusal that names them. Names that only look alike don't count.
 - A removed student doesn't count as a namesake of those who stay. In the published pairs, in the rounds and among those kept apart, they keep their own address if they share a name with anyone in any of those or in the class.
+
+### Biggest misses
+- A miss is one taste of one dish on which a student's score is 2 or more points from the chef's. It can be on any counted dish of the class's closed tastings, even one that they didn't finish, so someone with no palate yet can have misses.
+- The student sees their five biggest under "Your palate", whether over or under, and their chef sees the same on the student's screen. With no misses, the section is left out.
+- Ties go to the tasting that was added later, whenever it closed, then to the dish that was set out first, and then to salt, sourness and sweetness in that order.
+- Each line has the dish and a link to its tasting, by the names that they have now, the taste, both scores, and the student's less the chef's, with its sign. If there are more than five, the list ends with how many, as in "and 2 more".
 
 ### Rounds
 - "Finish round" asks first, and then records the published pairs and figures as the class's next round, numbered from 1 and dated when it's finished. It takes them down and unlocks every station, but moves nobody. Publishing again, or taking down, records nothing.
