@@ -5,6 +5,7 @@ import ../share/lean { Leans }
 import ../share/tastes { Card, finished, PerTaste, Score }
 import ./access { Viewer }
 import ./account
+import ./biggest_misses { BiggestMisses }
 import ./facts
 import ./misses { Palate }
 import ./state { State }
@@ -164,7 +165,7 @@ pub fn readings(db: State, chef: Viewer) -> List<Reading> {
 }
 
 // `by_tasting` has the tastings that the student took part in, oldest first.
-pub data Profile { overall: Reading, by_tasting: List<Reading> }
+pub data Profile { overall: Reading, by_tasting: List<Reading>, biggest_misses: BiggestMisses }
 
 // With no `student_id`, this gives the user's own.
 export query profile(user: User, db: State, class_id: Text, student_id: Text?) -> Profile {
@@ -179,6 +180,7 @@ export query profile(user: User, db: State, class_id: Text, student_id: Text?) -
   Profile {
     overall: reading_of(db, viewer, id, benchmarks(db, viewer)),
     by_tasting: each_tasting(db, viewer, id).filter(reading => reading.dish_count > 0),
+    biggest_misses: biggest_misses.of_student(db, viewer, id),
   }
 }
 
