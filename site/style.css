@@ -110,6 +110,8 @@ main > section { border-top: 1px solid var(--border); padding-top: 1.25rem }
 .lean-bar::after { content: ""; position: absolute; inset: -3px auto -3px calc(50% - 1px); width: 2px; background: var(--foreground) }
 .readings a > svg { margin-inline-end: 0.35rem }
 .lean-cell { display: inline-grid; grid-template-columns: 7rem 2.4rem; align-items: center; gap: 0.4rem; font-variant-numeric: tabular-nums; text-align: end }
+.misses .wrap { overflow-wrap: anywhere }
+.misses .taste-name { vertical-align: top }
 
 /* The chef's board */
 .with-aside.seating { grid-template-columns: minmax(0, 1fr) 14rem; gap: 1rem }

@@ -1,6 +1,9 @@
-import server/scenarios { anonymous, wait }
+import calls { Edit }
+import test_tabs { css, BrowserTab }
+import server/scenarios { anonymous, becomes_true, wait }
 import ./account { signed_in }
 import ./classes
+import ./dishes
 import ./kitchen { Cook, Kitchen, new_kitchen, score, Spread }
 import ./main { play }
 import ./palates
@@ -122,5 +125,140 @@ test "misses are only for their student and the chef, while the student is in th
 
     _ = a.client.send(Server.roster.join(kitchen.code()))
     expect misses_of(kitchen, a) == misses_of_a
+  })
+}
+
+// ## The page
+
+fn Term.own_screen(self, cook: Cook) -> BrowserTab {
+  cook.client.open_tab("/classes/{@kitchen.id}")
+}
+
+fn Term.chefs_screen(self, cook: Cook) -> BrowserTab {
+  @kitchen.chef.open_tab("/classes/{@kitchen.id}/students/{cook.id}")
+}
+
+fn lines_on(tab: BrowserTab) -> List<Text> { tab.texts(css(".misses tbody tr, .more-misses")) }
+
+const lines_of_a: List<Text> = [
+  "Gastrique Sauces Sourness 3 7 −4",
+  "Dashi Broths Salt 9 5 +4",
+  "Consommé Broths Salt 1 5 −4",
+  "Gastrique Sauces Sweetness 8 6 +2",
+  "Consommé Broths Sourness 7 5 +2",
+]
+
+const lines_of_b: List<Text> = [
+  "Consommé Broths Sweetness 8 5 +3",
+  "Gastrique Sauces Salt 5 3 +2",
+  "Gastrique Sauces Sourness 9 7 +2",
+  "Gastrique Sauces Sweetness 4 6 −2",
+  "Dashi Broths Salt 7 5 +2",
+  "and 2 more",
+]
+
+test "a student and their chef see the misses that a lean hides, and can open a tasting"
+    with test_tabs {
+  play(() => {
+    term = after_broths_and_sauces()
+    for tab in [term.own_screen(term.a), term.chefs_screen(term.a)] {
+      expect tab.texts(css(".gauge strong"))[0] == "0.0"
+      expect tab.is_visible(css("h3", text: "Biggest misses"))
+      expect tab.texts(css(".misses th"))
+        == ["Dish", "Tasting", "Taste", "Student", "Chef", "Off by"]
+      expect lines_on(tab) == lines_of_a
+      expect tab.texts(css(".misses a[href='/tastings/{term.broths.id}']"))
+        == ["Broths", "Broths", "Broths"]
+      tab.click(css(".misses tr:has(.taste-sour) a", text: "Sauces"))
+      expect tab.address() == "/tastings/{term.sauces.id}"
+    }
+  })
+}
+
+test "an unfinished dish has misses but gives no lean, and no misses means no section"
+    with test_tabs {
+  play(() => {
+    term = after_broths_and_sauces()
+    for tab in [term.own_screen(term.c), term.chefs_screen(term.c)] {
+      expect lines_on(tab) == ["Consommé Broths Salt 8 5 +3"]
+      expect tab.is_visible("How far above or below the chef, on average, over 1 dish.")
+      expect tab.texts(css(".gauge strong"))[0] == "+1.0"
+    }
+
+    for tab in [term.own_screen(term.d), term.chefs_screen(term.d)] {
+      expect tab.count(css(".gauge")) == 3
+      expect not tab.screen().contains("Biggest misses") and tab.count(css(".misses")) == 0
+    }
+  })
+}
+
+test "a student with no palate yet sees a miss as soon as its tasting closes" with test_tabs {
+  play(() => {
+    term = after_broths_and_sauces()
+    (e, preserves) = (term.kitchen.enroll("E"), term.kitchen.serve([("Jam", (1, 2, 9))], "Jams"))
+    tabs = [term.own_screen(e), term.chefs_screen(e)]
+    e.client.send(Server.scoring.set(preserves.dishes[0], :sweet, 1))
+    wait(5s)
+    for tab in tabs { expect not tab.screen().contains("Biggest misses") }
+
+    term.kitchen.chef.send(Server.tastings.close(preserves.id))
+    for tab in tabs {
+      expect becomes_true(5s, () => lines_on(tab) == ["Jam Jams Sweetness 1 9 −8"])
+      expect tab.count(css(".gauge")) == 0
+    }
+  })
+}
+
+test "an open list follows whether a dish is counted" with test_tabs {
+  play(() => {
+    term = after_broths_and_sauces()
+    tabs = [term.own_screen(term.b), term.chefs_screen(term.b)]
+    for tab in tabs { expect lines_on(tab) == lines_of_b }
+
+    term.kitchen.chef.send(Server.dishes.set_counted(term.sauces.dishes[0], false))
+    without_gastrique: List<Text> = [
+      "Consommé Broths Sweetness 8 5 +3",
+      "Dashi Broths Salt 7 5 +2",
+      "Dashi Broths Sourness 3 5 −2",
+      "Dashi Broths Sweetness 7 5 +2",
+    ]
+    for tab in tabs {
+      expect becomes_true(5s, () => lines_on(tab) == without_gastrique)
+    }
+
+    term.kitchen.chef.send(Server.dishes.set_counted(term.sauces.dishes[0], true))
+    for tab in tabs { expect becomes_true(5s, () => lines_on(tab) == lines_of_b) }
+  })
+}
+
+test "an open list follows new names, and goes when its student is removed" with test_tabs {
+  play(() => {
+    term = after_broths_and_sauces()
+    (chef, tabs) = (term.kitchen.chef, [term.own_screen(term.a), term.chefs_screen(term.a)])
+    _ = chef.send(Server.dishes.rename(term.broths.dishes[0], Edit.of("Dashi", "Kombu stock")))
+    _ = chef.send(Server.tastings.rename(term.broths.id, Edit.of("Broths", "Stocks")))
+    for tab in tabs {
+      expect becomes_true(5s, () => lines_on(tab)[1] == "Kombu stock Stocks Salt 9 5 +4")
+    }
+
+    chef.send(Server.roster.remove(term.kitchen.id, term.a.id))
+    for tab in tabs { expect becomes_true(5s, () => lines_on(tab).is_empty()) }
+  })
+}
+
+test "the list fits a phone, upright or on its side, with the longest names" with test_tabs {
+  set_time_limit(2m)
+  width = each(360, 800)
+  play(() => {
+    term = after_broths_and_sauces()
+    (chef, longest) = (term.kitchen.chef, "W".repeat(80))
+    _ = chef.send(Server.dishes.rename(term.broths.dishes[0], Edit.of("Dashi", longest)))
+    _ = chef.send(Server.tastings.rename(term.broths.id, Edit.of("Broths", longest)))
+    for tab in [term.own_screen(term.b), term.chefs_screen(term.b)] {
+      tab.resize(width, 800)
+      boxes = tab.bounding_boxes(css(".misses td, .misses td *, .more-misses"))
+      expect boxes.size > 30
+      for box in boxes { expect box.x >= 0.0 and box.x + box.width <= F64(width - 10) }
+    }
   })
 }

@@ -5,6 +5,7 @@ import ../../share/accounts { Roster }
 import ../../share/lean { Leans, signed, tendency }
 import ../../share/tastes { Taste }
 import ../../src/palates { Profile, Reading }
+import ./miss_list { MissList }
 import ./student_name { DisabledMark, Email }
 import ./taste_parts { LeanBar, TasteName }
 
@@ -21,6 +22,9 @@ pub view PalateProfile(profile: Profile, empty: Str) {
   } else {
     <p class="empty">{empty}</p>
   }
+
+  // A dish that wasn't finished gives no lean, but may still have a miss.
+  <MissList misses={profile.biggest_misses}/>
 }
 
 view Gauge(taste: Taste, leans: Leans) {
