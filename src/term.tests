@@ -3,6 +3,7 @@
 import random
 import server/scenarios
 import ../share/tastes { Taste }
+import ./biggest_misses { BiggestMisses }
 import ./dishes
 import ./kitchen { Cook, Kitchen, new_kitchen, score, Scores }
 import ./lineups { publish_plan }
@@ -16,8 +17,16 @@ import ./tastings
 // They join out of alphabetical order, since the plan sorts them.
 const names: List<Text> = ["Ed", "Bo", "Di", "Ann", "Flo", "Cy"]
 
-// `misses` is by student, and none for one who didn't finish the dish.
-data Served { tasting_id: Text, is_counted: Bool, misses: List<List<Int>?> }
+// `misses` is by student, and none for one who didn't finish the dish. `cards` is by student and
+// then by taste, and has every score that they left on it.
+data Served {
+  id: Text,
+  tasting_id: Text,
+  is_counted: Bool,
+  chef: List<Int>,
+  cards: List<List<Int?>>,
+  misses: List<List<Int>?>,
+}
 
 fn drawn_scores(edit rng: random.Rng) -> Scores {
   (1 + rng.below(9), 1 + rng.below(9), 1 + rng.below(9))
@@ -35,7 +44,7 @@ fn hold_tasting(
   spread = sauces.serve([("Dashi", right[0]), ("Pho", right[1])])
   var served = List<Served>()
   for i, dish_id in spread.dishes {
-    var misses = List<List<Int>?>()
+    var misses = List<List<Int>?>(), cards = List<List<Int?>>()
     for cook in cooks {
       (given, choice) = (drawn_scores(edit rng), rng.below(6))
       if choice == 1 {
@@ -46,9 +55,21 @@ fn hold_tasting(
       if choice == 2 { cook.client.send(Server.scoring.clear(dish_id)) }
       missed: List<Int> = [given.0 - right[i].0, given.1 - right[i].1, given.2 - right[i].2]
       misses.push(if choice >= 3 { some(missed) } else { none })
+      cards.push(match choice {
+        0 | 2 => [none, none, none]
+        1 => [none, given.1, none]
+        else => [given.0, given.1, given.2]
+      })
     }
 
-    served.push(Served { tasting_id: spread.id, is_counted: closes and rng.below(4) > 0, misses })
+    served.push(Served {
+      id: dish_id,
+      tasting_id: spread.id,
+      is_counted: closes and rng.below(4) > 0,
+      chef: [right[i].0, right[i].1, right[i].2],
+      cards,
+      misses,
+    })
   }
 
   if not closes { return served }
@@ -80,7 +101,36 @@ fn expect_reading(reading: Reading, served: [Served], student: Int) {
     == leans_of(tasted, [student])
 }
 
-test "palates and published pairs agree with a plain model" with scenarios {
+// Looks for misses of each size in turn, through the tastings from the last that was added.
+fn expect_misses(shown: BiggestMisses, served: [Served], student: Int) {
+  var all = List<(Text, Text, Taste, Int, Int, Int)>()
+  for size in reverse 2..=8 {
+    for tasting in reverse 0..served.size / 2 {
+      for dish in served[2 * tasting..2 * tasting + 2] {
+        for i, taste in [Taste.salt, :sour, :sweet] {
+          (some(given), right) = (dish.cards[student][i], dish.chef[i]) else continue
+          if dish.is_counted and (given == right + size or given == right - size) {
+            all.push((dish.tasting_id, dish.id, taste, given, right, given - right))
+          }
+        }
+      }
+    }
+  }
+
+  listed = shown.listed.map(
+    it => (
+      copy it.tasting_id,
+      copy it.dish_id,
+      it.taste,
+      Int(it.student),
+      Int(it.chef),
+      Int(it.off_by),
+    )
+  )
+  expect listed == all[..min(5, all.size)] and shown.more == max(0, all.size - 5)
+}
+
+test "palates, biggest misses and published pairs agree with a plain model" with scenarios {
   set_time_limit(5m)
   var rng = random.new(u64(each(1..=12)))
   play(() => {
@@ -92,6 +142,7 @@ test "palates and published pairs agree with a plain model" with scenarios {
     for student, cook in cooks {
       profile = cook.client.send(Server.palates.profile(sauces.id, none))
       expect_reading(profile.overall, served, student)
+      expect_misses(profile.biggest_misses, served, student)
       expect profile.by_tasting.sum(it => it.dish_count) == profile.overall.dish_count
       for reading in profile.by_tasting {
         that_day = served.filter(dish => dish.tasting_id == reading.id)

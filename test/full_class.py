@@ -81,6 +81,23 @@ def hold_tasting(chef, class_id, students, rng):
     chef.call("tastings/close", id=tasting)
 
 
+def check_misses(chef, class_id, students):
+    """Works out each student's biggest misses from their results, tasting by tasting."""
+    newest_first = chef.call("tastings/list", class_id=class_id)
+    for student in students:
+        found = [
+            (dish["id"], taste, off_by)
+            for tasting in newest_first
+            for dish in student.call("results/of_tasting", tasting_id=tasting["id"])["dishes"]
+            for taste in TASTES
+            if abs(off_by := dish["tasters"][0]["scores"][taste] - dish["chef"][taste]) >= 2
+        ]
+        found.sort(key=lambda miss: -abs(miss[2]))
+        shown = timed(student, "palates/profile", class_id=class_id, student_id=None)["biggest_misses"]
+        assert [(it["dish_id"], it["taste"], it["off_by"]) for it in shown["listed"]] == found[:5]
+        assert shown["more"] == len(found) - 5
+
+
 def run_term(log):
     chef = Person()
     eventually(lambda: chef.call("account/sign_in", email="chef@example.com", password=PASSWORD))
@@ -92,6 +109,7 @@ def run_term(log):
     rng = random.Random(1)
     for _ in range(TASTINGS):
         hold_tasting(chef, class_id, students, rng)
+    check_misses(chef, class_id, students)
 
     started = time.monotonic()
     chef.call("seating/suggest", class_id=class_id)
