@@ -2,6 +2,7 @@
 import fields
 import ../share/tastes { Score, Taste }
 import ./access { Viewer }
+import ./facts
 import ./misses { Miss }
 import ./state { Dish, State }
 
@@ -25,44 +26,131 @@ pub ListedMiss is fields.Fields
 // `more` is how many misses there are besides those that are listed.
 pub data BiggestMisses { listed: List<ListedMiss>, more: Int }
 
-// An open tasting is left out, since a miss in it would give away scores that are still hidden.
-pub fn of_student(db: State, viewer: Viewer, student_id: Str) -> BiggestMisses {
-  newest_first = access.closed_tastings(db, viewer).reversed()
-  by_tasting =
-    newest_first.map(((id, tasting)) => in_tasting(db, viewer, student_id, id, tasting.title))
-  biggest_of(by_tasting.flat_map(found => found))
+// Says that this is one of the student's misses in this class, with the saved names and scores.
+spec fn ListedMiss.is_real(self, db: State, class_id: Str, student_id: Str) -> Bool {
+  facts.missed_by(db, class_id, student_id, @dish_id, @taste) == @off_by
+    and facts.student_gave(db, @dish_id, student_id, @taste) == @student
+    and facts.chef_gave(db, @dish_id, @taste) == @chef
+    and db.dishes.row(@dish_id)?.name == @dish
+    and db.dishes.row(@dish_id)?.tasting_id == @tasting_id
+    and db.tastings.row(@tasting_id)?.title == @tasting
 }
 
-// Gives them by dish, in the order that those were set out, and then by taste.
-fn in_tasting(
-  db: State,
-  viewer: Viewer,
-  student_id: Str,
-  tasting_id: Str,
-  title: Str,
-) -> List<ListedMiss> {
-  counted = db.dishes_in(tasting_id).filter(((_, dish)) => dish.is_counted)
-  by_dish = counted.map(((id, dish)) => on_dish(db, viewer, student_id, id, dish, title))
+spec fn lists(misses: [ListedMiss], dish_id: Str, taste: Taste) -> Bool {
+  misses.any(miss => miss.dish_id == dish_id and miss.taste == taste)
+}
+
+pub spec fn BiggestMisses.are_real(self, db: State, class_id: Str, student_id: Str) -> Bool {
+  every miss in @listed { miss.is_real(db, class_id, student_id) }
+}
+
+// Says that a miss is only left out for five that are at least as big, and that there's then said
+// to be more.
+pub spec fn BiggestMisses.are_biggest(self, db: State, class_id: Str, student_id: Str) -> Bool {
+  every dish_id: Text {
+    every taste: Taste {
+      if facts.missed_by(db, class_id, student_id, dish_id, taste) is some(off_by) {
+        lists(@listed, dish_id, taste) or @outweigh(off_by)
+      }
+    }
+  }
+}
+
+spec fn BiggestMisses.outweigh(self, off_by: Int) -> Bool {
+  @listed.size == 5 and @more > 0 and every miss in @listed { miss.off_by.abs() >= off_by.abs() }
+}
+
+pub spec fn BiggestMisses.are_ranked(self) -> Bool {
+  @listed.size <= 5
+    and every i in 1..@listed.size { @listed[i - 1].off_by.abs() >= @listed[i].off_by.abs() }
+}
+
+pub fn of_student(db: State, viewer: Viewer, student_id: Str) -> BiggestMisses {
+  proved require viewer.is_chef or viewer.id == student_id
+  claim result.are_real(db, viewer.class_id, student_id)
+  claim result.are_biggest(db, viewer.class_id, student_id) and result.are_ranked()
+
+  biggest_of(in_class(db, viewer, student_id))
+}
+
+// Gives them in the order that breaks ties.
+pub fn in_class(db: State, viewer: Viewer, student_id: Str) -> List<ListedMiss> {
+  proved require viewer.is_chef or viewer.id == student_id
+  claim every miss in result { miss.is_real(db, viewer.class_id, student_id) }
+  claim every dish_id: Text {
+    every taste: Taste {
+      if facts.missed_by(db, viewer.class_id, student_id, dish_id, taste) is not none {
+        lists(result, dish_id, taste)
+      }
+    }
+  }
+
+  by_dish = closed_dishes(db, viewer).map(served => on_dish(db, viewer, student_id, served))
   by_dish.flat_map(found => found)
 }
 
-fn on_dish(
-  db: State,
-  viewer: Viewer,
-  student_id: Str,
-  dish_id: Str,
-  dish: Dish,
-  title: Str,
-) -> List<ListedMiss> {
+// A dish of a closed tasting, with that tasting's title.
+pub data Served { id: Text, dish: Dish, tasting: Text }
+
+pub spec fn Served.is_saved(self, db: State, class_id: Str) -> Bool {
+  db.dishes.row(@id) == @dish
+    and facts.is_closed(db, class_id, @dish.tasting_id)
+    and db.tastings.row(@dish.tasting_id)?.title == @tasting
+}
+
+// Starts with the tasting that was added last, and gives each one's dishes as they were set out. An
+// open tasting is left out, since a miss in it would give away scores that are still hidden.
+pub fn closed_dishes(db: State, viewer: Viewer) -> List<Served> {
+  claim every served in result { served.is_saved(db, viewer.class_id) }
+  claim every id: Text {
+    if facts.stage_in(db, viewer.class_id, id) == :closed { result.any(served => served.id == id) }
+  }
+
+  closed = access.closed_tastings(db, viewer)
+  newest_first = closed.reversed()
+  prove every i in 0..closed.size { identical(newest_first[closed.size - 1 - i], closed[i]) }
+  prove every id: Text {
+    if facts.is_closed(db, viewer.class_id, id) { newest_first.any(it => it.0 == id) }
+  }
+
+  by_tasting = newest_first.map(((id, tasting)) => served_in(db, id, tasting.title))
+  by_tasting.flat_map(dishes => dishes)
+}
+
+fn served_in(db: State, tasting_id: Str, title: Str) -> List<Served> {
+  claim every served in result {
+    db.dishes.row(served.id) == served.dish
+      and served.dish.tasting_id == tasting_id
+      and served.tasting == title
+  }
+
+  claim every id: Text {
+    if db.dishes.row(id)?.tasting_id == tasting_id { result.any(served => served.id == id) }
+  }
+
+  db.dishes_in(tasting_id).map(((id, dish)) => Served { id, dish, tasting: title })
+}
+
+pub fn on_dish(db: State, viewer: Viewer, student_id: Str, served: Served) -> List<ListedMiss> {
+  proved require viewer.is_chef or viewer.id == student_id
+  proved require served.is_saved(db, viewer.class_id)
+  claim every miss in result { miss.is_real(db, viewer.class_id, student_id) }
+  claim every taste: Taste {
+    if facts.missed_by(db, viewer.class_id, student_id, served.id, taste) is not none {
+      lists(result, served.id, taste)
+    }
+  }
+
+  if not served.dish.is_counted { return [] }
   scored = Taste.all.filter_map(taste => {
-    student = try access.student_score(db, viewer, dish_id, student_id, taste)
+    student = try access.student_score(db, viewer, served.id, student_id, taste)
     chef =
-      access.chef_score(db, viewer, dish_id, taste) else panic("a closed tasting is fully scored")
+      access.chef_score(db, viewer, served.id, taste) else panic("a closed tasting is fully scored")
     some(ListedMiss {
-      dish_id,
-      dish: dish.name,
-      tasting_id: dish.tasting_id,
-      tasting: title,
+      dish_id: served.id,
+      dish: served.dish.name,
+      tasting_id: served.dish.tasting_id,
+      tasting: served.tasting,
       taste,
       student,
       chef,
@@ -75,6 +163,10 @@ fn on_dish(
 
 // Misses of the same size stay in the order that they're given in.
 fn biggest_of(all: [ListedMiss]) -> BiggestMisses {
+  claim result.are_ranked()
+  claim every miss in result.listed { all.has(miss) }
+  claim every miss in all { result.listed.has(miss) or result.outweigh(miss.off_by) }
+
   var listed = all.sorted_by(miss => -miss.off_by.abs())
   listed.truncate(most_listed)
   BiggestMisses { more: all.size - listed.size, listed }

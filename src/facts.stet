@@ -72,6 +72,21 @@ pub spec fn is_palate_of(db: State, class_id: Str, student_id: Str, palate: Pala
   }) and every dish_id, missed in palate.misses { is_miss(db, student_id, dish_id, missed) }
 }
 
+// The student's score for one taste less the chef's, if that's a miss to list in this class.
+pub spec fn missed_by(
+  db: State,
+  class_id: Str,
+  student_id: Str,
+  dish_id: Str,
+  taste: Taste,
+) -> Int? {
+  if stage_in(db, class_id, dish_id) != :closed { return none }
+  if db.dishes.row(dish_id)?.is_counted != true { return none }
+  given = try student_gave(db, dish_id, student_id, taste)
+  right = try chef_gave(db, dish_id, taste)
+  if (given - right).abs() >= 2 { given - right } else { none }
+}
+
 // Says that a station's figures are right for its cooks' palates. Someone who's alone has none.
 pub spec fn has_right_figures(db: State, class_id: Str, station: Station) -> Bool {
   opaque

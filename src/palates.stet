@@ -174,6 +174,10 @@ export query profile(user: User, db: State, class_id: Text, student_id: Text?) -
     == (facts.takes(db, whose, class_id)
       and (whose == user.id or facts.teaches(db, user, class_id)))
   claim if succeeds { result.overall.is_overall(db, class_id, whose) }
+  claim if succeeds { result.biggest_misses.are_real(db, class_id, whose) }
+  claim if succeeds {
+    result.biggest_misses.are_biggest(db, class_id, whose) and result.biggest_misses.are_ranked()
+  }
 
   id = student_id else user.id
   viewer = access.viewer_of_student(db, user, class_id, id)

@@ -11,6 +11,7 @@ import ../share/tastes { Score, Taste }
 import ./access { Viewer }
 import ./account
 import ./apart
+import ./biggest_misses
 import ./board
 import ./classes
 import ./facts
@@ -341,6 +342,7 @@ pub fn profile(a: State, b: State, user: User, id: Text, student_id: Text?) -> P
     proof same_reads(a, b, viewer)
     _ = same_benchmarks(a, b, viewer)
     same_in_each_tasting(a, b, viewer, student_id else user.id)
+    same_misses(a, b, viewer, student_id else user.id)
   }
 
   proof unfold palates.profile

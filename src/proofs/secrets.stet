@@ -136,6 +136,35 @@ fn same_in_each_tasting(a: State, b: State, viewer: Viewer, student_id: Text) {
   _ = palates.each_tasting(b, viewer, student_id)
 }
 
+proof fn same_misses_on_dishes(a: State, b: State, viewer: Viewer, student_id: Text) {
+  require agree_on_closed(a, b, viewer) and (viewer.is_chef or viewer.id == student_id)
+  claim every served: biggest_misses.Served {
+    if served.is_saved(a, viewer.class_id)
+        and biggest_misses.on_dish(a, viewer, student_id, served) returns x
+        and biggest_misses.on_dish(b, viewer, student_id, served) returns y {
+      identical(x, y)
+    }
+  }
+}
+
+fn same_misses(a: State, b: State, viewer: Viewer, student_id: Text) {
+  proved require agree_on_closed(a, b, viewer) and (viewer.is_chef or viewer.id == student_id)
+  claim identical(
+    biggest_misses.in_class(a, viewer, student_id),
+    biggest_misses.in_class(b, viewer, student_id),
+  )
+
+  proof same_misses_on_dishes(a, b, viewer, student_id)
+  dishes = biggest_misses.closed_dishes(a, viewer)
+  prove identical(dishes, biggest_misses.closed_dishes(b, viewer))
+  one = dishes.map(served => biggest_misses.on_dish(a, viewer, student_id, served))
+  other = dishes.map(served => biggest_misses.on_dish(b, viewer, student_id, served))
+  prove identical(one, other)
+  proof unfold biggest_misses.in_class
+  _ = biggest_misses.in_class(a, viewer, student_id)
+  _ = biggest_misses.in_class(b, viewer, student_id)
+}
+
 fn same_rounds_read(a: State, b: State, class_id: Text) {
   proved require same_rounds(a, b, class_id)
   claim identical(a.rounds_of(class_id), b.rounds_of(class_id))
