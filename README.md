@@ -1,6 +1,6 @@
 # A Second Palate
 
-A teaching kitchen's partner matcher, written in Stet. A chef sets out dishes and privately scores their salt, sourness and sweetness, and the students score them too. When the tasting closes, each student sees how far above or below the chef they land. The app suggests partners whose errors cancel, the chef adjusts and publishes the pairs, and each pair is told which taste to double-check. The chef finishes each round, so that later suggestions bring fresh partners.
+A teaching kitchen's partner matcher, written in Stet. A chef sets out dishes and privately scores their salt, sourness and sweetness, and the students score them too. When the tasting closes, each student sees how far above or below the chef they land, and their five biggest misses. The app suggests partners whose errors cancel, the chef adjusts and publishes the pairs, and each pair is told which taste to double-check. The chef finishes each round, so that later suggestions bring fresh partners.
 
 NOTES.md has the rules, and what was decided where SPEC.md is silent.
 
@@ -49,6 +49,7 @@ A class's email addresses, and who in it is disabled, come from one function tha
 ### Proved of the figures
 - **Scores.** Setting a score succeeds for just those who may, saves what they sent, and touches no other taste or dish. Clearing a dish removes all three of their scores for it, and touches no other dish. Only two functions can read a saved score, and they give it to exactly those who may see it (src/access.stet). Any score in a tasting's results is the saved one. That the score sheet shows the saved ones, and that the results leave none out, are only tested.
 - **Palates.** A student's palate has exactly the counted dishes that they finished in the class's closed tastings, and their overall leans are the averages of their scores less the chef's (src/palates.stet). They and their chef can always get it, and the chef's list has every student. Choosing the dishes for a single tasting's leans is only tested.
+- **Biggest misses.** Every listed miss is real: both scores are the saved ones for that dish and taste, the difference is right and is 2 or more, and the dish is a counted one in one of the class's closed tastings, named as it's saved. At most five are listed, biggest first. A miss is only left out for five that are at least as big, and the reply then says that there are more (src/biggest_misses.stet). Just the student and their chef can get the list, and only while the student is in the class. The order of ties, that no miss is listed twice, and the number in "and 2 more" are only tested.
 - **Pairs.** Every figure for a pair or a trio comes from exactly the dishes that they all tasted: the count, each one's leans, their leans together, both distances and the taste to double-check, with its tie-break. An error in one taste never cancels one in another (src/comparison.stet).
 - **Publishing.** If it's accepted, it saves the stations that the chef saw, each with just the students placed there and with their figures. A student is shown the station that was published for them in that class, if there is one, and no other (src/lineups.stet). It's only tested that a sound plan is accepted, that the plan lists every station, that published pairs stay as they are until the chef changes them, and that the chef is told when they're out of date.
 - **Rounds.** Finishing succeeds just when the chef asks and the published pairs have the time that they saw. It then takes them down, unlocks every station and moves nobody. Deleting succeeds just when the chef names the latest round, and touches no other round or published pair (src/rounds.stet). That the lists of rounds and the board's notes show what's saved is only tested.
@@ -70,10 +71,10 @@ The steps around that search are only tested (src/matching.stet and src/history.
 
 The rest of what's done about a disabled student is only tested too: that Suggest and a tasting's progress leave them out, and the chef's marks and warning (src/disabled.tests). So is which students count as having the same name (src/namesakes.tests).
 
-Everything else is only tested too, including the page and the rest of the accounts. src/term.tests compares palates and published pairs with a plain model, through the server, and src/rotation.tests does the same for locks, rounds and suggestions.
+Everything else is only tested too, including the page and the rest of the accounts. src/term.tests compares palates, biggest misses and published pairs with a plain model, through the server, and src/rotation.tests does the same for locks, rounds and suggestions.
 
 ## Where things are
-- src/ is the server. Start with state.stet, rules.stet and access.stet. The arithmetic is in misses.stet, comparison.stet and matching.stet.
+- src/ is the server. Start with state.stet, rules.stet and access.stet. The arithmetic is in misses.stet, biggest_misses.stet, comparison.stet and matching.stet.
 - src/facts.stet defines the words that the claims use, and src/proofs/ has the longer proofs' steps. `stet prove` saves its slow searches in proofs/found/, so commit that too.
 - site/ is the page, which starts in site/src/app.stet. share/ has what both use.
 - Email addresses and being disabled are kept only with the accounts, which a query that takes `db` can't read. So the chef's screens get them from `roster.of_class`, which the page asks again every two seconds. Publishing, Suggest and closing read them in their own transaction.
