@@ -18,60 +18,65 @@ NOTES.md has the rules, and what was decided where SPEC.md is silent.
 
 ## What's proved, and what's only tested
 
-The proofs cover the server's code for calls that return, and say nothing of panics or timing. They take Stet's store on trust, and also that signing in found the right user and role.
+The proofs are about what the server saves and sends. **The page is only tested,** so nothing here proves that a screen shows it. The proofs say nothing of panics or timing. They take Stet's store on trust, and also that signing in found the right user and role.
 
 ### Proved for every change that the server can make (src/rules.stet)
 - A closed tasting never reopens, and nobody's scores in it are added, changed or removed.
-- Only a student enters their own scores, while they're in the class and the tasting is open.
+- A student's scores are entered or changed only by that student, and only while they're in the class and the tasting is open.
 - Only a class's chef changes the class, its tastings and dishes, the chef's scores, the pairs, the locks, the rounds and who is kept apart.
 - A tasting closes only if it has a dish and the chef has scored every dish.
 - A dish that a student has scored is never removed, and nor is its tasting.
 - Pairs are never published with a student who is disabled at that moment, or with two at one station who are kept apart at that moment.
 - A new round takes the next number, and has exactly the stations, cooks and figures that were published. It never changes, and only the latest is ever deleted.
-- Nobody is moved in or out of a station that stays locked.
+- Moving anyone in or out of a locked station unlocks it. That a lock is saved, and that Suggest leaves a locked station alone, are only tested.
 - Nobody joins a class that has 60 students, or one that they're the chef of.
 
-These are about changes, so they don't cover rows from a backup or from another build.
+These say what can't happen. That an allowed change is accepted is only tested, unless it's listed below. They don't cover data from a backup or from another build.
 
 ### Proved of what stays hidden (src/secrets.stet)
-No query about a class gives a reply or a refusal that depends on:
-- the chef's scores before the close, unless it's the chef who asks
-- a student's scores, unless it's that student, or their chef after the close. Until then the chef can learn just which dishes they've tasted
-- the chef's working plan or anyone else's published pair, unless it's the chef who asks
-- who is kept apart, what is locked or anyone else's past station, unless it's the chef who asks
+No query about a class gives away any of these, by its reply or by a refusal:
+- The chef's scores before the close, except to the chef.
+- A student's scores, except to that student, and to their chef after the close. Until then the chef can learn just which dishes they've tasted.
+- The chef's working plan, who is kept apart, what is locked, or anyone else's published pair or past station, except to the chef.
 
-The figures that are published don't depend on anyone's scores in a tasting that hasn't closed. That Suggest ignores those scores when it chooses the partners and stations is only tested. Setting or clearing a score is accepted or refused in the same way whatever anyone has scored.
+There's one exception: a student may see all of their own station, now and in past rounds, and how many rounds there are. **Published figures include each partner's averages,** and with one shared dish those give away the partner's scores for it.
 
-These proofs stop in three places. They treat a student's own published figures as theirs to see, though those come from their partners' scores too, and likewise their own past stations and how many rounds there are. They name each query, so a new one isn't covered until it's added. And they don't cover the other mutations' replies, or hide anything but what's listed above, such as names, class codes and a tasting that's being prepared. Those last two gaps are tested on every route, by changing a secret and comparing replies, and by trying each as an outsider.
+It's also proved that published figures don't depend on any score in a tasting that hasn't closed, and that nobody learns a score by trying to set or clear one. Only a class's chef can get its list of email addresses and of who is disabled (src/roster.stet), though **every chef and admin sees both for all accounts, under People.**
 
-A class's email addresses, and who in it is disabled, come from one function that's proved to refuse anyone but its chef (src/roster.stet). The proofs here cover that function, and not the one line that passes it the user and the store. That no other route tells a student either is only tested, in the same way.
+The proofs name each query, so a new one isn't covered until it's added. These are only tested, mostly by changing a secret and comparing every route's replies, or by trying each route as an outsider:
+- The replies to other changes give nothing away.
+- Suggest ignores the scores of a tasting that hasn't closed.
+- Names, class codes and a tasting that's being prepared reach only those who may see them.
+- No other route tells a student a classmate's address, or that they're disabled. The line that passes the user and the store to the proved list is only tested too.
 
-### Proved of the figures
-- **Scores.** Setting a score succeeds for just those who may, saves what they sent, and touches no other taste or dish. Clearing a dish removes all three of their scores for it, and touches no other dish. Only two functions can read a saved score, and they give it to exactly those who may see it (src/access.stet). Any score in a tasting's results is the saved one. That the score sheet shows the saved ones, and that the results leave none out, are only tested.
-- **Palates.** A student's palate has exactly the counted dishes that they finished in the class's closed tastings, and their overall leans are the averages of their scores less the chef's (src/palates.stet). They and their chef can always get it, and the chef's list has every student. Choosing the dishes for a single tasting's leans is only tested.
-- **Biggest misses.** Every listed miss is real: both scores are the saved ones for that dish and taste, the difference is right and is 2 or more, and the dish is a counted one in one of the class's closed tastings, named as it's saved. At most five are listed, biggest first. A miss is only left out for five that are at least as big, and the reply then says that there are more (src/biggest_misses.stet). Just the student and their chef can get the list, and only while the student is in the class. The order of ties, that no miss is listed twice, and the number in "and 2 more" are only tested.
-- **Pairs.** Every figure for a pair or a trio comes from exactly the dishes that they all tasted: the count, each one's leans, their leans together, both distances and the taste to double-check, with its tie-break. An error in one taste never cancels one in another (src/comparison.stet).
-- **Publishing.** If it's accepted, it saves the stations that the chef saw, each with just the students placed there and with their figures. A student is shown the station that was published for them in that class, if there is one, and no other (src/lineups.stet). It's only tested that a sound plan is accepted, that the plan lists every station, that published pairs stay as they are until the chef changes them, and that the chef is told when they're out of date.
-- **Rounds.** Finishing succeeds just when the chef asks and the published pairs have the time that they saw. It then takes them down, unlocks every station and moves nobody. Deleting succeeds just when the chef names the latest round, and touches no other round or published pair (src/rounds.stet). That the lists of rounds and the board's notes show what's saved is only tested.
-- **Keeping apart.** It succeeds just for the chef and two different students of the class, and works both ways. Neither it nor undoing it changes whether any other two in the class are kept apart (src/apart.stet). That it survives removal, and the chef's warnings, are only tested.
-- **Suggestions.** The cost that they go by uses only shared dishes and keeps the tastes apart (src/team_costs.stet). For up to 20 students, the search finds the best division into pairs and trios who share a dish and aren't kept apart: none places more students, or as many with fewer trios, or then with fewer repeats, or then with less error (src/best_teams.stet).
+### Proved of scores, palates and pairs
+- **Scores.** Setting a score succeeds for just those who may, saves what they sent, and touches no other taste or dish. Clearing a dish removes all three of their scores for it, and touches no other dish. Only two functions can read a saved score, and they give it to exactly those who may see it (src/access.stet). Any score in a tasting's results is the saved one. That the score sheet has the saved ones, and that the results have everyone who finished a dish, are only tested.
+- **Palates.** A student's palate has exactly the counted dishes that they finished in the class's closed tastings, and their overall leans are the averages of their scores less the chef's (src/palates.stet). They and their chef can get it whenever they're in the class, and the chef's list has every student. Choosing the dishes for a single tasting's leans is only tested.
+- **Biggest misses.** Every listed miss is real: both scores are the saved ones for that dish and taste, and their difference is right and is 2 or more. Its dish is a counted one in one of the class's closed tastings, and both have their saved names. At most five are listed, biggest first. A miss is only left out for five that are at least as big, and the reply then says that there are more (src/biggest_misses.stet). Just the student and their chef can get the list, and only while the student is in the class. The order of ties, that no miss is listed twice, and the number in "and 2 more" are only tested.
+- **Pairs.** Every figure for a pair or a trio comes from exactly the dishes that they all tasted: the number of dishes, each one's leans, their leans together, how far off they are together and apart, and the taste to double-check, even in a tie. An error in one taste never cancels one in another (src/comparison.stet).
+- **Publishing.** If it's accepted, it saves the stations that the chef saw, each with just the students placed there and with their figures. A student is sent the station that was published for them in that class, if there is one, and no other (src/lineups.stet). It's only tested that a sound plan is accepted, that the plan lists every station, that published pairs stay as they are until the chef changes them, and that the chef is told when they're out of date.
+- **Rounds.** The chef can finish a round just when the pairs that they saw are still the published ones, going by when those were published. That takes them down, unlocks every station and moves nobody. The chef can delete just the latest round, which touches no other round or published pair (src/rounds.stet). That the lists of rounds and the board's notes have what's saved is only tested.
+- **Keeping apart.** Just the chef can keep two of the class's students apart, and it works both ways. Neither that nor undoing it changes whether any other two in the class are kept apart (src/apart.stet). That it survives removal, and the chef's warnings, are only tested.
+
+### Proved of Suggest
+**For up to 20 students, its search finds the best division into pairs and trios** who share a dish and aren't kept apart (src/best_teams.stet). No other places more students, or as many with fewer trios, or then with fewer repeats, or then with a lower sum of squared errors. Those errors come only from shared dishes, and keep the tastes apart (src/team_costs.stet). The 20 doesn't count anyone who is sitting out, disabled or locked, or who has nobody they could cook with.
+
+What goes into that search, and what's done with its answer, are only tested: choosing the students, finding the recent rounds and who is kept apart, and putting each team at a numbered station (src/seating.stet, src/matching.stet and src/history.stet).
+
+**Above 20, it uses a quicker search that's only tested, and that may miss the fewest repeats or the lowest error,** mostly when there's a trio or few students can cook together (src/most_placed.stet and src/rings.stet). It's still meant to place as many as it can with the fewest trios. Tests compare it with known best answers: for the most placed and the fewest trios on up to 14 students, for the lowest error on even classes of up to 60, and for having no repeat on up to 60.
 
 ### Proved of accounts
-The one function that disables or enables an account refuses anyone but an admin (src/people.stet). That a chef can't get round it, as by inviting someone again, is only tested.
+The one function that disables or enables an account refuses anyone but an admin (src/people.stet). That only an admin gives out roles, and that a chef can't get round either rule, as by inviting someone again, are only tested.
 
 ### Checked at run time
-That nobody is published in two pairs, or alone, is checked on every save. The check itself is proved to mean that.
-
-That Suggest leaves no two who are kept apart at one station is checked on every call, and it saves nothing otherwise. That check is proved to mean what it says, too.
+Nothing is saved if one of these checks fails, and each is proved to mean what it says.
+- On every save: nobody is published in two pairs, or alone.
+- On every Suggest: no two who are kept apart are left at one station.
 
 ### Only tested
-The steps around that search are only tested (src/matching.stet and src/history.stet), as is the rest of Suggest: finding the recent rounds, which locks it keeps, and numbering the stations.
+Everything else is only tested. That includes the rest of the accounts, which students count as having the same name (src/namesakes.tests), and the rest of what's done about a disabled student: leaving them out of Suggest and of a tasting's progress, and the chef's marks and warning (src/disabled.tests).
 
-**Suggest is sure to find the best division for up to 20 students,** not counting anyone who is sitting out, disabled or locked, or who has nobody they could cook with. Above 20 it uses a quicker search (src/most_placed.stet and src/rings.stet), which makes as many pairs as it can, adds a trio only where that places one more student, and moves students around rings of stations while that helps. That still places as many as it can with the fewest trios, but it may miss the fewest repeats or the lowest error, mostly when there's a trio or few students can cook together. Tests compare it with known best answers: for the most placed and the fewest trios on up to 14, for the lowest error on even classes of up to 60, and for having no repeat on up to 60.
-
-The rest of what's done about a disabled student is only tested too: that Suggest and a tasting's progress leave them out, and the chef's marks and warning (src/disabled.tests). So is which students count as having the same name (src/namesakes.tests).
-
-Everything else is only tested too, including the page and the rest of the accounts. src/term.tests compares palates, biggest misses and published pairs with a plain model, through the server, and src/rotation.tests does the same for locks, rounds and suggestions.
+src/term.tests compares palates, biggest misses and published pairs with a plain model, through the server, and src/rotation.tests does the same for locks, rounds and suggestions.
 
 ## Where things are
 - src/ is the server. Start with state.stet, rules.stet and access.stet. The arithmetic is in misses.stet, biggest_misses.stet, comparison.stet and matching.stet.
