@@ -1,7 +1,7 @@
 # Notes
 
 ## Open questions
-- **Should "Biggest misses" wait for a tasting to close?** It does. The ticket says to look through every score that the student has given, but a miss in an open tasting would show the student the chef's score while they can still change theirs, and would show the chef the student's. The rules below forbid both, so those misses are neither listed nor counted in "and 2 more" until the close.
+None.
 
 The owner has decided these, which the brief and the tickets left open:
 
@@ -14,6 +14,14 @@ The owner has decided these, which the brief and the tickets left open:
 - **"Lowest error first" goes by a station's own remaining error,** whether it's a pair or a trio.
 - **A removed student stays among those kept apart.** The chef sees them marked "Removed", and can undo it.
 - **A round can be finished with a disabled student, or two who are kept apart,** since it records what students were told.
+- **Biggest misses wait for the tasting to close,** since one in an open tasting would give away the chef's score and the student's. Until then they're neither listed nor counted in "and 2 more".
+- **A tasting's results leave out a student's scores on a dish that they didn't finish,** even if one is among their biggest misses.
+- **Above 20 students, Suggest may miss the fewest repeats or the lowest error.**
+- **Names that differ by spaces inside them aren't the same name.**
+- **Every chef sees every account's address under People.**
+- **"Take down" doesn't ask first.**
+- **A student's card may shorten names beside its bars.**
+- **A removed student's scores still stop a tasting from being deleted.**
 
 ## Rules that must always hold
 
