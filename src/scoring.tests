@@ -1,11 +1,12 @@
 import tasks
-import test_tabs { css }
+import test_tabs { BrowserTab, css }
 import server/scenarios { TestClient, becomes_true, kill, start, wait }
 import ./dishes
 import ./kitchen { Cook, Kitchen, Spread, new_kitchen, score }
 import ./main { play }
 import ./tastings
 import ./roster
+import ./rounds { class_of_six }
 
 with scenarios
 
@@ -99,6 +100,55 @@ test "however the chef reaches an open tasting, no score shows until they ask" w
     expect tab.count(css(".scale")) == 0
     tab.click("Cover my scores")
     expect tab.count(css(".scale input:checked")) == 3 + scored_tastes
+  })
+}
+
+// The chef has scored Pho 2, 3, 4 in Soups, which is still being prepared.
+fn pho_for_six() -> (Kitchen, List<Cook>, Spread) {
+  (sauces, cooks) = class_of_six()
+  soups = sauces.prepare(["Pho"], "Soups")
+  score(sauces.chef, soups.dishes[0], (2, 3, 4))
+  (sauces, cooks, soups)
+}
+
+fn lit_scores(tab: BrowserTab) -> List<Text> { tab.texts(css(".scale label:has(:checked)")) }
+
+fn is_covered(tab: BrowserTab) -> Bool {
+  tab.is_checked("Cover my scores") and tab.count(css(".scale")) == 0
+}
+
+test "Back covers the scores that the chef uncovered before following a link" with test_tabs {
+  a_scores = each(true, false)
+  play(() => {
+    (sauces, cooks, soups) = pho_for_six()
+    sauces.chef.send(Server.tastings.open(soups.id))
+    tab = sauces.chef.open_tab("/tastings/{soups.id}")
+    tab.click("Cover my scores")
+    if a_scores {
+      score(cooks[0].client, soups.dishes[0], (5, 5, 5))
+      expect becomes_true(15s, () => tab.is_visible("1 of 6 finished"))
+    }
+
+    expect lit_scores(tab) == ["2", "3", "4"]
+
+    tab.click("Sauces")
+    tab.back()
+    expect is_covered(tab)
+    tab.click("Cover my scores")
+    expect lit_scores(tab) == ["2", "3", "4"]
+  })
+}
+
+test "Forward covers the scores that the chef uncovered before going Back" with test_tabs {
+  play(() => {
+    (sauces, _, soups) = pho_for_six()
+    sauces.chef.send(Server.tastings.open(soups.id))
+    tab = sauces.chef.open_tab("/classes/{sauces.id}")
+    for target in ["Soups", "Cover my scores"] { tab.click(target) }
+    expect lit_scores(tab) == ["2", "3", "4"]
+    tab.back()
+    tab.forward()
+    expect is_covered(tab)
   })
 }
 
