@@ -1,3 +1,4 @@
+import random
 import tasks
 import test_tabs { BrowserTab, css }
 import server/scenarios { TestClient, becomes_true, kill, start, wait }
@@ -148,6 +149,96 @@ test "Forward covers the scores that the chef uncovered before going Back" with 
     expect lit_scores(tab) == ["2", "3", "4"]
     tab.back()
     tab.forward()
+    expect is_covered(tab)
+  })
+}
+
+type Move = switch | tap | linger | open_elsewhere | link | address | reload | back | forward
+
+test "wherever the chef goes, their scores are covered on arriving, and then as they set the switch"
+    with test_tabs {
+  set_time_limit(2m)
+  var rng = random.new(u64(each(1..=24)))
+  play(() => {
+    (sauces, cooks, soups) = pho_for_six()
+    tab = sauces.chef.open_tab("/tastings/{soups.id}")
+
+    // The tab's history alternates between the tasting, at even positions, and its class.
+    var position = 0, last_position = 0
+    var is_open = false, should_cover = false
+    for _ in 0..40 {
+      (move, was_there) = (Move.all[rng.below(Move.all.size)], position % 2 == 0)
+      match move {
+        :switch if was_there => {
+          tab.click("Cover my scores")
+          should_cover = not should_cover
+        }
+        :tap if was_there and not should_cover => tab.click("Pho: salt {1 + rng.below(9)}")
+        :linger => {
+          tab.hide()
+          if is_open {
+            score(cooks[rng.below(6)].client, soups.dishes[0], (5, 5, 5))
+          }
+
+          tab.show()
+        }
+        :open_elsewhere if not is_open => {
+          sauces.chef.send(Server.tastings.open(soups.id))
+          (is_open, should_cover) = (true, true)
+        }
+        :reload => {
+          tab.reload()
+          should_cover = is_open
+        }
+        :link | :address | :back | :forward => {
+          if (move is :back and position == 0) or (move is :forward and position == last_position) {
+            continue
+          }
+
+          // A score mustn't show even for a moment, as while the page waits for the server.
+          always(
+            () => was_there or not is_open or tab.count(css(".scale")) == 0,
+            () => match move {
+              :link => tab.click(if was_there { "Sauces" } else { "Soups" })
+              :address =>
+                tab.visit(if was_there { "/classes/{sauces.id}" } else { "/tastings/{soups.id}" })
+              :back => tab.back()
+              else => tab.forward()
+            },
+          )
+          position += if move is :back { -1 } else { 1 }
+          if move is :link | :address { last_position = position }
+          should_cover = is_open
+        }
+        else => continue
+      }
+
+      wait(2s)
+      if position % 2 == 0 {
+        expect is_covered(tab) == should_cover
+        expect lit_scores(tab).size == if should_cover { 0 } else { 3 }
+      }
+    }
+  })
+}
+
+test "Back shows no score if the tasting has opened since it was left, even offline"
+    with test_tabs {
+  is_offline = each(false, true)
+  play(() => {
+    (sauces, _, soups) = pho_for_six()
+    tab = sauces.chef.open_tab("/tastings/{soups.id}")
+    expect lit_scores(tab) == ["2", "3", "4"]
+    tab.click("Sauces")
+    sauces.chef.send(Server.tastings.open(soups.id))
+    if is_offline { tab.set_network(:offline) }
+    always(
+      () => tab.count(css(".scale")) == 0,
+      () => {
+        tab.back()
+        wait(1m)
+      },
+    )
     expect is_covered(tab)
   })
 }
