@@ -37,6 +37,7 @@ The owner has decided these, which the brief and the tickets left open:
 
 ### Scores
 - No student can learn the chef's scores for a tasting until it closes.
+- However the chef arrives at an open tasting, even by Back or Forward, none of their scores shows until they ask for them.
 - A closed tasting never reopens, and nobody's scores in it are ever added, changed or removed.
 - Only I can enter my scores, and only while I'm in the class and the tasting is open.
 - Only a class's chef can change the class, its tastings, its dishes, the chef's scores, its pairs, its locks, its rounds or who is kept apart.
@@ -65,7 +66,7 @@ The owner has decided these, which the brief and the tickets left open:
 - A chef who is demoted loses their classes until they're a chef again.
 - Students don't see a tasting while it's being prepared. It needs a dish before it can open, and more can be added until it closes.
 - The chef can change their own scores until the tasting closes, and meanwhile sees only how many dishes each student has tasted.
-- While a tasting is open, the chef's own screen starts with their scores covered, even if a dish still needs scoring.
+- While a tasting is open, the chef's own screen starts with their scores covered, even if a dish still needs scoring. The switch then stays as they set it until they leave that screen. After Back or Forward, a tasting that's being prepared is covered too, until the server confirms that it hasn't opened.
 - The chef is told how many students have finished before confirming a close. If more have dishes left by then, the tasting stays open, and the chef can close it again.
 - A dish that a student has scored can't be removed, and nor can its tasting.
 - After the close, the chef can stop a dish from counting toward palates, biggest misses and pairs, as when they mistyped its score. Its scores stay as they were, and students see that it isn't counted.

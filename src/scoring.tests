@@ -243,6 +243,40 @@ test "Back shows no score if the tasting has opened since it was left, even offl
   })
 }
 
+test "after Back, a tasting that's being prepared is uncovered once the server answers"
+    with test_tabs {
+  play(() => {
+    (sauces, _, soups) = pho_for_six()
+    tab = sauces.chef.open_tab("/tastings/{soups.id}")
+    tab.click("Sauces")
+    tab.set_network(:offline)
+    tab.back()
+    wait(1m)
+    expect is_covered(tab)
+    tab.set_network(:ok)
+    expect becomes_true(15s, () => lit_scores(tab) == ["2", "3", "4"])
+  })
+}
+
+test "a page that the browser kept whole comes back covered, just if its tasting is open"
+    with test_tabs {
+  set_time_limit(2m)
+  (was_open, is_open) = each((true, true), (false, true), (false, false))
+  play(() => {
+    (sauces, _, soups) = pho_for_six()
+    if was_open { sauces.chef.send(Server.tastings.open(soups.id)) }
+    tab = sauces.chef.open_tab("/tastings/{soups.id}")
+    if was_open { tab.click("Cover my scores") }
+
+    // Measuring moves this test to Chromium. The simulated browser never keeps a page.
+    expect tab.bounding_boxes(css(".scale")).size == 3
+    tab.visit("/account")
+    if is_open and not was_open { sauces.chef.send(Server.tastings.open(soups.id)) }
+    tab.back()
+    expect is_covered(tab) == is_open
+  })
+}
+
 test "a tasting doesn't close until it's open and the chef has scored every dish" with test_tabs {
   play(() => {
     (kitchen, ann, broths) = open_tasting()

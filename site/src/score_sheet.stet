@@ -4,15 +4,14 @@ import widgets/dialog
 import ../../share/tastes { finished, highest_score, lowest_score, Score, Taste }
 import ../../src/dishes
 import ../../src/scoring { Sheet, SheetDish }
+import ./cover_switch { CoverSwitch, score_cover }
 import ./layout { Field }
 import ./rename { RenameButton }
 import ./taste_parts { TasteName }
 
 pub view ScoreSheet(sheet: Sheet) {
   live scored = sheet.dishes.count(is_scored)
-
-  // The chef watches an open tasting with students looking over their shoulder.
-  var is_covered = sheet.is_chef and sheet.stage is :open
+  live cover = score_cover(sheet)
 
   <div class="stack">
     <p class="muted">
@@ -28,17 +27,12 @@ pub view ScoreSheet(sheet: Sheet) {
         <p class="scored" role="status">
           "You've scored {@scored} of {sheet.dishes.size.with_noun("dish", "dishes")}."
         </p>
-        if sheet.is_chef {
-          <label class="end">
-            <input type="checkbox" role="switch" data-never-store="" checked={edit @is_covered}/>
-            "Cover my scores"
-          </label>
-        }
+        if sheet.is_chef { <CoverSwitch cover={@cover}/> }
       </div>
     }
     <ol class="dishes">
       for dish in sheet.dishes {
-        <DishCard dish={dish} is_chef={sheet.is_chef} is_covered={@is_covered}/>
+        <DishCard dish={dish} is_chef={sheet.is_chef} is_covered={@cover.is_on}/>
       }
     </ol>
     if sheet.is_chef { <NewDishForm tasting_id={sheet.id}/> }
