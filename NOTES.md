@@ -57,6 +57,9 @@ The owner has decided these, which the brief and the tickets left open:
 - A finished round keeps exactly the stations, cooks and figures that were published, until it's deleted.
 - No student is told who is kept apart, what is locked, or anyone else's past station.
 
+### Screens
+- Every lean is drawn whole, at any width from 360 px up, whatever the names.
+
 ## Other rules
 - A score is a whole number from 1 (none at all) to 9 (overpowering).
 - A student has tasted a dish once they've scored all three of its tastes. A dish that's partly scored doesn't count toward a palate or a pair.

@@ -109,7 +109,8 @@ main > section { border-top: 1px solid var(--border); padding-top: 1.25rem }
 .lean-bar > span { position: absolute; inset-block: 0; border-radius: 2px; background: var(--taste) }
 .lean-bar::after { content: ""; position: absolute; inset: -3px auto -3px calc(50% - 1px); width: 2px; background: var(--foreground) }
 .readings a > svg { margin-inline-end: 0.35rem }
-.lean-cell { display: inline-grid; grid-template-columns: 7rem 2.4rem; align-items: center; gap: 0.4rem; font-variant-numeric: tabular-nums; text-align: end }
+/* In a narrow column the bar gives way, so that the number is never cut. */
+.lean-cell { display: inline-grid; grid-template-columns: minmax(0, 7rem) 2.4rem; max-width: 100%; align-items: center; gap: 0.4rem; font-variant-numeric: tabular-nums; text-align: end }
 .misses .wrap { overflow-wrap: anywhere }
 .misses .taste-name { vertical-align: top }
 
