@@ -1,5 +1,5 @@
 import tasks
-import test_tabs { css, role }
+import test_tabs { BrowserTab, css, role }
 import server/scenarios { becomes_true, kill, start }
 import ./classes
 import ./disabled { statuses }
@@ -166,5 +166,32 @@ test "a removed student is still warned of, and can still be let back together" 
     expect chef.texts(css(".chip")) == ["A (A@example.com) · Removed ×"]
     chef.click(css(".chip-remove"))
     expect kept_from(sauces, cooks[1]).is_empty()
+  })
+}
+
+// Keeps A apart from B and E, and opens A's screen as the chef.
+fn apart_from_two() -> (Kitchen, List<Cook>, BrowserTab) {
+  (sauces, cooks) = class_of_six()
+  for i in [1, 4] { keep_apart(sauces, cooks[0], cooks[i]) }
+  chef = sauces.chef.open_tab("/classes/{sauces.id}/students/{cooks[0].id}")
+  (sauces, cooks, chef)
+}
+
+test "mending a typo in the field undoes nothing, and a remove button works by keyboard"
+    with test_tabs {
+  play(() => {
+    (sauces, cooks, chef) = apart_from_two()
+    chef.type("Keep apart from", "x")
+    for key in ["backspace", "backspace", "backspace", "delete"] { chef.press(key) }
+    expect chef.value("Keep apart from") == ""
+    chef.reload()
+    expect chef.texts(css(".chip")) == ["B ×", "E ×"]
+    expect sauces.chef.send(Server.lineups.publish(seen_plan(sauces))) fails e
+      and e.message.starts_with("A and B are kept apart.")
+
+    chef.press_in("Keep apart from", "shift+tab")
+    expect chef.is_focused("Remove: E")
+    chef.press("enter")
+    expect chef.texts(css(".chip")) == ["B ×"] and kept_from(sauces, cooks[0]) == ["B"]
   })
 }
