@@ -1,3 +1,4 @@
+import random
 import tasks
 import test_tabs { BrowserTab, css, role }
 import server/scenarios { becomes_true, kill, start }
@@ -193,5 +194,51 @@ test "mending a typo in the field undoes nothing, and a remove button works by k
     expect chef.is_focused("Remove: E")
     chef.press("enter")
     expect chef.texts(css(".chip")) == ["B ×"] and kept_from(sauces, cooks[0]) == ["B"]
+  })
+}
+
+// These are all that edit a field or work its list. Tab leaves the field, so it isn't one.
+const editing_keys: List<Text> = [
+  "backspace", "delete", "ctrl+backspace", "ctrl+delete", "left", "right", "home", "end",
+  "shift+left", "up", "down", "enter", "space", "escape", "ctrl+a", "ctrl+x", "ctrl+z", "x", "b",
+]
+
+test "whatever is done in the field, everyone who was kept apart still is" with test_tabs {
+  set_time_limit(2m)
+  var rng = random.new(u64(each(1..=8)))
+  play(() => {
+    (sauces, cooks, chef) = apart_from_two()
+    var kept: List<Text> = ["B", "E"]
+    for _ in 0..12 {
+      chef.type("Keep apart from", ["", "x", "B", "E"][rng.below(4)])
+      for _ in 0..4 { chef.press(editing_keys[rng.below(editing_keys.size)]) }
+      now = kept_from(sauces, cooks[0])
+      expect kept.filter(name => not now.has(name)) == []
+      kept = now
+    }
+  })
+}
+
+type Press = click | double_click | tap | enter | space
+
+test "a remove button undoes just its own classmate, however it's pressed" with test_tabs {
+  set_time_limit(2m)
+  (press, (removed, left)) = (Press.all[each(0..5)], each(("B", "E"), ("E", "B")))
+  play(() => {
+    (sauces, cooks, chef) = apart_from_two()
+    button = "Remove: {removed}"
+    match press {
+      :click => chef.click(button)
+      :double_click => chef.double_click(button)
+      :tap => chef.tap(button)
+      :enter | :space => {
+        // A second press mustn't land on the other's button.
+        chef.press_in(button, press.name)
+        chef.press(press.name)
+      }
+    }
+
+    expect kept_from(sauces, cooks[0]) == [left]
+    expect chef.is_focused("Keep apart from")
   })
 }
