@@ -53,6 +53,7 @@ The owner has decided these, which the brief and the tickets left open:
 - Nobody is published in two pairs, or alone.
 - Publishing never places a student who is disabled at that moment.
 - Students see nothing of the pairs until the chef publishes them, and then only their own.
+- Two students stay kept apart until the chef deliberately undoes it.
 - Two students who are kept apart are never suggested, or newly published, at one station.
 - A finished round keeps exactly the stations, cooks and figures that were published, until it's deleted.
 - No student is told who is kept apart, what is locked, or anyone else's past station.
@@ -104,6 +105,7 @@ The owner has decided these, which the brief and the tickets left open:
 
 ### Keeping apart
 - On a student's screen, the chef can keep them apart from any classmates, and undo that. It works both ways, in that class only, and survives removal and rejoining. It moves nobody, and changes no published pair.
+- Only pressing a classmate's own remove button undoes it, by mouse, touch or keyboard, where Tab reaches it. No key in the "Keep apart" field does, even when it's empty.
 - The chef may still drag them together. The station then shows a warning, and publishing is refused with both names.
 - If they're already published together, even if one has since been removed, the Pairs screen warns of it in place of "Students see these pairs."
 

@@ -86,7 +86,7 @@ src/term.tests compares palates, biggest misses and published pairs with a plain
 - The .tests files are the tests, and src/kitchen.tests has their helpers. test/full_class.py takes a class of 60 through a term of 30 rounds on the built server, and fails if Suggest takes two seconds.
 - After changing a saved type, run `stet accept` and commit saved/.
 
-The page uses Stet's look, data tables, sortable board, dialogs, toasts, menus, MultiSelect and icons. It leaves widgets/tabs, since a class's sections are screens with their own addresses, and so are plain links. A round is drawn as the published pairs are, as a list and not a data table, since it has nothing to sort or filter. The bars and dot plots are drawn by hand, since there's no part for charts.
+The page uses Stet's look, data tables, sortable board, dialogs, toasts, menus, combobox and icons. "Keep apart" is a plain combobox beside its own chips, and not a MultiSelect, since Backspace in that removes a choice. The page leaves widgets/tabs, since a class's sections are screens with their own addresses, and so are plain links. A round is drawn as the published pairs are, as a list and not a data table, since it has nothing to sort or filter. The bars and dot plots are drawn by hand, since there's no part for charts.
 
 ## Putting it online
 Stet's pages are experimental.
