@@ -1,7 +1,9 @@
-import test_tabs { css }
+import test_tabs { BrowserTab, css }
 import server/scenarios { becomes_true }
-import ./kitchen { new_kitchen, score }
+import ./disabled { statuses }
+import ./kitchen { Kitchen, new_kitchen, score }
 import ./main { play }
+import ./rounds { class_of_six }
 import ./tastings
 import ./dishes
 
@@ -70,5 +72,53 @@ test "a dish that the chef leaves out counts toward nothing until it's put back"
     expect ann.open_tab("/tastings/{broths.id}").is_visible("Not counted")
     tab.click("Count Pho toward palates and pairs")
     expect tab.texts(css(".readings td")) == ["Ann", "2", "−1.5", "−0.5", "0.0"]
+  })
+}
+
+fn first_tasting(sauces: Kitchen) -> Text {
+  "/tastings/{sauces.chef.send(Server.tastings.list(sauces.id))[0].id}"
+}
+
+pub fn rename_on(tab: BrowserTab, name: Str, new_name: Str) {
+  tab.click("Rename {name}")
+  tab.type("New name", new_name)
+  tab.click("Save")
+}
+
+test "the chef renames a closed tasting's dish, which changes no result or pair" with test_tabs {
+  play(() => {
+    (sauces, cooks) = class_of_six()
+    chef = sauces.chef.open_tab(first_tasting(sauces))
+    rename_on(chef, "Dashi", "Kombu stock")
+    expect chef.texts(css(".results h2")) == ["Kombu stock"]
+    expect not chef.is_visible("Remove Kombu stock") and not chef.is_visible("Add dish")
+    chef.visit("/classes/{sauces.id}/pairs")
+    expect statuses(chef) == ["Students see these pairs."]
+
+    a = cooks[0].client.open_tab(first_tasting(sauces))
+    expect a.texts(css(".results h2")) == ["Kombu stock"]
+    expect a.texts(css(".taste-salt .verdict")) == ["Chef 5, you 7: 2 above"]
+    expect a.count(css("main button")) == 0
+    a.click("Sauces")
+    expect a.texts(css(".misses tbody tr")) == ["Kombu stock Broths Salt 7 5 +2"]
+    expect a.texts(css(".gauge strong"))[0] == "+2.0"
+  })
+}
+
+test "a dish that isn't counted can be renamed too, but not to a blank or too long a name"
+    with test_tabs {
+  play(() => {
+    (sauces, _) = class_of_six()
+    chef = sauces.chef.open_tab(first_tasting(sauces))
+    chef.click("Count Dashi toward palates and pairs")
+    rename_on(chef, "Dashi", "Kombu stock")
+    for refused in ["", " ", "W".repeat(81)] {
+      rename_on(chef, "Kombu stock", refused)
+      expect chef.has_text(css("dialog"), "Enter a name of up to 80 characters.")
+      chef.click("Cancel")
+    }
+
+    chef.reload()
+    expect chef.texts(css(".results :is(h2, .badge)")) == ["Kombu stock", "Not counted"]
   })
 }
