@@ -3,6 +3,7 @@ import calls { Edit }
 import server/backend { Tx, User }
 import ../share/tastes { Taste }
 import ./access
+import ./facts
 import ./state { Dish, State }
 
 pub type Title = state.Title
@@ -24,6 +25,17 @@ export mutation add(
 }
 
 export mutation rename(user: User, edit db: State, id: Text, name: Edit<Title>) -> Title {
+  // Only the class's chef can, and it changes nothing but that dish's name.
+  claim if succeeds {
+    (old db).dishes.row(id) is some(was)
+      and (old db).tastings.row(was.tasting_id) is some(tasting)
+      and facts.teaches(old db, user, tasting.class_id)
+      and db.dishes.row(id) == Dish { ..was, name: result }
+  }
+
+  claim db.dishes.differs_only_at(old db.dishes, id)
+  claim identical(db, State { ..old db, dishes: db.dishes })
+
   var dish = access.dish_to_change(db, user, id)
   dish.name = name.over(dish.name)
   db.dishes.put(id, dish)

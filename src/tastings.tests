@@ -2,8 +2,9 @@ import test_tabs { css }
 import server/scenarios { becomes_true }
 import ./account { signed_in }
 import ./dishes
-import ./kitchen { new_kitchen }
+import ./kitchen { new_kitchen, score }
 import ./main { play }
+import ./results { rename_on }
 import ./scoring
 
 with scenarios
@@ -46,6 +47,35 @@ test "the list of classes says when a tasting is open" with test_tabs {
     expect not tab.is_visible("A tasting is open")
     kitchen.chef.send(Server.tastings.open(broths.id))
     expect becomes_true(15s, () => tab.is_visible("A tasting is open"))
+  })
+}
+
+test "at every stage, just the chef can rename the tasting and each dish, and only the name changes"
+    with test_tabs {
+  set_time_limit(2m)
+  stage = Stage.all[each(0..3)]
+  play(() => {
+    kitchen = new_kitchen()
+    (chef, ann) = (kitchen.chef, kitchen.enroll("Ann").client)
+    broths = kitchen.prepare(["Dashi", "Pho"])
+    for dish in broths.dishes { score(chef, dish, (5, 2, 3)) }
+    if stage != :preparing {
+      chef.send(Server.tastings.open(broths.id))
+      score(ann, broths.dishes[0], (7, 1, 3))
+    }
+
+    if stage is :closed {
+      chef.send(Server.tastings.close(broths.id))
+      chef.send(Server.dishes.set_counted(broths.dishes[1], false))
+    }
+
+    tabs = [chef.open_tab("/tastings/{broths.id}"), ann.open_tab("/tastings/{broths.id}")]
+    expect not tabs[1].screen().contains("Rename")
+    for (name, new_name) in [("Broths", "Stocks"), ("Dashi", "Kombu stock"), ("Pho", "Fumet")] {
+      expected = tabs.map(tab => tab.texts(css("main"))[0].replace(name, new_name))
+      rename_on(tabs[0], name, new_name)
+      expect becomes_true(5s, () => tabs.map(tab => tab.texts(css("main"))[0]) == expected)
+    }
   })
 }
 
