@@ -74,6 +74,7 @@ The owner has decided these, which the brief and the tickets left open:
 - The chef is told how many students have finished before confirming a close. If more have dishes left by then, the tasting stays open, and the chef can close it again.
 - A dish that a student has scored can't be removed, and nor can its tasting.
 - After the close, the chef can stop a dish from counting toward palates, biggest misses and pairs, as when they mistyped its score. Its scores stay as they were, and students see that it isn't counted.
+- The chef can rename a dish at any stage, whether or not it's counted, and that changes nothing but its name. After the close, no dish can be added or removed.
 - A student's lean on a taste is the average of their score less the chef's, over every counted dish that they've tasted in that class. It's shown to a tenth of a point, and under half a point is called in tune.
 - A pair's remaining error is how far its average lands from the chef on each taste, added up without signs.
 - Suggest never joins students who share no dish or are kept apart. Within that it places as many as it can, then makes no more trios than that needs, then has the fewest repeats, and then keeps the sum of the squares of the remaining errors low, so that no pair is left far off. There may be several trios, even in an even class.

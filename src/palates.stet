@@ -8,10 +8,10 @@ import ./account
 import ./biggest_misses { BiggestMisses }
 import ./facts
 import ./misses { Palate }
-import ./state { State }
+import ./state { State, Title }
 
 // A dish of a closed tasting, with the chef's scores.
-pub data Benchmark { id: Text, name: Text, is_counted: Bool, chef: PerTaste<Score> }
+pub data Benchmark { id: Text, name: Title, is_counted: Bool, chef: PerTaste<Score> }
 
 // Says that each of these is a dish of one of the class's closed tastings, as it's saved.
 pub spec fn are_benchmarks(db: State, class_id: Str, dishes: [Benchmark]) -> Bool {

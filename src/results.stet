@@ -6,13 +6,13 @@ import ./access { Viewer }
 import ./account
 import ./facts
 import ./palates { Benchmark, Reading }
-import ./state { State }
+import ./state { State, Title }
 
 pub data Taster { key id: Text, name: Text, scores: PerTaste<Score> }
 
 pub data DishResult {
   key id: Text,
-  name: Text,
+  name: Title,
   is_counted: Bool,
   chef: PerTaste<Score>,
   tasters: List<Taster>,

@@ -114,7 +114,8 @@ test "a dish that isn't counted can be renamed too, but not to a blank or too lo
     rename_on(chef, "Dashi", "Kombu stock")
     for refused in ["", " ", "W".repeat(81)] {
       rename_on(chef, "Kombu stock", refused)
-      expect chef.has_text(css("dialog"), "Enter a name of up to 80 characters.")
+      why = if refused == "" { "This is required." } else { "Enter a name of up to 80 characters." }
+      expect chef.has_text(css("dialog"), why)
       chef.click("Cancel")
     }
 

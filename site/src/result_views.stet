@@ -8,6 +8,7 @@ import ../../src/results { DishResult }
 import ../../src/roster
 import ../../src/scoring { Sheet }
 import ./palate_views { ReadingTable }
+import ./rename { RenameButton }
 import ./taste_parts { TasteName }
 
 // Only the chef may ask for the roster, so a student's results go without one.
@@ -46,6 +47,7 @@ view DishCard(dish: DishResult, roster: Roster, is_chef: Bool) {
   <li class="card stack">
     <div class="row title">
       <h2>{dish.name}</h2>
+      if is_chef { <RenameButton kind={:dish} id={dish.id} name={dish.name}/> }
       if not dish.is_counted { <span class="badge warning">"Not counted"</span> }
       if is_chef {
         <span class="muted end">"Tasted by {dish.tasters.size}"</span>
