@@ -2,7 +2,7 @@
 import ../../share/accounts { Roster }
 
 pub view StudentName(roster: Roster, id: Str, name: Str) {
-  {name}
+  <span class="name">{name}</span>
   <DisabledMark roster={roster} id={id}/>
   <Email address={roster.email_if_needed(id)}/>
 }
