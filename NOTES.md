@@ -60,6 +60,7 @@ The owner has decided these, which the brief and the tickets left open:
 
 ### Screens
 - Every lean is drawn whole, at any width from 360 px up, whatever the names.
+- Every mark or address is drawn beside the student it belongs to, whichever way the names are written.
 
 ## Other rules
 - A score is a whole number from 1 (none at all) to 9 (overpowering).

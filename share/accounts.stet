@@ -1,4 +1,5 @@
 // What a class's chef is told about their students' accounts.
+import ./direction { isolated }
 
 pub data Account { key id: Text, email: Text, is_disabled: Bool, has_namesake: Bool }
 
@@ -22,5 +23,5 @@ pub fn Roster.email_if_needed(self, id: Str) -> Text? {
 pub fn Roster.label(self, id: Str, name: Str) -> Text { with_email(name, @email_if_needed(id)) }
 
 pub fn with_email(name: Str, email: Str?) -> Text {
-  if email is some(address) { "{name} ({address})" } else { name }
+  if email is some(address) { "{isolated(name)} ({address})" } else { isolated(name) }
 }

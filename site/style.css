@@ -144,6 +144,8 @@ main > section { border-top: 1px solid var(--border); padding-top: 1.25rem }
 /* Rounds, and keeping apart */
 .sections + .round { margin-top: 1.25rem; border-top: 0; padding-top: 0 }
 .names { overflow-wrap: anywhere }
+/* Partners share a line, so each is a box that neither a line break nor a name's direction can split. */
+.names :is(.student, .name) { display: inline-block; max-width: 100% }
 .figures { white-space: normal }
 .apart .multi-select { max-width: 36rem }
 .apart :is(.chip, [role=option]) { max-width: 100%; height: auto; white-space: normal; overflow-wrap: anywhere }

@@ -1,4 +1,5 @@
 // The top of each of a class's screens.
+import ../../share/direction { isolated }
 import ../../src/classes { ClassSummary }
 import ./rename { RenameButton }
 
@@ -15,7 +16,7 @@ pub view ClassHeader(class: ClassSummary, section: Section) {
         }
       </div>
       <p class="muted byline">
-        "Chef {class.chef} · {class.student_count.with_noun("student", "students")}"
+        "Chef {isolated(class.chef)} · {class.student_count.with_noun("student", "students")}"
       </p>
     </div>
   </header>

@@ -1,5 +1,6 @@
 // The user's classes, and the ways into a new one.
 import router
+import ../../share/direction { isolated }
 import ../../src/account
 import ../../src/classes { ClassSummary }
 import ../../src/roster
@@ -34,7 +35,7 @@ view ClassCard(class: ClassSummary) {
   <li class="card stack class-card">
     <h2><a href="/classes/{class.id}">{class.name}</a></h2>
     <p class="muted">
-      if class.is_chef { "You teach this" } else { "Chef {class.chef}" }
+      if class.is_chef { "You teach this" } else { "Chef {isolated(class.chef)}" }
       " · {class.student_count.with_noun("student", "students")}"
     </p>
     if class.has_open_tasting { <span class="badge success">"A tasting is open"</span> }

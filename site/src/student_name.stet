@@ -2,9 +2,11 @@
 import ../../share/accounts { Roster }
 
 pub view StudentName(roster: Roster, id: Str, name: Str) {
-  <span class="name">{name}</span>
-  <DisabledMark roster={roster} id={id}/>
-  <Email address={roster.email_if_needed(id)}/>
+  <span class="student">
+    <bdi class="name">{name}</bdi>
+    <DisabledMark roster={roster} id={id}/>
+    <Email address={roster.email_if_needed(id)}/>
+  </span>
 }
 
 pub view DisabledMark(roster: Roster, id: Str) {
