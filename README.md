@@ -51,6 +51,7 @@ The proofs name each query, so a new one isn't covered until it's added. These a
 
 ### Proved of scores, palates and pairs
 - **Scores.** Setting a score succeeds for just those who may, saves what they sent, and touches no other taste or dish. Clearing a dish removes all three of their scores for it, and touches no other dish. Only two functions can read a saved score, and they give it to exactly those who may see it (src/access.stet). Any score in a tasting's results is the saved one. That the score sheet has the saved ones, and that the results have everyone who finished a dish, are only tested.
+- **Renaming a dish.** If it's accepted, it came from the class's chef, and changes nothing in the tables but that dish's name (src/dishes.stet). That it's accepted at every stage, and saves the name that was typed, are only tested.
 - **Palates.** A student's palate has exactly the counted dishes that they finished in the class's closed tastings, and their overall leans are the averages of their scores less the chef's (src/palates.stet). They and their chef can get it whenever they're in the class, and the chef's list has every student. Choosing the dishes for a single tasting's leans is only tested.
 - **Biggest misses.** Every listed miss is real: both scores are the saved ones for that dish and taste, and their difference is right and is 2 or more. Its dish is a counted one in one of the class's closed tastings, and both have their saved names. At most five are listed, biggest first. A miss is only left out for five that are at least as big, and the reply then says that there are more (src/biggest_misses.stet). Just the student and their chef can get the list, and only while the student is in the class. The order of ties, that no miss is listed twice, and the number in "and 2 more" are only tested.
 - **Pairs.** Every figure for a pair or a trio comes from exactly the dishes that they all tasted: the number of dishes, each one's leans, their leans together, how far off they are together and apart, and the taste to double-check, even in a tie. An error in one taste never cancels one in another (src/comparison.stet).
@@ -75,6 +76,12 @@ Nothing is saved if one of these checks fails, and each is proved to mean what i
 
 ### Only tested
 Everything else is only tested. That includes the rest of the accounts, which students count as having the same name (src/namesakes.tests), and the rest of what's done about a disabled student: leaving them out of Suggest and of a tasting's progress, and the chef's marks and warning (src/disabled.tests).
+
+These rules about the page are only tested, and Chromium is the only real browser that's tried:
+- The chef's scores are covered however they arrive at an open tasting, over random walks of links, reloads, Back and Forward (src/scoring.tests).
+- No key in the "Keep apart" field undoes a keeping apart (src/apart.tests).
+- Every lean is whole, measured at 16 widths from 360 to 1920 px, with long names (src/leans.tests).
+- A mark or an address stays beside its student, even among right-to-left names. That's measured on the board, in the published pairs and in the rounds. In a sentence, it's only checked that each such name is set apart (src/marks.tests).
 
 src/term.tests compares palates, biggest misses and published pairs with a plain model, through the server, and src/rotation.tests does the same for locks, rounds and suggestions.
 

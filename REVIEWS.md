@@ -1,5 +1,7 @@
 # Reviews
 
+Of the bugs below, only the Join button that runs off a phone's screen is still open. The owner has answered every question: Backspace no longer undoes a keeping apart, and NOTES.md has the rest.
+
 ## 2027-01-09, of 6a322b7
 
 Two bugs, both on the page. I found no wrong figure, leak, lost data or panic on the server.
