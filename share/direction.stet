@@ -5,7 +5,10 @@
 pub fn isolated(name: Str) -> Text {
   if not name.chars.list().any(can_change_direction) { return name }
   var text = "\u{2068}"
-  for c in name.chars { text.push_char(if can_end_isolation(c) { ' ' } else { c }) }
+  for c in name.chars {
+    text.push_char(if can_end_isolation(c) { ' ' } else { c })
+  }
+
   text + "\u{2069}"
 }
 

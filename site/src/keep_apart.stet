@@ -4,7 +4,7 @@ import widgets/combobox { Combobox, Option }
 import ../../share/accounts { Roster }
 import ../../src/apart { Classmate }
 
-// This isn't a MultiSelect, since Backspace in its field removes a choice. Here the field only adds.
+// The field can only add. It isn't a MultiSelect, since Backspace in that removes a choice.
 pub view KeepApart(class_id: Text, student_id: Text, classmates: List<Classmate>, roster: Roster) {
   var typed = ""
   var announcement = ""

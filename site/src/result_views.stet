@@ -47,7 +47,9 @@ view DishCard(dish: DishResult, roster: Roster, is_chef: Bool) {
   <li class="card stack">
     <div class="row title">
       <h2>{dish.name}</h2>
-      if is_chef { <RenameButton kind={:dish} id={dish.id} name={dish.name}/> }
+      if is_chef {
+        <RenameButton kind={:dish} id={dish.id} name={dish.name}/>
+      }
       if not dish.is_counted { <span class="badge warning">"Not counted"</span> }
       if is_chef {
         <span class="muted end">"Tasted by {dish.tasters.size}"</span>
