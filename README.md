@@ -2,7 +2,9 @@
 
 A teaching kitchen's partner matcher, written in Stet. A chef sets out dishes and privately scores their salt, sourness and sweetness, and the students score them too. When the tasting closes, each student sees how far above or below the chef they land, and their five biggest misses. The app suggests partners whose errors cancel, the chef adjusts and publishes the pairs, and each pair is told which taste to double-check. The chef finishes each round, so that later suggestions bring fresh partners.
 
-NOTES.md has the rules, and what was decided where SPEC.md is silent.
+A score is a whole number from 1, for none at all, to 9, for overpowering. A student's *lean* on a taste is the average of their score less the chef's. Scoring above the chef is underseasoning, since someone who finds a dish saltier will stop salting sooner, and scoring below is overseasoning. A class holds up to 60 students, and anyone who has its code can join it.
+
+SPEC.md is the owner's brief, and NOTES.md has the rest of the rules.
 
 ## Trying it
 
@@ -84,6 +86,10 @@ These rules about the page are only tested, and Chromium is the only real browse
 - A mark or an address stays beside its student, even among right-to-left names. That's measured on the board, in the published pairs and in the rounds. In a sentence, it's only checked that each such name is set apart (src/marks.tests).
 
 src/term.tests compares palates, biggest misses and published pairs with a plain model, through the server, and src/rotation.tests does the same for locks, rounds and suggestions.
+
+## Known faults
+- On a phone, a long class name pushes the Join button off the screen.
+- A very long name of one's own pushes "Sign out" off the top bar.
 
 ## Where things are
 - src/ is the server. Start with state.stet, rules.stet and access.stet. The arithmetic is in misses.stet, biggest_misses.stet, comparison.stet and matching.stet.
