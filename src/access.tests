@@ -3,19 +3,19 @@ import server/access_test { Customer }
 import server/scenarios { anonymous, Reply, TestClient }
 import server/two_worlds
 import ../share/tastes { Score }
-import ./account { joined, signed_in }
-import ./apart { keep_apart }
-import ./kitchen { Cook, Kitchen, new_kitchen, score, Spread }
-import ./locks { lock }
-import ./main { play }
-import ./people { invited }
+import ./account
+import ./apart
 import ./classes
+import ./kitchen {
+  arrange, class_of_four, class_of_six, Cook, finish_round, invited, joined, keep_apart, Kitchen,
+  lock, new_kitchen, publish_plan, score, seen_time, signed_in, Spread, suggest_and_publish,
+}
+import ./main { play }
+import ./people
 import ./roster
-import ./rounds { arrange, class_of_six, finish_round, seen_time }
-import ./tastings
+import ./rounds
 import ./scoring
-import ./seating { class_of_four }
-import ./lineups { publish_plan, suggest_and_publish }
+import ./tastings
 
 // This fails if a user can see or change what's another's, or use what's only for chefs. It finds
 // each export by itself.

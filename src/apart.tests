@@ -3,19 +3,15 @@ import tasks
 import test_tabs { BrowserTab, css, role }
 import server/scenarios { becomes_true, kill, start }
 import ./classes
-import ./disabled { statuses }
-import ./kitchen { Cook, Kitchen }
-import ./lineups { seen_plan }
+import ./kitchen {
+  arrange, class_of_six, Cook, keep_apart, Kitchen, outsiders, rename, seen_plan, seen_time,
+  statuses,
+}
+import ./lineups
 import ./main { play }
-import ./namesakes { rename }
 import ./roster
-import ./rounds { arrange, class_of_six, outsiders, seen_time }
 
 with scenarios
-
-pub fn keep_apart(sauces: Kitchen, one: Cook, other: Cook) {
-  sauces.chef.send(Server.apart.keep(sauces.id, one.id, other.id))
-}
 
 fn kept_from(sauces: Kitchen, cook: Cook) -> List<Text> {
   others = sauces.chef.send(Server.apart.classmates(sauces.id, cook.id))

@@ -1,13 +1,11 @@
 import calls { Edit }
 import test_tabs { css, BrowserTab }
 import server/scenarios { anonymous, becomes_true, wait }
-import ./account { signed_in }
 import ./classes
 import ./dishes
-import ./kitchen { Cook, Kitchen, new_kitchen, score, Spread }
+import ./kitchen { Cook, invited, Kitchen, new_kitchen, score, signed_in, Spread }
 import ./main { play }
 import ./palates
-import ./people { invited }
 import ./roster
 import ./scoring
 import ./tastings

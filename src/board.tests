@@ -1,13 +1,13 @@
 import calls { Seen }
 import test_tabs { BrowserTab, css }
 import server/scenarios { becomes_true }
+import ./kitchen {
+  arrange, class_of_six, cook_round, finish_round, listed, outsiders, rename, reunions,
+}
 import ./main { play }
-import ./namesakes { rename }
-import ./rounds { arrange, class_of_six, cook_round, finish_round, listed, outsiders }
+import ./rounds
 
 with scenarios
-
-pub fn reunions(tab: BrowserTab) -> List<Text> { tab.texts(css(".reunion")) }
 
 test "the board says which of a station's cooks have been together, and when last" with test_tabs {
   play(() => {

@@ -1,9 +1,8 @@
 import test_tabs { css }
 import server/scenarios
-import ./account { joined, signed_in }
-import ./kitchen { new_kitchen }
+import ./kitchen { invited, joined, new_kitchen, signed_in }
 import ./main { play }
-import ./people { invited }
+import ./people
 import ./roster
 
 test "a chef starts classes, and sees only their own, newest first" with scenarios, test_tabs {

@@ -1,4 +1,4 @@
-import ./misses { Misses, tasted }
+import ./kitchen { Misses, tasted }
 
 fn compared(first: [Misses?], second: [Misses?]) -> Comparison {
   compare([tasted(first), tasted(second)]) else panic("they share a dish")

@@ -3,23 +3,19 @@ import random
 import tasks
 import test_tabs { BrowserTab, css }
 import server/scenarios { becomes_true }
-import ./account { signed_in }
-import ./kitchen { Cook, new_kitchen, score }
-import ./lineups { seen_plan, two_published_pairs }
+import ./kitchen {
+  names_at, new_kitchen, published_names, score, seen_plan, set_disabled, signed_in, statuses,
+  suggested, two_published_pairs,
+}
+import ./lineups
 import ./main { play }
 import ./palates
 import ./people
+import ./seating { Place }
 import ./tastings
-import ./seating { names_at, Place }
 
 with scenarios
 
-pub fn set_disabled(cook: Cook, is_disabled: Bool) {
-  signed_in("admin").send(Server.people.set_disabled(cook.id, is_disabled))
-}
-
-pub fn statuses(tab: BrowserTab) -> List<Text> { tab.texts(css(".publishing .status")) }
-pub fn published_names(tab: BrowserTab) -> List<Text> { tab.texts(css(".published .names")) }
 fn not_placed(tab: BrowserTab) -> List<Text> { tab.texts(css("ul[aria-label='Not placed'] .cook")) }
 
 const warning = "A published pair has a disabled student."

@@ -1,18 +1,82 @@
-// The class that most scenes take place in.
+// Every helper that more than one file of tests uses, apart from `play`, which is in main.tests.
 import calls { Edit, Seen }
-import server/scenarios { TestClient }
-import ../share/tastes { Score }
-import ./account { joined }
-import ./dishes
-import ./palates
-import ./people { invited }
+import test_tabs { BrowserTab, css }
+import server/scenarios {
+  Checkpoint, Reply, TestClient, anonymous, as_user, becomes_true, checkpoint, last_as_reply,
+}
+import ../share/joining { anyone_may_join }
+import ../share/tastes { PerTaste, Score }
+import ./account
+import ./apart
+import ./board
 import ./classes
-import ./roster
-import ./rounds
+import ./dishes
 import ./lineups
+import ./misses { Miss, Palate }
+import ./palates
+import ./people
+import ./reset
+import ./roles { Role }
+import ./roster
+import ./rounds { ListedRound }
 import ./scoring
-import ./seating { Plan }
+import ./seating { Place, Plan }
+import ./state { StationNumber }
 import ./tastings { Title }
+
+// ## Accounts
+
+// `Server.FILE.NAME(…)` makes the call that the page would. A client's `send` sends it and returns
+// the result, or fails as it would on the page. `post_call` returns the whole reply.
+pub fn joined(name: Str) -> TestClient {
+  if not anyone_may_join { return invited(name).0 }
+  since = checkpoint()
+  _ = post_join(name, none)
+  as_user(name).with_login(post_join(name, mailed_code(name, since)))
+}
+
+pub fn post_join(name: Str, code: Text?) -> Reply {
+  anonymous().post_call(Server.account.join(name, "{name}@example.com", "a-password", code))
+}
+
+// Returns the code in the newest mail to them, which starts with that or with a link that ends in
+// it.
+pub fn mailed_code(name: Str, since: Checkpoint) -> Text {
+  to_them: Text = "MAIL {name.lower_ascii()}@example.com"
+  expect becomes_true(20s, () => not since.outgoing_calls(to_them).is_empty())
+  line = copy last_as_reply(since.outgoing_calls(to_them)).body.lines()[0]
+  Text(line.cut('#').1 else line)
+}
+
+// The settings in `play` add an admin, who is `signed_in("admin")`.
+pub fn signed_in(name: Str) -> TestClient {
+  signing_in = Server.account.sign_in("{name}@example.com", "a-password")
+  as_user(name).with_login(anonymous().post_call(signing_in))
+}
+
+// Returns someone whom the admin has invited, and their account's id.
+pub fn invited(name: Str, role: Role = :student) -> (TestClient, Text) {
+  (admin, since) = (signed_in("admin"), checkpoint())
+  admin.send(Server.people.invite(name, "{name.lower_ascii()}@example.com", role))
+  anonymous().send(Server.reset.set_password(mailed_code(name, since), "a-password"))
+  (signed_in(name), id_of(admin, name.lower_ascii()))
+}
+
+pub fn id_of(staff: TestClient, name: Str) -> Text {
+  everyone = staff.send(Server.people.list())
+  copy (everyone.first_where(it => it.email == "{name}@example.com") else panic("not listed")).id
+}
+
+pub fn rename(cook: Cook, name: account.UserName) {
+  old_name = cook.client.send(Server.account.my_name())
+  _ = cook.client.send(Server.account.rename(Edit.of(old_name, name)))
+}
+
+pub fn set_disabled(cook: Cook, is_disabled: Bool) {
+  signed_in("admin").send(Server.people.set_disabled(cook.id, is_disabled))
+}
+
+// ## A class
 
 pub data Kitchen { chef: TestClient, id: Text }
 pub data Cook { client: TestClient, id: Text }
@@ -34,29 +98,13 @@ pub fn Kitchen.enroll(self, name: Str) -> Cook {
   Cook { client, id: student.id }
 }
 
-// A tasting's id, and those of its dishes.
-pub data Spread { id: Text, dishes: List<Text> }
-
-pub fn Kitchen.prepare(self, names: [Title], title: Title = "Broths") -> Spread {
-  id = @chef.send(Server.tastings.add(@id, title))
-  Spread { id, dishes: names.map(name => @chef.send(Server.dishes.add(id, name))) }
-}
-
-// Salt, sourness and sweetness.
-pub type Scores = (Score, Score, Score)
-
-pub fn score(client: TestClient, dish_id: Str, scores: Scores) {
-  client.send(Server.scoring.set(dish_id, :salt, scores.0))
-  client.send(Server.scoring.set(dish_id, :sour, scores.1))
-  client.send(Server.scoring.set(dish_id, :sweet, scores.2))
-}
-
-// Sets out these dishes with the chef's scores, and opens their tasting.
-pub fn Kitchen.serve(self, menu: [(Title, Scores)], title: Title = "Broths") -> Spread {
-  spread = @prepare(menu.map(dish => dish.0), title)
-  for i, dish_id in spread.dishes { score(@chef, dish_id, menu[i].1) }
-  @chef.send(Server.tastings.open(spread.id))
-  spread
+// A student, another chef and an admin, each with how they're refused what's only for the chef.
+pub fn outsiders(student: Cook) -> List<(TestClient, calls.CallErrorKind)> {
+  [
+    (copy student.client, :forbidden),
+    (invited("Omar", :chef).0, :not_found),
+    (signed_in("admin"), :not_found),
+  ]
 }
 
 // Has an outsider call the routes that two_worlds finds no arguments for, so that it compares their
@@ -75,4 +123,224 @@ pub fn Kitchen.try_the_rest(self, outsider: TestClient, spread: Spread) {
     outsider.post_call(Server.dishes.set_counted(dish_id, false)),
     outsider.post_call(Server.scoring.clear(dish_id)),
   ]
+}
+
+// ## Tastings
+
+// A tasting's id, and those of its dishes.
+pub data Spread { id: Text, dishes: List<Text> }
+
+// Salt, sourness and sweetness.
+pub type Scores = (Score, Score, Score)
+
+pub fn Kitchen.prepare(self, names: [Title], title: Title = "Broths") -> Spread {
+  id = @chef.send(Server.tastings.add(@id, title))
+  Spread { id, dishes: names.map(name => @chef.send(Server.dishes.add(id, name))) }
+}
+
+pub fn score(client: TestClient, dish_id: Str, scores: Scores) {
+  client.send(Server.scoring.set(dish_id, :salt, scores.0))
+  client.send(Server.scoring.set(dish_id, :sour, scores.1))
+  client.send(Server.scoring.set(dish_id, :sweet, scores.2))
+}
+
+// Sets out these dishes with the chef's scores, and opens their tasting.
+pub fn Kitchen.serve(self, menu: [(Title, Scores)], title: Title = "Broths") -> Spread {
+  spread = @prepare(menu.map(dish => dish.0), title)
+  for i, dish_id in spread.dishes { score(@chef, dish_id, menu[i].1) }
+  @chef.send(Server.tastings.open(spread.id))
+  spread
+}
+
+// ## Classes that have tasted Broths
+
+// Gives the kitchen, and Ann, Bo, Cy and Di. These are their misses, and Di wasn't there for Pho.
+//
+//            Ann          Bo           Cy           Di
+//   Dashi    +3 +1  0      0 +2 -1     -2 +1  0      0 -2 -2
+//   Pho      +1 +2  0     +4 +4 +4     -2  0 -1
+pub fn class_of_four() -> (Kitchen, List<Cook>) {
+  sauces = new_kitchen()
+  cooks = ["Ann", "Bo", "Cy", "Di"].map(name => sauces.enroll(name))
+  broths = sauces.serve([("Dashi", (5, 4, 3)), ("Pho", (4, 3, 5))])
+  dashi: [Scores] = [(8, 5, 3), (5, 6, 2), (3, 5, 3), (5, 2, 1)]
+  pho: [Scores] = [(5, 5, 5), (8, 7, 9), (2, 3, 4)]
+  for i, scores in dashi { score(cooks[i].client, broths.dishes[0], scores) }
+  for i, scores in pho { score(cooks[i].client, broths.dishes[1], scores) }
+  sauces.chef.send(Server.tastings.close(broths.id))
+  (sauces, cooks)
+}
+
+// Gives the kitchen, and A, B, C and D. A and B are 2 above and 2 below the chef on salt, and C and
+// D are 1 above and 1 below on sourness. They've been suggested and published in those pairs.
+pub fn two_published_pairs() -> (Kitchen, List<Cook>) {
+  sauces = new_kitchen()
+  cooks = ["A", "B", "C", "D"].map(name => sauces.enroll(name))
+  broths = sauces.serve([("Dashi", (5, 5, 5))])
+  dashi: [Scores] = [(7, 5, 5), (3, 5, 5), (5, 6, 5), (5, 4, 5)]
+  for i, scores in dashi { score(cooks[i].client, broths.dishes[0], scores) }
+  sauces.chef.send(Server.tastings.close(broths.id))
+  suggest_and_publish(sauces)
+  (sauces, cooks)
+}
+
+// Gives the kitchen, and A to F, whose misses on one dish are below. E and F are sitting out. A and
+// B are at station 1, C and D are at station 2, and that's published.
+//
+//   A +2 0 0    B -2 0 0    C +1 +1 0    D -1 -1 0    E 0 0 +2    F 0 0 -2
+pub fn class_of_six() -> (Kitchen, List<Cook>) {
+  sauces = new_kitchen()
+  cooks = ["A", "B", "C", "D", "E", "F"].map(name => sauces.enroll(name))
+  broths = sauces.serve([("Dashi", (5, 5, 5))])
+  dashi: [Scores] = [(7, 5, 5), (3, 5, 5), (6, 6, 5), (4, 4, 5), (5, 5, 7), (5, 5, 3)]
+  for i, scores in dashi { score(cooks[i].client, broths.dishes[0], scores) }
+  sauces.chef.send(Server.tastings.close(broths.id))
+  seat(sauces, "EF", :sitting_out)
+  arrange(sauces, ["AB", "CD"])
+  publish_plan(sauces)
+  (sauces, cooks)
+}
+
+// ## The chef's board
+
+pub fn seen_plan(sauces: Kitchen) -> Seen<Plan> {
+  Seen.of(sauces.chef.send(Server.seating.plan(sauces.id)))
+}
+
+// Gives the stations and who isn't placed, as in "1:AB 2:CD -E".
+pub fn board_of(sauces: Kitchen) -> Text {
+  plan = seen_plan(sauces).value
+  stations = plan.stations.map(station => {
+    here = plan.cooks.filter(cook => station.cook_ids.has(cook.id))
+    "{station.number}:{here.map(cook => cook.name).join("")}"
+  })
+
+  unplaced = plan.cooks.filter(cook => cook.place is :unplaced).map(cook => "-{cook.name}")
+  (stations + unplaced).join(" ")
+}
+
+// Moves the students whose one-letter names are in `names`.
+pub fn seat(sauces: Kitchen, names: Str, place: Place) {
+  for cook in seen_plan(sauces).value.cooks {
+    if names.contains(cook.name) {
+      sauces.chef.send(Server.seating.move(sauces.id, cook.id, place))
+    }
+  }
+}
+
+// Puts these students at the first stations.
+pub fn arrange(sauces: Kitchen, stations: [Str]) {
+  for i, names in stations { seat(sauces, names, :station(i + 1)) }
+}
+
+pub fn suggested(sauces: Kitchen) -> Text {
+  sauces.chef.send(Server.seating.suggest(sauces.id))
+  board_of(sauces)
+}
+
+pub fn lock(sauces: Kitchen, number: StationNumber) {
+  sauces.chef.send(Server.seating.set_locked(sauces.id, number, true))
+}
+
+pub fn locked(sauces: Kitchen) -> List<Int> {
+  stations = sauces.chef.send(Server.board.notes(sauces.id)).stations
+  stations.filter(it => it.is_locked).map(it => it.number)
+}
+
+pub fn keep_apart(sauces: Kitchen, one: Cook, other: Cook) {
+  sauces.chef.send(Server.apart.keep(sauces.id, one.id, other.id))
+}
+
+// ## Publishing and rounds
+
+pub fn publish_plan(sauces: Kitchen) { sauces.chef.send(Server.lineups.publish(seen_plan(sauces))) }
+
+pub fn suggest_and_publish(sauces: Kitchen) {
+  sauces.chef.send(Server.seating.suggest(sauces.id))
+  publish_plan(sauces)
+}
+
+pub fn seen_time(sauces: Kitchen) -> Seen<Moment> {
+  Seen.of((sauces.chef.send(Server.lineups.published(sauces.id)) else panic("unpublished")).at)
+}
+
+pub fn finish_round(sauces: Kitchen) {
+  sauces.chef.send(Server.rounds.finish(sauces.id, seen_time(sauces)))
+}
+
+pub fn cook_round(sauces: Kitchen, stations: [Str]) {
+  arrange(sauces, stations)
+  publish_plan(sauces)
+  finish_round(sauces)
+}
+
+pub fn listed(sauces: Kitchen) -> List<ListedRound> {
+  sauces.chef.send(Server.rounds.of_class(sauces.id))
+}
+
+// Gives the chef's list, as in "1: AB CD".
+pub fn rounds_in(sauces: Kitchen) -> List<Text> {
+  listed(sauces).map(round => {
+    "{round.number}: {round.stations.map(station => station.names.join("")).join(" ")}"
+  })
+}
+
+// ## Screens
+
+pub fn sign_in_by_form(tab: BrowserTab, name: Str, password: Str) {
+  tab.type("Email", "{name}@example.com")
+  tab.type("Password", password)
+  tab.click("Sign in")
+}
+
+pub fn join_by_form(tab: BrowserTab, name: Str) {
+  if not anyone_may_join {
+    _ = invited(name)
+    return sign_in_by_form(tab, name, "a-password")
+  }
+
+  tab.click("Create an account")
+  tab.type("Email", "{name}@example.com")
+  tab.type("Name", name)
+  tab.type("Password", "a-password")
+  since = checkpoint()
+  tab.click("Join")
+  tab.type("Code", mailed_code(name, since))
+  tab.click("Join")
+}
+
+pub fn rename_on(tab: BrowserTab, name: Str, new_name: Str) {
+  tab.click("Rename {name}")
+  tab.type("New name", new_name)
+  tab.click("Save")
+}
+
+pub fn drag(tab: BrowserTab, name: Str, list: Str) {
+  tab.drag(css(".cook > span", text: name), css("ul[aria-label='{list}']"))
+}
+
+pub fn names_at(tab: BrowserTab, number: Int) -> List<Text> {
+  tab.texts(css("#station-{number} li .cook > :first-child"))
+}
+
+pub fn reunions(tab: BrowserTab) -> List<Text> { tab.texts(css(".reunion")) }
+
+pub fn statuses(tab: BrowserTab) -> List<Text> { tab.texts(css(".publishing .status")) }
+
+pub fn published_names(tab: BrowserTab) -> List<Text> { tab.texts(css(".published .names")) }
+
+// ## Palates, with no server
+
+// Salt, sourness and sweetness.
+pub type Misses = (Miss, Miss, Miss)
+
+// Makes a palate from a row of dishes, in which none stands for one that wasn't tasted.
+pub fn tasted(dishes: [Misses?]) -> Palate {
+  var palate = Palate {}
+  for i, dish in dishes {
+    (salt, sour, sweet) = dish else continue
+    palate.misses["dish {i}"] = PerTaste { salt, sour, sweet }
+  }
+
+  palate
 }

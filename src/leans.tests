@@ -1,12 +1,11 @@
 // That every lean can be read, whatever the window and the names.
 import test_tabs { BrowserTab, css, in_row }
 import server/scenarios
-import ./disabled { set_disabled }
-import ./kitchen { new_kitchen, score }
-import ./lineups { publish_plan, suggest_and_publish }
+import ./kitchen {
+  class_of_six, finish_round, new_kitchen, publish_plan, rename, score, set_disabled,
+  suggest_and_publish,
+}
 import ./main { play }
-import ./namesakes { rename }
-import ./rounds { class_of_six, finish_round }
 import ./tastings
 
 with scenarios, test_tabs

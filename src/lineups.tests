@@ -4,38 +4,14 @@ import test_tabs { BrowserTab, css }
 import server/scenarios { becomes_true, kill, start }
 import server/two_worlds
 import ./account
-import ./kitchen { Cook, Kitchen, score }
-import ./main { play }
-import ./seating { class_of_four }
 import ./dishes
+import ./kitchen { class_of_four, Kitchen, new_kitchen, score, seen_plan, suggest_and_publish }
+import ./main { play }
 import ./scoring
+import ./seating
 import ./tastings
 
 with scenarios
-
-pub fn seen_plan(sauces: Kitchen) -> Seen<Plan> {
-  Seen.of(sauces.chef.send(Server.seating.plan(sauces.id)))
-}
-
-pub fn publish_plan(sauces: Kitchen) { sauces.chef.send(Server.lineups.publish(seen_plan(sauces))) }
-
-pub fn suggest_and_publish(sauces: Kitchen) {
-  sauces.chef.send(Server.seating.suggest(sauces.id))
-  publish_plan(sauces)
-}
-
-// Gives the kitchen, and A, B, C and D. A and B are 2 above and 2 below the chef on salt, and C and
-// D are 1 above and 1 below on sourness. They've been suggested and published in those pairs.
-pub fn two_published_pairs() -> (Kitchen, List<Cook>) {
-  sauces = kitchen.new_kitchen()
-  cooks = ["A", "B", "C", "D"].map(name => sauces.enroll(name))
-  broths = sauces.serve([("Dashi", (5, 5, 5))])
-  dashi: [kitchen.Scores] = [(7, 5, 5), (3, 5, 5), (5, 6, 5), (5, 4, 5)]
-  for i, scores in dashi { score(cooks[i].client, broths.dishes[0], scores) }
-  sauces.chef.send(Server.tastings.close(broths.id))
-  suggest_and_publish(sauces)
-  (sauces, cooks)
-}
 
 fn headlines(tab: BrowserTab) -> List<Text> { tab.texts(css(".partner h2, .partner h3")) }
 
@@ -75,7 +51,7 @@ test "once the chef publishes, each pair sees its own taste to double-check" wit
 
 test "partners who cancel are told so, however far off each is alone" with test_tabs {
   play(() => {
-    sauces = kitchen.new_kitchen()
+    sauces = new_kitchen()
     (ann, bo) = (sauces.enroll("Ann").client, sauces.enroll("Bo").client)
     broths = sauces.serve([("Dashi", (5, 5, 5))])
     score(ann, broths.dishes[0], (5, 5, 8))

@@ -1,28 +1,16 @@
 // Stations that the chef has locked against Suggest.
 import test_tabs { css }
 import server/scenarios
-import ./apart { keep_apart }
-import ./board
-import ./disabled { set_disabled, statuses }
-import ./kitchen { Cook, Kitchen }
+import ./kitchen {
+  arrange, board_of, class_of_six, Cook, drag, keep_apart, Kitchen, lock, locked, outsiders, seat,
+  set_disabled, statuses, suggested,
+}
+import ./lineups
 import ./main { play }
 import ./roster
-import ./rotation { board_of, suggested }
-import ./rounds { arrange, class_of_six, outsiders, seat }
-import ./seating { drag }
-import ./state { StationNumber }
-import ./lineups
+import ./seating
 
 with scenarios
-
-pub fn lock(sauces: Kitchen, number: StationNumber) {
-  sauces.chef.send(Server.seating.set_locked(sauces.id, number, true))
-}
-
-pub fn locked(sauces: Kitchen) -> List<Int> {
-  stations = sauces.chef.send(Server.board.notes(sauces.id)).stations
-  stations.filter(it => it.is_locked).map(it => it.number)
-}
 
 // A and C are locked at station 2, and Suggest has arranged the other four.
 fn around_a_lock() -> (Kitchen, List<Cook>) {

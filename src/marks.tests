@@ -3,13 +3,10 @@ import random
 import test_tabs { BoundingBox, BrowserTab, css }
 import server/scenarios
 import ./account
-import ./apart { keep_apart }
-import ./disabled { set_disabled }
-import ./kitchen { Cook }
-import ./lineups { publish_plan }
+import ./kitchen {
+  arrange, class_of_six, Cook, finish_round, keep_apart, publish_plan, rename, set_disabled,
+}
 import ./main { play }
-import ./namesakes { rename }
-import ./rounds { arrange, class_of_six, finish_round }
 import ./seating
 
 with scenarios, test_tabs

@@ -1,6 +1,7 @@
 import random
 import ../share/tastes { per_taste, PerTaste, Taste }
-import ./misses { Misses, tasted }
+import ./kitchen { Misses, tasted }
+import ./misses
 
 fn class_of(students: [List<Misses?>]) -> List<Palate> { students.map(dishes => tasted(dishes)) }
 

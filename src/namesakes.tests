@@ -4,24 +4,17 @@ import random
 import test_tabs { css }
 import server/scenarios { becomes_true }
 import ./account
-import ./apart { keep_apart }
 import ./classes
-import ./disabled { published_names, set_disabled }
-import ./kitchen { Cook, Kitchen, new_kitchen, score }
-import ./lineups { publish_plan, suggest_and_publish, two_published_pairs }
-import ./locks { lock }
+import ./kitchen {
+  Cook, finish_round, keep_apart, Kitchen, lock, names_at, new_kitchen, publish_plan,
+  published_names, rename, score, set_disabled, suggest_and_publish, two_published_pairs,
+}
 import ./main { play }
 import ./roster
-import ./rounds { finish_round }
-import ./seating { names_at }
+import ./seating
 import ./tastings
 
 with scenarios
-
-pub fn rename(cook: Cook, name: account.UserName) {
-  old_name = cook.client.send(Server.account.my_name())
-  _ = cook.client.send(Server.account.rename(Edit.of(old_name, name)))
-}
 
 // A is now "Sam Lee", and C is "sam lee".
 fn two_sams() -> (Kitchen, List<Cook>) {

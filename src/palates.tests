@@ -1,7 +1,6 @@
 import test_tabs { css }
 import server/scenarios
-import ./account { signed_in }
-import ./kitchen { Cook, Kitchen, new_kitchen, score }
+import ./kitchen { Cook, Kitchen, new_kitchen, score, signed_in }
 import ./main { play }
 import ./scoring
 import ./tastings

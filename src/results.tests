@@ -1,11 +1,9 @@
 import test_tabs { BrowserTab, css }
 import server/scenarios { becomes_true }
-import ./disabled { statuses }
-import ./kitchen { Kitchen, new_kitchen, score }
-import ./main { play }
-import ./rounds { class_of_six }
-import ./tastings
 import ./dishes
+import ./kitchen { class_of_six, Kitchen, new_kitchen, rename_on, score, statuses }
+import ./main { play }
+import ./tastings
 
 with scenarios
 
@@ -77,12 +75,6 @@ test "a dish that the chef leaves out counts toward nothing until it's put back"
 
 fn first_tasting(sauces: Kitchen) -> Text {
   "/tastings/{sauces.chef.send(Server.tastings.list(sauces.id))[0].id}"
-}
-
-pub fn rename_on(tab: BrowserTab, name: Str, new_name: Str) {
-  tab.click("Rename {name}")
-  tab.type("New name", new_name)
-  tab.click("Save")
 }
 
 test "the chef renames a closed tasting's dish, which changes no result or pair" with test_tabs {

@@ -2,13 +2,14 @@ import calls { Edit }
 import tasks
 import test_tabs { css, open_tab }
 import server/scenarios { becomes_true }
-import ./account { join_by_form, joined, signed_in }
-import ./kitchen { new_kitchen }
-import ./main { play }
+import ./account
 import ./classes
-import ./lineups { suggest_and_publish }
+import ./kitchen {
+  class_of_four, join_by_form, joined, new_kitchen, signed_in, suggest_and_publish,
+}
+import ./lineups
+import ./main { play }
 import ./palates
-import ./seating { class_of_four }
 
 with scenarios
 

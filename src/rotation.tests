@@ -4,36 +4,19 @@ import random
 import test_tabs { css }
 import server/scenarios { kill, start }
 import ../share/rotation { AvoidedRounds }
-import ./apart { keep_apart }
-import ./board { reunions }
+import ./board
 import ./classes
-import ./disabled { set_disabled }
-import ./kitchen { Cook, Kitchen }
-import ./lineups { publish_plan, seen_plan }
-import ./locks { locked }
+import ./kitchen {
+  board_of, class_of_six, Cook, cook_round, finish_round, keep_apart, Kitchen, listed, locked,
+  names_at, outsiders, publish_plan, reunions, rounds_in, seat, seen_plan, set_disabled, suggested,
+}
+import ./lineups
 import ./main { play }
 import ./roster
-import ./rounds { class_of_six, cook_round, finish_round, listed, outsiders, rounds_in, seat }
-import ./seating { names_at, Place }
+import ./rounds
+import ./seating { Place }
 
 with scenarios
-
-// Gives the stations and who isn't placed, as in "1:AB 2:CD -E".
-pub fn board_of(sauces: Kitchen) -> Text {
-  plan = seen_plan(sauces).value
-  stations = plan.stations.map(station => {
-    here = plan.cooks.filter(cook => station.cook_ids.has(cook.id))
-    "{station.number}:{here.map(cook => cook.name).join("")}"
-  })
-
-  unplaced = plan.cooks.filter(cook => cook.place is :unplaced).map(cook => "-{cook.name}")
-  (stations + unplaced).join(" ")
-}
-
-pub fn suggested(sauces: Kitchen) -> Text {
-  sauces.chef.send(Server.seating.suggest(sauces.id))
-  board_of(sauces)
-}
 
 test "Suggest goes through the fresh partners, and then the repeats can be published" {
   play(() => {

@@ -2,79 +2,21 @@ import tasks
 import test_tabs { css, wait }
 import server/scenarios { becomes_true, kill, start }
 import ../share/tastes { PerTaste }
-import ./account { signed_in }
-import ./disabled { set_disabled }
 import ./dishes
-import ./kitchen { Cook, Kitchen, score }
-import ./lineups { publish_plan, seen_plan }
+import ./kitchen {
+  arrange, class_of_six, Cook, cook_round, finish_round, Kitchen, listed, names_at, outsiders,
+  publish_plan, rename, rounds_in, seen_plan, seen_time, set_disabled,
+}
+import ./lineups
 import ./main { play }
-import ./namesakes { rename }
-import ./people { invited }
 import ./roster
 import ./scoring
-import ./seating { names_at, Place }
 import ./tastings
 
 with scenarios
 
-// Gives the kitchen, and A to F, whose misses on one dish are below. E and F are sitting out. A and
-// B are at station 1, C and D are at station 2, and that's published.
-//
-//   A +2 0 0    B -2 0 0    C +1 +1 0    D -1 -1 0    E 0 0 +2    F 0 0 -2
-pub fn class_of_six() -> (Kitchen, List<Cook>) {
-  sauces = kitchen.new_kitchen()
-  cooks = ["A", "B", "C", "D", "E", "F"].map(name => sauces.enroll(name))
-  broths = sauces.serve([("Dashi", (5, 5, 5))])
-  dashi: [kitchen.Scores] = [(7, 5, 5), (3, 5, 5), (6, 6, 5), (4, 4, 5), (5, 5, 7), (5, 5, 3)]
-  for i, scores in dashi { score(cooks[i].client, broths.dishes[0], scores) }
-  sauces.chef.send(Server.tastings.close(broths.id))
-  seat(sauces, "EF", :sitting_out)
-  arrange(sauces, ["AB", "CD"])
-  publish_plan(sauces)
-  (sauces, cooks)
-}
-
-// Moves the students whose one-letter names are in `names`.
-pub fn seat(sauces: Kitchen, names: Str, place: Place) {
-  for cook in seen_plan(sauces).value.cooks {
-    if names.contains(cook.name) {
-      sauces.chef.send(Server.seating.move(sauces.id, cook.id, place))
-    }
-  }
-}
-
-// Puts these students at the first stations.
-pub fn arrange(sauces: Kitchen, stations: [Str]) {
-  for i, names in stations { seat(sauces, names, :station(i + 1)) }
-}
-
-pub fn seen_time(sauces: Kitchen) -> Seen<Moment> {
-  Seen.of((sauces.chef.send(Server.lineups.published(sauces.id)) else panic("unpublished")).at)
-}
-
-pub fn finish_round(sauces: Kitchen) {
-  sauces.chef.send(Server.rounds.finish(sauces.id, seen_time(sauces)))
-}
-
-pub fn cook_round(sauces: Kitchen, stations: [Str]) {
-  arrange(sauces, stations)
-  publish_plan(sauces)
-  finish_round(sauces)
-}
-
-pub fn listed(sauces: Kitchen) -> List<ListedRound> {
-  sauces.chef.send(Server.rounds.of_class(sauces.id))
-}
-
-// Gives the chef's list, as in "1: AB CD".
-pub fn rounds_in(sauces: Kitchen) -> List<Text> {
-  listed(sauces).map(round => {
-    "{round.number}: {round.stations.map(station => station.names.join("")).join(" ")}"
-  })
-}
-
 // Gives a student's list, as in "1: B salt".
-pub fn past_of(sauces: Kitchen, cook: Cook) -> List<Text> {
+fn past_of(sauces: Kitchen, cook: Cook) -> List<Text> {
   cook.client.send(Server.rounds.mine(sauces.id)).map(past => {
     "{past.round}: {past.partners.join("")} {past.double_check?.name else "all"}"
   })
@@ -172,15 +114,6 @@ test "a removed student stays in their rounds, and sees them once they've joined
     _ = cooks[0].client.send(Server.roster.join(sauces.code()))
     expect past_of(sauces, cooks[0]) == ["1: B salt"]
   })
-}
-
-// A student, another chef and an admin, each with how they're refused what's only for the chef.
-pub fn outsiders(student: Cook) -> List<(scenarios.TestClient, calls.CallErrorKind)> {
-  [
-    (copy student.client, :forbidden),
-    (invited("Omar", :chef).0, :not_found),
-    (signed_in("admin"), :not_found),
-  ]
 }
 
 test "only the class's chef can finish, delete or list its rounds" {

@@ -3,11 +3,10 @@ import tasks
 import test_tabs { BrowserTab, css }
 import server/scenarios { TestClient, becomes_true, kill, start, wait }
 import ./dishes
-import ./kitchen { Cook, Kitchen, Spread, new_kitchen, score }
+import ./kitchen { class_of_six, Cook, Kitchen, new_kitchen, score, Spread }
 import ./main { play }
-import ./tastings
 import ./roster
-import ./rounds { class_of_six }
+import ./tastings
 
 with scenarios
 

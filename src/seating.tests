@@ -1,36 +1,10 @@
 import test_tabs { BrowserTab, css }
 import server/scenarios
-import ./kitchen { Kitchen, new_kitchen, score }
+import ./kitchen { class_of_four, drag, names_at, new_kitchen, score }
 import ./main { play }
 import ./roster
-import ./tastings
 
 with scenarios
-
-// Gives the kitchen, and Ann, Bo, Cy and Di. These are their misses, and Di wasn't there for Pho.
-//
-//            Ann          Bo           Cy           Di
-//   Dashi    +3 +1  0      0 +2 -1     -2 +1  0      0 -2 -2
-//   Pho      +1 +2  0     +4 +4 +4     -2  0 -1
-pub fn class_of_four() -> (Kitchen, List<kitchen.Cook>) {
-  sauces = new_kitchen()
-  cooks = ["Ann", "Bo", "Cy", "Di"].map(name => sauces.enroll(name))
-  broths = sauces.serve([("Dashi", (5, 4, 3)), ("Pho", (4, 3, 5))])
-  dashi: [kitchen.Scores] = [(8, 5, 3), (5, 6, 2), (3, 5, 3), (5, 2, 1)]
-  pho: [kitchen.Scores] = [(5, 5, 5), (8, 7, 9), (2, 3, 4)]
-  for i, scores in dashi { score(cooks[i].client, broths.dishes[0], scores) }
-  for i, scores in pho { score(cooks[i].client, broths.dishes[1], scores) }
-  sauces.chef.send(Server.tastings.close(broths.id))
-  (sauces, cooks)
-}
-
-pub fn names_at(tab: BrowserTab, number: Int) -> List<Text> {
-  tab.texts(css("#station-{number} li .cook > :first-child"))
-}
-
-pub fn drag(tab: BrowserTab, name: Str, list: Str) {
-  tab.drag(css(".cook > span", text: name), css("ul[aria-label='{list}']"))
-}
 
 test "the suggested pairs show their leans on just the dishes that they share" with test_tabs {
   play(() => {

@@ -1,10 +1,8 @@
 import test_tabs { css }
 import server/scenarios { becomes_true }
-import ./account { signed_in }
 import ./dishes
-import ./kitchen { new_kitchen, score }
+import ./kitchen { new_kitchen, rename_on, score, signed_in }
 import ./main { play }
-import ./results { rename_on }
 import ./scoring
 
 with scenarios

@@ -1,4 +1,4 @@
-import ./misses { tasted }
+import ./kitchen { tasted }
 
 test "a team costs the square of its average error, for each partner" {
   // The first two are 1.5 off on salt and 0.5 on sweetness. On the dish that all three tasted,

@@ -5,8 +5,8 @@ import server/scenarios
 import ../share/tastes { Taste }
 import ./biggest_misses { BiggestMisses }
 import ./dishes
-import ./kitchen { Cook, Kitchen, new_kitchen, score, Scores }
-import ./lineups { publish_plan }
+import ./kitchen { Cook, Kitchen, new_kitchen, publish_plan, score, Scores }
+import ./lineups
 import ./main { play }
 import ./palates { Reading }
 import ./results
