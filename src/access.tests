@@ -3,12 +3,11 @@ import server/access_test { Customer }
 import server/scenarios { anonymous, Reply, TestClient }
 import server/two_worlds
 import ../share/tastes { Score }
-import ./account
 import ./apart
-import ./classes
 import ./kitchen {
   arrange, class_of_four, class_of_six, Cook, finish_round, invited, joined, keep_apart, Kitchen,
-  lock, new_kitchen, publish_plan, score, seen_time, signed_in, Spread, suggest_and_publish,
+  lock, new_kitchen, publish_plan, rename, score, seen_time, signed_in, Spread, start_class,
+  suggest_and_publish,
 }
 import ./main { play }
 import ./people
@@ -61,9 +60,9 @@ test "only a chef can tell what a student's email address is" with scenarios {
 }
 
 // Signs up with this address, takes Bo's name, and scores a dish.
-fn enroll_another_bo(sauces: Kitchen, address: account.UserName, dish_id: Str) -> Reply {
+fn enroll_another_bo(sauces: Kitchen, address: Str, dish_id: Str) -> Reply {
   client = sauces.enroll(address).client
-  _ = client.send(Server.account.rename(Edit.of(address, "Bo")))
+  rename(client, "Bo")
   rescore(client, dish_id, 3)
 }
 
@@ -185,8 +184,8 @@ test "the chef can't tell what a student scored until the close" with scenarios 
     suggest_and_publish(sauces)
 
     // two_worlds finds no arguments for these routes by itself.
-    _ = cooks[2].client.send(Server.account.rename(Edit.of("Cy", "Cyd")))
-    _ = sauces.chef.send(Server.account.rename(Edit.of("Ines", "Inez")))
+    rename(cooks[2].client, "Cyd")
+    rename(sauces.chef, "Inez")
     _ = cooks[2].client.post_call(Server.rounds.finish(sauces.id, seen_time(sauces)))
     finish_round(sauces)
     publish_plan(sauces)
@@ -264,7 +263,7 @@ const only_for_chefs = """
 
 fn set_up_class(name: Str) -> Customer {
   (chef, _) = invited("chef-{name}", :chef)
-  kitchen = Kitchen { chef, id: chef.send(Server.classes.start("{name} class")) }
+  kitchen = start_class(chef, "{name} class")
   (student, leaver) = (kitchen.enroll(name), kitchen.enroll("left-{name}"))
   closed = kitchen.serve([("{name} soup", (5, 5, 5))], "{name} soups")
   for cook in [copy student, copy leaver] { score(cook.client, closed.dishes[0], (4, 5, 7)) }

@@ -2,10 +2,9 @@ import random
 import tasks
 import test_tabs { BrowserTab, css, role }
 import server/scenarios { becomes_true, kill, start }
-import ./classes
 import ./kitchen {
-  arrange, class_of_six, Cook, keep_apart, Kitchen, outsiders, rename, seen_plan, seen_time,
-  statuses,
+  arrange, class_of_six, Cook, keep_apart, Kitchen, outsiders, publish_plan, rename, seen_plan,
+  start_class, statuses, take_down,
 }
 import ./lineups
 import ./main { play }
@@ -38,14 +37,14 @@ test "keeping apart works both ways, moves nobody, and can be undone from either
 test "it's for one class only, and survives removal and rejoining" {
   play(() => {
     (sauces, cooks) = class_of_six()
-    soups = Kitchen { chef: sauces.chef, id: sauces.chef.send(Server.classes.start("Soups")) }
-    for i in [0, 3] { _ = cooks[i].client.send(Server.roster.join(soups.code())) }
+    soups = start_class(sauces.chef, "Soups")
+    for i in [0, 3] { soups.admit(cooks[i].client) }
     keep_apart(sauces, cooks[0], cooks[3])
     expect kept_from(soups, cooks[0]).is_empty()
 
     sauces.chef.send(Server.roster.remove(sauces.id, cooks[0].id))
     expect kept_from(sauces, cooks[3]) == ["A"]
-    _ = cooks[0].client.send(Server.roster.join(sauces.code()))
+    sauces.admit(cooks[0].client)
     expect kept_from(sauces, cooks[0]) == ["D"]
   })
 }
@@ -53,7 +52,7 @@ test "it's for one class only, and survives removal and rejoining" {
 test "nobody is kept apart from themselves, or from someone outside the class" {
   play(() => {
     (sauces, cooks) = class_of_six()
-    soups = Kitchen { chef: sauces.chef, id: sauces.chef.send(Server.classes.start("Soups")) }
+    soups = start_class(sauces.chef, "Soups")
     (a, stranger) = (cooks[0].id, soups.enroll("Ann").id)
     expect sauces.chef.send(Server.apart.keep(sauces.id, a, a)) fails e and e.kind is :invalid
     for (one, other) in [(copy a, copy stranger), (copy stranger, copy a)] {
@@ -70,13 +69,13 @@ test "two who are kept apart can't be published together, even from an older scr
     (sauces, cooks) = class_of_six()
     old_board = seen_plan(sauces)
     keep_apart(sauces, cooks[1], cooks[0])
-    sauces.chef.send(Server.lineups.take_down(sauces.id, seen_time(sauces)))
+    take_down(sauces)
     expect sauces.chef.send(Server.lineups.publish(old_board)) fails e
       and e.message == "A and B are kept apart. Put them at different stations, and then publish."
 
     arrange(sauces, ["CD", "ABE"])
-    rename(cooks[2], "b")
-    expect sauces.chef.send(Server.lineups.publish(seen_plan(sauces))) fails e
+    rename(cooks[2].client, "b")
+    expect publish_plan(sauces) fails e
       and e.message.starts_with("A and B (B@example.com) are kept apart.")
     expect cooks[0].client.send(Server.lineups.mine(sauces.id)) is :unpublished
   })
@@ -150,7 +149,7 @@ test "a removed student is still warned of, and can still be let back together" 
   play(() => {
     (sauces, cooks) = class_of_six()
     keep_apart(sauces, cooks[0], cooks[1])
-    rename(cooks[2], "a")
+    rename(cooks[2].client, "a")
     sauces.chef.send(Server.roster.remove(sauces.id, cooks[0].id))
     chef = sauces.chef.open_tab("/classes/{sauces.id}/pairs")
     expect statuses(chef) == [
@@ -183,8 +182,7 @@ test "mending a typo in the field undoes nothing, and a remove button works by k
     expect chef.value("Keep apart from") == ""
     chef.reload()
     expect chef.texts(css(".chip")) == ["B ×", "E ×"]
-    expect sauces.chef.send(Server.lineups.publish(seen_plan(sauces))) fails e
-      and e.message.starts_with("A and B are kept apart.")
+    expect publish_plan(sauces) fails e and e.message.starts_with("A and B are kept apart.")
 
     chef.press_in("Keep apart from", "shift+tab")
     expect chef.is_focused("Remove: E")

@@ -1,9 +1,8 @@
 import calls { Edit }
 import test_tabs { css, BrowserTab }
 import server/scenarios { anonymous, becomes_true, wait }
-import ./classes
 import ./dishes
-import ./kitchen { Cook, invited, Kitchen, new_kitchen, score, signed_in, Spread }
+import ./kitchen { Cook, invited, Kitchen, new_kitchen, score, signed_in, Spread, start_class }
 import ./main { play }
 import ./palates
 import ./roster
@@ -92,8 +91,8 @@ test "each class lists only its own misses" {
   play(() => {
     Term { kitchen, a, .. } = after_broths_and_sauces()
     (chef, _) = invited("Olu", :chef)
-    pastry = Kitchen { chef, id: chef.send(Server.classes.start("Pastry")) }
-    _ = a.client.send(Server.roster.join(pastry.code()))
+    pastry = start_class(chef, "Pastry")
+    pastry.admit(a.client)
     custards = pastry.serve([("Flan", (1, 1, 1))], "Custards")
     score(a.client, custards.dishes[0], (9, 9, 9))
     chef.send(Server.tastings.close(custards.id))
@@ -121,7 +120,7 @@ test "misses are only for their student and the chef, while the student is in th
     expect a.client.post_call(asking).status() == 404
     expect kitchen.chef.post_call(asking).status() == 404
 
-    _ = a.client.send(Server.roster.join(kitchen.code()))
+    kitchen.admit(a.client)
     expect misses_of(kitchen, a) == misses_of_a
   })
 }

@@ -2,10 +2,9 @@ import calls { Seen }
 import test_tabs { BrowserTab, css }
 import server/scenarios { becomes_true }
 import ./kitchen {
-  arrange, class_of_six, cook_round, finish_round, listed, outsiders, rename, reunions,
+  arrange, class_of_six, cook_round, delete_latest_round, finish_round, outsiders, rename, reunions,
 }
 import ./main { play }
-import ./rounds
 
 with scenarios
 
@@ -25,7 +24,7 @@ test "the board says which of a station's cooks have been together, and when las
     )
     cook_round(sauces, ["AD", "BC", "EF"])
     arrange(sauces, ["ABC", "DEF"])
-    rename(cooks[5], "e")
+    rename(cooks[5].client, "e")
     chef.reload()
     expect chef.texts(css("#station-1 .reunion")) == [
       "A and B were together in round 2.",
@@ -36,7 +35,7 @@ test "the board says which of a station's cooks have been together, and when las
 
     arrange(sauces, ["AD", "BE", "Ce"])
     expect becomes_true(15s, () => reunions(chef) == ["A and D were together in round 3."])
-    sauces.chef.send(Server.rounds.delete(sauces.id, Seen.of(listed(sauces)[0].id)))
+    delete_latest_round(sauces)
     expect becomes_true(15s, () => reunions(chef).is_empty())
   })
 }

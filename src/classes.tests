@@ -1,13 +1,13 @@
 import test_tabs { css }
 import server/scenarios
-import ./kitchen { invited, joined, new_kitchen, signed_in }
+import ./kitchen { invited, joined, new_kitchen, rename_on, signed_in, start_class }
 import ./main { play }
 import ./people
 import ./roster
 
 test "a chef starts classes, and sees only their own, newest first" with scenarios, test_tabs {
   play(() => {
-    _ = signed_in("admin").send(Server.classes.start("Pastry"))
+    _ = start_class(signed_in("admin"), "Pastry")
     tab = invited("ines", :chef).0.open_tab("/")
     for name in ["Sauces", "Soups"] {
       tab.visit("/")
@@ -36,9 +36,7 @@ test "only its chef can rename a class" with scenarios, test_tabs {
     expect ann.send(renaming) fails e and e.kind is :forbidden
 
     tab = kitchen.chef.open_tab("/classes/{kitchen.id}")
-    tab.click("Rename Sauces")
-    tab.type("New name", "Stocks")
-    tab.click("Save")
+    rename_on(tab, "Sauces", "Stocks")
     expect ann.open_tab("/").texts(css(".class-card > *")) == ["Stocks", "Chef Ines · 1 student"]
   })
 }
@@ -46,7 +44,7 @@ test "only its chef can rename a class" with scenarios, test_tabs {
 test "a chef who has been demoted loses their class, until they're a chef again" with scenarios {
   play(() => {
     (ines, ines_id) = invited("ines", :chef)
-    class_id = ines.send(Server.classes.start("Sauces"))
+    class_id = start_class(ines, "Sauces").id
     code = ines.send(Server.roster.code(class_id))
     signed_in("admin").send(Server.people.set_role(ines_id, :student))
     expect ines.send(Server.classes.mine()).is_empty()

@@ -4,15 +4,14 @@ import tasks
 import test_tabs { BrowserTab, css }
 import server/scenarios { becomes_true }
 import ./kitchen {
-  names_at, new_kitchen, published_names, score, seen_plan, set_disabled, signed_in, statuses,
-  suggested, two_published_pairs,
+  class_that_tasted, drawn_scores, headlines, names_at, published_names, score, seen_plan,
+  set_disabled, signed_in, statuses, suggested, two_published_pairs,
 }
 import ./lineups
 import ./main { play }
 import ./palates
 import ./people
 import ./seating { Place }
-import ./tastings
 
 with scenarios
 
@@ -67,8 +66,7 @@ test "Suggest treats a disabled student as absent, until they're enabled" with t
     expect statuses(chef) == ["Students see these pairs."]
     expect chef.texts(css(".together .cook > span")) == ["Together", "+0.7", "0.0", "0.0"]
     a = cooks[0].client.open_tab("/classes/{sauces.id}")
-    expect a.texts(css(".partner h2, .partner h3"))
-      == ["You're cooking with C and D", "Double-check the salt together"]
+    expect headlines(a) == ["You're cooking with C and D", "Double-check the salt together"]
 
     set_disabled(cooks[1], false)
     expect becomes_true(15s, () => not_placed(chef) == ["B"])
@@ -121,15 +119,10 @@ test "whoever is disabled and wherever they are, the class goes on as if they sa
   set_time_limit(2m)
   var rng = random.new(u64(each(1..=16)))
   play(() => {
-    sauces = new_kitchen()
+    scores = List.filled_by(7, _ => drawn_scores(edit rng))
+    (sauces, cooks) =
+      class_that_tasted(["A", "B", "C", "D", "E", "F", "G"], [("Dashi", (5, 5, 5))], [scores])
     (chef, id) = (sauces.chef, sauces.id)
-    cooks = ["A", "B", "C", "D", "E", "F", "G"].map(name => sauces.enroll(name))
-    broths = sauces.serve([("Dashi", (5, 5, 5))])
-    for cook in cooks {
-      score(cook.client, broths.dishes[0], (1 + rng.below(9), 1 + rng.below(9), 1 + rng.below(9)))
-    }
-
-    chef.send(Server.tastings.close(broths.id))
     var places: List<Place> = [
       :station(1), :station(1), :station(2), :station(2), :unplaced, :sitting_out, :sitting_out,
     ]

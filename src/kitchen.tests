@@ -1,5 +1,6 @@
 // Every helper that more than one file of tests uses, apart from `play`, which is in main.tests.
 import calls { Edit, Seen }
+import random
 import test_tabs { BrowserTab, css }
 import server/scenarios {
   Checkpoint, Reply, TestClient, anonymous, as_user, becomes_true, checkpoint, last_as_reply,
@@ -62,14 +63,16 @@ pub fn invited(name: Str, role: Role = :student) -> (TestClient, Text) {
   (signed_in(name), id_of(admin, name.lower_ascii()))
 }
 
+// Finds an account by the part of its address before the @.
 pub fn id_of(staff: TestClient, name: Str) -> Text {
   everyone = staff.send(Server.people.list())
   copy (everyone.first_where(it => it.email == "{name}@example.com") else panic("not listed")).id
 }
 
-pub fn rename(cook: Cook, name: account.UserName) {
-  old_name = cook.client.send(Server.account.my_name())
-  _ = cook.client.send(Server.account.rename(Edit.of(old_name, name)))
+// Changes someone's own name. `rename_on` is for a class, a tasting or a dish.
+pub fn rename(client: TestClient, name: account.UserName) {
+  old_name = client.send(Server.account.my_name())
+  _ = client.send(Server.account.rename(Edit.of(old_name, name)))
 }
 
 pub fn set_disabled(cook: Cook, is_disabled: Bool) {
@@ -81,18 +84,22 @@ pub fn set_disabled(cook: Cook, is_disabled: Bool) {
 pub data Kitchen { chef: TestClient, id: Text }
 pub data Cook { client: TestClient, id: Text }
 
-// Ines teaches Sauces, which has no students yet.
-pub fn new_kitchen() -> Kitchen {
-  (chef, _) = invited("Ines", :chef)
-  id = chef.send(Server.classes.start("Sauces"))
-  Kitchen { chef, id }
+pub fn start_class(chef: TestClient, name: Title) -> Kitchen {
+  Kitchen { chef, id: chef.send(Server.classes.start(name)) }
 }
+
+// Ines teaches Sauces, which has no students yet.
+pub fn new_kitchen() -> Kitchen { start_class(invited("Ines", :chef).0, "Sauces") }
 
 pub fn Kitchen.code(self) -> Text { @chef.send(Server.roster.code(@id)) }
 
+// Has someone join with the code that the class has now, as after being removed.
+pub fn Kitchen.admit(self, client: TestClient) { _ = client.send(Server.roster.join(@code())) }
+
+// Makes a new account, and admits it.
 pub fn Kitchen.enroll(self, name: Str) -> Cook {
   client = joined(name)
-  _ = client.send(Server.roster.join(@code()))
+  @admit(client)
   students = @chef.send(Server.palates.of_class(@id))
   student = students.first_where(it => it.name == name) else panic("they've just joined")
   Cook { client, id: student.id }
@@ -144,6 +151,10 @@ pub fn score(client: TestClient, dish_id: Str, scores: Scores) {
   client.send(Server.scoring.set(dish_id, :sweet, scores.2))
 }
 
+pub fn drawn_scores(edit rng: random.Rng) -> Scores {
+  (1 + rng.below(9), 1 + rng.below(9), 1 + rng.below(9))
+}
+
 // Sets out these dishes with the chef's scores, and opens their tasting.
 pub fn Kitchen.serve(self, menu: [(Title, Scores)], title: Title = "Broths") -> Spread {
   spread = @prepare(menu.map(dish => dish.0), title)
@@ -154,32 +165,52 @@ pub fn Kitchen.serve(self, menu: [(Title, Scores)], title: Title = "Broths") -> 
 
 // ## Classes that have tasted Broths
 
+// Enrolls these students in Sauces, and takes them through Broths to its close. `scores` is by dish
+// and then by student, and anyone past the end of a dish's list doesn't taste it.
+pub fn class_that_tasted(
+  names: [Str],
+  menu: [(Title, Scores)],
+  scores: [List<Scores>],
+) -> (Kitchen, List<Cook>) {
+  sauces = new_kitchen()
+  cooks = names.map(name => sauces.enroll(name))
+  broths = sauces.serve(menu)
+  for dish, given in scores {
+    for i, card in given { score(cooks[i].client, broths.dishes[dish], card) }
+  }
+
+  sauces.chef.send(Server.tastings.close(broths.id))
+  (sauces, cooks)
+}
+
+// Finds that tasting again.
+pub fn Kitchen.broths(self) -> Spread {
+  all = @chef.send(Server.tastings.list(@id))
+  id = (all.first_where(it => it.title == "Broths") else panic("Broths wasn't served")).id
+  Spread { id, dishes: @chef.send(Server.scoring.sheet(id)).dishes.map(dish => dish.id) }
+}
+
 // Gives the kitchen, and Ann, Bo, Cy and Di. These are their misses, and Di wasn't there for Pho.
 //
 //            Ann          Bo           Cy           Di
 //   Dashi    +3 +1  0      0 +2 -1     -2 +1  0      0 -2 -2
 //   Pho      +1 +2  0     +4 +4 +4     -2  0 -1
 pub fn class_of_four() -> (Kitchen, List<Cook>) {
-  sauces = new_kitchen()
-  cooks = ["Ann", "Bo", "Cy", "Di"].map(name => sauces.enroll(name))
-  broths = sauces.serve([("Dashi", (5, 4, 3)), ("Pho", (4, 3, 5))])
-  dashi: [Scores] = [(8, 5, 3), (5, 6, 2), (3, 5, 3), (5, 2, 1)]
-  pho: [Scores] = [(5, 5, 5), (8, 7, 9), (2, 3, 4)]
-  for i, scores in dashi { score(cooks[i].client, broths.dishes[0], scores) }
-  for i, scores in pho { score(cooks[i].client, broths.dishes[1], scores) }
-  sauces.chef.send(Server.tastings.close(broths.id))
-  (sauces, cooks)
+  class_that_tasted(
+    ["Ann", "Bo", "Cy", "Di"],
+    [("Dashi", (5, 4, 3)), ("Pho", (4, 3, 5))],
+    [[(8, 5, 3), (5, 6, 2), (3, 5, 3), (5, 2, 1)], [(5, 5, 5), (8, 7, 9), (2, 3, 4)]],
+  )
 }
 
 // Gives the kitchen, and A, B, C and D. A and B are 2 above and 2 below the chef on salt, and C and
 // D are 1 above and 1 below on sourness. They've been suggested and published in those pairs.
 pub fn two_published_pairs() -> (Kitchen, List<Cook>) {
-  sauces = new_kitchen()
-  cooks = ["A", "B", "C", "D"].map(name => sauces.enroll(name))
-  broths = sauces.serve([("Dashi", (5, 5, 5))])
-  dashi: [Scores] = [(7, 5, 5), (3, 5, 5), (5, 6, 5), (5, 4, 5)]
-  for i, scores in dashi { score(cooks[i].client, broths.dishes[0], scores) }
-  sauces.chef.send(Server.tastings.close(broths.id))
+  (sauces, cooks) = class_that_tasted(
+    ["A", "B", "C", "D"],
+    [("Dashi", (5, 5, 5))],
+    [[(7, 5, 5), (3, 5, 5), (5, 6, 5), (5, 4, 5)]],
+  )
   suggest_and_publish(sauces)
   (sauces, cooks)
 }
@@ -189,12 +220,11 @@ pub fn two_published_pairs() -> (Kitchen, List<Cook>) {
 //
 //   A +2 0 0    B -2 0 0    C +1 +1 0    D -1 -1 0    E 0 0 +2    F 0 0 -2
 pub fn class_of_six() -> (Kitchen, List<Cook>) {
-  sauces = new_kitchen()
-  cooks = ["A", "B", "C", "D", "E", "F"].map(name => sauces.enroll(name))
-  broths = sauces.serve([("Dashi", (5, 5, 5))])
-  dashi: [Scores] = [(7, 5, 5), (3, 5, 5), (6, 6, 5), (4, 4, 5), (5, 5, 7), (5, 5, 3)]
-  for i, scores in dashi { score(cooks[i].client, broths.dishes[0], scores) }
-  sauces.chef.send(Server.tastings.close(broths.id))
+  (sauces, cooks) = class_that_tasted(
+    ["A", "B", "C", "D", "E", "F"],
+    [("Dashi", (5, 5, 5))],
+    [[(7, 5, 5), (3, 5, 5), (6, 6, 5), (4, 4, 5), (5, 5, 7), (5, 5, 3)]],
+  )
   seat(sauces, "EF", :sitting_out)
   arrange(sauces, ["AB", "CD"])
   publish_plan(sauces)
@@ -233,6 +263,7 @@ pub fn arrange(sauces: Kitchen, stations: [Str]) {
   for i, names in stations { seat(sauces, names, :station(i + 1)) }
 }
 
+// Suggests, and gives the board that follows.
 pub fn suggested(sauces: Kitchen) -> Text {
   sauces.chef.send(Server.seating.suggest(sauces.id))
   board_of(sauces)
@@ -264,23 +295,33 @@ pub fn seen_time(sauces: Kitchen) -> Seen<Moment> {
   Seen.of((sauces.chef.send(Server.lineups.published(sauces.id)) else panic("unpublished")).at)
 }
 
+pub fn take_down(sauces: Kitchen) {
+  sauces.chef.send(Server.lineups.take_down(sauces.id, seen_time(sauces)))
+}
+
 pub fn finish_round(sauces: Kitchen) {
   sauces.chef.send(Server.rounds.finish(sauces.id, seen_time(sauces)))
 }
 
+// Publishes these stations, and finishes their round.
 pub fn cook_round(sauces: Kitchen, stations: [Str]) {
   arrange(sauces, stations)
   publish_plan(sauces)
   finish_round(sauces)
 }
 
-pub fn listed(sauces: Kitchen) -> List<ListedRound> {
+// Gives the newest first.
+pub fn listed_rounds(sauces: Kitchen) -> List<ListedRound> {
   sauces.chef.send(Server.rounds.of_class(sauces.id))
+}
+
+pub fn delete_latest_round(sauces: Kitchen) {
+  sauces.chef.send(Server.rounds.delete(sauces.id, Seen.of(listed_rounds(sauces)[0].id)))
 }
 
 // Gives the chef's list, as in "1: AB CD".
 pub fn rounds_in(sauces: Kitchen) -> List<Text> {
-  listed(sauces).map(round => {
+  listed_rounds(sauces).map(round => {
     "{round.number}: {round.stations.map(station => station.names.join("")).join(" ")}"
   })
 }
@@ -309,6 +350,7 @@ pub fn join_by_form(tab: BrowserTab, name: Str) {
   tab.click("Join")
 }
 
+// Renames a class, a tasting or a dish by its button.
 pub fn rename_on(tab: BrowserTab, name: Str, new_name: Str) {
   tab.click("Rename {name}")
   tab.type("New name", new_name)
@@ -328,6 +370,9 @@ pub fn reunions(tab: BrowserTab) -> List<Text> { tab.texts(css(".reunion")) }
 pub fn statuses(tab: BrowserTab) -> List<Text> { tab.texts(css(".publishing .status")) }
 
 pub fn published_names(tab: BrowserTab) -> List<Text> { tab.texts(css(".published .names")) }
+
+// Gives the partners and the taste to double-check, from a student's card.
+pub fn headlines(tab: BrowserTab) -> List<Text> { tab.texts(css(".partner h2, .partner h3")) }
 
 // ## Palates, with no server
 

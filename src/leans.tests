@@ -31,8 +31,8 @@ test "the tables have every digit of their leans, from a phone to a desktop" {
   name_of_c = each("C", "Maria Fernanda de los Santos")
   play(() => {
     (sauces, cooks) = class_of_six()
-    rename(cooks[2], name_of_c)
-    broths = sauces.chef.send(Server.tastings.list(sauces.id))[0].id
+    rename(cooks[2].client, name_of_c)
+    broths = sauces.broths().id
     class_rows: List<(Text, Text)> = [("A", "+2.0 0.0 0.0"), ("D", "−1.0 −1.0 0.0")]
     own_rows: List<(Text, Text)> = [("Broths", "+2.0 0.0 0.0")]
     for (tab, rows) in [
@@ -71,7 +71,7 @@ test "every screen draws all its leans whole, at any width and with any names" {
     cooks = ["w", "m", "n"].map(letter => sauces.enroll(letter.repeat(64)))
     broths = sauces.serve([(name, (1, 9, 5))], name)
     for cook in cooks {
-      rename(cook, name)
+      rename(cook.client, name)
       score(cook.client, broths.dishes[0], (9, 1, 9))
     }
 

@@ -3,17 +3,16 @@ import random
 import test_tabs { BrowserTab, css }
 import server/scenarios { becomes_true, kill, start }
 import server/two_worlds
-import ./account
 import ./dishes
-import ./kitchen { class_of_four, Kitchen, new_kitchen, score, seen_plan, suggest_and_publish }
+import ./kitchen {
+  class_of_four, class_that_tasted, headlines, Kitchen, publish_plan, rename, score, seen_plan,
+  seen_time, suggest_and_publish,
+}
 import ./main { play }
-import ./scoring
 import ./seating
 import ./tastings
 
 with scenarios
-
-fn headlines(tab: BrowserTab) -> List<Text> { tab.texts(css(".partner h2, .partner h3")) }
 
 test "once the chef publishes, each pair sees its own taste to double-check" with test_tabs {
   play(() => {
@@ -51,14 +50,10 @@ test "once the chef publishes, each pair sees its own taste to double-check" wit
 
 test "partners who cancel are told so, however far off each is alone" with test_tabs {
   play(() => {
-    sauces = new_kitchen()
-    (ann, bo) = (sauces.enroll("Ann").client, sauces.enroll("Bo").client)
-    broths = sauces.serve([("Dashi", (5, 5, 5))])
-    score(ann, broths.dishes[0], (5, 5, 8))
-    score(bo, broths.dishes[0], (5, 5, 2))
-    sauces.chef.send(Server.tastings.close(broths.id))
+    (sauces, cooks) =
+      class_that_tasted(["Ann", "Bo"], [("Dashi", (5, 5, 5))], [[(5, 5, 8), (5, 5, 2)]])
     suggest_and_publish(sauces)
-    tab = ann.open_tab("/classes/{sauces.id}")
+    tab = cooks[0].client.open_tab("/classes/{sauces.id}")
     expect headlines(tab) == ["You're cooking with Bo", "Double-check the sweetness together"]
     expect tab.has_text(css(".advice"), "Your errors nearly cancel")
   })
@@ -94,7 +89,7 @@ test "a student is told if they're left out, or can't be compared with their tri
     expect tab.has_text(css(".alert"), "you aren't in one this time")
 
     sauces.chef.send(Server.seating.move(sauces.id, ed.id, :station(2)))
-    sauces.chef.send(Server.lineups.publish(seen_plan(sauces)))
+    publish_plan(sauces)
     tab.reload()
     expect headlines(tab)
       == ["You're cooking with Bo and Di", "Double-check all three tastes together"]
@@ -104,8 +99,7 @@ test "a student is told if they're left out, or can't be compared with their tri
 test "nobody is published alone, or in a crowd" {
   play(() => {
     (sauces, cooks) = class_of_four()
-    expect sauces.chef.send(Server.lineups.publish(seen_plan(sauces))) fails e
-      and e.kind is :invalid
+    expect publish_plan(sauces) fails e and e.kind is :invalid
     for i, cook in cooks {
       sauces.chef.send(Server.seating.move(sauces.id, cook.id, :station(3)))
       reply = sauces.chef.post_call(Server.lineups.publish(seen_plan(sauces)))
@@ -119,13 +113,13 @@ test "a screen that's out of date can't publish, or take down newer pairs" {
     (sauces, cooks) = class_of_four()
     suggest_and_publish(sauces)
     old_plan = seen_plan(sauces)
-    old_time = (sauces.chef.send(Server.lineups.published(sauces.id)) else never).at
+    old_time = seen_time(sauces)
     sauces.chef.send(Server.seating.move(sauces.id, cooks[0].id, :station(2)))
     sauces.chef.send(Server.seating.move(sauces.id, cooks[1].id, :station(1)))
     expect sauces.chef.send(Server.lineups.publish(old_plan)) fails e
       and e.message.contains("Look again")
-    sauces.chef.send(Server.lineups.publish(seen_plan(sauces)))
-    expect sauces.chef.send(Server.lineups.take_down(sauces.id, Seen.of(old_time))) fails e
+    publish_plan(sauces)
+    expect sauces.chef.send(Server.lineups.take_down(sauces.id, old_time)) fails e
       and e.code == "changed_elsewhere"
   })
 }
@@ -163,7 +157,7 @@ test "a student's new name doesn't put the published pairs out of date" {
   play(() => {
     (sauces, cooks) = class_of_four()
     suggest_and_publish(sauces)
-    _ = cooks[0].client.send(Server.account.rename(Edit.of("Ann", "Zoe")))
+    rename(cooks[0].client, "Zoe")
     expect is_up_to_date(sauces)
   })
 }
@@ -192,10 +186,7 @@ test "the pairs are out of date just when a partner, a station or a figure has c
     score(cooks[0].client, sauces.serve([("Gastrique", (1, 1, 1))], "Syrups").dishes[0], (9, 9, 9))
     for _ in 0..12 {
       student = cooks[rng.below(cooks.size)].client
-      new_name = ["Al", "bea", "Cy", "Émile", "Zoe"][rng.below(5)]
-      _ = student.send(
-        Server.account.rename(Edit.of(student.send(Server.account.my_name()), new_name))
-      )
+      rename(student, ["Al", "bea", "Cy", "Émile", "Zoe"][rng.below(5)])
       expect is_up_to_date(sauces)
     }
 
@@ -204,11 +195,7 @@ test "the pairs are out of date just when a partner, a station or a figure has c
       :other_station => for cook in chef.send(Server.seating.plan(id)).cooks {
         if cook.place == :station(1) { chef.send(Server.seating.move(id, cook.id, :station(3))) }
       }
-      :other_figures => {
-        broths = chef.send(Server.tastings.list(id))[1].id
-        dashi = chef.send(Server.scoring.sheet(broths)).dishes[0].id
-        chef.send(Server.dishes.set_counted(dashi, false))
-      }
+      :other_figures => chef.send(Server.dishes.set_counted(sauces.broths().dishes[0], false))
       :partner_removed => chef.send(Server.roster.remove(id, cooks[0].id))
     }
 

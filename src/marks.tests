@@ -4,7 +4,7 @@ import test_tabs { BoundingBox, BrowserTab, css }
 import server/scenarios
 import ./account
 import ./kitchen {
-  arrange, class_of_six, Cook, finish_round, keep_apart, publish_plan, rename, set_disabled,
+  arrange, class_of_six, finish_round, keep_apart, publish_plan, rename, set_disabled,
 }
 import ./main { play }
 import ./seating
@@ -30,7 +30,7 @@ fn as_drawn(tab: BrowserTab) -> List<Text> {
 test "Disabled is beside the disabled one of two Hebrew names, when published and in Rounds" {
   play(() => {
     (sauces, cooks) = class_of_six()
-    for i, name in [david, sarah] { rename(cooks[i], name) }
+    for i, name in [david, sarah] { rename(cooks[i].client, name) }
     set_disabled(cooks[1], true)
     expected: List<Text> = [david, sarah, "Disabled"]
     chef = sauces.chef.open_tab("/classes/{sauces.id}/pairs")
@@ -44,7 +44,7 @@ test "Disabled is beside the disabled one of two Hebrew names, when published an
 test "an address is beside the namesake of two Arabic names, when published and in Rounds" {
   play(() => {
     (sauces, cooks) = class_of_six()
-    for i, name in [omar, sara, sara] { rename(cooks[i], name) }
+    for i, name in [omar, sara, sara] { rename(cooks[i].client, name) }
     expected: List<Text> = [omar, sara, "B@example.com"]
     chef = sauces.chef.open_tab("/classes/{sauces.id}/pairs")
     expect as_drawn(chef) == expected
@@ -108,7 +108,7 @@ test "whatever the names and the width, nobody is drawn between a student and th
     finish_round(sauces)
     publish_plan(sauces)
     for cook in cooks {
-      rename(cook, names[rng.below(names.size)])
+      rename(cook.client, names[rng.below(names.size)])
       if rng.below(2) == 0 { set_disabled(cook, true) }
     }
 
@@ -156,8 +156,8 @@ test "no sentence lets a name move another name, an address or a number" {
   play(() => {
     (sauces, cooks) = class_of_six()
     finish_round(sauces)
-    for cook in cooks[..4] { rename(cook, name) }
-    rename(Cook { client: sauces.chef, id: "" }, name)
+    for cook in cooks[..4] { rename(cook.client, name) }
+    rename(sauces.chef, name)
     keep_apart(sauces, cooks[0], cooks[1])
     for cook in cooks[2..4] {
       sauces.chef.send(Server.seating.move(sauces.id, cook.id, :unplaced))

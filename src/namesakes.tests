@@ -4,10 +4,10 @@ import random
 import test_tabs { css }
 import server/scenarios { becomes_true }
 import ./account
-import ./classes
 import ./kitchen {
   Cook, finish_round, keep_apart, Kitchen, lock, names_at, new_kitchen, publish_plan,
-  published_names, rename, score, set_disabled, suggest_and_publish, two_published_pairs,
+  published_names, rename, score, set_disabled, start_class, suggest_and_publish,
+  two_published_pairs,
 }
 import ./main { play }
 import ./roster
@@ -19,8 +19,8 @@ with scenarios
 // A is now "Sam Lee", and C is "sam lee".
 fn two_sams() -> (Kitchen, List<Cook>) {
   (sauces, cooks) = two_published_pairs()
-  rename(cooks[0], "Sam Lee")
-  rename(cooks[2], "sam lee")
+  rename(cooks[0].client, "Sam Lee")
+  rename(cooks[2].client, "sam lee")
   (sauces, cooks)
 }
 
@@ -34,7 +34,7 @@ test "the pairs show the addresses of just those who share a name" with test_tab
     expect names_at(chef, 1) == ["B", sam_a] and names_at(chef, 2) == ["D", sam_c]
     expect published_names(chef) == ["{sam_a} & B", "{sam_c} & D"]
 
-    rename(cooks[2], "Sam Li")
+    rename(cooks[2].client, "Sam Li")
     expect becomes_true(15s, () => not chef.screen().contains("@"))
     expect names_at(chef, 1) == ["B", "Sam Lee"] and names_at(chef, 2) == ["D", "Sam Li"]
   })
@@ -43,8 +43,7 @@ test "the pairs show the addresses of just those who share a name" with test_tab
 test "a tasting's progress and results show those addresses too" with test_tabs {
   play(() => {
     (sauces, _) = two_sams()
-    chef =
-      sauces.chef.open_tab("/tastings/{sauces.chef.send(Server.tastings.list(sauces.id))[0].id}")
+    chef = sauces.chef.open_tab("/tastings/{sauces.broths().id}")
     expect chef.texts(css(".readings td:first-child")).sorted() == ["B", "D", sam_a, sam_c]
     expect chef.attribute(css(".taste-sweet .stop-5"), "title")
       == "Sam Lee (A@example.com), B, sam lee (C@example.com), D"
@@ -121,11 +120,11 @@ test "every screen gives a student's address just if a classmate has their name"
     sauces = new_kitchen()
     cooks = List.filled_by(7, i => sauces.enroll("cook{i}"))
     drawn = List.filled_by(cooks.size, _ => copy spellings[rng.below(spellings.size)])
-    for i, cook in cooks { rename(cook, drawn[i].0) }
+    for i, cook in cooks { rename(cook.client, drawn[i].0) }
 
     // Her name counts for nothing, since she's in another class.
-    soups = Kitchen { chef: sauces.chef, id: sauces.chef.send(Server.classes.start("Soups")) }
-    rename(soups.enroll("Ann"), drawn[0].0)
+    soups = start_class(sauces.chef, "Soups")
+    rename(soups.enroll("Ann").client, drawn[0].0)
 
     chef = sauces.chef.open_tab("/")
     for at, path in screens_that_name(sauces, cooks) {
@@ -157,7 +156,7 @@ test "a long address wraps to fit a phone, on every screen that gives it" with t
   play(() => {
     sauces = new_kitchen()
     cooks = ["w", "m"].map(letter => sauces.enroll(letter.repeat(64)))
-    for cook in cooks { rename(cook, "Sam Lee") }
+    for cook in cooks { rename(cook.client, "Sam Lee") }
     students: Text = "/classes/{sauces.id}/students"
     chef = sauces.chef.open_tab("/")
     chef.resize(390, 800)
@@ -189,7 +188,7 @@ test "rounds, locks and keeping apart fit a phone, with the longest names and ad
   play(() => {
     sauces = new_kitchen()
     cooks = ["w", "m", "n"].map(letter => sauces.enroll(letter.repeat(64)))
-    for cook in cooks { rename(cook, "W".repeat(100)) }
+    for cook in cooks { rename(cook.client, "W".repeat(100)) }
     _ = screens_that_name(sauces, cooks)
     finish_round(sauces)
     sauces.chef.send(Server.seating.move(sauces.id, cooks[2].id, :unplaced))

@@ -1,7 +1,7 @@
 import test_tabs { css, open_tab }
 import server/scenarios { TestClient, anonymous, checkpoint }
 import ./account
-import ./kitchen { id_of, invited, mailed_code, signed_in, two_published_pairs }
+import ./kitchen { id_of, invited, mailed_code, set_disabled, signed_in, two_published_pairs }
 import ./main { play }
 import ./people
 import ./reset
@@ -61,7 +61,7 @@ test "no chef can disable or enable a student, even their own" with scenarios {
     }
 
     expect b.client.send(Server.account.my_name()) == "B" and can_sign_in("B")
-    signed_in("admin").send(Server.people.set_disabled(b.id, true))
+    set_disabled(b, true)
     for chef in chefs {
       expect chef.send(Server.people.set_disabled(b.id, false)) fails e and e.kind is :forbidden
     }

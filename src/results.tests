@@ -1,7 +1,7 @@
 import test_tabs { BrowserTab, css }
 import server/scenarios { becomes_true }
 import ./dishes
-import ./kitchen { class_of_six, Kitchen, new_kitchen, rename_on, score, statuses }
+import ./kitchen { class_of_six, class_that_tasted, new_kitchen, rename_on, score, statuses }
 import ./main { play }
 import ./tastings
 
@@ -33,15 +33,12 @@ test "the close reveals the chef's scores beside a student's own" with test_tabs
 
 test "the chef sees how the class spread around their scores" with test_tabs {
   play(() => {
-    kitchen = new_kitchen()
-    broths = kitchen.serve([("Dashi", (5, 2, 3))])
-    score(kitchen.enroll("Ann").client, broths.dishes[0], (7, 1, 3))
-    score(kitchen.enroll("Bo").client, broths.dishes[0], (7, 2, 1))
-    score(kitchen.enroll("Cy").client, broths.dishes[0], (2, 1, 5))
-    _ = kitchen.enroll("Di")
-    kitchen.chef.send(Server.tastings.close(broths.id))
-
-    tab = kitchen.chef.open_tab("/tastings/{broths.id}")
+    (sauces, _) = class_that_tasted(
+      ["Ann", "Bo", "Cy", "Di"],
+      [("Dashi", (5, 2, 3))],
+      [[(7, 1, 3), (7, 2, 1), (2, 1, 5)]],
+    )
+    tab = sauces.chef.open_tab("/tastings/{sauces.broths().id}")
     expect tab.is_visible("Tasted by 3")
     expect tab.texts(css(".verdict"))
       == ["Chef 5, class +0.3", "Chef 2, class −0.7", "Chef 3, class 0.0"]
@@ -73,21 +70,17 @@ test "a dish that the chef leaves out counts toward nothing until it's put back"
   })
 }
 
-fn first_tasting(sauces: Kitchen) -> Text {
-  "/tastings/{sauces.chef.send(Server.tastings.list(sauces.id))[0].id}"
-}
-
 test "the chef renames a closed tasting's dish, which changes no result or pair" with test_tabs {
   play(() => {
     (sauces, cooks) = class_of_six()
-    chef = sauces.chef.open_tab(first_tasting(sauces))
+    chef = sauces.chef.open_tab("/tastings/{sauces.broths().id}")
     rename_on(chef, "Dashi", "Kombu stock")
     expect chef.texts(css(".results h2")) == ["Kombu stock"]
     expect not chef.is_visible("Remove Kombu stock") and not chef.is_visible("Add dish")
     chef.visit("/classes/{sauces.id}/pairs")
     expect statuses(chef) == ["Students see these pairs."]
 
-    a = cooks[0].client.open_tab(first_tasting(sauces))
+    a = cooks[0].client.open_tab("/tastings/{sauces.broths().id}")
     expect a.texts(css(".results h2")) == ["Kombu stock"]
     expect a.texts(css(".taste-salt .verdict")) == ["Chef 5, you 7: 2 above"]
     expect a.count(css("main button")) == 0
@@ -101,7 +94,7 @@ test "a dish that isn't counted can be renamed too, but not to a blank or too lo
     with test_tabs {
   play(() => {
     (sauces, _) = class_of_six()
-    chef = sauces.chef.open_tab(first_tasting(sauces))
+    chef = sauces.chef.open_tab("/tastings/{sauces.broths().id}")
     chef.click("Count Dashi toward palates and pairs")
     rename_on(chef, "Dashi", "Kombu stock")
     for refused in ["", " ", "W".repeat(81)] {

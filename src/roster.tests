@@ -2,10 +2,9 @@ import calls { Edit }
 import tasks
 import test_tabs { css, open_tab }
 import server/scenarios { becomes_true }
-import ./account
 import ./classes
 import ./kitchen {
-  class_of_four, join_by_form, joined, new_kitchen, signed_in, suggest_and_publish,
+  class_of_four, join_by_form, joined, new_kitchen, rename, signed_in, suggest_and_publish,
 }
 import ./lineups
 import ./main { play }
@@ -83,7 +82,7 @@ test "a removed student's partner keeps their figures, and their scores come bac
     expect sauces.chef.send(Server.lineups.published(sauces.id))?.matches_plan == false
     expect ann.client.send(own_pair) fails e and e.kind is :not_found
 
-    _ = ann.client.send(Server.roster.join(sauces.code()))
+    sauces.admit(ann.client)
     expect ann.client.send(own_palate) == palate
   })
 }
@@ -118,7 +117,7 @@ test "the chef can reach and remove a student whose name can't be seen" with tes
   play(() => {
     kitchen = new_kitchen()
     ann = kitchen.enroll("Ann").client
-    _ = ann.send(Server.account.rename(Edit.of("Ann", "\u{200e}")))
+    rename(ann, "\u{200e}")
     office = kitchen.chef.open_tab("/classes/{kitchen.id}/students")
     expect office.bounding_box(css(".readings a")).width > 0.0
     for target in [css(".readings a"), "Remove from class", "Remove"] { office.click(target) }
@@ -143,9 +142,7 @@ test "whatever a student calls themselves, the chef has a link to them that can 
       "'",
       "W".repeat(100),
     ]
-    for i, name in names {
-      _ = kitchen.enroll("cook{i}").client.send(Server.account.rename(Edit.of("cook{i}", name)))
-    }
+    for i, name in names { rename(kitchen.enroll("cook{i}").client, name) }
 
     office = kitchen.chef.open_tab("/classes/{kitchen.id}/students")
     for width in [1280, 390] {

@@ -5,15 +5,14 @@ import test_tabs { css }
 import server/scenarios { kill, start }
 import ../share/rotation { AvoidedRounds }
 import ./board
-import ./classes
 import ./kitchen {
-  board_of, class_of_six, Cook, cook_round, finish_round, keep_apart, Kitchen, listed, locked,
-  names_at, outsiders, publish_plan, reunions, rounds_in, seat, seen_plan, set_disabled, suggested,
+  board_of, class_of_six, Cook, cook_round, delete_latest_round, finish_round, keep_apart, Kitchen,
+  locked, names_at, outsiders, publish_plan, reunions, rounds_in, seat, seen_plan, set_disabled,
+  start_class, suggested,
 }
 import ./lineups
 import ./main { play }
 import ./roster
-import ./rounds
 import ./seating { Place }
 
 with scenarios
@@ -49,7 +48,7 @@ test "Suggest avoids just as many rounds as the chef chooses, and forgets a dele
       == ["A and B were together in round 1.", "C and D were together in round 1."]
 
     chef.type(css(".avoided select"), "2")
-    sauces.chef.send(Server.rounds.delete(sauces.id, Seen.of(listed(sauces)[0].id)))
+    delete_latest_round(sauces)
     expect suggested(sauces) == "1:AD 2:BC"
   })
 }
@@ -57,7 +56,7 @@ test "Suggest avoids just as many rounds as the chef chooses, and forgets a dele
 test "the setting is from 0 to 10, is saved for one class, and is only for its chef" {
   play(() => {
     (sauces, cooks) = class_of_six()
-    (chef, soups) = (sauces.chef, sauces.chef.send(Server.classes.start("Soups")))
+    (chef, soups) = (sauces.chef, start_class(sauces.chef, "Soups").id)
     for count in [10, 11, -1] {
       reply = chef.post(
         "/_calls/seating/avoid_rounds",
@@ -116,7 +115,7 @@ test "a student who is removed and joins again still has their past, and is stil
     finish_round(sauces)
     keep_apart(sauces, cooks[0], cooks[3])
     sauces.chef.send(Server.roster.remove(sauces.id, cooks[0].id))
-    _ = cooks[0].client.send(Server.roster.join(sauces.code()))
+    sauces.admit(cooks[0].client)
     expect suggested(sauces) == "1:AC 2:BD"
   })
 }
@@ -271,14 +270,12 @@ fn Model.take_a_step(edit self, sauces: Kitchen, cooks: [Cook], edit rng: random
       @avoided = rng.below(4)
       chef.send(Server.seating.avoid_rounds(id, @avoided))
     }
-    14 => if @rounds.pop() is not none {
-      chef.send(Server.rounds.delete(id, Seen.of(listed(sauces)[0].id)))
-    }
+    14 => if @rounds.pop() is not none { delete_latest_round(sauces) }
     else => {
       leaver = 3 + one % 3
       chef.send(Server.roster.remove(id, cooks[leaver].id))
       @move(leaver, :unplaced)
-      _ = cooks[leaver].client.send(Server.roster.join(sauces.code()))
+      sauces.admit(cooks[leaver].client)
     }
   }
 }

@@ -4,14 +4,13 @@ import server/scenarios { becomes_true, kill, start }
 import ../share/tastes { PerTaste }
 import ./dishes
 import ./kitchen {
-  arrange, class_of_six, Cook, cook_round, finish_round, Kitchen, listed, names_at, outsiders,
-  publish_plan, rename, rounds_in, seen_plan, seen_time, set_disabled,
+  arrange, class_of_six, Cook, cook_round, delete_latest_round, finish_round, Kitchen,
+  listed_rounds, names_at, outsiders, publish_plan, rename, rounds_in, seen_plan, seen_time,
+  set_disabled, take_down,
 }
 import ./lineups
 import ./main { play }
 import ./roster
-import ./scoring
-import ./tastings
 
 with scenarios
 
@@ -38,8 +37,8 @@ test "publishing again, or taking down, records nothing" {
     (sauces, _) = class_of_six()
     arrange(sauces, ["AC", "BD"])
     publish_plan(sauces)
-    sauces.chef.send(Server.lineups.take_down(sauces.id, seen_time(sauces)))
-    expect listed(sauces).is_empty()
+    take_down(sauces)
+    expect listed_rounds(sauces).is_empty()
   })
 }
 
@@ -55,17 +54,15 @@ test "a round is the pairs that were published and seen, and stays as it was" {
     arrange(sauces, ["AB", "CD"])
     finishing = Server.rounds.finish(sauces.id, seen_time(sauces))
     chef.send(finishing)
-    recorded = listed(sauces)
+    recorded = listed_rounds(sauces)
     expect rounds_in(sauces) == ["1: AC BD"]
     expect recorded[0].stations[0].comparison?.together == PerTaste { salt: 15, sour: 5, sweet: 0 }
     expect chef.send(finishing) fails e and e.message.contains("Nothing is published")
 
-    broths = chef.send(Server.tastings.list(sauces.id))[0].id
-    dashi = chef.send(Server.scoring.sheet(broths)).dishes[0].id
-    chef.send(Server.dishes.set_counted(dashi, false))
+    chef.send(Server.dishes.set_counted(sauces.broths().dishes[0], false))
     kill()
     start([])
-    expect listed(sauces) == recorded and past_of(sauces, cooks[0]) == ["1: C salt"]
+    expect listed_rounds(sauces) == recorded and past_of(sauces, cooks[0]) == ["1: C salt"]
   })
 }
 
@@ -75,7 +72,8 @@ test "only the latest round is deleted, and only the one that the chef saw" {
     finish_round(sauces)
     cook_round(sauces, ["AD", "BC"])
     expect past_of(sauces, cooks[0]) == ["2: D salt", "1: B salt"]
-    deleting = listed(sauces).map(round => Server.rounds.delete(sauces.id, Seen.of(round.id)))
+    deleting =
+      listed_rounds(sauces).map(round => Server.rounds.delete(sauces.id, Seen.of(round.id)))
     expect sauces.chef.send(deleting[1]) fails e and e.code == "changed_elsewhere"
 
     sauces.chef.send(deleting[0])
@@ -96,11 +94,11 @@ test "several screens that finish or delete at once do it once" {
     publish_plan(sauces)
     time = seen_time(sauces)
     finishes = tasks.map_index(3, _ => sauces.chef.post_call(Server.rounds.finish(sauces.id, time)))
-    expect finishes.count(reply => reply.status() == 200) == 1 and listed(sauces).size == 2
+    expect finishes.count(reply => reply.status() == 200) == 1 and listed_rounds(sauces).size == 2
 
-    id = Seen.of(listed(sauces)[0].id)
+    id = Seen.of(listed_rounds(sauces)[0].id)
     deletes = tasks.map_index(3, _ => sauces.chef.post_call(Server.rounds.delete(sauces.id, id)))
-    expect deletes.count(reply => reply.status() == 200) == 1 and listed(sauces).size == 1
+    expect deletes.count(reply => reply.status() == 200) == 1 and listed_rounds(sauces).size == 1
   })
 }
 
@@ -111,7 +109,7 @@ test "a removed student stays in their rounds, and sees them once they've joined
     sauces.chef.send(Server.roster.remove(sauces.id, cooks[0].id))
     expect past_of(sauces, cooks[1]) == ["1: A salt"] and rounds_in(sauces) == ["1: AB CD"]
     expect cooks[0].client.send(Server.rounds.mine(sauces.id)) fails e and e.kind is :not_found
-    _ = cooks[0].client.send(Server.roster.join(sauces.code()))
+    sauces.admit(cooks[0].client)
     expect past_of(sauces, cooks[0]) == ["1: B salt"]
   })
 }
@@ -121,7 +119,7 @@ test "only the class's chef can finish, delete or list its rounds" {
     (sauces, cooks) = class_of_six()
     finish_round(sauces)
     publish_plan(sauces)
-    (time, id) = (seen_time(sauces), Seen.of(listed(sauces)[0].id))
+    (time, id) = (seen_time(sauces), Seen.of(listed_rounds(sauces)[0].id))
     for (client, refusal) in outsiders(cooks[0]) {
       expect client.send(Server.rounds.finish(sauces.id, time)) fails e and e.kind == refusal
       expect client.send(Server.rounds.delete(sauces.id, id)) fails e and e.kind == refusal
@@ -138,7 +136,7 @@ test "the chef finishes a round, and each student sees only their own part of it
     chef = sauces.chef.open_tab("/classes/{sauces.id}/rounds")
     expect chef.has_text(css(".empty"), "No rounds yet.")
     for target in ["Pairs", "Finish round", "Cancel"] { chef.click(target) }
-    expect listed(sauces).is_empty()
+    expect listed_rounds(sauces).is_empty()
 
     for target in ["Finish round", "Finish"] { chef.click(target) }
     expect chef.is_visible("Nothing is published yet.") and not chef.is_visible("Finish round")
@@ -171,7 +169,7 @@ test "nothing is finished or deleted that changed while the chef was being asked
     chef = sauces.chef.open_tab("/classes/{sauces.id}/pairs")
     chef.click("Finish round")
     if is_taken_down_first {
-      sauces.chef.send(Server.lineups.take_down(sauces.id, seen_time(sauces)))
+      take_down(sauces)
       wait(15s)
     }
 
@@ -186,11 +184,11 @@ test "nothing is finished or deleted that changed while the chef was being asked
       expect chef.has_text(css("#notices"), "this has changed since you opened it")
     }
 
-    expect listed(sauces).is_empty()
+    expect listed_rounds(sauces).is_empty()
 
     finish_round(sauces)
     for target in ["Rounds", "Delete round"] { chef.click(target) }
-    sauces.chef.send(Server.rounds.delete(sauces.id, Seen.of(listed(sauces)[0].id)))
+    delete_latest_round(sauces)
     cook_round(sauces, ["AD", "BC"])
     wait(15s)
     expect chef.count(css("dialog")) == 0 and rounds_in(sauces) == ["1: AD BC"]
@@ -203,7 +201,7 @@ test "a round marks who is disabled and tells namesakes apart, even once they're
   play(() => {
     (sauces, cooks) = class_of_six()
     finish_round(sauces)
-    for i in [0, 2] { rename(cooks[i], "Sam") }
+    for i in [0, 2] { rename(cooks[i].client, "Sam") }
     set_disabled(cooks[2], true)
     chef = sauces.chef.open_tab("/classes/{sauces.id}/rounds")
     expect chef.texts(css(".names")) == ["Sam A@example.com & B", "Sam Disabled C@example.com & D"]

@@ -78,7 +78,7 @@ test "a student can't see or change the plan, and leaves it when they're removed
     sauces.chef.send(moving)
     sauces.chef.send(Server.roster.remove(sauces.id, cooks[0].id))
     expect sauces.chef.send(moving) fails e and e.kind is :not_found
-    _ = ann.send(Server.roster.join(sauces.code()))
+    sauces.admit(ann)
     expect sauces.chef.send(Server.seating.plan(sauces.id)).stations.is_empty()
   })
 }

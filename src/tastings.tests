@@ -24,9 +24,7 @@ test "a chef sets out dishes, which students see once the tasting opens" with te
 
     chef.click("Remove Fumet")
     chef.click("Remove")
-    chef.click("Rename Pho")
-    chef.type("New name", "Beef pho")
-    chef.click("Save")
+    rename_on(chef, "Pho", "Beef pho")
     student.reload()
     expect student.is_visible("Your chef hasn't opened a tasting yet.")
 
@@ -81,9 +79,7 @@ test "a chef renames a tasting, and deletes it" with test_tabs {
   play(() => {
     kitchen = new_kitchen()
     tab = kitchen.chef.open_tab("/tastings/{kitchen.prepare(["Dashi"]).id}")
-    tab.click("Rename Broths")
-    tab.type("New name", "Stocks")
-    tab.click("Save")
+    rename_on(tab, "Broths", "Stocks")
     expect tab.texts(css("h1")) == ["Stocks"]
     tab.click("Delete tasting")
     tab.click("Delete")

@@ -5,7 +5,7 @@ import server/scenarios
 import ../share/tastes { Taste }
 import ./biggest_misses { BiggestMisses }
 import ./dishes
-import ./kitchen { Cook, Kitchen, new_kitchen, publish_plan, score, Scores }
+import ./kitchen { Cook, drawn_scores, Kitchen, new_kitchen, publish_plan, score }
 import ./lineups
 import ./main { play }
 import ./palates { Reading }
@@ -26,10 +26,6 @@ data Served {
   chef: List<Int>,
   cards: List<List<Int?>>,
   misses: List<List<Int>?>,
-}
-
-fn drawn_scores(edit rng: random.Rng) -> Scores {
-  (1 + rng.below(9), 1 + rng.below(9), 1 + rng.below(9))
 }
 
 // Holds a tasting of two dishes. Each student may skip a dish, finish it, clear it or leave it
