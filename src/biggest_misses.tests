@@ -2,7 +2,9 @@ import calls { Edit }
 import test_tabs { css, BrowserTab }
 import server/scenarios { anonymous, becomes_true, wait }
 import ./dishes
-import ./kitchen { Cook, invited, Kitchen, new_kitchen, score, signed_in, Spread, start_class }
+import ./kitchen {
+  Cook, invited, Kitchen, misses_on, new_kitchen, score, signed_in, Spread, start_class,
+}
 import ./main { play }
 import ./palates
 import ./roster
@@ -135,8 +137,6 @@ fn Term.chefs_screen(self, cook: Cook) -> BrowserTab {
   @kitchen.chef.open_tab("/classes/{@kitchen.id}/students/{cook.id}")
 }
 
-fn lines_on(tab: BrowserTab) -> List<Text> { tab.texts(css(".misses tbody tr, .more-misses")) }
-
 const lines_of_a: List<Text> = [
   "Gastrique Sauces Sourness 3 7 −4",
   "Dashi Broths Salt 9 5 +4",
@@ -163,7 +163,7 @@ test "a student and their chef see the misses that a lean hides, and can open a 
       expect tab.is_visible(css("h3", text: "Biggest misses"))
       expect tab.texts(css(".misses th"))
         == ["Dish", "Tasting", "Taste", "Student", "Chef", "Off by"]
-      expect lines_on(tab) == lines_of_a
+      expect misses_on(tab) == lines_of_a
       expect tab.texts(css(".misses a[href='/tastings/{term.broths.id}']"))
         == ["Broths", "Broths", "Broths"]
       tab.click(css(".misses tr:has(.taste-sour) a", text: "Sauces"))
@@ -177,7 +177,7 @@ test "an unfinished dish has misses but gives no lean, and no misses means no se
   play(() => {
     term = after_broths_and_sauces()
     for tab in [term.own_screen(term.c), term.chefs_screen(term.c)] {
-      expect lines_on(tab) == ["Consommé Broths Salt 8 5 +3"]
+      expect misses_on(tab) == ["Consommé Broths Salt 8 5 +3"]
       expect tab.is_visible("How far above or below the chef, on average, over 1 dish.")
       expect tab.texts(css(".gauge strong"))[0] == "+1.0"
     }
@@ -200,7 +200,7 @@ test "a student with no palate yet sees a miss as soon as its tasting closes" wi
 
     term.kitchen.chef.send(Server.tastings.close(preserves.id))
     for tab in tabs {
-      expect becomes_true(5s, () => lines_on(tab) == ["Jam Jams Sweetness 1 9 −8"])
+      expect becomes_true(5s, () => misses_on(tab) == ["Jam Jams Sweetness 1 9 −8"])
       expect tab.count(css(".gauge")) == 0
     }
   })
@@ -210,7 +210,7 @@ test "an open list follows whether a dish is counted" with test_tabs {
   play(() => {
     term = after_broths_and_sauces()
     tabs = [term.own_screen(term.b), term.chefs_screen(term.b)]
-    for tab in tabs { expect lines_on(tab) == lines_of_b }
+    for tab in tabs { expect misses_on(tab) == lines_of_b }
 
     term.kitchen.chef.send(Server.dishes.set_counted(term.sauces.dishes[0], false))
     without_gastrique: List<Text> = [
@@ -220,11 +220,11 @@ test "an open list follows whether a dish is counted" with test_tabs {
       "Dashi Broths Sweetness 7 5 +2",
     ]
     for tab in tabs {
-      expect becomes_true(5s, () => lines_on(tab) == without_gastrique)
+      expect becomes_true(5s, () => misses_on(tab) == without_gastrique)
     }
 
     term.kitchen.chef.send(Server.dishes.set_counted(term.sauces.dishes[0], true))
-    for tab in tabs { expect becomes_true(5s, () => lines_on(tab) == lines_of_b) }
+    for tab in tabs { expect becomes_true(5s, () => misses_on(tab) == lines_of_b) }
   })
 }
 
@@ -235,11 +235,11 @@ test "an open list follows new names, and goes when its student is removed" with
     _ = chef.send(Server.dishes.rename(term.broths.dishes[0], Edit.of("Dashi", "Kombu stock")))
     _ = chef.send(Server.tastings.rename(term.broths.id, Edit.of("Broths", "Stocks")))
     for tab in tabs {
-      expect becomes_true(5s, () => lines_on(tab)[1] == "Kombu stock Stocks Salt 9 5 +4")
+      expect becomes_true(5s, () => misses_on(tab)[1] == "Kombu stock Stocks Salt 9 5 +4")
     }
 
     chef.send(Server.roster.remove(term.kitchen.id, term.a.id))
-    for tab in tabs { expect becomes_true(5s, () => lines_on(tab).is_empty()) }
+    for tab in tabs { expect becomes_true(5s, () => misses_on(tab).is_empty()) }
   })
 }
 

@@ -4,8 +4,8 @@ import tasks
 import test_tabs { BrowserTab, css }
 import server/scenarios { becomes_true }
 import ./kitchen {
-  class_that_tasted, drawn_scores, headlines, names_at, published_names, score, seen_plan,
-  set_disabled, signed_in, statuses, suggested, two_published_pairs,
+  class_that_tasted, drawn_scores, headlines, names_at, not_placed, published_names, score,
+  seen_plan, set_disabled, signed_in, statuses, suggested, two_published_pairs,
 }
 import ./lineups
 import ./main { play }
@@ -14,8 +14,6 @@ import ./people
 import ./seating { Place }
 
 with scenarios
-
-fn not_placed(tab: BrowserTab) -> List<Text> { tab.texts(css("ul[aria-label='Not placed'] .cook")) }
 
 const warning = "A published pair has a disabled student."
 

@@ -365,14 +365,22 @@ pub fn names_at(tab: BrowserTab, number: Int) -> List<Text> {
   tab.texts(css("#station-{number} li .cook > :first-child"))
 }
 
+pub fn not_placed(tab: BrowserTab) -> List<Text> {
+  tab.texts(css("ul[aria-label='Not placed'] .cook"))
+}
+
+// Gives the board's notes of who has been together before.
 pub fn reunions(tab: BrowserTab) -> List<Text> { tab.texts(css(".reunion")) }
 
+// Gives what the top of the Pairs screen says of the published pairs.
 pub fn statuses(tab: BrowserTab) -> List<Text> { tab.texts(css(".publishing .status")) }
 
 pub fn published_names(tab: BrowserTab) -> List<Text> { tab.texts(css(".published .names")) }
 
 // Gives the partners and the taste to double-check, from a student's card.
 pub fn headlines(tab: BrowserTab) -> List<Text> { tab.texts(css(".partner h2, .partner h3")) }
+
+pub fn misses_on(tab: BrowserTab) -> List<Text> { tab.texts(css(".misses tbody tr, .more-misses")) }
 
 // ## Palates, with no server
 

@@ -3,10 +3,11 @@ import random
 import test_tabs { BrowserTab, css }
 import server/scenarios { becomes_true, kill, start }
 import server/two_worlds
+import ./apart
 import ./dishes
 import ./kitchen {
-  class_of_four, class_that_tasted, headlines, Kitchen, publish_plan, rename, score, seen_plan,
-  seen_time, suggest_and_publish,
+  class_of_four, class_of_six, class_that_tasted, headlines, keep_apart, Kitchen, publish_plan,
+  rename, score, seat, seen_plan, seen_time, set_disabled, suggest_and_publish,
 }
 import ./main { play }
 import ./seating
@@ -105,6 +106,27 @@ test "nobody is published alone, or in a crowd" {
       reply = sauces.chef.post_call(Server.lineups.publish(seen_plan(sauces)))
       expect reply.contains("Station 3 needs two or three cooks.") == (i == 0 or i == 3)
     }
+  })
+}
+
+test "publishing is refused for a disabled student, then for two kept apart, then for one alone"
+    with test_tabs {
+  play(() => {
+    (sauces, cooks) = class_of_six()
+    seat(sauces, "E", :station(3))
+    keep_apart(sauces, cooks[2], cooks[3])
+    set_disabled(cooks[1], true)
+    expect publish_plan(sauces) fails e
+      and e.message == "B is disabled. Take them off their station, and then publish."
+
+    set_disabled(cooks[1], false)
+    expect publish_plan(sauces) fails e
+      and e.message == "C and D are kept apart. Put them at different stations, and then publish."
+
+    sauces.chef.send(Server.apart.undo(sauces.id, cooks[2].id, cooks[3].id))
+    expect publish_plan(sauces) fails e and e.message == "Station 3 needs two or three cooks."
+    a = cooks[0].client.open_tab("/classes/{sauces.id}")
+    expect headlines(a)[0] == "You're cooking with B"
   })
 }
 

@@ -3,7 +3,7 @@ import test_tabs { css }
 import server/scenarios
 import ./kitchen {
   arrange, board_of, class_of_six, Cook, drag, keep_apart, Kitchen, lock, locked, outsiders, seat,
-  set_disabled, statuses, suggested,
+  seen_plan, set_disabled, statuses, suggested,
 }
 import ./lineups
 import ./main { play }
@@ -48,6 +48,26 @@ test "a refused Suggest unlocks nothing" {
     set_disabled(cooks[0], true)
     expect suggested(sauces) fails e and e.kind is :invalid
     expect board_of(sauces) == "1:AB" and locked(sauces) == [1]
+  })
+}
+
+test "Suggest goes ahead with only a locked station, and later makes a trio beside it"
+    with test_tabs {
+  play(() => {
+    (sauces, _) = class_of_six()
+    lock(sauces, 1)
+    seat(sauces, "CD", :sitting_out)
+    before = seen_plan(sauces).value
+    expect suggested(sauces) == "1:AB" and seen_plan(sauces).value == before
+
+    seat(sauces, "CDE", :unplaced)
+    expect suggested(sauces) == "1:AB 2:CDE" and locked(sauces) == [1]
+    chef = sauces.chef.open_tab("/classes/{sauces.id}/pairs")
+    expect chef.texts(css("ul[aria-label='Sitting out'] .cook")) == ["F"]
+    expect chef.texts(css("#station-2 .together .cook > span"))
+      == ["Together", "0.0", "0.0", "+0.7"]
+    expect chef.texts(css("#station-2 :is(.badge, small)"))
+      == ["Check sweetness", "0.2 off together, 0.7 apart · 1 shared dish"]
   })
 }
 

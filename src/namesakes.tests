@@ -5,7 +5,7 @@ import test_tabs { css }
 import server/scenarios { becomes_true }
 import ./account
 import ./kitchen {
-  Cook, finish_round, keep_apart, Kitchen, lock, names_at, new_kitchen, publish_plan,
+  class_of_six, Cook, finish_round, keep_apart, Kitchen, lock, names_at, new_kitchen, publish_plan,
   published_names, rename, score, set_disabled, start_class, suggest_and_publish,
   two_published_pairs,
 }
@@ -69,6 +69,28 @@ test "the list of students, a student's screen and their removal always give the
     }
 
     expect chef.texts(css(".readings td:first-child")) == ["D D@example.com", sam_a]
+  })
+}
+
+test "Students has every address and mark, and a tasting's table has just namesakes' addresses"
+    with test_tabs {
+  play(() => {
+    (sauces, cooks) = class_of_six()
+    set_disabled(cooks[1], true)
+    rename(cooks[2].client, "b")
+    chef = sauces.chef.open_tab("/classes/{sauces.id}/students")
+    expect chef.texts(css(".readings td:first-child")) == [
+      "A A@example.com",
+      "b C@example.com",
+      "B Disabled B@example.com",
+      "D D@example.com",
+      "E E@example.com",
+      "F F@example.com",
+    ]
+
+    chef.visit("/tastings/{sauces.broths().id}")
+    expect chef.texts(css(".readings td:first-child"))
+      == ["A", "b C@example.com", "B B@example.com", "D", "E", "F"]
   })
 }
 

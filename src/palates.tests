@@ -1,6 +1,9 @@
 import test_tabs { css }
 import server/scenarios
-import ./kitchen { Cook, Kitchen, new_kitchen, score, signed_in }
+import ./dishes
+import ./kitchen {
+  class_of_six, Cook, Kitchen, misses_on, new_kitchen, score, Scores, signed_in, statuses,
+}
 import ./main { play }
 import ./scoring
 import ./tastings
@@ -58,6 +61,50 @@ test "the chef sees every student's leans, and can sort them and open one" with 
     expect tab.texts(css(".gauge strong")) == ["−3.0", "0.0", "+7.0"]
     expect tab.texts(css(".readings td a")) == ["Dressings"]
     expect cy.client.open_tab("/classes/{kitchen.id}").count(css(".gauge")) == 0
+  })
+}
+
+test "tastings are listed as they were added, and one with no counted dish drops out"
+    with test_tabs {
+  play(() => {
+    (sauces, cooks) = class_of_six()
+    soups = sauces.serve([("Pho", (5, 5, 5))], "Soups")
+    jams = sauces.serve([("Jam", (5, 5, 5))], "Jams")
+    score(cooks[0].client, soups.dishes[0], (3, 5, 5))
+    score(cooks[0].client, jams.dishes[0], (5, 7, 5))
+    for id in [jams.id, soups.id] { sauces.chef.send(Server.tastings.close(id)) }
+    a = cooks[0].client.open_tab("/classes/{sauces.id}")
+    expect a.texts(css(".gauge strong")) == ["0.0", "+0.7", "0.0"]
+    expect a.texts(css(".readings td a")) == ["Broths", "Soups", "Jams"]
+    expect misses_on(a)
+      == ["Jam Jams Sourness 7 5 +2", "Pho Soups Salt 3 5 −2", "Dashi Broths Salt 7 5 +2"]
+
+    sauces.chef.send(Server.dishes.set_counted(soups.dishes[0], false))
+    a.reload()
+    expect a.texts(css(".gauge strong")) == ["+1.0", "+1.0", "0.0"]
+    expect a.texts(css(".readings td a")) == ["Broths", "Jams"]
+    expect misses_on(a) == ["Jam Jams Sourness 7 5 +2", "Dashi Broths Salt 7 5 +2"]
+
+    a.visit("/tastings/{soups.id}")
+    expect a.texts(css(".results :is(h2, .badge, .taste-salt .verdict)"))
+      == ["Pho", "Not counted", "Chef 5, you 3: 2 below"]
+  })
+}
+
+test "errors of one point move a lean, but aren't misses and don't change a pair's figures"
+    with test_tabs {
+  play(() => {
+    (sauces, cooks) = class_of_six()
+    soups = sauces.serve([("Pho", (5, 5, 5)), ("Miso", (5, 5, 5)), ("Dal", (5, 5, 5))], "Soups")
+    given: [Scores] = [(5, 6, 4), (5, 5, 4), (4, 5, 5)]
+    for i, scores in given { score(cooks[0].client, soups.dishes[i], scores) }
+    sauces.chef.send(Server.tastings.close(soups.id))
+    a = cooks[0].client.open_tab("/classes/{sauces.id}")
+    expect a.texts(css(".gauge strong")) == ["+0.3", "+0.3", "−0.5"]
+    expect a.texts(css(".gauge b")) == ["In tune.", "In tune.", "Tends to overseason."]
+    expect misses_on(a) == ["Dashi Broths Salt 7 5 +2"]
+    expect statuses(sauces.chef.open_tab("/classes/{sauces.id}/pairs"))
+      == ["Students see these pairs."]
   })
 }
 

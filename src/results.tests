@@ -1,8 +1,12 @@
 import test_tabs { BrowserTab, css }
 import server/scenarios { becomes_true }
 import ./dishes
-import ./kitchen { class_of_six, class_that_tasted, new_kitchen, rename_on, score, statuses }
+import ./kitchen {
+  class_of_six, class_that_tasted, headlines, misses_on, new_kitchen, not_placed, rename_on, score,
+  statuses,
+}
 import ./main { play }
+import ./roster
 import ./tastings
 
 with scenarios
@@ -49,6 +53,27 @@ test "the chef sees how the class spread around their scores" with test_tabs {
   })
 }
 
+test "a removed student drops out of the results, and is back in them on joining again"
+    with test_tabs {
+  play(() => {
+    (sauces, cooks) = class_of_six()
+    sauces.chef.send(Server.roster.remove(sauces.id, cooks[0].id))
+    chef = sauces.chef.open_tab("/tastings/{sauces.broths().id}")
+    expect chef.is_visible("Tasted by 5")
+    expect chef.texts(css(".taste-salt .verdict")) == ["Chef 5, class −0.4"]
+    expect chef.texts(css(".readings td:first-child")) == ["B", "C", "D", "E", "F"]
+
+    sauces.admit(cooks[0].client)
+    chef.reload()
+    expect chef.is_visible("Tasted by 6")
+    expect chef.texts(css(".taste-salt .verdict")) == ["Chef 5, class 0.0"]
+    chef.visit("/classes/{sauces.id}/pairs")
+    expect not_placed(chef) == ["A"] and statuses(chef) == ["This has changed since you published."]
+    a = cooks[0].client.open_tab("/classes/{sauces.id}")
+    expect headlines(a)[0] == "You're cooking with B"
+  })
+}
+
 test "a dish that the chef leaves out counts toward nothing until it's put back" with test_tabs {
   play(() => {
     kitchen = new_kitchen()
@@ -85,7 +110,7 @@ test "the chef renames a closed tasting's dish, which changes no result or pair"
     expect a.texts(css(".taste-salt .verdict")) == ["Chef 5, you 7: 2 above"]
     expect a.count(css("main button")) == 0
     a.click("Sauces")
-    expect a.texts(css(".misses tbody tr")) == ["Kombu stock Broths Salt 7 5 +2"]
+    expect misses_on(a) == ["Kombu stock Broths Salt 7 5 +2"]
     expect a.texts(css(".gauge strong"))[0] == "+2.0"
   })
 }
