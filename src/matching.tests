@@ -3,6 +3,8 @@ import ../share/tastes { per_taste, PerTaste, Taste }
 import ./kitchen { Misses, tasted }
 import ./misses
 
+// ## Classes to pair
+
 fn class_of(students: [List<Misses?>]) -> List<Palate> { students.map(dishes => tasted(dishes)) }
 
 // Makes a class that has tasted some dishes, of which each student missed some by chance.
@@ -15,6 +17,128 @@ fn drawn_class(seed: u32, size: Size, percent_missed: Int, dish_count: Size = 4)
 }
 
 fn drawn_miss(edit rng: random.Rng) -> misses.Miss { misses.Miss.of(rng.below(17) - 8) else 0 }
+
+fn past_of(rounds: List<List<Team>>, kept_apart: [(Int, Int)] = []) -> History<Int> {
+  History { kept_apart: Set.of(kept_apart), rounds }
+}
+
+// Makes a term of rounds in which the class was paired by chance, and keeps some of it apart.
+fn drawn_past(seed: u32, size: Size, round_count: Size, percent_apart: Int) -> History<Int> {
+  var rng = random.new(u64(seed) + 1), order = List.filled_by(size, i => Int(i))
+  var rounds = List<List<Team>>(), kept_apart = List<(Int, Int)>()
+  for _ in 0..round_count {
+    rng.shuffle(edit order)
+    rounds.push(order.chunks(if rng.below(4) == 0 { 3 } else { 2 }).map(team => team.sorted()))
+  }
+
+  for i, one in order {
+    for other in order[..i] {
+      if rng.below(100) < percent_apart { kept_apart.push((one, other)) }
+    }
+  }
+
+  past_of(rounds, kept_apart)
+}
+
+// ## Two slow searches to compare with
+// Neither shares any of its search with the real code.
+// - `best_rank` follows the whole rule, with missed dishes, repeats and keeping apart. It's the one
+//   to use, but it's too slow beyond about 12 students.
+// - `can_beat` reaches 20, which is the largest class that the proved search gets. It manages that
+//   by only taking a class in which anyone can cook with anyone.
+
+fn teams_with(first: Int, others: [Int], may_be_trio: Bool = true) -> List<Team> {
+  var teams = List<Team>()
+  for i, second in others {
+    teams.push([first, second])
+    if not may_be_trio { continue }
+    for third in others[i + 1..] { teams.push([first, second, third]) }
+  }
+
+  teams
+}
+
+// The students who are left out, the trios, the repeats and the cost of the errors.
+type Rank = (Int, Int, Int, Int)
+
+// Returns none if the team mustn't be made. `errors` knows nothing of the past.
+fn rank_of(errors: Costs, past: History<Int>, team: [Int]) -> Rank? {
+  var repeats = 0
+  for i, one in team {
+    for other in team[..i] {
+      if past.kept_apart.has((one, other)) or past.kept_apart.has((other, one)) { return none }
+      for round in past.rounds { repeats += round.count(it => it.has(one) and it.has(other)) }
+    }
+  }
+
+  (0, team.size - 2, repeats, try errors.of_team(team))
+}
+
+fn plus(a: Rank, b: Rank) -> Rank { (a.0 + b.0, a.1 + b.1, a.2 + b.2, a.3 + b.3) }
+
+fn rank_of_all(errors: Costs, past: History<Int>, teams: [Team]) -> Rank {
+  placed = teams.flat_map(team => team)
+  expect Set.of(placed).size == placed.size and teams.all(team => 2 <= team.size <= 3)
+  var total: Rank = (errors.palates.size - placed.size, 0, 0, 0)
+  for team in teams {
+    total = plus(total, rank_of(errors, past, team) else panic("that team mustn't be made"))
+  }
+
+  total
+}
+
+// Tries every way to make pairs and trios of these students.
+fn best_rank(errors: Costs, past: History<Int>, students: List<Int>) -> Rank {
+  first = students.first() else return (0, 0, 0, 0)
+  var best: Rank = (students.size, 0, 0, 0)
+  for team in teams_with(first, students[1..]) {
+    own = rank_of(errors, past, team) else continue
+    total = plus(own, best_rank(errors, past, students.filter(it => not team.has(it))))
+    if total < best { best = total }
+  }
+
+  // Leaving someone out can't beat placing everyone.
+  if best.0 == 0 { return best }
+  without_first = plus((1, 0, 0, 0), best_rank(errors, past, students[1..]))
+  if without_first < best { without_first } else { best }
+}
+
+fn total_cost(costs: Costs, teams: [Team]) -> Int {
+  teams.sum(team => costs.of_team(team) else panic("a team has no dish in common"))
+}
+
+// Says whether these students can be divided for less than `budget`, into pairs and one trio if
+// they're odd. It tries every way, and only gives up on one that's already sure to cost too much.
+fn can_beat(costs: Costs, students: List<Int>, floors: [Int], budget: Int) -> Bool {
+  if students.sum(student => floors[student]) >= budget { return false }
+  first = students.first() else return true
+  teams_with(first, students[1..], may_be_trio: students.size % 2 == 1).any(team => {
+    cost = costs.of_team(team) else return false
+    can_beat(costs, students.filter(it => not team.has(it)), floors, budget - cost)
+  })
+}
+
+// The least that each student could bear, in any team.
+fn floors_of(costs: Costs, everyone: [Int]) -> List<Int> {
+  everyone.map(student => {
+    teams =
+      teams_with(student, everyone.filter(it => it != student), may_be_trio: everyone.size % 2 == 1)
+    teams.map(team => total_cost(costs, [team]) / team.size).min() else 0
+  })
+}
+
+// Takes a class in which everyone tasted everything.
+fn expect_cheapest_teams(class: [Palate]) {
+  (costs, teams) = (Costs(class), suggest(class))
+  everyone = List.filled_by(class.size, i => Int(i))
+  expect teams.flat_map(team => team).sorted() == everyone and teams.size == class.size / 2
+
+  (total, floors) = (total_cost(costs, teams), floors_of(costs, everyone))
+  expect can_beat(costs, everyone, floors, total + 1)
+    and not can_beat(costs, everyone, floors, total)
+}
+
+// ## A first round
 
 test "each student gets the one whose errors mirror theirs" {
   class = class_of([[(3, 0, 0)], [(0, 2, 0)], [(0, -3, 0)], [(-3, 0, 0)]])
@@ -68,78 +192,14 @@ test "a student who is left over joins the pair that they help most" {
   expect teams == [[0, 1], [2, 3, 4]]
 }
 
-// Tries every way to make pairs of these students, with one trio if they're odd.
-fn least_cost(costs: Costs, students: List<Int>) -> Int {
-  first = students.first() else return 0
-  var teams = List<Team>()
-  for i in 1..students.size {
-    if students.size != 3 { teams.push([first, students[i]]) }
-    if students.size % 2 == 0 { continue }
-    for third in students[i + 1..] { teams.push([first, students[i], third]) }
-  }
-
-  totals = teams.map(team => {
-    total_cost(costs, [team]) + least_cost(costs, students.filter(it => not team.has(it)))
-  })
-
-  totals.min() else panic("there are at least two students")
-}
-
-fn total_cost(costs: Costs, teams: [Team]) -> Int {
-  teams.sum(team => costs.of_team(team) else panic("a team has no dish in common"))
-}
-
 test "a small class gets the best teams that there are" (seed: u32) {
-  size = 2 + Int(seed % 8)
-  class = drawn_class(seed, size, 0)
-  (costs, teams) = (Costs(class), suggest(class))
-  everyone = List.filled_by(size, i => Int(i))
-  expect teams.flat_map(team => team).sorted() == everyone and teams.size == size / 2
-  expect total_cost(costs, teams) == least_cost(costs, everyone)
-}
-
-// Says whether these students can be divided for less than `budget`, into pairs and one trio if
-// they're odd. It tries every way, and only gives up on one that's already sure to cost too much.
-fn can_beat(costs: Costs, students: List<Int>, floors: [Int], budget: Int) -> Bool {
-  if students.sum(student => floors[student]) >= budget { return false }
-  first = students.first() else return true
-  teams_with(first, students[1..], may_be_trio: students.size % 2 == 1).any(team => {
-    cost = costs.of_team(team) else return false
-    can_beat(costs, students.filter(it => not team.has(it)), floors, budget - cost)
-  })
-}
-
-fn teams_with(first: Int, others: [Int], may_be_trio: Bool = true) -> List<Team> {
-  var teams = List<Team>()
-  for i, second in others {
-    teams.push([first, second])
-    if not may_be_trio { continue }
-    for third in others[i + 1..] { teams.push([first, second, third]) }
-  }
-
-  teams
-}
-
-// The least that each student could bear, in any team.
-fn floors_of(costs: Costs, everyone: [Int]) -> List<Int> {
-  everyone.map(student => {
-    teams =
-      teams_with(student, everyone.filter(it => it != student), may_be_trio: everyone.size % 2 == 1)
-    teams.map(team => total_cost(costs, [team]) / team.size).min() else 0
-  })
+  expect_cheapest_teams(drawn_class(seed, 2 + Int(seed % 8), 0))
 }
 
 test "no division of a class of up to 20 beats the one that's suggested" {
   set_time_limit(2m)
   size = each(10..=20)
-  class = drawn_class(each(1, 2, 3, 4, 5), size, 0)
-  (costs, teams) = (Costs(class), suggest(class))
-  everyone = List.filled_by(size, i => Int(i))
-  expect teams.flat_map(team => team).sorted() == everyone and teams.size == size / 2
-
-  (total, floors) = (total_cost(costs, teams), floors_of(costs, everyone))
-  expect can_beat(costs, everyone, floors, total + 1)
-    and not can_beat(costs, everyone, floors, total)
+  expect_cheapest_teams(drawn_class(each(1, 2, 3, 4, 5), size, 0))
 }
 
 test "whatever was missed, nobody is placed twice or left beside a possible partner" {
@@ -153,29 +213,15 @@ test "whatever was missed, nobody is placed twice or left beside a possible part
   expect left.all(one => left.all(other => one == other or costs.of_pair(one, other) is none))
 }
 
-// Tries every way to make pairs and trios of these students.
-fn fewest_left_out(costs: Costs, students: List<Int>) -> Int {
-  first = students.first() else return 0
-  var fewest = students.size
-  for team in teams_with(first, students[1..]) {
-    if costs.of_team(team) is none { continue }
-    fewest = min(fewest, fewest_left_out(costs, students.filter(it => not team.has(it))))
-    if fewest == 0 { return 0 }
-  }
-
-  min(fewest, 1 + fewest_left_out(costs, students[1..]))
-}
-
-test "however much was missed, no division leaves fewer students out" {
+test "however much was missed, no division is better, and neither search leaves more out" {
   set_time_limit(2m)
   (size, dish_count) = (each(4..=12), each(4, 8, 12))
   for seed in 0..200 {
     class = drawn_class(u32(seed), size, 75, dish_count)
-    (costs, teams) = (Costs(class), suggest(class))
-    placed = teams.flat_map(team => team)
-    expect Set.of(placed).size == placed.size and teams.all(team => costs.of_team(team) is not none)
-    expect size - placed.size == fewest_left_out(costs, List.filled_by(size, i => Int(i)))
-    expect good_teams(costs).sum(team => team.size) == placed.size
+    costs = Costs(class)
+    best = best_rank(costs, History {}, List.filled_by(size, i => Int(i)))
+    expect rank_of_all(costs, History {}, suggest(class)) == best
+    expect size - good_teams(costs).sum(team => team.size) == best.0
   }
 }
 
@@ -187,7 +233,7 @@ test "even from a poor start, improving ends with the fewest left out" {
     var teams = team_costs.trios_of(everyone).filter(it => costs.of_team(it) is not none)
     teams.truncate(seed % 2)
     while most_placed.improve(costs, everyone, teams) is some(fuller) { teams = fuller }
-    expect size - teams.sum(team => team.size) == fewest_left_out(costs, everyone)
+    expect size - teams.sum(team => team.size) == best_rank(costs, History {}, everyone).0
   }
 }
 
@@ -324,9 +370,7 @@ test "in an odd class of over 20, nobody in the trio would do better with anothe
   }
 }
 
-fn past_of(rounds: List<List<Team>>, kept_apart: [(Int, Int)] = []) -> History<Int> {
-  History { kept_apart: Set.of(kept_apart), rounds }
-}
+// ## With earlier rounds, and students who are kept apart
 
 test "the worst errors are better than a repeat, and a repeat is better than being left out" {
   class = class_of([[(8, 8, 8)], [(-8, -8, -8)], [(8, 8, 8)], [(-8, -8, -8)]])
@@ -354,66 +398,6 @@ test "teams come lowest error first, whatever their repeats or their size" {
 test "a student who has no partner doesn't shift who is kept apart, or who has been together" {
   class = class_of([[], [(2, 0, 0)], [(-2, 0, 0)], [(1, 1, 0)], [(-1, -1, 0)]])
   expect suggest(class, past_of([[[0, 2], [1, 4]]], [(2, 1)])) == [[1, 3], [2, 4]]
-}
-
-// Makes a term of rounds in which the class was paired by chance, and keeps some of it apart.
-fn drawn_past(seed: u32, size: Size, round_count: Size, percent_apart: Int) -> History<Int> {
-  var rng = random.new(u64(seed) + 1), order = List.filled_by(size, i => Int(i))
-  var rounds = List<List<Team>>(), kept_apart = List<(Int, Int)>()
-  for _ in 0..round_count {
-    rng.shuffle(edit order)
-    rounds.push(order.chunks(if rng.below(4) == 0 { 3 } else { 2 }).map(team => team.sorted()))
-  }
-
-  for i, one in order {
-    for other in order[..i] {
-      if rng.below(100) < percent_apart { kept_apart.push((one, other)) }
-    }
-  }
-
-  past_of(rounds, kept_apart)
-}
-
-// The students who are left out, the trios, the repeats and the cost of the errors.
-type Rank = (Int, Int, Int, Int)
-
-// Returns none if the team mustn't be made. `errors` knows nothing of the past.
-fn rank_of(errors: Costs, past: History<Int>, team: [Int]) -> Rank? {
-  var repeats = 0
-  for i, one in team {
-    for other in team[..i] {
-      if past.kept_apart.has((one, other)) or past.kept_apart.has((other, one)) { return none }
-      for round in past.rounds { repeats += round.count(it => it.has(one) and it.has(other)) }
-    }
-  }
-
-  (0, team.size - 2, repeats, try errors.of_team(team))
-}
-
-fn plus(a: Rank, b: Rank) -> Rank { (a.0 + b.0, a.1 + b.1, a.2 + b.2, a.3 + b.3) }
-
-fn rank_of_all(errors: Costs, past: History<Int>, teams: [Team]) -> Rank {
-  placed = teams.flat_map(team => team)
-  expect Set.of(placed).size == placed.size and teams.all(team => 2 <= team.size <= 3)
-  var total: Rank = (errors.palates.size - placed.size, 0, 0, 0)
-  for team in teams {
-    total = plus(total, rank_of(errors, past, team) else panic("that team mustn't be made"))
-  }
-
-  total
-}
-
-// Tries every way to make pairs and trios of these students.
-fn best_rank(errors: Costs, past: History<Int>, students: List<Int>) -> Rank {
-  first = students.first() else return (0, 0, 0, 0)
-  var best = plus((1, 0, 0, 0), best_rank(errors, past, students[1..]))
-  for team in teams_with(first, students[1..]) {
-    own = rank_of(errors, past, team) else continue
-    total = plus(own, best_rank(errors, past, students.filter(it => not team.has(it))))
-    if total < best { best = total }
-  }
-
-  best
 }
 
 test "a small class gets the most placed, then the fewest trios, then repeats, then the least error" {
