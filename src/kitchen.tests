@@ -163,6 +163,18 @@ pub fn Kitchen.serve(self, menu: [(Title, Scores)], title: Title = "Broths") -> 
   spread
 }
 
+// Ann is in the class, and the chef has scored two dishes and opened their tasting.
+pub fn open_tasting() -> (Kitchen, Cook, Spread) {
+  kitchen = new_kitchen()
+  (copy kitchen, kitchen.enroll("Ann"), kitchen.serve([("Dashi", (5, 2, 3)), ("Pho", (6, 4, 4))]))
+}
+
+// Gives someone's own saved scores for a tasting's first dish.
+pub fn first_card(client: TestClient, spread: Spread) -> (Score?, Score?, Score?) {
+  card = client.send(Server.scoring.sheet(spread.id)).dishes[0].my_scores
+  (card.salt, card.sour, card.sweet)
+}
+
 // ## Classes that have tasted Broths
 
 // Enrolls these students in Sauces, and takes them through Broths to its close. `scores` is by dish
