@@ -2,7 +2,8 @@
 import server/scenarios
 import ./kitchen { joined }  // so that stet eval has it
 
-// Starts the server and runs a scene. Put any settings that the server needs here, as in "LIMIT=5".
+// Starts the server with an admin and a simulated mail relay, and runs a scene. This isn't with the
+// other helpers in kitchen.tests, since only this file can see `main`.
 pub fn play(scene: fn()) {
   settings: [Str] = [
     "ADMIN_EMAIL=admin@example.com",

@@ -120,7 +120,7 @@ test "a student who is removed and joins again still has their past, and is stil
   })
 }
 
-// A plain model of the class of six, from the ticket's words. A student is their position.
+// A plain model of the class of six, from the rules in NOTES.md. A student is their position.
 data Model {
   places: List<Place> = [
     :station(1), :station(1), :station(2), :station(2), :sitting_out, :sitting_out,
