@@ -230,7 +230,7 @@ test "even from a poor start, improving ends with the fewest left out" {
   everyone = List.filled_by(size, i => Int(i))
   for seed in 0..100 {
     costs = Costs(drawn_class(u32(seed), size, 65))
-    var teams = team_costs.trios_of(everyone).filter(it => costs.of_team(it) is not none)
+    var teams = most_placed.trios_of(everyone).filter(it => costs.of_team(it) is not none)
     teams.truncate(seed % 2)
     while most_placed.improve(costs, everyone, teams) is some(fuller) { teams = fuller }
     expect size - teams.sum(team => team.size) == best_rank(costs, History {}, everyone).0

@@ -1,6 +1,6 @@
 // Finds teams that place as many students as can be placed, with no thought for how good they are.
 import graph
-import ./team_costs { Costs, Team }
+import ./team_costs { Costs, is_ascending, Team }
 
 // Makes as many pairs of these students as can be made.
 pub fn pairs(costs: Costs, students: [Int]) -> List<Team> {
@@ -38,7 +38,7 @@ pub fn improve(costs: Costs, students: [Int], teams: [Team]) -> List<Team>? {
   repaired = around(costs, students, trios)
   if head_count(repaired) > placed { return repaired }
 
-  for trio in team_costs.trios_of(spare(costs, outside(students, trios))) {
+  for trio in trios_of(spare(costs, outside(students, trios))) {
     if costs.of_team(trio) is none { continue }
     regrouped = around(costs, students, copy trios + [trio])
     if head_count(regrouped) > placed { return regrouped }
@@ -64,3 +64,40 @@ fn outside(students: [Int], teams: [Team]) -> List<Int> {
 }
 
 fn head_count(teams: [Team]) -> Int { teams.sum(team => team.size) }
+
+// Gives every three of these students.
+pub fn trios_of(students: [Int]) -> List<Team> {
+  claim every team in result { is_trio_of(students, team) }
+  claim has_trios_before(students, result, (students.size, 0, 0))
+
+  var all = List<Team>()
+  for a in 0..students.size {
+    for b in a + 1..students.size {
+      for c in b + 1..students.size {
+        invariant (every team in all { is_trio_of(students, team) })
+          and has_trios_before(students, all, (a, b, c))
+
+        all.push([students[a], students[b], students[c]])
+      }
+    }
+  }
+
+  all
+}
+
+spec fn is_trio_of(students: [Int], team: [Int]) -> Bool {
+  team.size == 3
+    and team.all(it => students.has(it))
+    and (not is_ascending(students) or team[0] < team[1] < team[2])
+}
+
+// Says that `all` has each trio whose positions come before `end`.
+spec fn has_trios_before(students: [Int], all: [Team], end: (Int, Int, Int)) -> Bool {
+  every c in 0..students.size {
+    every b in 0..c {
+      every a in 0..b {
+        (a, b, c) >= end or all.has([students[a], students[b], students[c]])
+      }
+    }
+  }
+}

@@ -30,13 +30,14 @@ import ./tastings
 // Says that the two stores agree on all that this user may know. Any other score, plan, pair, lock
 // or round may differ, or be missing from one of them, and so may who is kept apart.
 spec fn look_alike(a: State, b: State, user: User) -> Bool {
-  differ_only_in_scores_and_pairs(a, b) and every class_id: Text {
+  same_classes_and_dishes(a, b) and every class_id: Text {
     (not facts.takes(a, user.id, class_id) or look_alike_to_student(a, b, class_id, user.id))
       and (not facts.teaches(a, user, class_id) or look_alike_to_chef(a, b, class_id))
   }
 }
 
-spec fn differ_only_in_scores_and_pairs(a: State, b: State) -> Bool {
+// This leaves the scores, plans, published pairs, rounds, locks and keeping apart free to differ.
+spec fn same_classes_and_dishes(a: State, b: State) -> Bool {
   identical(a.names, b.names)
     and identical(a.classes, b.classes)
     and identical(a.seats, b.seats)
@@ -425,7 +426,7 @@ pub fn publishing(
   seen: Seen<Plan>,
 ) -> ProofOnly<Bool> fails nothing {
   spec class_id = seen.value.class_id
-  proved require differ_only_in_scores_and_pairs(a, b)
+  proved require same_classes_and_dishes(a, b)
   proved require same_revealed_scores(a, b, class_id) and same_places(a, b, class_id)
   proved require identical(a.kept_apart.row(class_id), b.kept_apart.row(class_id))
   claim result
@@ -454,7 +455,7 @@ pub fn scoring_a_dish(
   taste: Taste,
   score: Score,
 ) -> ProofOnly<Bool> fails nothing {
-  proved require differ_only_in_scores_and_pairs(a, b)
+  proved require same_classes_and_dishes(a, b)
   claim result
 
   one = outcome(() => scoring.set(user, edit a, id, taste, score))
@@ -464,7 +465,7 @@ pub fn scoring_a_dish(
 
 pub fn clearing_a_dish(edit a: State, edit b: State, user: User, id: Text) -> ProofOnly<Bool>
     fails nothing {
-  proved require differ_only_in_scores_and_pairs(a, b)
+  proved require same_classes_and_dishes(a, b)
   claim result
 
   one = outcome(() => scoring.clear(user, edit a, id))

@@ -13,43 +13,6 @@ pub spec fn is_ascending(students: [Int]) -> Bool {
   }
 }
 
-// Gives every three of these students.
-pub fn trios_of(students: [Int]) -> List<Team> {
-  claim every team in result { is_trio_of(students, team) }
-  claim has_trios_before(students, result, (students.size, 0, 0))
-
-  var all = List<Team>()
-  for a in 0..students.size {
-    for b in a + 1..students.size {
-      for c in b + 1..students.size {
-        invariant (every team in all { is_trio_of(students, team) })
-          and has_trios_before(students, all, (a, b, c))
-
-        all.push([students[a], students[b], students[c]])
-      }
-    }
-  }
-
-  all
-}
-
-pub spec fn is_trio_of(students: [Int], team: [Int]) -> Bool {
-  team.size == 3
-    and team.all(it => students.has(it))
-    and (not is_ascending(students) or team[0] < team[1] < team[2])
-}
-
-// Says that `all` has each trio whose positions come before `end`.
-pub spec fn has_trios_before(students: [Int], all: [Team], end: (Int, Int, Int)) -> Bool {
-  every c in 0..students.size {
-    every b in 0..c {
-      every a in 0..b {
-        (a, b, c) >= end or all.has([students[a], students[b], students[c]])
-      }
-    }
-  }
-}
-
 // No partner bears more than this, which is 8 points off in all three tastes.
 pub const worst_share = 24_000 * 24_000
 

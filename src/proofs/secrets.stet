@@ -6,7 +6,7 @@ part of secrets
 spec fn agree_on_closed(a: State, b: State, viewer: Viewer) -> Bool {
   opaque
 
-  differ_only_in_scores_and_pairs(a, b) and every dish_id: Text {
+  same_classes_and_dishes(a, b) and every dish_id: Text {
     if facts.stage_in(a, viewer.class_id, dish_id) == :closed {
       same_chef_card(a, b, dish_id) and every student_id: Text {
         if viewer.is_chef or student_id == viewer.id {
@@ -97,7 +97,7 @@ fn same_tasters(a: State, b: State, chef: Viewer) {
 }
 
 fn same_progress(a: State, b: State, viewer: Viewer, id: Text) {
-  proved require differ_only_in_scores_and_pairs(a, b)
+  proved require same_classes_and_dishes(a, b)
     and look_alike_to_chef(a, b, viewer.class_id)
     and a.tastings.row(id)?.class_id == viewer.class_id
   claim identical(scoring.progress(a, viewer, id), scoring.progress(b, viewer, id))
