@@ -45,8 +45,17 @@ pub fn viewer_of_student(db: State, user: User, class_id: Str, student_id: Str) 
 
   found = viewer(db, user, class_id)
   if student_id != user.id { found.check_is_chef() }
-  if not db.seats.has((class_id, student_id)) { fail calls.not_found("They aren't in this class.") }
+  check_is_student(db, found, student_id)
   found
+}
+
+// Refuses a student's id that was sent with a call, unless they're in the viewer's class now.
+pub fn check_is_student(db: State, viewer: Viewer, student_id: Str) {
+  claim succeeds == facts.takes(db, student_id, viewer.class_id)
+
+  if not db.seats.has((viewer.class_id, student_id)) {
+    fail calls.not_found("They aren't in this class.")
+  }
 }
 
 fn Viewer.check_is_chef(self) {

@@ -17,9 +17,9 @@ export query classmates(
 ) -> List<Classmate> {
   claim if succeeds { facts.teaches(db, user, class_id) }
 
-  seated = access.student_ids(db, access.chef(db, user, class_id))
-  if not seated.has(student_id) { fail calls.not_found("They aren't in this class.") }
-  apart = db.kept_apart_in(class_id)
+  chef = access.chef(db, user, class_id)
+  access.check_is_student(db, chef, student_id)
+  (seated, apart) = (access.student_ids(db, chef), db.kept_apart_in(class_id))
   ids = others_than(student_id, seated, apart)
   by_name(student_id, ids.map(id => (id, account.name_of(db, id))), seated, apart)
 }
@@ -62,15 +62,13 @@ export mutation keep(user: User, edit db: State, class_id: Text, one_id: Text, o
     }
   }
 
-  _ = access.chef(db, user, class_id)
+  chef = access.chef(db, user, class_id)
   if one_id == other_id {
     fail calls.invalid("A student can't be kept apart from themselves.")
   }
 
-  if not db.seats.has((class_id, one_id)) or not db.seats.has((class_id, other_id)) {
-    fail calls.not_found("They aren't in this class.")
-  }
-
+  access.check_is_student(db, chef, one_id)
+  access.check_is_student(db, chef, other_id)
   var apart = db.kept_apart_in(class_id)
   if apart.has(one_id, other_id) { return }
   apart.pairs.push((one_id, other_id))

@@ -2,6 +2,7 @@
 // doesn't change until the chef publishes again.
 import calls { Seen }
 import server/backend { Tx, User }
+import server/members { Members }
 import ./access
 import ./account
 import ./comparison { Comparison }
@@ -112,34 +113,53 @@ export mutation publish(user: User, edit db: State, edit tx: Tx, seen: Seen<Plan
     message: "The pairs or their figures have changed. Look again, and then publish.",
   )
   if plan.stations.is_empty() { fail calls.invalid("There are no pairs to publish yet.") }
+  check_nobody_is_disabled(user, db, tx.members, plan)
+  check_nobody_is_kept_apart(user, db, tx.members, plan)
+  check_station_sizes(plan)
+  db.lineups.put(class_id, Lineup { published_at: tx.now, stations: plan.stations })
+}
+
+fn check_nobody_is_disabled(user: User, db: State, accounts: Members, plan: Plan) {
+  claim if succeeds {
+    every station in plan.stations {
+      every id in station.cook_ids { accounts.get(id)?.disabled != true }
+    }
+  }
+
   placed = plan.stations.flat_map(station => station.cook_ids)
-  disabled = placed.filter(id => account.is_disabled(tx.members, id))
+  disabled = placed.filter(id => account.is_disabled(accounts, id))
   if not disabled.is_empty() {
-    students = roster.roster_for(user, db, tx.members, class_id)
-    names = disabled.map(id => students.label(id, account.name_of(db, id))).join(", ")
+    names = labels_of(user, db, accounts, plan.class_id, disabled).join(", ")
     verb = if disabled.size == 1 { "is" } else { "are" }
     fail calls.invalid("{names} {verb} disabled. Take them off their station, and then publish.")
   }
 
   prove every station in plan.stations {
-    every id in station.cook_ids { placed.has(id) and tx.members.get(id)?.disabled != true }
+    every id in station.cook_ids { placed.has(id) and accounts.get(id)?.disabled != true }
   }
+}
 
-  apart = db.kept_apart_in(class_id)
+fn check_nobody_is_kept_apart(user: User, db: State, accounts: Members, plan: Plan) {
+  apart = db.kept_apart_in(plan.class_id)
   clashing = plan.stations.filter_map(station => apart.first_among(station.cook_ids))
   if clashing.first() is some((one, other)) {
-    students = roster.roster_for(user, db, tx.members, class_id)
-    names = [one, other].map(id => students.label(id, account.name_of(db, id))).join(" and ")
+    names = labels_of(user, db, accounts, plan.class_id, [one, other]).join(" and ")
     fail calls.invalid("{names} are kept apart. Put them at different stations, and then publish.")
   }
+}
 
+fn check_station_sizes(plan: Plan) {
   for station in plan.stations {
     if not 2 <= station.cook_ids.size <= 3 {
       fail calls.invalid("Station {station.number} needs two or three cooks.")
     }
   }
+}
 
-  db.lineups.put(class_id, Lineup { published_at: tx.now, stations: plan.stations })
+// Names these students for a refusal, with the address of any who has a namesake.
+fn labels_of(user: User, db: State, accounts: Members, class_id: Str, ids: [Text]) -> List<Text> {
+  students = roster.roster_for(user, db, accounts, class_id)
+  ids.map(id => students.label(id, account.name_of(db, id)))
 }
 
 // This takes the time of the pairs that the chef saw, so that it can't take down newer ones.

@@ -199,8 +199,7 @@ export mutation avoid_rounds(user: User, edit db: State, class_id: Text, count: 
 }
 
 export mutation move(user: User, edit db: State, class_id: Text, student_id: Text, place: Place) {
-  _ = access.chef(db, user, class_id)
-  if not db.seats.has((class_id, student_id)) { fail calls.not_found("They aren't in this class.") }
+  access.check_is_student(db, access.chef(db, user, class_id), student_id)
   was = db.places.get((class_id, student_id))
   if was == place { return }
   db.unlock(class_id, was)
