@@ -1,6 +1,7 @@
 // The chef's working plan of who cooks at which station. Students never see it.
 import calls
 import server/backend { Tx, User }
+import server/members { Members }
 import ../share/rotation { AvoidedRounds }
 import ./access { Viewer }
 import ./account
@@ -31,12 +32,12 @@ export query plan(user: User, db: State, class_id: Text) -> Plan {
 pub fn plan_for(db: State, chef: Viewer) -> Plan {
   proved require chef.is_chef
   claim facts.follow_plan(db, chef.class_id, result.stations)
-  claim identical(result, plan_from(chef.class_id, tasters_of(db, chef)))
+  claim identical(result, plan_from(chef.class_id, cooks_with_palates(db, chef)))
 
-  tasters = tasters_of(db, chef)
-  found = plan_from(chef.class_id, tasters)
+  cooks = cooks_with_palates(db, chef)
+  found = plan_from(chef.class_id, cooks)
   prove every station in found.stations { facts.has_right_figures(db, chef.class_id, station) } by {
-    figures_are_right(db, chef.class_id, tasters, station)
+    figures_are_right(db, chef.class_id, cooks, station)
   }
 
   prove every station in found.stations {
@@ -48,10 +49,10 @@ pub fn plan_for(db: State, chef: Viewer) -> Plan {
   found
 }
 
-pub data Taster { cook: Cook, palate: Palate }
+pub data CookWithPalate { cook: Cook, palate: Palate }
 
 // This is all that the plan and the suggestions read from the store.
-pub fn tasters_of(db: State, chef: Viewer) -> List<Taster> {
+pub fn cooks_with_palates(db: State, chef: Viewer) -> List<CookWithPalate> {
   proved require chef.is_chef
   claim every id: Text {
     result.any(it => it.cook.id == id) == facts.takes(db, id, chef.class_id)
@@ -64,26 +65,27 @@ pub fn tasters_of(db: State, chef: Viewer) -> List<Taster> {
 
   dishes = palates.benchmarks(db, chef)
   cooks_of(db, chef)
-    .map(cook => Taster { cook, palate: palates.palate_of(db, chef, cook.id, dishes) })
+    .map(cook => CookWithPalate { cook, palate: palates.palate_of(db, chef, cook.id, dishes) })
 }
 
-fn plan_from(class_id: Str, tasters: [Taster]) -> Plan {
-  claim every station in result.stations { is_station_of(tasters, station) }
+fn plan_from(class_id: Str, cooks: [CookWithPalate]) -> Plan {
+  claim every station in result.stations { is_station_of(cooks, station) }
 
   var stations = List<Station>()
   for number in 1..=state.max_students {
-    here = tasters.filter(it => it.cook.place is :station(at) and at == number)
+    here = cooks.filter(it => it.cook.is_at(number))
     if here.is_empty() { continue }
     compared = if here.size > 1 { comparison.compare(here.map(it => it.palate)) } else { none }
     stations.push(Station { number, cook_ids: here.map(it => it.cook.id), comparison: compared })
   }
 
-  Plan { class_id, cooks: tasters.map(it => it.cook), stations }
+  Plan { class_id, cooks: cooks.map(it => it.cook), stations }
 }
 
-// Says that a station has the cooks who are placed there, and compares their own palates.
-spec fn is_station_of(tasters: [Taster], station: Station) -> Bool {
-  here = tasters.filter(it => it.cook.place is :station(at) and at == station.number)
+// Says that a station has the cooks who are placed there, and compares their own palates. This
+// doesn't call `Cook.is_at`, so that a mistake in that can't get into the claim too.
+spec fn is_station_of(cooks: [CookWithPalate], station: Station) -> Bool {
+  here = cooks.filter(it => it.cook.place is :station(at) and at == station.number)
   station.cook_ids == here.map(it => it.cook.id)
     and if here.size < 2 {
       station.comparison is none
@@ -92,12 +94,12 @@ spec fn is_station_of(tasters: [Taster], station: Station) -> Bool {
     }
 }
 
-proof fn figures_are_right(db: State, class_id: Str, tasters: [Taster], station: Station) {
-  require is_station_of(tasters, station)
-  require every it in tasters { facts.is_palate_of(db, class_id, it.cook.id, it.palate) }
+proof fn figures_are_right(db: State, class_id: Str, cooks: [CookWithPalate], station: Station) {
+  require is_station_of(cooks, station)
+  require every it in cooks { facts.is_palate_of(db, class_id, it.cook.id, it.palate) }
   claim facts.has_right_figures(db, class_id, station)
 
-  here = tasters.filter(it => it.cook.place is :station(at) and at == station.number)
+  here = cooks.filter(it => it.cook.place is :station(at) and at == station.number)
   partners = here.map(it => it.palate)
   prove every i, id in station.cook_ids { facts.is_palate_of(db, class_id, id, partners[i]) }
 }
@@ -121,7 +123,7 @@ pub fn cooks_of(db: State, chef: Viewer) -> List<Cook> {
 }
 
 // Rearranges everyone who isn't sitting out or at a locked station, and leaves those who are
-// disabled unplaced. A lock doesn't hold a disabled student, or two who are kept apart.
+// disabled unplaced.
 export mutation suggest(user: User, edit db: State, edit tx: Tx, class_id: Text) {
   claim if succeeds {
     every one: Text {
@@ -137,42 +139,54 @@ export mutation suggest(user: User, edit db: State, edit tx: Tx, class_id: Text)
   }
 
   chef = access.chef(db, user, class_id)
-  (tasters, apart) = (tasters_of(db, chef), db.kept_apart_in(class_id))
-  staying = db.locked_in(class_id).filter(number => {
-    cook_ids = tasters.filter(it => it.cook.is_at(number)).map(it => it.cook.id)
-    apart.first_among(cook_ids) is none
-      and not cook_ids.any(id => account.is_disabled(tx.members, id))
-  })
-
-  movable = tasters.filter(it => {
-    it.cook.place != :sitting_out and not staying.any(number => it.cook.is_at(number))
-  })
-
+  (cooks, apart) = (cooks_with_palates(db, chef), db.kept_apart_in(class_id))
+  held = db.locked_in(class_id).filter(number => lock_holds(number, cooks, apart, tx.members))
+  movable = cooks.filter(it => it.cook.may_move(held))
   present = movable.filter(it => not account.is_disabled(tx.members, it.cook.id))
-  past = history_of(db, chef).among(present.map(it => it.cook.id))
-  teams = matching.suggest(present.map(it => it.palate), past)
-  if teams.is_empty() and staying.is_empty() {
+  teams = teams_of(present, history_of(db, chef))
+  if teams.is_empty() and held.is_empty() {
     fail calls.invalid(
       "There's nobody to pair yet. Two students have to share a dish in a closed tasting, and not be kept apart."
     )
   }
 
-  free = List.filled_by(state.max_students, i => i + 1).filter(number => not staying.has(number))
-  db.locks.put(class_id, staying)
-  for taster in movable {
-    place: Place = match teams.find_where(
-      team => team.any(i => present[i].cook.id == taster.cook.id)
-    ) {
-      some(at) => :station(free[at])
-      none => :unplaced
-    }
-
-    db.places.put((class_id, taster.cook.id), place)
+  free = free_numbers(held)
+  db.locks.put(class_id, held)
+  for it in movable {
+    db.places.put((class_id, it.cook.id), place_for(it.cook.id, teams, free))
   }
 
   // The search for a large class isn't proved, so this checks what it chose.
   if joins_any(cooks_of(db, chef), apart) {
     panic("two who are kept apart are never suggested together")
+  }
+}
+
+// A lock doesn't hold a disabled student, or two who are kept apart.
+fn lock_holds(number: Int, cooks: [CookWithPalate], apart: KeptApart, accounts: Members) -> Bool {
+  cook_ids = cooks.filter(it => it.cook.is_at(number)).map(it => it.cook.id)
+  apart.first_among(cook_ids) is none and not cook_ids.any(id => account.is_disabled(accounts, id))
+}
+
+fn Cook.may_move(self, held: [Int]) -> Bool {
+  @place != :sitting_out and not held.any(number => @is_at(number))
+}
+
+// Runs the search, and gives each team's ids, lowest error first.
+fn teams_of(present: [CookWithPalate], past: History<Text>) -> List<List<Text>> {
+  ids = present.map(it => it.cook.id)
+  matching.suggest(present.map(it => it.palate), past.among(ids)).map(team => team.map(i => ids[i]))
+}
+
+fn free_numbers(held: [Int]) -> List<Int> {
+  List.filled_by(state.max_students, i => i + 1).filter(number => not held.has(number))
+}
+
+// The first team gets the first free number, and so on.
+fn place_for(cook_id: Text, teams: [List<Text>], free: [Int]) -> Place {
+  match teams.find_where(team => team.has(cook_id)) {
+    some(at) => :station(free[at])
+    none => :unplaced
   }
 }
 

@@ -354,7 +354,10 @@ pub fn plan(a: State, b: State, user: User, id: Text) -> ProofOnly<Bool> fails n
   proved require look_alike(a, b, user)
   claim result
 
-  if outcome(() => access.chef(a, user, id)) is :replied(chef) { same_tasters(a, b, chef) }
+  if outcome(() => access.chef(a, user, id)) is :replied(chef) {
+    same_cooks_with_palates(a, b, chef)
+  }
+
   agree(a, b, db => seating.plan(user, db, id))
 }
 
@@ -363,7 +366,7 @@ pub fn published_pairs(a: State, b: State, user: User, id: Text) -> ProofOnly<Bo
   claim result
 
   if outcome(() => access.chef(a, user, id)) is :replied(chef) and a.lineups.has(id) {
-    same_tasters(a, b, chef)
+    same_cooks_with_palates(a, b, chef)
   }
 
   agree(a, b, db => lineups.published(user, db, id))
@@ -382,7 +385,7 @@ pub fn board_notes(a: State, b: State, user: User, id: Text) -> ProofOnly<Bool> 
 
   if outcome(() => access.chef(a, user, id)) is :replied(chef) {
     same_rounds_read(a, b, id)
-    same_tasters(a, b, chef)
+    same_cooks_with_palates(a, b, chef)
   }
 
   agree(a, b, db => board.notes(user, db, id))
@@ -432,7 +435,7 @@ pub fn publishing(
   claim result
 
   if outcome(() => access.chef(a, user, seen.value.class_id)) is :replied(chef) {
-    same_tasters(a, b, chef)
+    same_cooks_with_palates(a, b, chef)
   }
 
   one = try_publishing(edit a, user, edit tx, seen)

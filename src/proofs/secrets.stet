@@ -73,26 +73,29 @@ fn same_benchmarks(a: State, b: State, viewer: Viewer) -> List<Benchmark> {
   palates.benchmarks(b, viewer)
 }
 
-fn same_tasters(a: State, b: State, chef: Viewer) {
+fn same_cooks_with_palates(a: State, b: State, chef: Viewer) {
   proved require agree_on_closed(a, b, chef) and chef.is_chef and same_places(a, b, chef.class_id)
-  claim identical(seating.tasters_of(a, chef), seating.tasters_of(b, chef))
+  claim identical(seating.cooks_with_palates(a, chef), seating.cooks_with_palates(b, chef))
 
   proof same_reads(a, b, chef)
   dishes = same_benchmarks(a, b, chef)
   cooks = seating.cooks_of(a, chef)
   prove identical(cooks, seating.cooks_of(b, chef))
-  one = cooks.map(cook => seating.Taster {
+  one = cooks.map(cook => seating.CookWithPalate {
     cook,
     palate: palates.palate_of(a, chef, cook.id, dishes),
   })
 
-  other =
-    cooks.map(cook => seating.Taster { cook, palate: palates.palate_of(b, chef, cook.id, dishes) })
+  other = cooks.map(cook => seating.CookWithPalate {
+    cook,
+    palate: palates.palate_of(b, chef, cook.id, dishes),
+  })
+
   prove identical(one, other)
-  proof unfold seating.tasters_of
-  x = seating.tasters_of(a, chef)
+  proof unfold seating.cooks_with_palates
+  x = seating.cooks_with_palates(a, chef)
   prove identical(x, one)
-  y = seating.tasters_of(b, chef)
+  y = seating.cooks_with_palates(b, chef)
   prove identical(y, other)
 }
 
