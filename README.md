@@ -92,7 +92,7 @@ src/term.tests compares palates, biggest misses and published pairs with a plain
 - A very long name of one's own pushes "Sign out" off the top bar.
 
 ## Where things are
-- src/ is the server. Start with state.stet, rules.stet and access.stet. The arithmetic is in misses.stet, biggest_misses.stet, comparison.stet and matching.stet.
+- src/ is the server. Start with state.stet, rules.stet and access.stet. The arithmetic is in palates.stet, biggest_misses.stet, comparison.stet and matching.stet.
 - src/facts.stet defines the words that the claims use, and src/proofs/ has the longer proofs' steps. `stet prove` saves its slow searches in proofs/found/, so commit that too.
 - site/ is the page, which starts in site/src/app.stet. share/ has what both use.
 - Email addresses and being disabled are kept only with the accounts, which a query that takes `db` can't read. So the chef's screens get them from `roster.of_class`, which the page asks again every two seconds. Publishing, Suggest and closing read them in their own transaction.

@@ -3,8 +3,8 @@ import fields
 import ../share/tastes { Score, Taste }
 import ./access { Viewer }
 import ./facts
-import ./misses { Miss }
 import ./state { Dish, State }
+import ./palates { ScoreError }
 
 const least_miss = 2
 const most_listed = 5
@@ -18,7 +18,7 @@ pub data ListedMiss {
   taste: Taste,
   student: Score,
   chef: Score,
-  off_by: Miss,
+  off_by: ScoreError,
 }
 
 pub ListedMiss is fields.Fields

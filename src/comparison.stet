@@ -1,7 +1,7 @@
 // How well the errors of a pair or a trio cancel.
 import ../share/lean { average, is_average, Leans }
 import ../share/tastes { per_taste, PerTaste, Taste }
-import ./misses { Palate }
+import ./palates { Palate }
 
 // ## What the claims mean
 // These say what the figures are, without calling the code that works them out.
@@ -9,7 +9,7 @@ import ./misses { Palate }
 // The dishes that every one of the partners tasted, once each.
 pub spec fn in_common(partners: [Palate]) -> [Text] {
   first = partners.first() else return []
-  first.misses.keys().filter(id => partners.all(partner => partner.misses.has(id)))
+  first.errors.keys().filter(id => partners.all(partner => partner.errors.has(id)))
 }
 
 // The partners' errors in one taste on those dishes, where opposite ones cancel.
@@ -68,12 +68,12 @@ pub spec fn is_comparison_of(partners: [Palate], compared: Comparison?) -> Bool 
 pub fn shared_dishes(partners: [Palate]) -> List<Text> {
   require not partners.is_empty()
   claim every id: Text {
-    result.has(id) == partners.all(partner => partner.misses.has(id))
+    result.has(id) == partners.all(partner => partner.errors.has(id))
   }
 
   claim result == in_common(partners)
 
-  partners[0].misses.keys().filter(id => partners.all(partner => partner.has_tasted(id)))
+  partners[0].errors.keys().filter(id => partners.all(partner => partner.has_tasted(id)))
 }
 
 // The partners' errors in one taste, added up so that opposite ones cancel.

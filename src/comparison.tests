@@ -1,6 +1,6 @@
-import ./kitchen { Misses, tasted }
+import ./kitchen { DishErrors, tasted }
 
-fn compared(first: [Misses?], second: [Misses?]) -> Comparison {
+fn compared(first: [DishErrors?], second: [DishErrors?]) -> Comparison {
   compare([tasted(first), tasted(second)]) else panic("they share a dish")
 }
 
@@ -19,9 +19,9 @@ test "opposite errors in different tastes don't" {
 }
 
 test "a dish that one partner missed makes no difference" (
-  mine: Misses,
-  theirs: Misses,
-  extra: Misses,
+  mine: DishErrors,
+  theirs: DishErrors,
+  extra: DishErrors,
 ) {
   expect compared([extra, mine, none], [none, theirs, extra]) == compared([mine], [theirs])
 }

@@ -4,9 +4,9 @@ import server/backend { User }
 import server/private_rows
 import ../share/tastes { PerTaste, Score, Taste }
 import ./comparison
-import ./misses { Miss, Palate }
 import ./roles { Role }
 import ./state { Stage, State, Station }
+import ./palates { Palate, ScoreError }
 
 // A chef who has been demoted no longer teaches their classes.
 pub spec fn teaches(db: State, user: User, class_id: Str) -> Bool {
@@ -54,22 +54,27 @@ pub spec fn counts_for(db: State, class_id: Str, student_id: Str, dish_id: Str) 
     and every taste: Taste { student_gave(db, dish_id, student_id, taste) is not none }
 }
 
-// Says that each miss is the student's saved score for a dish, less the chef's.
-pub spec fn is_miss(db: State, student_id: Str, dish_id: Str, missed: PerTaste<Miss>) -> Bool {
+// Says that each error is the student's saved score for a dish, less the chef's.
+pub spec fn are_errors_on(
+  db: State,
+  student_id: Str,
+  dish_id: Str,
+  errors: PerTaste<ScoreError>,
+) -> Bool {
   every taste: Taste {
     student_gave(db, dish_id, student_id, taste) is some(given)
       and chef_gave(db, dish_id, taste) is some(right)
-      and missed.at(taste) == given - right
+      and errors.at(taste) == given - right
   }
 }
 
-// Says that a palate has the student's misses on all of the dishes that count, and on no others.
+// Says that a palate has the student's errors on all of the dishes that count, and on no others.
 pub spec fn is_palate_of(db: State, class_id: Str, student_id: Str, palate: Palate) -> Bool {
   opaque
 
   (every dish_id: Text {
-    palate.misses.has(dish_id) == counts_for(db, class_id, student_id, dish_id)
-  }) and every dish_id, missed in palate.misses { is_miss(db, student_id, dish_id, missed) }
+    palate.errors.has(dish_id) == counts_for(db, class_id, student_id, dish_id)
+  }) and every dish_id, errors in palate.errors { are_errors_on(db, student_id, dish_id, errors) }
 }
 
 // The student's score for one taste less the chef's, if that's a miss to list in this class.

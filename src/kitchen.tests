@@ -12,8 +12,7 @@ import ./board
 import ./classes
 import ./dishes
 import ./lineups
-import ./misses { Miss, Palate }
-import ./palates
+import ./palates { Palate, ScoreError }
 import ./people
 import ./reset
 import ./roles { Role }
@@ -200,7 +199,7 @@ pub fn Kitchen.broths(self) -> Spread {
   Spread { id, dishes: @chef.send(Server.scoring.sheet(id)).dishes.map(dish => dish.id) }
 }
 
-// Gives the kitchen, and Ann, Bo, Cy and Di. These are their misses, and Di wasn't there for Pho.
+// Gives the kitchen, and Ann, Bo, Cy and Di. These are their errors, and Di wasn't there for Pho.
 //
 //            Ann          Bo           Cy           Di
 //   Dashi    +3 +1  0      0 +2 -1     -2 +1  0      0 -2 -2
@@ -225,7 +224,7 @@ pub fn two_published_pairs() -> (Kitchen, List<Cook>) {
   (sauces, cooks)
 }
 
-// Gives the kitchen, and A to F, whose misses on one dish are below. E and F are sitting out. A and
+// Gives the kitchen, and A to F, whose errors on one dish are below. E and F are sitting out. A and
 // B are at station 1, C and D are at station 2, and that's published.
 //
 //   A +2 0 0    B -2 0 0    C +1 +1 0    D -1 -1 0    E 0 0 +2    F 0 0 -2
@@ -389,15 +388,15 @@ pub fn misses_on(tab: BrowserTab) -> List<Text> { tab.texts(css(".misses tbody t
 
 // ## Palates, with no server
 
-// Salt, sourness and sweetness.
-pub type Misses = (Miss, Miss, Miss)
+// A student's errors in salt, sourness and sweetness.
+pub type DishErrors = (ScoreError, ScoreError, ScoreError)
 
 // Makes a palate from a row of dishes, in which none stands for one that wasn't tasted.
-pub fn tasted(dishes: [Misses?]) -> Palate {
+pub fn tasted(dishes: [DishErrors?]) -> Palate {
   var palate = Palate {}
   for i, dish in dishes {
     (salt, sour, sweet) = dish else continue
-    palate.misses["dish {i}"] = PerTaste { salt, sour, sweet }
+    palate.errors["dish {i}"] = PerTaste { salt, sour, sweet }
   }
 
   palate

@@ -1,10 +1,10 @@
 // Suggests partners for a whole class.
 import ./best_teams
 import ./history { History }
-import ./misses { Palate }
 import ./most_placed
 import ./rings
 import ./team_costs { Costs, Team }
+import ./palates { Palate }
 
 // Gives teams of positions in `palates`, lowest error first. A student is only left out if there's
 // no way to place more.
@@ -40,7 +40,7 @@ fn good_teams(costs: Costs) -> List<Team> {
 }
 
 fn has_a_partner(palates: [Palate], past: History<Int>, student: Int) -> Bool {
-  dish_ids = palates[student].misses.keys()
+  dish_ids = palates[student].errors.keys()
   any other in 0..palates.size {
     other != student
       and dish_ids.any(id => palates[other].has_tasted(id))

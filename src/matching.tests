@@ -1,22 +1,24 @@
 import random
 import ../share/tastes { per_taste, PerTaste, Taste }
-import ./kitchen { Misses, tasted }
-import ./misses
+import ./kitchen { DishErrors, tasted }
+import ./palates { ScoreError }
 
 // ## Classes to pair
 
-fn class_of(students: [List<Misses?>]) -> List<Palate> { students.map(dishes => tasted(dishes)) }
+fn class_of(students: [List<DishErrors?>]) -> List<Palate> {
+  students.map(dishes => tasted(dishes))
+}
 
 // Makes a class that has tasted some dishes, of which each student missed some by chance.
 fn drawn_class(seed: u32, size: Size, percent_missed: Int, dish_count: Size = 4) -> List<Palate> {
   var rng = random.new(u64(seed))
   List.filled_by(size, _ => tasted(List.filled_by(dish_count, _ => {
-    dish = (drawn_miss(edit rng), drawn_miss(edit rng), drawn_miss(edit rng))
+    dish = (drawn_error(edit rng), drawn_error(edit rng), drawn_error(edit rng))
     if rng.below(100) < percent_missed { none } else { some(dish) }
   })))
 }
 
-fn drawn_miss(edit rng: random.Rng) -> misses.Miss { misses.Miss.of(rng.below(17) - 8) else 0 }
+fn drawn_error(edit rng: random.Rng) -> ScoreError { ScoreError.of(rng.below(17) - 8) else 0 }
 
 fn past_of(rounds: List<List<Team>>, kept_apart: [(Int, Int)] = []) -> History<Int> {
   History { kept_apart: Set.of(kept_apart), rounds }
@@ -171,8 +173,8 @@ test "turning one taste's errors upside down changes no suggestion" (seed: u32, 
   class = drawn_class(seed, [5, 8, 22][Int(seed % 3)], 30)
   var flipped = copy class
   for edit palate in flipped {
-    for _, edit missed in palate.misses {
-      missed = per_taste(it => if it == taste { -missed.at(it) } else { missed.at(it) })
+    for _, edit errors in palate.errors {
+      errors = per_taste(it => if it == taste { -errors.at(it) } else { errors.at(it) })
     }
   }
 
@@ -239,7 +241,7 @@ test "even from a poor start, improving ends with the fewest left out" {
 
 // Five students, who can only all be placed if the first three make a trio. The cheapest pairs are
 // the second with the fourth and the third with the fifth, and the first can't join either.
-const awkward_five: List<List<Misses?>> = [
+const awkward_five: List<List<DishErrors?>> = [
   [(4, 0, 0)],
   [(4, 0, 0), (0, 0, 0)],
   [(4, 0, 0), none, (0, 0, 0)],
@@ -248,7 +250,7 @@ const awkward_five: List<List<Misses?>> = [
 ]
 
 test "a student whom nobody can be compared with doesn't keep another out" {
-  loner: List<Misses?> = [none, none, none, none, (1, 1, 1)]
+  loner: List<DishErrors?> = [none, none, none, none, (1, 1, 1)]
   expect suggest(class_of(awkward_five + [loner])).sorted() == [[0, 1, 2], [3, 4]]
 }
 
@@ -257,18 +259,18 @@ test "there are as many trios as it takes to place everyone" {
   group_count = each(2, 5, 12)
   var class = List<Palate>()
   for group in 0..group_count {
-    missed: List<Misses?> = List.filled(4 * group, none)
-    for dishes in awkward_five { class.push(tasted(missed + dishes)) }
+    skipped: List<DishErrors?> = List.filled(4 * group, none)
+    for dishes in awkward_five { class.push(tasted(skipped + dishes)) }
   }
 
   expect suggest(class).sum(team => team.size) == 5 * group_count
 }
 
-test "a dish that only one student tasted changes no suggestion" (seed: u32, extra: Misses) {
+test "a dish that only one student tasted changes no suggestion" (seed: u32, extra: DishErrors) {
   class = drawn_class(seed, [4, 7, 22][Int(seed % 3)], 70)
   var with_extras = copy class
   for i, edit palate in with_extras {
-    palate.misses["own {i}"] = PerTaste { salt: extra.0, sour: extra.1, sweet: extra.2 }
+    palate.errors["own {i}"] = PerTaste { salt: extra.0, sour: extra.1, sweet: extra.2 }
   }
 
   expect suggest(with_extras) == suggest(class)
@@ -306,14 +308,14 @@ test "a class at either limit is all placed, and far better than by neighbors" {
   expect 2 * total_cost(costs, teams) < total_cost(costs, neighbors)
 }
 
-fn opposite(missed: Misses) -> Misses { (-missed.0, -missed.1, -missed.2) }
+fn opposite(errors: DishErrors) -> DishErrors { (-errors.0, -errors.1, -errors.2) }
 
 test "a class of 22 gets its perfect pairs, though no swap leads to them" {
-  half: List<Misses> = [
+  half: List<DishErrors> = [
     (-2, -1, -3), (2, 2, 1), (-3, 3, 1), (-1, -1, 3), (-2, -1, 3), (-1, 1, 3),
     (0, -1, -3), (-2, -3, 3), (1, 1, -1), (-3, -2, 1), (3, 2, -3),
   ]
-  class = (half + half.map(opposite)).map(missed => tasted([missed]))
+  class = (half + half.map(opposite)).map(errors => tasted([errors]))
   teams = suggest(class)
   expect teams.size == 11 and total_cost(Costs(class), teams) == 0
 }
@@ -322,7 +324,7 @@ test "in a class of any size, everyone who has an exact opposite gets one" {
   set_time_limit(2m)
   (pair_count, seed) = (each(11, 15, 30), each(1, 2, 3, 4))
   half = drawn_class(u32(seed), pair_count, each(0, 40), dish_count: each(1, 8))
-    .filter(palate => not palate.misses.is_empty())
+    .filter(palate => not palate.errors.is_empty())
   var class = half + half.map(mirrored), rng = random.new(u64(seed))
   rng.shuffle(edit class)
   teams = suggest(class)
@@ -331,7 +333,7 @@ test "in a class of any size, everyone who has an exact opposite gets one" {
 
 fn mirrored(palate: Palate) -> Palate {
   var mirror = copy palate
-  for _, edit missed in mirror.misses { missed = per_taste(taste => -missed.at(taste)) }
+  for _, edit errors in mirror.errors { errors = per_taste(taste => -errors.at(taste)) }
   mirror
 }
 
@@ -346,8 +348,8 @@ test "a class of over 20 does as well as the proved search does on its separate 
     least += total_cost(costs, best_teams.find(costs, size))
     for student in students {
       class.push(Palate {
-        misses: Map.of(student.misses.keys(), id => {
-          ("{id} of {group}", student.misses.get(id) else never)
+        errors: Map.of(student.errors.keys(), id => {
+          ("{id} of {group}", student.errors.get(id) else never)
         }),
       })
     }
@@ -381,7 +383,7 @@ test "the worst errors are better than a repeat, and a repeat is better than bei
 
 test "teams come lowest error first, whatever their repeats or their size" {
   // The trio is 1 off, and the pairs are 0 and 1.17 off. No other teams share a dish.
-  (level, off): (List<Misses?>, List<Misses?>) =
+  (level, off): (List<DishErrors?>, List<DishErrors?>) =
     ([none, (0, 0, 0)], [none, none, (1, 0, 0), (1, 0, 0)])
   class = class_of([
     off + [(1, 0, 0)],

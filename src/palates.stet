@@ -1,14 +1,76 @@
 // What a class's closed tastings say about each student.
 import fields
 import server/backend { User }
-import ../share/lean { Leans }
-import ../share/tastes { Card, finished, PerTaste, Score }
+import ../share/lean { average, is_average, Leans }
+import ../share/tastes { Card, finished, per_taste, PerTaste, Score, Taste }
 import ./access { Viewer }
 import ./account
 import ./biggest_misses { BiggestMisses }
 import ./facts
-import ./misses { Palate }
 import ./state { State, Title }
+
+// ## One student's errors, and the leans that follow from them
+
+// A student's score less the chef's, which may be 0. Only one of 2 or more either way is a miss.
+pub type ScoreError = Int where -8 <= it <= 8
+
+// `errors` is by dish id, and has just the dishes that the student tasted.
+pub data Palate { errors: Map<Text, PerTaste<ScoreError>> = Map() }
+
+pub fn errors_between(student: PerTaste<Score>, chef: PerTaste<Score>) -> PerTaste<ScoreError> {
+  claim every taste: Taste { result.at(taste) == student.at(taste) - chef.at(taste) }
+
+  PerTaste {
+    salt: student.salt - chef.salt,
+    sour: student.sour - chef.sour,
+    sweet: student.sweet - chef.sweet,
+  }
+}
+
+pub fn Palate.has_tasted(self, dish_id: Str) -> Bool { @errors.has(dish_id) }
+
+pub fn Palate.error(self, dish_id: Str, taste: Taste) -> ScoreError {
+  claim @errors.get(dish_id) is some(on_dish) and result == on_dish.at(taste)
+
+  (@errors.get(dish_id) else panic("only dishes that were tasted are compared")).at(taste)
+}
+
+// What the claims mean by a student's error in one taste over some dishes.
+pub spec fn Palate.error_on(self, dish_ids: [Text], taste: Taste) -> Int {
+  claim result.abs() <= 8 * dish_ids.size
+
+  dish_ids.sum(id => if @errors.get(id) is some(on_dish) { on_dish.at(taste) } else { 0 })
+}
+
+// Says that each lean is the student's average error in that taste, over just these dishes.
+pub spec fn Palate.has_leans(self, dish_ids: [Text], leans: Leans) -> Bool {
+  every taste: Taste {
+    is_average(leans.at(taste), @error_on(dish_ids, taste), dish_ids.size)
+  }
+}
+
+pub fn Palate.total(self, dish_ids: [Text], taste: Taste) -> Int {
+  claim result == @error_on(dish_ids, taste)
+
+  dish_ids.sum(id => Int(@error(id, taste)))
+}
+
+pub fn Palate.leans_on(self, dish_ids: [Text]) -> Leans {
+  require not dish_ids.is_empty()
+  claim @has_leans(dish_ids, result)
+
+  per_taste(taste => average(@total(dish_ids, taste), dish_ids.size))
+}
+
+// Returns none if they haven't tasted anything.
+pub fn Palate.leans(self) -> Leans? {
+  claim (result is none) == @errors.is_empty()
+  claim if result is some(leans) { @has_leans(@errors.keys(), leans) }
+
+  if @errors.size == 0 { none } else { @leans_on(@errors.keys()) }
+}
+
+// ## Palates from the saved scores
 
 // A dish of a closed tasting, with the chef's scores.
 pub data Benchmark { id: Text, name: Title, is_counted: Bool, chef: PerTaste<Score> }
@@ -59,12 +121,12 @@ pub fn palate_of(db: State, viewer: Viewer, student_id: Str, dishes: [Benchmark]
   proved require are_benchmarks(db, viewer.class_id, dishes)
   proved require viewer.is_chef or viewer.id == student_id
   claim every id: Text {
-    result.misses.has(id)
+    result.errors.has(id)
       == (dishes.any(dish => dish.id == id)
         and facts.counts_for(db, viewer.class_id, student_id, id))
   }
 
-  claim every id, missed in result.misses { facts.is_miss(db, student_id, id, missed) }
+  claim every id, on_dish in result.errors { facts.are_errors_on(db, student_id, id, on_dish) }
   claim if are_all_benchmarks(db, viewer.class_id, dishes) {
     facts.is_palate_of(db, viewer.class_id, student_id, result)
   }
@@ -77,16 +139,16 @@ pub fn palate_of(db: State, viewer: Viewer, student_id: Str, dishes: [Benchmark]
 fn palate_from(dishes: [Benchmark], cards: [Card]) -> Palate {
   require cards.size == dishes.size
   claim every id: Text {
-    result.misses.has(id) == any i, dish in dishes {
+    result.errors.has(id) == any i, dish in dishes {
       dish.id == id and dish.is_counted and finished(cards[i]) is not none
     }
   }
 
-  claim every id, missed in result.misses {
+  claim every id, on_dish in result.errors {
     any i, dish in dishes {
       dish.id == id
         and finished(cards[i]) is some(scores)
-        and missed == misses.between(scores, dish.chef)
+        and on_dish == errors_between(scores, dish.chef)
     }
   }
 
@@ -94,11 +156,13 @@ fn palate_from(dishes: [Benchmark], cards: [Card]) -> Palate {
   for i, dish in dishes {
     if not dish.is_counted { continue }
     scores = finished(cards[i]) else continue
-    found.misses[dish.id] = misses.between(scores, dish.chef)
+    found.errors[dish.id] = errors_between(scores, dish.chef)
   }
 
   found
 }
+
+// ## What people are shown
 
 // `leans` is none if there are no dishes to go by.
 pub data Reading { key id: Text, name: Text, dish_count: Int, leans: Leans? }
@@ -106,8 +170,8 @@ pub data Reading { key id: Text, name: Text, dish_count: Int, leans: Leans? }
 pub Reading is fields.Fields
 
 spec fn Reading.shows(self, palate: Palate) -> Bool {
-  @dish_count == palate.misses.size and match @leans {
-    some(leans) => @dish_count > 0 and palate.has_leans(palate.misses.keys(), leans)
+  @dish_count == palate.errors.size and match @leans {
+    some(leans) => @dish_count > 0 and palate.has_leans(palate.errors.keys(), leans)
     none => @dish_count == 0
   }
 }
@@ -124,7 +188,7 @@ spec fn Reading.is_overall(self, db: State, class_id: Str, student_id: Str) -> B
 fn Reading.new(id: Str, name: Str, palate: Palate) -> Reading {
   claim result.id == id and result.shows(palate)
 
-  Reading { id, name, dish_count: palate.misses.size, leans: palate.leans() }
+  Reading { id, name, dish_count: palate.errors.size, leans: palate.leans() }
 }
 
 pub fn reading_of(db: State, viewer: Viewer, student_id: Str, dishes: [Benchmark]) -> Reading {

@@ -2,7 +2,7 @@ import test_tabs { css }
 import server/scenarios
 import ./dishes
 import ./kitchen {
-  class_of_six, Cook, Kitchen, misses_on, new_kitchen, score, Scores, signed_in, statuses,
+  class_of_six, Cook, Kitchen, misses_on, new_kitchen, score, Scores, signed_in, statuses, tasted,
 }
 import ./main { play }
 import ./scoring
@@ -10,7 +10,10 @@ import ./tastings
 
 with scenarios
 
-// Ann's misses are (+2, -1, 0) and (+3, -2, +1) in Broths, and (-1, -2, 0) in Dressings. Her other
+expect tasted([none]).leans() is none
+expect tasted([(2, -8, 1), none, (1, -8, -1)]).leans() == PerTaste { salt: 15, sour: -80, sweet: 0 }
+
+// Ann's errors are (+2, -1, 0) and (+3, -2, +1) in Broths, and (-1, -2, 0) in Dressings. Her other
 // scores mustn't count, since one dish is partly scored and the other's tasting is still open.
 fn after_two_tastings() -> (Kitchen, Cook, Cook) {
   kitchen = new_kitchen()

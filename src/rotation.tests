@@ -134,7 +134,7 @@ data Model {
 }
 
 const everyone: List<Int> = [0, 1, 2, 3, 4, 5]
-const misses_of_six = [[2, 0, 0], [-2, 0, 0], [1, 1, 0], [-1, -1, 0], [0, 0, 2], [0, 0, -2]]
+const errors_of_six = [[2, 0, 0], [-2, 0, 0], [1, 1, 0], [-1, -1, 0], [0, 0, 2], [0, 0, -2]]
 
 fn Model.at(self, number: Int) -> List<Int> {
   everyone.filter(i => @places[i] is :station(at) and at == number)
@@ -157,7 +157,7 @@ fn Model.move(edit self, student: Int, place: Place) {
 }
 
 fn error_of(team: [Int]) -> Int {
-  [0, 1, 2].sum(taste => team.sum(i => misses_of_six[i][taste]).abs()) * 1000 / team.size
+  [0, 1, 2].sum(taste => team.sum(i => errors_of_six[i][taste]).abs()) * 1000 / team.size
 }
 
 // Those left out, the trios, the repeats and the squared errors, of these teams of the students.

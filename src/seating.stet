@@ -9,8 +9,7 @@ import ./comparison
 import ./facts
 import ./history { History }
 import ./matching
-import ./misses { Palate }
-import ./palates
+import ./palates { Palate }
 import ./state { KeptApart, State, Station, StationNumber }
 
 pub type Place = state.Place

@@ -2,7 +2,7 @@
 import ../share/tastes { Taste }
 import ./comparison { error_apart, error_left, error_together, in_common }
 import ./history { History }
-import ./misses { Palate }
+import ./palates { Palate }
 
 // A pair or a trio.
 pub type Team = List<Int>

@@ -17,7 +17,7 @@ import ./tastings
 // They join out of alphabetical order, since the plan sorts them.
 const names: List<Text> = ["Ed", "Bo", "Di", "Ann", "Flo", "Cy"]
 
-// `misses` is by student, and none for one who didn't finish the dish. `cards` is by student and
+// `errors` is by student, and none for one who didn't finish the dish. `cards` is by student and
 // then by taste, and has every score that they left on it.
 data Served {
   id: Text,
@@ -25,7 +25,7 @@ data Served {
   is_counted: Bool,
   chef: List<Int>,
   cards: List<List<Int?>>,
-  misses: List<List<Int>?>,
+  errors: List<List<Int>?>,
 }
 
 // Holds a tasting of two dishes. Each student may skip a dish, finish it, clear it or leave it
@@ -40,7 +40,7 @@ fn hold_tasting(
   spread = sauces.serve([("Dashi", right[0]), ("Pho", right[1])])
   var served = List<Served>()
   for i, dish_id in spread.dishes {
-    var misses = List<List<Int>?>(), cards = List<List<Int?>>()
+    var errors = List<List<Int>?>(), cards = List<List<Int?>>()
     for cook in cooks {
       (given, choice) = (drawn_scores(edit rng), rng.below(6))
       if choice == 1 {
@@ -49,8 +49,8 @@ fn hold_tasting(
 
       if choice >= 2 { score(cook.client, dish_id, given) }
       if choice == 2 { cook.client.send(Server.scoring.clear(dish_id)) }
-      missed: List<Int> = [given.0 - right[i].0, given.1 - right[i].1, given.2 - right[i].2]
-      misses.push(if choice >= 3 { some(missed) } else { none })
+      off_by: List<Int> = [given.0 - right[i].0, given.1 - right[i].1, given.2 - right[i].2]
+      errors.push(if choice >= 3 { some(off_by) } else { none })
       cards.push(match choice {
         0 | 2 => [none, none, none]
         1 => [none, given.1, none]
@@ -64,7 +64,7 @@ fn hold_tasting(
       is_counted: closes and rng.below(4) > 0,
       chef: [right[i].0, right[i].1, right[i].2],
       cards,
-      misses,
+      errors,
     })
   }
 
@@ -78,14 +78,14 @@ fn hold_tasting(
 }
 
 fn shared_by(served: [Served], team: [Int]) -> List<Served> {
-  served.filter(dish => dish.is_counted and team.all(student => dish.misses[student] is not none))
+  served.filter(dish => dish.is_counted and team.all(student => dish.errors[student] is not none))
 }
 
-// The team's average miss in each taste, in tenths.
+// The team's average error in each taste, in tenths.
 fn leans_of(shared: [Served], team: [Int]) -> List<Int>? {
   if shared.is_empty() { return none }
   List.filled_by(3, taste => {
-    total = shared.sum(dish => team.sum(student => (dish.misses[student] else never)[taste]))
+    total = shared.sum(dish => team.sum(student => (dish.errors[student] else never)[taste]))
     (F64(10 * total) / F64(shared.size * team.size)).round().to_int() else never
   })
 }

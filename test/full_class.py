@@ -75,9 +75,9 @@ def hold_tasting(chef, class_id, students, rng):
         for taste in TASTES:
             chef.call("scoring/set", dish_id=dish, taste=taste, score=5)
             for student, twin in zip(students, students[STUDENTS // 2 :]):
-                miss = rng.randint(-4, 4)
-                student.call("scoring/set", dish_id=dish, taste=taste, score=5 + miss)
-                twin.call("scoring/set", dish_id=dish, taste=taste, score=5 - miss)
+                error = rng.randint(-4, 4)
+                student.call("scoring/set", dish_id=dish, taste=taste, score=5 + error)
+                twin.call("scoring/set", dish_id=dish, taste=taste, score=5 - error)
     chef.call("tastings/close", id=tasting)
 
 
