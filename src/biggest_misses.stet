@@ -2,8 +2,9 @@
 import fields
 import ../share/tastes { Score, Taste }
 import ./access { Viewer }
+import ./closed_dishes { ClosedDish }
 import ./facts
-import ./state { Dish, State }
+import ./state { State }
 import ./palates { ScoreError }
 
 const least_miss = 2
@@ -65,16 +66,28 @@ pub spec fn BiggestMisses.are_ranked(self) -> Bool {
     and every i in 1..@listed.size { @listed[i - 1].off_by.abs() >= @listed[i].off_by.abs() }
 }
 
-pub fn of_student(db: State, viewer: Viewer, student_id: Str) -> BiggestMisses {
+pub fn of_student(
+  db: State,
+  viewer: Viewer,
+  student_id: Str,
+  dishes: [ClosedDish],
+) -> BiggestMisses {
+  proved require closed_dishes.are_all(db, viewer.class_id, dishes)
   proved require viewer.is_chef or viewer.id == student_id
   claim result.are_real(db, viewer.class_id, student_id)
   claim result.are_biggest(db, viewer.class_id, student_id) and result.are_ranked()
 
-  biggest_of(in_class(db, viewer, student_id))
+  biggest_of(all_of(db, viewer, student_id, dishes))
 }
 
-// Gives them in the order that breaks ties.
-pub fn in_class(db: State, viewer: Viewer, student_id: Str) -> List<ListedMiss> {
+// Gives them in the order that breaks ties, which is that of the dishes and then of the tastes.
+pub fn all_of(
+  db: State,
+  viewer: Viewer,
+  student_id: Str,
+  dishes: [ClosedDish],
+) -> List<ListedMiss> {
+  proved require closed_dishes.are_all(db, viewer.class_id, dishes)
   proved require viewer.is_chef or viewer.id == student_id
   claim every miss in result { miss.is_real(db, viewer.class_id, student_id) }
   claim every dish_id: Text {
@@ -85,72 +98,29 @@ pub fn in_class(db: State, viewer: Viewer, student_id: Str) -> List<ListedMiss> 
     }
   }
 
-  by_dish = closed_dishes(db, viewer).map(served => on_dish(db, viewer, student_id, served))
+  by_dish = dishes.map(dish => on_dish(db, viewer, student_id, dish))
   by_dish.flat_map(found => found)
 }
 
-// A dish of a closed tasting, with that tasting's title.
-pub data Served { id: Text, dish: Dish, tasting: Text }
-
-pub spec fn Served.is_saved(self, db: State, class_id: Str) -> Bool {
-  db.dishes.row(@id) == @dish
-    and facts.is_closed(db, class_id, @dish.tasting_id)
-    and db.tastings.row(@dish.tasting_id)?.title == @tasting
-}
-
-// Starts with the tasting that was added last, and gives each one's dishes as they were set out. An
-// open tasting is left out, since a miss in it would give away scores that are still hidden.
-pub fn closed_dishes(db: State, viewer: Viewer) -> List<Served> {
-  claim every served in result { served.is_saved(db, viewer.class_id) }
-  claim every id: Text {
-    if facts.stage_in(db, viewer.class_id, id) == :closed { result.any(served => served.id == id) }
-  }
-
-  closed = access.closed_tastings(db, viewer)
-  newest_first = closed.reversed()
-  prove every i in 0..closed.size { identical(newest_first[closed.size - 1 - i], closed[i]) }
-  prove every id: Text {
-    if facts.is_closed(db, viewer.class_id, id) { newest_first.any(it => it.0 == id) }
-  }
-
-  by_tasting = newest_first.map(((id, tasting)) => served_in(db, id, tasting.title))
-  by_tasting.flat_map(dishes => dishes)
-}
-
-fn served_in(db: State, tasting_id: Str, title: Str) -> List<Served> {
-  claim every served in result {
-    db.dishes.row(served.id) == served.dish
-      and served.dish.tasting_id == tasting_id
-      and served.tasting == title
-  }
-
-  claim every id: Text {
-    if db.dishes.row(id)?.tasting_id == tasting_id { result.any(served => served.id == id) }
-  }
-
-  db.dishes_in(tasting_id).map(((id, dish)) => Served { id, dish, tasting: title })
-}
-
-pub fn on_dish(db: State, viewer: Viewer, student_id: Str, served: Served) -> List<ListedMiss> {
+pub fn on_dish(db: State, viewer: Viewer, student_id: Str, dish: ClosedDish) -> List<ListedMiss> {
+  proved require dish.is_saved(db, viewer.class_id)
   proved require viewer.is_chef or viewer.id == student_id
-  proved require served.is_saved(db, viewer.class_id)
   claim every miss in result { miss.is_real(db, viewer.class_id, student_id) }
   claim every taste: Taste {
-    if facts.missed_by(db, viewer.class_id, student_id, served.id, taste) is not none {
-      lists(result, served.id, taste)
+    if facts.missed_by(db, viewer.class_id, student_id, dish.id, taste) is not none {
+      lists(result, dish.id, taste)
     }
   }
 
-  if not served.dish.is_counted { return [] }
+  if not dish.is_counted { return [] }
   scored = Taste.all.filter_map(taste => {
-    student = try access.student_score(db, viewer, served.id, student_id, taste)
-    chef =
-      access.chef_score(db, viewer, served.id, taste) else panic("a closed tasting is fully scored")
+    student = try access.student_score(db, viewer, dish.id, student_id, taste)
+    chef = dish.chef.at(taste)
     some(ListedMiss {
-      dish_id: served.id,
-      dish: served.dish.name,
-      tasting_id: served.dish.tasting_id,
-      tasting: served.tasting,
+      dish_id: dish.id,
+      dish: dish.name,
+      tasting_id: dish.tasting_id,
+      tasting: dish.tasting,
       taste,
       student,
       chef,

@@ -6,8 +6,9 @@ import ../share/tastes { Card, finished, per_taste, PerTaste, Score, Taste }
 import ./access { Viewer }
 import ./account
 import ./biggest_misses { BiggestMisses }
+import ./closed_dishes { ClosedDish }
 import ./facts
-import ./state { State, Title }
+import ./state { State }
 
 // ## One student's errors, and the leans that follow from them
 
@@ -72,53 +73,8 @@ pub fn Palate.leans(self) -> Leans? {
 
 // ## Palates from the saved scores
 
-// A dish of a closed tasting, with the chef's scores.
-pub data Benchmark { id: Text, name: Title, is_counted: Bool, chef: PerTaste<Score> }
-
-// Says that each of these is a dish of one of the class's closed tastings, as it's saved.
-pub spec fn are_benchmarks(db: State, class_id: Str, dishes: [Benchmark]) -> Bool {
-  opaque
-
-  every dish in dishes {
-    facts.is_revealed(db, class_id, dish.id, dish.chef)
-      and db.dishes.row(dish.id)?.is_counted == dish.is_counted
-  }
-}
-
-// Says that none of the class's is missing, either.
-pub spec fn are_all_benchmarks(db: State, class_id: Str, dishes: [Benchmark]) -> Bool {
-  opaque
-
-  are_benchmarks(db, class_id, dishes) and every id: Text {
-    if facts.stage_in(db, class_id, id) == :closed { dishes.any(dish => dish.id == id) }
-  }
-}
-
-pub fn benchmarks_in(db: State, viewer: Viewer, tasting_id: Str) -> List<Benchmark> {
-  proved require facts.is_closed(db, viewer.class_id, tasting_id)
-  claim are_benchmarks(db, viewer.class_id, result)
-  claim every id: Text {
-    result.any(dish => dish.id == id) == (db.dishes.row(id)?.tasting_id == tasting_id)
-  }
-
-  db.dishes_in(tasting_id).map(((id, dish)) => Benchmark {
-    id,
-    name: dish.name,
-    is_counted: dish.is_counted,
-    chef: finished(access.chef_card(db, viewer, id)) else panic("a closed tasting is fully scored"),
-  })
-}
-
-pub fn benchmarks(db: State, viewer: Viewer) -> List<Benchmark> {
-  claim are_all_benchmarks(db, viewer.class_id, result)
-
-  closed = access.closed_tastings(db, viewer)
-  by_tasting = closed.map(((id, _)) => benchmarks_in(db, viewer, id))
-  by_tasting.flat_map(dishes => dishes)
-}
-
-pub fn palate_of(db: State, viewer: Viewer, student_id: Str, dishes: [Benchmark]) -> Palate {
-  proved require are_benchmarks(db, viewer.class_id, dishes)
+pub fn palate_of(db: State, viewer: Viewer, student_id: Str, dishes: [ClosedDish]) -> Palate {
+  proved require closed_dishes.are_saved(db, viewer.class_id, dishes)
   proved require viewer.is_chef or viewer.id == student_id
   claim every id: Text {
     result.errors.has(id)
@@ -127,7 +83,7 @@ pub fn palate_of(db: State, viewer: Viewer, student_id: Str, dishes: [Benchmark]
   }
 
   claim every id, on_dish in result.errors { facts.are_errors_on(db, student_id, id, on_dish) }
-  claim if are_all_benchmarks(db, viewer.class_id, dishes) {
+  claim if closed_dishes.are_all(db, viewer.class_id, dishes) {
     facts.is_palate_of(db, viewer.class_id, student_id, result)
   }
 
@@ -136,7 +92,7 @@ pub fn palate_of(db: State, viewer: Viewer, student_id: Str, dishes: [Benchmark]
 }
 
 // Takes a student's card for each dish.
-fn palate_from(dishes: [Benchmark], cards: [Card]) -> Palate {
+fn palate_from(dishes: [ClosedDish], cards: [Card]) -> Palate {
   require cards.size == dishes.size
   claim every id: Text {
     result.errors.has(id) == any i, dish in dishes {
@@ -191,11 +147,11 @@ fn Reading.new(id: Str, name: Str, palate: Palate) -> Reading {
   Reading { id, name, dish_count: palate.errors.size, leans: palate.leans() }
 }
 
-pub fn reading_of(db: State, viewer: Viewer, student_id: Str, dishes: [Benchmark]) -> Reading {
-  proved require are_benchmarks(db, viewer.class_id, dishes)
+pub fn reading_of(db: State, viewer: Viewer, student_id: Str, dishes: [ClosedDish]) -> Reading {
+  proved require closed_dishes.are_saved(db, viewer.class_id, dishes)
   proved require viewer.is_chef or viewer.id == student_id
   claim result.id == student_id
-  claim if are_all_benchmarks(db, viewer.class_id, dishes) {
+  claim if closed_dishes.are_all(db, viewer.class_id, dishes) {
     result.is_overall(db, viewer.class_id, student_id)
   }
 
@@ -224,7 +180,7 @@ pub fn readings(db: State, chef: Viewer) -> List<Reading> {
   claim every reading in result { reading.is_overall(db, chef.class_id, reading.id) }
   claim lists_the_class(db, chef.class_id, result)
 
-  dishes = benchmarks(db, chef)
+  dishes = closed_dishes.in_class(db, chef)
   access.student_ids(db, chef).map(id => reading_of(db, chef, id, dishes))
 }
 
@@ -245,10 +201,11 @@ export query profile(user: User, db: State, class_id: Text, student_id: Text?) -
 
   id = student_id else user.id
   viewer = access.viewer_of_student(db, user, class_id, id)
+  dishes = closed_dishes.in_class(db, viewer)
   Profile {
-    overall: reading_of(db, viewer, id, benchmarks(db, viewer)),
+    overall: reading_of(db, viewer, id, dishes),
     by_tasting: each_tasting(db, viewer, id).filter(reading => reading.dish_count > 0),
-    biggest_misses: biggest_misses.of_student(db, viewer, id),
+    biggest_misses: biggest_misses.of_student(db, viewer, id, dishes),
   }
 }
 
@@ -256,7 +213,7 @@ pub fn each_tasting(db: State, viewer: Viewer, student_id: Str) -> List<Reading>
   proved require viewer.is_chef or viewer.id == student_id
 
   access.closed_tastings(db, viewer).map(((tasting_id, tasting)) => {
-    dishes = benchmarks_in(db, viewer, tasting_id)
+    dishes = closed_dishes.in_tasting(db, viewer, tasting_id)
     Reading(tasting_id, tasting.title, palate_of(db, viewer, student_id, dishes))
   })
 }

@@ -4,8 +4,9 @@ import server/backend { User }
 import ../share/tastes { finished, PerTaste, Score, Taste }
 import ./access { Viewer }
 import ./account
+import ./closed_dishes { ClosedDish }
 import ./facts
-import ./palates { Benchmark, Reading }
+import ./palates { Reading }
 import ./state { State, Title }
 
 pub data Taster { key id: Text, name: Text, scores: PerTaste<Score> }
@@ -44,7 +45,7 @@ export query of_tasting(user: User, db: State, tasting_id: Text) -> Results {
     fail calls.forbidden("The results come when the tasting closes.")
   }
 
-  dishes = palates.benchmarks_in(db, viewer, tasting_id)
+  dishes = closed_dishes.in_tasting(db, viewer, tasting_id)
   student_ids = access.students_with_results(db, viewer)
   Results {
     dishes: dishes.map(dish => dish_result(db, viewer, dish, student_ids)),
@@ -55,7 +56,7 @@ export query of_tasting(user: User, db: State, tasting_id: Text) -> Results {
 pub fn readings_in(db: State, viewer: Viewer, tasting_id: Str) -> List<Reading> {
   proved require facts.is_closed(db, viewer.class_id, tasting_id)
 
-  dishes = palates.benchmarks_in(db, viewer, tasting_id)
+  dishes = closed_dishes.in_tasting(db, viewer, tasting_id)
   access.students_with_results(db, viewer).map(id => palates.reading_of(db, viewer, id, dishes))
 }
 
@@ -67,7 +68,7 @@ spec fn has_saved_scores(db: State, dish: DishResult) -> Bool {
   }
 }
 
-pub fn dish_result(db: State, viewer: Viewer, dish: Benchmark, student_ids: [Text]) -> DishResult {
+pub fn dish_result(db: State, viewer: Viewer, dish: ClosedDish, student_ids: [Text]) -> DishResult {
   claim result.id == dish.id and result.chef == dish.chef
   claim has_saved_scores(db, result)
 

@@ -5,6 +5,7 @@ import server/members { Members }
 import ../share/rotation { AvoidedRounds }
 import ./access { Viewer }
 import ./account
+import ./closed_dishes
 import ./comparison
 import ./facts
 import ./history { History }
@@ -62,7 +63,7 @@ pub fn cooks_with_palates(db: State, chef: Viewer) -> List<CookWithPalate> {
       and facts.is_palate_of(db, chef.class_id, it.cook.id, it.palate)
   }
 
-  dishes = palates.benchmarks(db, chef)
+  dishes = closed_dishes.in_class(db, chef)
   cooks_of(db, chef)
     .map(cook => CookWithPalate { cook, palate: palates.palate_of(db, chef, cook.id, dishes) })
 }

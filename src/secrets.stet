@@ -14,9 +14,10 @@ import ./apart
 import ./biggest_misses
 import ./board
 import ./classes
+import ./closed_dishes { ClosedDish }
 import ./facts
 import ./lineups
-import ./palates { Benchmark }
+import ./palates
 import ./results
 import ./roster
 import ./rounds
@@ -341,9 +342,9 @@ pub fn profile(a: State, b: State, user: User, id: Text, student_id: Text?) -> P
   if outcome(() => access.viewer_of_student(a, user, id, student_id else user.id))
       is :replied(viewer) {
     proof same_reads(a, b, viewer)
-    _ = same_benchmarks(a, b, viewer)
+    dishes = same_closed_dishes(a, b, viewer)
     same_in_each_tasting(a, b, viewer, student_id else user.id)
-    same_misses(a, b, viewer, student_id else user.id)
+    same_misses(a, b, viewer, student_id else user.id, dishes)
   }
 
   proof unfold palates.profile

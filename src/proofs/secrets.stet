@@ -21,17 +21,17 @@ proof fn same_reads(a: State, b: State, viewer: Viewer) {
   require agree_on_closed(a, b, viewer)
   claim every id: Text {
     if facts.is_closed(a, viewer.class_id, id)
-        and palates.benchmarks_in(a, viewer, id) returns x
-        and palates.benchmarks_in(b, viewer, id) returns y {
+        and closed_dishes.in_tasting(a, viewer, id) returns x
+        and closed_dishes.in_tasting(b, viewer, id) returns y {
       identical(x, y)
     }
   }
 
   claim every id: Text {
-    every dishes: List<Benchmark> {
+    every dishes: List<ClosedDish> {
       if (viewer.is_chef or viewer.id == id)
-          and palates.are_benchmarks(a, viewer.class_id, dishes)
-          and palates.are_benchmarks(b, viewer.class_id, dishes)
+          and closed_dishes.are_saved(a, viewer.class_id, dishes)
+          and closed_dishes.are_saved(b, viewer.class_id, dishes)
           and palates.palate_of(a, viewer, id, dishes) returns x
           and palates.palate_of(b, viewer, id, dishes) returns y {
         identical(x, y)
@@ -40,10 +40,10 @@ proof fn same_reads(a: State, b: State, viewer: Viewer) {
   }
 
   claim every id: Text {
-    every dishes: List<Benchmark> {
+    every dishes: List<ClosedDish> {
       if (viewer.is_chef or viewer.id == id)
-          and palates.are_benchmarks(a, viewer.class_id, dishes)
-          and palates.are_benchmarks(b, viewer.class_id, dishes)
+          and closed_dishes.are_saved(a, viewer.class_id, dishes)
+          and closed_dishes.are_saved(b, viewer.class_id, dishes)
           and palates.reading_of(a, viewer, id, dishes) returns x
           and palates.reading_of(b, viewer, id, dishes) returns y {
         identical(x, y)
@@ -51,8 +51,20 @@ proof fn same_reads(a: State, b: State, viewer: Viewer) {
     }
   }
 
+  claim every id: Text {
+    every dish: ClosedDish {
+      if (viewer.is_chef or viewer.id == id)
+          and dish.is_saved(a, viewer.class_id)
+          and dish.is_saved(b, viewer.class_id)
+          and biggest_misses.on_dish(a, viewer, id, dish) returns x
+          and biggest_misses.on_dish(b, viewer, id, dish) returns y {
+        identical(x, y)
+      }
+    }
+  }
+
   claim every ids: List<Text> {
-    every dish: Benchmark {
+    every dish: ClosedDish {
       if facts.stage_in(a, viewer.class_id, dish.id) == :closed
           and results.dish_result(a, viewer, dish, ids) returns x
           and results.dish_result(b, viewer, dish, ids) returns y {
@@ -62,15 +74,15 @@ proof fn same_reads(a: State, b: State, viewer: Viewer) {
   }
 }
 
-fn same_benchmarks(a: State, b: State, viewer: Viewer) -> List<Benchmark> {
+fn same_closed_dishes(a: State, b: State, viewer: Viewer) -> List<ClosedDish> {
   proved require agree_on_closed(a, b, viewer)
-  claim identical(result, palates.benchmarks(a, viewer))
-    and identical(result, palates.benchmarks(b, viewer))
+  claim identical(result, closed_dishes.in_class(a, viewer))
+    and identical(result, closed_dishes.in_class(b, viewer))
 
   proof same_reads(a, b, viewer)
-  proof unfold palates.benchmarks
-  _ = palates.benchmarks(a, viewer)
-  palates.benchmarks(b, viewer)
+  proof unfold closed_dishes.in_class
+  _ = closed_dishes.in_class(a, viewer)
+  closed_dishes.in_class(b, viewer)
 }
 
 fn same_cooks_with_palates(a: State, b: State, chef: Viewer) {
@@ -78,7 +90,7 @@ fn same_cooks_with_palates(a: State, b: State, chef: Viewer) {
   claim identical(seating.cooks_with_palates(a, chef), seating.cooks_with_palates(b, chef))
 
   proof same_reads(a, b, chef)
-  dishes = same_benchmarks(a, b, chef)
+  dishes = same_closed_dishes(a, b, chef)
   cooks = seating.cooks_of(a, chef)
   prove identical(cooks, seating.cooks_of(b, chef))
   one = cooks.map(cook => seating.CookWithPalate {
@@ -119,7 +131,7 @@ fn same_readings(a: State, b: State, chef: Viewer) {
   claim identical(palates.readings(a, chef), palates.readings(b, chef))
 
   proof same_reads(a, b, chef)
-  _ = same_benchmarks(a, b, chef)
+  _ = same_closed_dishes(a, b, chef)
   proof unfold palates.readings
   _ = palates.readings(a, chef)
   _ = palates.readings(b, chef)
@@ -139,33 +151,22 @@ fn same_in_each_tasting(a: State, b: State, viewer: Viewer, student_id: Text) {
   _ = palates.each_tasting(b, viewer, student_id)
 }
 
-proof fn same_misses_on_dishes(a: State, b: State, viewer: Viewer, student_id: Text) {
-  require agree_on_closed(a, b, viewer) and (viewer.is_chef or viewer.id == student_id)
-  claim every served: biggest_misses.Served {
-    if served.is_saved(a, viewer.class_id)
-        and biggest_misses.on_dish(a, viewer, student_id, served) returns x
-        and biggest_misses.on_dish(b, viewer, student_id, served) returns y {
-      identical(x, y)
-    }
-  }
-}
-
-fn same_misses(a: State, b: State, viewer: Viewer, student_id: Text) {
+fn same_misses(a: State, b: State, viewer: Viewer, student_id: Text, dishes: [ClosedDish]) {
   proved require agree_on_closed(a, b, viewer) and (viewer.is_chef or viewer.id == student_id)
+  proved require closed_dishes.are_all(a, viewer.class_id, dishes)
+    and closed_dishes.are_all(b, viewer.class_id, dishes)
   claim identical(
-    biggest_misses.in_class(a, viewer, student_id),
-    biggest_misses.in_class(b, viewer, student_id),
+    biggest_misses.all_of(a, viewer, student_id, dishes),
+    biggest_misses.all_of(b, viewer, student_id, dishes),
   )
 
-  proof same_misses_on_dishes(a, b, viewer, student_id)
-  dishes = biggest_misses.closed_dishes(a, viewer)
-  prove identical(dishes, biggest_misses.closed_dishes(b, viewer))
-  one = dishes.map(served => biggest_misses.on_dish(a, viewer, student_id, served))
-  other = dishes.map(served => biggest_misses.on_dish(b, viewer, student_id, served))
+  proof same_reads(a, b, viewer)
+  one = dishes.map(dish => biggest_misses.on_dish(a, viewer, student_id, dish))
+  other = dishes.map(dish => biggest_misses.on_dish(b, viewer, student_id, dish))
   prove identical(one, other)
-  proof unfold biggest_misses.in_class
-  _ = biggest_misses.in_class(a, viewer, student_id)
-  _ = biggest_misses.in_class(b, viewer, student_id)
+  proof unfold biggest_misses.all_of
+  _ = biggest_misses.all_of(a, viewer, student_id, dishes)
+  _ = biggest_misses.all_of(b, viewer, student_id, dishes)
 }
 
 fn same_rounds_read(a: State, b: State, class_id: Text) {
