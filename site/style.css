@@ -125,6 +125,7 @@ main > section { border-top: 1px solid var(--border); padding-top: 1.25rem }
 .station ul, .bench ul { min-height: 2.75rem }
 .station.vacant { border-style: dashed; background: none; box-shadow: none; color: var(--muted-foreground) }
 .station > .row { --gap: 0.25rem }
+.station > .row > .badge { margin-inline-start: auto }
 .station.locked { border-color: var(--primary) }
 .lock { padding-inline: 0.5rem; color: var(--muted-foreground) }
 .locked .lock { color: var(--primary-text) }

@@ -11,30 +11,43 @@ import ./roster
 import ./seating { Plan }
 import ./state { Lineup, State, Station }
 
-pub data PublishedStation { key number: Int, names: List<Text>, comparison: Comparison? }
-
-fn PublishedStation.new(db: State, station: Station) -> PublishedStation {
-  names = station.cook_ids.map(id => account.name_of(db, id))
-  PublishedStation { number: station.number, names, comparison: station.comparison }
-}
-
-// A station as its chef sees it. The names are in the order of `cook_ids`.
-pub data ListedStation {
+// A station in the chef's list of the published pairs, or of a round. The names are in the order of
+// `cook_ids`.
+pub data StationForChef {
   key number: Int,
   cook_ids: List<Text>,
   names: List<Text>,
   comparison: Comparison?,
 }
 
-pub fn ListedStation.new(db: State, station: Station) -> ListedStation {
-  PublishedStation { number, names, comparison } = PublishedStation(db, station)
-  ListedStation { number, cook_ids: station.cook_ids, names, comparison }
+pub fn StationForChef.new(db: State, station: Station) -> StationForChef {
+  StationForChef {
+    number: station.number,
+    cook_ids: station.cook_ids,
+    names: cook_names(db, station),
+    comparison: station.comparison,
+  }
+}
+
+// A student's own published station, which doesn't give their partners' ids.
+pub data StationForStudent { key number: Int, names: List<Text>, comparison: Comparison? }
+
+fn StationForStudent.new(db: State, station: Station) -> StationForStudent {
+  StationForStudent {
+    number: station.number,
+    names: cook_names(db, station),
+    comparison: station.comparison,
+  }
+}
+
+fn cook_names(db: State, station: Station) -> List<Text> {
+  station.cook_ids.map(id => account.name_of(db, id))
 }
 
 // `matches_plan` is false if the plan, or any of its figures, has changed since.
 pub data Published {
   at: Moment,
-  stations: List<ListedStation>,
+  stations: List<StationForChef>,
   matches_plan: Bool,
   kept_apart_at: List<Int>,  // The stations with two cooks who have since been kept apart.
 }
@@ -46,7 +59,7 @@ export query published(user: User, db: State, class_id: Text) -> Published? {
   apart = db.kept_apart_in(class_id)
   Published {
     at: lineup.published_at,
-    stations: lineup.stations.map(station => ListedStation(db, station)),
+    stations: lineup.stations.map(station => StationForChef(db, station)),
     matches_plan: lineup.stations.map(in_id_order) == planned.map(in_id_order),
     kept_apart_at: lineup.stations
       .filter(station => apart.first_among(station.cook_ids) is not none)
@@ -68,7 +81,7 @@ fn in_id_order(station: Station) -> Station {
 }
 
 // `me` is the student's own position among the station's names.
-pub type Assignment = unpublished | left_out | placed(station: PublishedStation, me: Int)
+pub type Assignment = unpublished | left_out | placed(station: StationForStudent, me: Int)
 
 export query mine(user: User, db: State, class_id: Text) -> Assignment {
   // A student is shown the station that was published for them in this class, and no other.
@@ -89,7 +102,7 @@ export query mine(user: User, db: State, class_id: Text) -> Assignment {
   viewer = access.viewer(db, user, class_id)
   if not db.lineups.has(class_id) { return :unpublished }
   (station, me) = access.own_station(db, viewer) else return :left_out
-  :placed(PublishedStation(db, station), me)
+  :placed(StationForStudent(db, station), me)
 }
 
 // The chef publishes just what they were looking at, or is told that it has changed.

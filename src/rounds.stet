@@ -5,7 +5,7 @@ import ../share/tastes { Taste }
 import ./access
 import ./account
 import ./facts
-import ./lineups { ListedStation }
+import ./lineups { StationForChef }
 import ./state { Round, State }
 
 // This takes the time of the pairs that the chef saw, so that it can't record newer ones.
@@ -62,7 +62,7 @@ export mutation delete(user: User, edit db: State, class_id: Text, id: Seen<Text
   db.rounds.remove(key)
 }
 
-pub data ListedRound { key id: Text, number: Int, at: Moment, stations: List<ListedStation> }
+pub data ListedRound { key id: Text, number: Int, at: Moment, stations: List<StationForChef> }
 
 // Gives the newest first.
 export query of_class(user: User, db: State, class_id: Text) -> List<ListedRound> {
@@ -74,7 +74,7 @@ export query of_class(user: User, db: State, class_id: Text) -> List<ListedRound
     id: all[i].id,
     number: i + 1,
     at: all[i].finished_at,
-    stations: all[i].stations.map(station => ListedStation(db, station)),
+    stations: all[i].stations.map(station => StationForChef(db, station)),
   })
 
   listed.reversed()

@@ -2,7 +2,7 @@
 import ../../share/lean { signed, tendency }
 import ../../share/tastes { Taste }
 import ../../src/comparison { Comparison }
-import ../../src/lineups { Assignment, PublishedStation }
+import ../../src/lineups { Assignment, StationForStudent }
 import ./taste_parts { LeanBar, TasteName }
 
 pub view PartnerCard(assignment: Assignment) {
@@ -15,7 +15,7 @@ pub view PartnerCard(assignment: Assignment) {
   }
 }
 
-view StationCard(station: PublishedStation, me: Int) {
+view StationCard(station: StationForStudent, me: Int) {
   live names: List<Text> =
     List.filled_by(station.names.size, i => if i == me { "You" } else { station.names[i] })
   live partners = station.names[..me] + station.names[me + 1..]

@@ -1,7 +1,7 @@
 // A student's own stations in the finished rounds.
 import locale
 import ../../src/rounds { PastStation }
-import ./station_row { CheckBadge }
+import ./taste_parts { CheckBadge }
 
 pub view PastStations(all: List<PastStation>) {
   if all.is_empty() { return }

@@ -9,6 +9,7 @@ import ../../src/comparison { Comparison }
 import ../../src/seating { Cook, Place, Plan }
 import ../../src/state { Station, StationNumber }
 import ./student_name { StudentName }
+import ./taste_parts { CheckBadge }
 
 pub view SeatingBoard(plan: Plan, notes: Notes, roster: Roster) {
   // A move shows at once, and goes back if the server refuses it.
@@ -159,13 +160,13 @@ fn both(roster: Roster, one: Cook, other: Cook) -> Text {
 
 view StationBadge(station: Station) {
   if station.cook_ids.size == 1 {
-    <span class="badge warning end">"Needs a partner"</span>
+    <span class="badge warning">"Needs a partner"</span>
   } else if station.cook_ids.size > 3 {
-    <span class="badge warning end">"Too many"</span>
+    <span class="badge warning">"Too many"</span>
   } else if station.comparison?.double_check is some(taste) {
-    <span class="badge end check taste-{taste.name}">"Check {taste.noun}"</span>
+    <CheckBadge taste={taste}/>
   } else {
-    <span class="badge end">"No dish in common"</span>
+    <span class="badge">"No dish in common"</span>
   }
 }
 

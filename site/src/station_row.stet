@@ -1,11 +1,11 @@
 // A station in the chef's list of the published pairs, or of a round.
 import ../../share/accounts { Roster }
-import ../../share/tastes { Taste }
-import ../../src/lineups { ListedStation }
+import ../../src/lineups { StationForChef }
 import ./student_name { StudentName }
+import ./taste_parts { CheckBadge }
 
 // The children go below the station's number.
-pub view StationRow(station: ListedStation, roster: Roster, children: view()) {
+pub view StationRow(station: StationForChef, roster: Roster, children: view()) {
   <li>
     <div>
       <span class="names">
@@ -19,12 +19,4 @@ pub view StationRow(station: ListedStation, roster: Roster, children: view()) {
     </div>
     <CheckBadge taste={station.comparison?.double_check}/>
   </li>
-}
-
-pub view CheckBadge(taste: Taste?) {
-  if taste is some(known) {
-    <span class="badge check taste-{known.name}">"Check {known.noun}"</span>
-  } else {
-    <span class="badge">"Check all three"</span>
-  }
 }

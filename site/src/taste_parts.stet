@@ -13,6 +13,15 @@ pub view TasteName(taste: Taste) {
   </span>
 }
 
+// The taste for a station to double-check, which is none if its cooks have no dish in common.
+pub view CheckBadge(taste: Taste?) {
+  if taste is some(known) {
+    <span class="badge check taste-{known.name}">"Check {known.noun}"</span>
+  } else {
+    <span class="badge">"Check all three"</span>
+  }
+}
+
 // A bar fills its half of the track at four points, since few palates are further out than that.
 const full_bar = 40
 
