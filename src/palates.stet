@@ -120,34 +120,40 @@ fn palate_from(dishes: [ClosedDish], cards: [Card]) -> Palate {
 
 // ## What people are shown
 
-// `leans` is none if there are no dishes to go by.
-pub data Reading { key id: Text, name: Text, dish_count: Int, leans: Leans? }
-
-pub Reading is fields.Fields
-
-spec fn Reading.shows(self, palate: Palate) -> Bool {
-  @dish_count == palate.errors.size and match @leans {
-    some(leans) => @dish_count > 0 and palate.has_leans(palate.errors.keys(), leans)
-    none => @dish_count == 0
+// Says that a count of dishes and some leans are this palate's. With no dishes there are no leans.
+spec fn Palate.is_shown_as(self, dish_count: Int, leans: Leans?) -> Bool {
+  dish_count == @errors.size and match leans {
+    some(known) => dish_count > 0 and @has_leans(@errors.keys(), known)
+    none => dish_count == 0
   }
 }
 
+// A student, and their leans over one tasting or over all of them.
+pub data StudentReading { key id: Text, name: Text, dish_count: Int, leans: Leans? }
+
+pub StudentReading is fields.Fields
+
 // Says that this is what the saved scores say of the student, over all of the class's tastings.
-spec fn Reading.is_overall(self, db: State, class_id: Str, student_id: Str) -> Bool {
+spec fn StudentReading.is_overall(self, db: State, class_id: Str, student_id: Str) -> Bool {
   opaque
 
   @id == student_id and any palate: Palate {
-    facts.is_palate_of(db, class_id, student_id, palate) and @shows(palate)
+    facts.is_palate_of(db, class_id, student_id, palate) and palate.is_shown_as(@dish_count, @leans)
   }
 }
 
-fn Reading.new(id: Str, name: Str, palate: Palate) -> Reading {
-  claim result.id == id and result.shows(palate)
+fn StudentReading.new(id: Str, name: Str, palate: Palate) -> StudentReading {
+  claim result.id == id and palate.is_shown_as(result.dish_count, result.leans)
 
-  Reading { id, name, dish_count: palate.errors.size, leans: palate.leans() }
+  StudentReading { id, name, dish_count: palate.errors.size, leans: palate.leans() }
 }
 
-pub fn reading_of(db: State, viewer: Viewer, student_id: Str, dishes: [ClosedDish]) -> Reading {
+pub fn reading_of(
+  db: State,
+  viewer: Viewer,
+  student_id: Str,
+  dishes: [ClosedDish],
+) -> StudentReading {
   proved require closed_dishes.are_saved(db, viewer.class_id, dishes)
   proved require viewer.is_chef or viewer.id == student_id
   claim result.id == student_id
@@ -155,16 +161,20 @@ pub fn reading_of(db: State, viewer: Viewer, student_id: Str, dishes: [ClosedDis
     result.is_overall(db, viewer.class_id, student_id)
   }
 
-  Reading(student_id, account.name_of(db, student_id), palate_of(db, viewer, student_id, dishes))
+  StudentReading(
+    student_id,
+    account.name_of(db, student_id),
+    palate_of(db, viewer, student_id, dishes),
+  )
 }
 
-spec fn lists_the_class(db: State, class_id: Str, listed: [Reading]) -> Bool {
+spec fn lists_the_class(db: State, class_id: Str, listed: [StudentReading]) -> Bool {
   every id: Text {
     listed.any(reading => reading.id == id) == facts.takes(db, id, class_id)
   }
 }
 
-export query of_class(user: User, db: State, class_id: Text) -> List<Reading> {
+export query of_class(user: User, db: State, class_id: Text) -> List<StudentReading> {
   claim succeeds == facts.teaches(db, user, class_id)
   claim if succeeds {
     every reading in result { reading.is_overall(db, class_id, reading.id) }
@@ -175,7 +185,7 @@ export query of_class(user: User, db: State, class_id: Text) -> List<Reading> {
   readings(db, access.chef(db, user, class_id))
 }
 
-pub fn readings(db: State, chef: Viewer) -> List<Reading> {
+pub fn readings(db: State, chef: Viewer) -> List<StudentReading> {
   proved require chef.is_chef
   claim every reading in result { reading.is_overall(db, chef.class_id, reading.id) }
   claim lists_the_class(db, chef.class_id, result)
@@ -184,8 +194,23 @@ pub fn readings(db: State, chef: Viewer) -> List<Reading> {
   access.student_ids(db, chef).map(id => reading_of(db, chef, id, dishes))
 }
 
+// A tasting, and one student's leans over it.
+pub data TastingReading { key id: Text, name: Text, dish_count: Int, leans: Leans? }
+
+pub TastingReading is fields.Fields
+
+fn TastingReading.new(id: Str, title: Str, palate: Palate) -> TastingReading {
+  claim result.id == id and palate.is_shown_as(result.dish_count, result.leans)
+
+  TastingReading { id, name: title, dish_count: palate.errors.size, leans: palate.leans() }
+}
+
 // `by_tasting` has the tastings that the student took part in, oldest first.
-pub data Profile { overall: Reading, by_tasting: List<Reading>, biggest_misses: BiggestMisses }
+pub data Profile {
+  overall: StudentReading,
+  by_tasting: List<TastingReading>,
+  biggest_misses: BiggestMisses,
+}
 
 // With no `student_id`, this gives the user's own.
 export query profile(user: User, db: State, class_id: Text, student_id: Text?) -> Profile {
@@ -209,11 +234,11 @@ export query profile(user: User, db: State, class_id: Text, student_id: Text?) -
   }
 }
 
-pub fn each_tasting(db: State, viewer: Viewer, student_id: Str) -> List<Reading> {
+pub fn each_tasting(db: State, viewer: Viewer, student_id: Str) -> List<TastingReading> {
   proved require viewer.is_chef or viewer.id == student_id
 
   access.closed_tastings(db, viewer).map(((tasting_id, tasting)) => {
     dishes = closed_dishes.in_tasting(db, viewer, tasting_id)
-    Reading(tasting_id, tasting.title, palate_of(db, viewer, student_id, dishes))
+    TastingReading(tasting_id, tasting.title, palate_of(db, viewer, student_id, dishes))
   })
 }

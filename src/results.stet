@@ -6,7 +6,7 @@ import ./access { Viewer }
 import ./account
 import ./closed_dishes { ClosedDish }
 import ./facts
-import ./palates { Reading }
+import ./palates { StudentReading }
 import ./state { State, Title }
 
 pub data Taster { key id: Text, name: Text, scores: PerTaste<Score> }
@@ -20,7 +20,7 @@ pub data DishResult {
 }
 
 // The chef gets every student's scores and leans, and a student gets their own.
-pub data Results { dishes: List<DishResult>, readings: List<Reading> }
+pub data Results { dishes: List<DishResult>, readings: List<StudentReading> }
 
 export query of_tasting(user: User, db: State, tasting_id: Text) -> Results {
   // Everyone in the class gets the results once it has closed, with the chef's scores for each
@@ -53,7 +53,7 @@ export query of_tasting(user: User, db: State, tasting_id: Text) -> Results {
   }
 }
 
-pub fn readings_in(db: State, viewer: Viewer, tasting_id: Str) -> List<Reading> {
+pub fn readings_in(db: State, viewer: Viewer, tasting_id: Str) -> List<StudentReading> {
   proved require facts.is_closed(db, viewer.class_id, tasting_id)
 
   dishes = closed_dishes.in_tasting(db, viewer, tasting_id)

@@ -2,13 +2,14 @@
 // covers the code between the proved functions, such as what Suggest saves.
 import random
 import server/scenarios
+import ../share/lean { Leans }
 import ../share/tastes { Taste }
 import ./biggest_misses { BiggestMisses }
 import ./dishes
 import ./kitchen { Cook, drawn_scores, Kitchen, new_kitchen, publish_plan, score }
 import ./lineups
 import ./main { play }
-import ./palates { Reading }
+import ./palates
 import ./results
 import ./scoring
 import ./seating
@@ -90,11 +91,10 @@ fn leans_of(shared: [Served], team: [Int]) -> List<Int>? {
   })
 }
 
-fn expect_reading(reading: Reading, served: [Served], student: Int) {
+fn expect_reading(dish_count: Int, leans: Leans?, served: [Served], student: Int) {
   tasted = shared_by(served, [student])
-  expect reading.dish_count == tasted.size
-  expect reading.leans.map(leans => Taste.all.map(taste => leans.at(taste)))
-    == leans_of(tasted, [student])
+  expect dish_count == tasted.size
+  expect leans.map(known => Taste.all.map(taste => known.at(taste))) == leans_of(tasted, [student])
 }
 
 // Looks for misses of each size in turn, through the tastings from the last that was added.
@@ -137,17 +137,14 @@ test "palates, biggest misses and published pairs agree with a plain model" with
 
     for student, cook in cooks {
       profile = cook.client.send(Server.palates.profile(sauces.id, none))
-      expect_reading(profile.overall, served, student)
+      expect_reading(profile.overall.dish_count, profile.overall.leans, served, student)
       expect_misses(profile.biggest_misses, served, student)
       expect profile.by_tasting.sum(it => it.dish_count) == profile.overall.dish_count
       for reading in profile.by_tasting {
         that_day = served.filter(dish => dish.tasting_id == reading.id)
-        expect_reading(reading, that_day, student)
-        expect_reading(
-          cook.client.send(Server.results.of_tasting(reading.id)).readings[0],
-          that_day,
-          student,
-        )
+        expect_reading(reading.dish_count, reading.leans, that_day, student)
+        in_results = copy cook.client.send(Server.results.of_tasting(reading.id)).readings[0]
+        expect_reading(in_results.dish_count, in_results.leans, that_day, student)
       }
     }
 

@@ -1,12 +1,9 @@
-// Drawings and tables of how far someone lands from the chef.
-import icons { Icon }
-import extra/data_table
-import ../../share/accounts { Roster }
+// How far one student lands from the chef, as they and their chef see it.
 import ../../share/lean { Leans, signed, tendency }
 import ../../share/tastes { Taste }
-import ../../src/palates { Profile, Reading }
+import ../../src/palates { Profile }
+import ./lean_tables { TastingTable }
 import ./miss_list { MissList }
-import ./student_name { DisabledMark, Email }
 import ./taste_parts { LeanBar, TasteName }
 
 pub view PalateProfile(profile: Profile, empty: Str) {
@@ -18,7 +15,7 @@ pub view PalateProfile(profile: Profile, empty: Str) {
       for taste in Taste.all { <Gauge taste={taste} leans={leans}/> }
     </div>
     <h3>"Tasting by tasting"</h3>
-    <ReadingTable readings={profile.by_tasting} subject={:tasting}/>
+    <TastingTable readings={profile.by_tasting}/>
   } else {
     <p class="empty">{empty}</p>
   }
@@ -48,68 +45,4 @@ view Gauge(taste: Taste, leans: Leans) {
       </p>
     }
   </div>
-}
-
-// What each of a table's rows is about, and links to.
-pub type Subject = tasting | student(class_id: Text)
-
-// The class's list marks who is disabled and has every address. Other tables have only namesakes'.
-pub view ReadingTable(
-  readings: List<Reading>,
-  subject: Subject,
-  roster: Roster = Roster {},
-  is_class_list: Bool = false,
-) {
-  live is_of_students = subject is :student(_)
-  live columns = [
-    data_table.column(
-      "name",
-      if @is_of_students { "Student" } else { "Tasting" },
-      cell_class: "wrap",
-    ),
-    data_table.column("dish_count", "Dishes"),
-    data_table.column("leans.salt", Taste.salt.label),
-    data_table.column("leans.sour", Taste.sour.label),
-    data_table.column("leans.sweet", Taste.sweet.label),
-  ]
-  live table = data_table.table(
-    readings,
-    reading => reading.id,
-    @columns,
-    default_sort: if @is_of_students { "name" } else { "" },
-    is_paged: false,
-  )
-
-  <data_table.Table table={@table} label="Leans" empty="Nobody has joined yet." class="readings">
-    view cell(reading, field) {
-      if Taste.from_name(field.cut('.').1 else "") is some(taste) {
-        <LeanCell taste={taste} lean={reading.leans?.at(taste)}/>
-      } else if field == "name" {
-        match subject {
-          :tasting => <a href="/tastings/{reading.id}">{reading.name}</a>
-          :student(class_id) => <a href="/classes/{class_id}/students/{reading.id}">
-            // A student chooses their name, and it may be invisible.
-            <Icon name={icons.user}/>
-            {reading.name}
-          </a>
-        }
-        if is_class_list {
-          <DisabledMark roster={roster} id={reading.id}/>
-          <Email address={roster.email(reading.id)}/>
-        } else {
-          <Email address={roster.email_if_needed(reading.id)}/>
-        }
-      } else {
-        "{reading.dish_count}"
-      }
-    }
-  </data_table.Table>
-}
-
-view LeanCell(taste: Taste, lean: Int?) {
-  if lean is some(known) {
-    <span class="lean-cell"><LeanBar taste={taste} lean={known}/>{signed(known)}</span>
-  } else {
-    <span class="muted">"–"</span>
-  }
 }

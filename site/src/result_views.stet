@@ -7,7 +7,7 @@ import ../../src/dishes
 import ../../src/results { DishResult }
 import ../../src/roster
 import ../../src/scoring { Sheet }
-import ./palate_views { ReadingTable }
+import ./lean_tables { StudentTable }
 import ./rename { RenameButton }
 import ./taste_parts { TasteName }
 
@@ -37,7 +37,12 @@ pub view TastingResults(sheet: Sheet, roster: Roster = Roster {}) {
     if sheet.is_chef {
       <section>
         <h2>"How each student did in this tasting"</h2>
-        <ReadingTable readings={found.readings} subject={:student(sheet.class_id)} roster={roster}/>
+        <StudentTable
+          class_id={sheet.class_id}
+          readings={found.readings}
+          roster={roster}
+          marks={:results}
+        />
       </section>
     }
   }

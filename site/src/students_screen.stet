@@ -8,7 +8,7 @@ import ../../src/palates
 import ../../src/roster
 import ./class_header { ClassHeader }
 import ./layout { Shell }
-import ./palate_views { ReadingTable }
+import ./lean_tables { StudentTable }
 
 view StudentsScreen(id: Text) at "/classes/{id}/students" in Shell {
   live class = await Server.classes.summary(id)
@@ -21,7 +21,7 @@ view StudentsScreen(id: Text) at "/classes/{id}/students" in Shell {
   <p class="muted">
     "How far each student usually lands from your scores. Above you (+), they tend to underseason. Below you (−), they tend to overseason."
   </p>
-  <ReadingTable readings={@readings} subject={:student(id)} roster={@roster} is_class_list={true}/>
+  <StudentTable class_id={id} readings={@readings} roster={@roster} marks={:class_list}/>
 }
 
 view InviteCard(class_id: Text, code: Text) {
