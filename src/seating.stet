@@ -156,10 +156,7 @@ export mutation suggest(user: User, edit db: State, edit tx: Tx, class_id: Text)
     db.places.put((class_id, it.cook.id), place_for(it.cook.id, teams, free))
   }
 
-  // The search for a large class isn't proved, so this checks what it chose.
-  if joins_any(cooks_of(db, chef), apart) {
-    panic("two who are kept apart are never suggested together")
-  }
+  check_kept_apart(cooks_of(db, chef), apart)
 }
 
 // A lock doesn't hold a disabled student, or two who are kept apart.
@@ -199,11 +196,14 @@ fn history_of(db: State, chef: Viewer) -> History<Text> {
   }
 }
 
-fn joins_any(cooks: [Cook], apart: KeptApart) -> Bool {
-  cooks.any(one => {
+// The search for a large class isn't proved, so this checks what it chose.
+fn check_kept_apart(cooks: [Cook], apart: KeptApart) {
+  joins_any = cooks.any(one => {
     one.place is :station(_)
       and cooks.any(other => other.place == one.place and apart.has(one.id, other.id))
   })
+
+  if joins_any { panic("two who are kept apart are never suggested together") }
 }
 
 export mutation avoid_rounds(user: User, edit db: State, class_id: Text, count: AvoidedRounds) {
