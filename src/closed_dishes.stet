@@ -18,6 +18,8 @@ pub data ClosedDish {
 
 // Says that this is a dish of one of the class's closed tastings, as it's saved.
 pub spec fn ClosedDish.is_saved(self, db: State, class_id: Str) -> Bool {
+  opaque
+
   facts.is_revealed(db, class_id, @id, @chef)
     and db.dishes.row(@id)?.name == @name
     and db.dishes.row(@id)?.is_counted == @is_counted
@@ -63,13 +65,17 @@ pub fn in_tasting(db: State, viewer: Viewer, tasting_id: Str) -> List<ClosedDish
 pub fn in_class(db: State, viewer: Viewer) -> List<ClosedDish> {
   claim are_all(db, viewer.class_id, result)
 
-  closed = access.closed_tastings(db, viewer)
-  newest_first = closed.reversed()
-  prove every i in 0..closed.size { identical(newest_first[closed.size - 1 - i], closed[i]) }
-  prove every id: Text {
-    if facts.is_closed(db, viewer.class_id, id) { newest_first.any(it => it.0 == id) }
+  by_tasting = newest_first(db, viewer).map(id => in_tasting(db, viewer, id))
+  prove every dishes in by_tasting {
+    every dish in dishes { dish.is_saved(db, viewer.class_id) }
   }
 
-  by_tasting = newest_first.map(((id, _)) => in_tasting(db, viewer, id))
   by_tasting.flat_map(dishes => dishes)
+}
+
+// The ids of the class's closed tastings.
+fn newest_first(db: State, viewer: Viewer) -> List<Text> {
+  claim every id: Text { result.has(id) == facts.is_closed(db, viewer.class_id, id) }
+
+  access.closed_tastings(db, viewer).map(((id, _)) => id).reversed()
 }

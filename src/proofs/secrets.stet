@@ -91,6 +91,8 @@ fn same_cooks_with_palates(a: State, b: State, chef: Viewer) {
 
   proof same_reads(a, b, chef)
   dishes = same_closed_dishes(a, b, chef)
+  prove closed_dishes.are_saved(a, chef.class_id, dishes)
+  prove closed_dishes.are_saved(b, chef.class_id, dishes)
   cooks = seating.cooks_of(a, chef)
   prove identical(cooks, seating.cooks_of(b, chef))
   one = cooks.map(cook => seating.CookWithPalate {
