@@ -1,102 +1,78 @@
 # A Second Palate
 
-A teaching kitchen's partner matcher, written in Stet. A chef sets out dishes and privately scores their salt, sourness and sweetness, and the students score them too. When the tasting closes, each student sees how far above or below the chef they land, and their five biggest misses. The app suggests partners whose errors cancel, the chef adjusts and publishes the pairs, and each pair is told which taste to double-check. The chef finishes each round, so that later suggestions bring fresh partners.
+A Second Palate is a web app for a teaching kitchen. It pairs students who tend to underseason with students who tend to overseason, so that their errors cancel.
 
-A score is a whole number from 1, for none at all, to 9, for overpowering. A student's *lean* on a taste is the average of their score less the chef's. Scoring above the chef is underseasoning, since someone who finds a dish saltier will stop salting sooner, and scoring below is overseasoning. A class holds up to 60 students, and anyone who has its code can join it.
+A chef sets out dishes and privately scores their salt, sourness and sweetness, and the students score them too. A score is a whole number from 1, for none at all, to 9, for overpowering. When the tasting closes, each student sees their *lean* on each taste, which is the average of their score less the chef's. Scoring above the chef is underseasoning, since someone who finds a dish saltier will stop salting sooner, and scoring below is overseasoning. The app then suggests partners, the chef publishes them, and each pair is told which taste to double-check.
 
 SPEC.md is the owner's brief, and NOTES.md has the rest of the rules.
 
-## Trying it
+## A first class
+
+Start the server from this folder, and leave it running:
 
     ADMIN_EMAIL=chef@example.com ADMIN_PASSWORD=choose-a-password stet run --watch
 
-1. Open http://127.0.0.1:8081 and sign in as that admin, who is also a chef. Other chefs get their role under People, where an admin can also disable someone who has left. The server starts without those settings too, but then nobody can start a class.
-2. Start a class, and give out its code or link. Students create their own accounts, with a code that's mailed to them. `stet run` prints the mail.
-3. Add a tasting, score its dishes and open it. Close it when the students have scored them.
-4. Under Pairs, press Suggest pairs, drag anyone whom you'd like to move, and publish. Lock a station to have Suggest leave it alone. To keep two students apart, open either one under Students.
-5. Once they've cooked, press Finish round, beside the published pairs. It's then listed under Rounds, and Suggest avoids its partners.
+In this example, a chef and two students give one dish these scores:
 
-`stet prove` checks the proofs, and `stet test --scripts` runs the tests. Those need Node 22.15 or later, Python 3.9 or later and Chromium.
+| Dashi | Salt | Sourness | Sweetness |
+|-|-|-|-|
+| The chef | 5 | 5 | 5 |
+| Ann | 7 | 6 | 5 |
+| Bo | 3 | 7 | 5 |
+
+1. **Start a class.** Open http://127.0.0.1:8081, and sign in with that email and password. Type Sauces under "Class name", and press "Start class". Note the class's code, which the next screen shows.
+2. **Set out a dish.** Under Tastings, add a tasting called Broths, and then add a dish called Dashi. Give it the chef's scores, and press "Open to students".
+3. **Taste it as Ann.** Open the same address in a private window, and press "Create an account". Enter ann@example.com, the name Ann and a password such as the one above, and press "Join". The server prints a mail with a code, so enter that and press "Join" again. Type the class's code under "Class code", press "Join class" and then "Score the dishes", and give Ann's scores.
+4. **Taste it as Bo.** Sign out in the private window, and do the same for Bo, with bo@example.com.
+5. **Close the tasting.** The chef's screen now says "2 of 2 finished". Press "Close tasting", and then "Close and reveal". The table at the bottom gives Ann's leans as +2.0, +1.0 and 0.0, and Bo's as −2.0, +2.0 and 0.0.
+6. **Publish the pair.** Follow the link to Sauces, open Pairs, and press "Suggest pairs". Ann and Bo are at station 1, which reads 0.0, +1.5 and 0.0 together, and says "Check sourness". Their errors in salt cancel, but they're both above the chef on sourness. Press "Publish pairs".
+7. **See what they're told.** In the private window, follow the link to Sauces. Bo sees "You're cooking with Ann" and "Double-check the sourness together". Sign in there as Ann and open Sauces, and she sees the same advice under "You're cooking with Bo".
+
+A class holds up to 60 students, and anyone who has its code or link can join it. Before publishing, the chef can drag students between stations, or lock a station so that Suggest leaves it alone. To keep two students apart, open either one under Students. Once the pairs have cooked, press "Finish round", so that Suggest looks for fresh partners next time.
+
+The account that you started with is an admin, who is also a chef. Under People, an admin can make others chefs, and disable someone who has left. The server starts without those two settings too, but then nobody can start a class.
 
 ## What's proved, and what's only tested
 
-The proofs are about what the server saves and sends. **The page is only tested,** so nothing here proves that a screen shows it. The proofs say nothing of panics or timing. They take Stet's store on trust, and also that signing in found the right user and role.
+`stet prove` checks the proofs, and `stet test --scripts` runs the tests. Those need Node 22.15 or later, Python 3.9 or later and Chromium.
 
-### Proved for every change that the server can make (src/rules.stet)
-- A closed tasting never reopens, and nobody's scores in it are added, changed or removed.
-- A student's scores are entered or changed only by that student, and only while they're in the class and the tasting is open.
-- Only a class's chef changes the class, its tastings and dishes, the chef's scores, the pairs, the locks, the rounds and who is kept apart.
-- A tasting closes only if it has a dish and the chef has scored every dish.
-- A dish that a student has scored is never removed, and nor is its tasting.
-- Pairs are never published with a student who is disabled at that moment, or with two at one station who are kept apart at that moment.
-- A new round takes the next number, and has exactly the stations, cooks and figures that were published. It never changes, and only the latest is ever deleted.
-- Moving anyone in or out of a locked station unlocks it. That a lock is saved, and that Suggest leaves a locked station alone, are only tested.
-- Nobody joins a class that has 60 students, or one that they're the chef of.
+### Proved
+These are the main things that are proved of what the server saves and sends:
+- **Scores are final.** Only a student can enter their own scores, and once a tasting has closed, it never reopens and nobody's scores in it change (src/rules.stet).
+- **Only a class's chef can change** its tastings, dishes, pairs, locks and rounds, the chef's scores, or who is kept apart (src/rules.stet).
+- **No query about a class gives away a secret** (src/secrets.stet). The chef's scores are hidden from students until the close. A student's are hidden from their classmates, and from their chef until the close. No student learns the chef's plan, the locks, who is kept apart or anyone else's station. The one exception is that partners see each other's averages, which on one shared dish give away the scores for it.
+- **A student's overall leans are right.** They come from exactly the counted dishes that the student finished in the class's closed tastings (src/palates.stet).
+- **Every listed miss is real,** and none is left out for a smaller one (src/biggest_misses.stet).
+- **A pair's figures are right,** including the taste to double-check. They come from exactly the dishes that all the partners tasted, and an error in one taste never cancels one in another (src/comparison.stet).
+- **Publishing saves the stations that the chef saw,** and never with a student who is disabled at that moment, or two together who are kept apart. Each student is sent just their own, and a finished round is an exact copy of them (src/lineups.stet and src/rules.stet).
+- **For up to 20 students, Suggest's search finds the best pairs and trios** of those it's given, by the order in NOTES.md (src/best_teams.stet).
 
-These say what can't happen. That an allowed change is accepted is only tested, unless it's listed below. They don't cover data from a backup or from another build.
+The proofs take Stet's store on trust, and also that signing in found the right user and role. They say nothing of panics, timing, or data from a backup or another build. Those of secrets name each query, so a new one isn't covered until it's added.
 
-### Proved of what stays hidden (src/secrets.stet)
-No query about a class gives away any of these, by its reply or by a refusal:
-- The chef's scores before the close, except to the chef.
-- A student's scores, except to that student, and to their chef after the close. Until then the chef can learn just which dishes they've tasted.
-- The chef's working plan, who is kept apart, what is locked, or anyone else's published pair or past station, except to the chef.
-
-There's one exception: a student may see all of their own station, now and in past rounds, and how many rounds there are. **Published figures include each partner's averages,** and with one shared dish those give away the partner's scores for it.
-
-It's also proved that published figures don't depend on any score in a tasting that hasn't closed, and that nobody learns a score by trying to set or clear one. Only a class's chef can get its list of email addresses and of who is disabled (src/roster.stet), though **every chef and admin sees both for all accounts, under People.**
-
-The proofs name each query, so a new one isn't covered until it's added. These are only tested, mostly by changing a secret and comparing every route's replies, or by trying each route as an outsider:
-- The replies to other changes give nothing away.
-- Suggest ignores the scores of a tasting that hasn't closed.
-- Names, class codes and a tasting that's being prepared reach only those who may see them.
-- No other route tells a student a classmate's address, or that they're disabled. The line that passes the user and the store to the proved list is only tested too.
-
-### Proved of scores, palates and pairs
-- **Scores.** Setting a score succeeds for just those who may, saves what they sent, and touches no other taste or dish. Clearing a dish removes all three of their scores for it, and touches no other dish. Only two functions can read a saved score, and they give it to exactly those who may see it (src/access.stet). Any score in a tasting's results is the saved one. That the score sheet has the saved ones, and that the results have everyone who finished a dish, are only tested.
-- **Renaming a dish.** If it's accepted, it came from the class's chef, and changes nothing in the tables but that dish's name (src/dishes.stet). That it's accepted at every stage, and saves the name that was typed, are only tested.
-- **Palates.** A student's palate has exactly the counted dishes that they finished in the class's closed tastings, and their overall leans are the averages of their scores less the chef's (src/palates.stet). They and their chef can get it whenever they're in the class, and the chef's list has every student. Choosing the dishes for a single tasting's leans is only tested.
-- **Biggest misses.** Every listed miss is real: both scores are the saved ones for that dish and taste, and their difference is right and is 2 or more. Its dish is a counted one in one of the class's closed tastings, and both have their saved names. At most five are listed, biggest first. A miss is only left out for five that are at least as big, and the reply then says that there are more (src/biggest_misses.stet). Just the student and their chef can get the list, and only while the student is in the class. The order of ties, that no miss is listed twice, and the number in "and 2 more" are only tested.
-- **Pairs.** Every figure for a pair or a trio comes from exactly the dishes that they all tasted: the number of dishes, each one's leans, their leans together, how far off they are together and apart, and the taste to double-check, even in a tie. An error in one taste never cancels one in another (src/comparison.stet).
-- **Publishing.** If it's accepted, it saves the stations that the chef saw, each with just the students placed there and with their figures. A student is sent the station that was published for them in that class, if there is one, and no other (src/lineups.stet). It's only tested that a sound plan is accepted, that the plan lists every station, that published pairs stay as they are until the chef changes them, and that the chef is told when they're out of date.
-- **Rounds.** The chef can finish a round just when the pairs that they saw are still the published ones, going by when those were published. That takes them down, unlocks every station and moves nobody. The chef can delete just the latest round, which touches no other round or published pair (src/rounds.stet). That the lists of rounds and the board's notes have what's saved is only tested.
-- **Keeping apart.** Just the chef can keep two of the class's students apart, and it works both ways. Neither that nor undoing it changes whether any other two in the class are kept apart (src/apart.stet). That it survives removal, and the chef's warnings, are only tested.
-
-### Proved of Suggest
-**For up to 20 students, its search finds the best division into pairs and trios** who share a dish and aren't kept apart (src/best_teams.stet). No other places more students, or as many with fewer trios, or then with fewer repeats, or then with a lower sum of squared errors. Those errors come only from shared dishes, and keep the tastes apart (src/team_costs.stet). The 20 doesn't count anyone who is sitting out, disabled or locked, or who has nobody they could cook with.
-
-What goes into that search, and what's done with its answer, are only tested: choosing the students, finding the recent rounds and who is kept apart, and putting each team at a numbered station (src/seating.stet, src/matching.stet and src/history.stet).
-
-**Above 20, it uses a quicker search that's only tested, and that may miss the fewest repeats or the lowest error,** mostly when there's a trio or few students can cook together (src/most_placed.stet and src/rings.stet). It's still meant to place as many as it can with the fewest trios. Tests compare it with known best answers: for the most placed and the fewest trios on up to 14 students, for the lowest error on even classes of up to 60, and for having no repeat on up to 60.
-
-### Proved of accounts
-The one function that disables or enables an account refuses anyone but an admin (src/people.stet). That only an admin gives out roles, and that a chef can't get round either rule, as by inviting someone again, are only tested.
-
-### Checked at run time
-Nothing is saved if one of these checks fails, and each is proved to mean what it says.
-- On every save: nobody is published in two pairs, or alone.
-- On every Suggest: no two who are kept apart are left at one station.
+### Checked on every call
+Two rules are checked as the server runs, and nothing is saved if either is broken. Nobody is published alone or in two pairs, and Suggest leaves no two who are kept apart at one station.
 
 ### Only tested
-Everything else is only tested. That includes the rest of the accounts, which students count as having the same name (src/namesakes.tests), and the rest of what's done about a disabled student: leaving them out of Suggest and of a tasting's progress, and the chef's marks and warning (src/disabled.tests).
+Take everything else as only tested, and above all these:
+- **The whole page is only tested,** including the cover on the chef's scores. Chromium is the only real browser that's tried.
+- **Suggest is only tested around its search,** where it chooses the students, finds the recent rounds, respects the locks and numbers the stations. So is the quicker search that it uses above 20 students, which doesn't always find the best pairs.
+- **Some privacy is only tested.** That's who sees names, addresses, class codes, being disabled and a tasting that's being prepared. It's also that the replies to most changes give nothing away, that Suggest ignores an open tasting's scores, and that `roster.of_class` passes the right user and store to the function that's proved.
+- **Some figures are only tested:** the leans for a single tasting, the order of tied misses and the number in "and 2 more".
+- **That an allowed change is accepted is mostly only tested,** as are accounts, roles and the chef's warnings.
 
-These rules about the page are only tested, and Chromium is the only real browser that's tried:
-- The chef's scores are covered however they arrive at an open tasting, over random walks of links, reloads, Back and Forward (src/scoring.tests).
-- No key in the "Keep apart" field undoes a keeping apart (src/apart.tests).
-- Every lean is whole, measured at 16 widths from 360 to 1920 px, with long names (src/leans.tests).
-- A mark or an address stays beside its student, even among right-to-left names. That's measured on the board, in the published pairs and in the rounds. In a sentence, it's only checked that each such name is set apart (src/marks.tests).
-
-src/term.tests compares palates, biggest misses and published pairs with a plain model, through the server, and src/rotation.tests does the same for locks, rounds and suggestions.
+src/term.tests and src/rotation.tests compare the server with plain models, and src/first_class.tests follows the example above. test/full_class.py takes a class of 60 through 30 rounds on the built server, and fails if Suggest takes two seconds.
 
 ## Known faults
 - On a phone, a long class name pushes the Join button off the screen.
 - A very long name of one's own pushes "Sign out" off the top bar.
 
 ## Where things are
-- src/ is the server. Start with state.stet, rules.stet and access.stet. The arithmetic is in palates.stet, biggest_misses.stet, comparison.stet and matching.stet.
+- The server is in src/. Start with state.stet, rules.stet and access.stet. The figures begin in closed_dishes.stet, and go through palates.stet, biggest_misses.stet, comparison.stet and matching.stet.
+- In the code, an *error* is any student's score less the chef's, and a *miss* is an error of 2 points or more either way.
 - src/facts.stet defines the words that the claims use, and src/proofs/ has the longer proofs' steps. `stet prove` saves its slow searches in proofs/found/, so commit that too.
-- site/ is the page, which starts in site/src/app.stet. share/ has what both use.
+- The page is in site/, and starts in site/src/app.stet. share/ has what both sides use.
 - Email addresses and being disabled are kept only with the accounts, which a query that takes `db` can't read. So the chef's screens get them from `roster.of_class`, which the page asks again every two seconds. Publishing, Suggest and closing read them in their own transaction.
-- The .tests files are the tests, and src/kitchen.tests has their helpers. test/full_class.py takes a class of 60 through a term of 30 rounds on the built server, and fails if Suggest takes two seconds.
+- The .tests files are the tests. Every helper that they share is in src/kitchen.tests, apart from `play`, which is in src/main.tests.
 - After changing a saved type, run `stet accept` and commit saved/.
 
 The page uses Stet's look, data tables, sortable board, dialogs, toasts, menus, combobox and icons. "Keep apart" is a plain combobox beside its own chips, and not a MultiSelect, since Backspace in that removes a choice. The page leaves widgets/tabs, since a class's sections are screens with their own addresses, and so are plain links. A round is drawn as the published pairs are, as a list and not a data table, since it has nothing to sort or filter. The bars and dot plots are drawn by hand, since there's no part for charts.
